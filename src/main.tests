@@ -1,0 +1,44 @@
+// These tests run the real server on a simulated network, disk and clock.
+import server/scenarios { TestClient, anonymous, as_user, kill, start }
+
+fn with_server(scene: fn()) {
+  scenarios.run(main, settings: ["OFFICE_NAME=office", "OFFICE_PASSWORD=office password"], scene)
+}
+
+fn log_in(name: Str) -> TestClient {
+  as_user(name)
+    .with_login(anonymous().post("/login", "name={name}&password={name}+password", :form))
+}
+
+// Three bays of one row, with an outlet at the bottom of the first.
+const ada = `{"stacks":[`
+  + `{"bay":1,"row":1,"top_tier":3,"max_kg":50000,"outlet_tiers":[1]},`
+  + `{"bay":2,"row":1,"top_tier":3,"max_kg":50000},{"bay":3,"row":1,"top_tier":3,"max_kg":50000}],`
+  + `"separations":[{"first":"acid","second":"food","distance":2}]}`
+
+test "the office saves a ship, which survives a crash" with scenarios {
+  with_server(() => {
+    office = log_in("office")
+    expect anonymous().put("/ships/ada", ada).status() == 401
+    expect office.put("/ships/ada", ada).status() == 201
+
+    kill()
+    start([])
+    expect office.put("/ships/ada", ada).status() == 204
+  })
+}
+
+test "a bad ship is refused, with the field at fault" with scenarios {
+  with_server(() => {
+    office = log_in("office")
+    for (good, bad, field) in [
+      (`"bay":2`, `"bay":1`, "stacks[1]"),
+      (`"bay":2`, `"bay":0`, "stacks[1].bay"),
+      (`"acid"`, `"Acid"`, "separations[0].first"),
+      (`"distance":2`, `"distance":1`, "separations[0].distance"),
+    ] {
+      reply = office.put("/ships/ada", ada.replace(good, bad))
+      expect reply.status() == 400 and reply.text_at("field") == field
+    }
+  })
+}

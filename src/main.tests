@@ -42,3 +42,17 @@ test "a bad ship is refused, with the field at fault" with scenarios {
     }
   })
 }
+
+test "ships are listed, shown and deleted" with scenarios {
+  with_server(() => {
+    office = log_in("office")
+    for name in ["ada", "Grace%20H"] { expect office.put("/ships/{name}", ada).status() == 201 }
+    expect office.get("/ships").json_at("ships") == `["Grace H","ada"]`
+    expect office.get("/ships/ada").json_at("stacks.0")
+      == `{"bay":1,"row":1,"bottom_tier":1,"top_tier":3,"max_kg":50000,"outlet_tiers":[1]}`
+
+    expect office.delete("/ships/ada").status() == 204
+    expect office.delete("/ships/ada").status() == 404
+    expect office.get("/ships/ada").status() == 404
+  })
+}

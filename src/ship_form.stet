@@ -1,4 +1,4 @@
-// A ship as the fleet office sends it.
+// A ship as the fleet office sends it and reads it back.
 import json { Json }
 import ./input { invalid }
 import ./ship { Bay, Cargo, Distance, Hull, Kg, Place, Row, Separation, Ship, Slot, Tier, Tiers }
@@ -60,4 +60,33 @@ fn to_separations(forms: [SeparationForm]) -> List<Separation> {
   }
 
   separations
+}
+
+pub fn ShipForm.of(ship: Ship) -> ShipForm {
+  var stacks = List<StackForm>()
+  for place, tiers in ship.hull.stacks {
+    Place { bay, row } = place
+    var outlet_tiers = List<Tier>()
+    for tier in tiers.bottom..=tiers.top {
+      if ship.outlets.has(Slot { bay, row, tier }) { outlet_tiers.push(tier) }
+    }
+
+    max_kg = ship.weight_limits.get(place) else panic("to_ship gives every stack a limit")
+    stacks.push(StackForm {
+      bay,
+      row,
+      bottom_tier: tiers.bottom,
+      top_tier: tiers.top,
+      max_kg,
+      outlet_tiers,
+    })
+  }
+
+  separations = ship.separations.map(line => SeparationForm {
+    first: line.first,
+    second: line.second,
+    distance: line.distance,
+  })
+
+  ShipForm { stacks, separations }
 }

@@ -38,3 +38,9 @@ test "the table has at most 500 lines" {
   expect bad_field([stack], copy lines[..500]) is none
   expect bad_field([stack], lines) == "separations"
 }
+
+test "a ship reads back as it was sent" {
+  powered = StackForm { ..stack, bay: 7, outlet_tiers: [2, 4] }
+  form = ShipForm { stacks: [powered, stack], separations: [acid_and_food] }
+  expect ShipForm.of(form.to_ship()) == form
+}

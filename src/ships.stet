@@ -1,12 +1,27 @@
 // The routes for the fleet's ships.
-import server/http { Request, Response, Staff }
+import error
+import json { Json }
+import server/http { Request, Response, SignedIn, Staff }
 import server/verbs { Verbs }
 import ./ship { Name }
 import ./ship_form { ShipForm }
 import ./state { database }
 
 pub fn add_routes(edit router: http.Router<Text>) {
+  router.read("GET /ships", list)
+  router.read("GET /ships/:name", show)
+  router.write("DELETE /ships/:name", delete)
   router.with(http.Options { max_body: 2 << 20 }, group => group.write("PUT /ships/:name", save))
+}
+
+data ShipList is Json { ships: List<Text> }
+
+fn list(_: SignedIn<Text>, request: Request) -> ShipList {
+  database.read(request, state => ShipList { ships: state.ships.all().keys() })
+}
+
+fn show(_: SignedIn<Text>, request: Request, name: Name) -> ShipForm {
+  database.read(request, state => ShipForm.of(error.found(state.ships.get(name))))
 }
 
 fn save(caller: Staff<Text>, request: Request, name: Name, form: ShipForm) -> Response {
@@ -15,5 +30,13 @@ fn save(caller: Staff<Text>, request: Request, name: Name, form: ShipForm) -> Re
     is_new = not state.ships.has(name)
     state.ships.put(name, ship)
     http.empty(if is_new { 201 } else { 204 })
+  })
+}
+
+fn delete(caller: Staff<Text>, request: Request, name: Name) -> Response {
+  database.write(request, caller, (state, _) => {
+    if not state.ships.has(name) { fail error.not_found() }
+    state.ships.remove(name)
+    http.empty(204)
   })
 }

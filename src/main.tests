@@ -1,4 +1,5 @@
 // These tests run the real server on a simulated network, disk and clock.
+import json
 import server/scenarios { TestClient, anonymous, as_user, kill, start }
 
 fn with_server(scene: fn()) {
@@ -8,6 +9,12 @@ fn with_server(scene: fn()) {
 fn log_in(name: Str) -> TestClient {
   as_user(name)
     .with_login(anonymous().post("/login", "name={name}&password={name}+password", :form))
+}
+
+fn add_planner(office: TestClient, name: Str) -> TestClient {
+  form = json.object().put("name", name).put("password", "{name} password").finish()
+  expect office.post("/planners", form).status() == 201
+  log_in(name)
 }
 
 // Three bays of one row, with an outlet at the bottom of the first.
@@ -54,5 +61,44 @@ test "ships are listed, shown and deleted" with scenarios {
     expect office.delete("/ships/ada").status() == 204
     expect office.delete("/ships/ada").status() == 404
     expect office.get("/ships/ada").status() == 404
+  })
+}
+
+test "a planner reads ships, but changes neither ships nor accounts" with scenarios {
+  with_server(() => {
+    office = log_in("office")
+    expect office.put("/ships/ada", ada).status() == 201
+    ann = add_planner(office, "ann")
+    expect ann.get("/ships/ada").status() == 200
+    expect ann.put("/ships/ada", ada).status() == 403
+    expect ann.delete("/ships/ada").status() == 403
+    expect ann.post("/planners", `{"name":"bo","password":"bo password"}`).status() == 403
+    expect ann.delete("/planners/{ann.get("/planners").text_at("planners.0.id")}").status() == 403
+  })
+}
+
+test "a planner who is removed loses access at once" with scenarios {
+  with_server(() => {
+    office = log_in("office")
+    ann = add_planner(office, "ann")
+    planners = office.get("/planners")
+    expect planners.int_at("planners.size") == 1 and planners.text_at("planners.0.name") == "ann"
+
+    path = "/planners/{planners.text_at("planners.0.id")}"
+    expect office.delete(path).status() == 204
+    expect office.delete(path).status() == 404
+    expect ann.get("/ships").status() == 401
+  })
+}
+
+test "changing a password takes the old one, and ends the old sessions" with scenarios {
+  with_server(() => {
+    ann = add_planner(log_in("office"), "ann")
+    change = `{"old_password":"ann password","password":"known to ann alone"}`
+    expect ann.post("/password", change.replace("ann password", "a wrong guess")).status() == 403
+
+    renewed = as_user("ann").with_login(ann.post("/password", change))
+    expect ann.get("/ships").status() == 401
+    expect renewed.get("/ships").status() == 200
   })
 }

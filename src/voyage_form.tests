@@ -1,0 +1,59 @@
+import error
+
+const box = ContainerForm {
+  id: "a",
+  length: :long,
+  bay: 1,
+  row: 2,
+  tier: 3,
+  kg: 4,
+  from: "Oslo",
+  to: "Riga",
+}
+
+const ports: List<Name> = ["Oslo", "Kiel", "Riga"]
+
+// The field that a form is refused for, or none if it's valid.
+fn bad_field(take calls: List<Name>, take containers: List<ContainerForm> = []) -> Text? {
+  _ = VoyageForm { ports: calls, containers }.to_voyage() catch e { return copy error.field_of(e) }
+  none
+}
+
+test "a container is aboard from its load port until its discharge port" {
+  form = VoyageForm { ports, containers: [box, ContainerForm { ..box, id: "b", from: "Kiel" }] }
+  legs =
+    form.to_voyage().containers.map(container => [0, 1, 2].filter(leg => container.is_aboard(leg)))
+  expect legs == [[0, 1], [1]]
+}
+
+test "a voyage reads back as it was sent" {
+  chilled = ContainerForm {
+    ..box,
+    id: "b",
+    length: :short,
+    reefer: true,
+    cargo: "food",
+    to: "Kiel",
+  }
+
+  form = VoyageForm { ports, containers: [box, chilled] }
+  expect VoyageForm.of(form.to_voyage()) == form
+}
+
+test "a voyage has 2 to 40 ports, each with its own name" {
+  count = each(0, 1, 2, 40, 41)
+  expect (bad_field(List.filled_by(count, i => "port {i}")) is none) == (2 <= count <= 40)
+  expect bad_field(["Oslo", "Kiel", "Oslo"]) == "ports[2]"
+}
+
+test "a container needs its own id, and a trip that goes forward between the voyage's ports" {
+  expect bad_field(ports, [box, box]) == "containers[1].id"
+  expect bad_field(ports, [ContainerForm { ..box, from: "Lima" }]) == "containers[0].from"
+  expect bad_field(ports, [ContainerForm { ..box, to: "Lima" }]) == "containers[0].to"
+  expect bad_field(ports, [ContainerForm { ..box, to: "Oslo" }]) == "containers[0].to"
+  expect bad_field(ports, [ContainerForm { ..box, from: "Riga", to: "Kiel" }]) == "containers[0].to"
+}
+
+test "a voyage has at most 50,000 containers" {
+  expect bad_field(ports, List.filled(50_001, box)) == "containers"
+}

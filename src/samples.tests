@@ -1,0 +1,28 @@
+// Small ships and containers for tests.
+import ./ship { Bay, Hull, Kg, Name, Place, Row, Separation, Ship, Slot, Tier, Tiers }
+import ./voyage { Container, PortNumber }
+
+// Four bays of two rows, with four tiers each. A stack bears 50 tonnes, and there are no outlets.
+pub fn small_ship(take separations: List<Separation> = []) -> Ship {
+  var stacks = Map<Place, Tiers>(), weight_limits = Map<Place, Kg>()
+  for bay in 1..=4 {
+    for row in 1..=2 {
+      stacks[Place { bay, row }] = Tiers { bottom: 1, top: 4 }
+      weight_limits[Place { bay, row }] = 50_000
+    }
+  }
+
+  Ship { hull: Hull { stacks }, weight_limits, outlets: Set(), separations }
+}
+
+// A short container of 10 tonnes in the first row.
+pub fn short(take id: Name, bay: Bay, tier: Tier, load: PortNumber = 0, discharge: PortNumber = 2) -> Container {
+  Container { id, length: :short, bay, row: 1, tier, kg: 10_000, is_reefer: false, cargo: none, load, discharge }
+}
+
+pub fn long(take id: Name, bay: Bay, tier: Tier, load: PortNumber = 0, discharge: PortNumber = 2) -> Container {
+  Container { ..short(id, bay, tier, load, discharge), length: :long }
+}
+
+// A slot in the first row.
+pub fn slot_at(bay: Int, tier: Int) -> Slot { Slot { bay, row: 1, tier } }

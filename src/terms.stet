@@ -1,0 +1,39 @@
+// The stowage rules in the spec's own terms, for claims. None of this is built, and none of it may
+// call the code that it judges.
+import ./ship { Hull, Place, Slot }
+import ./voyage { Container }
+
+pub spec fn sails(container: Container, leg: Int) -> Bool {
+  container.load <= leg and leg < container.discharge
+}
+
+// A long container occupies both of its slots.
+pub spec fn occupies(container: Container, slot: Slot) -> Bool {
+  slot.row == container.row and slot.tier == container.tier
+    and (slot.bay == container.bay or (container.length is :long and slot.bay == container.bay + 1))
+}
+
+pub spec fn has_slot(hull: Hull, slot: Slot) -> Bool {
+  hull.stacks.get(Place { bay: slot.bay, row: slot.row }) is some(tiers)
+    and tiers.bottom <= slot.tier <= tiers.top
+}
+
+// A slot is supported by the ship itself, or by a container right beneath it.
+pub spec fn is_supported(hull: Hull, containers: [Container], leg: Int, slot: Slot) -> Bool {
+  hull.stacks.get(Place { bay: slot.bay, row: slot.row })?.bottom == slot.tier
+    or any below in containers {
+      sails(below, leg) and below.tier + 1 == slot.tier and occupies(below, Slot { ..slot, tier: below.tier })
+    }
+}
+
+// On this leg, every slot that's in use is the ship's, is supported, and has just one container.
+pub spec fn stands(hull: Hull, containers: [Container], leg: Int) -> Bool {
+  every i, container in containers {
+    every slot: Slot {
+      if sails(container, leg) and occupies(container, slot) {
+        has_slot(hull, slot) and is_supported(hull, containers, leg, slot)
+          and every j, other in containers { j == i or not (sails(other, leg) and occupies(other, slot)) }
+      }
+    }
+  }
+}

@@ -10,12 +10,14 @@ import server/members
 import server/saved_state
 import ./access
 import ./accounts
+import ./plans
 import ./ships
 import ./state { database }
 
 fn add_routes(edit router: http.Router<Text>) {
   accounts.add_routes(edit router)
   ships.add_routes(edit router)
+  plans.add_routes(edit router)
   router.health("/healthz", () => true)
 }
 

@@ -1,6 +1,8 @@
 // These tests run the real server on a simulated network, disk and clock.
 import json
 import server/scenarios { TestClient, anonymous, as_user, kill, start }
+import ./ship { Bay, Name, Tier }
+import ./voyage_form { ContainerForm, VoyageForm }
 
 fn with_server(scene: fn()) {
   scenarios.run(main, settings: ["OFFICE_NAME=office", "OFFICE_PASSWORD=office password"], scene)
@@ -100,5 +102,47 @@ test "changing a password takes the old one, and ends the old sessions" with sce
     renewed = as_user("ann").with_login(ann.post("/password", change))
     expect ann.get("/ships").status() == 401
     expect renewed.get("/ships").status() == 200
+  })
+}
+
+// Runs a scene in which the office has stored the ship "ada" and added the planner Ann.
+fn with_fleet(scene: fn(TestClient, TestClient)) {
+  with_server(() => {
+    office = log_in("office")
+    expect office.put("/ships/ada", ada).status() == 201
+    scene(office, add_planner(office, "ann"))
+  })
+}
+
+// A short container of 10 tonnes, which sails the whole voyage.
+fn box(take id: Name, bay: Bay, tier: Tier) -> ContainerForm {
+  ContainerForm { id, length: :short, bay, row: 1, tier, kg: 10_000, from: "Oslo", to: "Riga" }
+}
+
+fn layout(take containers: List<ContainerForm>) -> Text {
+  json.encode(VoyageForm { ports: ["Oslo", "Kiel", "Riga"], containers })
+}
+
+// The lower box leaves at Kiel, and nothing takes its place.
+fn loses_support() -> Text {
+  layout([ContainerForm { ..box("base", 1, 1), to: "Kiel" }, box("top", 1, 2)])
+}
+
+test "a check reports each leg's violations" with scenarios {
+  with_fleet((_, ann) => {
+    report = ann.post("/ships/ada/check", loses_support())
+    expect report.status() == 200 and report.json_at("is_acceptable") == "false"
+    expect report.json_at("legs.0")
+      == `{"from":"Oslo","to":"Kiel","violations":[],"is_complete":true}`
+    expect report.json_at("legs.1.violations")
+      == `[{"kind":"unsupported","container":"top","slot":{"bay":1,"row":1,"tier":2}}]`
+  })
+}
+
+test "a check needs a known ship and a layout that makes sense" with scenarios {
+  with_fleet((_, ann) => {
+    expect ann.post("/ships/ghost/check", layout([])).status() == 404
+    reply = ann.post("/ships/ada/check", layout([ContainerForm { ..box("a", 1, 1), to: "Lima" }]))
+    expect reply.status() == 400 and reply.text_at("field") == "containers[0].to"
   })
 }

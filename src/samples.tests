@@ -1,6 +1,6 @@
 // Small ships and containers for tests.
 import ./ship { Bay, Hull, Kg, Name, Place, Row, Separation, Ship, Slot, Tier, Tiers }
-import ./voyage { Container, PortNumber }
+import ./voyage { Container, PortNumber, Voyage }
 
 // Four bays of two rows, with four tiers each. A stack bears 50 tonnes, and there are no outlets.
 pub fn small_ship(take separations: List<Separation> = []) -> Ship {
@@ -16,13 +16,40 @@ pub fn small_ship(take separations: List<Separation> = []) -> Ship {
 }
 
 // A short container of 10 tonnes in the first row.
-pub fn short(take id: Name, bay: Bay, tier: Tier, load: PortNumber = 0, discharge: PortNumber = 2) -> Container {
-  Container { id, length: :short, bay, row: 1, tier, kg: 10_000, is_reefer: false, cargo: none, load, discharge }
+pub fn short(
+  take id: Name,
+  bay: Bay,
+  tier: Tier,
+  load: PortNumber = 0,
+  discharge: PortNumber = 2,
+) -> Container {
+  Container {
+    id,
+    length: :short,
+    bay,
+    row: 1,
+    tier,
+    kg: 10_000,
+    is_reefer: false,
+    cargo: none,
+    load,
+    discharge,
+  }
 }
 
-pub fn long(take id: Name, bay: Bay, tier: Tier, load: PortNumber = 0, discharge: PortNumber = 2) -> Container {
+pub fn long(
+  take id: Name,
+  bay: Bay,
+  tier: Tier,
+  load: PortNumber = 0,
+  discharge: PortNumber = 2,
+) -> Container {
   Container { ..short(id, bay, tier, load, discharge), length: :long }
 }
 
 // A slot in the first row.
 pub fn slot_at(bay: Int, tier: Int) -> Slot { Slot { bay, row: 1, tier } }
+
+pub fn voyage_of(take containers: List<Container>) -> Voyage {
+  Voyage { ports: ["A", "B", "C", "D"], containers }
+}

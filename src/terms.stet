@@ -9,7 +9,8 @@ pub spec fn sails(container: Container, leg: Int) -> Bool {
 
 // A long container occupies both of its slots.
 pub spec fn occupies(container: Container, slot: Slot) -> Bool {
-  slot.row == container.row and slot.tier == container.tier
+  slot.row == container.row
+    and slot.tier == container.tier
     and (slot.bay == container.bay or (container.length is :long and slot.bay == container.bay + 1))
 }
 
@@ -22,7 +23,9 @@ pub spec fn has_slot(hull: Hull, slot: Slot) -> Bool {
 pub spec fn is_supported(hull: Hull, containers: [Container], leg: Int, slot: Slot) -> Bool {
   hull.stacks.get(Place { bay: slot.bay, row: slot.row })?.bottom == slot.tier
     or any below in containers {
-      sails(below, leg) and below.tier + 1 == slot.tier and occupies(below, Slot { ..slot, tier: below.tier })
+      sails(below, leg)
+        and below.tier + 1 == slot.tier
+        and occupies(below, Slot { ..slot, tier: below.tier })
     }
 }
 
@@ -31,8 +34,11 @@ pub spec fn stands(hull: Hull, containers: [Container], leg: Int) -> Bool {
   every i, container in containers {
     every slot: Slot {
       if sails(container, leg) and occupies(container, slot) {
-        has_slot(hull, slot) and is_supported(hull, containers, leg, slot)
-          and every j, other in containers { j == i or not (sails(other, leg) and occupies(other, slot)) }
+        has_slot(hull, slot)
+          and is_supported(hull, containers, leg, slot)
+          and every j, other in containers {
+            j == i or not (sails(other, leg) and occupies(other, slot))
+          }
       }
     }
   }

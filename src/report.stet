@@ -1,0 +1,42 @@
+// All that's found about one layout, leg by leg.
+import json { Json }
+import ./placement
+import ./ship { Name, Ship }
+import ./violation { Violation }
+import ./voyage { Voyage }
+
+// A layout that's wrong throughout could have millions of violations.
+const max_listed = 1_000
+
+pub data LegReport {
+  from: Name,
+  to: Name,
+  violations: List<Violation>,
+  is_complete: Bool,  // false if the leg may have more violations than are listed
+}
+
+pub data Report is Json {
+  is_acceptable: Bool,  // whether it can be saved as a plan
+  is_legal: Bool,       // whether it has no violation at all
+  legs: List<LegReport>,
+}
+
+pub fn on(ship: Ship, voyage: Voyage) -> Report {
+  var legs = List<LegReport>(), is_acceptable = true, is_legal = true
+  for leg in 0..voyage.leg_count() {
+    var violations = placement.violations(ship.hull, voyage.containers, leg)
+    if not violations.is_empty() { is_acceptable = false }
+    if not violations.is_empty() { is_legal = false }
+
+    is_complete = violations.size <= max_listed
+    violations.truncate(max_listed)
+    legs.push(LegReport {
+      from: voyage.ports[leg],
+      to: voyage.ports[leg + 1],
+      violations,
+      is_complete,
+    })
+  }
+
+  Report { is_acceptable, is_legal, legs }
+}

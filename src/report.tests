@@ -1,0 +1,21 @@
+import ./samples { short, small_ship, voyage_of }
+
+test "a violation is reported on the legs that have it" {
+  report = on(small_ship(), voyage_of([short("top", 1, 2, 0, 3), short("base", 1, 1, 1, 2)]))
+  expect report.legs.map(leg => "{leg.from}-{leg.to} {leg.violations.size}")
+    == ["A-B 1", "B-C 0", "C-D 1"]
+  expect not report.is_acceptable and not report.is_legal
+}
+
+test "an empty ship is legal" {
+  report = on(small_ship(), voyage_of([]))
+  expect report.is_acceptable and report.is_legal
+}
+
+test "a leg lists its first 1,000 violations, and says if there are more" {
+  clashes = each(1_000, 1_001)
+  report = on(small_ship(), voyage_of(List.filled_by(clashes + 1, i => short("{i}", 1, 1))))
+  expect report.legs[0].violations.size == 1_000
+  expect report.legs[0].is_complete == (clashes == 1_000)
+  expect report.legs[2].is_complete
+}

@@ -1,9 +1,11 @@
 // All that's found about one layout, leg by leg.
 import json { Json }
 import ./placement
+import ./power
 import ./ship { Name, Ship }
 import ./violation { Violation }
 import ./voyage { Voyage }
+import ./weight
 
 // A layout that's wrong throughout could have millions of violations.
 const max_listed = 1_000
@@ -26,6 +28,8 @@ pub fn on(ship: Ship, voyage: Voyage) -> Report {
   for leg in 0..voyage.leg_count() {
     var violations = placement.violations(ship.hull, voyage.containers, leg)
     if not violations.is_empty() { is_acceptable = false }
+    violations += weight.violations(ship, voyage.containers, leg)
+    violations += power.violations(ship, voyage.containers, leg)
     if not violations.is_empty() { is_legal = false }
 
     is_complete = violations.size <= max_listed

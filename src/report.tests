@@ -1,4 +1,5 @@
 import ./samples { short, small_ship, voyage_of }
+import ./voyage { Container }
 
 test "a violation is reported on the legs that have it" {
   report = on(small_ship(), voyage_of([short("top", 1, 2, 0, 3), short("base", 1, 1, 1, 2)]))
@@ -14,8 +15,16 @@ test "an empty ship is legal" {
 
 test "a leg lists its first 1,000 violations, and says if there are more" {
   clashes = each(1_000, 1_001)
-  report = on(small_ship(), voyage_of(List.filled_by(clashes + 1, i => short("{i}", 1, 1))))
+  containers = List.filled_by(clashes + 1, i => Container { ..short("{i}", 1, 1), kg: 1 })
+  report = on(small_ship(), voyage_of(containers))
   expect report.legs[0].violations.size == 1_000
   expect report.legs[0].is_complete == (clashes == 1_000)
   expect report.legs[2].is_complete
+}
+
+test "weight and power make a layout illegal, but it can still be saved" {
+  heavy_reefer = Container { ..short("a", 1, 1), kg: 60_000, is_reefer: true }
+  report = on(small_ship(), voyage_of([heavy_reefer]))
+  expect report.legs[0].violations is [:overweight(_), :no_power(_)]
+  expect report.is_acceptable and not report.is_legal
 }

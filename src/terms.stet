@@ -1,6 +1,6 @@
 // The stowage rules in the spec's own terms, for claims. None of this is built, and none of it may
 // call the code that it judges.
-import ./ship { Hull, Place, Slot }
+import ./ship { Hull, Place, Ship, Slot }
 import ./voyage { Container }
 
 pub spec fn sails(container: Container, leg: Int) -> Bool {
@@ -42,4 +42,24 @@ pub spec fn stands(hull: Hull, containers: [Container], leg: Int) -> Bool {
       }
     }
   }
+}
+
+pub spec fn is_in_stack(container: Container, place: Place) -> Bool {
+  occupies(container, Slot { bay: place.bay, row: place.row, tier: container.tier })
+}
+
+// Twice the weight on a stack: all of each short container in it, and half of each long one.
+pub spec fn half_kg_on(place: Place, containers: [Container], leg: Int) -> Int {
+  containers.sum(container => {
+    if not sails(container, leg) or not is_in_stack(container, place) { return 0 }
+    if container.length is :long { container.kg } else { 2 * container.kg }
+  })
+}
+
+pub spec fn is_overweight(ship: Ship, place: Place, containers: [Container], leg: Int) -> Bool {
+  ship.weight_limits.get(place) is some(max_kg) and half_kg_on(place, containers, leg) > 2 * max_kg
+}
+
+pub spec fn lacks_power(ship: Ship, container: Container) -> Bool {
+  container.is_reefer and every outlet in ship.outlets { not occupies(container, outlet) }
 }

@@ -1,11 +1,20 @@
 // What can be wrong on one leg. In JSON, the field "kind" names the case.
 import json { Json }
-import ./ship { Name, Slot }
+import ./ship { Kg, Name, Place, Slot }
 
-pub type Violation = no_such_slot(InSlot) | slot_taken(Clash) | unsupported(InSlot)
+pub type Violation =
+  | no_such_slot(InSlot)
+  | slot_taken(Clash)
+  | unsupported(InSlot)
+  | overweight(Overweight)
+  | no_power(InSlot)
+
 pub Violation is Json { tag = :member("kind") }
 
 // `slot` is the end of the container that's at fault.
 pub data InSlot { container: Name, slot: Slot }
 
 pub data Clash { container: Name, other: Name, slot: Slot }
+
+// `kg` is rounded up, since half of a long container may end in half a kilogram.
+pub data Overweight { stack: Place, kg: Int, max_kg: Kg }

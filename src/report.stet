@@ -2,7 +2,8 @@
 import json { Json }
 import ./placement
 import ./power
-import ./ship { Name, Ship }
+import ./separation
+import ./ship { Cargo, Name, Ship }
 import ./violation { Violation }
 import ./voyage { Voyage }
 import ./weight
@@ -21,18 +22,21 @@ pub data Report is Json {
   is_acceptable: Bool,  // whether it can be saved as a plan
   is_legal: Bool,       // whether it has no violation at all
   legs: List<LegReport>,
+  unlisted_cargo: List<Cargo>,
 }
 
 pub fn on(ship: Ship, voyage: Voyage) -> Report {
+  close_pairs = separation.close_pairs(ship, voyage.containers)
   var legs = List<LegReport>(), is_acceptable = true, is_legal = true
   for leg in 0..voyage.leg_count() {
     var violations = placement.violations(ship.hull, voyage.containers, leg)
     if not violations.is_empty() { is_acceptable = false }
     violations += weight.violations(ship, voyage.containers, leg)
     violations += power.violations(ship, voyage.containers, leg)
+    violations += close_pairs.violations(voyage.containers, leg)
     if not violations.is_empty() { is_legal = false }
 
-    is_complete = violations.size <= max_listed
+    is_complete = violations.size <= max_listed and close_pairs.is_complete
     violations.truncate(max_listed)
     legs.push(LegReport {
       from: voyage.ports[leg],
@@ -42,5 +46,6 @@ pub fn on(ship: Ship, voyage: Voyage) -> Report {
     })
   }
 
-  Report { is_acceptable, is_legal, legs }
+  unlisted_cargo = separation.unlisted_cargo(ship, voyage.containers)
+  Report { is_acceptable, is_legal, legs, unlisted_cargo }
 }

@@ -1,4 +1,5 @@
 import ./samples { short, small_ship, voyage_of }
+import ./ship { Separation }
 import ./voyage { Container }
 
 test "a violation is reported on the legs that have it" {
@@ -27,4 +28,11 @@ test "weight and power make a layout illegal, but it can still be saved" {
   report = on(small_ship(), voyage_of([heavy_reefer]))
   expect report.legs[0].violations is [:overweight(_), :no_power(_)]
   expect report.is_acceptable and not report.is_legal
+}
+
+test "if the search for close pairs was cut short, no leg claims to be complete" {
+  ship = small_ship([Separation { first: "acid", second: "acid", distance: 2 }])
+  acid = Container { ..short("a", 1, 1, 0, 1), cargo: "acid" }
+  expect on(ship, voyage_of([acid, acid])).legs.all(leg => leg.is_complete)
+  expect on(ship, voyage_of(List.filled(200, acid))).legs.all(leg => not leg.is_complete)
 }

@@ -1,6 +1,6 @@
 // The stowage rules in the spec's own terms, for claims. None of this is built, and none of it may
 // call the code that it judges.
-import ./ship { Hull, Place, Ship, Slot }
+import ./ship { Hull, Place, Separation, Ship, Slot }
 import ./voyage { Container }
 
 pub spec fn sails(container: Container, leg: Int) -> Bool {
@@ -62,4 +62,28 @@ pub spec fn is_overweight(ship: Ship, place: Place, containers: [Container], leg
 
 pub spec fn lacks_power(ship: Ship, container: Container) -> Bool {
   container.is_reefer and every outlet in ship.outlets { not occupies(container, outlet) }
+}
+
+pub spec fn sail_together(a: Container, b: Container) -> Bool {
+  max(a.load, b.load) < min(a.discharge, b.discharge)
+}
+
+// Separation is checked from both slots of a long container.
+pub spec fn are_within(a: Container, b: Container, distance: Int) -> Bool {
+  (a.row - b.row).abs() < distance
+    and (a.tier - b.tier).abs() < distance
+    and ((a.bay - b.bay).abs() < distance
+      or (a.length is :long and (a.bay + 1 - b.bay).abs() < distance)
+      or (b.length is :long and (a.bay - (b.bay + 1)).abs() < distance))
+}
+
+pub spec fn breaks(line: Separation, a: Container, b: Container) -> Bool {
+  a.cargo == line.first
+    and b.cargo == line.second
+    and sail_together(a, b)
+    and are_within(a, b, line.distance)
+}
+
+pub spec fn is_too_close(ship: Ship, a: Container, b: Container) -> Bool {
+  any line in ship.separations { breaks(line, a, b) or breaks(line, b, a) }
 }

@@ -1,6 +1,6 @@
 // What can be wrong on one leg. In JSON, the field "kind" names the case.
 import json { Json }
-import ./ship { Kg, Name, Place, Slot }
+import ./ship { Distance, Kg, Name, Place, Slot }
 
 pub type Violation =
   | no_such_slot(InSlot)
@@ -8,6 +8,7 @@ pub type Violation =
   | unsupported(InSlot)
   | overweight(Overweight)
   | no_power(InSlot)
+  | too_close(TooClose)
 
 pub Violation is Json { tag = :member("kind") }
 
@@ -18,3 +19,5 @@ pub data Clash { container: Name, other: Name, slot: Slot }
 
 // `kg` is rounded up, since half of a long container may end in half a kilogram.
 pub data Overweight { stack: Place, kg: Int, max_kg: Kg }
+
+pub data TooClose { container: Name, other: Name, distance: Int, required: Distance }

@@ -1,0 +1,203 @@
+// Cargo types that must be kept apart. A container never changes its slot, so the pairs that are
+// too close are found once for the whole voyage.
+import ./ship { Cargo, Distance, Separation, Ship }
+import ./terms { are_within, breaks, is_too_close, sail_together }
+import ./violation { TooClose, Violation }
+import ./voyage { Container }
+
+// The most bays, rows or tiers between the two containers' nearest ends. Neighbors are 1 apart.
+pub fn distance(a: Container, b: Container) -> Int {
+  bays = max(a.bay - b.last_bay(), b.bay - a.last_bay())
+  max(bays, max((a.row - b.row).abs(), (a.tier - b.tier).abs()))
+}
+
+// Whether the two are ever aboard together, and less than `required` apart.
+pub fn come_within(a: Container, b: Container, required: Distance) -> Bool {
+  claim result == (sail_together(a, b) and are_within(a, b, required))
+
+  a.load < b.discharge and b.load < a.discharge and distance(a, b) < required
+}
+
+// Two containers, by their indexes, and the distance that they should keep.
+pub data Pair { first: Size, second: Size, required: Distance }
+
+// If every box broke a rule with every other, there would be a billion pairs.
+const max_pairs = 10_000
+
+pub data ClosePairs { pairs: List<Pair>, is_complete: Bool }
+
+pub spec fn lists(pairs: [Pair], i: Int, j: Int) -> Bool {
+  any pair in pairs {
+    (pair.first == i and pair.second == j) or (pair.first == j and pair.second == i)
+  }
+}
+
+pub fn close_pairs(ship: Ship, containers: [Container]) -> ClosePairs {
+  // Every pair that's listed is too close.
+  claim every pair in result.pairs {
+    pair.first < containers.size
+      and pair.second < containers.size
+      and pair.first != pair.second
+      and is_too_close(ship, containers[pair.first], containers[pair.second])
+  }
+
+  // None is missed, unless the list is full.
+  claim result.is_complete or result.pairs.size == 10_000
+  claim if result.is_complete {
+    every i, a in containers {
+      every j, b in containers {
+        if i != j and is_too_close(ship, a, b) { lists(result.pairs, i, j) }
+      }
+    }
+  }
+
+  var pairs = List<Pair>()
+  for done, line in ship.separations {
+    invariant every pair in pairs {
+      pair.first < containers.size
+        and pair.second < containers.size
+        and pair.first != pair.second
+        and is_too_close(ship, containers[pair.first], containers[pair.second])
+    }
+
+    invariant every k in 0..done { covers(pairs, containers, ship.separations[k]) }
+
+    spec before = pairs
+    more = pairs_breaking(line, containers)
+    pairs += more
+    prove every i: Int {
+      every j: Int {
+        if lists(before, i, j) or lists(more, i, j) { lists(pairs, i, j) }
+      }
+    }
+
+    if pairs.size > max_pairs {
+      pairs.truncate(max_pairs)
+      return ClosePairs { pairs, is_complete: false }
+    }
+  }
+
+  ClosePairs { pairs, is_complete: true }
+}
+
+// Every pair that breaks this line of the table is listed.
+spec fn covers(pairs: [Pair], containers: [Container], line: Separation) -> Bool {
+  every i, a in containers {
+    every j, b in containers {
+      if i != j and breaks(line, a, b) { lists(pairs, i, j) }
+    }
+  }
+}
+
+// The pairs that break one line of the table. It stops once it has more than `max_pairs`.
+fn pairs_breaking(line: Separation, containers: [Container]) -> List<Pair> {
+  claim every pair in result {
+    pair.first < containers.size
+      and pair.second < containers.size
+      and pair.first != pair.second
+      and breaks(line, containers[pair.first], containers[pair.second])
+  }
+
+  claim result.size > max_pairs or covers(result, containers, line)
+
+  seconds = carrying(line.second, containers).sorted_by(at => containers[at].bay)
+  is_one_type = line.first == line.second
+  var pairs = List<Pair>()
+  for first, container in containers {
+    invariant every pair in pairs {
+      pair.first < containers.size
+        and pair.second < containers.size
+        and pair.first != pair.second
+        and breaks(line, containers[pair.first], containers[pair.second])
+    }
+
+    invariant every i in 0..first {
+      every j, b in containers {
+        if breaks(line, containers[i], b) and (not is_one_type or j < i) { lists(pairs, i, j) }
+      }
+    }
+
+    if container.cargo != line.first { continue }
+
+    // A type that's kept from itself meets each pair twice, and each container with itself.
+    partners = in_reach(container, line.distance, seconds, containers).filter(second => {
+      (not is_one_type or second < first)
+        and come_within(container, containers[second], line.distance)
+    })
+
+    spec before = pairs
+    pairs += partners.map(second => Pair { first, second, required: line.distance })
+    prove every i: Int {
+      every j: Int {
+        if lists(before, i, j) { lists(pairs, i, j) }
+      }
+    }
+
+    prove every k, second in partners {
+      pairs[before.size + k].second == second and lists(pairs, first, second)
+    }
+
+    if pairs.size > max_pairs { break }
+  }
+
+  pairs
+}
+
+// The indexes of the containers that have this cargo.
+fn carrying(cargo: Cargo, containers: [Container]) -> List<Size> {
+  claim every at in result { at < containers.size and containers[at].cargo == cargo }
+  claim every at, container in containers {
+    if container.cargo == cargo { result.has(at) }
+  }
+
+  var found = List<Size>()
+  for at, container in containers {
+    if container.cargo == cargo { found.push(at) }
+  }
+
+  found
+}
+
+// Narrows indexes that are in the order of their bays to those whose bays are near the container's.
+fn in_reach(
+  container: Container,
+  reach: Distance,
+  by_bay: [Size],
+  containers: [Container],
+) -> [Size] {
+  from by_bay
+
+  proved require every at in by_bay { at < containers.size }
+  proved require every i in 0..by_bay.size {
+    every j in i..by_bay.size { containers[by_bay[i]].bay <= containers[by_bay[j]].bay }
+  }
+
+  claim every at in result { by_bay.has(at) }
+  claim every at in by_bay {
+    if (containers[at].bay - container.bay).abs() <= reach { result.has(at) }
+  }
+
+  start = by_bay.partition_point(at => containers[at].bay < container.bay - reach)
+  end = by_bay.partition_point(at => containers[at].bay <= container.bay + reach)
+  by_bay[start..end]
+}
+
+pub fn ClosePairs.violations(self, containers: [Container], leg: Int) -> List<Violation> {
+  @pairs.filter_map(pair => {
+    (a, b) = (containers[pair.first], containers[pair.second])
+    if not a.is_aboard(leg) or not b.is_aboard(leg) { return none }
+    Violation.too_close(TooClose {
+      container: a.id,
+      other: b.id,
+      distance: distance(a, b),
+      required: pair.required,
+    })
+  })
+}
+
+// The cargo types that the ship's table doesn't mention. Nothing is kept from them, so a planner
+// should see that none is a misspelling.
+pub fn unlisted_cargo(ship: Ship, containers: [Container]) -> List<Cargo> {
+  listed = Set.of(ship.separations.flat_map(line => [line.first, line.second]))
+  Set.of(containers.filter_map(container => container.cargo)).difference(listed).keys()
+}

@@ -1,0 +1,58 @@
+import ./samples { long, short, small_ship }
+
+fn acid(container: Container) -> Container { Container { ..container, cargo: "acid" } }
+fn food(container: Container) -> Container { Container { ..container, cargo: "food" } }
+
+fn keeping(take first: Cargo, take second: Cargo, apart: Distance) -> Ship {
+  small_ship([Separation { first, second, distance: apart }])
+}
+
+fn on_leg(leg: Int, ship: Ship, containers: [Container]) -> List<Violation> {
+  close_pairs(ship, containers).violations(containers, leg)
+}
+
+fn are_apart(required: Distance, a: Container, b: Container) -> Bool {
+  on_leg(0, keeping("acid", "food", required), [acid(a), food(b)]).is_empty()
+}
+
+test "a distance of 2 forbids touching in any direction, even at a corner" {
+  (bay, row, tier) = (each(1..=3), each(1..=3), each(1..=3))
+  other = Container { ..short("b", bay, tier), row }
+  expect are_apart(2, short("a", 1, 1), other) == (bay == 3 or row == 3 or tier == 3)
+}
+
+test "separation is measured from both ends of a long container" {
+  expect not are_apart(2, long("a", 2, 1), short("b", each(1, 4), 1))
+  expect not are_apart(2, short("a", 4, 1), long("b", 2, 1))
+  expect are_apart(2, long("a", 1, 1), short("b", 4, 1))
+  expect not are_apart(3, long("a", 1, 1), long("b", 4, 1))
+}
+
+test "a pair is reported once, whichever is listed first, and only on legs that both sail" {
+  (a, b) = (acid(long("a", 1, 1, 0, 2)), food(long("b", 3, 1, 1, 3)))
+  containers: List<Container> = if each(true, false) { [a, b] } else { [b, a] }
+  ship = keeping("acid", "food", 3)
+  expect on_leg(1, ship, containers)
+    == [:too_close(TooClose { container: "a", other: "b", distance: 1, required: 3 })]
+  expect on_leg(each(0, 2), ship, containers) == []
+}
+
+test "a type can be kept from itself, but a container isn't too close to itself" {
+  ship = keeping("acid", "acid", 2)
+  expect on_leg(0, ship, [acid(long("a", 1, 1))]) == []
+  expect on_leg(0, ship, [acid(short("a", 1, 1)), acid(short("b", 2, 1))]).size == 1
+}
+
+test "cargo that the table doesn't pair may touch, and an unknown type is pointed out" {
+  misspelled = Container { ..short("c", 3, 1), cargo: "fod" }
+  containers = [acid(short("a", 1, 1)), acid(short("b", 2, 1)), misspelled, short("d", 2, 2)]
+  expect on_leg(0, keeping("acid", "food", 2), containers) == []
+  expect unlisted_cargo(keeping("acid", "food", 2), containers) == ["fod"]
+}
+
+test "the search stops after 10,000 pairs, and says so" {
+  foods = each(100, 101)
+  containers = List.filled(100, acid(short("a", 1, 1))) + List.filled(foods, food(short("b", 2, 1)))
+  found = close_pairs(keeping("acid", "food", 2), containers)
+  expect found.pairs.size == 10_000 and found.is_complete == (foods == 100)
+}

@@ -1,5 +1,6 @@
 // All that's found about one layout, leg by leg.
 import json { Json }
+import ./moves
 import ./placement
 import ./power
 import ./separation
@@ -18,10 +19,14 @@ pub data LegReport {
   is_complete: Bool,  // false if the leg may have more violations than are listed
 }
 
+pub data PortReport { port: Name, extra_moves: Size, moved: List<Name> }
+
 pub data Report is Json {
   is_acceptable: Bool,  // whether it can be saved as a plan
   is_legal: Bool,       // whether it has no violation at all
+  extra_moves: Int,
   legs: List<LegReport>,
+  ports: List<PortReport>,
   unlisted_cargo: List<Cargo>,
 }
 
@@ -46,6 +51,12 @@ pub fn on(ship: Ship, voyage: Voyage) -> Report {
     })
   }
 
+  ports = List.filled_by(voyage.ports.size, port => {
+    moved = moves.extra_at(voyage.containers, port)
+    PortReport { port: voyage.ports[port], extra_moves: moved.size, moved }
+  })
+
+  extra_moves = ports.sum(call => call.extra_moves)
   unlisted_cargo = separation.unlisted_cargo(ship, voyage.containers)
-  Report { is_acceptable, is_legal, legs, unlisted_cargo }
+  Report { is_acceptable, is_legal, extra_moves, legs, ports, unlisted_cargo }
 }

@@ -36,3 +36,11 @@ test "if the search for close pairs was cut short, no leg claims to be complete"
   expect on(ship, voyage_of([acid, acid])).legs.all(leg => leg.is_complete)
   expect on(ship, voyage_of(List.filled(200, acid))).legs.all(leg => not leg.is_complete)
 }
+
+test "extra moves are listed at each port and added up, and aren't violations" {
+  bases = [short("a", 1, 1, 0, 1), short("b", 1, 1, 1, 2), short("c", 1, 1, 2, 3)]
+  report = on(small_ship(), voyage_of(bases + [short("lid", 1, 2, 0, 3)]))
+  expect report.ports.map(call => "{call.port} {call.extra_moves}") == ["A 0", "B 1", "C 1", "D 0"]
+  expect report.ports[1].moved == ["lid"]
+  expect report.extra_moves == 2 and report.is_legal
+}

@@ -87,3 +87,27 @@ pub spec fn breaks(line: Separation, a: Container, b: Container) -> Bool {
 pub spec fn is_too_close(ship: Ship, a: Container, b: Container) -> Bool {
   any line in ship.separations { breaks(line, a, b) or breaks(line, b, a) }
 }
+
+pub spec fn share_a_stack(a: Container, b: Container) -> Bool {
+  a.row == b.row
+    and (a.bay == b.bay
+      or (a.length is :long and a.bay + 1 == b.bay)
+      or (b.length is :long and b.bay + 1 == a.bay))
+}
+
+// The crane lifts a box that arrives at a port if it's discharged there, or if it's above another
+// that the crane lifts.
+pub spec fn is_lifted(container: Container, containers: [Container], port: Int) -> Bool {
+  decreases container.tier
+
+  sails(container, port - 1)
+    and (container.discharge == port or any below in containers {
+      below.tier < container.tier
+        and share_a_stack(container, below)
+        and is_lifted(below, containers, port)
+    })
+}
+
+pub spec fn is_extra_move(container: Container, containers: [Container], port: Int) -> Bool {
+  is_lifted(container, containers, port) and container.discharge != port
+}

@@ -1,5 +1,6 @@
 // These tests run the real server on a simulated network, disk and clock.
 import json
+import tasks
 import server/scenarios { TestClient, anonymous, as_user, kill, start }
 import ./ship { Bay, Name, Tier }
 import ./voyage_form { ContainerForm, VoyageForm }
@@ -144,5 +145,73 @@ test "a check needs a known ship and a layout that makes sense" with scenarios {
     expect ann.post("/ships/ghost/check", layout([])).status() == 404
     reply = ann.post("/ships/ada/check", layout([ContainerForm { ..box("a", 1, 1), to: "Lima" }]))
     expect reply.status() == 400 and reply.text_at("field") == "containers[0].to"
+  })
+}
+
+fn two_high() -> Text { layout([box("base", 1, 1), box("top", 1, 2)]) }
+
+test "a plan without full support on every leg is refused, with its report" with scenarios {
+  with_fleet((_, ann) => {
+    refusal = ann.put("/ships/ada/plans/v1", loses_support())
+    expect refusal.status() == 422 and refusal.text_at("error") == "not_acceptable"
+    expect refusal.text_at("report.legs.1.violations.0.kind") == "unsupported"
+
+    expect ann.put("/ships/ada/plans/v1", two_high()).status() == 201
+    expect ann.put("/ships/ghost/plans/v1", two_high()).status() == 404
+  })
+}
+
+test "a plan that's only overweight is saved, and the reply says what's wrong" with scenarios {
+  with_fleet((_, ann) => {
+    reply = ann.put("/ships/ada/plans/v1", layout([ContainerForm { ..box("a", 1, 1), kg: 50_001 }]))
+    expect reply.status() == 201 and reply.json_at("is_legal") == "false"
+    expect reply.json_at("legs.0.violations")
+      == `[{"kind":"overweight","stack":{"bay":1,"row":1},"kg":50001,"max_kg":50000}]`
+  })
+}
+
+test "a plan is replaced by its author or the office, and stays its author's" with scenarios {
+  with_fleet((office, ann) => {
+    expect ann.put("/ships/ada/plans/v1", two_high()).status() == 201
+    expect add_planner(office, "bo").put("/ships/ada/plans/v1", layout([])).status() == 403
+    expect office.put("/ships/ada/plans/v1", layout([])).status() == 200
+    expect ann.put("/ships/ada/plans/v1", two_high()).status() == 200
+  })
+}
+
+test "a ship that has plans can get new limits, but keeps its slots" with scenarios {
+  with_fleet((office, ann) => {
+    expect ann.put("/ships/ada/plans/v1", two_high()).status() == 201
+    expect office.put("/ships/ada", ada.replace("50000", "15000")).status() == 204
+    for refusal in [office.put("/ships/ada", lowered_ada()), office.delete("/ships/ada")] {
+      expect refusal.status() == 409 and refusal.text_at("error") == "has_plans"
+    }
+  })
+}
+
+fn lowered_ada() -> Text { ada.replace(`"top_tier":3`, `"top_tier":1`) }
+
+test "when a plan races with the removal of its slots, only one is saved" with scenarios {
+  with_fleet((office, ann) => {
+    statuses = simulate(only: [], () => tasks.map_index(2, i => {
+      if i == 0 {
+        ann.put("/ships/ada/plans/v1", two_high()).status()
+      } else {
+        office.put("/ships/ada", lowered_ada()).status()
+      }
+    }))
+
+    expect statuses is [201, 409] | [409, 204] | [422, 204]
+  })
+}
+
+test "when two planners take the same name at once, one is refused" with scenarios {
+  with_fleet((office, ann) => {
+    planners = [ann, add_planner(office, "bo")]
+    statuses = simulate(
+      only: [],
+      () => tasks.map_index(2, i => planners[i].put("/ships/ada/plans/v1", two_high()).status()),
+    )
+    expect statuses.sorted() == [201, 403]
   })
 }

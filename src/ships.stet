@@ -5,7 +5,7 @@ import server/http { Request, Response, SignedIn, Staff }
 import server/verbs { Verbs }
 import ./ship { Name }
 import ./ship_form { ShipForm }
-import ./state { database }
+import ./state { State, database }
 
 pub fn add_routes(edit router: http.Router<Text>) {
   router.read("GET /ships", list)
@@ -28,6 +28,7 @@ fn save(caller: Staff<Text>, request: Request, name: Name, form: ShipForm) -> Re
   ship = form.to_ship()
   database.write(request, caller, (state, _) => {
     is_new = not state.ships.has(name)
+    if state.ships.get(name)?.hull != ship.hull { refuse_if_planned(state, name) }
     state.ships.put(name, ship)
     http.empty(if is_new { 201 } else { 204 })
   })
@@ -36,7 +37,17 @@ fn save(caller: Staff<Text>, request: Request, name: Name, form: ShipForm) -> Re
 fn delete(caller: Staff<Text>, request: Request, name: Name) -> Response {
   database.write(request, caller, (state, _) => {
     if not state.ships.has(name) { fail error.not_found() }
+    refuse_if_planned(state, name)
     state.ships.remove(name)
     http.empty(204)
   })
+}
+
+fn refuse_if_planned(state: State, name: Str) {
+  if state.plans.count_under(name) > 0 {
+    fail error.conflict(
+      "the ship's plans rely on its slots, so delete them first",
+      code: "has_plans",
+    )
+  }
 }

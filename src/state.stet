@@ -2,29 +2,70 @@
 import server/saved_state { Tx }
 import server/store
 import ./access
+import ./plan { Plan }
 import ./ship { Ship }
 
-pub type State { pub ships: store.Table<Text, Ship> = store.Table() }
+// `author` is the id of the member who first saved it. The plan stays if they're removed.
+pub data SavedPlan { author: Text, plan: Plan }
+
+pub data PlanIndexes { author: store.Index<Text> }
+
+pub PlanIndexes is store.Indexes<(Text, Text), SavedPlan> {
+  fn add_keys(edit self, _key: (Text, Text), saved: SavedPlan) { @author.add(saved.author) }
+}
+
+pub type State {
+  pub ships: store.Table<Text, Ship> = store.Table(),
+
+  // The key is the ship's name and the plan's.
+  pub plans: store.Table<(Text, Text), SavedPlan, store.InMemory, PlanIndexes> = store.Table(),
+}
+
 pub State is store.Tables
 
 pub const database = saved_state.Database<State>.new()
 
 const max_ships = 1_000
+const max_plans_per_author = 500
 
 pub State is saved_state.Stored {
   keeps_members = true
 
   fn rules(before: State, after: State, edit tx: Tx) {
     // A new table won't compile until it's listed here.
-    State { ships } = after
+    State { ships, plans } = after
+
+    // A Plan stands on its own hull, so these two rules keep every stored plan standing on its
+    // ship.
+    fits_ship = plans.all_changes(before.plans, ((ship_name, _), _, now) => {
+      now is none or ships.get(ship_name)?.hull == now?.plan.hull
+    })
+
+    tx.guard_rule("a plan was accepted for its ship's slots", fits_ship)
+
+    keeps_slots = ships.all_changes(before.ships, (name, was, now) => {
+      plans.count_under(name) == 0 or was?.hull == now?.hull
+    })
+
+    tx.guard_rule("a ship keeps its slots while it has plans", keeps_slots)
 
     by_office = ships.all_changes(before.ships, (_, _, _) => access.is_office(tx.role))
     tx.guard_rule("only the fleet office changes a ship", by_office)
+
+    by_author = plans.all_old_rows(before.plans, saved => access.may_change_plan(tx, saved.author))
+      and plans.all_new_values(before.plans, saved => saved.author, id => id == tx.user_id)
+    tx.guard_rule("only its author or the fleet office changes a plan", by_author)
 
     tx.guard_rule(
       "the fleet has at most 1,000 ships",
       ships.size() <= max_ships,
       message: "The fleet already has 1,000 ships.",
+    )
+
+    tx.guard_rule(
+      "a member has at most 500 plans",
+      plans.count_by(it => it.author, tx.user_id) <= max_plans_per_author,
+      message: "You already have 500 plans.",
     )
   }
 }

@@ -1,7 +1,9 @@
 // These tests run the real server on a simulated network, disk and clock.
 import json
 import tasks
-import server/scenarios { TestClient, anonymous, as_user, kill, start }
+import server/access_test { Customer }
+import server/request_search
+import server/scenarios { Reply, TestClient, anonymous, as_user, kill, start }
 import ./ship { Bay, Name, Tier }
 import ./voyage_form { ContainerForm, VoyageForm }
 
@@ -23,7 +25,7 @@ fn add_planner(office: TestClient, name: Str) -> TestClient {
 // Three bays of one row, with an outlet at the bottom of the first.
 const ada = `{"stacks":[`
   + `{"bay":1,"row":1,"top_tier":3,"max_kg":50000,"outlet_tiers":[1]},`
-  + `{"bay":2,"row":1,"top_tier":3,"max_kg":50000},{"bay":3,"row":1,"top_tier":3,"max_kg":50000}],`
+  + `{"bay":2,"row":1,"top_tier":3,"max_kg":50000},{"bay":3,"row":1,"bottom_tier":1,"top_tier":3,"max_kg":50000}],`
   + `"separations":[{"first":"acid","second":"food","distance":2}]}`
 
 test "the office saves a ship, which survives a crash" with scenarios {
@@ -214,4 +216,103 @@ test "when two planners take the same name at once, one is refused" with scenari
     )
     expect statuses.sorted() == [201, 403]
   })
+}
+
+test "plans are listed and shown to every planner, and deleted by their author or the office"
+    with scenarios {
+  with_fleet((office, ann) => {
+    bo = add_planner(office, "bo")
+    for name in ["v1", "v2"] {
+      expect ann.put("/ships/ada/plans/{name}", two_high()).status() == 201
+    }
+
+    ann_id = bo.get("/planners").text_at("planners.0.id")
+    expect bo.get("/ships/ada/plans").json_at("plans.1")
+      == json.object().put("name", "v2").put("author", ann_id).put("containers", 2).finish()
+    expect bo.get("/ships/ada/plans/v1").body == two_high()
+
+    expect bo.delete("/ships/ada/plans/v1").status() == 403
+    expect ann.delete("/ships/ada/plans/v1").status() == 204
+    expect ann.delete("/ships/ada/plans/v1").status() == 404
+    expect ann.get("/ships/ada/plans/v1/report").status() == 404
+
+    // A plan outlasts its author's account.
+    expect office.delete("/planners/{ann_id}").status() == 204
+    expect office.delete("/ships/ada/plans/v2").status() == 204
+    expect office.delete("/ships/ada").status() == 204
+    expect bo.get("/ships/ada/plans").status() == 404
+  })
+}
+
+test "a refused plan leaves the saved one as it was" with scenarios {
+  with_fleet((_, ann) => {
+    expect ann.put("/ships/ada/plans/v1", two_high()).status() == 201
+    expect ann.put("/ships/ada/plans/{each("v1", "v2")}", loses_support()).status() == 422
+    expect ann.get("/ships/ada/plans/v1").body == two_high()
+    expect ann.get("/ships/ada/plans").int_at("plans.size") == 1
+  })
+}
+
+test "a saved plan's report follows the ship's latest table" with scenarios {
+  with_fleet((office, ann) => {
+    acid = ContainerForm { ..box("a", 1, 1), cargo: "acid" }
+    food = ContainerForm { ..box("b", 3, 1), cargo: "food" }
+    expect ann.put("/ships/ada/plans/v1", layout([acid, food])).json_at("is_legal") == "true"
+
+    expect office.put("/ships/ada", ada.replace(`"distance":2`, `"distance":3`)).status() == 204
+    expect ann.get("/ships/ada/plans/v1/report").json_at("legs.1.violations")
+      == `[{"kind":"too_close","container":"a","other":"b","distance":2,"required":3}]`
+  })
+}
+
+fn save_plan(planner: TestClient, number: Int) -> Reply {
+  planner.with_header("idempotency-key", "key-{number}")
+    .put("/ships/ada/plans/{number}", two_high())
+}
+
+// This runs many times, each with a different crash, power loss or disk fault.
+test "whatever fails, an acknowledged plan is kept whole, and a retry gets the same reply"
+    with scenarios {
+  with_fleet((_, ann) => {
+    replies = simulate(() => tasks.map_index(2, number => save_plan(ann, number)))
+    for number, reply in replies {
+      if reply.end is :status(201) {
+        expect ann.get("/ships/ada/plans/{number}").body == two_high()
+      }
+
+      expect save_plan(ann, number).status() == 201
+    }
+
+    expect ann.get("/ships/ada/plans").int_at("plans.size") == 2
+  })
+}
+
+// The next two tests find each route by themselves. This gives them requests that work.
+fn set_up_planner(name: Str) -> Customer {
+  office = log_in("office")
+  change =
+    json.object().put("old_password", "{name} password").put("password", "{name} new password")
+  planner = as_user(name).with_login(add_planner(office, name).post("/password", change.finish()))
+  for ship_name in [name, "{name}-idle"] {
+    expect office.put("/ships/{ship_name}", ada).status() == 201
+  }
+
+  expect planner.post("/ships/{name}/check", two_high()).status() == 200
+  expect planner.put("/ships/{name}/plans/{name}-plan", two_high()).status() == 201
+  Customer {
+    people: [planner],
+    staff: [office],
+    staff_only: ["PUT DELETE /ships/:name", "POST /planners", "DELETE /planners/:id"],
+  }
+}
+
+// The fleet is shared, so what this finds is a route that's open to a guest or the wrong role.
+test "guests see nothing, and planners can't use the office's routes" with scenarios {
+  set_time_limit(5m)
+  access_test.run(with_server, set_up_planner, [:shared("/*")])
+}
+
+test "no sequence of requests breaks a rule, panics or gets a 500" (seed: request_search.Seed)
+    with scenarios {
+  request_search.run(with_server, seed, set_up_planner)
 }

@@ -4,19 +4,23 @@ import json { Json }
 import server/http { Request, Response, SignedIn }
 import server/verbs { Verbs }
 import ./access
-import ./plan
+import ./plan { Plan }
 import ./report { Report }
 import ./ship { Name }
-import ./state { SavedPlan, database }
+import ./state { SavedPlan, State, database }
 import ./voyage_form { VoyageForm }
 
 // These leave room for the largest voyage.
 const whole_voyage = http.Options { max_body: 20 << 20, cpu: 10s }
 
 pub fn add_routes(edit router: http.Router<Text>) {
+  router.read("GET /ships/:ship_name/plans", list)
+  router.write("DELETE /ships/:ship_name/plans/:name", delete)
   router.with(whole_voyage, group => {
     group.read("POST /ships/:ship_name/check", check_layout)
     group.write("PUT /ships/:ship_name/plans/:name", save)
+    group.read("GET /ships/:ship_name/plans/:name", show)
+    group.read("GET /ships/:ship_name/plans/:name/report", show_report)
   })
 }
 
@@ -61,9 +65,51 @@ fn save(
       )
     }
 
-    author = state.plans.read((ship_name, name), saved => copy saved.author)
+    author = author_of(state, ship_name, name)
     if author is some(id) { access.permit_plan_change(tx, id) }
     state.plans.put((ship_name, name), SavedPlan { author: author else tx.user_id, plan: new_plan })
     http.json(if author is none { 201 } else { 200 }, body)
   })
+}
+
+fn delete(caller: SignedIn<Text>, request: Request, ship_name: Name, name: Name) -> Response {
+  database.write(request, caller, (state, tx) => {
+    access.permit_plan_change(tx, author_of(state, ship_name, name) else fail error.not_found())
+    state.plans.remove((ship_name, name))
+    http.empty(204)
+  })
+}
+
+fn author_of(state: State, ship_name: Str, name: Str) -> Text? {
+  state.plans.read((ship_name, name), saved => copy saved.author)
+}
+
+data PlanSummary { name: Text, author: Text, containers: Size }
+data PlanList is Json { plans: List<PlanSummary> }
+
+fn list(_: SignedIn<Text>, request: Request, ship_name: Name) -> PlanList {
+  database.read(request, state => {
+    if not state.ships.has(ship_name) { fail error.not_found() }
+    plans = state.plans.all().under(ship_name).map(row => {
+      (name, saved) = (row.key().1, row.value())
+      PlanSummary { name, author: saved.author, containers: saved.plan.voyage.containers.size }
+    })
+
+    PlanList { plans }
+  })
+}
+
+fn show(_: SignedIn<Text>, request: Request, ship_name: Name, name: Name) -> VoyageForm {
+  database.read(request, state => VoyageForm.of(find_plan(state, ship_name, name).voyage))
+}
+
+// A report isn't stored, so it always goes by the ship's latest limits.
+fn show_report(_: SignedIn<Text>, request: Request, ship_name: Name, name: Name) -> Report {
+  database.read(request, state => {
+    report.on(error.found(state.ships.get(ship_name)), find_plan(state, ship_name, name).voyage)
+  })
+}
+
+fn find_plan(state: State, ship_name: Str, name: Str) -> Plan {
+  error.found(state.plans.get((ship_name, name))).plan
 }

@@ -201,3 +201,44 @@ pub fn unlisted_cargo(ship: Ship, containers: [Container]) -> List<Cargo> {
   listed = Set.of(ship.separations.flat_map(line => [line.first, line.second]))
   Set.of(containers.filter_map(container => container.cargo)).difference(listed).keys()
 }
+
+// The candidates, which all have this cargo, that wouldn't be too close to any of the containers.
+pub fn those_kept_apart(
+  ship: Ship,
+  containers: [Container],
+  cargo: Cargo?,
+  candidates: [Container],
+) -> List<Container> {
+  proved require every placed in candidates { placed.cargo == cargo }
+  claim every placed: Container {
+    result.has(placed)
+      == (candidates.has(placed)
+        and every other in containers { not is_too_close(ship, placed, other) })
+  }
+
+  var kept = copy candidates
+  for done, line in ship.separations {
+    invariant every placed: Container {
+      kept.has(placed)
+        == (candidates.has(placed) and every k in 0..done {
+          every other in containers {
+            not breaks(ship.separations[k], placed, other)
+              and not breaks(ship.separations[k], other, placed)
+          }
+        })
+    }
+
+    avoided = if cargo == line.first {
+      line.second
+    } else if cargo == line.second {
+      line.first
+    } else {
+      continue
+    }
+
+    others = containers.filter(other => other.cargo == avoided)
+    kept.retain(placed => not others.any(other => come_within(placed, other, line.distance)))
+  }
+
+  kept
+}

@@ -111,3 +111,27 @@ pub spec fn is_lifted(container: Container, containers: [Container], port: Int) 
 pub spec fn is_extra_move(container: Container, containers: [Container], port: Int) -> Bool {
   is_lifted(container, containers, port) and container.discharge != port
 }
+
+// On this leg, the slots that one more container would occupy are the ship's, free and supported,
+// and it overloads no stack.
+pub spec fn fits_on_leg(ship: Ship, containers: [Container], leg: Int, extra: Container) -> Bool {
+  every slot: Slot {
+    if occupies(extra, slot) {
+      has_slot(ship.hull, slot)
+        and is_supported(ship.hull, containers, leg, slot)
+        and (every other in containers { not (sails(other, leg) and occupies(other, slot)) })
+        and not is_overweight(
+          ship,
+          Place { bay: slot.bay, row: slot.row },
+          containers + [extra],
+          leg,
+        )
+    }
+  }
+}
+
+pub spec fn may_add(ship: Ship, containers: [Container], extra: Container) -> Bool {
+  not lacks_power(ship, extra)
+    and (every other in containers { not is_too_close(ship, extra, other) })
+    and every leg in extra.load..extra.discharge { fits_on_leg(ship, containers, leg, extra) }
+}

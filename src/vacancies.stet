@@ -1,0 +1,149 @@
+// The slots where one more container could go, with no other moved.
+import json { Json }
+import ./moves
+import ./placement { Holders }
+import ./power
+import ./separation
+import ./ship { Bay, Cargo, Hull, Kg, Place, Row, Ship, Slot, Tier }
+import ./terms { breaks, fits_on_leg, has_slot, is_too_close, is_overweight, may_add, stands }
+import ./voyage { Container, Length, PortNumber }
+import ./weight { Loads }
+
+// A container that has no position yet.
+pub data Extra {
+  length: Length,
+  kg: Kg,
+  is_reefer: Bool,
+  cargo: Cargo?,
+  load: PortNumber,
+  discharge: PortNumber,
+} where load < discharge
+
+pub fn Extra.at(self, bay: Bay, row: Row, tier: Tier) -> Container {
+  Extra { length, kg, is_reefer, cargo, load, discharge } = self
+  Container { id: "extra", length, bay, row, tier, kg, is_reefer, cargo, load, discharge }
+}
+
+// The extra container in each position that's legal for its whole trip.
+pub fn legal_positions(ship: Ship, containers: [Container], extra: Extra) -> List<Container> {
+  claim every placed in result {
+    placed == extra.at(placed.bay, placed.row, placed.tier) and may_add(ship, containers, placed)
+  }
+
+  claim every bay: Bay {
+    every row: Row {
+      every tier: Tier {
+        if may_add(ship, containers, extra.at(bay, row, tier)) {
+          result.has(extra.at(bay, row, tier))
+        }
+      }
+    }
+  }
+
+  everywhere = in_every_slot(ship.hull, extra)
+  var candidates = everywhere.filter(placed => not power.is_unpowered(ship, placed))
+  for leg in extra.load..extra.discharge {
+    invariant every placed in candidates {
+      everywhere.has(placed)
+        and not power.is_unpowered(ship, placed)
+        and every done in extra.load..leg { fits_on_leg(ship, containers, done, placed) }
+    }
+
+    invariant every placed in everywhere {
+      if may_add(ship, containers, placed) { candidates.has(placed) }
+    }
+
+    holders = placement.holders_on(containers, leg)
+    loads = weight.loads_on(containers, leg)
+    prove every placed in candidates {
+      (can_take(ship, holders, loads, placed, placed.front())
+          and can_take(ship, holders, loads, placed, placed.back()))
+        == fits_on_leg(ship, containers, leg, placed)
+    }
+
+    candidates.retain(placed => {
+      can_take(ship, holders, loads, placed, placed.front())
+        and can_take(ship, holders, loads, placed, placed.back())
+    })
+  }
+
+  separation.those_kept_apart(ship, containers, extra.cargo, candidates)
+}
+
+// Taking a slot that's offered never gets a plan refused, and never overloads a stack.
+pub proof fn an_offer_does_no_harm(
+  ship: Ship,
+  containers: [Container],
+  placed: Container,
+  leg: Int,
+) {
+  require may_add(ship, containers, placed)
+  claim if stands(ship.hull, containers, leg) { stands(ship.hull, containers + [placed], leg) }
+  claim every place: Place {
+    if is_overweight(ship, place, containers + [placed], leg) {
+      is_overweight(ship, place, containers, leg)
+    }
+  }
+}
+
+fn in_every_slot(hull: Hull, extra: Extra) -> List<Container> {
+  claim every placed in result { placed == extra.at(placed.bay, placed.row, placed.tier) }
+  claim every bay: Bay {
+    every row: Row {
+      every tier: Tier {
+        if has_slot(hull, Slot { bay, row, tier }) { result.has(extra.at(bay, row, tier)) }
+      }
+    }
+  }
+
+  var found = List<Container>()
+  for place, tiers in hull.stacks {
+    invariant every bay: Bay {
+      every row: Row {
+        every tier: Tier {
+          if has_slot(hull, Slot { bay, row, tier }) and not _rest.has(Place { bay, row }) {
+            found.has(extra.at(bay, row, tier))
+          }
+        }
+      }
+    }
+
+    spec before = found
+    for tier in tiers.bottom..tiers.top + 1 {
+      invariant every placed in before { found.has(placed) }
+      invariant every lower in tiers.bottom..tier {
+        found.has(extra.at(place.bay, place.row, lower))
+      }
+
+      found.push(extra.at(place.bay, place.row, tier))
+    }
+  }
+
+  found
+}
+
+// Whether one of the container's slots is free and supported, and its stack can bear more.
+fn can_take(ship: Ship, holders: Holders, loads: Loads, placed: Container, slot: Slot) -> Bool {
+  if holders.has(slot) or placement.footing(ship.hull, holders, slot) is not :firm { return false }
+  max_kg = ship.weight_limits.get(slot.place()) else return true
+  (loads.get(slot.place()) else 0) + weight.share(placed) <= 2 * max_kg
+}
+
+// `extra_moves` is how many the container would add to the voyage.
+pub data Vacancy is Json { bay: Bay, row: Row, tier: Tier, extra_moves: Size }
+
+// The legal slots, with those that add the fewest moves first. `containers` have to be an accepted
+// plan's. Nothing is then above a free slot, so the only moves that it adds are its own.
+pub fn find(ship: Ship, containers: [Container], extra: Extra) -> List<Vacancy> {
+  positions = legal_positions(ship, containers, extra)
+  var found =
+    positions.map(it => Vacancy { bay: it.bay, row: it.row, tier: it.tier, extra_moves: 0 })
+  for port in extra.load + 1..extra.discharge {
+    depths = moves.depths_at(containers, port)
+    for at, placed in positions {
+      if moves.is_in_the_way(placed, port, depths) { found[at].extra_moves += 1 }
+    }
+  }
+
+  found.sorted_by(it => (it.extra_moves, it.bay, it.row, it.tier))
+}

@@ -1,0 +1,57 @@
+import ./samples { long, short, slot_at, small_ship }
+import ./ship { Separation }
+
+const dry = Extra {
+  length: :short,
+  kg: 10_000,
+  is_reefer: false,
+  cargo: none,
+  load: 0,
+  discharge: 2,
+}
+
+// The bay and tier of each slot that's offered in the first row.
+fn offered(containers: [Container], extra: Extra, ship: Ship = small_ship()) -> List<(Int, Int)> {
+  find(ship, containers, extra).filter(it => it.row == 1).map(it => (Int(it.bay), Int(it.tier)))
+}
+
+test "a container goes on top of each stack that has room" {
+  full = List.filled_by(4, i => short("{i}", 2, i + 1))
+  expect offered(full + [short("a", 1, 1)], dry) == [(1, 2), (3, 1), (4, 1)]
+}
+
+test "a long container needs two level stacks" {
+  containers = [short("a", 1, 1), short("b", 2, 1)]
+  expect offered(containers, Extra { ..dry, length: :long }) == [(1, 2), (3, 1)]
+}
+
+test "a slot has to be free and supported on every leg of the trip, and no other" {
+  containers = [short("leaves", 1, 1, 0, 1), short("comes", 2, 1, 1, 2)]
+  expect offered(containers, dry) == [(3, 1), (4, 1)]
+  expect offered(containers, Extra { ..dry, discharge: 1 }) == [(1, 2), (2, 1), (3, 1), (4, 1)]
+}
+
+test "both stacks have to bear a long container" {
+  containers = [long("a", 1, 1), Container { ..short("b", 3, 1), kg: 45_000 }]
+  expect offered(containers, Extra { ..dry, length: :long }) == [(1, 2), (2, 2)]
+  expect offered(containers, Extra { ..dry, length: :long, kg: 10_001 }) == [(1, 2)]
+}
+
+test "a refrigerated container is offered only slots with power" {
+  ship = Ship { ..small_ship(), outlets: Set.of([slot_at(2, 1), slot_at(4, 2)]) }
+  expect offered([], Extra { ..dry, is_reefer: true }, ship) == [(2, 1)]
+  expect offered([], Extra { ..dry, is_reefer: true, length: :long }, ship) == [(1, 1), (2, 1)]
+}
+
+test "cargo is kept from what's loaded later, whichever way the table lists the pair" {
+  (first, second) = each(("acid", "food"), ("food", "acid"))
+  ship = small_ship([Separation { first, second, distance: 2 }])
+  food = Container { ..short("a", 4, 1, 1, 2), cargo: "food" }
+  expect offered([food], Extra { ..dry, cargo: "acid", length: :long }, ship) == [(1, 1)]
+}
+
+test "a slot that would block unloading is legal, and comes last with its cost" {
+  found = find(small_ship(), [short("a", 1, 1, 0, 1), short("b", 1, 1, 1, 2)], dry)
+  expect found.last() == Vacancy { bay: 1, row: 1, tier: 2, extra_moves: 1 }
+  expect found.count(it => it.extra_moves == 0) == 7
+}

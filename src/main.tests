@@ -299,6 +299,7 @@ fn set_up_planner(name: Str) -> Customer {
 
   expect planner.post("/ships/{name}/check", two_high()).status() == 200
   expect planner.put("/ships/{name}/plans/{name}-plan", two_high()).status() == 201
+  expect planner.post("/ships/{name}/plans/{name}-plan/slots", extra_box).status() == 200
   Customer {
     people: [planner],
     staff: [office],
@@ -315,4 +316,27 @@ test "guests see nothing, and planners can't use the office's routes" with scena
 test "no sequence of requests breaks a rule, panics or gets a 500" (seed: request_search.Seed)
     with scenarios {
   request_search.run(with_server, seed, set_up_planner)
+}
+
+const extra_box = `{"length":"short","kg":10000,"from":"Oslo","to":"Riga"}`
+
+test "legal slots are listed for an extra container, cheapest first" with scenarios {
+  with_fleet((_, ann) => {
+    leaves = ContainerForm { ..box("leaves", 1, 1), to: "Kiel" }
+    comes = ContainerForm { ..box("comes", 1, 1), from: "Kiel" }
+    acid = ContainerForm { ..box("acid", 3, 1), cargo: "acid" }
+    expect ann.put("/ships/ada/plans/v1", layout([leaves, comes, acid])).status() == 201
+
+    path = "/ships/ada/plans/v1/slots"
+    expect ann.post(path, extra_box).int_at("slots.size") == 3
+    expect ann.post(path, extra_box.replace(`"kg"`, `"cargo":"food","kg"`)).body
+      == `{"slots":[{"bay":1,"row":1,"tier":2,"extra_moves":1}],"unlisted_cargo":[]}`
+    expect ann.post(path, extra_box.replace(`"kg"`, `"cargo":"fod","kg"`)).json_at("unlisted_cargo")
+      == `["fod"]`
+    expect ann.post(path, extra_box.replace(`"kg"`, `"reefer":true,"kg"`)).json_at("slots") == "[]"
+
+    expect ann.post(path, extra_box.replace(`"kg"`, `"refer":true,"kg"`)).status() == 400
+    expect ann.post(path, extra_box.replace("Riga", "Oslo")).text_at("field") == "to"
+    expect ann.post("/ships/ada/plans/v2/slots", extra_box).status() == 404
+  })
 }

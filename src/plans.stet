@@ -6,9 +6,11 @@ import server/verbs { Verbs }
 import ./access
 import ./plan { Plan }
 import ./report { Report }
-import ./ship { Name }
+import ./separation
+import ./ship { Cargo, Name }
 import ./state { SavedPlan, State, database }
-import ./voyage_form { VoyageForm }
+import ./vacancies { Vacancy }
+import ./voyage_form { ExtraForm, VoyageForm }
 
 // These leave room for the largest voyage.
 const whole_voyage = http.Options { max_body: 20 << 20, cpu: 10s }
@@ -21,6 +23,7 @@ pub fn add_routes(edit router: http.Router<Text>) {
     group.write("PUT /ships/:ship_name/plans/:name", save)
     group.read("GET /ships/:ship_name/plans/:name", show)
     group.read("GET /ships/:ship_name/plans/:name/report", show_report)
+    group.read("POST /ships/:ship_name/plans/:name/slots", list_slots)
   })
 }
 
@@ -112,4 +115,24 @@ fn show_report(_: SignedIn<Text>, request: Request, ship_name: Name, name: Name)
 
 fn find_plan(state: State, ship_name: Str, name: Str) -> Plan {
   error.found(state.plans.get((ship_name, name))).plan
+}
+
+data VacancyList is Json { slots: List<Vacancy>, unlisted_cargo: List<Cargo> }
+
+fn list_slots(
+  _: SignedIn<Text>,
+  request: Request,
+  ship_name: Name,
+  name: Name,
+  form: ExtraForm,
+) -> VacancyList {
+  database.read(request, state => {
+    ship = error.found(state.ships.get(ship_name))
+    voyage = find_plan(state, ship_name, name).voyage
+    extra = form.to_extra(voyage)
+    VacancyList {
+      slots: vacancies.find(ship, voyage.containers, extra),
+      unlisted_cargo: separation.unlisted_cargo(ship, [extra.cargo]),
+    }
+  })
 }

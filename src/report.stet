@@ -57,6 +57,6 @@ pub fn on(ship: Ship, voyage: Voyage) -> Report {
   })
 
   extra_moves = ports.sum(call => call.extra_moves)
-  unlisted_cargo = separation.unlisted_cargo(ship, voyage.containers)
+  unlisted_cargo = separation.unlisted_cargo(ship, voyage.containers.map(it => it.cargo))
   Report { is_acceptable, is_legal, extra_moves, legs, ports, unlisted_cargo }
 }

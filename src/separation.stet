@@ -197,9 +197,9 @@ pub fn ClosePairs.violations(self, containers: [Container], leg: Int) -> List<Vi
 
 // The cargo types that the ship's table doesn't mention. Nothing is kept from them, so a planner
 // should see that none is a misspelling.
-pub fn unlisted_cargo(ship: Ship, containers: [Container]) -> List<Cargo> {
+pub fn unlisted_cargo(ship: Ship, cargoes: [Cargo?]) -> List<Cargo> {
   listed = Set.of(ship.separations.flat_map(line => [line.first, line.second]))
-  Set.of(containers.filter_map(container => container.cargo)).difference(listed).keys()
+  Set.of(cargoes.filter_map(cargo => cargo)).difference(listed).keys()
 }
 
 // The candidates, which all have this cargo, that wouldn't be too close to any of the containers.

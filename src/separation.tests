@@ -47,7 +47,7 @@ test "cargo that the table doesn't pair may touch, and an unknown type is pointe
   misspelled = Container { ..short("c", 3, 1), cargo: "fod" }
   containers = [acid(short("a", 1, 1)), acid(short("b", 2, 1)), misspelled, short("d", 2, 2)]
   expect on_leg(0, keeping("acid", "food", 2), containers) == []
-  expect unlisted_cargo(keeping("acid", "food", 2), containers) == ["fod"]
+  expect unlisted_cargo(keeping("acid", "food", 2), containers.map(it => it.cargo)) == ["fod"]
 }
 
 test "the search stops after 10,000 pairs, and says so" {

@@ -2,6 +2,7 @@
 import json { Json }
 import ./input { invalid }
 import ./ship { Bay, Cargo, Kg, Name, Row, Tier }
+import ./vacancies { Extra }
 import ./voyage { Container, Length, PortNumber, Voyage, max_containers, max_ports }
 
 pub data ContainerForm is Json {
@@ -56,7 +57,7 @@ pub fn VoyageForm.to_voyage(self) -> Voyage {
 }
 
 // The numbers of the ports where a container is loaded and discharged.
-pub fn find_trip(
+fn find_trip(
   ports: [Name],
   from: Str,
   to: Str,
@@ -83,4 +84,20 @@ pub fn VoyageForm.of(voyage: Voyage) -> VoyageForm {
   })
 
   VoyageForm { ports: voyage.ports, containers }
+}
+
+// A container that a planner wants a slot for. It's a body and not a query, whose unknown fields
+// would be ignored: a misspelled "reefer" mustn't get slots without power.
+pub data ExtraForm is Json {
+  length: Length,
+  kg: Kg,
+  reefer: Bool = false,
+  cargo: Cargo? = none,
+  from: Name,
+  to: Name,
+}
+
+pub fn ExtraForm.to_extra(self, voyage: Voyage) -> Extra {
+  (load, discharge) = find_trip(voyage.ports, @from, @to)
+  Extra { length: @length, kg: @kg, is_reefer: @reefer, cargo: @cargo, load, discharge }
 }

@@ -5,6 +5,7 @@ import ./placement
 import ./power
 import ./separation
 import ./ship { Cargo, Name, Ship }
+import ./terms { is_extra_move, keeps_every_rule, stands }
 import ./violation { Violation }
 import ./voyage { Voyage }
 import ./weight
@@ -30,10 +31,46 @@ pub data Report is Json {
   unlisted_cargo: List<Cargo>,
 }
 
+spec fn is_fair(found: LegReport, ship: Ship, voyage: Voyage, leg: Int) -> Bool {
+  if keeps_every_rule(ship, voyage.containers, leg) {
+    found.violations.is_empty()
+  } else {
+    not found.violations.is_empty() or not found.is_complete
+  }
+}
+
 pub fn on(ship: Ship, voyage: Voyage) -> Report {
+  claim result.is_acceptable
+    == every leg in 0..voyage.ports.size - 1 { stands(ship.hull, voyage.containers, leg) }
+  claim result.is_legal
+    == every leg in 0..voyage.ports.size - 1 { keeps_every_rule(ship, voyage.containers, leg) }
+
+  // Each leg is judged by itself, and one that looks clean is clean.
+  claim result.legs.size == voyage.ports.size - 1
+  claim every leg, found in result.legs { is_fair(found, ship, voyage, leg) }
+
+  claim result.ports.size == voyage.ports.size
+  claim every port, found in result.ports {
+    found.extra_moves == voyage.containers.count(it => is_extra_move(it, voyage.containers, port))
+  }
+
   close_pairs = separation.close_pairs(ship, voyage.containers)
   var legs = List<LegReport>(), is_acceptable = true, is_legal = true
   for leg in 0..voyage.leg_count() {
+    invariant legs.size == leg
+    invariant is_acceptable == every done in 0..leg { stands(ship.hull, voyage.containers, done) }
+    invariant is_legal == every done in 0..leg { legs[done].violations.is_empty() }
+    invariant every done, found in legs {
+      is_fair(found, ship, voyage, done)
+        and (found.is_complete or not close_pairs.is_complete or not found.violations.is_empty())
+    }
+
+    invariant every pair in close_pairs.pairs {
+      if max(voyage.containers[pair.first].load, voyage.containers[pair.second].load) < leg {
+        not is_legal
+      }
+    }
+
     var violations = placement.violations(ship.hull, voyage.containers, leg)
     if not violations.is_empty() { is_acceptable = false }
     violations += weight.violations(ship, voyage.containers, leg)
@@ -51,6 +88,8 @@ pub fn on(ship: Ship, voyage: Voyage) -> Report {
     })
   }
 
+  prove close_pairs.is_complete
+    or (close_pairs.pairs[0].first < voyage.containers.size and not is_legal)
   ports = List.filled_by(voyage.ports.size, port => {
     moved = moves.extra_at(voyage.containers, port)
     PortReport { port: voyage.ports[port], extra_moves: moved.size, moved }

@@ -1,7 +1,7 @@
 // Cargo types that must be kept apart. A container never changes its slot, so the pairs that are
 // too close are found once for the whole voyage.
 import ./ship { Cargo, Distance, Separation, Ship }
-import ./terms { are_within, breaks, is_too_close, sail_together }
+import ./terms { are_within, breaks, is_too_close, sail_together, sails }
 import ./violation { TooClose, Violation }
 import ./voyage { Container }
 
@@ -183,6 +183,14 @@ fn in_reach(
 }
 
 pub fn ClosePairs.violations(self, containers: [Container], leg: Int) -> List<Violation> {
+  proved require every pair in @pairs {
+    pair.first < containers.size and pair.second < containers.size
+  }
+
+  claim result.is_empty() == every pair in @pairs {
+    not (sails(containers[pair.first], leg) and sails(containers[pair.second], leg))
+  }
+
   @pairs.filter_map(pair => {
     (a, b) = (containers[pair.first], containers[pair.second])
     if not a.is_aboard(leg) or not b.is_aboard(leg) { return none }

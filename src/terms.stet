@@ -135,3 +135,20 @@ pub spec fn may_add(ship: Ship, containers: [Container], extra: Container) -> Bo
     and (every other in containers { not is_too_close(ship, extra, other) })
     and every leg in extra.load..extra.discharge { fits_on_leg(ship, containers, leg, extra) }
 }
+
+pub spec fn keeps_cargo_apart(ship: Ship, containers: [Container], leg: Int) -> Bool {
+  every i, a in containers {
+    every j, b in containers {
+      if i != j and sails(a, leg) and sails(b, leg) { not is_too_close(ship, a, b) }
+    }
+  }
+}
+
+pub spec fn keeps_every_rule(ship: Ship, containers: [Container], leg: Int) -> Bool {
+  stands(ship.hull, containers, leg)
+    and (every place: Place { not is_overweight(ship, place, containers, leg) })
+    and (every container in containers {
+      not (sails(container, leg) and lacks_power(ship, container))
+    })
+    and keeps_cargo_apart(ship, containers, leg)
+}

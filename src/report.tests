@@ -1,3 +1,5 @@
+import random
+import ./model
 import ./samples { short, small_ship, voyage_of }
 import ./ship { Separation }
 import ./voyage { Container }
@@ -43,4 +45,35 @@ test "extra moves are listed at each port and added up, and aren't violations" {
   expect report.ports.map(call => "{call.port} {call.extra_moves}") == ["A 0", "B 1", "C 1", "D 0"]
   expect report.ports[1].moved == ["lid"]
   expect report.extra_moves == 2 and report.is_legal
+}
+
+fn as_model_line(violation: Violation) -> Text {
+  match violation {
+    :no_such_slot(it) => "no_such_slot {it.container} {it.slot}"
+    :slot_taken(it) => "slot_taken {it.slot}"
+    :unsupported(it) => "unsupported {it.container} {it.slot}"
+    :overweight(it) => "overweight {it.stack} {it.kg} {it.max_kg}"
+    :no_power(it) => "no_power {it.container}"
+    :too_close(it) => "too_close {[it.container, it.other].sorted()} {it.distance} {it.required}"
+  }
+}
+
+test "a report agrees with the model, on sound layouts and broken ones" (seed: u32) {
+  var rng = random.new(seed)
+  ship = model.random_ship(edit rng)
+  var containers = model.random_plan(edit rng, ship)
+  for number in 0..rng.below(4) {
+    containers.push(model.random_container(edit rng, 1_000 + number))
+  }
+
+  report = on(ship, voyage_of(containers))
+  for leg, found in report.legs {
+    expect found.violations.map(as_model_line).sorted() == model.violations(ship, containers, leg)
+  }
+
+  for port, found in report.ports {
+    expect found.moved.sorted() == model.set_aside(containers, port)
+  }
+
+  expect report.is_acceptable == model.can_stand(ship, containers)
 }

@@ -1,3 +1,5 @@
+import random
+import ./model
 import ./samples { long, short, slot_at, small_ship }
 import ./ship { Separation }
 
@@ -54,4 +56,38 @@ test "a slot that would block unloading is legal, and comes last with its cost" 
   found = find(small_ship(), [short("a", 1, 1, 0, 1), short("b", 1, 1, 1, 2)], dry)
   expect found.last() == Vacancy { bay: 1, row: 1, tier: 2, extra_moves: 1 }
   expect found.count(it => it.extra_moves == 0) == 7
+}
+
+fn model_moves(containers: [Container]) -> Int {
+  [0, 1, 2, 3].sum(port => model.set_aside(containers, port).size)
+}
+
+// The model tries the container in each slot, and sees what that does to the plan.
+test "the slots offered are those that add no violation, at the cost that's given" (seed: u32) {
+  var rng = random.new(seed)
+  ship = model.random_ship(edit rng)
+  containers = model.random_plan(edit rng, ship)
+  sample = model.random_container(edit rng, 1_000)
+  before = [0, 1, 2].map(leg => model.violations(ship, containers, leg))
+
+  var expected = List<Vacancy>()
+  for bay in 1..=5 {
+    for row in 1..=2 {
+      for tier in 1..=4 {
+        added = containers + [Container { ..sample, bay, row, tier }]
+        if [0, 1, 2].all(leg => model.violations(ship, added, leg) == before[leg]) {
+          expected.push(Vacancy {
+            bay,
+            row,
+            tier,
+            extra_moves: model_moves(added) - model_moves(containers),
+          })
+        }
+      }
+    }
+  }
+
+  Container { length, kg, is_reefer, cargo, load, discharge, .. } = sample
+  extra = Extra { length, kg, is_reefer, cargo, load, discharge }
+  expect find(ship, containers, extra) == expected.sorted_by(it => it.extra_moves)
 }

@@ -13,7 +13,7 @@ import ./vacancies { Vacancy }
 import ./voyage_form { ExtraForm, VoyageForm }
 
 // These leave room for the largest voyage.
-const whole_voyage = http.Options { max_body: 20 << 20, cpu: 10s }
+const whole_voyage = http.Options { max_body: 20 << 20, cpu: 30s }
 
 pub fn add_routes(edit router: http.Router<Text>) {
   router.read("GET /ships/:ship_name/plans", list)

@@ -79,11 +79,10 @@ pub fn on(ship: Ship, voyage: Voyage) -> Report {
     if not violations.is_empty() { is_legal = false }
 
     is_complete = violations.size <= max_listed and close_pairs.is_complete
-    violations.truncate(max_listed)
     legs.push(LegReport {
       from: voyage.ports[leg],
       to: voyage.ports[leg + 1],
-      violations,
+      violations: copy violations.first_items(max_listed),  // Truncating would keep the memory.
       is_complete,
     })
   }

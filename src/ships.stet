@@ -11,7 +11,10 @@ pub fn add_routes(edit router: http.Router<Text>) {
   router.read("GET /ships", list)
   router.read("GET /ships/:name", show)
   router.write("DELETE /ships/:name", delete)
-  router.with(http.Options { max_body: 2 << 20 }, group => group.write("PUT /ships/:name", save))
+  router.with(
+    http.Options { max_body: 4 << 20, cpu: 2s },
+    group => group.write("PUT /ships/:name", save),
+  )
 }
 
 data ShipList is Json { ships: List<Text> }

@@ -1,0 +1,108 @@
+#!/usr/bin/env python3
+"""Sends the built server the largest ship and voyages that it allows, and kills it in between."""
+import json
+import os
+import subprocess
+import time
+import urllib.error
+import urllib.request
+
+BAYS, ROWS, TIERS, CONTAINERS = 99, 40, 40, 50_000
+PORTS = [f"port {n}".ljust(64, ".") for n in range(40)]
+CARGOES = [f"type-{n}".ljust(32, "_") for n in range(500)]
+PLAN = "/ships/giant/plans/full"
+token = None
+
+
+def start():
+    settings = dict(os.environ, OFFICE_NAME="office", OFFICE_PASSWORD="a long password")
+    server = subprocess.Popen([os.environ["PROGRAM"]], env=settings, stdout=subprocess.PIPE)
+    assert server.stdout.readline(), "the server didn't start"
+    return server
+
+
+def call(method, path, body=None, status=200):
+    headers = {"Content-Type": "application/json"}
+    if token:
+        headers["Authorization"] = f"Bearer {token}"
+    data = None if body is None else json.dumps(body).encode()
+    request = urllib.request.Request(os.environ["URL"] + path, data, headers, method=method)
+    began = time.monotonic()
+    try:
+        reply = urllib.request.urlopen(request, timeout=60)
+    except urllib.error.HTTPError as refusal:
+        reply = refusal
+    text = reply.read()
+    print(f"{method} {path}: {reply.status}, {len(text)} bytes, {time.monotonic() - began:.2f} s")
+    assert reply.status == status, text[:500]
+    return json.loads(text) if text else None
+
+
+def box(number, bay, row, tier, load=0, discharge=39, **more):
+    return {"id": str(number).zfill(64), "length": "long", "bay": bay, "row": row, "tier": tier,
+            "kg": 30_000, "reefer": True, "from": PORTS[load], "to": PORTS[discharge], **more}
+
+
+def voyage(containers):
+    return {"ports": PORTS, "containers": containers}
+
+
+ship = {
+    "stacks": [{"bay": bay, "row": row, "bottom_tier": 1, "top_tier": TIERS, "max_kg": 10_000_000,
+                "outlet_tiers": list(range(1, TIERS + 1))}
+               for bay in range(1, BAYS + 1) for row in range(1, ROWS + 1)],
+    "separations": [{"first": CARGOES[0], "second": cargo, "distance": 2} for cargo in CARGOES],
+}
+
+# Long containers, tier by tier, for the whole voyage. One in eight has a cargo that's kept apart.
+slots = [(bay, row, tier) for tier in range(1, TIERS + 1)
+         for bay in range(1, BAYS, 2) for row in range(1, ROWS + 1)][:CONTAINERS - 1]
+full = [box(n, *slot) for n, slot in enumerate(slots)]
+for container in full:
+    if container["bay"] % 4 == 1 and container["row"] % 2 == 0 and container["tier"] % 2 == 1:
+        container["cargo"] = CARGOES[0]
+
+# The first box is swapped at port 20, from under the 25 others in its stack.
+full[0]["to"] = PORTS[20]
+full.append(box(CONTAINERS, 1, 1, 1, load=20))
+
+server = start()
+try:
+    token = call("POST", "/login", {"name": "office", "password": "a long password"})["token"]
+    call("PUT", "/ships/giant", ship, 201)
+    report = call("PUT", PLAN, voyage(full), 201)
+    assert report["is_legal"] and report["extra_moves"] == report["ports"][20]["extra_moves"] == 25
+
+    server.kill()
+    server.wait()
+    server = start()
+    assert call("GET", "/ships/giant") == ship
+    assert call("GET", PLAN) == voyage(full)
+    assert call("GET", PLAN + "/report") == report
+    assert call("GET", "/ships/giant/plans")["plans"][0]["containers"] == CONTAINERS
+    call("PUT", "/ships/giant", ship, 204)
+    assert call("PUT", PLAN, voyage(full)) == report
+
+    extra = {"length": "short", "kg": 1, "from": PORTS[0], "to": PORTS[39]}
+    assert len(call("POST", PLAN + "/slots", extra)["slots"]) == BAYS * ROWS
+    assert 0 < len(call("POST", PLAN + "/slots", {**extra, "cargo": CARGOES[0]})["slots"]) < BAYS * ROWS
+
+    # Every box in one slot, in the air, breaks as many rules as a layout can.
+    pile = voyage([box(n, 1, 1, 2, cargo=CARGOES[0]) for n in range(CONTAINERS)])
+    for leg in call("PUT", PLAN, pile, 422)["report"]["legs"]:
+        assert len(leg["violations"]) == 1_000 and not leg["is_complete"]
+
+    # The slowest search for close pairs: all in a few bays, and none too close.
+    spots = [(leg, bay, row, tier) for leg in range(39) for bay in (1, 3, 5, 7)
+             for row in range(1, ROWS, 2) for tier in range(1, TIERS, 2)][:CONTAINERS]
+    crowd = [box(n, *slot, leg, leg + 1, cargo=CARGOES[0], length="short")
+             for n, (leg, *slot) in enumerate(spots)]
+    last_leg = call("POST", "/ships/giant/check", voyage(crowd))["legs"][-1]
+    assert last_leg["violations"] == [] and last_leg["is_complete"], "the search was cut short"
+
+    call("DELETE", PLAN, status=204)
+    call("DELETE", "/ships/giant", status=204)
+    server.terminate()
+    assert server.wait(10) == 0, "the server didn't stop cleanly"
+finally:
+    server.kill()

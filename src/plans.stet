@@ -61,7 +61,9 @@ fn save(
 
   body = json.encode(findings)
   database.write(request, caller, (state, tx) => {
-    if error.found(state.ships.get(ship_name)) != ship {
+    // The plan was accepted for one hull, and the report is for one set of limits.
+    current = error.found(state.ships.get(ship_name))
+    if current.hull != new_plan.hull or current != ship {
       fail error.conflict(
         "the ship was changed meanwhile, so send the plan again",
         code: "ship_changed",

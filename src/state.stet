@@ -41,20 +41,23 @@ pub State is saved_state.Stored {
       now is none or ships.get(ship_name)?.hull == now?.plan.hull
     })
 
-    tx.guard_rule("a plan was accepted for its ship's slots", fits_ship)
+    kept_fits_ship = tx.keeps_rule("a plan was accepted for its ship's slots", fits_ship)
+    proved require kept_fits_ship
 
-    keeps_slots = ships.all_changes(before.ships, (name, was, now) => {
+    same_slots = ships.all_changes(before.ships, (name, was, now) => {
       plans.count_under(name) == 0 or was?.hull == now?.hull
     })
 
-    tx.guard_rule("a ship keeps its slots while it has plans", keeps_slots)
+    kept_same_slots = tx.keeps_rule("a ship keeps its slots while it has plans", same_slots)
+    proved require kept_same_slots
 
     by_office = ships.all_changes(before.ships, (_, _, _) => access.is_office(tx.role))
     tx.guard_rule("only the fleet office changes a ship", by_office)
 
     by_author = plans.all_old_rows(before.plans, saved => access.may_change_plan(tx, saved.author))
       and plans.all_new_values(before.plans, saved => saved.author, id => id == tx.user_id)
-    tx.guard_rule("only its author or the fleet office changes a plan", by_author)
+    kept_by_author = tx.keeps_rule("only its author or the fleet office changes a plan", by_author)
+    proved require kept_by_author
 
     tx.guard_rule(
       "the fleet has at most 1,000 ships",

@@ -16,8 +16,6 @@ pub fn accept(hull: Hull, voyage: Voyage) -> Plan? {
   claim if result is some(plan) { identical(plan.hull, hull) and plan.voyage == voyage }
 
   for leg in 0..voyage.leg_count() {
-    invariant every earlier in 0..leg { stands(hull, voyage.containers, earlier) }
-
     if not placement.violations(hull, voyage.containers, leg).is_empty() { return none }
   }
 

@@ -26,6 +26,10 @@ const max_pairs = 10_000
 
 pub data ClosePairs { pairs: List<Pair>, is_complete: Bool }
 
+pub spec fn is_two_of(pair: Pair, containers: [Container]) -> Bool {
+  pair.first < containers.size and pair.second < containers.size and pair.first != pair.second
+}
+
 pub spec fn lists(pairs: [Pair], i: Int, j: Int) -> Bool {
   any pair in pairs {
     (pair.first == i and pair.second == j) or (pair.first == j and pair.second == i)
@@ -35,9 +39,7 @@ pub spec fn lists(pairs: [Pair], i: Int, j: Int) -> Bool {
 pub fn close_pairs(ship: Ship, containers: [Container]) -> ClosePairs {
   // Every pair that's listed is too close.
   claim every pair in result.pairs {
-    pair.first < containers.size
-      and pair.second < containers.size
-      and pair.first != pair.second
+    is_two_of(pair, containers)
       and is_too_close(ship, containers[pair.first], containers[pair.second])
   }
 
@@ -53,24 +55,9 @@ pub fn close_pairs(ship: Ship, containers: [Container]) -> ClosePairs {
 
   var pairs = List<Pair>()
   for done, line in ship.separations {
-    invariant every pair in pairs {
-      pair.first < containers.size
-        and pair.second < containers.size
-        and pair.first != pair.second
-        and is_too_close(ship, containers[pair.first], containers[pair.second])
-    }
-
     invariant every k in 0..done { covers(pairs, containers, ship.separations[k]) }
 
-    spec before = pairs
-    more = pairs_breaking(line, containers)
-    pairs += more
-    prove every i: Int {
-      every j: Int {
-        if lists(before, i, j) or lists(more, i, j) { lists(pairs, i, j) }
-      }
-    }
-
+    pairs += pairs_breaking(line, containers)
     if pairs.size > max_pairs {
       pairs.truncate(max_pairs)
       return ClosePairs { pairs, is_complete: false }
@@ -92,10 +79,7 @@ spec fn covers(pairs: [Pair], containers: [Container], line: Separation) -> Bool
 // The pairs that break one line of the table. It stops once it has more than `max_pairs`.
 fn pairs_breaking(line: Separation, containers: [Container]) -> List<Pair> {
   claim every pair in result {
-    pair.first < containers.size
-      and pair.second < containers.size
-      and pair.first != pair.second
-      and breaks(line, containers[pair.first], containers[pair.second])
+    is_two_of(pair, containers) and breaks(line, containers[pair.first], containers[pair.second])
   }
 
   claim result.size > max_pairs or covers(result, containers, line)
@@ -105,10 +89,7 @@ fn pairs_breaking(line: Separation, containers: [Container]) -> List<Pair> {
   var pairs = List<Pair>()
   for first, container in containers {
     invariant every pair in pairs {
-      pair.first < containers.size
-        and pair.second < containers.size
-        and pair.first != pair.second
-        and breaks(line, containers[pair.first], containers[pair.second])
+      is_two_of(pair, containers) and breaks(line, containers[pair.first], containers[pair.second])
     }
 
     invariant every i in 0..first {
@@ -131,10 +112,6 @@ fn pairs_breaking(line: Separation, containers: [Container]) -> List<Pair> {
       every j: Int {
         if lists(before, i, j) { lists(pairs, i, j) }
       }
-    }
-
-    prove every k, second in partners {
-      pairs[before.size + k].second == second and lists(pairs, first, second)
     }
 
     if pairs.size > max_pairs { break }

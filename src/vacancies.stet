@@ -108,9 +108,7 @@ fn in_every_slot(hull: Hull, extra: Extra) -> List<Container> {
       }
     }
 
-    spec before = found
     for tier in tiers.bottom..tiers.top + 1 {
-      invariant every placed in before { found.has(placed) }
       invariant every lower in tiers.bottom..tier {
         found.has(extra.at(place.bay, place.row, lower))
       }

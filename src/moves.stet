@@ -1,7 +1,7 @@
 // Extra moves: boxes that stay aboard at a port, but have to be lifted off and put back so that the
 // crane can reach others.
 import ./ship { Name, Place }
-import ./terms { is_extra_move, is_in_stack, is_lifted }
+import ./terms { is_extra_move, is_in_stack, is_lifted, share_a_stack }
 import ./voyage { Container, PortNumber }
 
 // For each stack that the crane has to dig into at one port, the lowest tier that it lifts a box
@@ -83,4 +83,17 @@ pub fn extra_at(containers: [Container], port: PortNumber) -> List<Name> {
   containers
     .filter(container => is_in_the_way(container, port, depths))
     .map(container => container.id)
+}
+
+// The crane is never stuck: whatever is over a box that's discharged either leaves too, or is
+// counted.
+pub proof fn no_blocker_is_missed(
+  containers: [Container],
+  port: PortNumber,
+  below: Container,
+  above: Container,
+) {
+  require containers.has(below), containers.has(above), below.discharge == port
+  require share_a_stack(above, below), below.tier < above.tier, above.load < port < above.discharge
+  claim extra_at(containers, port).has(above.id)
 }

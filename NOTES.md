@@ -16,3 +16,17 @@
 5. A box counts as one extra move at a port, however many it blocks, and only if it's in the way.
 6. A slot that's offered for an extra container is legal on every leg of its trip, and no legal slot is left out.
 7. Only the fleet office changes a ship, and no planner changes another's plan.
+
+## Other rules that a user would notice
+- There's one fleet. Whoever is signed in reads every ship and plan, and nobody signs themselves up.
+- While a ship has plans, its slots can't change and it can't be deleted (409 `has_plans`). Its weight limits, outlets and table can change, and saved plans are then reported against the new ones.
+- If a ship changes while a plan for it is being checked, the plan gets 409 `ship_changed`, and can be sent again.
+- Saving a ship or a plan replaces all of it, and the last save wins. A plan stays its first author's, and outlasts their account.
+- At a port, all unloading comes before any loading. Lifting a long box means lifting what's on either end of it.
+- Blocked unloading is a cost and not a violation, so a slot that adds moves is still legal.
+- An extra container's slot is legal if that container would be part of no violation, even if the plan has others. A stack that's already overweight takes nothing more.
+- A voyage's ports have different names, so a second call at one needs its own, such as "Kiel 2". Container ids are unique within a layout.
+- Names and ids are 1 to 64 bytes, and are compared exactly. A cargo type is 1 to 32 of a-z, 0-9, ".", "-" and "_", and a container has at most one.
+- Each ship has its own table, which has to be sent even if it's empty. A pair of types has one line, with a distance of 2 to 100, and a type may be kept from itself.
+- A leg lists its first 1,000 violations, and the search for close pairs stops at 10,000 for the voyage. A leg that may be missing some has `is_complete: false`. The report's verdicts still cover everything.
+- Sizes: 2 to 40 ports and 50,000 containers in a layout, 500 lines in a table, 1,000 ships, and 500 plans for each author. A weight is a whole number of kilograms, from 1 to 10,000,000.

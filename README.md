@@ -1,3 +1,79 @@
 # Container Stowage Rule Check
 
-An HTTP service that checks a ship's container layout at every port of a voyage.
+An HTTP service that checks a ship's container layout at every port of a voyage. The fleet office stores ships, and planners submit layouts. The service reports each leg's violations, counts the boxes that are moved only to reach others, and lists the legal slots for an extra container.
+
+## Running it
+
+    stet build
+    OFFICE_NAME=office OFFICE_PASSWORD='a long password' tmp/main
+
+It listens on `HOST` and `PORT` (127.0.0.1:8080), and keeps its data in the folder `DATA` (data/). The fleet office's account is made the first time that `OFFICE_NAME` is seen.
+
+Log in, and store a ship that has two stacks:
+
+    TOKEN=$(curl -s 127.0.0.1:8080/login --json '{"name": "office", "password": "a long password"}' | sed 's/.*"token":"\([^"]*\)".*/\1/')
+    api() { route=$2; method=$1; shift 2; curl -s -X "$method" "127.0.0.1:8080$route" -H "Authorization: Bearer $TOKEN" "$@"; echo; }
+
+    api PUT /ships/ada --json '{
+      "stacks": [{"bay": 1, "row": 1, "top_tier": 3, "max_kg": 50000, "outlet_tiers": [1]},
+                 {"bay": 2, "row": 1, "top_tier": 3, "max_kg": 50000}],
+      "separations": [{"first": "acid", "second": "food", "distance": 2}]}'
+
+Save a plan. The reply is its report: B is too close to C on the second leg, and is one extra move at Kiel.
+
+    api PUT /ships/ada/plans/v1 --json '{"ports": ["Oslo", "Kiel", "Riga"], "containers": [
+      {"id": "A", "length": "long", "bay": 1, "row": 1, "tier": 1, "kg": 24000, "from": "Oslo", "to": "Kiel", "reefer": true},
+      {"id": "B", "length": "short", "bay": 1, "row": 1, "tier": 2, "kg": 12000, "from": "Oslo", "to": "Riga", "cargo": "food"},
+      {"id": "C", "length": "long", "bay": 1, "row": 1, "tier": 1, "kg": 20000, "from": "Kiel", "to": "Riga", "cargo": "acid"}]}'
+
+Ask where 30 tonnes more could go. Bay 1 couldn't bear it, so the answer is bay 2, tier 2, at one extra move.
+
+    api POST /ships/ada/plans/v1/slots --json '{"length": "short", "kg": 30000, "from": "Oslo", "to": "Riga"}'
+
+## Routes
+
+| Route | Who | What it does |
+|-|-|-|
+| `POST /login` | anyone | Takes `name` and `password`, and returns a bearer `token` |
+| `POST /logout`, `POST /password` | signed in | The second takes `old_password` and `password`, and returns a new token |
+| `POST /planners`, `DELETE /planners/:id` | office | Adds a planner by `name` and `password`, or removes one |
+| `GET /planners`, `/ships`, `/ships/:ship` | signed in | Lists or shows them |
+| `PUT`, `DELETE /ships/:ship` | office | Stores, replaces or deletes a ship |
+| `POST /ships/:ship/check` | signed in | Reports on a layout, and saves nothing |
+| `PUT /ships/:ship/plans/:plan` | signed in; to replace one, its author or the office | Saves a layout and returns its report. If it can't be accepted, the reply is 422, with the report in `report` |
+| `DELETE /ships/:ship/plans/:plan` | its author or the office | Deletes a plan |
+| `GET /ships/:ship/plans`, `…/:plan`, `…/:plan/report` | signed in | Lists plans, shows one, or checks it against the ship's latest limits |
+| `POST /ships/:ship/plans/:plan/slots` | signed in | Lists the legal slots for an extra container, those that add the fewest moves first. It saves nothing |
+| `GET /healthz` | anyone | Says that the server is up |
+
+An error has `error` and `message`, and for bad input a `field`.
+
+**A slot** is a `bay` (1 to 99), a `row` (1 to 40) and a `tier` (1 to 40), each counted in steps of one. A stack has the tiers from `bottom_tier` (1 if it's left out) to `top_tier`. A long container takes its `bay` and the next. `reefer` and `cargo` are optional, for an extra container too.
+
+**A report** has `legs`, each with its `violations`, and `ports`, each with its `extra_moves` and the ids of the boxes that are `moved`. It also has the total of `extra_moves`, `is_legal` if there's no violation, and `is_acceptable` if there's none that refuses a plan. `unlisted_cargo` names the cargo types that the ship's table doesn't mention, in case one is misspelled.
+
+| A violation's `kind` | Means | Refuses a plan |
+|-|-|-|
+| `no_such_slot` | The ship doesn't have one of the container's slots | yes |
+| `slot_taken` | Two containers are in one slot | yes |
+| `unsupported` | Neither the ship nor a container is right beneath one of its slots | yes |
+| `overweight` | A stack bears more than its `max_kg`, counting half of each long container | no |
+| `no_power` | A refrigerated container has no outlet in any of its slots | no |
+| `too_close` | Two containers' nearest ends are less than the table's `distance` apart in bays, in rows and in tiers. Neighbors are 1 apart | no |
+
+## What's proved and what's tested
+
+The proofs hold for every ship and layout, against the rules as src/terms.stet words them:
+- A plan is accepted exactly when, on every leg, each slot in use is the ship's, holds one container and is supported. So nothing in it hangs over a gap.
+- No route stores a plan that was accepted for other slots than its ship's, changes the slots of a ship that has plans, or lets a planner change another's plan.
+- A report says `is_legal` exactly when no leg breaks a rule of placement, weight, power or separation. A leg that's complete has no violations exactly when it breaks none.
+- The boxes that count as extra moves at a port are just those that stay aboard above one that's lifted, each counted once.
+- The search for an extra container's slots finds all the legal ones and no others. Taking one never gets the plan refused, or overloads a stack.
+
+That only the office changes a ship, and the quotas, are checked on every write.
+
+These are only tested:
+- Against a slow model, on random layouts: the names and numbers in each violation, and the list that's made from the legal slots, with its order and its moves.
+- By examples: reading requests and writing replies, the total of moves, `unlisted_cargo`, and who may call each route.
+- By simulation: crashes, disk faults and requests that race.
+- On the built server, by test/largest.py: the largest ship, with 50,000 containers and 40 ports. Saving that plan takes about 2 seconds.

@@ -28,5 +28,6 @@
 - A voyage's ports have different names, so a second call at one needs its own, such as "Kiel 2". Container ids are unique within a layout.
 - Names and ids are 1 to 64 bytes, and are compared exactly. A cargo type is 1 to 32 of a-z, 0-9, ".", "-" and "_", and a container has at most one.
 - Each ship has its own table, which has to be sent even if it's empty. A pair of types has one line, with a distance of 2 to 100, and a type may be kept from itself.
+- Where containers share a slot, each but the last in the layout gets a `slot_taken`, whose `other` is that last one. A `no_power` gives a long container's first slot.
 - A leg lists its first 1,000 violations, and the search for close pairs stops at 10,000 for the voyage. A leg that may be missing some has `is_complete: false`. The report's verdicts still cover everything.
 - Sizes: 2 to 40 ports and 50,000 containers in a layout, 500 lines in a table, 1,000 ships, and 500 plans for each author. A weight is a whole number of kilograms, from 1 to 10,000,000.

@@ -25,7 +25,10 @@ pub fn violations(ship: Ship, containers: [Container], leg: Int) -> List<Text> {
   var lines = List<Text>()
   for at, container in aboard {
     for slot in slots_of(container) {
-      if count_in(slot, aboard[..at]) > 0 { lines.push("slot_taken {slot}") }
+      if aboard[at + 1..].last_where(it => slots_of(it).has(slot)) is some(last) {
+        lines.push("slot_taken {container.id} {last.id} {slot}")
+      }
+
       if ship.hull.stacks.get(Place { bay: slot.bay, row: slot.row }) is some(tiers)
           and tiers.bottom <= slot.tier <= tiers.top {
         below = Slot { ..slot, tier: slot.tier - 1 }
@@ -38,7 +41,7 @@ pub fn violations(ship: Ship, containers: [Container], leg: Int) -> List<Text> {
     }
 
     if container.is_reefer and not slots_of(container).any(slot => ship.outlets.has(slot)) {
-      lines.push("no_power {container.id}")
+      lines.push("no_power {container.id} {slots_of(container)[0]}")
     }
 
     for other in aboard[..at] {

@@ -40,6 +40,13 @@ test "the far end of a long container takes its slot" {
   expect on_leg(0, [long("a", 1, 1), short("b", 2, 1)]) == [:slot_taken(clash)]
 }
 
+test "of three containers in one slot, the first two are each reported against the last" {
+  expect on_leg(0, [long("a", 1, 1), short("b", 2, 1), long("c", 2, 1)]) == [
+    :slot_taken(Clash { container: "a", other: "c", slot: slot_at(2, 1) }),
+    :slot_taken(Clash { container: "b", other: "c", slot: slot_at(2, 1) }),
+  ]
+}
+
 test "a slot is free again at the port where its container leaves" {
   expect on_leg(each(0, 1), [short("a", 1, 1, 0, 1), short("b", 1, 1, 1, 2)]) == []
 }

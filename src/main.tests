@@ -340,3 +340,22 @@ test "legal slots are listed for an extra container, cheapest first" with scenar
     expect ann.post("/ships/ada/plans/v2/slots", extra_box).status() == 404
   })
 }
+
+test "a long container in bay 99 sticks out of the ship, and is never offered that bay"
+    with scenarios {
+  with_fleet((office, ann) => {
+    stern = ada.replace(`"bay":2`, `"bay":98`).replace(`"bay":3`, `"bay":99`)
+    expect office.put("/ships/ada", stern).status() == 204
+
+    path = "/ships/ada/plans/v1"
+    refusal = ann.put(path, layout([ContainerForm { ..box("a", 99, 1), length: :long }]))
+    expect refusal.status() == 422
+    expect refusal.json_at("report.legs.0.violations")
+      == `[{"kind":"no_such_slot","container":"a","slot":{"bay":100,"row":1,"tier":1}}]`
+
+    expect ann.put(path, layout([ContainerForm { ..box("a", 98, 1), length: :long }])).status()
+      == 201
+    expect ann.post("{path}/slots", extra_box.replace("short", "long")).json_at("slots")
+      == `[{"bay":98,"row":1,"tier":2,"extra_moves":0}]`
+  })
+}

@@ -1,7 +1,6 @@
-// A slow model of the checks, written from the spec, and random ships and layouts to try it on. It
-// looks at one slot at a time, and calls none of the code that it's compared with.
-import random { Rng }
-import ./ship { Cargo, Hull, Place, Separation, Ship, Slot, Tiers }
+// A slow model of the checks, written from the spec. It looks at one slot at a time, and calls none
+// of the code that it's compared with.
+import ./ship { Place, Ship, Slot }
 import ./voyage { Container }
 
 fn slots_of(container: Container) -> List<Slot> {
@@ -19,9 +18,7 @@ fn on_leg(containers: [Container], leg: Int) -> List<Container> {
 
 fn count_in(slot: Slot, aboard: [Container]) -> Int { aboard.count(it => slots_of(it).has(slot)) }
 
-// A line for each violation on the leg, in sorted order.
-pub fn violations(ship: Ship, containers: [Container], leg: Int) -> List<Text> {
-  aboard = on_leg(containers, leg)
+fn misplaced(ship: Ship, aboard: [Container]) -> List<Text> {
   var lines = List<Text>()
   for at, container in aboard {
     for slot in slots_of(container) {
@@ -39,7 +36,16 @@ pub fn violations(ship: Ship, containers: [Container], leg: Int) -> List<Text> {
         lines.push("no_such_slot {container.id} {slot}")
       }
     }
+  }
 
+  lines
+}
+
+// A line for each violation on the leg, in sorted order.
+pub fn violations(ship: Ship, containers: [Container], leg: Int) -> List<Text> {
+  aboard = on_leg(containers, leg)
+  var lines = misplaced(ship, aboard)
+  for at, container in aboard {
     if container.is_reefer and not slots_of(container).any(slot => ship.outlets.has(slot)) {
       lines.push("no_power {container.id} {slots_of(container)[0]}")
     }
@@ -50,18 +56,34 @@ pub fn violations(ship: Ship, containers: [Container], leg: Int) -> List<Text> {
   }
 
   for place, max_kg in ship.weight_limits {
-    var kg = 0.0
-    for container in aboard {
-      slots = slots_of(container)
-      if slots.any(slot => slot.bay == place.bay and slot.row == place.row) {
-        kg += F64(container.kg) / F64(slots.size)
-      }
-    }
-
+    kg = kg_on(place, aboard)
     if kg > F64(max_kg) { lines.push("overweight {place} {kg.ceil()} {max_kg}") }
   }
 
   lines.sorted()
+}
+
+fn kg_on(place: Place, aboard: [Container]) -> F64 {
+  var kg = 0.0
+  for container in aboard {
+    slots = slots_of(container)
+    if slots.any(slot => slot.bay == place.bay and slot.row == place.row) {
+      kg += F64(container.kg) / F64(slots.size)
+    }
+  }
+
+  kg
+}
+
+// Whether one more container in a plan would be part of no violation on the leg. A line's weight is
+// rounded, so it wouldn't show half a kilogram more on a stack that's already overweight.
+pub fn adds_no_violation(ship: Ship, containers: [Container], extra: Container, leg: Int) -> Bool {
+  added = containers + [extra]
+  stands_on(ship, added, leg)
+    and violations(ship, added, leg) == violations(ship, containers, leg)
+    and ship.weight_limits.all((place, max_kg) => {
+      kg_on(place, on_leg([extra], leg)) == 0.0 or kg_on(place, on_leg(added, leg)) <= F64(max_kg)
+    })
 }
 
 fn too_close(ship: Ship, a: Container, b: Container) -> Text? {
@@ -103,74 +125,6 @@ pub fn set_aside(containers: [Container], port: Int) -> List<Text> {
   moved.sorted()
 }
 
-const cargoes: List<Cargo> = ["acid", "food", "fuel"]
-
-// Up to five bays, two rows and four tiers. Weights are a few kilograms, so that limits are often
-// met exactly.
-pub fn random_ship(edit rng: Rng) -> Ship {
-  var ship = Ship {
-    hull: Hull { stacks: Map() },
-    weight_limits: Map(),
-    outlets: Set(),
-    separations: [],
-  }
-
-  for bay in 1..=5 {
-    for row in 1..=2 {
-      if rng.chance(0.1) { continue }
-      tiers = Tiers { bottom: if rng.chance(0.2) { 2 } else { 1 }, top: 3 + rng.below(2) }
-      ship.hull.stacks[Place { bay, row }] = tiers
-      ship.weight_limits[Place { bay, row }] = 5 + rng.below(10)
-      for tier in tiers.bottom..=tiers.top {
-        if rng.chance(0.5) { ship.outlets.add(Slot { bay, row, tier }) }
-      }
-    }
-  }
-
-  for at, first in cargoes {
-    for second in cargoes[at..] {
-      if rng.chance(0.4) {
-        ship.separations.push(Separation { first, second, distance: 2 + rng.below(2) })
-      }
-    }
-  }
-
-  ship
-}
-
-// A container somewhere on a voyage of four ports.
-pub fn random_container(edit rng: Rng, number: Int) -> Container {
-  load = rng.below(3)
-  Container {
-    id: "box{number}",
-    length: if rng.chance(0.4) { :long } else { :short },
-    bay: 1 + rng.below(5),
-    row: 1 + rng.below(2),
-    tier: 1 + rng.below(4),
-    kg: 1 + rng.below(6),
-    is_reefer: rng.chance(0.2),
-    cargo: if rng.chance(0.4) { rng.choice(cargoes) } else { none },
-    load,
-    discharge: load + 1 + rng.below(3 - load),
-  }
-}
-
-pub fn can_stand(ship: Ship, containers: [Container]) -> Bool {
-  kinds = ["slot_taken", "unsupported", "no_such_slot"]
-  [0, 1, 2].all(
-    leg => violations(ship, containers, leg)
-      .all(line => not kinds.any(kind => line.starts_with(kind)))
-  )
-}
-
-// Random containers, of which only those that can stand are kept.
-pub fn random_plan(edit rng: Rng, ship: Ship) -> List<Container> {
-  var containers = List<Container>()
-  for number in 0..rng.below(200) {
-    containers.push(random_container(edit rng, number))
-    if not can_stand(ship, containers) { _ = containers.pop() }
-  }
-
-  rng.shuffle(edit containers)
-  containers
+pub fn stands_on(ship: Ship, containers: [Container], leg: Int) -> Bool {
+  misplaced(ship, on_leg(containers, leg)).is_empty()
 }

@@ -1,8 +1,8 @@
-import random
 import ./model
 import ./samples { short, small_ship, voyage_of }
 import ./ship { Separation }
 import ./voyage { Container }
+import ./worlds
 
 test "a violation is reported on the legs that have it" {
   report = on(small_ship(), voyage_of([short("top", 1, 2, 0, 3), short("base", 1, 1, 1, 2)]))
@@ -58,15 +58,11 @@ fn as_model_line(violation: Violation) -> Text {
   }
 }
 
-test "a report agrees with the model, on sound layouts and broken ones" (seed: u32) {
-  var rng = random.new(seed)
-  ship = model.random_ship(edit rng)
-  var containers = model.random_plan(edit rng, ship)
-  for number in 0..rng.below(4) {
-    containers.push(model.random_container(edit rng, 1_000 + number))
-  }
-
-  report = on(ship, voyage_of(containers))
+fn compare_with_model(seed: u32) {
+  (ship, voyage) = worlds.random_layout(seed)
+  containers = voyage.containers
+  report = on(ship, voyage)
+  expect report.legs.size == voyage.ports.size - 1 and report.ports.size == voyage.ports.size
   for leg, found in report.legs {
     expect found.violations.map(as_model_line).sorted() == model.violations(ship, containers, leg)
   }
@@ -75,5 +71,14 @@ test "a report agrees with the model, on sound layouts and broken ones" (seed: u
     expect found.moved.sorted() == model.set_aside(containers, port)
   }
 
-  expect report.is_acceptable == model.can_stand(ship, containers)
+  legs = List.filled_by(report.legs.size, leg => leg)
+  expect report.is_acceptable == legs.all(leg => model.stands_on(ship, containers, leg))
+}
+
+test "a report agrees with the model, on sound layouts and broken ones" (seed: u32) {
+  compare_with_model(seed)
+}
+
+test "a report agrees with the model, on layouts that are known to reach the extremes" {
+  compare_with_model(u32(each(0..worlds.fixed_seeds)))
 }

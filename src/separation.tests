@@ -21,6 +21,14 @@ test "a distance of 2 forbids touching in any direction, even at a corner" {
   expect are_apart(2, short("a", 1, 1), other) == (bay == 3 or row == 3 or tier == 3)
 }
 
+test "cargo may be exactly the required distance apart, along, across or up, and no nearer" {
+  (required, shortfall) = (each(2, 3, 39), each(0, 1))
+  (corner, far) = (short("a", 1, 1), 1 + required - shortfall)
+  other = each(short("b", far, 1), Container { ..short("b", 1, 1), row: far }, short("b", 1, far))
+  expect are_apart(required, corner, other) == (shortfall == 0)
+  expect are_apart(required, other, corner) == (shortfall == 0)
+}
+
 test "separation is measured from both ends of a long container" {
   expect not are_apart(2, long("a", 2, 1), short("b", each(1, 4), 1))
   expect not are_apart(2, short("a", 4, 1), long("b", 2, 1))

@@ -2,6 +2,7 @@ import random
 import ./model
 import ./samples { long, short, slot_at, small_ship }
 import ./ship { Separation }
+import ./worlds
 
 const dry = Extra {
   length: :short,
@@ -39,6 +40,11 @@ test "both stacks have to bear a long container" {
   expect offered(containers, Extra { ..dry, length: :long, kg: 10_001 }) == [(1, 2)]
 }
 
+test "a stack that's overweight by half a kilogram doesn't take half a kilogram more" {
+  containers = [Container { ..long("a", 1, 1), kg: 100_001 }]
+  expect offered(containers, Extra { ..dry, length: :long, kg: 1 }) == [(3, 1)]
+}
+
 test "a refrigerated container is offered only slots with power" {
   ship = Ship { ..small_ship(), outlets: Set.of([slot_at(2, 1), slot_at(4, 2)]) }
   expect offered([], Extra { ..dry, is_reefer: true }, ship) == [(2, 1)]
@@ -58,30 +64,28 @@ test "a slot that would block unloading is legal, and comes last with its cost" 
   expect found.count(it => it.extra_moves == 0) == 7
 }
 
-fn model_moves(containers: [Container]) -> Int {
-  [0, 1, 2, 3].sum(port => model.set_aside(containers, port).size)
+fn model_moves(containers: [Container], port_count: Size) -> Int {
+  List.filled_by(port_count, port => model.set_aside(containers, port).size).sum()
 }
 
 // The model tries the container in each slot, and sees what that does to the plan.
 test "the slots offered are those that add no violation, at the cost that's given" (seed: u32) {
   var rng = random.new(seed)
-  ship = model.random_ship(edit rng)
-  containers = model.random_plan(edit rng, ship)
-  sample = model.random_container(edit rng, 1_000)
-  before = [0, 1, 2].map(leg => model.violations(ship, containers, leg))
+  world = worlds.random_world(edit rng)
+  ship = world.random_ship(edit rng)
+  containers = world.random_plan(edit rng, ship)
+  sample = world.random_container(edit rng, 1_000)
+  legs = List.filled_by(world.port_count - 1, leg => leg)
+  moves_before = model_moves(containers, world.port_count)
 
   var expected = List<Vacancy>()
-  for bay in 1..=5 {
-    for row in 1..=2 {
-      for tier in 1..=4 {
-        added = containers + [Container { ..sample, bay, row, tier }]
-        if [0, 1, 2].all(leg => model.violations(ship, added, leg) == before[leg]) {
-          expected.push(Vacancy {
-            bay,
-            row,
-            tier,
-            extra_moves: model_moves(added) - model_moves(containers),
-          })
+  for bay in world.bays {
+    for row in world.rows {
+      for tier in world.tiers {
+        placed = Container { ..sample, bay, row, tier }
+        if legs.all(leg => model.adds_no_violation(ship, containers, placed, leg)) {
+          extra_moves = model_moves(containers + [placed], world.port_count) - moves_before
+          expected.push(Vacancy { bay, row, tier, extra_moves })
         }
       }
     }

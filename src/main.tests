@@ -3,7 +3,7 @@ import json
 import tasks
 import server/access_test { Customer }
 import server/request_search
-import server/scenarios { Reply, TestClient, anonymous, as_user, kill, start }
+import server/scenarios { Reply, TestClient, anonymous, as_user, kill, set_disk_fault, start, wait }
 import ./ship { Bay, Name, Tier }
 import ./voyage_form { ContainerForm, VoyageForm }
 
@@ -205,6 +205,88 @@ test "when a plan races with the removal of its slots, only one is saved" with s
 
     expect statuses is [201, 409] | [409, 204] | [422, 204]
   })
+}
+
+// The plan is checked against the old ship, while a slow disk is still saving the office's change.
+fn save_during(planner: TestClient, change: concurrent fn() -> Reply) -> Reply {
+  set_disk_fault(:slow(1s))
+  (changed, saved) = tasks.all(change, () => {
+    wait(100ms)
+    planner.put("/ships/ada/plans/v1", just_legal())
+  })
+
+  set_disk_fault(:ok)
+  expect changed.status() == 204
+  saved
+}
+
+test "a plan gets ship_changed if its ship changes while it's being checked" with scenarios {
+  with_fleet((office, ann) => {
+    (new_ship, kind) = each(stricter_adas() + [(lowered_ada(), "no_such_slot")])
+    refusal = save_during(ann, () => office.put("/ships/ada", new_ship))
+    expect refusal.status() == 409 and refusal.text_at("error") == "ship_changed"
+    expect ann.get("/ships/ada/plans/v1").status() == 404
+
+    again = ann.put("/ships/ada/plans/v1", just_legal())
+    expect again.status() == if kind == "no_such_slot" { 422 } else { 201 }
+    expect again.contains(kind)
+  })
+}
+
+test "a plan is saved if its ship is only saved again as it was" with scenarios {
+  with_fleet((office, ann) => {
+    reply = save_during(ann, () => office.put("/ships/ada", ada))
+    expect reply.status() == 201 and reply.json_at("is_legal") == "true"
+  })
+}
+
+test "a plan isn't saved if its ship is deleted while it's being checked" with scenarios {
+  with_fleet((office, ann) => {
+    expect save_during(ann, () => office.delete("/ships/ada")).status() == 404
+    expect office.put("/ships/ada", ada).status() == 201
+    expect ann.get("/ships/ada/plans").json_at("plans") == "[]"
+  })
+}
+
+test "when a plan races with new limits, it's refused, or saved whole and judged by them"
+    with scenarios {
+  with_fleet((office, ann) => {
+    (new_ship, kind) = each(stricter_adas())
+    (saved, changed) = simulate(
+      only: [],
+      () => tasks.all(
+        () => ann.put("/ships/ada/plans/v1", just_legal()),
+        () => office.put("/ships/ada", new_ship),
+      ),
+    )
+
+    expect changed.status() == 204
+    if saved.status() == 201 {
+      expect ann.get("/ships/ada/plans/v1").body == just_legal()
+      expect ann.get("/ships/ada/plans/v1/report").text_at("legs.0.violations.0.kind") == kind
+    } else {
+      expect saved.status() == 409 and saved.text_at("error") == "ship_changed"
+      expect ann.get("/ships/ada/plans/v1").status() == 404
+    }
+  })
+}
+
+// This is legal on ada, and breaks one rule of each of the stricter ships below.
+fn just_legal() -> Text {
+  layout([
+    ContainerForm { ..box("base", 1, 1), reefer: true, cargo: "food" },
+    box("top", 1, 2),
+    ContainerForm { ..box("far", 3, 1), cargo: "acid" },
+  ])
+}
+
+// Ships with ada's slots, each with the kind of violation that it finds in `just_legal`.
+fn stricter_adas() -> List<(Text, Text)> {
+  [
+    (ada.replace("50000", "19999"), "overweight"),
+    (ada.replace(`"outlet_tiers":[1]`, `"outlet_tiers":[2]`), "no_power"),
+    (ada.replace(`"distance":2`, `"distance":3`), "too_close"),
+  ]
 }
 
 test "when two planners take the same name at once, one is refused" with scenarios {

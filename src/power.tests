@@ -2,7 +2,7 @@ import ./samples { long, short, slot_at, small_ship }
 
 // The violations of a refrigerated container, on a ship whose one outlet is at the bottom of bay 2.
 fn of_reefer(container: Container, leg: Int = 0) -> List<Violation> {
-  ship = Ship { ..small_ship(), outlets: Set.of([slot_at(2, 1)]) }
+  ship = small_ship(outlets: [slot_at(2, 1)])
   violations(ship, [Container { ..container, is_reefer: true }], leg)
 }
 

@@ -2,8 +2,8 @@
 import ./ship { Bay, Hull, Kg, Name, Place, Row, Separation, Ship, Slot, Tier, Tiers }
 import ./voyage { Container, PortNumber, Voyage }
 
-// Four bays of two rows, with four tiers each. A stack bears 50 tonnes, and there are no outlets.
-pub fn small_ship(take separations: List<Separation> = []) -> Ship {
+// Four bays of two rows, with four tiers each. A stack bears 50 tonnes.
+pub fn small_ship(take separations: List<Separation> = [], outlets: [Slot] = []) -> Ship {
   var stacks = Map<Place, Tiers>(), weight_limits = Map<Place, Kg>()
   for bay in 1..=4 {
     for row in 1..=2 {
@@ -12,7 +12,7 @@ pub fn small_ship(take separations: List<Separation> = []) -> Ship {
     }
   }
 
-  Ship { hull: Hull { stacks }, weight_limits, outlets: Set(), separations }
+  Ship(Hull { stacks }, weight_limits, Set.of(outlets), separations)
 }
 
 // A short container of 10 tonnes in the first row.

@@ -1,4 +1,5 @@
 // A ship as the checks see it: a grid of slots, each of which holds one short container.
+import server/store
 
 // These are well beyond the largest ships, which have about 50 bays, 25 rows and 25 tiers.
 pub type Bay = Int where 1 <= it <= 99
@@ -35,9 +36,42 @@ pub type Distance = Int where 2 <= it <= 100
 // Two cargo types that must be kept apart. They may be the same type.
 pub data Separation { first: Cargo, second: Cargo, distance: Distance }
 
-pub data Ship {
-  hull: Hull,
-  weight_limits: Map<Place, Kg>,
-  outlets: Set<Slot>,
-  separations: List<Separation>,
+pub spec fn Separation.has_same_pair(self, other: Separation) -> Bool {
+  (@first == other.first and @second == other.second)
+    or (@first == other.second and @second == other.first)
+}
+
+pub type Ship {
+  pub readonly hull: Hull,
+  pub readonly weight_limits: Map<Place, Kg>,
+  pub readonly outlets: Set<Slot>,
+  pub readonly separations: List<Separation>,
+}
+  claim limits_every_stack(@hull, @weight_limits)
+  // allow(slow-guard): Only the store reads a Ship, and a saved one has at most 500 lines.
+  claim repeats_no_pair(@separations)
+
+pub Ship is store.Row
+pub Ship is Equal
+
+pub spec fn limits_every_stack(hull: Hull, weight_limits: Map<Place, Kg>) -> Bool {
+  every place, _ in hull.stacks { weight_limits.has(place) }
+}
+
+pub spec fn repeats_no_pair(lines: [Separation]) -> Bool {
+  every at, line in lines {
+    every earlier in 0..at { not line.has_same_pair(lines[earlier]) }
+  }
+}
+
+pub fn Ship.new(
+  take hull: Hull,
+  take weight_limits: Map<Place, Kg>,
+  take outlets: Set<Slot>,
+  take separations: List<Separation>,
+) -> Ship {
+  proved require limits_every_stack(hull, weight_limits)
+  proved require repeats_no_pair(separations)
+
+  Ship { hull, weight_limits, outlets, separations }
 }

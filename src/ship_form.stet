@@ -42,7 +42,7 @@ pub fn ShipForm.to_ship(self) -> Ship {
     }
   }
 
-  Ship { hull: Hull { stacks }, weight_limits, outlets, separations: to_separations(@separations) }
+  Ship(Hull { stacks }, weight_limits, outlets, to_separations(@separations))
 }
 
 fn to_separations(forms: [SeparationForm]) -> List<Separation> {
@@ -71,7 +71,7 @@ pub fn ShipForm.of(ship: Ship) -> ShipForm {
       if ship.outlets.has(Slot { bay, row, tier }) { outlet_tiers.push(tier) }
     }
 
-    max_kg = ship.weight_limits.get(place) else panic("to_ship gives every stack a limit")
+    max_kg = ship.weight_limits.get(place) else panic("every stack of a Ship has a limit")
     stacks.push(StackForm {
       bay,
       row,

@@ -1,11 +1,12 @@
 // These tests break each rule in `State.rules` on purpose. The routes never do, so nothing else
 // would notice if a rule were weakened or removed.
 import ./samples { slot_at, voyage_of }
-import ./ship { Hull, Place, Tier, Tiers }
+import ./ship { Hull, Place, Slot, Tier, Tiers }
 
-fn ship_up_to(top: Tier) -> Ship {
-  hull = Hull { stacks: Map.of_pairs([(Place { bay: 1, row: 1 }, Tiers { bottom: 1, top })]) }
-  Ship { hull, weight_limits: Map(), outlets: Set(), separations: [] }
+fn ship_up_to(top: Tier, outlets: [Slot] = []) -> Ship {
+  place = Place { bay: 1, row: 1 }
+  hull = Hull { stacks: Map.of_pairs([(place, Tiers { bottom: 1, top })]) }
+  Ship(hull, Map.of_pairs([(place, 50_000)]), Set.of(outlets), [])
 }
 
 // Returns whether the rules let `user` make this edit to a fleet of two ships, one of which has a
@@ -46,7 +47,7 @@ test "a plan was accepted for its ship's slots" {
 }
 
 test "a ship keeps its slots while it has plans" {
-  with_outlet = Ship { ..ship_up_to(2), outlets: Set.of([slot_at(1, 1)]) }
+  with_outlet = ship_up_to(2, outlets: [slot_at(1, 1)])
   expect is_allowed("office", state => state.ships.put("ada", with_outlet))
   expect not is_allowed("office", state => state.ships.put("ada", ship_up_to(1)))
   expect not is_allowed("office", state => state.ships.remove("ada"))

@@ -46,7 +46,7 @@ test "a stack that's overweight by half a kilogram doesn't take half a kilogram 
 }
 
 test "a refrigerated container is offered only slots with power" {
-  ship = Ship { ..small_ship(), outlets: Set.of([slot_at(2, 1), slot_at(4, 2)]) }
+  ship = small_ship(outlets: [slot_at(2, 1), slot_at(4, 2)])
   expect offered([], Extra { ..dry, is_reefer: true }, ship) == [(2, 1)]
   expect offered([], Extra { ..dry, is_reefer: true, length: :long }, ship) == [(1, 1), (2, 1)]
 }

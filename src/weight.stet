@@ -1,7 +1,7 @@
 // Stack weights. Each of a long container's two stacks bears half of it, so sums are kept in half
 // kilograms, which are exact.
 import ./ship { Place, Ship }
-import ./terms { half_kg_on, is_overweight }
+import ./terms { half_kg_on, is_in_stack, is_overweight, sails, stands }
 import ./violation { Overweight, Violation }
 import ./voyage { Container }
 
@@ -51,4 +51,19 @@ pub fn violations(ship: Ship, containers: [Container], leg: Int) -> List<Violati
     if half_kg <= 2 * max_kg { return none }
     Violation.overweight(Overweight { stack, kg: half_kg.ceil_div(2), max_kg })
   })
+}
+
+// No stack passes for want of a limit: where nothing is reported, each stack under a container has
+// one, and is within it.
+pub proof fn every_load_is_within_a_limit(
+  ship: Ship,
+  containers: [Container],
+  leg: Int,
+  container: Container,
+  place: Place,
+) {
+  require stands(ship.hull, containers, leg), violations(ship, containers, leg).is_empty()
+  require containers.has(container), sails(container, leg), is_in_stack(container, place)
+  claim ship.weight_limits.get(place) is some(max_kg)
+    and half_kg_on(place, containers, leg) <= 2 * max_kg
 }

@@ -64,7 +64,7 @@ pub fn World.random_ship(self, edit rng: Rng) -> Ship {
     }
   }
 
-  Ship { hull: Hull { stacks }, weight_limits, outlets, separations }
+  Ship(Hull { stacks }, weight_limits, outlets, separations)
 }
 
 // A distance that two of the bays, rows or tiers just keep, or just fail to.

@@ -1,4 +1,5 @@
 import error
+import ./worlds
 
 const stack = StackForm { bay: 1, row: 2, bottom_tier: 2, top_tier: 4, max_kg: 90_000 }
 const acid_and_food = SeparationForm { first: "acid", second: "food", distance: 2 }
@@ -43,4 +44,9 @@ test "a ship reads back as it was sent" {
   powered = StackForm { ..stack, bay: 7, outlet_tiers: [2, 4] }
   form = ShipForm { stacks: [powered, stack], separations: [acid_and_food] }
   expect ShipForm.of(form.to_ship()) == form
+}
+
+test "a ship that's shown and sent back is the same ship" (seed: u32) {
+  (ship, _) = worlds.random_layout(seed)
+  if not ship.hull.stacks.is_empty() { expect ShipForm.of(ship).to_ship() == ship }
 }

@@ -20,9 +20,50 @@ pub data ContainerForm is Json {
 
 pub data VoyageForm is Json { ports: List<Name>, containers: List<ContainerForm> }
 
+spec fn ContainerForm.describes(self, container: Container, ports: [Name]) -> Bool {
+  container.id == @id
+    and container.length == @length
+    and container.bay == @bay
+    and container.row == @row
+    and container.tier == @tier
+    and container.kg == @kg
+    and container.is_reefer == @reefer
+    and container.cargo == @cargo
+    and ports.get(container.load) == @from
+    and ports.get(container.discharge) == @to
+}
+
+// The voyage has this form's ports and containers, in the same order, and no others.
+pub spec fn VoyageForm.describes(self, voyage: Voyage) -> Bool {
+  voyage.ports == @ports
+    and voyage.containers.size == @containers.size
+    and every at, form in @containers { form.describes(voyage.containers[at], @ports) }
+}
+
+spec fn calls_in_order(ports: [Name], from: Str, to: Str) -> Bool {
+  any later, name in ports {
+    name == to and any earlier in 0..later { ports[earlier] == from }
+  }
+}
+
+pub spec fn VoyageForm.makes_sense(self) -> Bool {
+  2 <= @ports.size <= 40
+    and @ports.all_distinct(name => name)
+    and @containers.size <= 50_000
+    and @containers.all_distinct(form => form.id)
+    and every form in @containers { calls_in_order(@ports, form.from, form.to) }
+}
+
 pub fn VoyageForm.to_voyage(self) -> Voyage {
+  claim succeeds == @makes_sense()
+  claim if succeeds {
+    @describes(result) and result.containers.all_distinct(it => it.id)
+  }
+
   if @ports.size < 2 or @ports.size > max_ports { fail invalid("ports", "must have 2 to 40 ports") }
   for at, name in @ports {
+    invariant @ports[..at].all_distinct(it => it)
+
     if @ports[..at].has(name) {
       fail invalid("ports[{at}]", "repeats a port: give a second call a name of its own")
     }
@@ -34,6 +75,15 @@ pub fn VoyageForm.to_voyage(self) -> Voyage {
 
   var ids = Set<Text>(), containers = List<Container>()
   for at, form in @containers {
+    invariant containers.size == at
+    invariant every i in 0..at { @containers[i].describes(containers[i], @ports) }
+    invariant every i in 0..at { ids.has(@containers[i].id) }
+    invariant every seen in ids {
+      any i in 0..at { @containers[i].id == seen }
+    }
+
+    invariant @containers[..at].all_distinct(it => it.id)
+
     ContainerForm { id, length, bay, row, tier, kg, reefer, cargo, from, to } = form
     if ids.has(id) { fail invalid("containers[{at}].id", "repeats an id") }
     ids.add(id)
@@ -64,6 +114,11 @@ fn find_trip(
   field_prefix: Str = "",
 ) -> (PortNumber, PortNumber) {
   require ports.size <= max_ports
+  claim if succeeds {
+    ports[result.0] == from and ports[result.1] == to and result.0 < result.1
+  }
+
+  claim if ports.all_distinct(name => name) { succeeds == calls_in_order(ports, from, to) }
 
   load = ports.find_where(name => name == from)
     else fail invalid("{field_prefix}from", "isn't a port of this voyage")
@@ -77,6 +132,8 @@ fn find_trip(
 }
 
 pub fn VoyageForm.of(voyage: Voyage) -> VoyageForm {
+  claim result.describes(voyage)
+
   containers = voyage.containers.map(container => {
     Container { id, length, bay, row, tier, kg, is_reefer, cargo, load, discharge } = container
     (from, to) = (voyage.ports[load], voyage.ports[discharge])
@@ -97,7 +154,21 @@ pub data ExtraForm is Json {
   to: Name,
 }
 
+pub spec fn ExtraForm.describes(self, extra: Extra, ports: [Name]) -> Bool {
+  extra.length == @length
+    and extra.kg == @kg
+    and extra.is_reefer == @reefer
+    and extra.cargo == @cargo
+    and ports.get(extra.load) == @from
+    and ports.get(extra.discharge) == @to
+}
+
 pub fn ExtraForm.to_extra(self, voyage: Voyage) -> Extra {
+  claim if succeeds { @describes(result, voyage.ports) }
+  claim if voyage.ports.all_distinct(name => name) {
+    succeeds == calls_in_order(voyage.ports, @from, @to)
+  }
+
   (load, discharge) = find_trip(voyage.ports, @from, @to)
   Extra { length: @length, kg: @kg, is_reefer: @reefer, cargo: @cargo, load, discharge }
 }

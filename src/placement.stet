@@ -1,10 +1,11 @@
 // Whether containers can stand where they've been put.
+import ./report_terms { fills, is_true_misplacement, lists_faults_in, lists_misplaced }
 import ./ship { Hull, Slot }
 import ./terms { has_slot, is_supported, occupies, sails, stands }
 import ./violation { Clash, InSlot, Violation }
 import ./voyage { Container }
 
-// The slots that are in use on one leg, each with the index of a container that's in it.
+// The slots that are in use on one leg, each with the index of the last container that's in it.
 pub type Holders = Map<Slot, Size>
 
 pub spec fn describes(holders: Holders, containers: [Container], leg: Int) -> Bool {
@@ -18,12 +19,20 @@ pub spec fn describes(holders: Holders, containers: [Container], leg: Int) -> Bo
     }
 }
 
+spec fn are_last(holders: Holders, containers: [Container], leg: Int) -> Bool {
+  every slot, at in holders {
+    every later in at + 1..containers.size { not fills(containers[later], slot, leg) }
+  }
+}
+
 pub fn holders_on(containers: [Container], leg: Int) -> Holders {
   claim describes(result, containers, leg)
+  claim are_last(result, containers, leg)
 
   var holders = Holders()
   for at, container in containers {
     invariant describes(holders, containers[..at], leg)
+    invariant are_last(holders, containers[..at], leg)
 
     if not container.is_aboard(leg) { continue }
     holders[container.front()] = at
@@ -45,10 +54,20 @@ pub fn footing(hull: Hull, holders: Holders, slot: Slot) -> Footing {
 // The reasons why the containers can't stand as they are on this leg.
 pub fn violations(hull: Hull, containers: [Container], leg: Int) -> List<Violation> {
   claim result.is_empty() == stands(hull, containers, leg)
+  claim every violation in result { is_true_misplacement(violation, hull, containers, leg) }
+  claim lists_misplaced(result, hull, containers, leg)
 
   holders = holders_on(containers, leg)
   var found = List<Violation>()
   for at, container in containers {
+    invariant every violation in found { is_true_misplacement(violation, hull, containers, leg) }
+    invariant every i in 0..at {
+      if sails(containers[i], leg) {
+        lists_faults_in(containers[i].front(), i, found, hull, containers, leg)
+          and lists_faults_in(containers[i].back(), i, found, hull, containers, leg)
+      }
+    }
+
     invariant found.is_empty() == every i in 0..at {
       if sails(containers[i], leg) {
         holds_firmly(hull, holders, i, containers[i].front())

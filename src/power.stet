@@ -1,4 +1,5 @@
 // Power for refrigerated containers.
+import ./report_terms { is_true_lack_of_power, lists_unpowered }
 import ./ship { Ship }
 import ./terms { lacks_power, sails }
 import ./violation { InSlot, Violation }
@@ -15,10 +16,9 @@ pub fn is_unpowered(ship: Ship, container: Container) -> Bool {
 
 pub fn violations(ship: Ship, containers: [Container], leg: Int) -> List<Violation> {
   // Every refrigerated container without power is reported, and no other.
-  claim every container in containers {
-    if sails(container, leg) and lacks_power(ship, container) {
-      any found in result { found is :no_power(it) and it.container == container.id }
-    }
+  claim lists_unpowered(result, ship, containers, leg)
+  claim every found in result {
+    found is :no_power(it) and is_true_lack_of_power(it, ship, containers, leg)
   }
 
   claim result.size

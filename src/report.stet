@@ -3,11 +3,14 @@ import json { Json }
 import ./moves
 import ./placement
 import ./power
+import ./report_terms {
+  is_true, lists_misplaced, lists_overweight, lists_too_close, lists_unpowered,
+}
 import ./separation
 import ./ship { Cargo, Name, Ship }
 import ./terms { is_extra_move, keeps_every_rule, stands }
 import ./violation { Violation }
-import ./voyage { Voyage }
+import ./voyage { Container, Voyage }
 import ./weight
 
 // A layout that's wrong throughout could have millions of violations.
@@ -39,6 +42,21 @@ spec fn is_fair(found: LegReport, ship: Ship, voyage: Voyage, leg: Int) -> Bool 
   }
 }
 
+// All that's listed is true. A list that isn't full misses nothing but close pairs, and a complete
+// one misses nothing at all.
+spec fn is_exact(found: LegReport, ship: Ship, containers: [Container], leg: Int) -> Bool {
+  listed = found.violations
+  misses_only_pairs = lists_misplaced(listed, ship.hull, containers, leg)
+    and lists_overweight(listed, ship, containers, leg)
+    and lists_unpowered(listed, ship, containers, leg)
+  (every violation in listed { is_true(violation, ship, containers, leg) })
+    and if found.is_complete {
+      misses_only_pairs and lists_too_close(listed, ship, containers, leg)
+    } else {
+      misses_only_pairs or listed.size == 1_000
+    }
+}
+
 pub fn on(ship: Ship, voyage: Voyage) -> Report {
   claim result.is_acceptable
     == every leg in 0..voyage.ports.size - 1 { stands(ship.hull, voyage.containers, leg) }
@@ -48,6 +66,7 @@ pub fn on(ship: Ship, voyage: Voyage) -> Report {
   // Each leg is judged by itself, and one that looks clean is clean.
   claim result.legs.size == voyage.ports.size - 1
   claim every leg, found in result.legs { is_fair(found, ship, voyage, leg) }
+  claim every leg, found in result.legs { is_exact(found, ship, voyage.containers, leg) }
 
   claim result.ports.size == voyage.ports.size
   claim every port, found in result.ports {
@@ -65,6 +84,7 @@ pub fn on(ship: Ship, voyage: Voyage) -> Report {
         and (found.is_complete or not close_pairs.is_complete or not found.violations.is_empty())
     }
 
+    invariant every done, found in legs { is_exact(found, ship, voyage.containers, done) }
     invariant every pair in close_pairs.pairs {
       if max(voyage.containers[pair.first].load, voyage.containers[pair.second].load) < leg {
         not is_legal

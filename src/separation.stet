@@ -1,5 +1,6 @@
 // Cargo types that must be kept apart. A container never changes its slot, so the pairs that are
 // too close are found once for the whole voyage.
+import ./report_terms { break_a_line_of, is_true_closeness, lists_too_close, names_pair }
 import ./ship { Cargo, Distance, Separation, Ship }
 import ./terms { are_within, breaks, is_too_close, sail_together, sails }
 import ./violation { TooClose, Violation }
@@ -7,6 +8,8 @@ import ./voyage { Container }
 
 // The most bays, rows or tiers between the two containers' nearest ends. Neighbors are 1 apart.
 pub fn distance(a: Container, b: Container) -> Int {
+  claim are_within(a, b, result + 1) and not are_within(a, b, result)
+
   bays = max(a.bay - b.last_bay(), b.bay - a.last_bay())
   max(bays, max((a.row - b.row).abs(), (a.tier - b.tier).abs()))
 }
@@ -36,22 +39,27 @@ pub spec fn lists(pairs: [Pair], i: Int, j: Int) -> Bool {
   }
 }
 
-pub fn close_pairs(ship: Ship, containers: [Container]) -> ClosePairs {
-  // Every pair that's listed is too close.
-  claim every pair in result.pairs {
+pub spec fn are_all_too_close(pairs: [Pair], ship: Ship, containers: [Container]) -> Bool {
+  every pair in pairs {
     is_two_of(pair, containers)
-      and is_too_close(ship, containers[pair.first], containers[pair.second])
+      and break_a_line_of(pair.required, ship, containers[pair.first], containers[pair.second])
   }
+}
+
+pub spec fn miss_none(pairs: [Pair], ship: Ship, containers: [Container]) -> Bool {
+  every i, a in containers {
+    every j, b in containers {
+      if i != j and is_too_close(ship, a, b) { lists(pairs, i, j) }
+    }
+  }
+}
+
+pub fn close_pairs(ship: Ship, containers: [Container]) -> ClosePairs {
+  claim are_all_too_close(result.pairs, ship, containers)
 
   // None is missed, unless the list is full.
   claim result.is_complete or result.pairs.size == 10_000
-  claim if result.is_complete {
-    every i, a in containers {
-      every j, b in containers {
-        if i != j and is_too_close(ship, a, b) { lists(result.pairs, i, j) }
-      }
-    }
-  }
+  claim if result.is_complete { miss_none(result.pairs, ship, containers) }
 
   var pairs = List<Pair>()
   for done, line in ship.separations {
@@ -76,22 +84,22 @@ spec fn covers(pairs: [Pair], containers: [Container], line: Separation) -> Bool
   }
 }
 
+spec fn is_breach_of(line: Separation, pair: Pair, containers: [Container]) -> Bool {
+  is_two_of(pair, containers)
+    and breaks(line, containers[pair.first], containers[pair.second])
+    and pair.required == line.distance
+}
+
 // The pairs that break one line of the table. It stops once it has more than `max_pairs`.
 fn pairs_breaking(line: Separation, containers: [Container]) -> List<Pair> {
-  claim every pair in result {
-    is_two_of(pair, containers) and breaks(line, containers[pair.first], containers[pair.second])
-  }
-
+  claim every pair in result { is_breach_of(line, pair, containers) }
   claim result.size > max_pairs or covers(result, containers, line)
 
   seconds = carrying(line.second, containers).sorted_by(at => containers[at].bay)
   is_one_type = line.first == line.second
   var pairs = List<Pair>()
   for first, container in containers {
-    invariant every pair in pairs {
-      is_two_of(pair, containers) and breaks(line, containers[pair.first], containers[pair.second])
-    }
-
+    invariant every pair in pairs { is_breach_of(line, pair, containers) }
     invariant every i in 0..first {
       every j, b in containers {
         if breaks(line, containers[i], b) and (not is_one_type or j < i) { lists(pairs, i, j) }
@@ -166,6 +174,18 @@ pub fn ClosePairs.violations(self, containers: [Container], leg: Int) -> List<Vi
 
   claim result.is_empty() == every pair in @pairs {
     not (sails(containers[pair.first], leg) and sails(containers[pair.second], leg))
+  }
+
+  claim every ship: Ship {
+    if are_all_too_close(@pairs, ship, containers) {
+      every found in result {
+        found is :too_close(it) and is_true_closeness(it, ship, containers, leg)
+      }
+    }
+  }
+
+  claim every ship: Ship {
+    if miss_none(@pairs, ship, containers) { lists_too_close(result, ship, containers, leg) }
   }
 
   @pairs.filter_map(pair => {

@@ -1,0 +1,186 @@
+// What a leg's list of violations has to say, for claims. Like terms.stet, none of this is built,
+// and none of it may call the code that it judges.
+import ./ship { Hull, Name, Place, Ship, Slot }
+import ./terms {
+  are_within, breaks, half_kg_on, has_slot, is_overweight, is_supported, is_too_close, lacks_power,
+  occupies, sails,
+}
+import ./violation { Clash, InSlot, Overweight, TooClose, Violation }
+import ./voyage { Container }
+
+// The leg has this violation, with these names and numbers.
+pub spec fn is_true(violation: Violation, ship: Ship, containers: [Container], leg: Int) -> Bool {
+  match violation {
+    :no_such_slot(_) | :slot_taken(_) | :unsupported(_) =>
+      is_true_misplacement(violation, ship.hull, containers, leg)
+    :overweight(it) => is_true_weight(it, ship, containers, leg)
+    :no_power(it) => is_true_lack_of_power(it, ship, containers, leg)
+    :too_close(it) => is_true_closeness(it, ship, containers, leg)
+  }
+}
+
+pub spec fn is_true_misplacement(
+  violation: Violation,
+  hull: Hull,
+  containers: [Container],
+  leg: Int,
+) -> Bool {
+  match violation {
+    :no_such_slot(it) => is_there(it, containers, leg) and not has_slot(hull, it.slot)
+    :unsupported(it) => is_there(it, containers, leg)
+      and has_slot(hull, it.slot)
+      and not is_supported(hull, containers, leg, it.slot)
+    :slot_taken(it) => is_true_clash(it, containers, leg)
+    else => false
+  }
+}
+
+pub spec fn fills(container: Container, slot: Slot, leg: Int) -> Bool {
+  sails(container, leg) and occupies(container, slot)
+}
+
+spec fn is_there(found: InSlot, containers: [Container], leg: Int) -> Bool {
+  any container in containers {
+    container.id == found.container and fills(container, found.slot, leg)
+  }
+}
+
+spec fn is_true_clash(found: Clash, containers: [Container], leg: Int) -> Bool {
+  any i, a in containers {
+    any j, b in containers {
+      i < j
+        and a.id == found.container
+        and b.id == found.other
+        and fills(a, found.slot, leg)
+        and fills(b, found.slot, leg)
+    }
+  }
+}
+
+pub spec fn is_true_weight(
+  found: Overweight,
+  ship: Ship,
+  containers: [Container],
+  leg: Int,
+) -> Bool {
+  is_overweight(ship, found.stack, containers, leg)
+    and ship.weight_limits.get(found.stack) == found.max_kg
+    and 0 <= 2 * found.kg - half_kg_on(found.stack, containers, leg) <= 1
+}
+
+pub spec fn is_true_lack_of_power(
+  found: InSlot,
+  ship: Ship,
+  containers: [Container],
+  leg: Int,
+) -> Bool {
+  any container in containers {
+    container.id == found.container
+      and fills(container, found.slot, leg)
+      and lacks_power(ship, container)
+  }
+}
+
+pub spec fn is_true_closeness(
+  found: TooClose,
+  ship: Ship,
+  containers: [Container],
+  leg: Int,
+) -> Bool {
+  any i, a in containers {
+    any j, b in containers {
+      i != j
+        and a.id == found.container
+        and b.id == found.other
+        and sails(a, leg)
+        and sails(b, leg)
+        and are_within(a, b, found.distance + 1)
+        and not are_within(a, b, found.distance)
+        and break_a_line_of(found.required, ship, a, b)
+    }
+  }
+}
+
+pub spec fn break_a_line_of(distance: Int, ship: Ship, a: Container, b: Container) -> Bool {
+  any line in ship.separations { line.distance == distance and breaks(line, a, b) }
+}
+
+pub spec fn lists_misplaced(
+  found: [Violation],
+  hull: Hull,
+  containers: [Container],
+  leg: Int,
+) -> Bool {
+  every at, container in containers {
+    every slot: Slot {
+      if fills(container, slot, leg) { lists_faults_in(slot, at, found, hull, containers, leg) }
+    }
+  }
+}
+
+// All that's wrong with one slot of the container whose index is `at` is listed. Of the containers
+// that share a slot, that's each but the last.
+pub spec fn lists_faults_in(
+  slot: Slot,
+  at: Int,
+  found: [Violation],
+  hull: Hull,
+  containers: [Container],
+  leg: Int,
+) -> Bool {
+  container = containers.get(at) else return true
+  here = InSlot { container: container.id, slot }
+  is_shared = any later in at + 1..containers.size { fills(containers[later], slot, leg) }
+  is_in_the_air = has_slot(hull, slot) and not is_supported(hull, containers, leg, slot)
+  (has_slot(hull, slot) or found.has(:no_such_slot(here)))
+    and (not is_in_the_air or found.has(:unsupported(here)))
+    and (not is_shared or any violation in found {
+      violation is :slot_taken(it) and it.container == container.id and it.slot == slot
+    })
+}
+
+pub spec fn lists_overweight(
+  found: [Violation],
+  ship: Ship,
+  containers: [Container],
+  leg: Int,
+) -> Bool {
+  every place: Place {
+    if is_overweight(ship, place, containers, leg) {
+      any violation in found { violation is :overweight(it) and it.stack == place }
+    }
+  }
+}
+
+pub spec fn lists_unpowered(
+  found: [Violation],
+  ship: Ship,
+  containers: [Container],
+  leg: Int,
+) -> Bool {
+  every container in containers {
+    if sails(container, leg) and lacks_power(ship, container) {
+      any violation in found { violation is :no_power(it) and it.container == container.id }
+    }
+  }
+}
+
+pub spec fn lists_too_close(
+  found: [Violation],
+  ship: Ship,
+  containers: [Container],
+  leg: Int,
+) -> Bool {
+  every i, a in containers {
+    every j, b in containers {
+      if i != j and sails(a, leg) and sails(b, leg) and is_too_close(ship, a, b) {
+        any violation in found { names_pair(violation, a.id, b.id) }
+      }
+    }
+  }
+}
+
+pub spec fn names_pair(violation: Violation, a: Name, b: Name) -> Bool {
+  violation is :too_close(it)
+    and ((it.container == a and it.other == b) or (it.container == b and it.other == a))
+}

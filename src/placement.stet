@@ -1,5 +1,7 @@
 // Whether containers can stand where they've been put.
-import ./report_terms { fills, is_true_misplacement, lists_faults_in, lists_misplaced }
+import ./report_terms {
+  fills, is_true_misplacement, lists_each_once, lists_faults_in, lists_misplaced,
+}
 import ./ship { Hull, Slot }
 import ./terms { has_slot, is_supported, occupies, sails, stands }
 import ./violation { Clash, InSlot, Violation }
@@ -56,6 +58,7 @@ pub fn violations(hull: Hull, containers: [Container], leg: Int) -> List<Violati
   claim result.is_empty() == stands(hull, containers, leg)
   claim every violation in result { is_true_misplacement(violation, hull, containers, leg) }
   claim lists_misplaced(result, hull, containers, leg)
+  claim lists_each_once(result, containers)
 
   holders = holders_on(containers, leg)
   var found = List<Violation>()
@@ -68,6 +71,11 @@ pub fn violations(hull: Hull, containers: [Container], leg: Int) -> List<Violati
       }
     }
 
+    invariant every violation in found {
+      any i in 0..at { is_about(violation, containers[i]) }
+    }
+
+    invariant lists_each_once(found, containers)
     invariant found.is_empty() == every i in 0..at {
       if sails(containers[i], leg) {
         holds_firmly(hull, holders, i, containers[i].front())
@@ -83,6 +91,14 @@ pub fn violations(hull: Hull, containers: [Container], leg: Int) -> List<Violati
   }
 
   found
+}
+
+spec fn is_about(violation: Violation, container: Container) -> Bool {
+  match violation {
+    :no_such_slot(it) | :unsupported(it) => it.container == container.id
+    :slot_taken(it) => it.container == container.id
+    else => false
+  }
 }
 
 spec fn holds_firmly(hull: Hull, holders: Holders, at: Int, slot: Slot) -> Bool {

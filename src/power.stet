@@ -1,5 +1,5 @@
 // Power for refrigerated containers.
-import ./report_terms { is_true_lack_of_power, lists_unpowered }
+import ./report_terms { is_true_lack_of_power, lists_each_once, lists_unpowered }
 import ./ship { Ship }
 import ./terms { lacks_power, sails }
 import ./violation { InSlot, Violation }
@@ -16,6 +16,7 @@ pub fn is_unpowered(ship: Ship, container: Container) -> Bool {
 
 pub fn violations(ship: Ship, containers: [Container], leg: Int) -> List<Violation> {
   // Every refrigerated container without power is reported, and no other.
+  claim lists_each_once(result, containers)
   claim lists_unpowered(result, ship, containers, leg)
   claim every found in result {
     found is :no_power(it) and is_true_lack_of_power(it, ship, containers, leg)

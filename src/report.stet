@@ -4,7 +4,7 @@ import ./moves
 import ./placement
 import ./power
 import ./report_terms {
-  is_true, lists_misplaced, lists_overweight, lists_too_close, lists_unpowered,
+  is_true, lists_each_once, lists_misplaced, lists_overweight, lists_too_close, lists_unpowered,
 }
 import ./separation
 import ./ship { Cargo, Name, Ship }
@@ -67,6 +67,14 @@ pub fn on(ship: Ship, voyage: Voyage) -> Report {
   claim result.legs.size == voyage.ports.size - 1
   claim every leg, found in result.legs { is_fair(found, ship, voyage, leg) }
   claim every leg, found in result.legs { is_exact(found, ship, voyage.containers, leg) }
+  claim every found in result.legs { lists_each_once(found.violations, voyage.containers) }
+
+  // A leg is complete unless one of the two limits was really reached.
+  claim every found in result.legs {
+    found.is_complete
+      or found.violations.size == 1_000
+      or separation.is_overcrowded(ship, voyage.containers)
+  }
 
   claim result.ports.size == voyage.ports.size
   claim every port, found in result.ports {
@@ -85,6 +93,11 @@ pub fn on(ship: Ship, voyage: Voyage) -> Report {
     }
 
     invariant every done, found in legs { is_exact(found, ship, voyage.containers, done) }
+    invariant every found in legs { lists_each_once(found.violations, voyage.containers) }
+    invariant every found in legs {
+      found.is_complete or found.violations.size == 1_000 or not close_pairs.is_complete
+    }
+
     invariant every pair in close_pairs.pairs {
       if max(voyage.containers[pair.first].load, voyage.containers[pair.second].load) < leg {
         not is_legal

@@ -184,3 +184,22 @@ pub spec fn names_pair(violation: Violation, a: Name, b: Name) -> Bool {
   violation is :too_close(it)
     and ((it.container == a and it.other == b) or (it.container == b and it.other == a))
 }
+
+// Two entries that are about the same fault, even if they word it differently.
+pub spec fn repeats(one: Violation, other: Violation) -> Bool {
+  match (one, other) {
+    (:slot_taken(a), :slot_taken(b)) => a.container == b.container and a.slot == b.slot
+    (:overweight(a), :overweight(b)) => a.stack == b.stack
+    (:no_power(a), :no_power(b)) => a.container == b.container
+    (:too_close(a), _) => names_pair(other, a.container, a.other)
+    else => one == other
+  }
+}
+
+// No fault is listed twice. That can only be told where the ids differ, as they do in every layout
+// that's sent.
+pub spec fn lists_each_once(found: [Violation], containers: [Container]) -> Bool {
+  not containers.all_distinct(container => container.id) or every at, violation in found {
+    every earlier in 0..at { not repeats(found[earlier], violation) }
+  }
+}

@@ -1,6 +1,8 @@
 // Cargo types that must be kept apart. A container never changes its slot, so the pairs that are
 // too close are found once for the whole voyage.
-import ./report_terms { break_a_line_of, is_true_closeness, lists_too_close, names_pair }
+import ./report_terms {
+  break_a_line_of, is_true_closeness, lists_each_once, lists_too_close, names_pair,
+}
 import ./ship { Cargo, Distance, Separation, Ship }
 import ./terms { are_within, breaks, is_too_close, sail_together, sails }
 import ./violation { TooClose, Violation }
@@ -54,16 +56,34 @@ pub spec fn miss_none(pairs: [Pair], ship: Ship, containers: [Container]) -> Boo
   }
 }
 
+pub spec fn are_different(pairs: [Pair]) -> Bool {
+  pairs.all_distinct(pair => (min(pair.first, pair.second), max(pair.first, pair.second)))
+}
+
+// More than 10,000 different pairs of these containers are too close.
+pub spec fn is_overcrowded(ship: Ship, containers: [Container]) -> Bool {
+  any pairs: List<Pair> {
+    pairs.size > 10_000 and are_different(pairs) and are_all_too_close(pairs, ship, containers)
+  }
+}
+
 pub fn close_pairs(ship: Ship, containers: [Container]) -> ClosePairs {
   claim are_all_too_close(result.pairs, ship, containers)
+  claim are_different(result.pairs)
 
   // None is missed, unless the list is full.
   claim result.is_complete or result.pairs.size == 10_000
+  claim result.is_complete or is_overcrowded(ship, containers)
   claim if result.is_complete { miss_none(result.pairs, ship, containers) }
 
   var pairs = List<Pair>()
   for done, line in ship.separations {
     invariant every k in 0..done { covers(pairs, containers, ship.separations[k]) }
+    invariant every pair in pairs {
+      any k in 0..done { is_breach_of(ship.separations[k], pair, containers) }
+    }
+
+    invariant are_different(pairs)
 
     pairs += pairs_breaking(line, containers)
     if pairs.size > max_pairs {
@@ -93,6 +113,7 @@ spec fn is_breach_of(line: Separation, pair: Pair, containers: [Container]) -> B
 // The pairs that break one line of the table. It stops once it has more than `max_pairs`.
 fn pairs_breaking(line: Separation, containers: [Container]) -> List<Pair> {
   claim every pair in result { is_breach_of(line, pair, containers) }
+  claim are_different(result)
   claim result.size > max_pairs or covers(result, containers, line)
 
   seconds = carrying(line.second, containers).sorted_by(at => containers[at].bay)
@@ -100,6 +121,11 @@ fn pairs_breaking(line: Separation, containers: [Container]) -> List<Pair> {
   var pairs = List<Pair>()
   for first, container in containers {
     invariant every pair in pairs { is_breach_of(line, pair, containers) }
+    invariant every pair in pairs {
+      pair.first < first and (not is_one_type or pair.second < pair.first)
+    }
+
+    invariant are_different(pairs)
     invariant every i in 0..first {
       every j, b in containers {
         if breaks(line, containers[i], b) and (not is_one_type or j < i) { lists(pairs, i, j) }
@@ -114,6 +140,7 @@ fn pairs_breaking(line: Separation, containers: [Container]) -> List<Pair> {
         and come_within(container, containers[second], line.distance)
     })
 
+    prove partners.all_distinct(second => second)
     spec before = pairs
     pairs += partners.map(second => Pair { first, second, required: line.distance })
     prove every i: Int {
@@ -131,6 +158,7 @@ fn pairs_breaking(line: Separation, containers: [Container]) -> List<Pair> {
 // The indexes of the containers that have this cargo.
 fn carrying(cargo: Cargo, containers: [Container]) -> List<Size> {
   claim every at in result { at < containers.size and containers[at].cargo == cargo }
+  claim result.all_distinct(at => at)
   claim every at, container in containers {
     if container.cargo == cargo { result.has(at) }
   }
@@ -157,6 +185,7 @@ fn in_reach(
     every j in i..by_bay.size { containers[by_bay[i]].bay <= containers[by_bay[j]].bay }
   }
 
+  claim if by_bay.all_distinct(at => at) { result.all_distinct(at => at) }
   claim every at in result { by_bay.has(at) }
   claim every at in by_bay {
     if (containers[at].bay - container.bay).abs() <= reach { result.has(at) }
@@ -187,6 +216,8 @@ pub fn ClosePairs.violations(self, containers: [Container], leg: Int) -> List<Vi
   claim every ship: Ship {
     if miss_none(@pairs, ship, containers) { lists_too_close(result, ship, containers, leg) }
   }
+
+  claim if are_different(@pairs) { lists_each_once(result, containers) }
 
   @pairs.filter_map(pair => {
     (a, b) = (containers[pair.first], containers[pair.second])

@@ -1,6 +1,6 @@
 // Stack weights. Each of a long container's two stacks bears half of it, so sums are kept in half
 // kilograms, which are exact.
-import ./report_terms { is_true_weight, lists_overweight }
+import ./report_terms { is_true_weight, lists_each_once, lists_overweight }
 import ./ship { Place, Ship }
 import ./terms { half_kg_on, is_in_stack, is_overweight, sails, stands }
 import ./violation { Overweight, Violation }
@@ -37,6 +37,7 @@ pub fn loads_on(containers: [Container], leg: Int) -> Loads {
 
 pub fn violations(ship: Ship, containers: [Container], leg: Int) -> List<Violation> {
   // Every overweight stack is reported, and no other.
+  claim lists_each_once(result, containers)
   claim lists_overweight(result, ship, containers, leg)
   claim every found in result {
     found is :overweight(it) and is_true_weight(it, ship, containers, leg)

@@ -8,7 +8,7 @@ import ./report_terms {
 }
 import ./separation
 import ./ship { Cargo, Name, Ship }
-import ./terms { is_extra_move, keeps_every_rule, stands }
+import ./terms { is_extra_move, is_in_table, keeps_every_rule, moves_at, stands, total_moves }
 import ./violation { Violation }
 import ./voyage { Container, Voyage }
 import ./weight
@@ -57,14 +57,26 @@ spec fn is_exact(found: LegReport, ship: Ship, containers: [Container], leg: Int
     }
 }
 
+spec fn explains_refusal(found: LegReport, ship: Ship, containers: [Container], leg: Int) -> Bool {
+  stands(ship.hull, containers, leg)
+    or found.violations.first() is some(:no_such_slot(_) | :slot_taken(_) | :unsupported(_))
+}
+
 pub fn on(ship: Ship, voyage: Voyage) -> Report {
   claim result.is_acceptable
     == every leg in 0..voyage.ports.size - 1 { stands(ship.hull, voyage.containers, leg) }
   claim result.is_legal
     == every leg in 0..voyage.ports.size - 1 { keeps_every_rule(ship, voyage.containers, leg) }
 
+  // However many violations are left out, a leg that gets the plan refused says why.
+  claim every leg, found in result.legs { explains_refusal(found, ship, voyage.containers, leg) }
+
   // Each leg is judged by itself, and one that looks clean is clean.
   claim result.legs.size == voyage.ports.size - 1
+  claim every leg, found in result.legs {
+    found.from == voyage.ports[leg] and found.to == voyage.ports[leg + 1]
+  }
+
   claim every leg, found in result.legs { is_fair(found, ship, voyage, leg) }
   claim every leg, found in result.legs { is_exact(found, ship, voyage.containers, leg) }
   claim every found in result.legs { lists_each_once(found.violations, voyage.containers) }
@@ -77,8 +89,21 @@ pub fn on(ship: Ship, voyage: Voyage) -> Report {
   }
 
   claim result.ports.size == voyage.ports.size
+  claim every port, found in result.ports { found.extra_moves == moves_at(voyage.containers, port) }
+
   claim every port, found in result.ports {
-    found.extra_moves == voyage.containers.count(it => is_extra_move(it, voyage.containers, port))
+    found.port == voyage.ports[port]
+      and found.moved
+        == voyage.containers
+          .filter(it => is_extra_move(it, voyage.containers, port))
+          .map(it => it.id)
+  }
+
+  claim result.extra_moves == total_moves(voyage.containers, voyage.ports.size)
+  claim every cargo: Cargo {
+    result.unlisted_cargo.has(cargo)
+      == (not is_in_table(ship, cargo)
+        and any container in voyage.containers { container.cargo == cargo })
   }
 
   close_pairs = separation.close_pairs(ship, voyage.containers)
@@ -98,6 +123,7 @@ pub fn on(ship: Ship, voyage: Voyage) -> Report {
       found.is_complete or found.violations.size == 1_000 or not close_pairs.is_complete
     }
 
+    invariant every done, found in legs { explains_refusal(found, ship, voyage.containers, done) }
     invariant every pair in close_pairs.pairs {
       if max(voyage.containers[pair.first].load, voyage.containers[pair.second].load) < leg {
         not is_legal

@@ -4,7 +4,7 @@ import ./report_terms {
   break_a_line_of, is_true_closeness, lists_each_once, lists_too_close, names_pair,
 }
 import ./ship { Cargo, Distance, Separation, Ship }
-import ./terms { are_within, breaks, is_too_close, sail_together, sails }
+import ./terms { are_within, breaks, is_in_table, is_too_close, sail_together, sails }
 import ./violation { TooClose, Violation }
 import ./voyage { Container }
 
@@ -234,6 +234,10 @@ pub fn ClosePairs.violations(self, containers: [Container], leg: Int) -> List<Vi
 // The cargo types that the ship's table doesn't mention. Nothing is kept from them, so a planner
 // should see that none is a misspelling.
 pub fn unlisted_cargo(ship: Ship, cargoes: [Cargo?]) -> List<Cargo> {
+  claim every cargo: Cargo {
+    result.has(cargo) == (cargoes.has(cargo) and not is_in_table(ship, cargo))
+  }
+
   listed = Set.of(ship.separations.flat_map(line => [line.first, line.second]))
   Set.of(cargoes.filter_map(cargo => cargo)).difference(listed).keys()
 }

@@ -1,6 +1,6 @@
 // The stowage rules in the spec's own terms, for claims. None of this is built, and none of it may
 // call the code that it judges.
-import ./ship { Hull, Place, Separation, Ship, Slot }
+import ./ship { Cargo, Hull, Place, Separation, Ship, Slot }
 import ./voyage { Container }
 
 pub spec fn sails(container: Container, leg: Int) -> Bool {
@@ -88,6 +88,10 @@ pub spec fn is_too_close(ship: Ship, a: Container, b: Container) -> Bool {
   any line in ship.separations { breaks(line, a, b) or breaks(line, b, a) }
 }
 
+pub spec fn is_in_table(ship: Ship, cargo: Cargo) -> Bool {
+  any line in ship.separations { line.first == cargo or line.second == cargo }
+}
+
 pub spec fn share_a_stack(a: Container, b: Container) -> Bool {
   a.row == b.row
     and (a.bay == b.bay
@@ -110,6 +114,14 @@ pub spec fn is_lifted(container: Container, containers: [Container], port: Int) 
 
 pub spec fn is_extra_move(container: Container, containers: [Container], port: Int) -> Bool {
   is_lifted(container, containers, port) and container.discharge != port
+}
+
+pub spec fn moves_at(containers: [Container], port: Int) -> Int {
+  containers.count(container => is_extra_move(container, containers, port))
+}
+
+pub spec fn total_moves(containers: [Container], port_count: Int) -> Int {
+  range_list(0, port_count).sum(port => moves_at(containers, port))
 }
 
 // On this leg, the slots that one more container would occupy are the ship's, free and supported,

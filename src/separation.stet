@@ -250,6 +250,7 @@ pub fn those_kept_apart(
   candidates: [Container],
 ) -> List<Container> {
   proved require every placed in candidates { placed.cargo == cargo }
+  claim if candidates.all_distinct(it => it.front()) { result.all_distinct(it => it.front()) }
   claim every placed: Container {
     result.has(placed)
       == (candidates.has(placed)
@@ -258,6 +259,7 @@ pub fn those_kept_apart(
 
   var kept = copy candidates
   for done, line in ship.separations {
+    invariant if candidates.all_distinct(it => it.front()) { kept.all_distinct(it => it.front()) }
     invariant every placed: Container {
       kept.has(placed)
         == (candidates.has(placed) and every k in 0..done {

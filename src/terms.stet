@@ -124,6 +124,11 @@ pub spec fn total_moves(containers: [Container], port_count: Int) -> Int {
   range_list(0, port_count).sum(port => moves_at(containers, port))
 }
 
+// How often one box is in the way, at the first `port_count` ports.
+pub spec fn times_moved(container: Container, containers: [Container], port_count: Int) -> Int {
+  range_list(0, port_count).count(port => is_extra_move(container, containers, port))
+}
+
 // On this leg, the slots that one more container would occupy are the ship's, free and supported,
 // and it overloads no stack.
 pub spec fn fits_on_leg(ship: Ship, containers: [Container], leg: Int, extra: Container) -> Bool {

@@ -5,7 +5,10 @@ import ./placement { Holders }
 import ./power
 import ./separation
 import ./ship { Bay, Cargo, Hull, Kg, Place, Row, Ship, Slot, Tier }
-import ./terms { breaks, fits_on_leg, has_slot, is_too_close, is_overweight, may_add, stands }
+import ./terms {
+  breaks, fits_on_leg, has_slot, is_extra_move, is_too_close, is_overweight, may_add, stands,
+  times_moved,
+}
 import ./voyage { Container, Length, PortNumber }
 import ./weight { Loads }
 
@@ -20,12 +23,17 @@ pub data Extra {
 } where load < discharge
 
 pub fn Extra.at(self, bay: Bay, row: Row, tier: Tier) -> Container {
+  claim (result.bay, result.row, result.tier) == (bay, row, tier)
+  claim (result.length, result.kg, result.is_reefer) == (@length, @kg, @is_reefer)
+  claim result.cargo == @cargo and result.load == @load and result.discharge == @discharge
+
   Extra { length, kg, is_reefer, cargo, load, discharge } = self
   Container { id: "extra", length, bay, row, tier, kg, is_reefer, cargo, load, discharge }
 }
 
 // The extra container in each position that's legal for its whole trip.
 pub fn legal_positions(ship: Ship, containers: [Container], extra: Extra) -> List<Container> {
+  claim result.all_distinct(placed => placed.front())
   claim every placed in result {
     placed == extra.at(placed.bay, placed.row, placed.tier) and may_add(ship, containers, placed)
   }
@@ -43,6 +51,7 @@ pub fn legal_positions(ship: Ship, containers: [Container], extra: Extra) -> Lis
   everywhere = in_every_slot(ship.hull, extra)
   var candidates = everywhere.filter(placed => not power.is_unpowered(ship, placed))
   for leg in extra.load..extra.discharge {
+    invariant candidates.all_distinct(placed => placed.front())
     invariant every placed in candidates {
       everywhere.has(placed)
         and not power.is_unpowered(ship, placed)
@@ -87,6 +96,7 @@ pub proof fn an_offer_does_no_harm(
 }
 
 fn in_every_slot(hull: Hull, extra: Extra) -> List<Container> {
+  claim result.all_distinct(placed => placed.front())
   claim every placed in result { placed == extra.at(placed.bay, placed.row, placed.tier) }
   claim every bay: Bay {
     every row: Row {
@@ -98,6 +108,8 @@ fn in_every_slot(hull: Hull, extra: Extra) -> List<Container> {
 
   var found = List<Container>()
   for place, tiers in hull.stacks {
+    invariant found.all_distinct(placed => placed.front())
+    invariant every placed in found { not _rest.has(placed.front().place()) }
     invariant every bay: Bay {
       every row: Row {
         every tier: Tier {
@@ -108,7 +120,11 @@ fn in_every_slot(hull: Hull, extra: Extra) -> List<Container> {
       }
     }
 
+    spec elsewhere = found
     for tier in tiers.bottom..tiers.top + 1 {
+      invariant found.all_distinct(placed => placed.front())
+      invariant every placed in found { placed.front().place() != place or placed.tier < tier }
+      invariant every placed in found { placed.front().place() == place or elsewhere.has(placed) }
       invariant every lower in tiers.bottom..tier {
         found.has(extra.at(place.bay, place.row, lower))
       }
@@ -130,15 +146,58 @@ fn can_take(ship: Ship, holders: Holders, loads: Loads, placed: Container, slot:
 // `extra_moves` is how many the container would add to the voyage.
 pub data Vacancy is Json { bay: Bay, row: Row, tier: Tier, extra_moves: Size }
 
+spec fn Vacancy.position(self) -> (Bay, Row, Tier) { (@bay, @row, @tier) }
+
+spec fn Vacancy.filled_by(self, extra: Extra) -> Container { extra.at(@bay, @row, @tier) }
+
+spec fn Vacancy.is_counted_to(self, port: Int, placed: Container, containers: [Container]) -> Bool {
+  @position() == (placed.bay, placed.row, placed.tier)
+    and @extra_moves == times_moved(placed, containers, port)
+}
+
 // The legal slots, with those that add the fewest moves first. `containers` have to be an accepted
 // plan's. Nothing is then above a free slot, so the only moves that it adds are its own.
 pub fn find(ship: Ship, containers: [Container], extra: Extra) -> List<Vacancy> {
+  // Each legal slot is listed once, and no other.
+  claim every vacancy in result { may_add(ship, containers, vacancy.filled_by(extra)) }
+  claim result.all_distinct(vacancy => vacancy.position())
+  claim every bay: Bay {
+    every row: Row {
+      every tier: Tier {
+        if may_add(ship, containers, extra.at(bay, row, tier)) {
+          any vacancy in result { vacancy.position() == (bay, row, tier) }
+        }
+      }
+    }
+  }
+
+  claim every at, later in result {
+    every earlier in result[..at] {
+      earlier.extra_moves < later.extra_moves
+        or (earlier.extra_moves == later.extra_moves and earlier.position() < later.position())
+    }
+  }
+
+  claim every vacancy in result {
+    vacancy.extra_moves == times_moved(vacancy.filled_by(extra), containers, extra.discharge)
+  }
+
   positions = legal_positions(ship, containers, extra)
   var found =
     positions.map(it => Vacancy { bay: it.bay, row: it.row, tier: it.tier, extra_moves: 0 })
   for port in extra.load + 1..extra.discharge {
+    invariant found.size == positions.size
+    invariant every i, placed in positions { found[i].is_counted_to(port, placed, containers) }
+
     depths = moves.depths_at(containers, port)
     for at, placed in positions {
+      invariant found.size == positions.size
+      invariant every i in 0..at { found[i].is_counted_to(port + 1, positions[i], containers) }
+      invariant every i in at..positions.size {
+        found[i].is_counted_to(port, positions[i], containers)
+      }
+
+      prove moves.is_in_the_way(placed, port, depths) == is_extra_move(placed, containers, port)
       if moves.is_in_the_way(placed, port, depths) { found[at].extra_moves += 1 }
     }
   }

@@ -1,5 +1,6 @@
 // The slots where one more container could go, with no other moved.
 import json { Json }
+import ./added_moves { adds_moves }
 import ./moves
 import ./placement { Holders }
 import ./power
@@ -180,6 +181,19 @@ pub fn find(ship: Ship, containers: [Container], extra: Extra) -> List<Vacancy> 
 
   claim every vacancy in result {
     vacancy.extra_moves == times_moved(vacancy.filled_by(extra), containers, extra.discharge)
+  }
+
+  // In an accepted plan, a slot's cost is just what taking it adds to the report's total.
+  claim if every leg: Int { stands(ship.hull, containers, leg) } {
+    every vacancy in result {
+      adds_moves(vacancy.filled_by(extra), containers, vacancy.extra_moves)
+    }
+  } by {
+    prove every vacancy in result {
+      adds_moves(vacancy.filled_by(extra), containers, vacancy.extra_moves)
+    } by {
+      added_moves.are_its_own(ship, containers, vacancy.filled_by(extra))
+    }
   }
 
   positions = legal_positions(ship, containers, extra)

@@ -4,8 +4,11 @@ import tasks
 import server/access_test { Customer }
 import server/request_search
 import server/scenarios { Reply, TestClient, anonymous, as_user, kill, set_disk_fault, start, wait }
+import ./report
 import ./ship { Bay, Name, Tier }
+import ./ship_form { ShipForm }
 import ./voyage_form { ContainerForm, VoyageForm }
+import ./worlds
 
 fn with_server(scene: fn()) {
   scenarios.run(main, settings: ["OFFICE_NAME=office", "OFFICE_PASSWORD=office password"], scene)
@@ -439,5 +442,30 @@ test "a long container in bay 99 sticks out of the ship, and is never offered th
       == 201
     expect ann.post("{path}/slots", extra_box.replace("short", "long")).json_at("slots")
       == `[{"bay":98,"row":1,"tier":2,"extra_moves":0}]`
+  })
+}
+
+// The proofs stop at the JSON and the disk, so this takes random layouts through both.
+test "each route gives the report for the ship and the layout that were sent" (seed: u32)
+    with scenarios {
+  (sent_ship, voyage) = worlds.random_layout(seed)
+  if sent_ship.hull.stacks.is_empty() { return }
+  (body, expected) = (json.encode(VoyageForm.of(voyage)), report.on(sent_ship, voyage))
+  with_fleet((office, ann) => {
+    expect office.put("/ships/bea", json.encode(ShipForm.of(sent_ship))).status() == 201
+    expect ann.post("/ships/bea/check", body).body == json.encode(expected)
+
+    reply = ann.put("/ships/bea/plans/v1", body)
+    if not expected.is_acceptable {
+      expect reply.status() == 422 and reply.json_at("report") == json.encode(expected)
+      expect ann.get("/ships/bea/plans/v1").status() == 404
+      return
+    }
+
+    expect reply.status() == 201 and reply.body == json.encode(expected)
+    kill()
+    start([])
+    expect ann.get("/ships/bea/plans/v1").body == body
+    expect ann.get("/ships/bea/plans/v1/report").body == json.encode(expected)
   })
 }

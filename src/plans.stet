@@ -2,12 +2,13 @@
 import error
 import json { Json }
 import server/http { Request, Response, SignedIn }
+import server/saved_state { Tx }
 import server/verbs { Verbs }
 import ./access
 import ./plan { Plan }
 import ./report { Report }
 import ./separation
-import ./ship { Cargo, Name }
+import ./ship { Cargo, Name, Ship }
 import ./state { SavedPlan, State, database }
 import ./vacancies { Vacancy }
 import ./voyage_form { ExtraForm, VoyageForm }
@@ -28,10 +29,16 @@ pub fn add_routes(edit router: http.Router<Text>) {
 }
 
 fn check_layout(_: SignedIn<Text>, request: Request, ship_name: Name, form: VoyageForm) -> Report {
-  database.read(
-    request,
-    state => report.on(error.found(state.ships.get(ship_name)), form.to_voyage()),
-  )
+  database.read(request, state => report_on_form(state, ship_name, form))
+}
+
+fn report_on_form(state: State, ship_name: Text, form: VoyageForm) -> Report {
+  claim succeeds == (state.ships.has(ship_name) and form.makes_sense())
+  claim if succeeds {
+    state.ships.row(ship_name) is some(ship) and result == report.on(ship, form.to_voyage())
+  }
+
+  report.on(error.found(state.ships.get(ship_name)), form.to_voyage())
 }
 
 data Refusal is Json { error: Text, message: Text, report: Report }
@@ -44,12 +51,13 @@ fn save(
   name: Name,
   form: VoyageForm,
 ) -> Response {
-  ship = error.found(database.state().ships.get(ship_name))
-  (accepted, findings) = request.compute(() => {
-    voyage = form.to_voyage()
-    (plan.accept(ship.hull, voyage), report.on(ship, voyage))
-  })
+  claim before store_plan(_, _, stored_ship_name, stored_name, _, stored) {
+    stored_ship_name == ship_name and stored_name == name and form.describes(stored.voyage)
+  }
 
+  ship = error.found(database.state().ships.get(ship_name))
+  (accepted, findings) = request.compute(() => judge(ship, form))
+  prove if accepted is some(it) { form.describes(it.voyage) }
   new_plan = accepted else {
     message = "Every container needs a slot of its own, with full support on every leg."
     return http.json(422, json.encode(Refusal {
@@ -61,20 +69,59 @@ fn save(
 
   body = json.encode(findings)
   database.write(request, caller, (state, tx) => {
-    // The plan was accepted for one hull, and the report is for one set of limits.
-    current = error.found(state.ships.get(ship_name))
-    if current.hull != new_plan.hull or current != ship {
-      fail error.conflict(
-        "the ship was changed meanwhile, so send the plan again",
-        code: "ship_changed",
-      )
-    }
-
-    author = author_of(state, ship_name, name)
-    if author is some(id) { access.permit_plan_change(tx, id) }
-    state.plans.put((ship_name, name), SavedPlan { author: author else tx.user_id, plan: new_plan })
-    http.json(if author is none { 201 } else { 200 }, body)
+    is_new = store_plan(edit state, tx, ship_name, name, ship, new_plan)
+    http.json(if is_new { 201 } else { 200 }, body)
   })
+}
+
+fn judge(ship: Ship, form: VoyageForm) -> (Plan?, Report) {
+  claim succeeds == form.makes_sense()
+  claim if succeeds { result.1 == report.on(ship, form.to_voyage()) }
+  claim if succeeds { (result.0 is not none) == result.1.is_acceptable }
+  claim if succeeds and result.0 is some(accepted) {
+    form.describes(accepted.voyage) and identical(accepted.hull, ship.hull)
+  }
+
+  voyage = form.to_voyage()
+  (plan.accept(ship.hull, voyage), report.on(ship, voyage))
+}
+
+// Returns whether the plan is a new one. `checked` is the ship that its report is for.
+fn store_plan(
+  edit state: State,
+  tx: Tx,
+  ship_name: Text,
+  name: Text,
+  checked: Ship,
+  new_plan: Plan,
+) -> Bool {
+  claim succeeds
+    == ((old state).ships.row(ship_name) == checked
+      and checked.hull == new_plan.hull
+      and match (old state).plans.row((ship_name, name)) {
+        some(saved) => access.may_change_plan(tx, saved.author)
+        none => true
+      })
+
+  claim if succeeds {
+    state.plans.row((ship_name, name)) is some(saved) and identical(saved.plan, new_plan)
+  }
+
+  claim state.plans.differs_only_at((old state).plans, (ship_name, name))
+
+  // The plan was accepted for one hull, and the report is for one set of limits.
+  current = error.found(state.ships.get(ship_name))
+  if current.hull != new_plan.hull or current != checked {
+    fail error.conflict(
+      "the ship was changed meanwhile, so send the plan again",
+      code: "ship_changed",
+    )
+  }
+
+  author = author_of(state, ship_name, name)
+  if author is some(id) { access.permit_plan_change(tx, id) }
+  state.plans.put((ship_name, name), SavedPlan { author: author else tx.user_id, plan: new_plan })
+  author is none
 }
 
 fn delete(caller: SignedIn<Text>, request: Request, ship_name: Name, name: Name) -> Response {
@@ -110,9 +157,18 @@ fn show(_: SignedIn<Text>, request: Request, ship_name: Name, name: Name) -> Voy
 
 // A report isn't stored, so it always goes by the ship's latest limits.
 fn show_report(_: SignedIn<Text>, request: Request, ship_name: Name, name: Name) -> Report {
-  database.read(request, state => {
-    report.on(error.found(state.ships.get(ship_name)), find_plan(state, ship_name, name).voyage)
-  })
+  database.read(request, state => report_on_plan(state, ship_name, name))
+}
+
+fn report_on_plan(state: State, ship_name: Text, name: Text) -> Report {
+  claim if state.ships.row(ship_name) is some(ship)
+      and state.plans.row((ship_name, name)) is some(saved) {
+    succeeds and result == report.on(ship, saved.plan.voyage)
+  } else {
+    fails
+  }
+
+  report.on(error.found(state.ships.get(ship_name)), find_plan(state, ship_name, name).voyage)
 }
 
 fn find_plan(state: State, ship_name: Str, name: Str) -> Plan {
@@ -128,13 +184,24 @@ fn list_slots(
   name: Name,
   form: ExtraForm,
 ) -> VacancyList {
-  database.read(request, state => {
-    ship = error.found(state.ships.get(ship_name))
-    voyage = find_plan(state, ship_name, name).voyage
-    extra = form.to_extra(voyage)
-    VacancyList {
-      slots: vacancies.find(ship, voyage.containers, extra),
-      unlisted_cargo: separation.unlisted_cargo(ship, [extra.cargo]),
+  database.read(request, state => slots_in_plan(state, ship_name, name, form))
+}
+
+fn slots_in_plan(state: State, ship_name: Text, name: Text, form: ExtraForm) -> VacancyList {
+  claim if state.ships.row(ship_name) is some(ship)
+      and state.plans.row((ship_name, name)) is some(saved) {
+    if form.to_extra(saved.plan.voyage) returns extra {
+      succeeds and result.slots == vacancies.find(ship, saved.plan.voyage.containers, extra)
     }
-  })
+  } else {
+    fails
+  }
+
+  ship = error.found(state.ships.get(ship_name))
+  voyage = find_plan(state, ship_name, name).voyage
+  extra = form.to_extra(voyage)
+  VacancyList {
+    slots: vacancies.find(ship, voyage.containers, extra),
+    unlisted_cargo: separation.unlisted_cargo(ship, [extra.cargo]),
+  }
 }

@@ -3,7 +3,7 @@ import error
 import json { Json }
 import server/http { Request, Response, SignedIn, Staff }
 import server/verbs { Verbs }
-import ./ship { Name }
+import ./ship { Name, Ship }
 import ./ship_form { ShipForm }
 import ./state { State, database }
 
@@ -28,13 +28,27 @@ fn show(_: SignedIn<Text>, request: Request, name: Name) -> ShipForm {
 }
 
 fn save(caller: Staff<Text>, request: Request, name: Name, form: ShipForm) -> Response {
+  claim before store_ship(_, stored_name, stored) { stored_name == name and form.describes(stored) }
+
   ship = form.to_ship()
   database.write(request, caller, (state, _) => {
     is_new = not state.ships.has(name)
-    if state.ships.get(name)?.hull != ship.hull { refuse_if_planned(state, name) }
-    state.ships.put(name, ship)
+    store_ship(edit state, name, ship)
     http.empty(if is_new { 201 } else { 204 })
   })
+}
+
+fn store_ship(edit state: State, name: Text, ship: Ship) {
+  claim succeeds
+    == ((old state).plans.count_under(name) == 0 or (old state).ships.row(name)?.hull == ship.hull)
+  claim if succeeds {
+    state.ships.row(name) is some(stored) and identical(stored, ship)
+  }
+
+  claim state.ships.differs_only_at((old state).ships, name)
+
+  if state.ships.get(name)?.hull != ship.hull { refuse_if_planned(state, name) }
+  state.ships.put(name, ship)
 }
 
 fn delete(caller: Staff<Text>, request: Request, name: Name) -> Response {

@@ -10,6 +10,7 @@ import ./report { Report }
 import ./separation
 import ./ship { Cargo, Name, Ship }
 import ./state { SavedPlan, State, database }
+import ./terms { stands }
 import ./vacancies { Vacancy }
 import ./voyage_form { ExtraForm, VoyageForm }
 
@@ -43,6 +44,11 @@ fn report_on_form(state: State, ship_name: Text, form: VoyageForm) -> Report {
 
 data Refusal is Json { error: Text, message: Text, report: Report }
 
+spec fn is_accepted_as_sent(accepted: Plan, form: VoyageForm) -> Bool {
+  form.describes(accepted.voyage)
+    and every leg: Int { stands(accepted.hull, accepted.voyage.containers, leg) }
+}
+
 // A large plan is checked before the change begins, so that other writers don't wait for it.
 fn save(
   caller: SignedIn<Text>,
@@ -52,12 +58,12 @@ fn save(
   form: VoyageForm,
 ) -> Response {
   claim before store_plan(_, _, stored_ship_name, stored_name, _, stored) {
-    stored_ship_name == ship_name and stored_name == name and form.describes(stored.voyage)
+    stored_ship_name == ship_name and stored_name == name and is_accepted_as_sent(stored, form)
   }
 
   ship = error.found(database.state().ships.get(ship_name))
   (accepted, findings) = request.compute(() => judge(ship, form))
-  prove if accepted is some(it) { form.describes(it.voyage) }
+  prove if accepted is some(it) { is_accepted_as_sent(it, form) }
   new_plan = accepted else {
     message = "Every container needs a slot of its own, with full support on every leg."
     return http.json(422, json.encode(Refusal {
@@ -79,7 +85,7 @@ fn judge(ship: Ship, form: VoyageForm) -> (Plan?, Report) {
   claim if succeeds { result.1 == report.on(ship, form.to_voyage()) }
   claim if succeeds { (result.0 is not none) == result.1.is_acceptable }
   claim if succeeds and result.0 is some(accepted) {
-    form.describes(accepted.voyage) and identical(accepted.hull, ship.hull)
+    is_accepted_as_sent(accepted, form) and identical(accepted.hull, ship.hull)
   }
 
   voyage = form.to_voyage()
@@ -104,7 +110,9 @@ fn store_plan(
       })
 
   claim if succeeds {
-    state.plans.row((ship_name, name)) is some(saved) and identical(saved.plan, new_plan)
+    state.plans.row((ship_name, name)) is some(saved)
+      and identical(saved.plan, new_plan)
+      and saved.author == ((old state).plans.row((ship_name, name))?.author else tx.user_id)
   }
 
   claim state.plans.differs_only_at((old state).plans, (ship_name, name))

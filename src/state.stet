@@ -4,6 +4,7 @@ import server/store
 import ./access
 import ./plan { Plan }
 import ./ship { Ship }
+import ./terms { stands }
 
 // `author` is the id of the member who first saved it. The plan stays if they're removed.
 pub data SavedPlan { author: Text, plan: Plan }
@@ -24,6 +25,21 @@ pub type State {
 pub State is store.Tables
 
 pub const database = saved_state.Database<State>.new()
+
+// Each stored plan has a ship, and stands on that ship's slots if it stands on its own copy of
+// them, as `plan.accept` sees to.
+spec fn State.keeps_plans_standing(self) -> Bool {
+  every key: (Text, Text) {
+    if @plans.row(key) is some(saved) {
+      containers = saved.plan.voyage.containers
+      @ships.row(key.0) is some(ship) and every leg: Int {
+        if stands(saved.plan.hull, containers, leg) { stands(ship.hull, containers, leg) }
+      }
+    }
+  }
+}
+
+pub proof fn a_new_fleet_keeps_plans_standing() { claim State {}.keeps_plans_standing() }
 
 const max_ships = 1_000
 const max_plans_per_author = 500
@@ -51,8 +67,13 @@ pub State is saved_state.Stored {
     kept_same_slots = tx.keeps_rule("a ship keeps its slots while it has plans", same_slots)
     proved require kept_same_slots
 
+    if not tx.skips_proof {
+      proved require if before.keeps_plans_standing() { after.keeps_plans_standing() }
+    }
+
     by_office = ships.all_changes(before.ships, (_, _, _) => access.is_office(tx.role))
-    tx.guard_rule("only the fleet office changes a ship", by_office)
+    kept_by_office = tx.keeps_rule("only the fleet office changes a ship", by_office)
+    proved require kept_by_office
 
     by_author = plans.all_old_rows(before.plans, saved => access.may_change_plan(tx, saved.author))
       and plans.all_new_values(before.plans, saved => saved.author, id => id == tx.user_id)

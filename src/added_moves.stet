@@ -3,8 +3,8 @@
 import ./plan
 import ./ship { Ship, Slot }
 import ./terms {
-  fits_on_leg, is_extra_move, is_lifted, may_add, moves_at, occupies, sail_together, share_a_stack,
-  stands, times_moved, total_moves,
+  is_extra_move, is_lifted, may_add, moves_at, sail_together, share_a_stack, stands, times_moved,
+  total_moves,
 }
 import ./voyage { Container, max_ports }
 
@@ -48,8 +48,6 @@ proof fn nothing_is_over_a_free_slot(
   if is_ever_over(other, placed) {
     leg = max(other.load, placed.load)
     slot = Slot { bay: max(other.bay, placed.bay), row: other.row, tier: other.tier }
-    prove fits_on_leg(ship, containers, leg, placed)
-    prove occupies(placed, Slot { ..slot, tier: placed.tier })
     plan.is_solid_to_the_floor(ship.hull, containers, leg, other, slot, placed.tier)
   }
 }

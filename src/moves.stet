@@ -1,7 +1,7 @@
 // Extra moves: boxes that stay aboard at a port, but have to be lifted off and put back so that the
 // crane can reach others.
 import ./ship { Name, Place }
-import ./terms { is_extra_move, is_in_stack, is_lifted, share_a_stack }
+import ./terms { is_extra_move, is_in_stack, is_lifted, moves_at, share_a_stack }
 import ./voyage { Container, PortNumber }
 
 // For each stack that the crane has to dig into at one port, the lowest tier that it lifts a box
@@ -74,6 +74,8 @@ pub fn extra_at(containers: [Container], port: PortNumber) -> List<Name> {
   claim result == containers
     .filter(container => is_extra_move(container, containers, port))
     .map(container => container.id)
+
+  claim result.size == moves_at(containers, port)
 
   depths = depths_at(containers, port)
   prove every container in containers {

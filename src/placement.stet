@@ -3,7 +3,7 @@ import ./report_terms {
   fills, is_true_misplacement, lists_each_once, lists_faults_in, lists_misplaced,
 }
 import ./ship { Hull, Slot }
-import ./terms { has_slot, is_supported, occupies, sails, stands }
+import ./terms { occupies, sails, stands }
 import ./violation { Clash, InSlot, Violation }
 import ./voyage { Container }
 

@@ -1,5 +1,5 @@
 // Small ships and containers for tests.
-import ./ship { Bay, Hull, Kg, Name, Place, Row, Separation, Ship, Slot, Tier, Tiers }
+import ./ship { Bay, Hull, Kg, Name, Place, Separation, Ship, Slot, Tier, Tiers }
 import ./voyage { Container, PortNumber, Voyage }
 
 // Four bays of two rows, with four tiers each. A stack bears 50 tonnes.

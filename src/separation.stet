@@ -1,8 +1,6 @@
 // Cargo types that must be kept apart. A container never changes its slot, so the pairs that are
 // too close are found once for the whole voyage.
-import ./report_terms {
-  break_a_line_of, is_true_closeness, lists_each_once, lists_too_close, names_pair,
-}
+import ./report_terms { break_a_line_of, is_true_closeness, lists_each_once, lists_too_close }
 import ./ship { Cargo, Distance, Separation, Ship }
 import ./terms { are_within, breaks, is_in_table, is_too_close, sail_together, sails }
 import ./violation { TooClose, Violation }
@@ -78,6 +76,7 @@ pub fn close_pairs(ship: Ship, containers: [Container]) -> ClosePairs {
 
   var pairs = List<Pair>()
   for done, line in ship.separations {
+    // The pairs are just those that break the lines so far, and no two lines share a pair.
     invariant every k in 0..done { covers(pairs, containers, ship.separations[k]) }
     invariant every pair in pairs {
       any k in 0..done { is_breach_of(ship.separations[k], pair, containers) }
@@ -125,7 +124,6 @@ fn pairs_breaking(line: Separation, containers: [Container]) -> List<Pair> {
       pair.first < first and (not is_one_type or pair.second < pair.first)
     }
 
-    invariant are_different(pairs)
     invariant every i in 0..first {
       every j, b in containers {
         if breaks(line, containers[i], b) and (not is_one_type or j < i) { lists(pairs, i, j) }
@@ -141,13 +139,7 @@ fn pairs_breaking(line: Separation, containers: [Container]) -> List<Pair> {
     })
 
     prove partners.all_distinct(second => second)
-    spec before = pairs
     pairs += partners.map(second => Pair { first, second, required: line.distance })
-    prove every i: Int {
-      every j: Int {
-        if lists(before, i, j) { lists(pairs, i, j) }
-      }
-    }
 
     if pairs.size > max_pairs { break }
   }
@@ -259,7 +251,6 @@ pub fn those_kept_apart(
 
   var kept = copy candidates
   for done, line in ship.separations {
-    invariant if candidates.all_distinct(it => it.front()) { kept.all_distinct(it => it.front()) }
     invariant every placed: Container {
       kept.has(placed)
         == (candidates.has(placed) and every k in 0..done {

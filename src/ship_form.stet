@@ -121,7 +121,6 @@ fn to_separations(forms: [SeparationForm]) -> List<Separation> {
   var pairs = Set<(Text, Text)>(), separations = List<Separation>()
   for at, form in forms {
     invariant separations == forms[..at].map(it => it.line())
-    invariant repeats_no_pair(separations)
     invariant every line in separations { pairs.has((line.first, line.second)) }
     invariant every pair in pairs {
       any line in separations { pair.0 == line.first and pair.1 == line.second }

@@ -6,10 +6,7 @@ import ./placement { Holders }
 import ./power
 import ./separation
 import ./ship { Bay, Cargo, Hull, Kg, Place, Row, Ship, Slot, Tier }
-import ./terms {
-  breaks, fits_on_leg, has_slot, is_extra_move, is_too_close, is_overweight, may_add, stands,
-  times_moved,
-}
+import ./terms { fits_on_leg, has_slot, is_extra_move, is_overweight, may_add, stands, times_moved }
 import ./voyage { Container, Length, PortNumber }
 import ./weight { Loads }
 
@@ -109,7 +106,6 @@ fn in_every_slot(hull: Hull, extra: Extra) -> List<Container> {
 
   var found = List<Container>()
   for place, tiers in hull.stacks {
-    invariant found.all_distinct(placed => placed.front())
     invariant every placed in found { not _rest.has(placed.front().place()) }
     invariant every bay: Bay {
       every row: Row {
@@ -123,7 +119,6 @@ fn in_every_slot(hull: Hull, extra: Extra) -> List<Container> {
 
     spec elsewhere = found
     for tier in tiers.bottom..tiers.top + 1 {
-      invariant found.all_distinct(placed => placed.front())
       invariant every placed in found { placed.front().place() != place or placed.tier < tier }
       invariant every placed in found { placed.front().place() == place or elsewhere.has(placed) }
       invariant every lower in tiers.bottom..tier {
@@ -200,17 +195,10 @@ pub fn find(ship: Ship, containers: [Container], extra: Extra) -> List<Vacancy> 
   var found =
     positions.map(it => Vacancy { bay: it.bay, row: it.row, tier: it.tier, extra_moves: 0 })
   for port in extra.load + 1..extra.discharge {
-    invariant found.size == positions.size
     invariant every i, placed in positions { found[i].is_counted_to(port, placed, containers) }
 
     depths = moves.depths_at(containers, port)
     for at, placed in positions {
-      invariant found.size == positions.size
-      invariant every i in 0..at { found[i].is_counted_to(port + 1, positions[i], containers) }
-      invariant every i in at..positions.size {
-        found[i].is_counted_to(port, positions[i], containers)
-      }
-
       prove moves.is_in_the_way(placed, port, depths) == is_extra_move(placed, containers, port)
       if moves.is_in_the_way(placed, port, depths) { found[at].extra_moves += 1 }
     }

@@ -75,14 +75,11 @@ pub fn VoyageForm.to_voyage(self) -> Voyage {
 
   var ids = Set<Text>(), containers = List<Container>()
   for at, form in @containers {
-    invariant containers.size == at
     invariant every i in 0..at { @containers[i].describes(containers[i], @ports) }
     invariant every i in 0..at { ids.has(@containers[i].id) }
     invariant every seen in ids {
       any i in 0..at { @containers[i].id == seen }
     }
-
-    invariant @containers[..at].all_distinct(it => it.id)
 
     ContainerForm { id, length, bay, row, tier, kg, reefer, cargo, from, to } = form
     if ids.has(id) { fail invalid("containers[{at}].id", "repeats an id") }

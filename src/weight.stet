@@ -2,7 +2,7 @@
 // kilograms, which are exact.
 import ./report_terms { is_true_weight, lists_each_once, lists_overweight }
 import ./ship { Place, Ship }
-import ./terms { half_kg_on, is_in_stack, is_overweight, sails, stands }
+import ./terms { half_kg_on, is_in_stack, sails, stands }
 import ./violation { Overweight, Violation }
 import ./voyage { Container }
 

@@ -63,17 +63,37 @@ An error has `error` and `message`, and for bad input a `field`.
 
 ## What's proved and what's tested
 
-The proofs hold for every ship and layout, against the rules as src/terms.stet words them:
-- A plan is accepted exactly when, on every leg, each slot in use is the ship's, holds one container and is supported. So nothing in it hangs over a gap.
-- No route stores a plan that was accepted for other slots than its ship's, changes the slots of a ship that has plans, or lets a planner change another's plan.
-- A report says `is_legal` exactly when no leg breaks a rule of placement, weight, power or separation. A leg that's complete has no violations exactly when it breaks none.
-- The boxes that count as extra moves at a port are just those that stay aboard above one that's lifted, each counted once.
-- The search for an extra container's slots finds all the legal ones and no others. Taking one never gets the plan refused, or overloads a stack.
+The proofs hold for every ship and layout, against the rules as src/terms.stet and src/report_terms.stet word them.
 
-That only the office changes a ship, and the quotas, are checked on every write.
+**What's checked is what was sent.**
+- A ship, a layout or an extra container has just what its request's fields say. A ship or a layout whose fields make sense together, within the sizes in NOTES.md, isn't refused as bad input.
+- Every stack of every ship has a weight limit, and a pair of cargo types has at most one line.
+- A check, a saved plan's report and a list of slots are worked out from the ship and the plan that are stored under the names given.
+
+**Saved plans.**
+- A plan is accepted exactly when, on every leg, each slot in use is the ship's, holds one container and is supported. So nothing in it hangs over a gap.
+- Saving stores only the ship that was sent, or the layout that was sent and accepted, under the name that was given.
+- No route stores a plan that was accepted for other slots than its ship's, or deletes or changes the slots of a ship that has plans. None lets a planner change a ship, or another's plan.
+
+**Reports.**
+- A report says `is_legal` exactly when no leg breaks a rule of placement, weight, power or separation.
+- Each violation that's listed is real, has true names and numbers, and is listed once. A leg that's complete lists every one that it has.
+- A leg is incomplete only if it lists 1,000 violations, or if more than 10,000 pairs on the voyage are too close. If it lists fewer than 1,000, only close pairs can be missing. A leg that gets the plan refused always lists a reason for that first.
+- The boxes that count as extra moves at a port are just those that stay aboard above one that's lifted, each counted once, and the total is their sum.
+- Its `unlisted_cargo` has just the layout's types that the table doesn't mention.
+
+**Slots for an extra container.**
+- The list has each legal slot once and no other, in order of moves, and then of bay, row and tier.
+- A slot's `extra_moves` is exactly what taking it adds to an accepted plan's total.
+- Taking one never gets the plan refused, or overloads a stack.
+
+The proofs start at a request's fields, once its JSON has been read, and stop at the values that a reply is written from. They take the store's word for what it keeps. They don't rule out a request that panics, or runs out of time or memory.
+
+The quotas of ships and plans aren't proved, but are checked on every write.
 
 These are only tested:
-- Against a slow model, on random layouts: the names and numbers in each violation, and the list that's made from the legal slots, with its order and its moves.
-- By examples: reading requests and writing replies, the total of moves, `unlisted_cargo`, and who may call each route.
-- By simulation: crashes, disk faults and requests that race.
+- By examples, and by random layouts sent to the server: reading and writing JSON, that each handler passes its inputs to the proved code and replies with the answer, and that a save that's acknowledged was made.
+- By examples: statuses and the field that an error names, listing, showing and deleting, `unlisted_cargo` for an extra container, accounts, and who may call each route.
+- Against a slow model: which of several containers a `slot_taken` names as `other`, and which slot a `no_power` gives. The model also checks the violations, moves and offered slots a second way. Each of its random layouts uses a few bays, rows, tiers and ports, from anywhere in their ranges.
+- By simulation: crashes, disk faults and requests that race, including `ship_changed` when a ship's slots, limits, outlets or table change during a save.
 - On the built server, by test/largest.py: the largest ship, with 50,000 containers and 40 ports. Saving that plan takes about 2 seconds.

@@ -39,6 +39,15 @@ test "if the search for close pairs was cut short, no leg claims to be complete"
   expect on(ship, voyage_of(List.filled(200, acid))).legs.all(leg => not leg.is_complete)
 }
 
+test "cargo that's crowded on one leg doesn't hide a close pair on another" {
+  ship = small_ship([Separation { first: "acid", second: "acid", distance: 2 }])
+  crowd = List.filled_by(200, i => short("{i}", 1, 1, 0, 1))
+  pair = [short("a", 1, 1, 2, 3), short("b", 2, 1, 2, 3)]
+  legs = on(ship, voyage_of((crowd + pair).map(it => Container { ..it, cargo: "acid" }))).legs
+  expect legs[2].violations is [:too_close(_)]
+  expect legs.map(leg => leg.is_complete) == [false, true, true]
+}
+
 test "extra moves are listed at each port and added up, and aren't violations" {
   bases = [short("a", 1, 1, 0, 1), short("b", 1, 1, 1, 2), short("c", 1, 1, 2, 3)]
   report = on(small_ship(), voyage_of(bases + [short("lid", 1, 2, 0, 3)]))

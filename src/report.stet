@@ -81,12 +81,12 @@ pub fn on(ship: Ship, voyage: Voyage) -> Report {
   claim every leg, found in result.legs { is_exact(found, ship, voyage.containers, leg) }
   claim every found in result.legs { lists_each_once(found.violations, voyage.containers) }
 
-  // A leg is complete unless one of the two limits was really reached.
-  claim every found in result.legs {
-    found.is_complete
-      or found.violations.size == 1_000
-      or separation.is_overcrowded(ship, voyage.containers)
+  // Whatever is wrong on other legs, one that breaks a rule shows it, and only a full list is cut.
+  claim every leg, found in result.legs {
+    found.violations.is_empty() == keeps_every_rule(ship, voyage.containers, leg)
   }
+
+  claim every found in result.legs { found.is_complete or found.violations.size == 1_000 }
 
   claim result.ports.size == voyage.ports.size
   claim every port, found in result.ports { found.extra_moves == moves_at(voyage.containers, port) }

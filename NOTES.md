@@ -17,7 +17,7 @@
 6. A slot that's offered for an extra container is legal on every leg of its trip, and no legal slot is left out.
 7. Only the fleet office changes a ship, and no planner changes another's plan.
 8. Every stack has a weight limit, and the ship and the layout that are checked are the ones that were sent.
-9. A leg lists no violation that's false or repeated. It leaves one out only at the limits below, and then says so.
+9. A leg lists no violation that's false or repeated. It leaves one out only if it already lists 1,000, and then says so. What's wrong on one leg hides nothing on another.
 
 ## Other rules that a user would notice
 - There's one fleet. Whoever is signed in reads every ship and plan, and nobody signs themselves up.
@@ -31,5 +31,5 @@
 - Names and ids are 1 to 64 bytes, and are compared exactly. A cargo type is 1 to 32 of a-z, 0-9, ".", "-" and "_", and a container has at most one.
 - Each ship has its own table, which has to be sent even if it's empty. A pair of types has one line, with a distance of 2 to 100, and a type may be kept from itself.
 - Where containers share a slot, each but the last in the layout gets a `slot_taken`, whose `other` is that last one. A `no_power` gives a long container's first slot.
-- A leg lists its first 1,000 violations, starting with those that refuse a plan, and the search for close pairs stops at 10,000 for the voyage. A leg that may be missing some has `is_complete: false`. The report's verdicts still cover everything.
+- A leg lists its first 1,000 violations, starting with those that refuse a plan. A leg that has more has `is_complete: false`. The report's verdicts still cover everything.
 - Sizes: 2 to 40 ports and 50,000 containers in a layout, 500 lines in a table, 1,000 ships, and 500 plans for each author. A weight is a whole number of kilograms, from 1 to 10,000,000.

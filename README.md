@@ -78,7 +78,7 @@ The proofs hold for every ship and layout, against the rules as src/terms.stet a
 **Reports.**
 - A report says `is_legal` exactly when no leg breaks a rule of placement, weight, power or separation.
 - Each violation that's listed is real, has true names and numbers, and is listed once. A leg that's complete lists every one that it has.
-- A leg is incomplete only if it lists 1,000 violations, or if more than 10,000 pairs on the voyage are too close. If it lists fewer than 1,000, only close pairs can be missing. A leg that gets the plan refused always lists a reason for that first.
+- A leg lists nothing only if it keeps every rule, and is incomplete only if it lists 1,000 violations. A leg that gets the plan refused always lists a reason for that first.
 - The boxes that count as extra moves at a port are just those that stay aboard above one that's lifted, each counted once, and the total is their sum.
 - Its `unlisted_cargo` has just the layout's types that the table doesn't mention.
 

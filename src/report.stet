@@ -9,18 +9,15 @@ import ./report_terms {
 import ./separation
 import ./ship { Cargo, Name, Ship }
 import ./terms { is_extra_move, is_in_table, keeps_every_rule, moves_at, stands, total_moves }
-import ./violation { Violation }
+import ./violation { Violation, max_listed }
 import ./voyage { Container, Voyage }
 import ./weight
-
-// A layout that's wrong throughout could have millions of violations.
-const max_listed = 1_000
 
 pub data LegReport {
   from: Name,
   to: Name,
   violations: List<Violation>,
-  is_complete: Bool,  // false if the leg may have more violations than are listed
+  is_complete: Bool,  // false if the leg has more violations than are listed
 }
 
 pub data PortReport { port: Name, extra_moves: Size, moved: List<Name> }
@@ -34,27 +31,15 @@ pub data Report is Json {
   unlisted_cargo: List<Cargo>,
 }
 
-spec fn is_fair(found: LegReport, ship: Ship, voyage: Voyage, leg: Int) -> Bool {
-  if keeps_every_rule(ship, voyage.containers, leg) {
-    found.violations.is_empty()
-  } else {
-    not found.violations.is_empty() or not found.is_complete
-  }
-}
-
-// All that's listed is true. A list that isn't full misses nothing but close pairs, and a complete
-// one misses nothing at all.
+// All that's listed is true, and a complete list misses nothing.
 spec fn is_exact(found: LegReport, ship: Ship, containers: [Container], leg: Int) -> Bool {
   listed = found.violations
-  misses_only_pairs = lists_misplaced(listed, ship.hull, containers, leg)
+  misses_none = lists_misplaced(listed, ship.hull, containers, leg)
     and lists_overweight(listed, ship, containers, leg)
     and lists_unpowered(listed, ship, containers, leg)
+    and lists_too_close(listed, ship, containers, leg)
   (every violation in listed { is_true(violation, ship, containers, leg) })
-    and if found.is_complete {
-      misses_only_pairs and lists_too_close(listed, ship, containers, leg)
-    } else {
-      misses_only_pairs or listed.size == 1_000
-    }
+    and (misses_none or not found.is_complete)
 }
 
 spec fn explains_refusal(found: LegReport, ship: Ship, containers: [Container], leg: Int) -> Bool {
@@ -71,13 +56,11 @@ pub fn on(ship: Ship, voyage: Voyage) -> Report {
   // However many violations are left out, a leg that gets the plan refused says why.
   claim every leg, found in result.legs { explains_refusal(found, ship, voyage.containers, leg) }
 
-  // Each leg is judged by itself, and one that looks clean is clean.
   claim result.legs.size == voyage.ports.size - 1
   claim every leg, found in result.legs {
     found.from == voyage.ports[leg] and found.to == voyage.ports[leg + 1]
   }
 
-  claim every leg, found in result.legs { is_fair(found, ship, voyage, leg) }
   claim every leg, found in result.legs { is_exact(found, ship, voyage.containers, leg) }
   claim every found in result.legs { lists_each_once(found.violations, voyage.containers) }
 
@@ -113,31 +96,25 @@ pub fn on(ship: Ship, voyage: Voyage) -> Report {
     invariant is_acceptable == every done in 0..leg { stands(ship.hull, voyage.containers, done) }
     invariant is_legal == every done in 0..leg { legs[done].violations.is_empty() }
     invariant every done, found in legs {
-      is_fair(found, ship, voyage, done)
-        and (found.is_complete or not close_pairs.is_complete or not found.violations.is_empty())
+      found.violations.is_empty() == keeps_every_rule(ship, voyage.containers, done)
     }
 
     invariant every done, found in legs { is_exact(found, ship, voyage.containers, done) }
     invariant every found in legs { lists_each_once(found.violations, voyage.containers) }
-    invariant every found in legs {
-      found.is_complete or found.violations.size == 1_000 or not close_pairs.is_complete
-    }
+    invariant every found in legs { found.is_complete or found.violations.size == 1_000 }
 
     invariant every done, found in legs { explains_refusal(found, ship, voyage.containers, done) }
-    invariant every pair in close_pairs.pairs {
-      if max(voyage.containers[pair.first].load, voyage.containers[pair.second].load) < leg {
-        not is_legal
-      }
-    }
 
     var violations = placement.violations(ship.hull, voyage.containers, leg)
     if not violations.is_empty() { is_acceptable = false }
     violations += weight.violations(ship, voyage.containers, leg)
     violations += power.violations(ship, voyage.containers, leg)
     violations += close_pairs.violations(voyage.containers, leg)
+    prove violations.size > max_listed or lists_too_close(violations, ship, voyage.containers, leg)
+    prove violations.is_empty() == keeps_every_rule(ship, voyage.containers, leg)
     if not violations.is_empty() { is_legal = false }
 
-    is_complete = violations.size <= max_listed and close_pairs.is_complete
+    is_complete = violations.size <= max_listed
     legs.push(LegReport {
       from: voyage.ports[leg],
       to: voyage.ports[leg + 1],
@@ -146,8 +123,6 @@ pub fn on(ship: Ship, voyage: Voyage) -> Report {
     })
   }
 
-  prove close_pairs.is_complete
-    or (close_pairs.pairs[0].first < voyage.containers.size and not is_legal)
   ports = List.filled_by(voyage.ports.size, port => {
     moved = moves.extra_at(voyage.containers, port)
     PortReport { port: voyage.ports[port], extra_moves: moved.size, moved }

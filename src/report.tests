@@ -1,3 +1,4 @@
+import random
 import ./model
 import ./samples { short, small_ship, voyage_of }
 import ./ship { Separation }
@@ -32,11 +33,12 @@ test "weight and power make a layout illegal, but it can still be saved" {
   expect report.is_acceptable and not report.is_legal
 }
 
-test "if the search for close pairs was cut short, no leg claims to be complete" {
+test "a leg with too many close pairs to list is incomplete, and no other leg is" {
   ship = small_ship([Separation { first: "acid", second: "acid", distance: 2 }])
   acid = Container { ..short("a", 1, 1, 0, 1), cargo: "acid" }
   expect on(ship, voyage_of([acid, acid])).legs.all(leg => leg.is_complete)
-  expect on(ship, voyage_of(List.filled(200, acid))).legs.all(leg => not leg.is_complete)
+  expect on(ship, voyage_of(List.filled(200, acid))).legs.map(leg => leg.is_complete)
+    == [false, true, true]
 }
 
 test "cargo that's crowded on one leg doesn't hide a close pair on another" {
@@ -90,4 +92,33 @@ test "a report agrees with the model, on sound layouts and broken ones" (seed: u
 
 test "a report agrees with the model, on layouts that are known to reach the extremes" {
   compare_with_model(u32(each(0..worlds.fixed_seeds)))
+}
+
+// The random layouts above are too small to fill a leg. These have from none to thousands of close
+// pairs on each.
+test "a leg lists all that the model finds, or 1,000 of them, however crowded the others are" (
+  seed: u32,
+) {
+  var rng = random.new(seed)
+  ship = small_ship([
+    Separation { first: "acid", second: "acid", distance: 2 },
+    Separation { first: "food", second: "acid", distance: 3 },
+  ])
+
+  var containers = List<Container>()
+  for group in 0..4 {
+    load = rng.below(3)
+    discharge = rng.between(load + 1, 3)
+    for number in 0..[2, 20, 40, 70][rng.below(4)] {
+      placed = short("{group}-{number}", rng.between(1, 4), rng.between(1, 4), load, discharge)
+      containers.push(Container { ..placed, cargo: if rng.chance(0.7) { "acid" } else { "food" } })
+    }
+  }
+
+  for leg, found in on(ship, voyage_of(containers)).legs {
+    expected = Set.of(model.violations(ship, containers, leg))
+    listed = Set.of(found.violations.map(as_model_line))
+    expect expected.has_all(listed) and listed.size == min(expected.size, 1_000)
+    expect found.is_complete == (expected.size <= 1_000)
+  }
 }

@@ -2,9 +2,10 @@
 // too close are found once for the whole voyage.
 import ./report_terms { break_a_line_of, is_true_closeness, lists_each_once, lists_too_close }
 import ./ship { Cargo, Distance, Separation, Ship }
+import ./tally { Tally }
 import ./terms { are_within, breaks, is_in_table, is_too_close, sail_together, sails }
 import ./violation { TooClose, Violation }
-import ./voyage { Container }
+import ./voyage { Container, max_ports }
 
 // The most bays, rows or tiers between the two containers' nearest ends. Neighbors are 1 apart.
 pub fn distance(a: Container, b: Container) -> Int {
@@ -24,10 +25,7 @@ pub fn come_within(a: Container, b: Container, required: Distance) -> Bool {
 // Two containers, by their indexes, and the distance that they should keep.
 pub data Pair { first: Size, second: Size, required: Distance }
 
-// If every box broke a rule with every other, there would be a billion pairs.
-const max_pairs = 10_000
-
-pub data ClosePairs { pairs: List<Pair>, is_complete: Bool }
+pub data ClosePairs { pairs: List<Pair> }
 
 pub spec fn is_two_of(pair: Pair, containers: [Container]) -> Bool {
   pair.first < containers.size and pair.second < containers.size and pair.first != pair.second
@@ -46,10 +44,20 @@ pub spec fn are_all_too_close(pairs: [Pair], ship: Ship, containers: [Container]
   }
 }
 
-pub spec fn miss_none(pairs: [Pair], ship: Ship, containers: [Container]) -> Bool {
+pub spec fn count_on(pairs: [Pair], containers: [Container], leg: Int) -> Int {
+  pairs.count(pair => {
+    is_two_of(pair, containers)
+      and sails(containers[pair.first], leg)
+      and sails(containers[pair.second], leg)
+  })
+}
+
+pub spec fn miss_none(pairs: [Pair], ship: Ship, containers: [Container], leg: Int) -> Bool {
   every i, a in containers {
     every j, b in containers {
-      if i != j and is_too_close(ship, a, b) { lists(pairs, i, j) }
+      if i != j and sails(a, leg) and sails(b, leg) and is_too_close(ship, a, b) {
+        lists(pairs, i, j)
+      }
     }
   }
 }
@@ -58,48 +66,52 @@ pub spec fn are_different(pairs: [Pair]) -> Bool {
   pairs.all_distinct(pair => (min(pair.first, pair.second), max(pair.first, pair.second)))
 }
 
-// More than 10,000 different pairs of these containers are too close.
-pub spec fn is_overcrowded(ship: Ship, containers: [Container]) -> Bool {
-  any pairs: List<Pair> {
-    pairs.size > 10_000 and are_different(pairs) and are_all_too_close(pairs, ship, containers)
-  }
-}
-
 pub fn close_pairs(ship: Ship, containers: [Container]) -> ClosePairs {
   claim are_all_too_close(result.pairs, ship, containers)
   claim are_different(result.pairs)
 
-  // None is missed, unless the list is full.
-  claim result.is_complete or result.pairs.size == 10_000
-  claim result.is_complete or is_overcrowded(ship, containers)
-  claim if result.is_complete { miss_none(result.pairs, ship, containers) }
+  // None is missed on a leg, unless that leg already has more than it can list.
+  claim every leg in 0..max_ports {
+    miss_none(result.pairs, ship, containers, leg)
+      or count_on(result.pairs, containers, leg) > 1_000
+  }
 
-  var pairs = List<Pair>()
+  var pairs = List<Pair>(), tally = Tally()
   for done, line in ship.separations {
     // The pairs are just those that break the lines so far, and no two lines share a pair.
-    invariant every k in 0..done { covers(pairs, containers, ship.separations[k]) }
+    invariant every k in 0..done { covers(pairs, tally, containers, ship.separations[k]) }
     invariant every pair in pairs {
       any k in 0..done { is_breach_of(ship.separations[k], pair, containers) }
     }
 
     invariant are_different(pairs)
+    invariant every leg in 0..max_ports { tally.counts[leg] == count_on(pairs, containers, leg) }
 
-    pairs += pairs_breaking(line, containers)
-    if pairs.size > max_pairs {
-      pairs.truncate(max_pairs)
-      return ClosePairs { pairs, is_complete: false }
-    }
+    pairs += pairs_breaking(line, containers, edit tally)
   }
 
-  ClosePairs { pairs, is_complete: true }
+  ClosePairs { pairs }
 }
 
-// Every pair that breaks this line of the table is listed.
-spec fn covers(pairs: [Pair], containers: [Container], line: Separation) -> Bool {
+// Every leg that the two sail together is full.
+spec fn is_crowded_out(tally: Tally, a: Container, b: Container) -> Bool {
+  every leg in 0..max_ports {
+    if sails(a, leg) and sails(b, leg) { tally.counts[leg] > 1_000 }
+  }
+}
+
+// Every pair that breaks this line of the table is listed, if there's room for it.
+spec fn covers(pairs: [Pair], tally: Tally, containers: [Container], line: Separation) -> Bool {
   every i, a in containers {
     every j, b in containers {
-      if i != j and breaks(line, a, b) { lists(pairs, i, j) }
+      if i != j and breaks(line, a, b) { lists(pairs, i, j) or is_crowded_out(tally, a, b) }
     }
+  }
+}
+
+spec fn adds_up(before: Tally, added: [Pair], after: Tally, containers: [Container]) -> Bool {
+  every leg in 0..max_ports {
+    after.counts[leg] == before.counts[leg] + count_on(added, containers, leg)
   }
 }
 
@@ -109,39 +121,99 @@ spec fn is_breach_of(line: Separation, pair: Pair, containers: [Container]) -> B
     and pair.required == line.distance
 }
 
-// The pairs that break one line of the table. It stops once it has more than `max_pairs`.
-fn pairs_breaking(line: Separation, containers: [Container]) -> List<Pair> {
+// The pairs that break one line of the table, and that some leg has room for.
+fn pairs_breaking(line: Separation, containers: [Container], edit tally: Tally) -> List<Pair> {
   claim every pair in result { is_breach_of(line, pair, containers) }
   claim are_different(result)
-  claim result.size > max_pairs or covers(result, containers, line)
+  claim covers(result, tally, containers, line)
+  claim adds_up(old tally, result, tally, containers)
 
   seconds = carrying(line.second, containers).sorted_by(at => containers[at].bay)
-  is_one_type = line.first == line.second
   var pairs = List<Pair>()
   for first, container in containers {
     invariant every pair in pairs { is_breach_of(line, pair, containers) }
     invariant every pair in pairs {
-      pair.first < first and (not is_one_type or pair.second < pair.first)
+      pair.first < first and is_in_order(line, pair.first, pair.second)
     }
 
     invariant every i in 0..first {
       every j, b in containers {
-        if breaks(line, containers[i], b) and (not is_one_type or j < i) { lists(pairs, i, j) }
+        if breaks(line, containers[i], b) and is_in_order(line, i, j) {
+          lists(pairs, i, j) or is_crowded_out(tally, containers[i], b)
+        }
       }
     }
 
+    invariant adds_up(old tally, pairs, tally, containers)
+
     if container.cargo != line.first { continue }
+    if not tally.has_room(container.load, container.discharge) { continue }
+
+    nearby = in_reach(container, line.distance, seconds, containers)
+    pairs += pairs_with(first, nearby, line, containers, edit tally)
+  }
+
+  pairs
+}
+
+spec fn is_in_order(line: Separation, first: Int, second: Int) -> Bool {
+  line.first != line.second or second < first
+}
+
+// Pairs one container with each nearby one that's too close, unless all their legs are full.
+fn pairs_with(
+  first: Size,
+  nearby: [Size],
+  line: Separation,
+  containers: [Container],
+  edit tally: Tally,
+) -> List<Pair> {
+  proved require first < containers.size and containers[first].cargo == line.first
+  proved require every at in nearby { at < containers.size and containers[at].cargo == line.second }
+  claim every pair in result {
+    pair.first == first
+      and is_in_order(line, first, pair.second)
+      and is_breach_of(line, pair, containers)
+  }
+
+  claim if nearby.all_distinct(at => at) { result.all_distinct(pair => pair.second) }
+  claim every second in nearby {
+    if breaks(line, containers[first], containers[second]) and is_in_order(line, first, second) {
+      lists(result, first, second) or is_crowded_out(tally, containers[first], containers[second])
+    }
+  }
+
+  claim adds_up(old tally, result, tally, containers)
+
+  a = containers[first]
+  is_one_type = line.first == line.second
+  var pairs = List<Pair>()
+  for done, second in nearby {
+    invariant every pair in pairs { nearby[..done].has(pair.second) }
+    invariant every pair in pairs {
+      pair.first == first
+        and is_in_order(line, first, pair.second)
+        and is_breach_of(line, pair, containers)
+    }
+
+    invariant every at in nearby[..done] {
+      if breaks(line, a, containers[at]) and is_in_order(line, first, at) {
+        lists(pairs, first, at) or is_crowded_out(tally, a, containers[at])
+      }
+    }
+
+    invariant adds_up(old tally, pairs, tally, containers)
 
     // A type that's kept from itself meets each pair twice, and each container with itself.
-    partners = in_reach(container, line.distance, seconds, containers).filter(second => {
-      (not is_one_type or second < first)
-        and come_within(container, containers[second], line.distance)
-    })
+    if is_one_type and second >= first { continue }
 
-    prove partners.all_distinct(second => second)
-    pairs += partners.map(second => Pair { first, second, required: line.distance })
-
-    if pairs.size > max_pairs { break }
+    b = containers[second]
+    load = max(a.load, b.load)
+    discharge = min(a.discharge, b.discharge)
+    if tally.has_room(load, discharge) and come_within(a, b, line.distance) {
+      tally.add(load, discharge)
+      pairs.push(Pair { first, second, required: line.distance })
+    }
   }
 
   pairs
@@ -189,14 +261,8 @@ fn in_reach(
 }
 
 pub fn ClosePairs.violations(self, containers: [Container], leg: Int) -> List<Violation> {
-  proved require every pair in @pairs {
-    pair.first < containers.size and pair.second < containers.size
-  }
-
-  claim result.is_empty() == every pair in @pairs {
-    not (sails(containers[pair.first], leg) and sails(containers[pair.second], leg))
-  }
-
+  proved require every pair in @pairs { is_two_of(pair, containers) }
+  claim result.size == count_on(@pairs, containers, leg)
   claim every ship: Ship {
     if are_all_too_close(@pairs, ship, containers) {
       every found in result {
@@ -206,7 +272,7 @@ pub fn ClosePairs.violations(self, containers: [Container], leg: Int) -> List<Vi
   }
 
   claim every ship: Ship {
-    if miss_none(@pairs, ship, containers) { lists_too_close(result, ship, containers, leg) }
+    if miss_none(@pairs, ship, containers, leg) { lists_too_close(result, ship, containers, leg) }
   }
 
   claim if are_different(@pairs) { lists_each_once(result, containers) }

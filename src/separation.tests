@@ -58,9 +58,10 @@ test "cargo that the table doesn't pair may touch, and an unknown type is pointe
   expect unlisted_cargo(keeping("acid", "food", 2), containers.map(it => it.cargo)) == ["fod"]
 }
 
-test "the search stops after 10,000 pairs, and says so" {
-  foods = each(100, 101)
-  containers = List.filled(100, acid(short("a", 1, 1))) + List.filled(foods, food(short("b", 2, 1)))
-  found = close_pairs(keeping("acid", "food", 2), containers)
-  expect found.pairs.size == 10_000 and found.is_complete == (foods == 100)
+test "the search keeps 1,001 pairs of a crowded leg, and goes on for the others" {
+  crowd = List.filled(100, acid(short("a", 1, 1, 0, 3)))
+    + List.filled(each(100, 101), food(short("b", 2, 1, 0, 1)))
+  containers = crowd + [food(short("late", 2, 1, 2, 3))]
+  expect List.filled_by(3, leg => on_leg(leg, keeping("acid", "food", 2), containers).size)
+    == [1_001, 0, 100]
 }

@@ -2,6 +2,9 @@
 import json { Json }
 import ./ship { Distance, Kg, Name, Place, Slot }
 
+// The most that one leg lists. A layout that's wrong throughout could have millions.
+pub const max_listed = 1_000
+
 pub type Violation =
   | no_such_slot(InSlot)
   | slot_taken(Clash)

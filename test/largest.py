@@ -100,6 +100,14 @@ try:
     last_leg = call("POST", "/ships/giant/check", voyage(crowd))["legs"][-1]
     assert last_leg["violations"] == [] and last_leg["is_complete"], "the search was cut short"
 
+    # Hundreds of millions of close pairs on the first leg, and one on the last.
+    half = CONTAINERS // 2
+    crowd = ([box(n, 1, 1, 1, discharge=38, cargo=CARGOES[1]) for n in range(half - 2)]
+             + [box(n, 1, 1, 1, discharge=1, cargo=CARGOES[0]) for n in range(half, CONTAINERS)]
+             + [box(half - n, 9, 9, n, load=38, cargo=CARGOES[0]) for n in (1, 2)])
+    last_leg = call("POST", "/ships/giant/check", voyage(crowd))["legs"][-1]
+    assert [it["kind"] for it in last_leg["violations"]] == ["too_close"] and last_leg["is_complete"]
+
     call("DELETE", PLAN, status=204)
     call("DELETE", "/ships/giant", status=204)
     server.terminate()

@@ -469,3 +469,12 @@ test "each route gives the report for the ship and the layout that were sent" (s
     expect ann.get("/ships/bea/plans/v1/report").body == json.encode(expected)
   })
 }
+
+test "a ship's name and a plan's may have a slash" with scenarios {
+  with_fleet((office, ann) => {
+    expect office.put("/ships/M%2FS%20Ada", ada).status() == 201
+    expect ann.put("/ships/M%2FS%20Ada/plans/042W%2F043E", two_high()).status() == 201
+    expect ann.get("/ships").json_at("ships") == `["M/S Ada","ada"]`
+    expect ann.get("/ships/M%2FS%20Ada/plans").text_at("plans.0.name") == "042W/043E"
+  })
+}

@@ -478,3 +478,40 @@ test "a ship's name and a plan's may have a slash" with scenarios {
     expect ann.get("/ships/M%2FS%20Ada/plans").text_at("plans.0.name") == "042W/043E"
   })
 }
+
+fn use_in_every_route(office: TestClient, name: Str) {
+  ship_path = "/ships/{name.percent_encode()}"
+  plan_path = "{ship_path}/plans/{name.percent_encode()}"
+  expect office.put(ship_path, ada).status() == 201
+  expect office.get("/ships").json_at("ships") == json.encode([name])
+  expect office.get(ship_path).int_at("stacks.size") == 3
+  expect office.post("{ship_path}/check", two_high()).json_at("is_legal") == "true"
+
+  expect office.put(plan_path, two_high()).status() == 201
+  expect office.get("{ship_path}/plans").text_at("plans.0.name") == name
+  expect office.get(plan_path).body == two_high()
+  expect office.get("{plan_path}/report").json_at("is_legal") == "true"
+  expect office.post("{plan_path}/slots", extra_box).int_at("slots.size") == 3
+
+  for path in [plan_path, ship_path] { expect office.delete(path).status() == 204 }
+}
+
+test "every route takes a name with any printable character, at either end or inside"
+    with scenarios {
+  with_server(() => {
+    office = log_in("office")
+    marks = List.filled_by(95, i => Char(u8(' ' + i))) + "Åß船🚢".char_list()
+    for mark in marks {
+      use_in_every_route(office, "{mark}2F{mark}{mark}plans{mark}")
+    }
+  })
+}
+
+test "a name in a path is 1 to 64 bytes" with scenarios {
+  with_server(() => {
+    office = log_in("office")
+    longest = "{each("/", "x").repeat(62)}Å"
+    use_in_every_route(office, longest)
+    expect office.put("/ships/{longest.percent_encode()}x", ada).status() == 404
+  })
+}

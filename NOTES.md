@@ -28,7 +28,7 @@
 - Blocked unloading is a cost and not a violation, so a slot that adds moves is still legal.
 - An extra container's slot is legal if that container would be part of no violation, even if the plan has others. A stack that's already overweight takes nothing more.
 - A voyage's ports have different names, so a second call at one needs its own, such as "Kiel 2". Container ids are unique within a layout.
-- Names and ids are 1 to 64 bytes, and are compared exactly. A cargo type is 1 to 32 of a-z, 0-9, ".", "-" and "_", and a container has at most one.
+- Names and ids are 1 to 64 bytes, and are compared exactly. A ship's or a plan's name may have a slash, sent as %2F, but not at an end or twice in a row. It can't have a control character, or `.` or `..` as a whole part. A cargo type is 1 to 32 of a-z, 0-9, ".", "-" and "_", and a container has at most one.
 - Each ship has its own table, which has to be sent even if it's empty. A pair of types has one line, with a distance of 2 to 100, and a type may be kept from itself.
 - Where containers share a slot, each but the last in the layout gets a `slot_taken`, whose `other` is that last one. A `no_power` gives a long container's first slot.
 - A leg lists its first 1,000 violations, starting with those that refuse a plan. A leg that has more has `is_complete: false`. The report's verdicts still cover everything.

@@ -1,5 +1,16 @@
-// Refusing a request whose fields are each valid, but don't make sense together.
+// Reading a name from a request's path, and refusing fields that don't make sense together.
 import error
+import server/http
+import ./ship { Name }
+
+// A ship's name or a plan's. It may have slashes, as "M/S Ada" does, so its route says `:name*`.
+pub type PathName = http.WithSlashes where is_path_name(it.text)
+
+// The router refuses a plan's path if a name has a slash at an end, or two in a row. A ship with
+// such a name could be stored, but could never have a plan.
+fn is_path_name(text: Str) -> Bool {
+  Name.of(text) is not none and text.split('/').all(part => not part.is_empty())
+}
 
 // A 400 that names the field at fault, as in "stacks[3].top_tier".
 pub fn invalid(field: Str, take reason: error.Sentence) -> error.Error {

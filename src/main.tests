@@ -388,7 +388,7 @@ fn set_up_planner(name: Str) -> Customer {
   Customer {
     people: [planner],
     staff: [office],
-    staff_only: ["PUT DELETE /ships/:name", "POST /planners", "DELETE /planners/:id"],
+    staff_only: ["PUT DELETE /ships/:name*", "POST /planners", "DELETE /planners/:id"],
   }
 }
 
@@ -502,15 +502,39 @@ test "every route takes a name with any printable character, at either end or in
     office = log_in("office")
     marks = List.filled_by(95, i => Char(u8(' ' + i))) + "Åß船🚢".char_list()
     for mark in marks {
-      use_in_every_route(office, "{mark}2F{mark}{mark}plans{mark}")
+      use_in_every_route(office, "a{mark}plans{mark}b")
+      if mark != '/' {
+        use_in_every_route(office, "{mark}2F{mark}{mark}plans{mark}")
+      }
     }
+  })
+}
+
+test "a name that not every route could take is refused, and nothing is stored" with scenarios {
+  with_fleet((office, _) => {
+    for (name, ship_status) in [
+      ("/2F//plans/", 404),
+      ("/a", 404),
+      ("a/", 404),
+      ("a//b", 404),
+      ("/", 404),
+      ("..", 400),
+      ("a/./b", 400),
+      ("a\tb", 400),
+    ] {
+      expect office.put("/ships/{name.percent_encode()}", ada).status() == ship_status
+      expect office.put("/ships/ada/plans/{name.percent_encode()}", two_high()).status() == 400
+    }
+
+    expect office.get("/ships").json_at("ships") == `["ada"]`
+    expect office.get("/ships/ada/plans").json_at("plans") == "[]"
   })
 }
 
 test "a name in a path is 1 to 64 bytes" with scenarios {
   with_server(() => {
     office = log_in("office")
-    longest = "{each("/", "x").repeat(62)}Å"
+    longest = "{each("x/", "xx").repeat(31)}Å"
     use_in_every_route(office, longest)
     expect office.put("/ships/{longest.percent_encode()}x", ada).status() == 404
   })

@@ -5,6 +5,7 @@ import server/http { Request, Response, SignedIn }
 import server/saved_state { Tx }
 import server/verbs { Verbs }
 import ./access
+import ./input { PathName }
 import ./plan { Plan }
 import ./report { Report }
 import ./separation
@@ -18,19 +19,24 @@ import ./voyage_form { ExtraForm, VoyageForm }
 const whole_voyage = http.Options { max_body: 20 << 20, cpu: 30s }
 
 pub fn add_routes(edit router: http.Router<Text>) {
-  router.read("GET /ships/:ship_name/plans", list)
-  router.write("DELETE /ships/:ship_name/plans/:name", delete)
+  router.read("GET /ships/:ship_name*/plans", list)
+  router.write("DELETE /ships/:ship_name*/plans/:name*", delete)
   router.with(whole_voyage, group => {
-    group.read("POST /ships/:ship_name/check", check_layout)
-    group.write("PUT /ships/:ship_name/plans/:name", save)
-    group.read("GET /ships/:ship_name/plans/:name", show)
-    group.read("GET /ships/:ship_name/plans/:name/report", show_report)
-    group.read("POST /ships/:ship_name/plans/:name/slots", list_slots)
+    group.read("POST /ships/:ship_name*/check", check_layout)
+    group.write("PUT /ships/:ship_name*/plans/:name*", save)
+    group.read("GET /ships/:ship_name*/plans/:name*", show)
+    group.read("GET /ships/:ship_name*/plans/:name*/report", show_report)
+    group.read("POST /ships/:ship_name*/plans/:name*/slots", list_slots)
   })
 }
 
-fn check_layout(_: SignedIn<Text>, request: Request, ship_name: Name, form: VoyageForm) -> Report {
-  database.read(request, state => report_on_form(state, ship_name, form))
+fn check_layout(
+  _: SignedIn<Text>,
+  request: Request,
+  ship_name: PathName,
+  form: VoyageForm,
+) -> Report {
+  database.read(request, state => report_on_form(state, ship_name.text, form))
 }
 
 fn report_on_form(state: State, ship_name: Text, form: VoyageForm) -> Report {
@@ -53,15 +59,17 @@ spec fn is_accepted_as_sent(accepted: Plan, form: VoyageForm) -> Bool {
 fn save(
   caller: SignedIn<Text>,
   request: Request,
-  ship_name: Name,
-  name: Name,
+  ship_name: PathName,
+  name: PathName,
   form: VoyageForm,
 ) -> Response {
   claim before store_plan(_, _, stored_ship_name, stored_name, _, stored) {
-    stored_ship_name == ship_name and stored_name == name and is_accepted_as_sent(stored, form)
+    stored_ship_name == ship_name.text
+      and stored_name == name.text
+      and is_accepted_as_sent(stored, form)
   }
 
-  ship = error.found(database.state().ships.get(ship_name))
+  ship = error.found(database.state().ships.get(ship_name.text))
   (accepted, findings) = request.compute(() => judge(ship, form))
   prove if accepted is some(it) { is_accepted_as_sent(it, form) }
   new_plan = accepted else {
@@ -75,7 +83,7 @@ fn save(
 
   body = json.encode(findings)
   database.write(request, caller, (state, tx) => {
-    is_new = store_plan(edit state, tx, ship_name, name, ship, new_plan)
+    is_new = store_plan(edit state, tx, ship_name.text, name.text, ship, new_plan)
     http.json(if is_new { 201 } else { 200 }, body)
   })
 }
@@ -132,10 +140,15 @@ fn store_plan(
   author is none
 }
 
-fn delete(caller: SignedIn<Text>, request: Request, ship_name: Name, name: Name) -> Response {
+fn delete(
+  caller: SignedIn<Text>,
+  request: Request,
+  ship_name: PathName,
+  name: PathName,
+) -> Response {
   database.write(request, caller, (state, tx) => {
-    access.permit_plan_change(tx, author_of(state, ship_name, name) else fail error.not_found())
-    state.plans.remove((ship_name, name))
+    access.permit_plan_change(tx, error.found(author_of(state, ship_name.text, name.text)))
+    state.plans.remove((ship_name.text, name.text))
     http.empty(204)
   })
 }
@@ -147,10 +160,10 @@ fn author_of(state: State, ship_name: Str, name: Str) -> Text? {
 data PlanSummary { name: Text, author: Text, containers: Size }
 data PlanList is Json { plans: List<PlanSummary> }
 
-fn list(_: SignedIn<Text>, request: Request, ship_name: Name) -> PlanList {
+fn list(_: SignedIn<Text>, request: Request, ship_name: PathName) -> PlanList {
   database.read(request, state => {
-    if not state.ships.has(ship_name) { fail error.not_found() }
-    plans = state.plans.all().under(ship_name).map(row => {
+    if not state.ships.has(ship_name.text) { fail error.not_found() }
+    plans = state.plans.all().under(ship_name.text).map(row => {
       (name, saved) = (row.key().1, row.value())
       PlanSummary { name, author: saved.author, containers: saved.plan.voyage.containers.size }
     })
@@ -159,13 +172,13 @@ fn list(_: SignedIn<Text>, request: Request, ship_name: Name) -> PlanList {
   })
 }
 
-fn show(_: SignedIn<Text>, request: Request, ship_name: Name, name: Name) -> VoyageForm {
-  database.read(request, state => VoyageForm.of(find_plan(state, ship_name, name).voyage))
+fn show(_: SignedIn<Text>, request: Request, ship_name: PathName, name: PathName) -> VoyageForm {
+  database.read(request, state => VoyageForm.of(find_plan(state, ship_name.text, name.text).voyage))
 }
 
 // A report isn't stored, so it always goes by the ship's latest limits.
-fn show_report(_: SignedIn<Text>, request: Request, ship_name: Name, name: Name) -> Report {
-  database.read(request, state => report_on_plan(state, ship_name, name))
+fn show_report(_: SignedIn<Text>, request: Request, ship_name: PathName, name: PathName) -> Report {
+  database.read(request, state => report_on_plan(state, ship_name.text, name.text))
 }
 
 fn report_on_plan(state: State, ship_name: Text, name: Text) -> Report {
@@ -188,11 +201,11 @@ data VacancyList is Json { slots: List<Vacancy>, unlisted_cargo: List<Cargo> }
 fn list_slots(
   _: SignedIn<Text>,
   request: Request,
-  ship_name: Name,
-  name: Name,
+  ship_name: PathName,
+  name: PathName,
   form: ExtraForm,
 ) -> VacancyList {
-  database.read(request, state => slots_in_plan(state, ship_name, name, form))
+  database.read(request, state => slots_in_plan(state, ship_name.text, name.text, form))
 }
 
 fn slots_in_plan(state: State, ship_name: Text, name: Text, form: ExtraForm) -> VacancyList {

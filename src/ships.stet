@@ -3,17 +3,18 @@ import error
 import json { Json }
 import server/http { Request, Response, SignedIn, Staff }
 import server/verbs { Verbs }
+import ./input { PathName }
 import ./ship { Name, Ship }
 import ./ship_form { ShipForm }
 import ./state { State, database }
 
 pub fn add_routes(edit router: http.Router<Text>) {
   router.read("GET /ships", list)
-  router.read("GET /ships/:name", show)
-  router.write("DELETE /ships/:name", delete)
+  router.read("GET /ships/:name*", show)
+  router.write("DELETE /ships/:name*", delete)
   router.with(
     http.Options { max_body: 4 << 20, cpu: 2s },
-    group => group.write("PUT /ships/:name", save),
+    group => group.write("PUT /ships/:name*", save),
   )
 }
 
@@ -23,17 +24,19 @@ fn list(_: SignedIn<Text>, request: Request) -> ShipList {
   database.read(request, state => ShipList { ships: state.ships.all().keys() })
 }
 
-fn show(_: SignedIn<Text>, request: Request, name: Name) -> ShipForm {
-  database.read(request, state => ShipForm.of(error.found(state.ships.get(name))))
+fn show(_: SignedIn<Text>, request: Request, name: PathName) -> ShipForm {
+  database.read(request, state => ShipForm.of(error.found(state.ships.get(name.text))))
 }
 
-fn save(caller: Staff<Text>, request: Request, name: Name, form: ShipForm) -> Response {
-  claim before store_ship(_, stored_name, stored) { stored_name == name and form.describes(stored) }
+fn save(caller: Staff<Text>, request: Request, name: PathName, form: ShipForm) -> Response {
+  claim before store_ship(_, stored_name, stored) {
+    stored_name == name.text and form.describes(stored)
+  }
 
   ship = form.to_ship()
   database.write(request, caller, (state, _) => {
-    is_new = not state.ships.has(name)
-    store_ship(edit state, name, ship)
+    is_new = not state.ships.has(name.text)
+    store_ship(edit state, name.text, ship)
     http.empty(if is_new { 201 } else { 204 })
   })
 }
@@ -51,11 +54,11 @@ fn store_ship(edit state: State, name: Text, ship: Ship) {
   state.ships.put(name, ship)
 }
 
-fn delete(caller: Staff<Text>, request: Request, name: Name) -> Response {
+fn delete(caller: Staff<Text>, request: Request, name: PathName) -> Response {
   database.write(request, caller, (state, _) => {
-    if not state.ships.has(name) { fail error.not_found() }
-    refuse_if_planned(state, name)
-    state.ships.remove(name)
+    if not state.ships.has(name.text) { fail error.not_found() }
+    refuse_if_planned(state, name.text)
+    state.ships.remove(name.text)
     http.empty(204)
   })
 }

@@ -87,6 +87,11 @@ try:
     assert len(call("POST", PLAN + "/slots", extra)["slots"]) == BAYS * ROWS
     assert 0 < len(call("POST", PLAN + "/slots", {**extra, "cargo": CARGOES[0]})["slots"]) < BAYS * ROWS
 
+    # The longest report: at each port, one box is swapped from under all the others.
+    swaps = [box(n, 1, 1, 1, n, n + 1) for n in range(39)]
+    lids = [box(n, 1, 1, 2) for n in range(39, CONTAINERS)]
+    assert call("PUT", PLAN, voyage(swaps + lids), 422)["report"]["extra_moves"] == 38 * len(lids)
+
     # Every box in one slot, in the air, breaks as many rules as a layout can.
     pile = voyage([box(n, 1, 1, 2, cargo=CARGOES[0]) for n in range(CONTAINERS)])
     for leg in call("PUT", PLAN, pile, 422)["report"]["legs"]:

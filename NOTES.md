@@ -33,3 +33,4 @@
 - Where containers share a slot, each but the last in the layout gets a `slot_taken`, whose `other` is that last one. A `no_power` gives a long container's first slot.
 - A leg lists its first 1,000 violations, starting with those that refuse a plan. A leg that has more has `is_complete: false`. The report's verdicts still cover everything.
 - Sizes: 2 to 40 ports and 50,000 containers in a layout, 500 lines in a table, 1,000 ships, and 500 plans for each author. A weight is a whole number of kilograms, from 1 to 10,000,000.
+- A body is at most 20 MiB for a layout and 4 MiB for a ship (413), and a check or a save gets 512 MiB of memory. That's enough for those sizes, unless names are mostly `\u` escapes or the JSON is heavily indented.

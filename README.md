@@ -96,4 +96,4 @@ These are only tested:
 - By examples: statuses and the field that an error names, listing, showing and deleting, `unlisted_cargo` for an extra container, accounts, and who may call each route.
 - Against a slow model: which of several containers a `slot_taken` names as `other`, and which slot a `no_power` gives. The model also checks the violations, moves and offered slots a second way. Each of its random layouts uses a few bays, rows, tiers and ports, from anywhere in their ranges.
 - By simulation: crashes, disk faults and requests that race, including `ship_changed` when a ship's slots, limits, outlets or table change during a save.
-- On the built server, by test/largest.py: the largest ship, with 50,000 containers and 40 ports. Saving that plan takes about 2 seconds.
+- On the built server, by test/largest.py: the largest ship, with 50,000 containers and 40 ports. Saving that plan takes about 2 seconds. It also asks for the longest list of moves, which is a reply of 135 MB.

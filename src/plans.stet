@@ -15,8 +15,8 @@ import ./terms { stands }
 import ./vacancies { Vacancy }
 import ./voyage_form { ExtraForm, VoyageForm }
 
-// These leave room for the largest voyage.
-const whole_voyage = http.Options { max_body: 20 << 20, cpu: 30s }
+// These leave room for the largest voyage, whose report may name each container at every port.
+const whole_voyage = http.Options { max_body: 20 << 20, cpu: 30s, memory: 512 << 20 }
 
 pub fn add_routes(edit router: http.Router<Text>) {
   router.read("GET /ships/:ship_name*/plans", list)

@@ -382,13 +382,19 @@ fn set_up_planner(name: Str) -> Customer {
     expect office.put("/ships/{ship_name}", ada).status() == 201
   }
 
-  expect planner.post("/ships/{name}/check", two_high()).status() == 200
+  acid = layout([ContainerForm { ..box("acid", 2, 1), length: :long, cargo: "acid" }])
+  for body in [two_high(), acid] {
+    expect planner.post("/ships/{name}/check", body).status() == 200
+  }
+
+  expect planner.put("/ships/{name}/plans/{name}-acid", acid).status() == 201
   expect planner.put("/ships/{name}/plans/{name}-plan", two_high()).status() == 201
   expect planner.post("/ships/{name}/plans/{name}-plan/slots", extra_box).status() == 200
   Customer {
     people: [planner],
     staff: [office],
     staff_only: ["PUT DELETE /ships/:name*", "POST /planners", "DELETE /planners/:id"],
+    refused: [(anonymous(), "/* except /login /healthz")],
   }
 }
 

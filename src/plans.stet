@@ -9,7 +9,7 @@ import ./input { PathName }
 import ./plan { Plan }
 import ./report { Report }
 import ./separation
-import ./ship { Cargo, Name, Ship }
+import ./ship { Cargo, Ship }
 import ./state { SavedPlan, State, database }
 import ./terms { stands }
 import ./vacancies { Vacancy }

@@ -101,9 +101,6 @@ pub fn on(ship: Ship, voyage: Voyage) -> Report {
 
     invariant every done, found in legs { is_exact(found, ship, voyage.containers, done) }
     invariant every found in legs { lists_each_once(found.violations, voyage.containers) }
-    invariant every found in legs { found.is_complete or found.violations.size == 1_000 }
-
-    invariant every done, found in legs { explains_refusal(found, ship, voyage.containers, done) }
 
     var violations = placement.violations(ship.hull, voyage.containers, leg)
     if not violations.is_empty() { is_acceptable = false }

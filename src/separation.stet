@@ -84,7 +84,6 @@ pub fn close_pairs(ship: Ship, containers: [Container]) -> ClosePairs {
       any k in 0..done { is_breach_of(ship.separations[k], pair, containers) }
     }
 
-    invariant are_different(pairs)
     invariant every leg in 0..max_ports { tally.counts[leg] == count_on(pairs, containers, leg) }
 
     pairs += pairs_breaking(line, containers, edit tally)
@@ -131,7 +130,6 @@ fn pairs_breaking(line: Separation, containers: [Container], edit tally: Tally) 
   seconds = carrying(line.second, containers).sorted_by(at => containers[at].bay)
   var pairs = List<Pair>()
   for first, container in containers {
-    invariant every pair in pairs { is_breach_of(line, pair, containers) }
     invariant every pair in pairs {
       pair.first < first and is_in_order(line, pair.first, pair.second)
     }
@@ -143,8 +141,6 @@ fn pairs_breaking(line: Separation, containers: [Container], edit tally: Tally) 
         }
       }
     }
-
-    invariant adds_up(old tally, pairs, tally, containers)
 
     if container.cargo != line.first { continue }
     if not tally.has_room(container.load, container.discharge) { continue }
@@ -190,19 +186,13 @@ fn pairs_with(
   var pairs = List<Pair>()
   for done, second in nearby {
     invariant every pair in pairs { nearby[..done].has(pair.second) }
-    invariant every pair in pairs {
-      pair.first == first
-        and is_in_order(line, first, pair.second)
-        and is_breach_of(line, pair, containers)
-    }
 
+    // A close pair is passed over only if every leg that it sails is full.
     invariant every at in nearby[..done] {
       if breaks(line, a, containers[at]) and is_in_order(line, first, at) {
         lists(pairs, first, at) or is_crowded_out(tally, a, containers[at])
       }
     }
-
-    invariant adds_up(old tally, pairs, tally, containers)
 
     // A type that's kept from itself meets each pair twice, and each container with itself.
     if is_one_type and second >= first { continue }

@@ -4,7 +4,7 @@ import json { Json }
 import server/http { Request, Response, SignedIn, Staff }
 import server/verbs { Verbs }
 import ./input { PathName }
-import ./ship { Name, Ship }
+import ./ship { Ship }
 import ./ship_form { ShipForm }
 import ./state { State, database }
 

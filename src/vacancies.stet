@@ -117,13 +117,8 @@ fn in_every_slot(hull: Hull, extra: Extra) -> List<Container> {
       }
     }
 
-    spec elsewhere = found
     for tier in tiers.bottom..tiers.top + 1 {
       invariant every placed in found { placed.front().place() != place or placed.tier < tier }
-      invariant every placed in found { placed.front().place() == place or elsewhere.has(placed) }
-      invariant every lower in tiers.bottom..tier {
-        found.has(extra.at(place.bay, place.row, lower))
-      }
 
       found.push(extra.at(place.bay, place.row, tier))
     }

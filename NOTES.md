@@ -7,6 +7,8 @@
 - **How far is "apart"?** Here each line of the ship's table gives a distance in slots, which is the same along, across and up.
 - **How does a long box load its two stacks?** Here each bears half of it.
 - **Are there hatch covers?** The spec has none, so a bay and a row have one stack, from the hold up.
+- **Should a cargo type that the table doesn't mention be refused?** Here it's only named in `unlisted_cargo`, so "acids" beside food still gives `is_legal: true`. Refusing it would need a list of the harmless types too.
+- **How much may be stored?** Here plans are limited by their number, and all are kept in memory. One author's 500 plans of 12,000 containers take about 800 MB. A limit on containers for each author would bound that.
 
 ## Rules that must always hold
 1. No saved plan has a container without full support beneath it, on any leg, even after the ship is edited.

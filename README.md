@@ -46,7 +46,7 @@ Ask where 30 tonnes more could go. Bay 1 couldn't bear it, so the answer is bay 
 | `POST /ships/:ship/plans/:plan/slots` | signed in | Lists the legal slots for an extra container, those that add the fewest moves first. It saves nothing |
 | `GET /healthz` | anyone | Says that the server is up |
 
-An error has `error` and `message`, and for bad input a `field`.
+A name in a path is percent-encoded, so "M/S Ada" is `M%2FS%20Ada`. An error has `error` and `message`, and for bad input a `field`.
 
 **A slot** is a `bay` (1 to 99), a `row` (1 to 40) and a `tier` (1 to 40), each counted in steps of one. A stack has the tiers from `bottom_tier` (1 if it's left out) to `top_tier`. A long container takes its `bay` and the next. `reefer` and `cargo` are optional, for an extra container too.
 
@@ -93,7 +93,7 @@ The quotas of ships and plans aren't proved, but are checked on every write.
 
 These are only tested:
 - By examples, and by random layouts sent to the server: reading and writing JSON, that each handler passes its inputs to the proved code and replies with the answer, and that a save that's acknowledged was made.
-- By examples: statuses and the field that an error names, listing, showing and deleting, `unlisted_cargo` for an extra container, accounts, and who may call each route.
-- Against a slow model: which of several containers a `slot_taken` names as `other`, and which slot a `no_power` gives. The model also checks the violations, moves and offered slots a second way. Each of its random layouts uses a few bays, rows, tiers and ports, from anywhere in their ranges.
+- By examples: statuses and the field that an error names, listing, showing and deleting, names in paths, `unlisted_cargo` for an extra container, that a leg with exactly 1,000 violations is complete, accounts and their roles, and who may call each route.
+- Against a slow model: which of several containers a `slot_taken` names as `other`, and which slot a `no_power` gives. The model also checks the violations, moves and offered slots a second way. Each of its random layouts uses a few bays, rows, tiers and ports, from anywhere in their ranges, and some have legs that are too crowded to list in full.
 - By simulation: crashes, disk faults and requests that race, including `ship_changed` when a ship's slots, limits, outlets or table change during a save.
 - On the built server, by test/largest.py: the largest ship, with 50,000 containers and 40 ports. Saving that plan takes about 2 seconds. It also asks for the longest list of moves, which is a reply of 135 MB.

@@ -1,17 +1,11 @@
 # Notes
 
 ## Open questions about the spec
-- **May a box be put back in another slot?** Here a container has one position for its whole trip. A box that's lifted to reach another goes back where it was, so the plan has to refill the slot beneath it at that port. If it doesn't, the box is unsupported on the next leg and the plan is refused.
+- **May a box be put back in another slot?** Here a container has one position for its whole trip. A box that's lifted to reach another goes back where it was, so the plan has to refill the slot beneath it at that port. If it doesn't, the box is unsupported on the next leg and the plan is refused. The owner will take this up in a ticket of its own.
 - **Is a short box on a long one fully supported?** Here it is, and so is a long box across two long ones: support means that each slot beneath is filled. Real corner castings allow neither, so this may need to be stricter.
-- **Which violations refuse a plan?** The spec names only support. Here a slot that the ship lacks, or that's already taken, refuses it too. Weight, power and separation are reported, and the plan is still saved, so that it can be worked on.
-- **How far is "apart"?** Here each line of the ship's table gives a distance in slots, which is the same along, across and up.
-- **How does a long box load its two stacks?** Here each bears half of it.
-- **Are there hatch covers?** The spec has none, so a bay and a row have one stack, from the hold up.
-- **Should a cargo type that the table doesn't mention be refused?** Here it's only named in `unlisted_cargo`, so "acids" beside food still gives `is_legal: true`. Refusing it would need a list of the harmless types too.
-- **How much may be stored?** Here plans are limited by their number, and all are kept in memory. One author's 500 plans of 12,000 containers take about 800 MB. A limit on containers for each author would bound that.
 
 ## Rules that must always hold
-1. No saved plan has a container without full support beneath it, on any leg, even after the ship is edited.
+1. No saved plan has a container without full support beneath it, on any leg, whichever route saved it, and even after the ship is edited.
 2. No saved plan has two containers in one slot, or one outside the ship. A long container takes both of its slots.
 3. A report never passes an overweight stack, or a refrigerated box without power.
 4. A report never passes cargo that's too close, measured from either end of a long container.
@@ -20,12 +14,15 @@
 7. Only the fleet office changes a ship, and no planner changes another's plan.
 8. Every stack has a weight limit, and the ship and the layout that are checked are the ones that were sent.
 9. A leg lists no violation that's false or repeated. It leaves one out only if it already lists 1,000, and then says so. What's wrong on one leg hides nothing on another.
+10. Only a planner or the office can change that planner's password.
 
 ## Other rules that a user would notice
 - There's one fleet. Whoever is signed in reads every ship and plan, and nobody signs themselves up.
+- When the office sets a planner's password, the old one and all of their tokens stop working, and their id and plans stay theirs. An id that isn't a planner's gets 404, so nobody sets an office account's password for it.
 - While a ship has plans, its slots can't change and it can't be deleted (409 `has_plans`). Its weight limits, outlets and table can change, and saved plans are then reported against the new ones.
 - If a ship changes while a plan for it is being checked, the plan gets 409 `ship_changed`, and can be sent again.
 - Saving a ship or a plan replaces all of it, and the last save wins. A plan stays its first author's, and outlasts their account.
+- There are no hatch covers, so a bay and a row have one stack, from the hold up.
 - At a port, all unloading comes before any loading. Lifting a long box means lifting what's on either end of it.
 - Blocked unloading is a cost and not a violation, so a slot that adds moves is still legal.
 - An extra container's slot is legal if that container would be part of no violation, even if the plan has others. A stack that's already overweight takes nothing more.
@@ -34,5 +31,5 @@
 - Each ship has its own table, which has to be sent even if it's empty. A pair of types has one line, with a distance of 2 to 100, and a type may be kept from itself.
 - Where containers share a slot, each but the last in the layout gets a `slot_taken`, whose `other` is that last one. A `no_power` gives a long container's first slot.
 - A leg lists its first 1,000 violations, starting with those that refuse a plan. A leg that has more has `is_complete: false`. The report's verdicts still cover everything.
-- Sizes: 2 to 40 ports and 50,000 containers in a layout, 500 lines in a table, 1,000 ships, and 500 plans for each author. A weight is a whole number of kilograms, from 1 to 10,000,000.
+- Sizes: 2 to 40 ports and 50,000 containers in a layout, 500 lines in a table, 1,000 ships, and 500 plans for each author. Nothing else limits what's stored. A weight is a whole number of kilograms, from 1 to 10,000,000.
 - A body is at most 20 MiB for a layout and 4 MiB for a ship (413), and a check or a save gets 512 MiB of memory. That's enough for those sizes, unless names are mostly `\u` escapes or the JSON is heavily indented.

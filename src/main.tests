@@ -7,6 +7,7 @@ import server/scenarios { Reply, TestClient, anonymous, as_user, kill, set_disk_
 import ./report
 import ./ship { Bay, Name, Tier }
 import ./ship_form { ShipForm }
+import ./vacancies { Vacancy }
 import ./voyage_form { ContainerForm, VoyageForm }
 import ./worlds
 
@@ -544,4 +545,103 @@ test "a name in a path is 1 to 64 bytes" with scenarios {
     use_in_every_route(office, longest)
     expect office.put("/ships/{longest.percent_encode()}x", ada).status() == 404
   })
+}
+
+// Runs a scene in which the ship "bea" has four bays of one row, and no rule about cargo.
+fn with_bea(scene: fn(TestClient)) {
+  stacks = List.filled_by(4, i => `{"row":1,"top_tier":3,"max_kg":90000,"bay":` + "{i + 1}}")
+  with_fleet((office, ann) => {
+    bea = `{"stacks":[` + stacks.join(",") + `],"separations":[]}`
+    expect office.put("/ships/bea", bea).status() == 201
+    scene(ann)
+  })
+}
+
+const bea_plan = "/ships/bea/plans/v1"
+
+fn long_box(take id: Name, bay: Bay, tier: Tier) -> ContainerForm {
+  ContainerForm { ..box(id, bay, tier), length: :long }
+}
+
+// A violation in the first row, as a report gives it.
+fn fault(kind: Str, container: Str, bay: Bay, tier: Tier) -> Text {
+  slot = json.object().put("bay", bay).put("row", 1).put("tier", tier)
+  json.object().put("kind", kind).put("container", container).object("slot", slot).finish()
+}
+
+test "a short container on a long one's roof is saved, but isn't legal" with scenarios {
+  with_bea(ann => {
+    reply = ann.put(bea_plan, layout([long_box("L", 1, 1), box("S", 2, 2)]))
+    expect reply.status() == 201
+    expect reply.json_at("is_acceptable") == "true" and reply.json_at("is_legal") == "false"
+    for leg in 0..2 {
+      expect reply.json_at("legs.{leg}.violations")
+        == `[{"kind":"on_roof","container":"S","slot":{"bay":2,"row":1,"tier":2}}]`
+    }
+
+    kill()
+    start([])
+    expect ann.get("{bea_plan}/report").body == reply.body
+  })
+}
+
+test "a long container has an on_roof for each end that's on another's roof" with scenarios {
+  with_bea(ann => {
+    (front, back) = (fault("on_roof", "X", 2, 2), fault("on_roof", "X", 3, 2))
+    across = [long_box("L", 1, 1), long_box("X", 2, 2)]
+    on_long = ann.put(bea_plan, layout(across + [long_box("M", 3, 1)]))
+    on_short = ann.put(bea_plan, layout(across + [box("M", 3, 1)]))
+    on_nothing = ann.put(bea_plan, layout(across))
+    expect [on_long.status(), on_short.status(), on_nothing.status()] == [201, 200, 422]
+    for leg in 0..2 {
+      expect on_long.json_at("legs.{leg}.violations") == "[{front},{back}]"
+      expect on_short.json_at("legs.{leg}.violations") == "[{front}]"
+      expect on_nothing.json_at("report.legs.{leg}.violations")
+        == "[{fault("unsupported", "X", 3, 2)},{front}]"
+    }
+  })
+}
+
+test "a long container may stand on two short ones, or on a long one in the same bays"
+    with scenarios {
+  with_bea(ann => {
+    stack = [box("A", 1, 1), box("B", 2, 1), long_box("L", 1, 2), long_box("M", 1, 3)]
+    reply = ann.put(bea_plan, layout(stack))
+    expect reply.status() == 201 and reply.json_at("is_legal") == "true"
+  })
+}
+
+// At Kiel, a long container takes the place of a short one.
+fn swapped_for_long() -> List<ContainerForm> {
+  [
+    ContainerForm { ..box("A", 1, 1), to: "Kiel" },
+    ContainerForm { ..long_box("L", 1, 1), from: "Kiel" },
+  ]
+}
+
+test "a container is on a roof only while the long one is beneath it" with scenarios {
+  with_bea(ann => {
+    reply = ann.put(bea_plan, layout(swapped_for_long() + [box("S", 1, 2)]))
+    expect reply.json_at("legs.0.violations") == "[]"
+    expect reply.json_at("legs.1.violations") == "[{fault("on_roof", "S", 1, 2)}]"
+    expect reply.int_at("extra_moves") == 1 and reply.json_at("ports.1.moved") == `["S"]`
+  })
+}
+
+test "a slot that's on a roof for any leg of the trip isn't offered" with scenarios {
+  with_bea(ann => {
+    expect ann.put(bea_plan, layout(swapped_for_long())).status() == 201
+    for (extra, slots) in [
+      (extra_box.replace("Riga", "Kiel"), free_slots([(1, 2), (2, 1), (3, 1), (4, 1)])),
+      (extra_box, free_slots([(3, 1), (4, 1)])),
+      (extra_box.replace("Oslo", "Kiel").replace("short", "long"), free_slots([(1, 2), (3, 1)])),
+    ] {
+      expect ann.post("{bea_plan}/slots", extra).json_at("slots") == slots
+    }
+  })
+}
+
+// Slots in the first row, by bay and tier, that add no move.
+fn free_slots(slots: [(Bay, Tier)]) -> Text {
+  json.encode(slots.map(((bay, tier)) => Vacancy { bay, row: 1, tier, extra_moves: 0 }))
 }

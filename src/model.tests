@@ -41,11 +41,22 @@ fn misplaced(ship: Ship, aboard: [Container]) -> List<Text> {
   lines
 }
 
+// The container's slots that are right above a long one, other than one that it covers exactly.
+fn on_roofs(container: Container, aboard: [Container]) -> List<Slot> {
+  beneath = slots_of(container).map(slot => Slot { ..slot, tier: slot.tier - 1 })
+  slots_of(container).filter(slot => aboard.any(other => {
+    other.length is :long
+      and slots_of(other).has(Slot { ..slot, tier: slot.tier - 1 })
+      and slots_of(other) != beneath
+  }))
+}
+
 // A line for each violation on the leg, in sorted order.
 pub fn violations(ship: Ship, containers: [Container], leg: Int) -> List<Text> {
   aboard = on_leg(containers, leg)
   var lines = misplaced(ship, aboard)
   for at, container in aboard {
+    for slot in on_roofs(container, aboard) { lines.push("on_roof {container.id} {slot}") }
     if container.is_reefer and not slots_of(container).any(slot => ship.outlets.has(slot)) {
       lines.push("no_power {container.id} {slots_of(container)[0]}")
     }

@@ -4,11 +4,14 @@ import ./moves
 import ./placement
 import ./power
 import ./report_terms {
-  is_true, lists_each_once, lists_misplaced, lists_overweight, lists_too_close, lists_unpowered,
+  is_true, lists_each_once, lists_misplaced, lists_on_roof, lists_overweight, lists_too_close,
+  lists_unpowered,
 }
 import ./separation
 import ./ship { Cargo, Name, Ship }
-import ./terms { is_extra_move, is_in_table, keeps_every_rule, moves_at, stands, total_moves }
+import ./terms {
+  is_extra_move, is_in_table, keeps_every_rule, meets_every_casting, moves_at, stands, total_moves,
+}
 import ./violation { Violation, max_listed }
 import ./voyage { Container, Voyage }
 import ./weight
@@ -35,6 +38,7 @@ pub data Report is Json {
 spec fn is_exact(found: LegReport, ship: Ship, containers: [Container], leg: Int) -> Bool {
   listed = found.violations
   misses_none = lists_misplaced(listed, ship.hull, containers, leg)
+    and lists_on_roof(listed, containers, leg)
     and lists_overweight(listed, ship, containers, leg)
     and lists_unpowered(listed, ship, containers, leg)
     and lists_too_close(listed, ship, containers, leg)
@@ -52,6 +56,11 @@ pub fn on(ship: Ship, voyage: Voyage) -> Report {
     == every leg in 0..voyage.ports.size - 1 { stands(ship.hull, voyage.containers, leg) }
   claim result.is_legal
     == every leg in 0..voyage.ports.size - 1 { keeps_every_rule(ship, voyage.containers, leg) }
+
+  // A terminal can load what's called legal: no container's corner is on another's bare roof.
+  claim if result.is_legal {
+    every leg in 0..voyage.ports.size - 1 { meets_every_casting(voyage.containers, leg) }
+  }
 
   // However many violations are left out, a leg that gets the plan refused says why.
   claim every leg, found in result.legs { explains_refusal(found, ship, voyage.containers, leg) }

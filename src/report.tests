@@ -63,6 +63,7 @@ fn as_model_line(violation: Violation) -> Text {
     :no_such_slot(it) => "no_such_slot {it.container} {it.slot}"
     :slot_taken(it) => "slot_taken {it.container} {it.other} {it.slot}"
     :unsupported(it) => "unsupported {it.container} {it.slot}"
+    :on_roof(it) => "on_roof {it.container} {it.slot}"
     :overweight(it) => "overweight {it.stack} {it.kg} {it.max_kg}"
     :no_power(it) => "no_power {it.container} {it.slot}"
     :too_close(it) => "too_close {[it.container, it.other].sorted()} {it.distance} {it.required}"

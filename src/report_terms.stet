@@ -2,8 +2,8 @@
 // and none of it may call the code that it judges.
 import ./ship { Hull, Name, Place, Ship, Slot }
 import ./terms {
-  are_within, breaks, half_kg_on, has_slot, is_overweight, is_supported, is_too_close, lacks_power,
-  occupies, sails,
+  are_within, breaks, half_kg_on, has_slot, is_on_roof, is_overweight, is_supported, is_too_close,
+  lacks_power, occupies, sails,
 }
 import ./violation { Clash, InSlot, Overweight, TooClose, Violation }
 import ./voyage { Container }
@@ -13,6 +13,7 @@ pub spec fn is_true(violation: Violation, ship: Ship, containers: [Container], l
   match violation {
     :no_such_slot(_) | :slot_taken(_) | :unsupported(_) =>
       is_true_misplacement(violation, ship.hull, containers, leg)
+    :on_roof(it) => is_true_on_roof(it, containers, leg)
     :overweight(it) => is_true_weight(it, ship, containers, leg)
     :no_power(it) => is_true_lack_of_power(it, ship, containers, leg)
     :too_close(it) => is_true_closeness(it, ship, containers, leg)
@@ -54,6 +55,14 @@ spec fn is_true_clash(found: Clash, containers: [Container], leg: Int) -> Bool {
         and fills(a, found.slot, leg)
         and fills(b, found.slot, leg)
     }
+  }
+}
+
+pub spec fn is_true_on_roof(found: InSlot, containers: [Container], leg: Int) -> Bool {
+  any container in containers {
+    container.id == found.container
+      and sails(container, leg)
+      and is_on_roof(container, found.slot, containers, leg)
   }
 }
 
@@ -137,6 +146,16 @@ pub spec fn lists_faults_in(
     and (not is_shared or any violation in found {
       violation is :slot_taken(it) and it.container == container.id and it.slot == slot
     })
+}
+
+pub spec fn lists_on_roof(found: [Violation], containers: [Container], leg: Int) -> Bool {
+  every container in containers {
+    every slot: Slot {
+      if sails(container, leg) and is_on_roof(container, slot, containers, leg) {
+        found.has(:on_roof(InSlot { container: container.id, slot }))
+      }
+    }
+  }
 }
 
 pub spec fn lists_overweight(

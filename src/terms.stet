@@ -44,6 +44,47 @@ pub spec fn stands(hull: Hull, containers: [Container], leg: Int) -> Bool {
   }
 }
 
+// On this leg, one of the upper container's slots is right above a long container. Only a long one
+// in the same two bays may stand there.
+pub spec fn is_on_roof(upper: Container, slot: Slot, containers: [Container], leg: Int) -> Bool {
+  occupies(upper, slot) and any below in containers {
+    sails(below, leg)
+      and below.length is :long
+      and below.tier + 1 == slot.tier
+      and occupies(below, Slot { ..slot, tier: below.tier })
+      and not (upper.length is :long and upper.bay == below.bay)
+  }
+}
+
+pub spec fn keeps_off_roofs(containers: [Container], leg: Int) -> Bool {
+  every container in containers {
+    every slot: Slot {
+      not (sails(container, leg) and is_on_roof(container, slot, containers, leg))
+    }
+  }
+}
+
+// The same harm as a terminal sees it: a corner of the upper container comes down between the
+// corners of the one beneath, where that has no casting. A bay runs from its number to the next.
+pub spec fn misses_castings(upper: Container, below: Container) -> Bool {
+  upper.row == below.row
+    and upper.tier == below.tier + 1
+    and (below.bay < upper.bay < far_corner(below)
+      or below.bay < far_corner(upper) < far_corner(below))
+}
+
+spec fn far_corner(container: Container) -> Int {
+  container.bay + if container.length is :long { 2 } else { 1 }
+}
+
+pub spec fn meets_every_casting(containers: [Container], leg: Int) -> Bool {
+  every upper in containers {
+    every below in containers {
+      not (sails(upper, leg) and sails(below, leg) and misses_castings(upper, below))
+    }
+  }
+}
+
 pub spec fn is_in_stack(container: Container, place: Place) -> Bool {
   occupies(container, Slot { bay: place.bay, row: place.row, tier: container.tier })
 }
@@ -130,12 +171,13 @@ pub spec fn times_moved(container: Container, containers: [Container], port_coun
 }
 
 // On this leg, the slots that one more container would occupy are the ship's, free and supported,
-// and it overloads no stack.
+// none is on a roof, and it overloads no stack.
 pub spec fn fits_on_leg(ship: Ship, containers: [Container], leg: Int, extra: Container) -> Bool {
   every slot: Slot {
     if occupies(extra, slot) {
       has_slot(ship.hull, slot)
         and is_supported(ship.hull, containers, leg, slot)
+        and not is_on_roof(extra, slot, containers, leg)
         and (every other in containers { not (sails(other, leg) and occupies(other, slot)) })
         and not is_overweight(
           ship,
@@ -163,6 +205,7 @@ pub spec fn keeps_cargo_apart(ship: Ship, containers: [Container], leg: Int) -> 
 
 pub spec fn keeps_every_rule(ship: Ship, containers: [Container], leg: Int) -> Bool {
   stands(ship.hull, containers, leg)
+    and keeps_off_roofs(containers, leg)
     and (every place: Place { not is_overweight(ship, place, containers, leg) })
     and (every container in containers {
       not (sails(container, leg) and lacks_power(ship, container))

@@ -6,7 +6,10 @@ import ./placement { Holders }
 import ./power
 import ./separation
 import ./ship { Bay, Cargo, Hull, Kg, Place, Row, Ship, Slot, Tier }
-import ./terms { fits_on_leg, has_slot, is_extra_move, is_overweight, may_add, stands, times_moved }
+import ./terms {
+  fits_on_leg, has_slot, is_extra_move, is_overweight, may_add, meets_every_casting, stands,
+  times_moved,
+}
 import ./voyage { Container, Length, PortNumber }
 import ./weight { Loads }
 
@@ -77,7 +80,8 @@ pub fn legal_positions(ship: Ship, containers: [Container], extra: Extra) -> Lis
   separation.those_kept_apart(ship, containers, extra.cargo, candidates)
 }
 
-// Taking a slot that's offered never gets a plan refused, and never overloads a stack.
+// Taking a slot that's offered never gets a plan refused, never puts a corner on a bare roof, and
+// never overloads a stack.
 pub proof fn an_offer_does_no_harm(
   ship: Ship,
   containers: [Container],
@@ -86,6 +90,10 @@ pub proof fn an_offer_does_no_harm(
 ) {
   require may_add(ship, containers, placed)
   claim if stands(ship.hull, containers, leg) { stands(ship.hull, containers + [placed], leg) }
+  claim if stands(ship.hull, containers, leg) and meets_every_casting(containers, leg) {
+    meets_every_casting(containers + [placed], leg)
+  }
+
   claim every place: Place {
     if is_overweight(ship, place, containers + [placed], leg) {
       is_overweight(ship, place, containers, leg)

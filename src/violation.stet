@@ -9,6 +9,7 @@ pub type Violation =
   | no_such_slot(InSlot)
   | slot_taken(Clash)
   | unsupported(InSlot)
+  | on_roof(InSlot)
   | overweight(Overweight)
   | no_power(InSlot)
   | too_close(TooClose)

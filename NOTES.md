@@ -2,7 +2,6 @@
 
 ## Open questions about the spec
 - **May a box be put back in another slot?** Here a container has one position for its whole trip. A box that's lifted to reach another goes back where it was, so the plan has to refill the slot beneath it at that port. If it doesn't, the box is unsupported on the next leg and the plan is refused. The owner will take this up in a ticket of its own.
-- **Is a short box on a long one fully supported?** Here it is, and so is a long box across two long ones: support means that each slot beneath is filled. Real corner castings allow neither, so this may need to be stricter.
 
 ## Rules that must always hold
 1. No saved plan has a container without full support beneath it, on any leg, whichever route saved it, and even after the ship is edited.
@@ -15,6 +14,7 @@
 8. Every stack has a weight limit, and the ship and the layout that are checked are the ones that were sent.
 9. A leg lists no violation that's false or repeated. It leaves one out only if it already lists 1,000, and then says so. What's wrong on one leg hides nothing on another.
 10. Only a planner or the office can change that planner's password.
+11. A report never passes a container that stands on a long one's roof, and no such slot is offered. Only a long container in the same two bays may stand there.
 
 ## Other rules that a user would notice
 - There's one fleet. Whoever is signed in reads every ship and plan, and nobody signs themselves up.
@@ -30,6 +30,7 @@
 - Names and ids are 1 to 64 bytes, and are compared exactly. A ship's or a plan's name may have a slash, sent as %2F, but not at an end or twice in a row. It can't have a control character, or `.` or `..` as a whole part. A cargo type is 1 to 32 of a-z, 0-9, ".", "-" and "_", and a container has at most one.
 - Each ship has its own table, which has to be sent even if it's empty. A pair of types has one line, with a distance of 2 to 100, and a type may be kept from itself.
 - Where containers share a slot, each but the last in the layout gets a `slot_taken`, whose `other` is that last one. A `no_power` gives a long container's first slot.
+- An `on_roof` goes by positions alone, even where a slot is shared or outside the ship. A slot that's above several long containers gets just one.
 - A leg lists its first 1,000 violations, starting with those that refuse a plan. A leg that has more has `is_complete: false`. The report's verdicts still cover everything.
 - Sizes: 2 to 40 ports and 50,000 containers in a layout, 500 lines in a table, 1,000 ships, and 500 plans for each author. Nothing else limits what's stored. A weight is a whole number of kilograms, from 1 to 10,000,000.
 - A body is at most 20 MiB for a layout and 4 MiB for a ship (413), and a check or a save gets 512 MiB of memory. That's enough for those sizes, unless names are mostly `\u` escapes or the JSON is heavily indented.

@@ -57,6 +57,7 @@ A name in a path is percent-encoded, so "M/S Ada" is `M%2FS%20Ada`. An error has
 | `no_such_slot` | The ship doesn't have one of the container's slots | yes |
 | `slot_taken` | Two containers are in one slot | yes |
 | `unsupported` | Neither the ship nor a container is right beneath one of its slots | yes |
+| `on_roof` | One of its slots is right above a long container, and it isn't a long one in the same two bays | no |
 | `overweight` | A stack bears more than its `max_kg`, counting half of each long container | no |
 | `no_power` | A refrigerated container has no outlet in any of its slots | no |
 | `too_close` | Two containers' nearest ends are less than the table's `distance` apart in bays, in rows and in tiers. Neighbors are 1 apart | no |
@@ -76,7 +77,7 @@ The proofs hold for every ship and layout, against the rules as src/terms.stet a
 - No route stores a plan that was accepted for other slots than its ship's, or deletes or changes the slots of a ship that has plans. None lets a planner change a ship, or another's plan.
 
 **Reports.**
-- A report says `is_legal` exactly when no leg breaks a rule of placement, weight, power or separation.
+- A report says `is_legal` exactly when no leg breaks a rule of placement, roofs, weight, power or separation. So in a legal layout, no container's corner comes down between the corners of the one beneath it.
 - Each violation that's listed is real, has true names and numbers, and is listed once. A leg that's complete lists every one that it has.
 - A leg lists nothing only if it keeps every rule, and is incomplete only if it lists 1,000 violations. A leg that gets the plan refused always lists a reason for that first.
 - The boxes that count as extra moves at a port are just those that stay aboard above one that's lifted, each counted once, and the total is their sum.
@@ -85,7 +86,7 @@ The proofs hold for every ship and layout, against the rules as src/terms.stet a
 **Slots for an extra container.**
 - The list has each legal slot once and no other, in order of moves, and then of bay, row and tier.
 - A slot's `extra_moves` is exactly what taking it adds to an accepted plan's total.
-- Taking one never gets the plan refused, or overloads a stack.
+- Taking one never gets the plan refused, or overloads a stack. None is on a roof, and taking one puts no other container of an accepted plan on a roof.
 
 The proofs start at a request's fields, once its JSON has been read, and stop at the values that a reply is written from. They take the store's word for what it keeps. They don't rule out a request that panics, or runs out of time or memory.
 

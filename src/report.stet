@@ -7,6 +7,7 @@ import ./report_terms {
   is_true, lists_each_once, lists_misplaced, lists_on_roof, lists_overweight, lists_too_close,
   lists_unpowered,
 }
+import ./roofs
 import ./separation
 import ./ship { Cargo, Name, Ship }
 import ./terms {
@@ -60,6 +61,10 @@ pub fn on(ship: Ship, voyage: Voyage) -> Report {
   // A terminal can load what's called legal: no container's corner is on another's bare roof.
   claim if result.is_legal {
     every leg in 0..voyage.ports.size - 1 { meets_every_casting(voyage.containers, leg) }
+  } by {
+    prove every leg in 0..voyage.ports.size - 1 { meets_every_casting(voyage.containers, leg) } by {
+      roofs.are_where_castings_are_missed(voyage.containers, leg)
+    }
   }
 
   // However many violations are left out, a leg that gets the plan refused says why.
@@ -113,6 +118,7 @@ pub fn on(ship: Ship, voyage: Voyage) -> Report {
 
     var violations = placement.violations(ship.hull, voyage.containers, leg)
     if not violations.is_empty() { is_acceptable = false }
+    violations += roofs.violations(voyage.containers, leg)
     violations += weight.violations(ship, voyage.containers, leg)
     violations += power.violations(ship, voyage.containers, leg)
     violations += close_pairs.violations(voyage.containers, leg)

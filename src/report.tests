@@ -1,6 +1,6 @@
 import random
 import ./model
-import ./samples { short, small_ship, voyage_of }
+import ./samples { long, short, small_ship, voyage_of }
 import ./ship { Separation }
 import ./voyage { Container }
 import ./worlds
@@ -24,6 +24,14 @@ test "a leg lists its first 1,000 violations, and says if there are more" {
   expect report.legs[0].violations.size == 1_000
   expect report.legs[0].is_complete == (clashes == 1_000)
   expect report.legs[2].is_complete
+}
+
+test "containers on roofs count toward a leg's 1,000, after what refuses the plan" {
+  pile = List.filled_by(each(500, 501), i => Container { ..short("{i}", 1, 2), kg: 1 })
+  found = on(small_ship(), voyage_of(pile + [long("base", 1, 1)])).legs[0]
+  expect found.violations.find_where(it => it is :on_roof(_)) == pile.size - 1
+  expect found.violations.size == if pile.size == 500 { 999 } else { 1_000 }
+  expect found.is_complete == (pile.size == 500)
 }
 
 test "weight and power make a layout illegal, but it can still be saved" {

@@ -3,12 +3,14 @@ import json { Json }
 import ./added_moves { adds_moves }
 import ./moves
 import ./placement { Holders }
+import ./plan
 import ./power
+import ./roofs { LongFronts }
 import ./separation
 import ./ship { Bay, Cargo, Hull, Kg, Place, Row, Ship, Slot, Tier }
 import ./terms {
-  fits_on_leg, has_slot, is_extra_move, is_overweight, may_add, meets_every_casting, stands,
-  times_moved,
+  fits_on_leg, has_slot, is_extra_move, is_on_roof, is_overweight, may_add, misses_castings, sails,
+  stands, times_moved,
 }
 import ./voyage { Container, Length, PortNumber }
 import ./weight { Loads }
@@ -64,16 +66,24 @@ pub fn legal_positions(ship: Ship, containers: [Container], extra: Extra) -> Lis
     }
 
     holders = placement.holders_on(containers, leg)
+    fronts = roofs.long_fronts_on(containers, leg)
     loads = weight.loads_on(containers, leg)
     prove every placed in candidates {
-      (can_take(ship, holders, loads, placed, placed.front())
-          and can_take(ship, holders, loads, placed, placed.back()))
+      roofs.has_roof_under(fronts, placed, placed.front())
+          == is_on_roof(placed, placed.front(), containers, leg)
+        and roofs.has_roof_under(fronts, placed, placed.back())
+          == is_on_roof(placed, placed.back(), containers, leg)
+    }
+
+    prove every placed in candidates {
+      (can_take(ship, holders, fronts, loads, placed, placed.front())
+          and can_take(ship, holders, fronts, loads, placed, placed.back()))
         == fits_on_leg(ship, containers, leg, placed)
     }
 
     candidates.retain(placed => {
-      can_take(ship, holders, loads, placed, placed.front())
-        and can_take(ship, holders, loads, placed, placed.back())
+      can_take(ship, holders, fronts, loads, placed, placed.front())
+        and can_take(ship, holders, fronts, loads, placed, placed.back())
     })
   }
 
@@ -90,13 +100,30 @@ pub proof fn an_offer_does_no_harm(
 ) {
   require may_add(ship, containers, placed)
   claim if stands(ship.hull, containers, leg) { stands(ship.hull, containers + [placed], leg) }
-  claim if stands(ship.hull, containers, leg) and meets_every_casting(containers, leg) {
-    meets_every_casting(containers + [placed], leg)
+  claim every other in containers {
+    if stands(ship.hull, containers, leg) and sails(placed, leg) and sails(other, leg) {
+      not misses_castings(placed, other) and not misses_castings(other, placed)
+    }
   }
 
   claim every place: Place {
     if is_overweight(ship, place, containers + [placed], leg) {
       is_overweight(ship, place, containers, leg)
+    }
+  }
+
+  if sails(placed, leg) and stands(ship.hull, containers, leg) {
+    prove fits_on_leg(ship, containers, leg, placed)
+    prove not is_on_roof(placed, placed.front(), containers, leg)
+    prove not is_on_roof(placed, placed.back(), containers, leg)
+    prove every below in containers { not (sails(below, leg) and misses_castings(placed, below)) }
+    prove every upper in containers {
+      not (sails(upper, leg) and misses_castings(upper, placed))
+    } by {
+      if sails(upper, leg) and misses_castings(upper, placed) {
+        slot = Slot { bay: max(upper.bay, placed.bay), row: upper.row, tier: upper.tier }
+        plan.is_solid_to_the_floor(ship.hull, containers, leg, upper, slot, placed.tier)
+      }
     }
   }
 }
@@ -135,9 +162,18 @@ fn in_every_slot(hull: Hull, extra: Extra) -> List<Container> {
   found
 }
 
-// Whether one of the container's slots is free and supported, and its stack can bear more.
-fn can_take(ship: Ship, holders: Holders, loads: Loads, placed: Container, slot: Slot) -> Bool {
+// Whether one of the container's slots is free, supported and not on a roof, and its stack can bear
+// more.
+fn can_take(
+  ship: Ship,
+  holders: Holders,
+  fronts: LongFronts,
+  loads: Loads,
+  placed: Container,
+  slot: Slot,
+) -> Bool {
   if holders.has(slot) or placement.footing(ship.hull, holders, slot) is not :firm { return false }
+  if roofs.has_roof_under(fronts, placed, slot) { return false }
   max_kg = ship.weight_limits.get(slot.place()) else return true
   (loads.get(slot.place()) else 0) + weight.share(placed) <= 2 * max_kg
 }

@@ -35,7 +35,7 @@ test "a slot has to be free and supported on every leg of the trip, and no other
 }
 
 test "both stacks have to bear a long container" {
-  containers = [long("a", 1, 1), Container { ..short("b", 3, 1), kg: 45_000 }]
+  containers = [short("a", 1, 1), short("b", 2, 1), Container { ..short("c", 3, 1), kg: 45_000 }]
   expect offered(containers, Extra { ..dry, length: :long }) == [(1, 2), (2, 2)]
   expect offered(containers, Extra { ..dry, length: :long, kg: 10_001 }) == [(1, 2)]
 }

@@ -83,9 +83,20 @@ try:
     call("PUT", "/ships/giant", ship, 204)
     assert call("PUT", PLAN, voyage(full)) == report
 
+    # Every stack but those in the last bay has a long container on top.
     extra = {"length": "short", "kg": 1, "from": PORTS[0], "to": PORTS[39]}
-    assert len(call("POST", PLAN + "/slots", extra)["slots"]) == BAYS * ROWS
-    assert 0 < len(call("POST", PLAN + "/slots", {**extra, "cargo": CARGOES[0]})["slots"]) < BAYS * ROWS
+    assert [it["bay"] for it in call("POST", PLAN + "/slots", extra)["slots"]] == [BAYS] * ROWS
+    extra["length"] = "long"
+    tops = BAYS // 2 * ROWS
+    assert len(call("POST", PLAN + "/slots", extra)["slots"]) == tops
+    assert 0 < len(call("POST", PLAN + "/slots", {**extra, "cargo": CARGOES[0]})["slots"]) < tops
+
+    # Laid like bricks, each tier one bay shorter at both ends, every upper box is on two roofs.
+    bricks = [(bay, row, tier) for tier in range(1, TIERS + 1)
+              for bay in range(tier, BAYS - tier, 2) for row in range(1, ROWS + 1)]
+    for leg in call("PUT", PLAN, voyage([box(n, *slot) for n, slot in enumerate(bricks)]))["legs"]:
+        assert [it["kind"] for it in leg["violations"]] == ["on_roof"] * 1_000
+        assert not leg["is_complete"]
 
     # The longest report: at each port, one box is swapped from under all the others.
     swaps = [box(n, 1, 1, 1, n, n + 1) for n in range(39)]

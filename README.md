@@ -37,6 +37,7 @@ Ask where 30 tonnes more could go. Bay 1 couldn't bear it, so the answer is bay 
 | `POST /login` | anyone | Takes `name` and `password`, and returns a bearer `token` |
 | `POST /logout`, `POST /password` | signed in | The second takes `old_password` and `password`, and returns a new token |
 | `POST /planners`, `DELETE /planners/:id` | office | Adds a planner by `name` and `password`, or removes one |
+| `POST /planners/:id/password` | office | Sets a planner's `password`, and signs them out everywhere. They keep their id and their plans |
 | `GET /planners`, `/ships`, `/ships/:ship` | signed in | Lists or shows them |
 | `PUT`, `DELETE /ships/:ship` | office | Stores, replaces or deletes a ship |
 | `POST /ships/:ship/check` | signed in | Reports on a layout, and saves nothing |
@@ -94,7 +95,7 @@ The quotas of ships and plans aren't proved, but are checked on every write.
 
 These are only tested:
 - By examples, and by random layouts sent to the server: reading and writing JSON, that each handler passes its inputs to the proved code and replies with the answer, and that a save that's acknowledged was made.
-- By examples: statuses and the field that an error names, listing, showing and deleting, names in paths, `unlisted_cargo` for an extra container, that a leg with exactly 1,000 violations is complete, accounts and their roles, and who may call each route.
+- By examples: statuses and the field that an error names, listing, showing and deleting, names in paths, `unlisted_cargo` for an extra container, that a leg with exactly 1,000 violations is complete, accounts, their roles and passwords, and who may call each route.
 - Against a slow model: which of several containers a `slot_taken` names as `other`, and which slot a `no_power` gives. The model also checks the violations, moves and offered slots a second way. Each of its random layouts uses a few bays, rows, tiers and ports, from anywhere in their ranges, and some have legs that are too crowded to list in full.
-- By simulation: crashes, disk faults and requests that race, including `ship_changed` when a ship's slots, limits, outlets or table change during a save.
+- By simulation: crashes, disk faults and requests that race, including `ship_changed` when a ship's slots, limits, outlets or table change during a save, and a login or a change of password while the office sets that planner's.
 - On the built server, by test/largest.py: the largest ship, with 50,000 containers and 40 ports. Saving that plan takes about 2 seconds. It also asks for the longest list of moves, which is a reply of 135 MB.

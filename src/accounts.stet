@@ -1,4 +1,5 @@
 // Accounts. Nobody signs themselves up: main adds the fleet office, and the office adds planners.
+import error
 import json { Json }
 import server/account
 import server/http { Anyone, Created, NoLimit, Reply, Request, Response, SignedIn, Staff }
@@ -17,6 +18,7 @@ pub fn add_routes(edit router: http.Router<Text>) {
     group.write("POST /login", log_in)
     group.write("POST /password", change_password)
     group.write("POST /planners", add_planner)
+    group.write("POST /planners/:id/password", set_planner_password)
   })
 }
 
@@ -52,6 +54,23 @@ fn add_planner(caller: Staff<Text>, request: Request, new: NewPlanner) -> Respon
   database.write(request, caller, (_, tx) => {
     member = members.add_account(edit tx, new.name, hash, database)
     Created(Planner { id: member.id, name: member.name }).respond()
+  })
+}
+
+data NewPassword is Json { password: Text }
+
+// This ends the planner's sessions. They keep their id, and so their plans.
+fn set_planner_password(
+  caller: Staff<Text>,
+  request: Request,
+  id: Str,
+  new: NewPassword,
+) -> Response {
+  hash = members.hash_password(new.password, database)
+  database.write(request, caller, (_, tx) => {
+    if access.is_office(error.found(tx.members.get(id)).role) { fail error.not_found() }
+    members.set_password(edit tx, id, hash, members.as_staff(caller), database)
+    http.empty(204)
   })
 }
 

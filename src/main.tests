@@ -15,9 +15,12 @@ fn with_server(scene: fn()) {
   scenarios.run(main, settings: ["OFFICE_NAME=office", "OFFICE_PASSWORD=office password"], scene)
 }
 
+fn try_log_in(name: Str, password: Str) -> Reply {
+  anonymous().post("/login", "name={name}&password={password.percent_encode()}", :form)
+}
+
 fn log_in(name: Str) -> TestClient {
-  as_user(name)
-    .with_login(anonymous().post("/login", "name={name}&password={name}+password", :form))
+  as_user(name).with_login(try_log_in(name, "{name} password"))
 }
 
 fn add_planner(office: TestClient, name: Str) -> TestClient {
@@ -394,7 +397,12 @@ fn set_up_planner(name: Str) -> Customer {
   Customer {
     people: [planner],
     staff: [office],
-    staff_only: ["PUT DELETE /ships/:name*", "POST /planners", "DELETE /planners/:id"],
+    staff_only: [
+      "PUT DELETE /ships/:name*",
+      "POST /planners",
+      "DELETE /planners/:id",
+      "POST /planners/:id/password",
+    ],
     refused: [(anonymous(), "/* except /login /healthz")],
   }
 }
@@ -644,4 +652,92 @@ test "a slot that's on a roof for any leg of the trip isn't offered" with scenar
 // Slots in the first row, by bay and tier, that add no move.
 fn free_slots(slots: [(Bay, Tier)]) -> Text {
   json.encode(slots.map(((bay, tier)) => Vacancy { bay, row: 1, tier, extra_moves: 0 }))
+}
+
+// The route that sets the password of the member who has this name.
+fn password_path(name: Str) -> Text {
+  "/planners/{try_log_in(name, "{name} password").text_at("id")}/password"
+}
+
+const given_password = `{"password":"given by the office"}`
+
+test "the office sets a planner's password, and they keep their plans" with scenarios {
+  with_fleet((office, ann) => {
+    (ann_elsewhere, bo) = (log_in("ann"), add_planner(office, "bo"))
+    expect ann.put("/ships/ada/plans/v1", two_high()).status() == 201
+    planners = office.get("/planners").body
+    expect office.post(password_path("ann"), given_password).status() == 204
+
+    if each(false, true) {
+      kill()
+      start([])
+    }
+
+    for signed_out in [ann, ann_elsewhere] { expect signed_out.get("/ships").status() == 401 }
+    expect try_log_in("ann", "ann password").status() == 401
+    renewed = as_user("ann").with_login(try_log_in("ann", "given by the office"))
+    expect renewed.put("/ships/ada/plans/v1", layout([])).status() == 200
+
+    expect office.get("/planners").body == planners
+    expect bo.get("/ships").status() == 200 and try_log_in("bo", "bo password").status() == 200
+  })
+}
+
+test "only the office sets a password, only a planner's, and only a good one" with scenarios {
+  with_fleet((office, ann) => {
+    path = password_path("ann")
+    for planner in [ann, add_planner(office, "bo")] {
+      expect planner.post(path, given_password).status() == 403
+    }
+
+    expect anonymous().post(path, given_password).status() == 401
+    refusal = office.post(path, `{"password":"x"}`)
+    expect refusal.status() == 400 and refusal.text_at("error") == "bad_password"
+
+    kill()
+    start(["OFFICE_NAME=deputy", "OFFICE_PASSWORD=deputy password"])
+    removed = password_path("bo")
+    expect office.delete(removed.trim_suffix("/password")).status() == 204
+    for other in [
+      password_path("office"),
+      password_path("deputy"),
+      removed,
+      "/planners/x/password",
+    ] {
+      expect office.post(other, given_password).status() == 404
+    }
+
+    expect ann.get("/ships").status() == 200
+    for name in ["ann", "office", "deputy"] {
+      expect try_log_in(name, "{name} password").status() == 200
+    }
+  })
+}
+
+test "whoever uses the old password while the office sets a new one is left with no way in"
+    with scenarios {
+  with_fleet((office, ann) => {
+    path = password_path("ann")
+    change = `{"old_password":"ann password","password":"known to a thief"}`
+    is_login = each(true, false)
+    (set, raced) = simulate(
+      only: [],
+      () => tasks.all(
+        () => office.post(path, given_password),
+        () => if is_login {
+          try_log_in("ann", "ann password")
+        } else {
+          ann.post("/password", change)
+        },
+      ),
+    )
+
+    expect set.status() == 204
+    if raced.status() == 200 {
+      expect as_user("thief").with_login(raced).get("/ships").status() == 401
+    }
+
+    expect try_log_in("ann", "known to a thief").status() == 401
+    expect try_log_in("ann", "given by the office").status() == 200
+  })
 }

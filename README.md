@@ -75,7 +75,8 @@ The proofs hold for every ship and layout, against the rules as src/terms.stet a
 **Saved plans.**
 - A plan is accepted exactly when, on every leg, each slot in use is the ship's, holds one container and is supported. So nothing in it hangs over a gap.
 - Saving stores only the ship that was sent, or the layout that was sent and accepted, under the name that was given.
-- No route stores a plan that was accepted for other slots than its ship's, or deletes or changes the slots of a ship that has plans. None lets a planner change a ship, or another's plan.
+- No change to the store, from any route, leaves a saved plan with a container that's unsupported, outside its ship or in a taken slot. A new route has to prove that too, or `stet prove` fails. It isn't checked again at startup, so it relies on the plans that are already on disk having been saved by this service.
+- No route deletes or changes the slots of a ship that has plans. None lets a planner change a ship, or another's plan.
 
 **Reports.**
 - A report says `is_legal` exactly when no leg breaks a rule of placement, roofs, weight, power or separation. So in a legal layout, no container's corner comes down between the corners of the one beneath it.
@@ -99,3 +100,4 @@ These are only tested:
 - Against a slow model: which of several containers a `slot_taken` names as `other`, and which slot a `no_power` gives. The model also checks the violations, moves and offered slots a second way. Each of its random layouts uses a few bays, rows, tiers and ports, from anywhere in their ranges, and some have legs that are too crowded to list in full.
 - By simulation: crashes, disk faults and requests that race, including `ship_changed` when a ship's slots, limits, outlets or table change during a save, and a login or a change of password while the office sets that planner's.
 - On the built server, by test/largest.py: the largest ship, with 50,000 containers and 40 ports. Saving that plan takes about 2 seconds. It also asks for the longest list of moves, which is a reply of 135 MB.
+- By slow/unchecked_plan.py, which the gate doesn't run: that `stet prove` refuses three ways to save an unchecked plan, and passes a new route that checks its plan.

@@ -1,6 +1,6 @@
 #!/usr/bin/env python3
-"""Adds routes that save unchecked plans to a copy of the project, and expects `stet prove` to
-refuse each of them. It takes a few minutes, so run it by hand after changing src/state.stet."""
+"""Adds routes that save unchecked plans to copies of the project, and expects `stet prove` to
+refuse each of them. It can take minutes, so run it by hand after changing how plans are stored."""
 import pathlib
 import shutil
 import subprocess
@@ -11,7 +11,7 @@ PROJECT = pathlib.Path(__file__).resolve().parent.parent
 ROUTE = """
 fn draft(caller: SignedIn<Text>, request: Request, ship_name: PathName, form: VoyageForm) -> Response {
   ship = error.found(database.state().ships.get(ship_name.text))
-  voyage = form.to_voyage()
+  made = error.found(plan.make(ship.hull, form.to_voyage()))
   database.write(request, caller, (state, tx) => {
     CHANGE
     http.empty(204)
@@ -19,23 +19,21 @@ fn draft(caller: SignedIn<Text>, request: Request, ship_name: PathName, form: Vo
 }
 """
 
-# Each edit has a function for src/plan.stet, and the route's change to the store.
-CHECKED = ("", """_ = store_plan(edit state, tx, ship_name.text, "draft", ship,
-      error.found(plan.accept(ship.hull, voyage)))""")
-
-UNCHECKED = {
-    "a second way to make a Plan": (
-        "pub fn unchecked(hull: Hull, voyage: Voyage) -> Plan { Plan { hull, voyage } }",
-        """_ = store_plan(edit state, tx, ship_name.text, "draft", ship,
-      plan.unchecked(ship.hull, voyage))"""),
-    "an edit of a stored Plan, without store_plan": (
-        "pub fn Plan.restow(edit self, voyage: Voyage) { @voyage = voyage }",
-        """var saved = error.found(state.plans.get((ship_name.text, "draft")))
+MAKE = "pub fn make(hull: Hull, voyage: Voyage) -> "
+PLAN = MAKE + "Plan? { Plan { hull, voyage } }"
+STORE = '_ = store_plan(edit state, tx, ship_name.text, "draft", ship, made)'
+REPLACE = """var saved = error.found(state.plans.get((ship_name.text, "draft")))
     access.permit_plan_change(tx, saved.author)
-    _ = ship
-    saved.plan.restow(voyage)
-    state.plans.put((ship_name.text, "draft"), saved)"""),
-}
+    if state.ships.get(ship_name.text)?.hull != made.hull { fail error.conflict() }
+    saved.plan = made
+    state.plans.put((ship_name.text, "draft"), saved)"""
+
+# What's added to src/plan.stet, the route's change to the store, and what the refusal mentions.
+UNCHECKED = [
+    (PLAN, STORE, "Accepted"),
+    (MAKE + "Accepted? { Accepted { plan: Plan { hull, voyage } } }", STORE, "Fails in `make`"),
+    (PLAN, REPLACE, "keeps_plans_standing"),
+]
 
 
 def prove_with(function, change):
@@ -51,17 +49,15 @@ def prove_with(function, change):
         added = routes + '  router.write("PUT /ships/:ship_name*/draft", draft)\n'
         assert routes in plans.read_text()
         plans.write_text(plans.read_text().replace(routes, added) + ROUTE.replace("CHANGE", change))
-
-        subprocess.run(["stet", "check", "--fix"], cwd=copy, check=True)
         return subprocess.run(["stet", "prove"], cwd=copy, text=True,
                               stdout=subprocess.PIPE, stderr=subprocess.STDOUT)
 
 
-verdict = prove_with(*CHECKED)
+verdict = prove_with(MAKE + "Accepted? { accept(hull, voyage) }", STORE)
 assert verdict.returncode == 0, f"a route that checks its plan was refused:\n{verdict.stdout}"
 
-for name, edit in UNCHECKED.items():
-    verdict = prove_with(*edit)
+for function, change, reason in UNCHECKED:
+    verdict = prove_with(function, change)
     print(verdict.stdout)
-    assert verdict.returncode != 0, f"{name} was let through"
-    assert "keeps_plans_standing" in verdict.stdout, f"{name} was refused for another reason"
+    assert verdict.returncode != 0, f"this was let through:\n{function}\n{change}"
+    assert reason in verdict.stdout, "it was refused for another reason"

@@ -619,6 +619,13 @@ test "a long container may stand on two short ones, or on a long one in the same
   })
 }
 
+test "a lone container in the air is refused, and nothing is stored" with scenarios {
+  with_bea(ann => {
+    expect ann.put(bea_plan, layout([box("S", 1, 2)])).status() == 422
+    expect ann.get("/ships/bea/plans").json_at("plans") == "[]"
+  })
+}
+
 // At Kiel, a long container takes the place of a short one.
 fn swapped_for_long() -> List<ContainerForm> {
   [

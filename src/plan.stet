@@ -1,4 +1,4 @@
-// An accepted plan. `accept` is the only way to make one, and only a Plan can be stored.
+// A plan, and the check that it has to pass before it's stored.
 import server/store
 import ./placement
 import ./ship { Hull, Slot }
@@ -11,15 +11,20 @@ pub type Plan { pub readonly hull: Hull, pub readonly voyage: Voyage }
 pub Plan is store.Row
 pub Plan is Equal
 
-pub fn accept(hull: Hull, voyage: Voyage) -> Plan? {
+// A change to the store knows only the types of what it's given, so this brings it the fact that a
+// plan stands. The claim isn't on Plan itself, where it would be tested at each read of a row.
+pub type Accepted { pub readonly plan: Plan }
+  claim every leg: Int { stands(@plan.hull, @plan.voyage.containers, leg) }
+
+pub fn accept(hull: Hull, voyage: Voyage) -> Accepted? {
   claim (result is not none) == every leg: Int { stands(hull, voyage.containers, leg) }
-  claim if result is some(plan) { identical(plan.hull, hull) and plan.voyage == voyage }
+  claim if result is some(it) { identical(it.plan.hull, hull) and it.plan.voyage == voyage }
 
   for leg in 0..voyage.leg_count() {
     if not placement.violations(hull, voyage.containers, leg).is_empty() { return none }
   }
 
-  Plan { hull, voyage }
+  Accepted { plan: Plan { hull, voyage } }
 }
 
 // Nothing in an accepted plan hangs over a gap: each slot beneath a container is filled, all the

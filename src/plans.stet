@@ -6,7 +6,7 @@ import server/saved_state { Tx }
 import server/verbs { Verbs }
 import ./access
 import ./input { PathName }
-import ./plan { Plan }
+import ./plan { Accepted, Plan }
 import ./report { Report }
 import ./separation
 import ./ship { Cargo, Ship }
@@ -50,9 +50,10 @@ fn report_on_form(state: State, ship_name: Text, form: VoyageForm) -> Report {
 
 data Refusal is Json { error: Text, message: Text, report: Report }
 
-spec fn is_accepted_as_sent(accepted: Plan, form: VoyageForm) -> Bool {
-  form.describes(accepted.voyage)
-    and every leg: Int { stands(accepted.hull, accepted.voyage.containers, leg) }
+spec fn is_accepted_as_sent(accepted: Accepted, form: VoyageForm) -> Bool {
+  form.describes(accepted.plan.voyage) and every leg: Int {
+    stands(accepted.plan.hull, accepted.plan.voyage.containers, leg)
+  }
 }
 
 // A large plan is checked before the change begins, so that other writers don't wait for it.
@@ -70,9 +71,9 @@ fn save(
   }
 
   ship = error.found(database.state().ships.get(ship_name.text))
-  (accepted, findings) = request.compute(() => judge(ship, form))
-  prove if accepted is some(it) { is_accepted_as_sent(it, form) }
-  new_plan = accepted else {
+  (verdict, findings) = request.compute(() => judge(ship, form))
+  prove if verdict is some(it) { is_accepted_as_sent(it, form) }
+  accepted = verdict else {
     message = "Every container needs a slot of its own, with full support on every leg."
     return http.json(422, json.encode(Refusal {
       error: "not_acceptable",
@@ -83,17 +84,17 @@ fn save(
 
   body = json.encode(findings)
   database.write(request, caller, (state, tx) => {
-    is_new = store_plan(edit state, tx, ship_name.text, name.text, ship, new_plan)
+    is_new = store_plan(edit state, tx, ship_name.text, name.text, ship, accepted)
     http.json(if is_new { 201 } else { 200 }, body)
   })
 }
 
-fn judge(ship: Ship, form: VoyageForm) -> (Plan?, Report) {
+fn judge(ship: Ship, form: VoyageForm) -> (Accepted?, Report) {
   claim succeeds == form.makes_sense()
   claim if succeeds { result.1 == report.on(ship, form.to_voyage()) }
   claim if succeeds { (result.0 is not none) == result.1.is_acceptable }
   claim if succeeds and result.0 is some(accepted) {
-    is_accepted_as_sent(accepted, form) and identical(accepted.hull, ship.hull)
+    is_accepted_as_sent(accepted, form) and identical(accepted.plan.hull, ship.hull)
   }
 
   voyage = form.to_voyage()
@@ -107,11 +108,11 @@ fn store_plan(
   ship_name: Text,
   name: Text,
   checked: Ship,
-  new_plan: Plan,
+  accepted: Accepted,
 ) -> Bool {
   claim succeeds
     == ((old state).ships.row(ship_name) == checked
-      and checked.hull == new_plan.hull
+      and checked.hull == accepted.plan.hull
       and match (old state).plans.row((ship_name, name)) {
         some(saved) => access.may_change_plan(tx, saved.author)
         none => true
@@ -119,7 +120,7 @@ fn store_plan(
 
   claim if succeeds {
     state.plans.row((ship_name, name)) is some(saved)
-      and identical(saved.plan, new_plan)
+      and identical(saved.plan, accepted.plan)
       and saved.author == ((old state).plans.row((ship_name, name))?.author else tx.user_id)
   }
 
@@ -127,7 +128,7 @@ fn store_plan(
 
   // The plan was accepted for one hull, and the report is for one set of limits.
   current = error.found(state.ships.get(ship_name))
-  if current.hull != new_plan.hull or current != checked {
+  if current.hull != accepted.plan.hull or current != checked {
     fail error.conflict(
       "the ship was changed meanwhile, so send the plan again",
       code: "ship_changed",
@@ -136,7 +137,11 @@ fn store_plan(
 
   author = author_of(state, ship_name, name)
   if author is some(id) { access.permit_plan_change(tx, id) }
-  state.plans.put((ship_name, name), SavedPlan { author: author else tx.user_id, plan: new_plan })
+  state.plans.put((ship_name, name), SavedPlan {
+    author: author else tx.user_id,
+    plan: accepted.plan,
+  })
+
   author is none
 }
 

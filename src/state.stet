@@ -26,15 +26,13 @@ pub State is store.Tables
 
 pub const database = saved_state.Database<State>.new()
 
-// Each stored plan has a ship, and stands on that ship's slots if it stands on its own copy of
-// them, as `plan.accept` sees to.
+// Each stored plan has a ship, and stands on that ship's slots on every leg. Every change has to
+// prove that it keeps this true, which it can by taking its plan from a `plan.Accepted`.
 spec fn State.keeps_plans_standing(self) -> Bool {
   every key: (Text, Text) {
     if @plans.row(key) is some(saved) {
-      containers = saved.plan.voyage.containers
-      @ships.row(key.0) is some(ship) and every leg: Int {
-        if stands(saved.plan.hull, containers, leg) { stands(ship.hull, containers, leg) }
-      }
+      @ships.row(key.0) is some(ship)
+        and every leg: Int { stands(ship.hull, saved.plan.voyage.containers, leg) }
     }
   }
 }
@@ -51,8 +49,7 @@ pub State is saved_state.Stored {
     // A new table won't compile until it's listed here.
     State { ships, plans } = after
 
-    // A Plan stands on its own hull, so these two rules keep every stored plan standing on its
-    // ship.
+    // An accepted plan stands on its own hull, so these two rules keep it standing on its ship.
     fits_ship = plans.all_changes(before.plans, ((ship_name, _), _, now) => {
       now is none or ships.get(ship_name)?.hull == now?.plan.hull
     })

@@ -37,7 +37,7 @@ test "the fleet has at most 1,000 ships" {
 
 fn add_plan(edit state: State, name: Str, author: Str, top: Tier = 2, ship_name: Str = "ada") {
   accepted = plan.accept(ship_up_to(top).hull, voyage_of([])) else panic("an empty plan stands")
-  state.plans.put((ship_name, name), SavedPlan { author, plan: accepted })
+  state.plans.put((ship_name, name), SavedPlan { author, plan: accepted.plan })
 }
 
 test "a plan was accepted for its ship's slots" {

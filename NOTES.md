@@ -18,7 +18,7 @@
 
 ## Other rules that a user would notice
 - There's one fleet. Whoever is signed in reads every ship and plan, and nobody signs themselves up.
-- When the office sets a planner's password, the old one and all of their tokens stop working, and their id and plans stay theirs. An id that isn't a planner's gets 404, so nobody sets an office account's password for it.
+- When the office sets a planner's password, the old one and all of their tokens stop working, and their id and plans stay theirs. An id that isn't a planner's, such as an office account's, gets 404. A bad password gets its 400 first.
 - While a ship has plans, its slots can't change and it can't be deleted (409 `has_plans`). Its weight limits, outlets and table can change, and saved plans are then reported against the new ones.
 - If a ship changes while a plan for it is being checked, the plan gets 409 `ship_changed`, and can be sent again.
 - Saving a ship or a plan replaces all of it, and the last save wins. A plan stays its first author's, and outlasts their account.

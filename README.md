@@ -9,6 +9,8 @@ An HTTP service that checks a ship's container layout at every port of a voyage.
 
 It listens on `HOST` and `PORT` (127.0.0.1:8080), and keeps its data in the folder `DATA` (data/). The fleet office's account is made the first time that `OFFICE_NAME` is seen.
 
+Every saved plan is also kept in memory, at about 135 bytes for each container, or 240 with the longest ids and cargo types. So a plan of 12,000 containers takes about 1.6 MB, and one author's 500 of those take 800 MB. At the largest size, they'd take 6 GB. Only the number of plans is limited, so size the machine for what your planners keep.
+
 Log in, and store a ship that has two stacks:
 
     TOKEN=$(curl -s 127.0.0.1:8080/login --json '{"name": "office", "password": "a long password"}' | sed 's/.*"token":"\([^"]*\)".*/\1/')
@@ -51,7 +53,7 @@ A name in a path is percent-encoded, so "M/S Ada" is `M%2FS%20Ada`. An error has
 
 **A slot** is a `bay` (1 to 99), a `row` (1 to 40) and a `tier` (1 to 40), each counted in steps of one. A stack has the tiers from `bottom_tier` (1 if it's left out) to `top_tier`. A long container takes its `bay` and the next. `reefer` and `cargo` are optional, for an extra container too.
 
-**A report** has `legs`, each with its `violations`, and `ports`, each with its `extra_moves` and the ids of the boxes that are `moved`. It also has the total of `extra_moves`, `is_legal` if there's no violation, and `is_acceptable` if there's none that refuses a plan. `unlisted_cargo` names the cargo types that the ship's table doesn't mention, in case one is misspelled.
+**A report** has `legs`, each with its `violations`, and `ports`, each with its `extra_moves` and the ids of the boxes that are `moved`. It also has the total of `extra_moves`, `is_legal` if there's no violation, and `is_acceptable` if there's none that refuses a plan. `unlisted_cargo` names the cargo types that the ship's table doesn't mention, in case one is misspelled. `is_legal` doesn't vouch for such a type, since nothing is kept apart from it: "acids" beside food is legal even if "acid" wouldn't be.
 
 | A violation's `kind` | Means | Refuses a plan |
 |-|-|-|

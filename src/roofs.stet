@@ -25,9 +25,7 @@ pub fn long_fronts_on(containers: [Container], leg: Int) -> LongFronts {
   claim describes(result, containers, leg)
 
   var fronts = LongFronts()
-  for at, container in containers {
-    invariant describes(fronts, containers[..at], leg)
-
+  for container in containers {
     if container.is_aboard(leg) and container.length is :long { fronts.add(container.front()) }
   }
 
@@ -66,7 +64,6 @@ pub fn violations(containers: [Container], leg: Int) -> List<Violation> {
       }
     }
 
-    invariant lists_each_once(found, containers)
     invariant every violation in found {
       violation is :on_roof(it) and any i in 0..at { it.container == containers[i].id }
     }

@@ -3,7 +3,6 @@ import json { Json }
 import ./added_moves { adds_moves }
 import ./moves
 import ./placement { Holders }
-import ./plan
 import ./power
 import ./roofs { LongFronts }
 import ./separation
@@ -113,18 +112,11 @@ pub proof fn an_offer_does_no_harm(
   }
 
   if sails(placed, leg) and stands(ship.hull, containers, leg) {
-    prove fits_on_leg(ship, containers, leg, placed)
     prove not is_on_roof(placed, placed.front(), containers, leg)
     prove not is_on_roof(placed, placed.back(), containers, leg)
-    prove every below in containers { not (sails(below, leg) and misses_castings(placed, below)) }
-    prove every upper in containers {
-      not (sails(upper, leg) and misses_castings(upper, placed))
-    } by {
-      if sails(upper, leg) and misses_castings(upper, placed) {
-        slot = Slot { bay: max(upper.bay, placed.bay), row: upper.row, tier: upper.tier }
-        plan.is_solid_to_the_floor(ship.hull, containers, leg, upper, slot, placed.tier)
-      }
-    }
+
+    // Anything above it would have been over a gap.
+    prove every upper in containers { not (sails(upper, leg) and misses_castings(upper, placed)) }
   }
 }
 

@@ -1,20 +1,22 @@
 # Notes
 
 ## Open questions about the spec
-- **May a box be put back in another slot?** Here a container has one position for its whole trip. A box that's lifted to reach another goes back where it was, so the plan has to refill the slot beneath it at that port. If it doesn't, the box is unsupported on the next leg and the plan is refused. The owner will take this up in a ticket of its own.
+None.
 
 ## Rules that must always hold
 1. No saved plan has a container without full support beneath it, on any leg, whichever route saved it, and even after the ship is edited.
 2. No saved plan has two containers in one slot, or one outside the ship. A long container takes both of its slots.
 3. A report never passes an overweight stack, or a refrigerated box without power.
 4. A report never passes cargo that's too close, measured from either end of a long container.
-5. A box counts as one extra move at a port, however many it blocks, and only if it's in the way.
+5. A box counts as one extra move at a port, even if it's both restowed and in the way of several, and only if it's restowed or in the way.
 6. A slot that's offered for an extra container is legal on every leg of its trip, and no legal slot is left out.
 7. Only the fleet office changes a ship, and no planner changes another's plan.
 8. Every stack has a weight limit, and the ship and the layout that are checked are the ones that were sent.
 9. A leg lists no violation that's false or repeated. It leaves one out only if it already lists 1,000, and then says so. What's wrong on one leg hides nothing on another.
 10. Only a planner or the office can change that planner's password.
 11. A report never passes a container that stands on a long one's roof, and no such slot is offered. Only a long container in the same two bays may stand there.
+12. On each leg of its trip, a container is in exactly one position, and every rule is checked from there.
+13. Settling only adds restows, each straight down, for a box that's already lifted at that port. A layout that could be saved comes back with none added.
 
 ## Other rules that a user would notice
 - There's one fleet. Whoever is signed in reads every ship and plan, and nobody signs themselves up.
@@ -24,6 +26,10 @@
 - Saving a ship or a plan replaces all of it, and the last save wins. A plan stays its first author's, and outlasts their account.
 - There are no hatch covers, so a bay and a row have one stack, from the hold up.
 - At a port, all unloading comes before any loading. Lifting a long box means lifting what's on either end of it.
+- A box that's lifted with no restow goes back where it was, so something has to be beneath it when the ship leaves.
+- A `restows` that's null is the same as none. An extra container with `restows` gets 400, even if the list is empty.
+- A layout that's sent with more than 10,000 restows gets 400 with the field `containers`, from `settle` too. Its 422 is for one that settling would take past the limit.
+- Settling takes a box's tier, bay and row from the position that it arrives in. It leaves one that's wholly outside the ship, since that's `no_such_slot` and not `unsupported`.
 - Blocked unloading is a cost and not a violation, so a slot that adds moves is still legal.
 - An extra container's slot is legal if that container would be part of no violation, even if the plan has others. A stack that's already overweight takes nothing more.
 - A voyage's ports have different names, so a second call at one needs its own, such as "Kiel 2". Container ids are unique within a layout.
@@ -32,5 +38,5 @@
 - Where containers share a slot, each but the last in the layout gets a `slot_taken`, whose `other` is that last one. A `no_power` gives a long container's first slot.
 - An `on_roof` goes by positions alone, even where a slot is shared or outside the ship. A slot that's above several long containers gets just one.
 - A leg lists its first 1,000 violations, starting with those that refuse a plan. A leg that has more has `is_complete: false`. The report's verdicts still cover everything.
-- Sizes: 2 to 40 ports and 50,000 containers in a layout, 500 lines in a table, 1,000 ships, and 500 plans for each author. Nothing else limits what's stored. A weight is a whole number of kilograms, from 1 to 10,000,000.
+- Sizes: 2 to 40 ports, 50,000 containers and 10,000 restows in a layout, 500 lines in a table, 1,000 ships, and 500 plans for each author. Nothing else limits what's stored. A weight is a whole number of kilograms, from 1 to 10,000,000.
 - A body is at most 20 MiB for a layout and 4 MiB for a ship (413), and a check or a save gets 512 MiB of memory. That's enough for those sizes, unless names are mostly `\u` escapes or the JSON is heavily indented.

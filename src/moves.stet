@@ -2,66 +2,62 @@
 // crane can reach others.
 import ./ship { Name, Place }
 import ./terms { is_extra_move, is_in_stack, is_lifted, moves_at, share_a_stack }
-import ./voyage { Container, PortNumber }
+import ./voyage { Stay, PortNumber }
 
 // For each stack that the crane has to dig into at one port, the lowest tier that it lifts a box
 // from.
 pub type Depths = Map<Place, Int>
 
-pub spec fn describes(depths: Depths, containers: [Container], port: Int) -> Bool {
-  has_only_lifted(depths, containers, port) and every container in containers {
-    if is_lifted(container, containers, port) { reaches(depths, container) }
+pub spec fn describes(depths: Depths, stays: [Stay], port: Int) -> Bool {
+  has_only_lifted(depths, stays, port) and every stay in stays {
+    if is_lifted(stay, stays, port) { reaches(depths, stay) }
   }
 }
 
-spec fn has_only_lifted(depths: Depths, containers: [Container], port: Int) -> Bool {
+spec fn has_only_lifted(depths: Depths, stays: [Stay], port: Int) -> Bool {
   every place, tier in depths {
-    any container in containers {
-      is_lifted(container, containers, port)
-        and is_in_stack(container, place)
-        and container.tier == tier
+    any stay in stays {
+      is_lifted(stay, stays, port) and is_in_stack(stay, place) and stay.tier == tier
     }
   }
 }
 
-spec fn reaches(depths: Depths, container: Container) -> Bool {
-  depths.get(container.front().place()) is some(front)
-    and front <= container.tier
-    and depths.get(container.back().place()) is some(back)
-    and back <= container.tier
+spec fn reaches(depths: Depths, stay: Stay) -> Bool {
+  depths.get(stay.front().place()) is some(front)
+    and front <= stay.tier
+    and depths.get(stay.back().place()) is some(back)
+    and back <= stay.tier
 }
 
 // Whether the container stays aboard at this port, above a box that's lifted there.
-pub fn is_in_the_way(container: Container, port: PortNumber, depths: Depths) -> Bool {
-  container.load < port < container.discharge
-    and ((depths.get(container.front().place()) is some(tier) and tier < container.tier)
-      or (depths.get(container.back().place()) is some(tier) and tier < container.tier))
+pub fn is_in_the_way(stay: Stay, port: PortNumber, depths: Depths) -> Bool {
+  stay.load < port < stay.discharge
+    and ((depths.get(stay.front().place()) is some(tier) and tier < stay.tier)
+      or (depths.get(stay.back().place()) is some(tier) and tier < stay.tier))
 }
 
 // This works from the bottom up, because lifting a long box disturbs the stack at its other end
 // too.
-pub fn depths_at(containers: [Container], port: PortNumber) -> Depths {
-  claim describes(result, containers, port)
+pub fn depths_at(stays: [Stay], port: PortNumber) -> Depths {
+  claim describes(result, stays, port)
 
-  arriving = containers
-    .filter(container => container.is_aboard(port - 1))
-    .sorted_by(container => container.tier)
+  arriving = stays.filter(stay => stay.is_aboard(port - 1)).sorted_by(stay => stay.tier)
   var depths = Depths()
-  for done, container in arriving {
-    invariant has_only_lifted(depths, containers, port)
+  for done, stay in arriving {
+    invariant has_only_lifted(depths, stays, port)
     invariant every i in 0..done {
-      if is_lifted(arriving[i], containers, port) { reaches(depths, arriving[i]) }
+      if is_lifted(arriving[i], stays, port) { reaches(depths, arriving[i]) }
     }
 
     invariant every _, tier in depths {
       every i in done..arriving.size { tier <= arriving[i].tier }
     }
 
-    prove is_lifted(container, containers, port)
-      == (container.discharge == port or is_in_the_way(container, port, depths))
-    if container.discharge == port or is_in_the_way(container, port, depths) {
-      _ = depths.get_or_insert(container.front().place(), container.tier)
-      _ = depths.get_or_insert(container.back().place(), container.tier)
+    prove is_lifted(stay, stays, port)
+      == (stay.discharge == port or is_in_the_way(stay, port, depths))
+    if stay.discharge == port or is_in_the_way(stay, port, depths) {
+      _ = depths.get_or_insert(stay.front().place(), stay.tier)
+      _ = depths.get_or_insert(stay.back().place(), stay.tier)
     }
   }
 
@@ -69,33 +65,24 @@ pub fn depths_at(containers: [Container], port: PortNumber) -> Depths {
 }
 
 // The ids of the boxes that are moved at this port only to reach others.
-pub fn extra_at(containers: [Container], port: PortNumber) -> List<Name> {
+pub fn extra_at(stays: [Stay], port: PortNumber) -> List<Name> {
   // Each counts once, however many it blocks.
-  claim result == containers
-    .filter(container => is_extra_move(container, containers, port))
-    .map(container => container.id)
+  claim result == stays.filter(stay => is_extra_move(stay, stays, port)).map(stay => stay.id)
 
-  claim result.size == moves_at(containers, port)
+  claim result.size == moves_at(stays, port)
 
-  depths = depths_at(containers, port)
-  prove every container in containers {
-    is_in_the_way(container, port, depths) == is_extra_move(container, containers, port)
+  depths = depths_at(stays, port)
+  prove every stay in stays {
+    is_in_the_way(stay, port, depths) == is_extra_move(stay, stays, port)
   }
 
-  containers
-    .filter(container => is_in_the_way(container, port, depths))
-    .map(container => container.id)
+  stays.filter(stay => is_in_the_way(stay, port, depths)).map(stay => stay.id)
 }
 
 // The crane is never stuck: whatever is over a box that's discharged either leaves too, or is
 // counted.
-pub proof fn no_blocker_is_missed(
-  containers: [Container],
-  port: PortNumber,
-  below: Container,
-  above: Container,
-) {
-  require containers.has(below), containers.has(above), below.discharge == port
+pub proof fn no_blocker_is_missed(stays: [Stay], port: PortNumber, below: Stay, above: Stay) {
+  require stays.has(below), stays.has(above), below.discharge == port
   require share_a_stack(above, below), below.tier < above.tier, above.load < port < above.discharge
-  claim extra_at(containers, port).has(above.id)
+  claim extra_at(stays, port).has(above.id)
 }

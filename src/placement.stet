@@ -5,40 +5,38 @@ import ./report_terms {
 import ./ship { Hull, Slot }
 import ./terms { occupies, sails, stands }
 import ./violation { Clash, InSlot, Violation }
-import ./voyage { Container }
+import ./voyage { Stay }
 
 // The slots that are in use on one leg, each with the index of the last container that's in it.
 pub type Holders = Map<Slot, Size>
 
-pub spec fn describes(holders: Holders, containers: [Container], leg: Int) -> Bool {
+pub spec fn describes(holders: Holders, stays: [Stay], leg: Int) -> Bool {
   (every slot, at in holders {
-    at < containers.size and sails(containers[at], leg) and occupies(containers[at], slot)
+    at < stays.size and sails(stays[at], leg) and occupies(stays[at], slot)
   })
-    and every container in containers {
-      if sails(container, leg) {
-        holders.has(container.front()) and holders.has(container.back())
-      }
+    and every stay in stays {
+      if sails(stay, leg) { holders.has(stay.front()) and holders.has(stay.back()) }
     }
 }
 
-spec fn are_last(holders: Holders, containers: [Container], leg: Int) -> Bool {
+spec fn are_last(holders: Holders, stays: [Stay], leg: Int) -> Bool {
   every slot, at in holders {
-    every later in at + 1..containers.size { not fills(containers[later], slot, leg) }
+    every later in at + 1..stays.size { not fills(stays[later], slot, leg) }
   }
 }
 
-pub fn holders_on(containers: [Container], leg: Int) -> Holders {
-  claim describes(result, containers, leg)
-  claim are_last(result, containers, leg)
+pub fn holders_on(stays: [Stay], leg: Int) -> Holders {
+  claim describes(result, stays, leg)
+  claim are_last(result, stays, leg)
 
   var holders = Holders()
-  for at, container in containers {
-    invariant describes(holders, containers[..at], leg)
-    invariant are_last(holders, containers[..at], leg)
+  for at, stay in stays {
+    invariant describes(holders, stays[..at], leg)
+    invariant are_last(holders, stays[..at], leg)
 
-    if not container.is_aboard(leg) { continue }
-    holders[container.front()] = at
-    if container.length is :long { holders[container.back()] = at }
+    if not stay.is_aboard(leg) { continue }
+    holders[stay.front()] = at
+    if stay.length is :long { holders[stay.back()] = at }
   }
 
   holders
@@ -54,49 +52,49 @@ pub fn footing(hull: Hull, holders: Holders, slot: Slot) -> Footing {
 }
 
 // The reasons why the containers can't stand as they are on this leg.
-pub fn violations(hull: Hull, containers: [Container], leg: Int) -> List<Violation> {
-  claim result.is_empty() == stands(hull, containers, leg)
-  claim every violation in result { is_true_misplacement(violation, hull, containers, leg) }
-  claim lists_misplaced(result, hull, containers, leg)
-  claim lists_each_once(result, containers)
+pub fn violations(hull: Hull, stays: [Stay], leg: Int) -> List<Violation> {
+  claim result.is_empty() == stands(hull, stays, leg)
+  claim every violation in result { is_true_misplacement(violation, hull, stays, leg) }
+  claim lists_misplaced(result, hull, stays, leg)
+  claim lists_each_once(result, stays)
 
-  holders = holders_on(containers, leg)
+  holders = holders_on(stays, leg)
   var found = List<Violation>()
-  for at, container in containers {
-    invariant every violation in found { is_true_misplacement(violation, hull, containers, leg) }
+  for at, stay in stays {
+    invariant every violation in found { is_true_misplacement(violation, hull, stays, leg) }
     invariant every i in 0..at {
-      if sails(containers[i], leg) {
-        lists_faults_in(containers[i].front(), i, found, hull, containers, leg)
-          and lists_faults_in(containers[i].back(), i, found, hull, containers, leg)
+      if sails(stays[i], leg) {
+        lists_faults_in(stays[i].front(), i, found, hull, stays, leg)
+          and lists_faults_in(stays[i].back(), i, found, hull, stays, leg)
       }
     }
 
     invariant every violation in found {
-      any i in 0..at { is_about(violation, containers[i]) }
+      any i in 0..at { is_about(violation, stays[i]) }
     }
 
-    invariant lists_each_once(found, containers)
+    invariant lists_each_once(found, stays)
     invariant found.is_empty() == every i in 0..at {
-      if sails(containers[i], leg) {
-        holds_firmly(hull, holders, i, containers[i].front())
-          and holds_firmly(hull, holders, i, containers[i].back())
+      if sails(stays[i], leg) {
+        holds_firmly(hull, holders, i, stays[i].front())
+          and holds_firmly(hull, holders, i, stays[i].back())
       }
     }
 
-    if not container.is_aboard(leg) { continue }
-    check_slot(edit found, hull, containers, holders, at, container.front())
-    if container.length is :long {
-      check_slot(edit found, hull, containers, holders, at, container.back())
+    if not stay.is_aboard(leg) { continue }
+    check_slot(edit found, hull, stays, holders, at, stay.front())
+    if stay.length is :long {
+      check_slot(edit found, hull, stays, holders, at, stay.back())
     }
   }
 
   found
 }
 
-spec fn is_about(violation: Violation, container: Container) -> Bool {
+spec fn is_about(violation: Violation, stay: Stay) -> Bool {
   match violation {
-    :no_such_slot(it) | :unsupported(it) => it.container == container.id
-    :slot_taken(it) => it.container == container.id
+    :no_such_slot(it) | :unsupported(it) => it.container == stay.id
+    :slot_taken(it) => it.container == stay.id
     else => false
   }
 }
@@ -109,22 +107,22 @@ spec fn holds_firmly(hull: Hull, holders: Holders, at: Int, slot: Slot) -> Bool 
 fn check_slot(
   edit found: List<Violation>,
   hull: Hull,
-  containers: [Container],
+  stays: [Stay],
   holders: Holders,
   at: Size,
   slot: Slot,
 ) {
   claim found.is_empty() == ((old found).is_empty() and holds_firmly(hull, holders, at, slot))
 
-  id = containers[at].id
+  id = stays[at].id
   match footing(hull, holders, slot) {
     :outside_ship => found.push(:no_such_slot(InSlot { container: id, slot }))
     :in_the_air => found.push(:unsupported(InSlot { container: id, slot }))
     :firm => {}
   }
 
-  holder = holders.get(slot) else panic("a container that's aboard fills its slots")
+  holder = holders.get(slot) else panic("a stay that's aboard fills its slots")
   if holder != at {
-    found.push(:slot_taken(Clash { container: id, other: containers[holder].id, slot }))
+    found.push(:slot_taken(Clash { container: id, other: stays[holder].id, slot }))
   }
 }

@@ -1,7 +1,7 @@
 import ./samples { long, short, slot_at, small_ship }
 import ./ship { Name, Place, Tiers }
 
-fn on_leg(leg: Int, containers: [Container]) -> List<Violation> {
+fn on_leg(leg: Int, containers: [Stay]) -> List<Violation> {
   violations(small_ship().hull, containers, leg)
 }
 

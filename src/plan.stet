@@ -3,7 +3,8 @@ import server/store
 import ./placement
 import ./ship { Hull, Slot }
 import ./terms { has_slot, occupies, sails, stands }
-import ./voyage { Container, Voyage }
+import ./trip_terms { stays_of }
+import ./voyage { Stay, Voyage, list_stays }
 
 // It keeps the hull that it was accepted for, so that `State.rules` can see that it's still the
 // ship's.
@@ -14,14 +15,15 @@ pub Plan is Equal
 // A change to the store knows only the types of what it's given, so this brings it the fact that a
 // plan stands. The claim isn't on Plan itself, where it would be tested at each read of a row.
 pub type Accepted { pub readonly plan: Plan }
-  claim every leg: Int { stands(@plan.hull, @plan.voyage.containers, leg) }
+  claim every leg: Int { stands(@plan.hull, stays_of(@plan.voyage.containers), leg) }
 
 pub fn accept(hull: Hull, voyage: Voyage) -> Accepted? {
-  claim (result is not none) == every leg: Int { stands(hull, voyage.containers, leg) }
+  claim (result is not none) == every leg: Int { stands(hull, stays_of(voyage.containers), leg) }
   claim if result is some(it) { identical(it.plan.hull, hull) and it.plan.voyage == voyage }
 
+  stays = list_stays(voyage.containers)
   for leg in 0..voyage.leg_count() {
-    if not placement.violations(hull, voyage.containers, leg).is_empty() { return none }
+    if not placement.violations(hull, stays, leg).is_empty() { return none }
   }
 
   Accepted { plan: Plan { hull, voyage } }
@@ -31,21 +33,17 @@ pub fn accept(hull: Hull, voyage: Voyage) -> Accepted? {
 // way down to the ship.
 pub proof fn is_solid_to_the_floor(
   hull: Hull,
-  containers: [Container],
+  stays: [Stay],
   leg: Int,
-  top: Container,
+  top: Stay,
   slot: Slot,
   tier: Int,
 ) {
-  require stands(hull, containers, leg), containers.has(top), sails(top, leg), occupies(top, slot)
+  require stands(hull, stays, leg), stays.has(top), sails(top, leg), occupies(top, slot)
   require has_slot(hull, Slot { ..slot, tier }), tier <= slot.tier
-  claim any container in containers {
-    sails(container, leg) and occupies(container, Slot { ..slot, tier })
-  }
+  claim any stay in stays { sails(stay, leg) and occupies(stay, Slot { ..slot, tier }) }
 
   decreases slot.tier - tier
 
-  if tier < slot.tier {
-    is_solid_to_the_floor(hull, containers, leg, top, slot, tier + 1)
-  }
+  if tier < slot.tier { is_solid_to_the_floor(hull, stays, leg, top, slot, tier + 1) }
 }

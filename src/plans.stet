@@ -12,7 +12,9 @@ import ./separation
 import ./ship { Cargo, Ship }
 import ./state { SavedPlan, State, database }
 import ./terms { stands }
+import ./trip_terms { stays_of }
 import ./vacancies { Vacancy }
+import ./voyage { list_stays }
 import ./voyage_form { ExtraForm, VoyageForm }
 
 // These leave room for the largest voyage, whose report may name each container at every port.
@@ -52,7 +54,7 @@ data Refusal is Json { error: Text, message: Text, report: Report }
 
 spec fn is_accepted_as_sent(accepted: Accepted, form: VoyageForm) -> Bool {
   form.describes(accepted.plan.voyage) and every leg: Int {
-    stands(accepted.plan.hull, accepted.plan.voyage.containers, leg)
+    stands(accepted.plan.hull, stays_of(accepted.plan.voyage.containers), leg)
   }
 }
 
@@ -217,7 +219,8 @@ fn slots_in_plan(state: State, ship_name: Text, name: Text, form: ExtraForm) -> 
   claim if state.ships.row(ship_name) is some(ship)
       and state.plans.row((ship_name, name)) is some(saved) {
     if form.to_extra(saved.plan.voyage) returns extra {
-      succeeds and result.slots == vacancies.find(ship, saved.plan.voyage.containers, extra)
+      succeeds
+        and result.slots == vacancies.find(ship, list_stays(saved.plan.voyage.containers), extra)
     }
   } else {
     fails
@@ -227,7 +230,7 @@ fn slots_in_plan(state: State, ship_name: Text, name: Text, form: ExtraForm) -> 
   voyage = find_plan(state, ship_name, name).voyage
   extra = form.to_extra(voyage)
   VacancyList {
-    slots: vacancies.find(ship, voyage.containers, extra),
+    slots: vacancies.find(ship, list_stays(voyage.containers), extra),
     unlisted_cargo: separation.unlisted_cargo(ship, [extra.cargo]),
   }
 }

@@ -13,8 +13,9 @@ import ./ship { Cargo, Name, Ship }
 import ./terms {
   is_extra_move, is_in_table, keeps_every_rule, meets_every_casting, moves_at, stands, total_moves,
 }
+import ./trip_terms { stays_of }
 import ./violation { Violation, max_listed }
-import ./voyage { Container, Voyage }
+import ./voyage { Stay, Voyage, list_stays }
 import ./weight
 
 pub data LegReport {
@@ -36,94 +37,93 @@ pub data Report is Json {
 }
 
 // All that's listed is true, and a complete list misses nothing.
-spec fn is_exact(found: LegReport, ship: Ship, containers: [Container], leg: Int) -> Bool {
+spec fn is_exact(found: LegReport, ship: Ship, stays: [Stay], leg: Int) -> Bool {
   listed = found.violations
-  misses_none = lists_misplaced(listed, ship.hull, containers, leg)
-    and lists_on_roof(listed, containers, leg)
-    and lists_overweight(listed, ship, containers, leg)
-    and lists_unpowered(listed, ship, containers, leg)
-    and lists_too_close(listed, ship, containers, leg)
-  (every violation in listed { is_true(violation, ship, containers, leg) })
+  misses_none = lists_misplaced(listed, ship.hull, stays, leg)
+    and lists_on_roof(listed, stays, leg)
+    and lists_overweight(listed, ship, stays, leg)
+    and lists_unpowered(listed, ship, stays, leg)
+    and lists_too_close(listed, ship, stays, leg)
+  (every violation in listed { is_true(violation, ship, stays, leg) })
     and (misses_none or not found.is_complete)
 }
 
-spec fn explains_refusal(found: LegReport, ship: Ship, containers: [Container], leg: Int) -> Bool {
-  stands(ship.hull, containers, leg)
+spec fn explains_refusal(found: LegReport, ship: Ship, stays: [Stay], leg: Int) -> Bool {
+  stands(ship.hull, stays, leg)
     or found.violations.first() is some(:no_such_slot(_) | :slot_taken(_) | :unsupported(_))
 }
 
 pub fn on(ship: Ship, voyage: Voyage) -> Report {
+  spec planned = stays_of(voyage.containers)
   claim result.is_acceptable
-    == every leg in 0..voyage.ports.size - 1 { stands(ship.hull, voyage.containers, leg) }
+    == every leg in 0..voyage.ports.size - 1 { stands(ship.hull, planned, leg) }
   claim result.is_legal
-    == every leg in 0..voyage.ports.size - 1 { keeps_every_rule(ship, voyage.containers, leg) }
+    == every leg in 0..voyage.ports.size - 1 { keeps_every_rule(ship, planned, leg) }
 
   // A terminal can load what's called legal: no container's corner is on another's bare roof.
   claim if result.is_legal {
-    every leg in 0..voyage.ports.size - 1 { meets_every_casting(voyage.containers, leg) }
+    every leg in 0..voyage.ports.size - 1 { meets_every_casting(planned, leg) }
   } by {
-    prove every leg in 0..voyage.ports.size - 1 { meets_every_casting(voyage.containers, leg) } by {
-      roofs.are_where_castings_are_missed(voyage.containers, leg)
+    prove every leg in 0..voyage.ports.size - 1 { meets_every_casting(planned, leg) } by {
+      roofs.are_where_castings_are_missed(planned, leg)
     }
   }
 
   // However many violations are left out, a leg that gets the plan refused says why.
-  claim every leg, found in result.legs { explains_refusal(found, ship, voyage.containers, leg) }
+  claim every leg, found in result.legs { explains_refusal(found, ship, planned, leg) }
 
   claim result.legs.size == voyage.ports.size - 1
   claim every leg, found in result.legs {
     found.from == voyage.ports[leg] and found.to == voyage.ports[leg + 1]
   }
 
-  claim every leg, found in result.legs { is_exact(found, ship, voyage.containers, leg) }
-  claim every found in result.legs { lists_each_once(found.violations, voyage.containers) }
+  claim every leg, found in result.legs { is_exact(found, ship, planned, leg) }
+  claim every found in result.legs { lists_each_once(found.violations, planned) }
 
   // Whatever is wrong on other legs, one that breaks a rule shows it, and only a full list is cut.
   claim every leg, found in result.legs {
-    found.violations.is_empty() == keeps_every_rule(ship, voyage.containers, leg)
+    found.violations.is_empty() == keeps_every_rule(ship, planned, leg)
   }
 
   claim every found in result.legs { found.is_complete or found.violations.size == 1_000 }
 
   claim result.ports.size == voyage.ports.size
-  claim every port, found in result.ports { found.extra_moves == moves_at(voyage.containers, port) }
+  claim every port, found in result.ports { found.extra_moves == moves_at(planned, port) }
 
   claim every port, found in result.ports {
     found.port == voyage.ports[port]
-      and found.moved
-        == voyage.containers
-          .filter(it => is_extra_move(it, voyage.containers, port))
-          .map(it => it.id)
+      and found.moved == planned.filter(it => is_extra_move(it, planned, port)).map(it => it.id)
   }
 
-  claim result.extra_moves == total_moves(voyage.containers, voyage.ports.size)
+  claim result.extra_moves == total_moves(planned, voyage.ports.size)
   claim every cargo: Cargo {
     result.unlisted_cargo.has(cargo)
       == (not is_in_table(ship, cargo)
         and any container in voyage.containers { container.cargo == cargo })
   }
 
-  close_pairs = separation.close_pairs(ship, voyage.containers)
+  stays = list_stays(voyage.containers)
+  close_pairs = separation.close_pairs(ship, stays)
   var legs = List<LegReport>(), is_acceptable = true, is_legal = true
   for leg in 0..voyage.leg_count() {
     invariant legs.size == leg
-    invariant is_acceptable == every done in 0..leg { stands(ship.hull, voyage.containers, done) }
+    invariant is_acceptable == every done in 0..leg { stands(ship.hull, stays, done) }
     invariant is_legal == every done in 0..leg { legs[done].violations.is_empty() }
     invariant every done, found in legs {
-      found.violations.is_empty() == keeps_every_rule(ship, voyage.containers, done)
+      found.violations.is_empty() == keeps_every_rule(ship, stays, done)
     }
 
-    invariant every done, found in legs { is_exact(found, ship, voyage.containers, done) }
-    invariant every found in legs { lists_each_once(found.violations, voyage.containers) }
+    invariant every done, found in legs { is_exact(found, ship, stays, done) }
+    invariant every found in legs { lists_each_once(found.violations, stays) }
 
-    var violations = placement.violations(ship.hull, voyage.containers, leg)
+    var violations = placement.violations(ship.hull, stays, leg)
     if not violations.is_empty() { is_acceptable = false }
-    violations += roofs.violations(voyage.containers, leg)
-    violations += weight.violations(ship, voyage.containers, leg)
-    violations += power.violations(ship, voyage.containers, leg)
-    violations += close_pairs.violations(voyage.containers, leg)
-    prove violations.size > max_listed or lists_too_close(violations, ship, voyage.containers, leg)
-    prove violations.is_empty() == keeps_every_rule(ship, voyage.containers, leg)
+    violations += roofs.violations(stays, leg)
+    violations += weight.violations(ship, stays, leg)
+    violations += power.violations(ship, stays, leg)
+    violations += close_pairs.violations(stays, leg)
+    prove violations.size > max_listed or lists_too_close(violations, ship, stays, leg)
+    prove violations.is_empty() == keeps_every_rule(ship, stays, leg)
     if not violations.is_empty() { is_legal = false }
 
     is_complete = violations.size <= max_listed
@@ -136,7 +136,7 @@ pub fn on(ship: Ship, voyage: Voyage) -> Report {
   }
 
   ports = List.filled_by(voyage.ports.size, port => {
-    moved = moves.extra_at(voyage.containers, port)
+    moved = moves.extra_at(stays, port)
     PortReport { port: voyage.ports[port], extra_moves: moved.size, moved }
   })
 

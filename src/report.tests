@@ -2,7 +2,6 @@ import random
 import ./model
 import ./samples { long, short, small_ship, voyage_of }
 import ./ship { Separation }
-import ./voyage { Container }
 import ./worlds
 
 test "a violation is reported on the legs that have it" {
@@ -19,7 +18,7 @@ test "an empty ship is legal" {
 
 test "a leg lists its first 1,000 violations, and says if there are more" {
   clashes = each(1_000, 1_001)
-  containers = List.filled_by(clashes + 1, i => Container { ..short("{i}", 1, 1), kg: 1 })
+  containers = List.filled_by(clashes + 1, i => Stay { ..short("{i}", 1, 1), kg: 1 })
   report = on(small_ship(), voyage_of(containers))
   expect report.legs[0].violations.size == 1_000
   expect report.legs[0].is_complete == (clashes == 1_000)
@@ -27,7 +26,7 @@ test "a leg lists its first 1,000 violations, and says if there are more" {
 }
 
 test "containers on roofs count toward a leg's 1,000, after what refuses the plan" {
-  pile = List.filled_by(each(500, 501), i => Container { ..short("{i}", 1, 2), kg: 1 })
+  pile = List.filled_by(each(500, 501), i => Stay { ..short("{i}", 1, 2), kg: 1 })
   found = on(small_ship(), voyage_of(pile + [long("base", 1, 1)])).legs[0]
   expect found.violations.find_where(it => it is :on_roof(_)) == pile.size - 1
   expect found.violations.size == if pile.size == 500 { 999 } else { 1_000 }
@@ -35,7 +34,7 @@ test "containers on roofs count toward a leg's 1,000, after what refuses the pla
 }
 
 test "weight and power make a layout illegal, but it can still be saved" {
-  heavy_reefer = Container { ..short("a", 1, 1), kg: 60_000, is_reefer: true }
+  heavy_reefer = Stay { ..short("a", 1, 1), kg: 60_000, is_reefer: true }
   report = on(small_ship(), voyage_of([heavy_reefer]))
   expect report.legs[0].violations is [:overweight(_), :no_power(_)]
   expect report.is_acceptable and not report.is_legal
@@ -43,7 +42,7 @@ test "weight and power make a layout illegal, but it can still be saved" {
 
 test "a leg with too many close pairs to list is incomplete, and no other leg is" {
   ship = small_ship([Separation { first: "acid", second: "acid", distance: 2 }])
-  acid = Container { ..short("a", 1, 1, 0, 1), cargo: "acid" }
+  acid = Stay { ..short("a", 1, 1, 0, 1), cargo: "acid" }
   expect on(ship, voyage_of([acid, acid])).legs.all(leg => leg.is_complete)
   expect on(ship, voyage_of(List.filled(200, acid))).legs.map(leg => leg.is_complete)
     == [false, true, true]
@@ -53,7 +52,7 @@ test "cargo that's crowded on one leg doesn't hide a close pair on another" {
   ship = small_ship([Separation { first: "acid", second: "acid", distance: 2 }])
   crowd = List.filled_by(200, i => short("{i}", 1, 1, 0, 1))
   pair = [short("a", 1, 1, 2, 3), short("b", 2, 1, 2, 3)]
-  legs = on(ship, voyage_of((crowd + pair).map(it => Container { ..it, cargo: "acid" }))).legs
+  legs = on(ship, voyage_of((crowd + pair).map(it => Stay { ..it, cargo: "acid" }))).legs
   expect legs[2].violations is [:too_close(_)]
   expect legs.map(leg => leg.is_complete) == [false, true, true]
 }
@@ -114,18 +113,19 @@ test "a leg lists all that the model finds, or 1,000 of them, however crowded th
     Separation { first: "food", second: "acid", distance: 3 },
   ])
 
-  var containers = List<Container>()
+  var containers = List<Stay>()
   for group in 0..4 {
     load = rng.below(3)
     discharge = rng.between(load + 1, 3)
     for number in 0..[2, 20, 40, 70][rng.below(4)] {
       placed = short("{group}-{number}", rng.between(1, 4), rng.between(1, 4), load, discharge)
-      containers.push(Container { ..placed, cargo: if rng.chance(0.7) { "acid" } else { "food" } })
+      containers.push(Stay { ..placed, cargo: if rng.chance(0.7) { "acid" } else { "food" } })
     }
   }
 
-  for leg, found in on(ship, voyage_of(containers)).legs {
-    expected = Set.of(model.violations(ship, containers, leg))
+  voyage = voyage_of(containers)
+  for leg, found in on(ship, voyage).legs {
+    expected = Set.of(model.violations(ship, voyage.containers, leg))
     listed = Set.of(found.violations.map(as_model_line))
     expect expected.has_all(listed) and listed.size == min(expected.size, 1_000)
     expect found.is_complete == (expected.size <= 1_000)

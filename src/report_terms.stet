@@ -6,49 +6,47 @@ import ./terms {
   lacks_power, occupies, sails,
 }
 import ./violation { Clash, InSlot, Overweight, TooClose, Violation }
-import ./voyage { Container }
+import ./voyage { Stay }
 
 // The leg has this violation, with these names and numbers.
-pub spec fn is_true(violation: Violation, ship: Ship, containers: [Container], leg: Int) -> Bool {
+pub spec fn is_true(violation: Violation, ship: Ship, stays: [Stay], leg: Int) -> Bool {
   match violation {
     :no_such_slot(_) | :slot_taken(_) | :unsupported(_) =>
-      is_true_misplacement(violation, ship.hull, containers, leg)
-    :on_roof(it) => is_true_on_roof(it, containers, leg)
-    :overweight(it) => is_true_weight(it, ship, containers, leg)
-    :no_power(it) => is_true_lack_of_power(it, ship, containers, leg)
-    :too_close(it) => is_true_closeness(it, ship, containers, leg)
+      is_true_misplacement(violation, ship.hull, stays, leg)
+    :on_roof(it) => is_true_on_roof(it, stays, leg)
+    :overweight(it) => is_true_weight(it, ship, stays, leg)
+    :no_power(it) => is_true_lack_of_power(it, ship, stays, leg)
+    :too_close(it) => is_true_closeness(it, ship, stays, leg)
   }
 }
 
 pub spec fn is_true_misplacement(
   violation: Violation,
   hull: Hull,
-  containers: [Container],
+  stays: [Stay],
   leg: Int,
 ) -> Bool {
   match violation {
-    :no_such_slot(it) => is_there(it, containers, leg) and not has_slot(hull, it.slot)
-    :unsupported(it) => is_there(it, containers, leg)
+    :no_such_slot(it) => is_there(it, stays, leg) and not has_slot(hull, it.slot)
+    :unsupported(it) => is_there(it, stays, leg)
       and has_slot(hull, it.slot)
-      and not is_supported(hull, containers, leg, it.slot)
-    :slot_taken(it) => is_true_clash(it, containers, leg)
+      and not is_supported(hull, stays, leg, it.slot)
+    :slot_taken(it) => is_true_clash(it, stays, leg)
     else => false
   }
 }
 
-pub spec fn fills(container: Container, slot: Slot, leg: Int) -> Bool {
-  sails(container, leg) and occupies(container, slot)
+pub spec fn fills(stay: Stay, slot: Slot, leg: Int) -> Bool {
+  sails(stay, leg) and occupies(stay, slot)
 }
 
-spec fn is_there(found: InSlot, containers: [Container], leg: Int) -> Bool {
-  any container in containers {
-    container.id == found.container and fills(container, found.slot, leg)
-  }
+spec fn is_there(found: InSlot, stays: [Stay], leg: Int) -> Bool {
+  any stay in stays { stay.id == found.container and fills(stay, found.slot, leg) }
 }
 
-spec fn is_true_clash(found: Clash, containers: [Container], leg: Int) -> Bool {
-  any i, a in containers {
-    any j, b in containers {
+spec fn is_true_clash(found: Clash, stays: [Stay], leg: Int) -> Bool {
+  any i, a in stays {
+    any j, b in stays {
       i < j
         and a.id == found.container
         and b.id == found.other
@@ -58,46 +56,27 @@ spec fn is_true_clash(found: Clash, containers: [Container], leg: Int) -> Bool {
   }
 }
 
-pub spec fn is_true_on_roof(found: InSlot, containers: [Container], leg: Int) -> Bool {
-  any container in containers {
-    container.id == found.container
-      and sails(container, leg)
-      and is_on_roof(container, found.slot, containers, leg)
+pub spec fn is_true_on_roof(found: InSlot, stays: [Stay], leg: Int) -> Bool {
+  any stay in stays {
+    stay.id == found.container and sails(stay, leg) and is_on_roof(stay, found.slot, stays, leg)
   }
 }
 
-pub spec fn is_true_weight(
-  found: Overweight,
-  ship: Ship,
-  containers: [Container],
-  leg: Int,
-) -> Bool {
-  is_overweight(ship, found.stack, containers, leg)
+pub spec fn is_true_weight(found: Overweight, ship: Ship, stays: [Stay], leg: Int) -> Bool {
+  is_overweight(ship, found.stack, stays, leg)
     and ship.weight_limits.get(found.stack) == found.max_kg
-    and 0 <= 2 * found.kg - half_kg_on(found.stack, containers, leg) <= 1
+    and 0 <= 2 * found.kg - half_kg_on(found.stack, stays, leg) <= 1
 }
 
-pub spec fn is_true_lack_of_power(
-  found: InSlot,
-  ship: Ship,
-  containers: [Container],
-  leg: Int,
-) -> Bool {
-  any container in containers {
-    container.id == found.container
-      and fills(container, found.slot, leg)
-      and lacks_power(ship, container)
+pub spec fn is_true_lack_of_power(found: InSlot, ship: Ship, stays: [Stay], leg: Int) -> Bool {
+  any stay in stays {
+    stay.id == found.container and fills(stay, found.slot, leg) and lacks_power(ship, stay)
   }
 }
 
-pub spec fn is_true_closeness(
-  found: TooClose,
-  ship: Ship,
-  containers: [Container],
-  leg: Int,
-) -> Bool {
-  any i, a in containers {
-    any j, b in containers {
+pub spec fn is_true_closeness(found: TooClose, ship: Ship, stays: [Stay], leg: Int) -> Bool {
+  any i, a in stays {
+    any j, b in stays {
       i != j
         and a.id == found.container
         and b.id == found.other
@@ -110,19 +89,14 @@ pub spec fn is_true_closeness(
   }
 }
 
-pub spec fn break_a_line_of(distance: Int, ship: Ship, a: Container, b: Container) -> Bool {
+pub spec fn break_a_line_of(distance: Int, ship: Ship, a: Stay, b: Stay) -> Bool {
   any line in ship.separations { line.distance == distance and breaks(line, a, b) }
 }
 
-pub spec fn lists_misplaced(
-  found: [Violation],
-  hull: Hull,
-  containers: [Container],
-  leg: Int,
-) -> Bool {
-  every at, container in containers {
+pub spec fn lists_misplaced(found: [Violation], hull: Hull, stays: [Stay], leg: Int) -> Bool {
+  every at, stay in stays {
     every slot: Slot {
-      if fills(container, slot, leg) { lists_faults_in(slot, at, found, hull, containers, leg) }
+      if fills(stay, slot, leg) { lists_faults_in(slot, at, found, hull, stays, leg) }
     }
   }
 }
@@ -134,64 +108,49 @@ pub spec fn lists_faults_in(
   at: Int,
   found: [Violation],
   hull: Hull,
-  containers: [Container],
+  stays: [Stay],
   leg: Int,
 ) -> Bool {
-  container = containers.get(at) else return true
-  here = InSlot { container: container.id, slot }
-  is_shared = any later in at + 1..containers.size { fills(containers[later], slot, leg) }
-  is_in_the_air = has_slot(hull, slot) and not is_supported(hull, containers, leg, slot)
+  stay = stays.get(at) else return true
+  here = InSlot { container: stay.id, slot }
+  is_shared = any later in at + 1..stays.size { fills(stays[later], slot, leg) }
+  is_in_the_air = has_slot(hull, slot) and not is_supported(hull, stays, leg, slot)
   (has_slot(hull, slot) or found.has(:no_such_slot(here)))
     and (not is_in_the_air or found.has(:unsupported(here)))
     and (not is_shared or any violation in found {
-      violation is :slot_taken(it) and it.container == container.id and it.slot == slot
+      violation is :slot_taken(it) and it.container == stay.id and it.slot == slot
     })
 }
 
-pub spec fn lists_on_roof(found: [Violation], containers: [Container], leg: Int) -> Bool {
-  every container in containers {
+pub spec fn lists_on_roof(found: [Violation], stays: [Stay], leg: Int) -> Bool {
+  every stay in stays {
     every slot: Slot {
-      if sails(container, leg) and is_on_roof(container, slot, containers, leg) {
-        found.has(:on_roof(InSlot { container: container.id, slot }))
+      if sails(stay, leg) and is_on_roof(stay, slot, stays, leg) {
+        found.has(:on_roof(InSlot { container: stay.id, slot }))
       }
     }
   }
 }
 
-pub spec fn lists_overweight(
-  found: [Violation],
-  ship: Ship,
-  containers: [Container],
-  leg: Int,
-) -> Bool {
+pub spec fn lists_overweight(found: [Violation], ship: Ship, stays: [Stay], leg: Int) -> Bool {
   every place: Place {
-    if is_overweight(ship, place, containers, leg) {
+    if is_overweight(ship, place, stays, leg) {
       any violation in found { violation is :overweight(it) and it.stack == place }
     }
   }
 }
 
-pub spec fn lists_unpowered(
-  found: [Violation],
-  ship: Ship,
-  containers: [Container],
-  leg: Int,
-) -> Bool {
-  every container in containers {
-    if sails(container, leg) and lacks_power(ship, container) {
-      any violation in found { violation is :no_power(it) and it.container == container.id }
+pub spec fn lists_unpowered(found: [Violation], ship: Ship, stays: [Stay], leg: Int) -> Bool {
+  every stay in stays {
+    if sails(stay, leg) and lacks_power(ship, stay) {
+      any violation in found { violation is :no_power(it) and it.container == stay.id }
     }
   }
 }
 
-pub spec fn lists_too_close(
-  found: [Violation],
-  ship: Ship,
-  containers: [Container],
-  leg: Int,
-) -> Bool {
-  every i, a in containers {
-    every j, b in containers {
+pub spec fn lists_too_close(found: [Violation], ship: Ship, stays: [Stay], leg: Int) -> Bool {
+  every i, a in stays {
+    every j, b in stays {
       if i != j and sails(a, leg) and sails(b, leg) and is_too_close(ship, a, b) {
         any violation in found { names_pair(violation, a.id, b.id) }
       }
@@ -217,8 +176,8 @@ pub spec fn repeats(one: Violation, other: Violation) -> Bool {
 
 // No fault is listed twice. That can only be told where the ids differ, as they do in every layout
 // that's sent.
-pub spec fn lists_each_once(found: [Violation], containers: [Container]) -> Bool {
-  not containers.all_distinct(container => container.id) or every at, violation in found {
+pub spec fn lists_each_once(found: [Violation], stays: [Stay]) -> Bool {
+  not stays.all_distinct(stay => stay.id) or every at, violation in found {
     every earlier in 0..at { not repeats(found[earlier], violation) }
   }
 }

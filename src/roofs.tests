@@ -13,7 +13,7 @@ test "a short container is on the roof at either end of a long one, and not besi
 
 test "only the tier right above a long container, in its row, is its roof" {
   expect violations([long("base", 1, 1), short("top", 1, each(1, 3))], 0) == []
-  expect violations([long("base", 1, 1), Container { ..short("top", 1, 2), row: 2 }], 0) == []
+  expect violations([long("base", 1, 1), Stay { ..short("top", 1, 2), row: 2 }], 0) == []
 }
 
 test "a long container isn't hidden by another in its slots, and a slot is reported once" {

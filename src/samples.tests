@@ -1,6 +1,6 @@
 // Small ships and containers for tests.
 import ./ship { Bay, Hull, Kg, Name, Place, Separation, Ship, Slot, Tier, Tiers }
-import ./voyage { Container, PortNumber, Voyage }
+import ./voyage { Container, PortNumber, Stay, Voyage }
 
 // Four bays of two rows, with four tiers each. A stack bears 50 tonnes.
 pub fn small_ship(take separations: List<Separation> = [], outlets: [Slot] = []) -> Ship {
@@ -22,8 +22,8 @@ pub fn short(
   tier: Tier,
   load: PortNumber = 0,
   discharge: PortNumber = 2,
-) -> Container {
-  Container {
+) -> Stay {
+  Stay {
     id,
     length: :short,
     bay,
@@ -43,13 +43,19 @@ pub fn long(
   tier: Tier,
   load: PortNumber = 0,
   discharge: PortNumber = 2,
-) -> Container {
-  Container { ..short(id, bay, tier, load, discharge), length: :long }
+) -> Stay {
+  Stay { ..short(id, bay, tier, load, discharge), length: :long }
 }
 
 // A slot in the first row.
 pub fn slot_at(bay: Int, tier: Int) -> Slot { Slot { bay, row: 1, tier } }
 
-pub fn voyage_of(take containers: List<Container>) -> Voyage {
-  Voyage { ports: ["A", "B", "C", "D"], containers }
+// The container whose whole trip is this stay.
+pub fn container_of(stay: Stay) -> Container {
+  Stay { id, length, bay, row, tier, kg, is_reefer, cargo, load, discharge } = stay
+  Container { id, length, bay, row, tier, kg, is_reefer, cargo, load, discharge }
+}
+
+pub fn voyage_of(stays: [Stay]) -> Voyage {
+  Voyage { ports: ["A", "B", "C", "D"], containers: stays.map(container_of) }
 }

@@ -5,10 +5,10 @@ import ./ship { Cargo, Distance, Separation, Ship }
 import ./tally { Tally }
 import ./terms { are_within, breaks, is_in_table, is_too_close, sail_together, sails }
 import ./violation { TooClose, Violation }
-import ./voyage { Container, max_ports }
+import ./voyage { Stay, max_ports }
 
 // The most bays, rows or tiers between the two containers' nearest ends. Neighbors are 1 apart.
-pub fn distance(a: Container, b: Container) -> Int {
+pub fn distance(a: Stay, b: Stay) -> Int {
   claim are_within(a, b, result + 1) and not are_within(a, b, result)
 
   bays = max(a.bay - b.last_bay(), b.bay - a.last_bay())
@@ -16,7 +16,7 @@ pub fn distance(a: Container, b: Container) -> Int {
 }
 
 // Whether the two are ever aboard together, and less than `required` apart.
-pub fn come_within(a: Container, b: Container, required: Distance) -> Bool {
+pub fn come_within(a: Stay, b: Stay, required: Distance) -> Bool {
   claim result == (sail_together(a, b) and are_within(a, b, required))
 
   a.load < b.discharge and b.load < a.discharge and distance(a, b) < required
@@ -27,8 +27,8 @@ pub data Pair { first: Size, second: Size, required: Distance }
 
 pub data ClosePairs { pairs: List<Pair> }
 
-pub spec fn is_two_of(pair: Pair, containers: [Container]) -> Bool {
-  pair.first < containers.size and pair.second < containers.size and pair.first != pair.second
+pub spec fn is_two_of(pair: Pair, stays: [Stay]) -> Bool {
+  pair.first < stays.size and pair.second < stays.size and pair.first != pair.second
 }
 
 pub spec fn lists(pairs: [Pair], i: Int, j: Int) -> Bool {
@@ -37,24 +37,22 @@ pub spec fn lists(pairs: [Pair], i: Int, j: Int) -> Bool {
   }
 }
 
-pub spec fn are_all_too_close(pairs: [Pair], ship: Ship, containers: [Container]) -> Bool {
+pub spec fn are_all_too_close(pairs: [Pair], ship: Ship, stays: [Stay]) -> Bool {
   every pair in pairs {
-    is_two_of(pair, containers)
-      and break_a_line_of(pair.required, ship, containers[pair.first], containers[pair.second])
+    is_two_of(pair, stays)
+      and break_a_line_of(pair.required, ship, stays[pair.first], stays[pair.second])
   }
 }
 
-pub spec fn count_on(pairs: [Pair], containers: [Container], leg: Int) -> Int {
+pub spec fn count_on(pairs: [Pair], stays: [Stay], leg: Int) -> Int {
   pairs.count(pair => {
-    is_two_of(pair, containers)
-      and sails(containers[pair.first], leg)
-      and sails(containers[pair.second], leg)
+    is_two_of(pair, stays) and sails(stays[pair.first], leg) and sails(stays[pair.second], leg)
   })
 }
 
-pub spec fn miss_none(pairs: [Pair], ship: Ship, containers: [Container], leg: Int) -> Bool {
-  every i, a in containers {
-    every j, b in containers {
+pub spec fn miss_none(pairs: [Pair], ship: Ship, stays: [Stay], leg: Int) -> Bool {
+  every i, a in stays {
+    every j, b in stays {
       if i != j and sails(a, leg) and sails(b, leg) and is_too_close(ship, a, b) {
         lists(pairs, i, j)
       }
@@ -66,87 +64,86 @@ pub spec fn are_different(pairs: [Pair]) -> Bool {
   pairs.all_distinct(pair => (min(pair.first, pair.second), max(pair.first, pair.second)))
 }
 
-pub fn close_pairs(ship: Ship, containers: [Container]) -> ClosePairs {
-  claim are_all_too_close(result.pairs, ship, containers)
+pub fn close_pairs(ship: Ship, stays: [Stay]) -> ClosePairs {
+  claim are_all_too_close(result.pairs, ship, stays)
   claim are_different(result.pairs)
 
   // None is missed on a leg, unless that leg already has more than it can list.
   claim every leg in 0..max_ports {
-    miss_none(result.pairs, ship, containers, leg)
-      or count_on(result.pairs, containers, leg) > 1_000
+    miss_none(result.pairs, ship, stays, leg) or count_on(result.pairs, stays, leg) > 1_000
   }
 
   var pairs = List<Pair>(), tally = Tally()
   for done, line in ship.separations {
     // The pairs are just those that break the lines so far, and no two lines share a pair.
-    invariant every k in 0..done { covers(pairs, tally, containers, ship.separations[k]) }
+    invariant every k in 0..done { covers(pairs, tally, stays, ship.separations[k]) }
     invariant every pair in pairs {
-      any k in 0..done { is_breach_of(ship.separations[k], pair, containers) }
+      any k in 0..done { is_breach_of(ship.separations[k], pair, stays) }
     }
 
-    invariant every leg in 0..max_ports { tally.counts[leg] == count_on(pairs, containers, leg) }
+    invariant every leg in 0..max_ports { tally.counts[leg] == count_on(pairs, stays, leg) }
 
-    pairs += pairs_breaking(line, containers, edit tally)
+    pairs += pairs_breaking(line, stays, edit tally)
   }
 
   ClosePairs { pairs }
 }
 
 // Every leg that the two sail together is full.
-spec fn is_crowded_out(tally: Tally, a: Container, b: Container) -> Bool {
+spec fn is_crowded_out(tally: Tally, a: Stay, b: Stay) -> Bool {
   every leg in 0..max_ports {
     if sails(a, leg) and sails(b, leg) { tally.counts[leg] > 1_000 }
   }
 }
 
 // Every pair that breaks this line of the table is listed, if there's room for it.
-spec fn covers(pairs: [Pair], tally: Tally, containers: [Container], line: Separation) -> Bool {
-  every i, a in containers {
-    every j, b in containers {
+spec fn covers(pairs: [Pair], tally: Tally, stays: [Stay], line: Separation) -> Bool {
+  every i, a in stays {
+    every j, b in stays {
       if i != j and breaks(line, a, b) { lists(pairs, i, j) or is_crowded_out(tally, a, b) }
     }
   }
 }
 
-spec fn adds_up(before: Tally, added: [Pair], after: Tally, containers: [Container]) -> Bool {
+spec fn adds_up(before: Tally, added: [Pair], after: Tally, stays: [Stay]) -> Bool {
   every leg in 0..max_ports {
-    after.counts[leg] == before.counts[leg] + count_on(added, containers, leg)
+    after.counts[leg] == before.counts[leg] + count_on(added, stays, leg)
   }
 }
 
-spec fn is_breach_of(line: Separation, pair: Pair, containers: [Container]) -> Bool {
-  is_two_of(pair, containers)
-    and breaks(line, containers[pair.first], containers[pair.second])
+spec fn is_breach_of(line: Separation, pair: Pair, stays: [Stay]) -> Bool {
+  is_two_of(pair, stays)
+    and breaks(line, stays[pair.first], stays[pair.second])
     and pair.required == line.distance
 }
 
 // The pairs that break one line of the table, and that some leg has room for.
-fn pairs_breaking(line: Separation, containers: [Container], edit tally: Tally) -> List<Pair> {
-  claim every pair in result { is_breach_of(line, pair, containers) }
+fn pairs_breaking(line: Separation, stays: [Stay], edit tally: Tally) -> List<Pair> {
+  claim every pair in result { is_breach_of(line, pair, stays) }
   claim are_different(result)
-  claim covers(result, tally, containers, line)
-  claim adds_up(old tally, result, tally, containers)
+  claim covers(result, tally, stays, line)
+  claim adds_up(old tally, result, tally, stays)
 
-  seconds = carrying(line.second, containers).sorted_by(at => containers[at].bay)
+  seconds = carrying(line.second, stays).sorted_by(at => stays[at].bay)
   var pairs = List<Pair>()
-  for first, container in containers {
+  for first, stay in stays {
     invariant every pair in pairs {
       pair.first < first and is_in_order(line, pair.first, pair.second)
     }
 
     invariant every i in 0..first {
-      every j, b in containers {
-        if breaks(line, containers[i], b) and is_in_order(line, i, j) {
-          lists(pairs, i, j) or is_crowded_out(tally, containers[i], b)
+      every j, b in stays {
+        if breaks(line, stays[i], b) and is_in_order(line, i, j) {
+          lists(pairs, i, j) or is_crowded_out(tally, stays[i], b)
         }
       }
     }
 
-    if container.cargo != line.first { continue }
-    if not tally.has_room(container.load, container.discharge) { continue }
+    if stay.cargo != line.first { continue }
+    if not tally.has_room(stay.load, stay.discharge) { continue }
 
-    nearby = in_reach(container, line.distance, seconds, containers)
-    pairs += pairs_with(first, nearby, line, containers, edit tally)
+    nearby = in_reach(stay, line.distance, seconds, stays)
+    pairs += pairs_with(first, nearby, line, stays, edit tally)
   }
 
   pairs
@@ -161,27 +158,27 @@ fn pairs_with(
   first: Size,
   nearby: [Size],
   line: Separation,
-  containers: [Container],
+  stays: [Stay],
   edit tally: Tally,
 ) -> List<Pair> {
-  proved require first < containers.size and containers[first].cargo == line.first
-  proved require every at in nearby { at < containers.size and containers[at].cargo == line.second }
+  proved require first < stays.size and stays[first].cargo == line.first
+  proved require every at in nearby { at < stays.size and stays[at].cargo == line.second }
   claim every pair in result {
     pair.first == first
       and is_in_order(line, first, pair.second)
-      and is_breach_of(line, pair, containers)
+      and is_breach_of(line, pair, stays)
   }
 
   claim if nearby.all_distinct(at => at) { result.all_distinct(pair => pair.second) }
   claim every second in nearby {
-    if breaks(line, containers[first], containers[second]) and is_in_order(line, first, second) {
-      lists(result, first, second) or is_crowded_out(tally, containers[first], containers[second])
+    if breaks(line, stays[first], stays[second]) and is_in_order(line, first, second) {
+      lists(result, first, second) or is_crowded_out(tally, stays[first], stays[second])
     }
   }
 
-  claim adds_up(old tally, result, tally, containers)
+  claim adds_up(old tally, result, tally, stays)
 
-  a = containers[first]
+  a = stays[first]
   is_one_type = line.first == line.second
   var pairs = List<Pair>()
   for done, second in nearby {
@@ -189,15 +186,15 @@ fn pairs_with(
 
     // A close pair is passed over only if every leg that it sails is full.
     invariant every at in nearby[..done] {
-      if breaks(line, a, containers[at]) and is_in_order(line, first, at) {
-        lists(pairs, first, at) or is_crowded_out(tally, a, containers[at])
+      if breaks(line, a, stays[at]) and is_in_order(line, first, at) {
+        lists(pairs, first, at) or is_crowded_out(tally, a, stays[at])
       }
     }
 
     // A type that's kept from itself meets each pair twice, and each container with itself.
     if is_one_type and second >= first { continue }
 
-    b = containers[second]
+    b = stays[second]
     load = max(a.load, b.load)
     discharge = min(a.discharge, b.discharge)
     if tally.has_room(load, discharge) and come_within(a, b, line.distance) {
@@ -210,65 +207,60 @@ fn pairs_with(
 }
 
 // The indexes of the containers that have this cargo.
-fn carrying(cargo: Cargo, containers: [Container]) -> List<Size> {
-  claim every at in result { at < containers.size and containers[at].cargo == cargo }
+fn carrying(cargo: Cargo, stays: [Stay]) -> List<Size> {
+  claim every at in result { at < stays.size and stays[at].cargo == cargo }
   claim result.all_distinct(at => at)
-  claim every at, container in containers {
-    if container.cargo == cargo { result.has(at) }
+  claim every at, stay in stays {
+    if stay.cargo == cargo { result.has(at) }
   }
 
   var found = List<Size>()
-  for at, container in containers {
-    if container.cargo == cargo { found.push(at) }
+  for at, stay in stays {
+    if stay.cargo == cargo { found.push(at) }
   }
 
   found
 }
 
 // Narrows indexes that are in the order of their bays to those whose bays are near the container's.
-fn in_reach(
-  container: Container,
-  reach: Distance,
-  by_bay: [Size],
-  containers: [Container],
-) -> [Size] {
+fn in_reach(stay: Stay, reach: Distance, by_bay: [Size], stays: [Stay]) -> [Size] {
   from by_bay
 
-  proved require every at in by_bay { at < containers.size }
+  proved require every at in by_bay { at < stays.size }
   proved require every i in 0..by_bay.size {
-    every j in i..by_bay.size { containers[by_bay[i]].bay <= containers[by_bay[j]].bay }
+    every j in i..by_bay.size { stays[by_bay[i]].bay <= stays[by_bay[j]].bay }
   }
 
   claim if by_bay.all_distinct(at => at) { result.all_distinct(at => at) }
   claim every at in result { by_bay.has(at) }
   claim every at in by_bay {
-    if (containers[at].bay - container.bay).abs() <= reach { result.has(at) }
+    if (stays[at].bay - stay.bay).abs() <= reach { result.has(at) }
   }
 
-  start = by_bay.partition_point(at => containers[at].bay < container.bay - reach)
-  end = by_bay.partition_point(at => containers[at].bay <= container.bay + reach)
+  start = by_bay.partition_point(at => stays[at].bay < stay.bay - reach)
+  end = by_bay.partition_point(at => stays[at].bay <= stay.bay + reach)
   by_bay[start..end]
 }
 
-pub fn ClosePairs.violations(self, containers: [Container], leg: Int) -> List<Violation> {
-  proved require every pair in @pairs { is_two_of(pair, containers) }
-  claim result.size == count_on(@pairs, containers, leg)
+pub fn ClosePairs.violations(self, stays: [Stay], leg: Int) -> List<Violation> {
+  proved require every pair in @pairs { is_two_of(pair, stays) }
+  claim result.size == count_on(@pairs, stays, leg)
   claim every ship: Ship {
-    if are_all_too_close(@pairs, ship, containers) {
+    if are_all_too_close(@pairs, ship, stays) {
       every found in result {
-        found is :too_close(it) and is_true_closeness(it, ship, containers, leg)
+        found is :too_close(it) and is_true_closeness(it, ship, stays, leg)
       }
     }
   }
 
   claim every ship: Ship {
-    if miss_none(@pairs, ship, containers, leg) { lists_too_close(result, ship, containers, leg) }
+    if miss_none(@pairs, ship, stays, leg) { lists_too_close(result, ship, stays, leg) }
   }
 
-  claim if are_different(@pairs) { lists_each_once(result, containers) }
+  claim if are_different(@pairs) { lists_each_once(result, stays) }
 
   @pairs.filter_map(pair => {
-    (a, b) = (containers[pair.first], containers[pair.second])
+    (a, b) = (stays[pair.first], stays[pair.second])
     if not a.is_aboard(leg) or not b.is_aboard(leg) { return none }
     Violation.too_close(TooClose {
       container: a.id,
@@ -293,24 +285,23 @@ pub fn unlisted_cargo(ship: Ship, cargoes: [Cargo?]) -> List<Cargo> {
 // The candidates, which all have this cargo, that wouldn't be too close to any of the containers.
 pub fn those_kept_apart(
   ship: Ship,
-  containers: [Container],
+  stays: [Stay],
   cargo: Cargo?,
-  candidates: [Container],
-) -> List<Container> {
+  candidates: [Stay],
+) -> List<Stay> {
   proved require every placed in candidates { placed.cargo == cargo }
   claim if candidates.all_distinct(it => it.front()) { result.all_distinct(it => it.front()) }
-  claim every placed: Container {
+  claim every placed: Stay {
     result.has(placed)
-      == (candidates.has(placed)
-        and every other in containers { not is_too_close(ship, placed, other) })
+      == (candidates.has(placed) and every other in stays { not is_too_close(ship, placed, other) })
   }
 
   var kept = copy candidates
   for done, line in ship.separations {
-    invariant every placed: Container {
+    invariant every placed: Stay {
       kept.has(placed)
         == (candidates.has(placed) and every k in 0..done {
-          every other in containers {
+          every other in stays {
             not breaks(ship.separations[k], placed, other)
               and not breaks(ship.separations[k], other, placed)
           }
@@ -325,7 +316,7 @@ pub fn those_kept_apart(
       continue
     }
 
-    others = containers.filter(other => other.cargo == avoided)
+    others = stays.filter(other => other.cargo == avoided)
     kept.retain(placed => not others.any(other => come_within(placed, other, line.distance)))
   }
 

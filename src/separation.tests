@@ -1,30 +1,30 @@
 import ./samples { long, short, small_ship }
 
-fn acid(container: Container) -> Container { Container { ..container, cargo: "acid" } }
-fn food(container: Container) -> Container { Container { ..container, cargo: "food" } }
+fn acid(container: Stay) -> Stay { Stay { ..container, cargo: "acid" } }
+fn food(container: Stay) -> Stay { Stay { ..container, cargo: "food" } }
 
 fn keeping(take first: Cargo, take second: Cargo, apart: Distance) -> Ship {
   small_ship([Separation { first, second, distance: apart }])
 }
 
-fn on_leg(leg: Int, ship: Ship, containers: [Container]) -> List<Violation> {
+fn on_leg(leg: Int, ship: Ship, containers: [Stay]) -> List<Violation> {
   close_pairs(ship, containers).violations(containers, leg)
 }
 
-fn are_apart(required: Distance, a: Container, b: Container) -> Bool {
+fn are_apart(required: Distance, a: Stay, b: Stay) -> Bool {
   on_leg(0, keeping("acid", "food", required), [acid(a), food(b)]).is_empty()
 }
 
 test "a distance of 2 forbids touching in any direction, even at a corner" {
   (bay, row, tier) = (each(1..=3), each(1..=3), each(1..=3))
-  other = Container { ..short("b", bay, tier), row }
+  other = Stay { ..short("b", bay, tier), row }
   expect are_apart(2, short("a", 1, 1), other) == (bay == 3 or row == 3 or tier == 3)
 }
 
 test "cargo may be exactly the required distance apart, along, across or up, and no nearer" {
   (required, shortfall) = (each(2, 3, 39), each(0, 1))
   (corner, far) = (short("a", 1, 1), 1 + required - shortfall)
-  other = each(short("b", far, 1), Container { ..short("b", 1, 1), row: far }, short("b", 1, far))
+  other = each(short("b", far, 1), Stay { ..short("b", 1, 1), row: far }, short("b", 1, far))
   expect are_apart(required, corner, other) == (shortfall == 0)
   expect are_apart(required, other, corner) == (shortfall == 0)
 }
@@ -38,7 +38,7 @@ test "separation is measured from both ends of a long container" {
 
 test "a pair is reported once, whichever is listed first, and only on legs that both sail" {
   (a, b) = (acid(long("a", 1, 1, 0, 2)), food(long("b", 3, 1, 1, 3)))
-  containers: List<Container> = if each(true, false) { [a, b] } else { [b, a] }
+  containers: List<Stay> = if each(true, false) { [a, b] } else { [b, a] }
   ship = keeping("acid", "food", 3)
   expect on_leg(1, ship, containers)
     == [:too_close(TooClose { container: "a", other: "b", distance: 1, required: 3 })]
@@ -52,7 +52,7 @@ test "a type can be kept from itself, but a container isn't too close to itself"
 }
 
 test "cargo that the table doesn't pair may touch, and an unknown type is pointed out" {
-  misspelled = Container { ..short("c", 3, 1), cargo: "fod" }
+  misspelled = Stay { ..short("c", 3, 1), cargo: "fod" }
   containers = [acid(short("a", 1, 1)), acid(short("b", 2, 1)), misspelled, short("d", 2, 2)]
   expect on_leg(0, keeping("acid", "food", 2), containers) == []
   expect unlisted_cargo(keeping("acid", "food", 2), containers.map(it => it.cargo)) == ["fod"]

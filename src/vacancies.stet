@@ -11,7 +11,7 @@ import ./terms {
   fits_on_leg, has_slot, is_extra_move, is_on_roof, is_overweight, may_add, misses_castings, sails,
   stands, times_moved,
 }
-import ./voyage { Container, Length, PortNumber }
+import ./voyage { Stay, Length, PortNumber }
 import ./weight { Loads }
 
 // A container that has no position yet.
@@ -24,28 +24,26 @@ pub data Extra {
   discharge: PortNumber,
 } where load < discharge
 
-pub fn Extra.at(self, bay: Bay, row: Row, tier: Tier) -> Container {
+pub fn Extra.at(self, bay: Bay, row: Row, tier: Tier) -> Stay {
   claim (result.bay, result.row, result.tier) == (bay, row, tier)
   claim (result.length, result.kg, result.is_reefer) == (@length, @kg, @is_reefer)
   claim result.cargo == @cargo and result.load == @load and result.discharge == @discharge
 
   Extra { length, kg, is_reefer, cargo, load, discharge } = self
-  Container { id: "extra", length, bay, row, tier, kg, is_reefer, cargo, load, discharge }
+  Stay { id: "extra", length, bay, row, tier, kg, is_reefer, cargo, load, discharge }
 }
 
 // The extra container in each position that's legal for its whole trip.
-pub fn legal_positions(ship: Ship, containers: [Container], extra: Extra) -> List<Container> {
+pub fn legal_positions(ship: Ship, stays: [Stay], extra: Extra) -> List<Stay> {
   claim result.all_distinct(placed => placed.front())
   claim every placed in result {
-    placed == extra.at(placed.bay, placed.row, placed.tier) and may_add(ship, containers, placed)
+    placed == extra.at(placed.bay, placed.row, placed.tier) and may_add(ship, stays, placed)
   }
 
   claim every bay: Bay {
     every row: Row {
       every tier: Tier {
-        if may_add(ship, containers, extra.at(bay, row, tier)) {
-          result.has(extra.at(bay, row, tier))
-        }
+        if may_add(ship, stays, extra.at(bay, row, tier)) { result.has(extra.at(bay, row, tier)) }
       }
     }
   }
@@ -57,27 +55,27 @@ pub fn legal_positions(ship: Ship, containers: [Container], extra: Extra) -> Lis
     invariant every placed in candidates {
       everywhere.has(placed)
         and not power.is_unpowered(ship, placed)
-        and every done in extra.load..leg { fits_on_leg(ship, containers, done, placed) }
+        and every done in extra.load..leg { fits_on_leg(ship, stays, done, placed) }
     }
 
     invariant every placed in everywhere {
-      if may_add(ship, containers, placed) { candidates.has(placed) }
+      if may_add(ship, stays, placed) { candidates.has(placed) }
     }
 
-    holders = placement.holders_on(containers, leg)
-    fronts = roofs.long_fronts_on(containers, leg)
-    loads = weight.loads_on(containers, leg)
+    holders = placement.holders_on(stays, leg)
+    fronts = roofs.long_fronts_on(stays, leg)
+    loads = weight.loads_on(stays, leg)
     prove every placed in candidates {
       roofs.has_roof_under(fronts, placed, placed.front())
-          == is_on_roof(placed, placed.front(), containers, leg)
+          == is_on_roof(placed, placed.front(), stays, leg)
         and roofs.has_roof_under(fronts, placed, placed.back())
-          == is_on_roof(placed, placed.back(), containers, leg)
+          == is_on_roof(placed, placed.back(), stays, leg)
     }
 
     prove every placed in candidates {
       (can_take(ship, holders, fronts, loads, placed, placed.front())
           and can_take(ship, holders, fronts, loads, placed, placed.back()))
-        == fits_on_leg(ship, containers, leg, placed)
+        == fits_on_leg(ship, stays, leg, placed)
     }
 
     candidates.retain(placed => {
@@ -86,41 +84,34 @@ pub fn legal_positions(ship: Ship, containers: [Container], extra: Extra) -> Lis
     })
   }
 
-  separation.those_kept_apart(ship, containers, extra.cargo, candidates)
+  separation.those_kept_apart(ship, stays, extra.cargo, candidates)
 }
 
 // Taking a slot that's offered never gets a plan refused, never puts a corner on a bare roof, and
 // never overloads a stack.
-pub proof fn an_offer_does_no_harm(
-  ship: Ship,
-  containers: [Container],
-  placed: Container,
-  leg: Int,
-) {
-  require may_add(ship, containers, placed)
-  claim if stands(ship.hull, containers, leg) { stands(ship.hull, containers + [placed], leg) }
-  claim every other in containers {
-    if stands(ship.hull, containers, leg) and sails(placed, leg) and sails(other, leg) {
+pub proof fn an_offer_does_no_harm(ship: Ship, stays: [Stay], placed: Stay, leg: Int) {
+  require may_add(ship, stays, placed)
+  claim if stands(ship.hull, stays, leg) { stands(ship.hull, stays + [placed], leg) }
+  claim every other in stays {
+    if stands(ship.hull, stays, leg) and sails(placed, leg) and sails(other, leg) {
       not misses_castings(placed, other) and not misses_castings(other, placed)
     }
   }
 
   claim every place: Place {
-    if is_overweight(ship, place, containers + [placed], leg) {
-      is_overweight(ship, place, containers, leg)
-    }
+    if is_overweight(ship, place, stays + [placed], leg) { is_overweight(ship, place, stays, leg) }
   }
 
-  if sails(placed, leg) and stands(ship.hull, containers, leg) {
-    prove not is_on_roof(placed, placed.front(), containers, leg)
-    prove not is_on_roof(placed, placed.back(), containers, leg)
+  if sails(placed, leg) and stands(ship.hull, stays, leg) {
+    prove not is_on_roof(placed, placed.front(), stays, leg)
+    prove not is_on_roof(placed, placed.back(), stays, leg)
 
     // Anything above it would have been over a gap.
-    prove every upper in containers { not (sails(upper, leg) and misses_castings(upper, placed)) }
+    prove every upper in stays { not (sails(upper, leg) and misses_castings(upper, placed)) }
   }
 }
 
-fn in_every_slot(hull: Hull, extra: Extra) -> List<Container> {
+fn in_every_slot(hull: Hull, extra: Extra) -> List<Stay> {
   claim result.all_distinct(placed => placed.front())
   claim every placed in result { placed == extra.at(placed.bay, placed.row, placed.tier) }
   claim every bay: Bay {
@@ -131,7 +122,7 @@ fn in_every_slot(hull: Hull, extra: Extra) -> List<Container> {
     }
   }
 
-  var found = List<Container>()
+  var found = List<Stay>()
   for place, tiers in hull.stacks {
     invariant every placed in found { not _rest.has(placed.front().place()) }
     invariant every bay: Bay {
@@ -161,7 +152,7 @@ fn can_take(
   holders: Holders,
   fronts: LongFronts,
   loads: Loads,
-  placed: Container,
+  placed: Stay,
   slot: Slot,
 ) -> Bool {
   if holders.has(slot) or placement.footing(ship.hull, holders, slot) is not :firm { return false }
@@ -175,23 +166,23 @@ pub data Vacancy is Json { bay: Bay, row: Row, tier: Tier, extra_moves: Size }
 
 spec fn Vacancy.position(self) -> (Bay, Row, Tier) { (@bay, @row, @tier) }
 
-spec fn Vacancy.filled_by(self, extra: Extra) -> Container { extra.at(@bay, @row, @tier) }
+spec fn Vacancy.filled_by(self, extra: Extra) -> Stay { extra.at(@bay, @row, @tier) }
 
-spec fn Vacancy.is_counted_to(self, port: Int, placed: Container, containers: [Container]) -> Bool {
+spec fn Vacancy.is_counted_to(self, port: Int, placed: Stay, stays: [Stay]) -> Bool {
   @position() == (placed.bay, placed.row, placed.tier)
-    and @extra_moves == times_moved(placed, containers, port)
+    and @extra_moves == times_moved(placed, stays, port)
 }
 
 // The legal slots, with those that add the fewest moves first. `containers` have to be an accepted
 // plan's. Nothing is then above a free slot, so the only moves that it adds are its own.
-pub fn find(ship: Ship, containers: [Container], extra: Extra) -> List<Vacancy> {
+pub fn find(ship: Ship, stays: [Stay], extra: Extra) -> List<Vacancy> {
   // Each legal slot is listed once, and no other.
-  claim every vacancy in result { may_add(ship, containers, vacancy.filled_by(extra)) }
+  claim every vacancy in result { may_add(ship, stays, vacancy.filled_by(extra)) }
   claim result.all_distinct(vacancy => vacancy.position())
   claim every bay: Bay {
     every row: Row {
       every tier: Tier {
-        if may_add(ship, containers, extra.at(bay, row, tier)) {
+        if may_add(ship, stays, extra.at(bay, row, tier)) {
           any vacancy in result { vacancy.position() == (bay, row, tier) }
         }
       }
@@ -206,31 +197,31 @@ pub fn find(ship: Ship, containers: [Container], extra: Extra) -> List<Vacancy> 
   }
 
   claim every vacancy in result {
-    vacancy.extra_moves == times_moved(vacancy.filled_by(extra), containers, extra.discharge)
+    vacancy.extra_moves == times_moved(vacancy.filled_by(extra), stays, extra.discharge)
   }
 
   // In an accepted plan, a slot's cost is just what taking it adds to the report's total.
-  claim if every leg: Int { stands(ship.hull, containers, leg) } {
+  claim if every leg: Int { stands(ship.hull, stays, leg) } {
     every vacancy in result {
-      adds_moves(vacancy.filled_by(extra), containers, vacancy.extra_moves)
+      adds_moves(vacancy.filled_by(extra), stays, vacancy.extra_moves)
     }
   } by {
     prove every vacancy in result {
-      adds_moves(vacancy.filled_by(extra), containers, vacancy.extra_moves)
+      adds_moves(vacancy.filled_by(extra), stays, vacancy.extra_moves)
     } by {
-      added_moves.are_its_own(ship, containers, vacancy.filled_by(extra))
+      added_moves.are_its_own(ship, stays, vacancy.filled_by(extra))
     }
   }
 
-  positions = legal_positions(ship, containers, extra)
+  positions = legal_positions(ship, stays, extra)
   var found =
     positions.map(it => Vacancy { bay: it.bay, row: it.row, tier: it.tier, extra_moves: 0 })
   for port in extra.load + 1..extra.discharge {
-    invariant every i, placed in positions { found[i].is_counted_to(port, placed, containers) }
+    invariant every i, placed in positions { found[i].is_counted_to(port, placed, stays) }
 
-    depths = moves.depths_at(containers, port)
+    depths = moves.depths_at(stays, port)
     for at, placed in positions {
-      prove moves.is_in_the_way(placed, port, depths) == is_extra_move(placed, containers, port)
+      prove moves.is_in_the_way(placed, port, depths) == is_extra_move(placed, stays, port)
       if moves.is_in_the_way(placed, port, depths) { found[at].extra_moves += 1 }
     }
   }

@@ -2,6 +2,7 @@ import random
 import ./model
 import ./samples { long, short, slot_at, small_ship }
 import ./ship { Separation }
+import ./voyage { Container, list_stays }
 import ./worlds
 
 const dry = Extra {
@@ -14,7 +15,7 @@ const dry = Extra {
 }
 
 // The bay and tier of each slot that's offered in the first row.
-fn offered(containers: [Container], extra: Extra, ship: Ship = small_ship()) -> List<(Int, Int)> {
+fn offered(containers: [Stay], extra: Extra, ship: Ship = small_ship()) -> List<(Int, Int)> {
   find(ship, containers, extra).filter(it => it.row == 1).map(it => (Int(it.bay), Int(it.tier)))
 }
 
@@ -35,13 +36,13 @@ test "a slot has to be free and supported on every leg of the trip, and no other
 }
 
 test "both stacks have to bear a long container" {
-  containers = [short("a", 1, 1), short("b", 2, 1), Container { ..short("c", 3, 1), kg: 45_000 }]
+  containers = [short("a", 1, 1), short("b", 2, 1), Stay { ..short("c", 3, 1), kg: 45_000 }]
   expect offered(containers, Extra { ..dry, length: :long }) == [(1, 2), (2, 2)]
   expect offered(containers, Extra { ..dry, length: :long, kg: 10_001 }) == [(1, 2)]
 }
 
 test "a stack that's overweight by half a kilogram doesn't take half a kilogram more" {
-  containers = [Container { ..long("a", 1, 1), kg: 100_001 }]
+  containers = [Stay { ..long("a", 1, 1), kg: 100_001 }]
   expect offered(containers, Extra { ..dry, length: :long, kg: 1 }) == [(3, 1)]
 }
 
@@ -54,7 +55,7 @@ test "a refrigerated container is offered only slots with power" {
 test "cargo is kept from what's loaded later, whichever way the table lists the pair" {
   (first, second) = each(("acid", "food"), ("food", "acid"))
   ship = small_ship([Separation { first, second, distance: 2 }])
-  food = Container { ..short("a", 4, 1, 1, 2), cargo: "food" }
+  food = Stay { ..short("a", 4, 1, 1, 2), cargo: "food" }
   expect offered([food], Extra { ..dry, cargo: "acid", length: :long }, ship) == [(1, 1)]
 }
 
@@ -93,5 +94,5 @@ test "the slots offered are those that add no violation, at the cost that's give
 
   Container { length, kg, is_reefer, cargo, load, discharge, .. } = sample
   extra = Extra { length, kg, is_reefer, cargo, load, discharge }
-  expect find(ship, containers, extra) == expected.sorted_by(it => it.extra_moves)
+  expect find(ship, list_stays(containers), extra) == expected.sorted_by(it => it.extra_moves)
 }

@@ -2,6 +2,7 @@
 // order of their calls, and leg n runs from port n to port n + 1.
 import json { Json }
 import ./ship { Bay, Cargo, Kg, Name, Row, Slot, Tier }
+import ./trip_terms { stays_of }
 
 pub const max_ports = 40
 pub const max_containers = 50_000
@@ -11,8 +12,7 @@ pub type PortNumber = Int where 0 <= it < max_ports
 pub type Length = short | long
 pub Length is Json
 
-// A container keeps one position from where it's loaded to where it's discharged. A long one takes
-// `bay` and the next.
+// A long container takes `bay` and the next.
 pub data Container {
   id: Name,
   length: Length,
@@ -26,15 +26,39 @@ pub data Container {
   discharge: PortNumber,
 } where load < discharge
 
-pub fn Container.last_bay(self) -> Int {
+// A container's time in one position, from the port where it's put there to the one where it's
+// taken out. The checks go by these.
+pub data Stay {
+  id: Name,
+  length: Length,
+  bay: Bay,
+  row: Row,
+  tier: Tier,
+  kg: Kg,
+  is_reefer: Bool,
+  cargo: Cargo?,
+  load: PortNumber,
+  discharge: PortNumber,
+} where load < discharge
+
+pub fn Stay.last_bay(self) -> Int {
   if @length is :long { @bay + 1 } else { @bay }
 }
 
 // The container's two ends, which are the same slot if it's short.
-pub fn Container.front(self) -> Slot { Slot { bay: @bay, row: @row, tier: @tier } }
-pub fn Container.back(self) -> Slot { Slot { bay: @last_bay(), row: @row, tier: @tier } }
+pub fn Stay.front(self) -> Slot { Slot { bay: @bay, row: @row, tier: @tier } }
+pub fn Stay.back(self) -> Slot { Slot { bay: @last_bay(), row: @row, tier: @tier } }
 
-pub fn Container.is_aboard(self, leg: Int) -> Bool { @load <= leg < @discharge }
+pub fn Stay.is_aboard(self, leg: Int) -> Bool { @load <= leg < @discharge }
+
+pub fn list_stays(containers: [Container]) -> List<Stay> {
+  claim result == stays_of(containers)
+
+  containers.map(container => {
+    Container { id, length, bay, row, tier, kg, is_reefer, cargo, load, discharge } = container
+    Stay { id, length, bay, row, tier, kg, is_reefer, cargo, load, discharge }
+  })
+}
 
 pub data Voyage { ports: List<Name>, containers: List<Container> }
   where 2 <= ports.size <= max_ports

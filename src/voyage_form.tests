@@ -1,4 +1,5 @@
 import error
+import ./voyage { list_stays }
 
 const box = ContainerForm {
   id: "a",
@@ -21,8 +22,8 @@ fn bad_field(take calls: List<Name>, take containers: List<ContainerForm> = []) 
 
 test "a container is aboard from its load port until its discharge port" {
   form = VoyageForm { ports, containers: [box, ContainerForm { ..box, id: "b", from: "Kiel" }] }
-  legs =
-    form.to_voyage().containers.map(container => [0, 1, 2].filter(leg => container.is_aboard(leg)))
+  legs = list_stays(form.to_voyage().containers)
+    .map(stay => [0, 1, 2].filter(leg => stay.is_aboard(leg)))
   expect legs == [[0, 1], [1]]
 }
 

@@ -1,7 +1,7 @@
 import ./samples { long, short, small_ship }
 import ./ship { Kg }
 
-fn weighing(kg: Kg, container: Container) -> Container { Container { ..container, kg } }
+fn weighing(kg: Kg, container: Stay) -> Stay { Stay { ..container, kg } }
 
 fn overweight(bay: Int, kg: Int) -> Violation {
   :overweight(Overweight { stack: Place { bay, row: 1 }, kg, max_kg: 50_000 })

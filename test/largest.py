@@ -1,41 +1,11 @@
 #!/usr/bin/env python3
 """Sends the built server the largest ship and voyages that it allows, and kills it in between."""
-import json
-import os
-import subprocess
-import time
-import urllib.error
-import urllib.request
+from client import call, log_in, start
 
 BAYS, ROWS, TIERS, CONTAINERS = 99, 40, 40, 50_000
 PORTS = [f"port {n}".ljust(64, ".") for n in range(40)]
 CARGOES = [f"type-{n}".ljust(32, "_") for n in range(500)]
 PLAN = "/ships/giant/plans/full"
-token = None
-
-
-def start():
-    settings = dict(os.environ, OFFICE_NAME="office", OFFICE_PASSWORD="a long password")
-    server = subprocess.Popen([os.environ["PROGRAM"]], env=settings, stdout=subprocess.PIPE)
-    assert server.stdout.readline(), "the server didn't start"
-    return server
-
-
-def call(method, path, body=None, status=200):
-    headers = {"Content-Type": "application/json"}
-    if token:
-        headers["Authorization"] = f"Bearer {token}"
-    data = None if body is None else json.dumps(body).encode()
-    request = urllib.request.Request(os.environ["URL"] + path, data, headers, method=method)
-    began = time.monotonic()
-    try:
-        reply = urllib.request.urlopen(request, timeout=60)
-    except urllib.error.HTTPError as refusal:
-        reply = refusal
-    text = reply.read()
-    print(f"{method} {path}: {reply.status}, {len(text)} bytes, {time.monotonic() - began:.2f} s")
-    assert reply.status == status, text[:500]
-    return json.loads(text) if text else None
 
 
 def box(number, bay, row, tier, load=0, discharge=39, **more):
@@ -68,7 +38,7 @@ full.append(box(CONTAINERS, 1, 1, 1, load=20))
 
 server = start()
 try:
-    token = call("POST", "/login", {"name": "office", "password": "a long password"})["token"]
+    log_in()
     call("PUT", "/ships/giant", ship, 201)
     report = call("PUT", PLAN, voyage(full), 201)
     assert report["is_legal"] and report["extra_moves"] == report["ports"][20]["extra_moves"] == 25

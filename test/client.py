@@ -1,0 +1,38 @@
+"""Starts the built server and calls it, for the scripts beside this file."""
+import json
+import os
+import subprocess
+import time
+import urllib.error
+import urllib.request
+
+token = None
+
+
+def start():
+    settings = dict(os.environ, OFFICE_NAME="office", OFFICE_PASSWORD="a long password")
+    server = subprocess.Popen([os.environ["PROGRAM"]], env=settings, stdout=subprocess.PIPE)
+    assert server.stdout.readline(), "the server didn't start"
+    return server
+
+
+def call(method, path, body=None, status=200):
+    headers = {"Content-Type": "application/json"}
+    if token:
+        headers["Authorization"] = f"Bearer {token}"
+    data = None if body is None else json.dumps(body).encode()
+    request = urllib.request.Request(os.environ["URL"] + path, data, headers, method=method)
+    began = time.monotonic()
+    try:
+        reply = urllib.request.urlopen(request, timeout=60)
+    except urllib.error.HTTPError as refusal:
+        reply = refusal
+    text = reply.read()
+    print(f"{method} {path}: {reply.status}, {len(text)} bytes, {time.monotonic() - began:.2f} s")
+    assert reply.status == status, text[:500]
+    return json.loads(text) if text else None
+
+
+def log_in():
+    global token
+    token = call("POST", "/login", {"name": "office", "password": "a long password"})["token"]

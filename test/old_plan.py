@@ -1,0 +1,31 @@
+#!/usr/bin/env python3
+"""Starts the built server on a data folder that was saved before there were restows."""
+import os
+import pathlib
+import shutil
+
+from client import call, log_in, start
+
+PLAN = "/ships/ada/plans/v1"
+
+
+def box(name, tier, load, discharge):
+    return {"id": name, "length": "short", "bay": 1, "row": 1, "tier": tier, "kg": 10_000,
+            "reefer": False, "from": load, "to": discharge}
+
+
+os.environ["DATA"] = "data"
+shutil.unpack_archive(pathlib.Path(__file__).with_name("before_restows.tar.xz"), "data")
+server = start()
+try:
+    log_in()
+    assert call("GET", PLAN) == {
+        "ports": ["Oslo", "Kiel", "Riga"],
+        "containers": [box("A", 1, "Oslo", "Kiel"), box("B", 2, "Oslo", "Riga"),
+                       box("C", 1, "Kiel", "Riga")],
+    }
+    report = call("GET", PLAN + "/report")
+    assert report["is_legal"]
+    assert report["ports"][1] == {"port": "Kiel", "extra_moves": 1, "moved": ["B"]}
+finally:
+    server.kill()

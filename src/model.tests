@@ -1,7 +1,7 @@
 // A slow model of the checks, written from the spec. It looks at one slot at a time, and calls none
 // of the code that it's compared with.
 import ./ship { Place, Ship, Slot }
-import ./voyage { Container }
+import ./voyage { Container, Restow }
 
 fn slots_of(container: Container) -> List<Slot> {
   count = if container.length is :long { 2 } else { 1 }
@@ -12,8 +12,17 @@ fn slots_of(container: Container) -> List<Slot> {
   })
 }
 
+// The containers that are aboard, each moved to where its restows so far have left it.
 fn on_leg(containers: [Container], leg: Int) -> List<Container> {
-  containers.filter(it => it.load <= leg and it.discharge > leg)
+  var aboard = containers.filter(it => it.load <= leg and it.discharge > leg)
+  for edit container in aboard {
+    for restow in replace(edit container.restows, []) {
+      Restow { port, bay, row, tier } = restow
+      if port <= leg { container = Container { ..container, bay, row, tier } }
+    }
+  }
+
+  aboard
 }
 
 fn count_in(slot: Slot, aboard: [Container]) -> Int { aboard.count(it => slots_of(it).has(slot)) }
@@ -117,11 +126,16 @@ fn too_close(ship: Ship, a: Container, b: Container) -> Text? {
   }
 }
 
+pub fn restowed(containers: [Container], port: Int) -> List<Text> {
+  containers.filter(it => it.restows.map(restow => Int(restow.port)).has(port)).map(it => it.id)
+}
+
 // The boxes that the crane sets aside at a port. To reach a box, it first clears all that's over
 // it.
 pub fn set_aside(containers: [Container], port: Int) -> List<Text> {
   arrived = on_leg(containers, port - 1)
-  var to_lift = arrived.filter(it => it.discharge == port), moved = List<Text>()
+  var moved = restowed(containers, port)
+  var to_lift = arrived.filter(it => it.discharge == port or moved.has(it.id))
   while to_lift.pop() is some(lifted) {
     for other in arrived {
       is_over = slots_of(lifted)

@@ -1,5 +1,5 @@
-// Extra moves: boxes that stay aboard at a port, but have to be lifted off and put back so that the
-// crane can reach others.
+// Extra moves: boxes that stay aboard at a port, but are lifted off and put back, either to restow
+// them or so that the crane can reach others.
 import ./ship { Name, Place }
 import ./terms { is_extra_move, is_in_stack, is_lifted, moves_at, share_a_stack }
 import ./voyage { Stay, PortNumber }
@@ -29,7 +29,7 @@ spec fn reaches(depths: Depths, stay: Stay) -> Bool {
     and back <= stay.tier
 }
 
-// Whether the container stays aboard at this port, above a box that's lifted there.
+// Whether the container keeps its position at this port, above a box that's lifted there.
 pub fn is_in_the_way(stay: Stay, port: PortNumber, depths: Depths) -> Bool {
   stay.load < port < stay.discharge
     and ((depths.get(stay.front().place()) is some(tier) and tier < stay.tier)
@@ -64,7 +64,11 @@ pub fn depths_at(stays: [Stay], port: PortNumber) -> Depths {
   depths
 }
 
-// The ids of the boxes that are moved at this port only to reach others.
+fn is_moved(stay: Stay, port: PortNumber, depths: Depths) -> Bool {
+  (stay.ends_in_restow and stay.discharge == port) or is_in_the_way(stay, port, depths)
+}
+
+// The ids of the boxes that are restowed at this port, or moved only to reach others.
 pub fn extra_at(stays: [Stay], port: PortNumber) -> List<Name> {
   // Each counts once, however many it blocks.
   claim result == stays.filter(stay => is_extra_move(stay, stays, port)).map(stay => stay.id)
@@ -73,10 +77,10 @@ pub fn extra_at(stays: [Stay], port: PortNumber) -> List<Name> {
 
   depths = depths_at(stays, port)
   prove every stay in stays {
-    is_in_the_way(stay, port, depths) == is_extra_move(stay, stays, port)
+    is_moved(stay, port, depths) == is_extra_move(stay, stays, port)
   }
 
-  stays.filter(stay => is_in_the_way(stay, port, depths)).map(stay => stay.id)
+  stays.filter(stay => is_moved(stay, port, depths)).map(stay => stay.id)
 }
 
 // The crane is never stuck: whatever is over a box that's discharged either leaves too, or is

@@ -25,7 +25,7 @@ pub data LegReport {
   is_complete: Bool,  // false if the leg has more violations than are listed
 }
 
-pub data PortReport { port: Name, extra_moves: Size, moved: List<Name> }
+pub data PortReport { port: Name, extra_moves: Size, moved: List<Name>, restowed: List<Name> }
 
 pub data Report is Json {
   is_acceptable: Bool,  // whether it can be saved as a plan
@@ -137,7 +137,8 @@ pub fn on(ship: Ship, voyage: Voyage) -> Report {
 
   ports = List.filled_by(voyage.ports.size, port => {
     moved = moves.extra_at(stays, port)
-    PortReport { port: voyage.ports[port], extra_moves: moved.size, moved }
+    restowed = voyage.containers.filter(it => it.is_restowed_at(port)).map(it => it.id)
+    PortReport { port: voyage.ports[port], extra_moves: moved.size, moved, restowed }
   })
 
   extra_moves = ports.sum(call => call.extra_moves)

@@ -1,7 +1,8 @@
 import random
 import ./model
-import ./samples { long, short, small_ship, voyage_of }
+import ./samples { container_of, long, short, small_ship, voyage_of, voyage_with }
 import ./ship { Separation }
+import ./violation { TooClose }
 import ./worlds
 
 test "a violation is reported on the legs that have it" {
@@ -65,6 +66,22 @@ test "extra moves are listed at each port and added up, and aren't violations" {
   expect report.extra_moves == 2 and report.is_legal
 }
 
+test "a box that's restowed, and in the way of several, is one move" {
+  leaving = [short("a", 1, 1, 0, 1), short("b", 2, 1, 0, 1)].map(it => container_of(it))
+  report = on(small_ship(), voyage_with(leaving + [container_of(long("lid", 1, 2), [(1, 1, 1)])]))
+  expect report.ports[1]
+    == PortReport { port: "B", extra_moves: 1, moved: ["lid"], restowed: ["lid"] }
+  expect report.extra_moves == 1 and report.is_legal
+}
+
+test "a pair that stays too close through a restow is listed once on each leg, as it then is" {
+  ship = small_ship([Separation { first: "acid", second: "acid", distance: 3 }])
+  a = container_of(Stay { ..short("a", 1, 1, 0, 3), cargo: "acid" })
+  b = container_of(Stay { ..short("b", 2, 1, 0, 3), cargo: "acid" }, [(1, 3, 1), (2, 4, 1)])
+  expect on(ship, voyage_with([a, b])).legs.map(leg => leg.violations)
+    is [[:too_close(TooClose { distance: 1, .. })], [:too_close(TooClose { distance: 2, .. })], []]
+}
+
 fn as_model_line(violation: Violation) -> Text {
   match violation {
     :no_such_slot(it) => "no_such_slot {it.container} {it.slot}"
@@ -88,6 +105,7 @@ fn compare_with_model(seed: u32) {
 
   for port, found in report.ports {
     expect found.moved.sorted() == model.set_aside(containers, port)
+    expect found.restowed == model.restowed(containers, port)
   }
 
   legs = List.filled_by(report.legs.size, leg => leg)

@@ -1,6 +1,6 @@
 // Small ships and containers for tests.
 import ./ship { Bay, Hull, Kg, Name, Place, Separation, Ship, Slot, Tier, Tiers }
-import ./voyage { Container, PortNumber, Stay, Voyage }
+import ./voyage { Container, PortNumber, Restow, Stay, Voyage }
 
 // Four bays of two rows, with four tiers each. A stack bears 50 tonnes.
 pub fn small_ship(take separations: List<Separation> = [], outlets: [Slot] = []) -> Ship {
@@ -50,12 +50,15 @@ pub fn long(
 // A slot in the first row.
 pub fn slot_at(bay: Int, tier: Int) -> Slot { Slot { bay, row: 1, tier } }
 
-// The container whose whole trip is this stay.
-pub fn container_of(stay: Stay) -> Container {
-  Stay { id, length, bay, row, tier, kg, is_reefer, cargo, load, discharge } = stay
-  Container { id, length, bay, row, tier, kg, is_reefer, cargo, load, discharge }
+// The container that makes this stay's trip. Each restow has a port, a bay and a tier.
+pub fn container_of(stay: Stay, moves: [(PortNumber, Bay, Tier)] = []) -> Container {
+  restows = moves.map(it => Restow { port: it.0, bay: it.1, row: stay.row, tier: it.2 })
+  Stay { id, length, bay, row, tier, kg, is_reefer, cargo, load, discharge, .. } = stay
+  Container { id, length, bay, row, tier, kg, is_reefer, cargo, load, discharge, restows }
 }
 
-pub fn voyage_of(stays: [Stay]) -> Voyage {
-  Voyage { ports: ["A", "B", "C", "D"], containers: stays.map(container_of) }
+pub fn voyage_with(take containers: List<Container>) -> Voyage {
+  Voyage { ports: ["A", "B", "C", "D"], containers }
 }
+
+pub fn voyage_of(stays: [Stay]) -> Voyage { voyage_with(stays.map(stay => container_of(stay))) }

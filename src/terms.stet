@@ -136,8 +136,8 @@ pub spec fn share_a_stack(a: Stay, b: Stay) -> Bool {
       or (b.length is :long and b.bay + 1 == a.bay))
 }
 
-// The crane lifts a box that arrives at a port if it's discharged there, or if it's above another
-// that the crane lifts.
+// The crane lifts a box that arrives at a port if it's discharged or restowed there, either of
+// which ends its stay, or if it's above another that the crane lifts.
 pub spec fn is_lifted(stay: Stay, stays: [Stay], port: Int) -> Bool {
   decreases stay.tier
 
@@ -148,7 +148,7 @@ pub spec fn is_lifted(stay: Stay, stays: [Stay], port: Int) -> Bool {
 }
 
 pub spec fn is_extra_move(stay: Stay, stays: [Stay], port: Int) -> Bool {
-  is_lifted(stay, stays, port) and stay.discharge != port
+  is_lifted(stay, stays, port) and (stay.discharge != port or stay.ends_in_restow)
 }
 
 pub spec fn moves_at(stays: [Stay], port: Int) -> Int {

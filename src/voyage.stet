@@ -6,13 +6,18 @@ import ./trip_terms { stays_of }
 
 pub const max_ports = 40
 pub const max_containers = 50_000
+pub const max_restows = 10_000
 
 pub type PortNumber = Int where 0 <= it < max_ports
 
 pub type Length = short | long
 pub Length is Json
 
-// A long container takes `bay` and the next.
+// The container leaves `port` in this position.
+pub data Restow { port: PortNumber, bay: Bay, row: Row, tier: Tier }
+
+// A container is loaded into `bay`, `row` and `tier`, and keeps each position until its next restow
+// or its discharge. A long one takes its bay and the next.
 pub data Container {
   id: Name,
   length: Length,
@@ -24,7 +29,14 @@ pub data Container {
   cargo: Cargo?,
   load: PortNumber,
   discharge: PortNumber,
-} where load < discharge
+  restows: List<Restow> = [],
+}
+  where load < discharge and every at, restow in restows {
+    load < restow.port < discharge
+      and every earlier in 0..at { restows[earlier].port < restow.port }
+  }
+
+pub fn Container.is_restowed_at(self, port: Int) -> Bool { @restows.any(it => it.port == port) }
 
 // A container's time in one position, from the port where it's put there to the one where it's
 // taken out. The checks go by these.
@@ -39,6 +51,7 @@ pub data Stay {
   cargo: Cargo?,
   load: PortNumber,
   discharge: PortNumber,
+  ends_in_restow: Bool = false,  // whether it's put back aboard at `discharge`
 } where load < discharge
 
 pub fn Stay.last_bay(self) -> Int {
@@ -51,13 +64,30 @@ pub fn Stay.back(self) -> Slot { Slot { bay: @last_bay(), row: @row, tier: @tier
 
 pub fn Stay.is_aboard(self, leg: Int) -> Bool { @load <= leg < @discharge }
 
+// For a leg before the container's trip, this is its first stay, and for one after, its last.
+pub fn Container.stay_on(self, leg: Int) -> Stay {
+  Container { id, length, kg, is_reefer, cargo, .. } = self
+  var start = Restow { port: @load, bay: @bay, row: @row, tier: @tier }
+  if @restows.last_where(it => it.port <= leg) is some(restow) { start = restow }
+  Restow { port: load, bay, row, tier } = start
+
+  next = @restows.first_where(it => it.port > leg)
+  (discharge, ends_in_restow) = (next?.port else @discharge, next is not none)
+  Stay { id, length, bay, row, tier, kg, is_reefer, cargo, load, discharge, ends_in_restow }
+}
+
+fn Container.stays(self) -> List<Stay> {
+  List.filled_by(
+    @restows.size + 1,
+    n => @stay_on(if n == 0 { @load } else { @restows[n - 1].port }),
+  )
+}
+
+// These are in the layout's order, which a report keeps.
 pub fn list_stays(containers: [Container]) -> List<Stay> {
   claim result == stays_of(containers)
 
-  containers.map(container => {
-    Container { id, length, bay, row, tier, kg, is_reefer, cargo, load, discharge } = container
-    Stay { id, length, bay, row, tier, kg, is_reefer, cargo, load, discharge }
-  })
+  containers.flat_map(container => container.stays())
 }
 
 pub data Voyage { ports: List<Name>, containers: List<Container> }

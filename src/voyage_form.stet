@@ -3,7 +3,11 @@ import json { Json }
 import ./input { invalid }
 import ./ship { Bay, Cargo, Kg, Name, Row, Tier }
 import ./vacancies { Extra }
-import ./voyage { Container, Length, PortNumber, Voyage, max_containers, max_ports }
+import ./voyage {
+  Container, Length, PortNumber, Restow, Voyage, max_containers, max_ports, max_restows,
+}
+
+pub data RestowForm { port: Name, bay: Bay, row: Row, tier: Tier }
 
 pub data ContainerForm is Json {
   id: Name,
@@ -16,9 +20,21 @@ pub data ContainerForm is Json {
   cargo: Cargo? = none,
   from: Name,
   to: Name,
+  restows: List<RestowForm>? = none,  // optional, so that a reply can leave it out
+}
+
+fn ContainerForm.listed_restows(self) -> [RestowForm] {
+  if @restows is some(list) { list } else { [] }
 }
 
 pub data VoyageForm is Json { ports: List<Name>, containers: List<ContainerForm> }
+
+spec fn RestowForm.describes(self, restow: Restow, ports: [Name]) -> Bool {
+  ports.get(restow.port) == @port
+    and restow.bay == @bay
+    and restow.row == @row
+    and restow.tier == @tier
+}
 
 spec fn ContainerForm.describes(self, container: Container, ports: [Name]) -> Bool {
   container.id == @id
@@ -31,6 +47,8 @@ spec fn ContainerForm.describes(self, container: Container, ports: [Name]) -> Bo
     and container.cargo == @cargo
     and ports.get(container.load) == @from
     and ports.get(container.discharge) == @to
+    and container.restows.size == @listed_restows().size
+    and every at, form in @listed_restows() { form.describes(container.restows[at], ports) }
 }
 
 // The voyage has this form's ports and containers, in the same order, and no others.
@@ -46,12 +64,24 @@ spec fn calls_in_order(ports: [Name], from: Str, to: Str) -> Bool {
   }
 }
 
+// Each restow comes after the one before it, or after `from` if it's the first, and before `to`.
+spec fn are_on_the_way(restows: [RestowForm], ports: [Name], from: Str, to: Str) -> Bool {
+  every at, restow in restows {
+    calls_in_order(ports, if at == 0 { from } else { restows[at - 1].port }, restow.port)
+      and calls_in_order(ports, restow.port, to)
+  }
+}
+
 pub spec fn VoyageForm.makes_sense(self) -> Bool {
   2 <= @ports.size <= 40
     and @ports.all_distinct(name => name)
     and @containers.size <= 50_000
     and @containers.all_distinct(form => form.id)
-    and every form in @containers { calls_in_order(@ports, form.from, form.to) }
+    and @containers.sum(form => form.listed_restows().size) <= 10_000
+    and every form in @containers {
+      calls_in_order(@ports, form.from, form.to)
+        and are_on_the_way(form.listed_restows(), @ports, form.from, form.to)
+    }
 }
 
 pub fn VoyageForm.to_voyage(self) -> Voyage {
@@ -73,6 +103,10 @@ pub fn VoyageForm.to_voyage(self) -> Voyage {
     fail invalid("containers", "must have at most 50,000 containers")
   }
 
+  if @containers.sum(form => form.listed_restows().size) > max_restows {
+    fail invalid("containers", "must have at most 10,000 restows in all")
+  }
+
   var ids = Set<Text>(), containers = List<Container>()
   for at, form in @containers {
     invariant every i in 0..at { @containers[i].describes(containers[i], @ports) }
@@ -81,7 +115,7 @@ pub fn VoyageForm.to_voyage(self) -> Voyage {
       any i in 0..at { @containers[i].id == seen }
     }
 
-    ContainerForm { id, length, bay, row, tier, kg, reefer, cargo, from, to } = form
+    ContainerForm { id, length, bay, row, tier, kg, reefer, cargo, from, to, restows: _ } = form
     if ids.has(id) { fail invalid("containers[{at}].id", "repeats an id") }
     ids.add(id)
 
@@ -97,6 +131,7 @@ pub fn VoyageForm.to_voyage(self) -> Voyage {
       cargo,
       load,
       discharge,
+      restows: find_restows(form.listed_restows(), @ports, load, discharge, at),
     })
   }
 
@@ -128,13 +163,58 @@ fn find_trip(
   (load, discharge)
 }
 
+// The restows of the container whose index is `owner`, with their ports' numbers.
+fn find_restows(
+  forms: [RestowForm],
+  ports: [Name],
+  load: PortNumber,
+  discharge: PortNumber,
+  owner: Size,
+) -> List<Restow> {
+  require load < discharge < ports.size
+  claim if succeeds {
+    result.size == forms.size and every at, restow in result {
+      forms[at].describes(restow, ports)
+        and load < restow.port < discharge
+        and every earlier in 0..at { result[earlier].port < restow.port }
+    }
+  }
+
+  claim if ports.all_distinct(name => name) {
+    succeeds == are_on_the_way(forms, ports, ports[load], ports[discharge])
+  }
+
+  var restows = List<Restow>()
+  for at, form in forms {
+    field = "containers[{owner}].restows[{at}].port"
+    port = ports.find_where(name => name == form.port)
+      else fail invalid(field, "isn't a port of this voyage")
+    if port <= (restows.last()?.port else load) or port >= discharge {
+      fail invalid(field, "must be after `from` and any previous restow, and before `to`")
+    }
+
+    restows.push(Restow { port, bay: form.bay, row: form.row, tier: form.tier })
+  }
+
+  restows
+}
+
 pub fn VoyageForm.of(voyage: Voyage) -> VoyageForm {
   claim result.describes(voyage)
 
   containers = voyage.containers.map(container => {
-    Container { id, length, bay, row, tier, kg, is_reefer, cargo, load, discharge } = container
+    Container { id, length, bay, row, tier, kg, is_reefer, cargo, load, discharge, restows: _ } =
+      container
     (from, to) = (voyage.ports[load], voyage.ports[discharge])
-    ContainerForm { id, length, bay, row, tier, kg, reefer: is_reefer, cargo, from, to }
+    listed = container.restows.map(it => RestowForm {
+      port: voyage.ports[it.port],
+      bay: it.bay,
+      row: it.row,
+      tier: it.tier,
+    })
+
+    restows = if listed.is_empty() { none } else { some(listed) }
+    ContainerForm { id, length, bay, row, tier, kg, reefer: is_reefer, cargo, from, to, restows }
   })
 
   VoyageForm { ports: voyage.ports, containers }

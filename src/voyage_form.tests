@@ -58,3 +58,30 @@ test "a container needs its own id, and a trip that goes forward between the voy
 test "a voyage has at most 50,000 containers" {
   expect bad_field(ports, List.filled(50_001, box)) == "containers"
 }
+
+fn restowed_at(calls: [Name]) -> ContainerForm {
+  ContainerForm { ..box, restows: calls.map(port => RestowForm { port, bay: 4, row: 5, tier: 6 }) }
+}
+
+test "restows read back as they were sent, and an empty list is left out" {
+  form = VoyageForm { ports, containers: [restowed_at(["Kiel"])] }
+  expect VoyageForm.of(form.to_voyage()) == form
+  expect VoyageForm.of(VoyageForm { ports, containers: [restowed_at([])] }.to_voyage()).containers
+    == [box]
+}
+
+test "restows are in the order of their ports, within the container's own trip" {
+  calls: List<Name> = ["Hull", "Oslo", "Kiel", "Gdynia", "Riga", "Turku"]
+  expect bad_field(calls, [restowed_at(["Kiel", "Gdynia"])]) is none
+  expect bad_field(calls, [restowed_at(["Gdynia", "Kiel"])]) == "containers[0].restows[1].port"
+  outside: Name = each("Hull", "Oslo", "Riga", "Turku")
+  expect bad_field(calls, [ContainerForm { ..box, id: "b" }, restowed_at([outside])])
+    == "containers[1].restows[0].port"
+}
+
+test "a voyage has at most 10,000 restows" {
+  calls: List<Name> = ["Oslo", "Kiel", "Gdynia", "Riga"]
+  full = List.filled_by(5_000, i => ContainerForm { ..restowed_at(["Kiel", "Gdynia"]), id: "{i}" })
+  expect bad_field(calls, full) is none
+  expect bad_field(calls, full + [restowed_at(["Kiel"])]) == "containers"
+}

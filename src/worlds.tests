@@ -3,14 +3,15 @@
 import random { Rng }
 import ./model
 import ./ship { Cargo, Hull, Kg, Place, Separation, Ship, Slot, Tiers }
-import ./voyage { Container, Voyage }
+import ./voyage { Container, Restow, Voyage }
 
 pub data World {
   bays: List<Int>,
   rows: List<Int>,
   tiers: List<Int>,
   port_count: Size,
-  busy_ports: List<Int>,  // where containers are loaded and discharged
+  busy_ports: List<Int>,  // where containers are loaded, restowed and discharged
+  restow_chance: F64,
 }
 
 pub fn random_world(edit rng: Rng) -> World {
@@ -23,6 +24,7 @@ pub fn random_world(edit rng: Rng) -> World {
     tiers: List.filled_by(4, i => lowest_tier + i),
     port_count,
     busy_ports: a_few_of(edit rng, 0, port_count - 1, min(port_count, rng.between(4, 5))),
+    restow_chance: [0.0, 0.2, 0.7][rng.below(3)],
   }
 }
 
@@ -91,11 +93,25 @@ pub fn World.random_container(self, edit rng: Rng, number: Int) -> Container {
   }
 }
 
+// A random container, which may be restowed at each busy port on its way.
+fn World.random_trip(self, edit rng: Rng, number: Int) -> Container {
+  container = @random_container(edit rng, number)
+  var restows = List<Restow>(), bay = container.bay, row = container.row
+  for port in @busy_ports.filter(it => container.load < it < container.discharge) {
+    if not rng.chance(@restow_chance) { continue }
+    if rng.chance(0.5) { bay = one_of(edit rng, @bays) }
+    if rng.chance(0.5) { row = one_of(edit rng, @rows) }
+    restows.push(Restow { port, bay, row, tier: one_of(edit rng, @tiers) })
+  }
+
+  Container { ..container, restows }
+}
+
 // Random containers, of which only those that can stand are kept.
 pub fn World.random_plan(self, edit rng: Rng, ship: Ship) -> List<Container> {
   var containers = List<Container>()
   for number in 0..rng.below(200) {
-    containers.push(@random_container(edit rng, number))
+    containers.push(@random_trip(edit rng, number))
     if not @busy_ports.all(leg => model.stands_on(ship, containers, leg)) { _ = containers.pop() }
   }
 
@@ -109,9 +125,7 @@ pub fn random_layout(seed: u32) -> (Ship, Voyage) {
   world = random_world(edit rng)
   ship = world.random_ship(edit rng)
   var containers = world.random_plan(edit rng, ship)
-  for number in 0..rng.below(4) {
-    containers.push(world.random_container(edit rng, 1_000 + number))
-  }
+  for number in 0..rng.below(4) { containers.push(world.random_trip(edit rng, 1_000 + number)) }
 
   rng.shuffle(edit containers)
   (ship, Voyage { ports: List.filled_by(world.port_count, i => "port {i}"), containers })
@@ -149,4 +163,6 @@ test "the random layouts reach the ends of each range" {
   }
 
   expect containers.any(it => it.discharge == 39)
+  expect containers.any(it => it.restows.size == 3)
+  for port in [1, 38] { expect containers.any(it => it.is_restowed_at(port)) }
 }

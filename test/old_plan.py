@@ -26,6 +26,6 @@ try:
     }
     report = call("GET", PLAN + "/report")
     assert report["is_legal"]
-    assert report["ports"][1] == {"port": "Kiel", "extra_moves": 1, "moved": ["B"]}
+    assert report["ports"][1] == {"port": "Kiel", "extra_moves": 1, "moved": ["B"], "restowed": []}
 finally:
     server.kill()

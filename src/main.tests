@@ -8,7 +8,7 @@ import ./report
 import ./ship { Bay, Name, Tier }
 import ./ship_form { ShipForm }
 import ./vacancies { Vacancy }
-import ./voyage_form { ContainerForm, VoyageForm }
+import ./voyage_form { ContainerForm, RestowForm, VoyageForm }
 import ./worlds
 
 fn with_server(scene: fn()) {
@@ -387,11 +387,13 @@ fn set_up_planner(name: Str) -> Customer {
   }
 
   acid = layout([ContainerForm { ..box("acid", 2, 1), length: :long, cargo: "acid" }])
-  for body in [two_high(), acid] {
+  shifted = layout([restowed(box("shifted", 1, 1), [("Kiel", 2, 1)])])
+  for body in [two_high(), acid, shifted] {
     expect planner.post("/ships/{name}/check", body).status() == 200
   }
 
   expect planner.put("/ships/{name}/plans/{name}-acid", acid).status() == 201
+  expect planner.put("/ships/{name}/plans/{name}-shifted", shifted).status() == 201
   expect planner.put("/ships/{name}/plans/{name}-plan", two_high()).status() == 201
   expect planner.post("/ships/{name}/plans/{name}-plan/slots", extra_box).status() == 200
   Customer {
@@ -746,5 +748,146 @@ test "whoever uses the old password while the office sets a new one is left with
 
     expect try_log_in("ann", "known to a thief").status() == 401
     expect try_log_in("ann", "given by the office").status() == 200
+  })
+}
+
+// Runs a scene in which the ship "cora" is like ada, but has four bays, and keeps acid from acid
+// too.
+fn with_cora(scene: fn(TestClient)) {
+  cora = ada
+    .replace(`],"separations":[`, `,{"bay":4,"row":1,"top_tier":3,"max_kg":50000}],"separations":[`)
+    .replace(`"distance":2}`, `"distance":2},{"first":"acid","second":"acid","distance":2}`)
+  with_fleet((office, ann) => {
+    expect office.put("/ships/cora", cora).status() == 201
+    scene(ann)
+  })
+}
+
+const cora_plan = "/ships/cora/plans/v1"
+
+// Each restow has a port, and a bay and a tier in the first row.
+fn restowed(form: ContainerForm, moves: [(Name, Bay, Tier)]) -> ContainerForm {
+  restows = moves.map(((port, bay, tier)) => RestowForm { port, bay, row: 1, tier })
+  ContainerForm { ..form, restows }
+}
+
+fn to_kiel(form: ContainerForm) -> ContainerForm { ContainerForm { ..form, to: "Kiel" } }
+fn from_kiel(form: ContainerForm) -> ContainerForm { ContainerForm { ..form, from: "Kiel" } }
+
+test "an overstow is saved once the upper box is restowed, and is shown that way" with scenarios {
+  with_cora(ann => {
+    (a, b) = (to_kiel(box("A", 1, 1)), box("B", 1, 2))
+    expect ann.put(cora_plan, layout([a, b])).status() == 422
+
+    reply = ann.put(cora_plan, layout([a, restowed(b, [("Kiel", 1, 1)])]))
+    expect reply.status() == 201 and reply.json_at("is_legal") == "true"
+    expect reply.int_at("extra_moves") == 1
+    expect reply.json_at("ports")
+      == `[{"port":"Oslo","extra_moves":0,"moved":[],"restowed":[]},`
+        + `{"port":"Kiel","extra_moves":1,"moved":["B"],"restowed":["B"]},`
+        + `{"port":"Riga","extra_moves":0,"moved":[],"restowed":[]}]`
+
+    kill()
+    start([])
+    shown = ann.get(cora_plan)
+    expect not shown.json_at("containers.0").contains("restows")
+    expect shown.json_at("containers.1.restows") == `[{"port":"Kiel","bay":1,"row":1,"tier":1}]`
+  })
+}
+
+test "restowing a box lifts what's on it, which then needs other support" with scenarios {
+  with_cora(ann => {
+    boxes = [restowed(box("A", 1, 1), [("Kiel", 3, 1)]), box("B", 2, 1), long_box("L", 1, 2)]
+    reply = ann.put(cora_plan, layout(boxes + [from_kiel(box("C", 1, 1))]))
+    expect reply.json_at("is_legal") == "true" and reply.int_at("extra_moves") == 2
+    expect reply.json_at("ports.1.moved") == `["A","L"]`
+    expect reply.json_at("ports.1.restowed") == `["A"]`
+
+    refusal = ann.put(cora_plan, layout(boxes))
+    expect refusal.status() == 422 and refusal.json_at("report.legs.0.violations") == "[]"
+    expect refusal.json_at("report.legs.1.violations") == "[{fault("unsupported", "L", 1, 2)}]"
+  })
+}
+
+test "power, separation, roofs and weight go by a restowed box's new position" with scenarios {
+  with_cora(ann => {
+    acid = ContainerForm { ..long_box("L", 1, 1), reefer: true, cargo: "acid" }
+    food = ContainerForm { ..box("F", 4, 1), cargo: "food" }
+    too_close = `{"kind":"too_close","container":"L","other":"F","distance":1,"required":2}`
+    heavy = ContainerForm { ..box("H", 1, 1), kg: 46_000 }
+    overweight = `{"kind":"overweight","stack":{"bay":3,"row":1},"kg":51000,"max_kg":50000}`
+    for (boxes, violations) in [
+      ([restowed(acid, [("Kiel", 2, 1)]), food], "[{fault("no_power", "L", 2, 1)},{too_close}]"),
+      (
+        [restowed(heavy, [("Kiel", 3, 2)]), long_box("M", 3, 1)],
+        "[{fault("on_roof", "H", 3, 2)},{overweight}]",
+      ),
+    ] {
+      reply = ann.put("/ships/cora/plans/{boxes[0].id}", layout(boxes))
+      expect reply.status() == 201 and reply.int_at("extra_moves") == 1
+      expect reply.json_at("legs.0.violations") == "[]"
+      expect reply.json_at("legs.1.violations") == violations
+    }
+  })
+}
+
+test "two boxes may swap, and an extra one's slots go by their positions and lifts" with scenarios {
+  with_cora(ann => {
+    a = restowed(box("A", 1, 1), [("Kiel", 2, 1)])
+    reply = ann.put(cora_plan, layout([a, restowed(box("B", 2, 1), [("Kiel", 1, 1)])]))
+    expect reply.json_at("is_legal") == "true" and reply.int_at("extra_moves") == 2
+
+    path = "{cora_plan}/slots"
+    expect json.decode<List<Vacancy>>(ann.post(path, extra_box).json_at("slots")) == [
+      Vacancy { bay: 3, row: 1, tier: 1, extra_moves: 0 },
+      Vacancy { bay: 4, row: 1, tier: 1, extra_moves: 0 },
+      Vacancy { bay: 1, row: 1, tier: 2, extra_moves: 1 },
+      Vacancy { bay: 2, row: 1, tier: 2, extra_moves: 1 },
+    ]
+
+    expect ann.put(cora_plan, layout([a])).status() == 200
+    expect ann.post(path, extra_box).json_at("slots") == free_slots([(3, 1), (4, 1)])
+    expect ann.post(path, extra_box.replace("Oslo", "Kiel")).json_at("slots")
+      == free_slots([(1, 1), (2, 2), (3, 1), (4, 1)])
+
+    refusal = ann.post(path, extra_box.replace(`"kg"`, `"restows":[],"kg"`))
+    expect refusal.status() == 400 and refusal.text_at("field") == "restows"
+  })
+}
+
+fn lone_box(moves: [(Name, Bay, Tier)]) -> Text { layout([restowed(box("A", 1, 1), moves)]) }
+
+test "a bad restow is refused, with the field at fault" with scenarios {
+  with_cora(ann => {
+    for (body, field) in [
+      (lone_box([("Oslo", 1, 1)]), "[0].port"),
+      (lone_box([("Riga", 1, 1)]), "[0].port"),
+      (lone_box([("Paris", 1, 1)]), "[0].port"),
+      (lone_box([("Kiel", 2, 1), ("Kiel", 3, 1)]), "[1].port"),
+      (lone_box([("Kiel", 1, 40)]).replace(":40", ":41"), "[0].tier"),
+    ] {
+      reply = ann.put(cora_plan, body)
+      expect reply.status() == 400 and reply.text_at("field") == "containers[0].restows{field}"
+    }
+  })
+}
+
+test "a restow has to be within the ship, but may change nothing" with scenarios {
+  with_cora(ann => {
+    refusal = ann.put(cora_plan, lone_box([("Kiel", 5, 1)]))
+    expect refusal.status() == 422 and refusal.json_at("report.legs.0.violations") == "[]"
+    expect refusal.json_at("report.legs.1.violations") == "[{fault("no_such_slot", "A", 5, 1)}]"
+
+    in_place = ann.put(cora_plan, lone_box([("Kiel", 1, 1)]))
+    expect in_place.json_at("is_legal") == "true" and in_place.int_at("extra_moves") == 1
+  })
+}
+
+test "restows that are empty or null are the same as none" with scenarios {
+  with_cora(ann => {
+    plain = layout([box("A", 1, 1)])
+    report = ann.post("/ships/cora/check", plain).body
+    expect ann.put(cora_plan, lone_box([]).replace("[]", each("[]", "null"))).body == report
+    expect ann.get(cora_plan).body == plain
   })
 }

@@ -1,7 +1,7 @@
 // A slow model of the checks, written from the spec. It looks at one slot at a time, and calls none
 // of the code that it's compared with.
 import ./ship { Place, Ship, Slot }
-import ./voyage { Container, Restow }
+import ./voyage { Container, Restow, Voyage }
 
 fn slots_of(container: Container) -> List<Slot> {
   count = if container.length is :long { 2 } else { 1 }
@@ -152,4 +152,42 @@ pub fn set_aside(containers: [Container], port: Int) -> List<Text> {
 
 pub fn stands_on(ship: Ship, containers: [Container], leg: Int) -> Bool {
   misplaced(ship, on_leg(containers, leg)).is_empty()
+}
+
+// The ticket's rule for settling, which looks at the whole layout afresh for each box.
+pub fn settled(ship: Ship, voyage: Voyage) -> List<Container> {
+  var containers = voyage.containers
+  for port in 0..voyage.ports.size {
+    (moved, given) = (set_aside(containers, port), restowed(containers, port))
+    taken = on_leg(containers, port - 1).filter(it => moved.has(it.id) and not given.has(it.id))
+    for box in taken.sorted_by(it => it.tier) {
+      others = on_leg(containers, port).filter(it => it.id != box.id)
+      if not faults_of(box, ship, others).has("unsupported") { continue }
+      tier = List
+          .filled_by(box.tier - 1, i => i + 1)
+          .first_where(it => faults_of(Container { ..box, tier: it }, ship, others).is_empty())
+        else continue
+
+      at = containers.find_where(it => it.id == box.id) else panic("it's one of them")
+      var restows = containers[at].restows
+      restows.insert(restows.count(it => it.port < port), Restow {
+        port,
+        bay: box.bay,
+        row: box.row,
+        tier,
+      })
+
+      containers[at] = Container { ..containers[at], restows }
+    }
+  }
+
+  containers
+}
+
+// The kinds of misplacement that one box would have among the others.
+fn faults_of(box: Container, ship: Ship, others: [Container]) -> List<Text> {
+  misplaced(ship, [box] + others).filter_map(line => {
+    words = line.words().list()
+    if words[1] == box.id { copy words[0] } else { none }
+  })
 }

@@ -51,6 +51,11 @@ pub fn footing(hull: Hull, holders: Holders, slot: Slot) -> Footing {
   if is_firm { :firm } else { :in_the_air }
 }
 
+// Whether the slot is the ship's, free and supported.
+pub fn is_open(hull: Hull, holders: Holders, slot: Slot) -> Bool {
+  not holders.has(slot) and footing(hull, holders, slot) is :firm
+}
+
 // The reasons why the containers can't stand as they are on this leg.
 pub fn violations(hull: Hull, stays: [Stay], leg: Int) -> List<Violation> {
   claim result.is_empty() == stands(hull, stays, leg)

@@ -155,7 +155,7 @@ fn can_take(
   placed: Stay,
   slot: Slot,
 ) -> Bool {
-  if holders.has(slot) or placement.footing(ship.hull, holders, slot) is not :firm { return false }
+  if not placement.is_open(ship.hull, holders, slot) { return false }
   if roofs.has_roof_under(fronts, placed, slot) { return false }
   max_kg = ship.weight_limits.get(slot.place()) else return true
   (loads.get(slot.place()) else 0) + weight.share(placed) <= 2 * max_kg

@@ -131,6 +131,27 @@ pub fn random_layout(seed: u32) -> (Ship, Voyage) {
   (ship, Voyage { ports: List.filled_by(world.port_count, i => "port {i}"), containers })
 }
 
+// A random layout in which some containers have been given other trips, so that they leave from
+// under others. It may also have a heap of containers that are anywhere.
+pub fn random_overstows(seed: u32) -> (Ship, Voyage) {
+  var rng = random.new(seed)
+  world = random_world(edit rng)
+  ship = world.random_ship(edit rng)
+  var containers = world.random_plan(edit rng, ship)
+  for edit container in containers {
+    if not rng.chance(0.4) { continue }
+    discharge = one_of(edit rng, world.busy_ports.filter(it => it > container.load))
+    container = Container { ..container, discharge, restows: [] }
+  }
+
+  for number in 0..[0, 3, 30][rng.below(3)] {
+    containers.push(world.random_trip(edit rng, 1_000 + number))
+  }
+
+  rng.shuffle(edit containers)
+  (ship, Voyage { ports: List.filled_by(world.port_count, i => "port {i}"), containers })
+}
+
 // Whether two containers that sail together are kept apart only by their rows, with none to spare.
 fn has_cargo_just_apart_in_rows(ship: Ship, containers: [Container]) -> Bool {
   ship.separations.any(line => containers.any(a => containers.any(b => {

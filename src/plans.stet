@@ -9,6 +9,7 @@ import ./input { PathName }
 import ./plan { Accepted, Plan }
 import ./report { Report }
 import ./separation
+import ./settling
 import ./ship { Cargo, Ship }
 import ./state { SavedPlan, State, database }
 import ./terms { stands }
@@ -25,6 +26,7 @@ pub fn add_routes(edit router: http.Router<Text>) {
   router.write("DELETE /ships/:ship_name*/plans/:name*", delete)
   router.with(whole_voyage, group => {
     group.read("POST /ships/:ship_name*/check", check_layout)
+    group.read("POST /ships/:ship_name*/settle", settle_layout)
     group.write("PUT /ships/:ship_name*/plans/:name*", save)
     group.read("GET /ships/:ship_name*/plans/:name*", show)
     group.read("GET /ships/:ship_name*/plans/:name*/report", show_report)
@@ -48,6 +50,28 @@ fn report_on_form(state: State, ship_name: Text, form: VoyageForm) -> Report {
   }
 
   report.on(error.found(state.ships.get(ship_name)), form.to_voyage())
+}
+
+data Settled is Json { layout: VoyageForm, report: Report }
+
+fn settle_layout(
+  _: SignedIn<Text>,
+  request: Request,
+  ship_name: PathName,
+  form: VoyageForm,
+) -> Settled {
+  database.read(request, state => settle_form(state, ship_name.text, form))
+}
+
+fn settle_form(state: State, ship_name: Text, form: VoyageForm) -> Settled {
+  ship = error.found(state.ships.get(ship_name))
+  voyage = settling.settle(ship.hull, form.to_voyage()) else fail error.new(
+    422,
+    "the layout would have more than 10,000 restows",
+    code: "too_many_restows",
+  )
+
+  Settled { layout: VoyageForm.of(voyage), report: report.on(ship, voyage) }
 }
 
 data Refusal is Json { error: Text, message: Text, report: Report }

@@ -1,28 +1,7 @@
 #!/usr/bin/env python3
 """Sends the built server the largest ship and voyages that it allows, and kills it in between."""
 from client import call, log_in, start
-
-BAYS, ROWS, TIERS, CONTAINERS = 99, 40, 40, 50_000
-PORTS = [f"port {n}".ljust(64, ".") for n in range(40)]
-CARGOES = [f"type-{n}".ljust(32, "_") for n in range(500)]
-PLAN = "/ships/giant/plans/full"
-
-
-def box(number, bay, row, tier, load=0, discharge=39, **more):
-    return {"id": str(number).zfill(64), "length": "long", "bay": bay, "row": row, "tier": tier,
-            "kg": 30_000, "reefer": True, "from": PORTS[load], "to": PORTS[discharge], **more}
-
-
-def voyage(containers):
-    return {"ports": PORTS, "containers": containers}
-
-
-ship = {
-    "stacks": [{"bay": bay, "row": row, "bottom_tier": 1, "top_tier": TIERS, "max_kg": 10_000_000,
-                "outlet_tiers": list(range(1, TIERS + 1))}
-               for bay in range(1, BAYS + 1) for row in range(1, ROWS + 1)],
-    "separations": [{"first": CARGOES[0], "second": cargo, "distance": 2} for cargo in CARGOES],
-}
+from giant import BAYS, CARGOES, CONTAINERS, PLAN, PORTS, ROWS, TIERS, box, ship, voyage
 
 # Long containers, tier by tier, for the whole voyage. One in eight has a cargo that's kept apart.
 slots = [(bay, row, tier) for tier in range(1, TIERS + 1)

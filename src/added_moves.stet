@@ -17,6 +17,7 @@ pub spec fn adds_moves(placed: Stay, stays: [Stay], cost: Int) -> Bool {
 
 pub proof fn are_its_own(ship: Ship, stays: [Stay], placed: Stay) {
   require may_add(ship, stays, placed), every leg: Int { stands(ship.hull, stays, leg) }
+  require not placed.ends_in_restow
   claim adds_moves(placed, stays, times_moved(placed, stays, placed.discharge))
 
   prove every other in stays { not is_ever_over(other, placed) } by {
@@ -64,6 +65,7 @@ proof fn lifts_no_other(stays: [Stay], placed: Stay, other: Stay, port: Int) {
 
 proof fn add_up(stays: [Stay], placed: Stay, port_count: Int) {
   require port_count >= 0, every above in stays { not is_ever_over(above, placed) }
+  require not placed.ends_in_restow
   claim total_moves(stays + [placed], port_count)
     == total_moves(stays, port_count)
       + times_moved(placed, stays, min(port_count, placed.discharge))

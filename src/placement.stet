@@ -61,7 +61,7 @@ pub fn violations(hull: Hull, stays: [Stay], leg: Int) -> List<Violation> {
   claim result.is_empty() == stands(hull, stays, leg)
   claim every violation in result { is_true_misplacement(violation, hull, stays, leg) }
   claim lists_misplaced(result, hull, stays, leg)
-  claim lists_each_once(result, stays)
+  claim lists_each_once(result, stays, leg)
 
   holders = holders_on(stays, leg)
   var found = List<Violation>()
@@ -75,10 +75,10 @@ pub fn violations(hull: Hull, stays: [Stay], leg: Int) -> List<Violation> {
     }
 
     invariant every violation in found {
-      any i in 0..at { is_about(violation, stays[i]) }
+      any i in 0..at { sails(stays[i], leg) and is_about(violation, stays[i]) }
     }
 
-    invariant lists_each_once(found, stays)
+    invariant lists_each_once(found, stays, leg)
     invariant found.is_empty() == every i in 0..at {
       if sails(stays[i], leg) {
         holds_firmly(hull, holders, i, stays[i].front())

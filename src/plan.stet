@@ -2,9 +2,10 @@
 import server/store
 import ./placement
 import ./ship { Hull, Slot }
-import ./terms { has_slot, occupies, sails, stands }
-import ./trip_terms { stays_of }
-import ./voyage { Stay, Voyage, list_stays }
+import ./terms { has_slot, is_supported, occupies, sails, stands }
+import ./trip_terms { stay_during, stays_of }
+import ./trips
+import ./voyage { Container, Stay, Voyage, list_stays }
 
 // It keeps the hull that it was accepted for, so that `State.rules` can see that it's still the
 // ship's.
@@ -27,6 +28,28 @@ pub fn accept(hull: Hull, voyage: Voyage) -> Accepted? {
   }
 
   Accepted { plan: Plan { hull, voyage } }
+}
+
+// Wherever its restows have put a container, each of its slots is on the ship's floor, or on
+// another container that's there on that same leg.
+pub proof fn no_restow_leaves_a_box_hanging(
+  accepted: Accepted,
+  top: Container,
+  leg: Int,
+  slot: Slot,
+) {
+  require accepted.plan.voyage.containers.has(top), top.load <= leg < top.discharge
+  require occupies(stay_during(top, leg), slot)
+  claim accepted.plan.hull.stacks.get(slot.place())?.bottom == slot.tier
+    or any below in accepted.plan.voyage.containers {
+      below.load <= leg < below.discharge
+        and occupies(stay_during(below, leg), Slot { ..slot, tier: slot.tier - 1 })
+    }
+
+  containers = accepted.plan.voyage.containers
+  trips.stays_that_sail(containers, leg)
+  prove sails(stay_during(top, leg), leg) and stands(accepted.plan.hull, stays_of(containers), leg)
+  prove is_supported(accepted.plan.hull, stays_of(containers), leg, slot)
 }
 
 // Nothing in an accepted plan hangs over a gap: each slot beneath a container is filled, all the

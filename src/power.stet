@@ -14,7 +14,7 @@ pub fn is_unpowered(ship: Ship, stay: Stay) -> Bool {
 
 pub fn violations(ship: Ship, stays: [Stay], leg: Int) -> List<Violation> {
   // Every refrigerated container without power is reported, and no other.
-  claim lists_each_once(result, stays)
+  claim lists_each_once(result, stays, leg)
   claim lists_unpowered(result, ship, stays, leg)
   claim every found in result {
     found is :no_power(it) and is_true_lack_of_power(it, ship, stays, leg)

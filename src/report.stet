@@ -4,18 +4,17 @@ import ./moves
 import ./placement
 import ./power
 import ./report_terms {
-  is_true, lists_each_once, lists_misplaced, lists_on_roof, lists_overweight, lists_too_close,
-  lists_unpowered,
+  ids_differ_on, repeats_none, is_true, lists_each_once, lists_misplaced, lists_on_roof,
+  lists_overweight, lists_too_close, lists_unpowered,
 }
 import ./roofs
 import ./separation
 import ./ship { Cargo, Name, Ship }
-import ./terms {
-  is_extra_move, is_in_table, keeps_every_rule, meets_every_casting, moves_at, stands, total_moves,
-}
-import ./trip_terms { stays_of }
+import ./terms { is_in_table, keeps_every_rule, meets_every_casting, moves_at, stands, total_moves }
+import ./trip_terms { has_restow_at, is_moved_at, stays_of }
+import ./trips
 import ./violation { Violation, max_listed }
-import ./voyage { Stay, Voyage, list_stays }
+import ./voyage { Container, PortNumber, Stay, Voyage, list_stays }
 import ./weight
 
 pub data LegReport {
@@ -53,6 +52,20 @@ spec fn explains_refusal(found: LegReport, ship: Ship, stays: [Stay], leg: Int) 
     or found.violations.first() is some(:no_such_slot(_) | :slot_taken(_) | :unsupported(_))
 }
 
+spec fn lists_moves(found: PortReport, voyage: Voyage, port: Int) -> Bool {
+  containers = voyage.containers
+  voyage.ports.get(port) == found.port
+    and found.moved == containers.filter(it => is_moved_at(it, containers, port)).map(it => it.id)
+    and found.restowed == containers.filter(it => has_restow_at(it, port)).map(it => it.id)
+}
+
+// No restow is free, and no box is charged twice at one port.
+spec fn charges_each_once(found: PortReport, containers: [Container]) -> Bool {
+  found.extra_moves == found.moved.size
+    and (every id in found.restowed { found.moved.has(id) })
+    and (found.moved.all_distinct(id => id) or not containers.all_distinct(it => it.id))
+}
+
 pub fn on(ship: Ship, voyage: Voyage) -> Report {
   spec planned = stays_of(voyage.containers)
   claim result.is_acceptable
@@ -78,7 +91,13 @@ pub fn on(ship: Ship, voyage: Voyage) -> Report {
   }
 
   claim every leg, found in result.legs { is_exact(found, ship, planned, leg) }
-  claim every found in result.legs { lists_each_once(found.violations, planned) }
+  claim if voyage.containers.all_distinct(it => it.id) {
+    every found in result.legs { repeats_none(found.violations) }
+  } by {
+    prove every leg in 0..result.legs.size { ids_differ_on(planned, leg) } by {
+      trips.stays_that_sail(voyage.containers, leg)
+    }
+  }
 
   // Whatever is wrong on other legs, one that breaks a rule shows it, and only a full list is cut.
   claim every leg, found in result.legs {
@@ -89,11 +108,8 @@ pub fn on(ship: Ship, voyage: Voyage) -> Report {
 
   claim result.ports.size == voyage.ports.size
   claim every port, found in result.ports { found.extra_moves == moves_at(planned, port) }
-
-  claim every port, found in result.ports {
-    found.port == voyage.ports[port]
-      and found.moved == planned.filter(it => is_extra_move(it, planned, port)).map(it => it.id)
-  }
+  claim every port, found in result.ports { lists_moves(found, voyage, port) }
+  claim every found in result.ports { charges_each_once(found, voyage.containers) }
 
   claim result.extra_moves == total_moves(planned, voyage.ports.size)
   claim every cargo: Cargo {
@@ -114,7 +130,7 @@ pub fn on(ship: Ship, voyage: Voyage) -> Report {
     }
 
     invariant every done, found in legs { is_exact(found, ship, stays, done) }
-    invariant every found in legs { lists_each_once(found.violations, stays) }
+    invariant every done, found in legs { lists_each_once(found.violations, stays, done) }
 
     var violations = placement.violations(ship.hull, stays, leg)
     if not violations.is_empty() { is_acceptable = false }
@@ -135,13 +151,20 @@ pub fn on(ship: Ship, voyage: Voyage) -> Report {
     })
   }
 
-  ports = List.filled_by(voyage.ports.size, port => {
-    moved = moves.extra_at(stays, port)
-    restowed = voyage.containers.filter(it => it.is_restowed_at(port)).map(it => it.id)
-    PortReport { port: voyage.ports[port], extra_moves: moved.size, moved, restowed }
-  })
-
+  ports = List.filled_by(voyage.ports.size, port => on_port(voyage, stays, port))
   extra_moves = ports.sum(call => call.extra_moves)
   unlisted_cargo = separation.unlisted_cargo(ship, voyage.containers.map(it => it.cargo))
   Report { is_acceptable, is_legal, extra_moves, legs, ports, unlisted_cargo }
+}
+
+fn on_port(voyage: Voyage, stays: [Stay], port: PortNumber) -> PortReport {
+  proved require stays == stays_of(voyage.containers)
+  claim result.extra_moves == moves_at(stays, port)
+  claim lists_moves(result, voyage, port)
+  claim charges_each_once(result, voyage.containers)
+
+  proof trips.moves_are_the_same(voyage.containers, voyage.containers, port)
+  moved = moves.extra_at(stays, port)
+  restowed = voyage.containers.filter(it => it.is_restowed_at(port)).map(it => it.id)
+  PortReport { port: voyage.ports[port], extra_moves: moved.size, moved, restowed }
 }

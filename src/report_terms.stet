@@ -174,10 +174,22 @@ pub spec fn repeats(one: Violation, other: Violation) -> Bool {
   }
 }
 
-// No fault is listed twice. That can only be told where the ids differ, as they do in every layout
-// that's sent.
-pub spec fn lists_each_once(found: [Violation], stays: [Stay]) -> Bool {
-  not stays.all_distinct(stay => stay.id) or every at, violation in found {
+pub spec fn repeats_none(found: [Violation]) -> Bool {
+  every at, violation in found {
     every earlier in 0..at { not repeats(found[earlier], violation) }
   }
+}
+
+pub spec fn ids_differ_on(stays: [Stay], leg: Int) -> Bool {
+  every i, a in stays {
+    every j, b in stays {
+      if i != j and sails(a, leg) and sails(b, leg) { a.id != b.id }
+    }
+  }
+}
+
+// No fault is listed twice. That can only be told where the ids on the leg differ, as they do in
+// every layout that's sent.
+pub spec fn lists_each_once(found: [Violation], stays: [Stay], leg: Int) -> Bool {
+  not ids_differ_on(stays, leg) or repeats_none(found)
 }

@@ -47,7 +47,7 @@ fn has_roof_from(bay: Int, fronts: LongFronts, upper: Stay) -> Bool {
 pub fn violations(stays: [Stay], leg: Int) -> List<Violation> {
   // Every slot that's on a roof is reported, and no other.
   claim result.is_empty() == keeps_off_roofs(stays, leg)
-  claim lists_each_once(result, stays)
+  claim lists_each_once(result, stays, leg)
   claim lists_on_roof(result, stays, leg)
   claim every found in result { found is :on_roof(it) and is_true_on_roof(it, stays, leg) }
 
@@ -63,7 +63,8 @@ pub fn violations(stays: [Stay], leg: Int) -> List<Violation> {
     }
 
     invariant every violation in found {
-      violation is :on_roof(it) and any i in 0..at { it.container == stays[i].id }
+      violation is :on_roof(it)
+        and any i in 0..at { sails(stays[i], leg) and it.container == stays[i].id }
     }
 
     if not stay.is_aboard(leg) { continue }

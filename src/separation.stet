@@ -1,4 +1,4 @@
-// Cargo types that must be kept apart. A container never changes its slot, so the pairs that are
+// Cargo types that must be kept apart. A stay never changes its slot, so the pairs that are
 // too close are found once for the whole voyage.
 import ./report_terms { break_a_line_of, is_true_closeness, lists_each_once, lists_too_close }
 import ./ship { Cargo, Distance, Separation, Ship }
@@ -22,7 +22,7 @@ pub fn come_within(a: Stay, b: Stay, required: Distance) -> Bool {
   a.load < b.discharge and b.load < a.discharge and distance(a, b) < required
 }
 
-// Two containers, by their indexes, and the distance that they should keep.
+// Two stays, by their indexes, and the distance that they should keep.
 pub data Pair { first: Size, second: Size, required: Distance }
 
 pub data ClosePairs { pairs: List<Pair> }
@@ -257,7 +257,7 @@ pub fn ClosePairs.violations(self, stays: [Stay], leg: Int) -> List<Violation> {
     if miss_none(@pairs, ship, stays, leg) { lists_too_close(result, ship, stays, leg) }
   }
 
-  claim if are_different(@pairs) { lists_each_once(result, stays) }
+  claim if are_different(@pairs) { lists_each_once(result, stays, leg) }
 
   @pairs.filter_map(pair => {
     (a, b) = (stays[pair.first], stays[pair.second])

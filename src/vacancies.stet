@@ -28,6 +28,7 @@ pub fn Extra.at(self, bay: Bay, row: Row, tier: Tier) -> Stay {
   claim (result.bay, result.row, result.tier) == (bay, row, tier)
   claim (result.length, result.kg, result.is_reefer) == (@length, @kg, @is_reefer)
   claim result.cargo == @cargo and result.load == @load and result.discharge == @discharge
+  claim not result.ends_in_restow
 
   Extra { length, kg, is_reefer, cargo, load, discharge } = self
   Stay { id: "extra", length, bay, row, tier, kg, is_reefer, cargo, load, discharge }

@@ -2,7 +2,7 @@
 // order of their calls, and leg n runs from port n to port n + 1.
 import json { Json }
 import ./ship { Bay, Cargo, Kg, Name, Row, Slot, Tier }
-import ./trip_terms { stays_of }
+import ./trip_terms { stay_during, stays_of }
 
 pub const max_ports = 40
 pub const max_containers = 50_000
@@ -66,6 +66,8 @@ pub fn Stay.is_aboard(self, leg: Int) -> Bool { @load <= leg < @discharge }
 
 // For a leg before the container's trip, this is its first stay, and for one after, its last.
 pub fn Container.stay_on(self, leg: Int) -> Stay {
+  claim result == stay_during(self, leg)
+
   Container { id, length, kg, is_reefer, cargo, .. } = self
   var start = Restow { port: @load, bay: @bay, row: @row, tier: @tier }
   if @restows.last_where(it => it.port <= leg) is some(restow) { start = restow }

@@ -33,7 +33,7 @@ pub fn loads_on(stays: [Stay], leg: Int) -> Loads {
 
 pub fn violations(ship: Ship, stays: [Stay], leg: Int) -> List<Violation> {
   // Every overweight stack is reported, and no other.
-  claim lists_each_once(result, stays)
+  claim lists_each_once(result, stays, leg)
   claim lists_overweight(result, ship, stays, leg)
   claim every found in result {
     found is :overweight(it) and is_true_weight(it, ship, stays, leg)

@@ -64,6 +64,14 @@ fn settle_layout(
 }
 
 fn settle_form(state: State, ship_name: Text, form: VoyageForm) -> Settled {
+  claim if state.ships.row(ship_name) is some(ship)
+      and form.makes_sense()
+      and settling.settle(ship.hull, form.to_voyage()) is some(voyage) {
+    succeeds and result.layout.describes(voyage) and result.report == report.on(ship, voyage)
+  } else {
+    fails
+  }
+
   ship = error.found(state.ships.get(ship_name))
   voyage = settling.settle(ship.hull, form.to_voyage()) else fail error.new(
     422,

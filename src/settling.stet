@@ -2,34 +2,103 @@
 // back lower down.
 import ./moves
 import ./placement { Holders, footing, is_open }
+import ./settling_terms {
+  adds_drops_at, drops_a_lifted_box, keeps_all_of, only_adds_drops, restow_count,
+}
 import ./ship { Hull, Slot, Tier }
+import ./terms { is_extra_move, is_supported, occupies, sails, stands }
+import ./trip_terms { arrives_above, has_restow_at, is_lifted_at, stay_during, stays_of }
+import ./trips
 import ./voyage { Container, PortNumber, Restow, Stay, Voyage, list_stays, max_restows }
 
 // Returns none if the layout would then have too many restows.
 pub fn settle(hull: Hull, voyage: Voyage) -> Voyage? {
+  claim if result is some(settled) {
+    settled.ports == voyage.ports
+      and only_adds_drops(settled.containers, voyage.containers, voyage.ports.size)
+  }
+
+  // What comes back can be sent again, and a layout that could be saved comes back as it was.
+  claim if restow_count(voyage.containers) <= 10_000 and result is some(settled) {
+    restow_count(settled.containers) <= 10_000
+  }
+
+  claim if restow_count(voyage.containers) <= 10_000 and could_be_saved(hull, voyage) {
+    result == voyage
+  }
+
   var containers = voyage.containers
   for port in 1..voyage.leg_count() {
-    for at, needed in restows_at(hull, containers, port) {
-      if needed is some(restow) { containers[at] = with_restow(containers[at], restow) }
-    }
+    invariant only_adds_drops(containers, voyage.containers, port)
+    invariant if could_be_saved(hull, voyage) { containers == voyage.containers }
+    invariant restow_count(containers) <= max(restow_count(voyage.containers), 10_000)
 
+    spec before = containers
+    settle_port(hull, edit containers, port)
+    proof settling_terms.one_more_port(containers, before, voyage.containers, port)
     if containers.sum(it => it.restows.size) > max_restows { return none }
   }
 
   Voyage { ports: voyage.ports, containers }
 }
 
+spec fn could_be_saved(hull: Hull, voyage: Voyage) -> Bool {
+  every leg: Int { stands(hull, stays_of(voyage.containers), leg) }
+}
+
+fn settle_port(hull: Hull, edit containers: List<Container>, port: PortNumber) {
+  claim adds_drops_at(containers, old containers, port)
+  claim if stands(hull, stays_of(old containers), port) { containers == old containers }
+
+  restows = restows_at(hull, containers, port)
+  for at, needed in restows {
+    invariant containers.size == (old containers).size
+    invariant every i, container in containers {
+      if i < at and restows[i] is some(restow) {
+        gains(container, (old containers)[i], restow)
+      } else {
+        container == (old containers)[i]
+      }
+    }
+
+    if needed is some(restow) { containers[at] = with_restow(containers[at], restow) }
+  }
+}
+
+spec fn gains(after: Container, before: Container, added: Restow) -> Bool {
+  keeps_all_of(after, before)
+    and every restow in after.restows { before.restows.has(restow) or restow == added }
+}
+
 fn with_restow(container: Container, restow: Restow) -> Container {
+  claim gains(result, container, restow)
+
   Container { ..container, restows: (container.restows + [restow]).sorted_by(it => it.port) }
 }
 
 // For each container, the restow that it needs at this port. Those that are in the way are set
 // aside, and then put back from the lowest up. So when one looks down, all that's beneath is there.
 fn restows_at(hull: Hull, containers: [Container], port: PortNumber) -> List<Restow?> {
+  claim result.size == containers.size
+  claim every at, needed in result {
+    if needed is some(restow) {
+      restow.port == port and drops_a_lifted_box(restow, containers[at], containers)
+    }
+  }
+
+  claim if stands(hull, stays_of(containers), port) {
+    every needed in result { needed is none }
+  }
+
   depths = moves.depths_at(list_stays(containers), port)
   leaving = containers.map(it => it.stay_on(port))
   var holders = Holders(), set_aside = List<Size>()
   for at, stay in leaving {
+    invariant every i in set_aside { i < at and moves.is_in_the_way(leaving[i], port, depths) }
+    invariant every i in 0..at {
+      if sails(leaving[i], port) { set_aside.has(i) or is_held(leaving[i], holders) }
+    }
+
     if moves.is_in_the_way(stay, port, depths) {
       set_aside.push(at)
     } else if stay.is_aboard(port) {
@@ -38,8 +107,34 @@ fn restows_at(hull: Hull, containers: [Container], port: PortNumber) -> List<Res
   }
 
   var needed: List<Restow?> = List.filled(containers.size, none)
-  for at in set_aside.sorted_by(it => leaving[it].tier) {
+  in_order = set_aside.sorted_by(it => leaving[it].tier)
+  for done, at in in_order {
+    invariant needed.size == containers.size
+    invariant every i, found in needed {
+      if found is some(restow) {
+        restow.port == port and drops_a_lifted_box(restow, containers[i], containers)
+      }
+    }
+
+    invariant if stands(hull, stays_of(containers), port) {
+      (every found in needed { found is none }) and every i, other in leaving {
+        if sails(other, port) { in_order[done..].has(i) or is_held(other, holders) }
+      }
+    }
+
     stay = leaving[at]
+    proof is_over_a_lifted_box(containers[at], containers, port, depths)
+    prove if stands(hull, stays_of(containers), port) {
+      footing(hull, holders, stay.front()) is :firm and footing(hull, holders, stay.back()) is :firm
+    } by {
+      prove every i, other in leaving {
+        if sails(other, port) and other.tier < stay.tier { is_held(other, holders) }
+      }
+
+      is_firm(hull, containers, port, holders, containers[at], stay.front())
+      is_firm(hull, containers, port, holders, containers[at], stay.back())
+    }
+
     lower = tier_to_drop_to(hull, holders, stay)
     if lower is some(tier) {
       needed[at] = Restow { port, bay: stay.bay, row: stay.row, tier }
@@ -51,6 +146,10 @@ fn restows_at(hull: Hull, containers: [Container], port: PortNumber) -> List<Res
   needed
 }
 
+spec fn is_held(stay: Stay, holders: Holders) -> Bool {
+  holders.has(stay.front()) and holders.has(stay.back())
+}
+
 fn hold(edit holders: Holders, at: Size, stay: Stay, tier: Tier) {
   holders[Slot { ..stay.front(), tier }] = at
   holders[Slot { ..stay.back(), tier }] = at
@@ -58,6 +157,8 @@ fn hold(edit holders: Holders, at: Size, stay: Stay, tier: Tier) {
 
 // If the container is unsupported, the lowest tier beneath it where it can stand.
 fn tier_to_drop_to(hull: Hull, holders: Holders, stay: Stay) -> Tier? {
+  claim if result is some(tier) { tier < stay.tier }
+
   ends = [stay.front(), stay.back()]
   if not ends.any(end => footing(hull, holders, end) is :in_the_air) { return none }
   for tier in 1..stay.tier {
@@ -65,4 +166,46 @@ fn tier_to_drop_to(hull: Hull, holders: Holders, stay: Stay) -> Tier? {
   }
 
   none
+}
+
+proof fn is_over_a_lifted_box(
+  container: Container,
+  containers: [Container],
+  port: PortNumber,
+  depths: moves.Depths,
+) {
+  require moves.describes(depths, stays_of(containers), port)
+  require moves.is_in_the_way(stay_during(container, port), port, depths)
+  claim stay_during(container, port - 1) == stay_during(container, port)
+  claim any below in containers {
+    arrives_above(container, below, port) and is_lifted_at(below, containers, port)
+  }
+
+  prove not has_restow_at(container, port) and container.discharge != port
+  prove stay_during(container, port - 1) == stay_during(container, port)
+  prove is_extra_move(stay_during(container, port), stays_of(containers), port)
+
+  trips.lifts_are_the_same(container, containers, port)
+}
+
+proof fn is_firm(
+  hull: Hull,
+  containers: [Container],
+  leg: Int,
+  holders: Holders,
+  top: Container,
+  slot: Slot,
+) {
+  require stands(hull, stays_of(containers), leg), containers.has(top)
+  require sails(stay_during(top, leg), leg), occupies(stay_during(top, leg), slot)
+  require every below in containers {
+    if sails(stay_during(below, leg), leg) and stay_during(below, leg).tier < slot.tier {
+      is_held(stay_during(below, leg), holders)
+    }
+  }
+
+  claim footing(hull, holders, slot) is :firm
+
+  trips.stays_that_sail(containers, leg)
+  prove is_supported(hull, stays_of(containers), leg, slot)
 }

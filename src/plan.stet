@@ -48,7 +48,6 @@ pub proof fn no_restow_leaves_a_box_hanging(
 
   containers = accepted.plan.voyage.containers
   trips.stays_that_sail(containers, leg)
-  prove sails(stay_during(top, leg), leg) and stands(accepted.plan.hull, stays_of(containers), leg)
   prove is_supported(accepted.plan.hull, stays_of(containers), leg, slot)
 }
 

@@ -6,8 +6,8 @@ import ./settling_terms {
   adds_drops_at, drops_a_lifted_box, keeps_all_of, only_adds_drops, restow_count,
 }
 import ./ship { Hull, Slot, Tier }
-import ./terms { is_extra_move, is_supported, occupies, sails, stands }
-import ./trip_terms { arrives_above, has_restow_at, is_lifted_at, stay_during, stays_of }
+import ./terms { is_supported, occupies, sails, stands }
+import ./trip_terms { arrives_above, is_lifted_at, stay_during, stays_of }
 import ./trips
 import ./voyage { Container, PortNumber, Restow, Stay, Voyage, list_stays, max_restows }
 
@@ -18,7 +18,7 @@ pub fn settle(hull: Hull, voyage: Voyage) -> Voyage? {
       and only_adds_drops(settled.containers, voyage.containers, voyage.ports.size)
   }
 
-  // What comes back can be sent again, and a layout that could be saved comes back as it was.
+  // What comes back is within the limit, and a layout that could be saved comes back as it was.
   claim if restow_count(voyage.containers) <= 10_000 and result is some(settled) {
     restow_count(settled.containers) <= 10_000
   }
@@ -29,9 +29,9 @@ pub fn settle(hull: Hull, voyage: Voyage) -> Voyage? {
 
   var containers = voyage.containers
   for port in 1..voyage.leg_count() {
+    // Work at one port changes no earlier leg, so what was added before is still straight down.
     invariant only_adds_drops(containers, voyage.containers, port)
     invariant if could_be_saved(hull, voyage) { containers == voyage.containers }
-    invariant restow_count(containers) <= max(restow_count(voyage.containers), 10_000)
 
     spec before = containers
     settle_port(hull, edit containers, port)
@@ -50,17 +50,7 @@ fn settle_port(hull: Hull, edit containers: List<Container>, port: PortNumber) {
   claim adds_drops_at(containers, old containers, port)
   claim if stands(hull, stays_of(old containers), port) { containers == old containers }
 
-  restows = restows_at(hull, containers, port)
-  for at, needed in restows {
-    invariant containers.size == (old containers).size
-    invariant every i, container in containers {
-      if i < at and restows[i] is some(restow) {
-        gains(container, (old containers)[i], restow)
-      } else {
-        container == (old containers)[i]
-      }
-    }
-
+  for at, needed in restows_at(hull, containers, port) {
     if needed is some(restow) { containers[at] = with_restow(containers[at], restow) }
   }
 }
@@ -109,13 +99,6 @@ fn restows_at(hull: Hull, containers: [Container], port: PortNumber) -> List<Res
   var needed: List<Restow?> = List.filled(containers.size, none)
   in_order = set_aside.sorted_by(it => leaving[it].tier)
   for done, at in in_order {
-    invariant needed.size == containers.size
-    invariant every i, found in needed {
-      if found is some(restow) {
-        restow.port == port and drops_a_lifted_box(restow, containers[i], containers)
-      }
-    }
-
     invariant if stands(hull, stays_of(containers), port) {
       (every found in needed { found is none }) and every i, other in leaving {
         if sails(other, port) { in_order[done..].has(i) or is_held(other, holders) }
@@ -180,10 +163,6 @@ proof fn is_over_a_lifted_box(
   claim any below in containers {
     arrives_above(container, below, port) and is_lifted_at(below, containers, port)
   }
-
-  prove not has_restow_at(container, port) and container.discharge != port
-  prove stay_during(container, port - 1) == stay_during(container, port)
-  prove is_extra_move(stay_during(container, port), stays_of(containers), port)
 
   trips.lifts_are_the_same(container, containers, port)
 }

@@ -1,6 +1,6 @@
 // What settling may do to a layout, for claims, and the proof that it can be shown a port at a
 // time. None of this is built, and none of it may call the code that it judges.
-import ./trip_terms { arrives_above, has_restow_at, is_lifted_at, stay_during }
+import ./trip_terms { arrives_above, is_lifted_at, stay_during }
 import ./trips
 import ./voyage { Container, Restow }
 
@@ -76,7 +76,6 @@ proof fn lifts_are_kept(after: [Container], before: [Container], port: Int, call
     lifts_are_kept(after, before, port, call, below)
     earlier_legs_are_kept(after[at], before[at], port, call - 1)
     earlier_legs_are_kept(after[below], before[below], port, call - 1)
-    prove arrives_above(after[at], after[below], call)
   }
 }
 
@@ -98,7 +97,6 @@ proof fn drops_are_kept(
     lifts_are_kept(after, before, port, call, below)
     earlier_legs_are_kept(after[at], before[at], port, call - 1)
     earlier_legs_are_kept(after[below], before[below], port, call - 1)
-    prove arrives_above(after[at], after[below], call)
   }
 }
 

@@ -2,9 +2,7 @@
 // that leg.
 import ./report_terms { ids_differ_on }
 import ./terms { is_extra_move, is_lifted, sails }
-import ./trip_terms {
-  has_restow_at, is_lifted_at, is_moved_at, stay_after, stay_during, stays_of, trip_of,
-}
+import ./trip_terms { has_restow_at, is_lifted_at, is_moved_at, stay_during, stays_of, trip_of }
 import ./voyage { Container }
 
 // A container starts where it's loaded, leaves a restow's port in the new position, and never moves
@@ -30,7 +28,6 @@ pub proof fn each_is_in_one_position(containers: [Container], leg: Int) {
   if containers.last() is some(last) {
     rest = containers[..containers.size - 1]
     each_is_in_one_position(rest, leg)
-    prove stays_of(containers) == stays_of(rest) + trip_of(last)
     one_stay_sails(last, leg)
   }
 }
@@ -48,10 +45,8 @@ proof fn one_stay_sails(container: Container, leg: Int) {
   claim trip_of(container).filter(it => sails(it, leg))
     == if container.load <= leg < container.discharge { [stay_during(container, leg)] } else { [] }
 
-  which_stay_sails(container, leg)
   trip = trip_of(container)
   count = container.restows.find_where(it => it.port > leg) else container.restows.size
-  prove trip == trip[..count] + [trip[count]] + trip[count + 1..]
   prove trip[..count].filter(it => sails(it, leg)) == []
   prove trip[count + 1..].filter(it => sails(it, leg)) == []
 }
@@ -90,7 +85,6 @@ pub proof fn lifts_are_the_same(container: Container, containers: [Container], p
   decreases stay_during(container, port - 1).tier
 
   stays_that_sail(containers, port - 1)
-  how_it_arrives(container, port)
   prove every below in containers {
     if stay_during(below, port - 1).tier < stay_during(container, port - 1).tier {
       is_lifted(stay_during(below, port - 1), stays_of(containers), port)

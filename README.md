@@ -1,6 +1,6 @@
 # Container Stowage Rule Check
 
-An HTTP service that checks a ship's container layout at every port of a voyage. The fleet office stores ships, and planners submit layouts. The service reports each leg's violations, counts the boxes that are moved only to reach others, and lists the legal slots for an extra container.
+An HTTP service that checks a ship's container layout at every port of a voyage. The fleet office stores ships, and planners submit layouts. The service reports each leg's violations, counts the boxes that are restowed or moved only to reach others, works out the usual restows, and lists the legal slots for an extra container.
 
 ## Running it
 
@@ -9,7 +9,7 @@ An HTTP service that checks a ship's container layout at every port of a voyage.
 
 It listens on `HOST` and `PORT` (127.0.0.1:8080), and keeps its data in the folder `DATA` (data/). The fleet office's account is made the first time that `OFFICE_NAME` is seen.
 
-Every saved plan is also kept in memory, at about 135 bytes for each container, or 240 with the longest ids and cargo types. So a plan of 12,000 containers takes about 1.6 MB, and one author's 500 of those take 800 MB. At the largest size, they'd take 6 GB. Only the number of plans is limited, so size the machine for what your planners keep.
+Every saved plan is also kept in memory, at about 160 bytes for each container, or 265 with the longest ids and cargo types. So a plan of 12,000 containers takes about 1.9 MB, and one author's 500 of those take 960 MB. At the largest size, they'd take 6.6 GB. Only the number of plans is limited, so size the machine for what your planners keep.
 
 Log in, and store a ship that has two stacks:
 
@@ -32,6 +32,12 @@ Ask where 30 tonnes more could go. Bay 1 couldn't bear it, so the answer is bay 
 
     api POST /ships/ada/plans/v1/slots --json '{"length": "short", "kg": 30000, "from": "Oslo", "to": "Riga"}'
 
+A box that's lifted to reach another usually goes back lower down. Have that worked out, and the reply's `layout` gives B `"restows": [{"port": "Kiel", "bay": 1, "row": 1, "tier": 1}]`.
+
+    api POST /ships/ada/settle --json '{"ports": ["Oslo", "Kiel", "Riga"], "containers": [
+      {"id": "A", "length": "short", "bay": 1, "row": 1, "tier": 1, "kg": 10000, "from": "Oslo", "to": "Kiel"},
+      {"id": "B", "length": "short", "bay": 1, "row": 1, "tier": 2, "kg": 10000, "from": "Oslo", "to": "Riga"}]}'
+
 ## Routes
 
 | Route | Who | What it does |
@@ -43,6 +49,7 @@ Ask where 30 tonnes more could go. Bay 1 couldn't bear it, so the answer is bay 
 | `GET /planners`, `/ships`, `/ships/:ship` | signed in | Lists or shows them |
 | `PUT`, `DELETE /ships/:ship` | office | Stores, replaces or deletes a ship |
 | `POST /ships/:ship/check` | signed in | Reports on a layout, and saves nothing |
+| `POST /ships/:ship/settle` | signed in | Adds the usual restows to a layout, and returns that `layout` and its `report`. It saves nothing |
 | `PUT /ships/:ship/plans/:plan` | signed in; to replace one, its author or the office | Saves a layout and returns its report. If it can't be accepted, the reply is 422, with the report in `report` |
 | `DELETE /ships/:ship/plans/:plan` | its author or the office | Deletes a plan |
 | `GET /ships/:ship/plans`, `…/:plan`, `…/:plan/report` | signed in | Lists plans, shows one, or checks it against the ship's latest limits |
@@ -53,7 +60,11 @@ A name in a path is percent-encoded, so "M/S Ada" is `M%2FS%20Ada`. An error has
 
 **A slot** is a `bay` (1 to 99), a `row` (1 to 40) and a `tier` (1 to 40), each counted in steps of one. A stack has the tiers from `bottom_tier` (1 if it's left out) to `top_tier`. A long container takes its `bay` and the next. `reefer` and `cargo` are optional, for an extra container too.
 
-**A report** has `legs`, each with its `violations`, and `ports`, each with its `extra_moves` and the ids of the boxes that are `moved`. It also has the total of `extra_moves`, `is_legal` if there's no violation, and `is_acceptable` if there's none that refuses a plan. `unlisted_cargo` names the cargo types that the ship's table doesn't mention, in case one is misspelled. `is_legal` doesn't vouch for such a type, since nothing is kept apart from it: "acids" beside food is legal even if "acid" wouldn't be.
+**A restow** puts a container in another position, or back in the same one. Each entry in its optional `restows` has a `port`, `bay`, `row` and `tier`. It leaves that port in that position, and keeps it until its next restow or its discharge. The ports have to be in order, after `from` and before `to`. Each leg is checked by the positions on that leg, so two containers may swap. A restow is one extra move, and also lifts whatever is above the position that the container arrives in. An extra container can't have one.
+
+**Settling** goes through the ports in order. At each, it takes the boxes that are extra moves and have no restow there, lowest tier first and then in the layout's order. One that would be `unsupported` on the next leg goes straight down, to the lowest tier where all of its slots are the ship's, free and supported. If there's none, it's left. **It weighs no other rule, so the report may still have violations, even ones that refuse a plan.** If the layout would then have more than 10,000 restows, the reply is 422 `too_many_restows`.
+
+**A report** has `legs`, each with its `violations`, and `ports`, each with its `extra_moves`, the ids of the boxes that are `moved`, and the ids of those among them that are `restowed`, both in the layout's order. It also has the total of `extra_moves`, `is_legal` if there's no violation, and `is_acceptable` if there's none that refuses a plan. `unlisted_cargo` names the cargo types that the ship's table doesn't mention, in case one is misspelled. `is_legal` doesn't vouch for such a type, since nothing is kept apart from it: "acids" beside food is legal even if "acid" wouldn't be.
 
 | A violation's `kind` | Means | Refuses a plan |
 |-|-|-|
@@ -67,12 +78,13 @@ A name in a path is percent-encoded, so "M/S Ada" is `M%2FS%20Ada`. An error has
 
 ## What's proved and what's tested
 
-The proofs hold for every ship and layout, against the rules as src/terms.stet and src/report_terms.stet word them.
+The proofs hold for every ship and layout, against the rules as src/terms.stet and the src/*_terms.stet files word them.
 
 **What's checked is what was sent.**
 - A ship, a layout or an extra container has just what its request's fields say. A ship or a layout whose fields make sense together, within the sizes in NOTES.md, isn't refused as bad input.
+- On each leg of its trip, a container is in exactly one position: that of its latest restow, or else the one that it was loaded into. All that follows goes by those positions.
 - Every stack of every ship has a weight limit, and a pair of cargo types has at most one line.
-- A check, a saved plan's report and a list of slots are worked out from the ship and the plan that are stored under the names given.
+- A check, a settled layout, a saved plan's report and a list of slots are worked out from the ship and the plan that are stored under the names given.
 
 **Saved plans.**
 - A plan is accepted exactly when, on every leg, each slot in use is the ship's, holds one container and is supported. So nothing in it hangs over a gap.
@@ -84,13 +96,19 @@ The proofs hold for every ship and layout, against the rules as src/terms.stet a
 - A report says `is_legal` exactly when no leg breaks a rule of placement, roofs, weight, power or separation. So in a legal layout, no container's corner comes down between the corners of the one beneath it.
 - Each violation that's listed is real, has true names and numbers, and is listed once. A leg that's complete lists every one that it has.
 - A leg lists nothing only if it keeps every rule, and is incomplete only if it lists 1,000 violations. A leg that gets the plan refused always lists a reason for that first.
-- The boxes that count as extra moves at a port are just those that stay aboard above one that's lifted, each counted once, and the total is their sum.
+- The boxes that count as extra moves at a port are just those that are restowed there, or stay aboard above one that's lifted. Each is counted once, and the total is their sum. `restowed` has just those with a restow there.
 - Its `unlisted_cargo` has just the layout's types that the table doesn't mention.
 
 **Slots for an extra container.**
 - The list has each legal slot once and no other, in order of moves, and then of bay, row and tier.
 - A slot's `extra_moves` is exactly what taking it adds to an accepted plan's total.
 - Taking one never gets the plan refused, or overloads a stack. None is on a roof, and taking one puts no other container of an accepted plan on a roof.
+
+**Settling.**
+- It changes nothing but to add restows. Each is straight down, for a box that arrives above one that's lifted at that port.
+- A layout that could be saved comes back with none added, and no layout comes back with more than 10,000.
+- The report is that of the layout that comes back.
+- Which boxes it lowers, and to which tier, is only tested. So is that it gives up only when it would pass 10,000.
 
 The proofs start at a request's fields, once its JSON has been read, and stop at the values that a reply is written from. They take the store's word for what it keeps. They don't rule out a request that panics, or runs out of time or memory.
 
@@ -99,7 +117,8 @@ The quotas of ships and plans aren't proved, but are checked on every write.
 These are only tested:
 - By examples, and by random layouts sent to the server: reading and writing JSON, that each handler passes its inputs to the proved code and replies with the answer, and that a save that's acknowledged was made.
 - By examples: statuses and the field that an error names, listing, showing and deleting, names in paths, `unlisted_cargo` for an extra container, that a leg with exactly 1,000 violations is complete, accounts, their roles and passwords, and who may call each route.
-- Against a slow model: which of several containers a `slot_taken` names as `other`, and which slot a `no_power` gives. The model also checks the violations, moves and offered slots a second way. Each of its random layouts uses a few bays, rows, tiers and ports, from anywhere in their ranges, and some have legs that are too crowded to list in full.
+- Against a slow model: which of several containers a `slot_taken` names as `other`, which slot a `no_power` gives, and the restows that settling adds. The model also checks the violations, moves and offered slots a second way. Each of its random layouts uses a few bays, rows, tiers and ports, from anywhere in their ranges, and some have legs that are too crowded to list in full.
 - By simulation: crashes, disk faults and requests that race, including `ship_changed` when a ship's slots, limits, outlets or table change during a save, and a login or a change of password while the office sets that planner's.
 - On the built server, by test/largest.py: the largest ship, with 50,000 containers and 40 ports. Saving that plan takes about 2 seconds. It also asks for the longest list of moves, which is a reply of 135 MB.
+- On the built server, by test/most_restows.py: that size with 10,000 restows, on each route, and one restow too many. Settling it takes about 2 seconds. test/old_plan.py opens data that was saved before there were restows.
 - By slow/unchecked_plan.py, which the gate doesn't run: that `stet prove` refuses three ways to save an unchecked plan, and passes a new route that checks its plan.

@@ -1,7 +1,7 @@
 # Notes
 
 ## Open questions about the spec
-None.
+- Should cancelling a container lower the ones that stand on it? The ticket has the others keep their positions, and SPEC.md accepts none without full support, so both can't hold. For now rule 1 wins, and such a cancellation is refused. The planner can cancel the upper ones too, or save the plan with them moved.
 
 ## Rules that must always hold
 1. No saved plan has a container without full support beneath it, on any leg, whichever route saved it, and even after the ship is edited.
@@ -17,12 +17,16 @@ None.
 11. A report never passes a container that stands on a long one's roof, and no such slot is offered. Only a long container in the same two bays may stand there.
 12. On each leg of its trip, a container is in exactly one position, and every rule is checked from there.
 13. Settling only adds restows, each straight down, for a box that's already lifted at that port. A layout that could be saved comes back with none added.
+14. A cancellation takes out all of the containers that it names and no other, or, if it's refused, changes nothing.
+15. When two cancellations for one plan are sent at once, neither brings back a container that the other took out.
 
 ## Other rules that a user would notice
 - There's one fleet. Whoever is signed in reads every ship and plan, and nobody signs themselves up.
 - When the office sets a planner's password, the old one and all of their tokens stop working, and their id and plans stay theirs. An id that isn't a planner's, such as an office account's, gets 404. A bad password gets its 400 first.
 - While a ship has plans, its slots can't change and it can't be deleted (409 `has_plans`). Its weight limits, outlets and table can change, and saved plans are then reported against the new ones.
-- If a ship changes while a plan for it is being checked, the plan gets 409 `ship_changed`, and can be sent again.
+- If a ship changes while a plan that was sent for it is being checked, the plan gets 409 `ship_changed`, and can be sent again.
+- A cancellation applies to the plan and the ship as they are when it's saved. If either changes while it's being checked, it's checked again, so it never gets `ship_changed`.
+- A cancellation that would leave a container unsupported on any leg gets 422 `not_acceptable`, with the report of what would have been left. Its refusals come in this order: 401, 400 for a body that isn't a list of texts, 404, 403, 400 for the ids, and 422. An id that's empty or too long is just one that isn't in the plan.
 - Saving a ship or a plan replaces all of it, and the last save wins. A plan stays its first author's, and outlasts their account.
 - There are no hatch covers, so a bay and a row have one stack, from the hold up.
 - At a port, all unloading comes before any loading. Lifting a long box means lifting what's on either end of it.
@@ -39,4 +43,4 @@ None.
 - An `on_roof` goes by positions alone, even where a slot is shared or outside the ship. A slot that's above several long containers gets just one.
 - A leg lists its first 1,000 violations, starting with those that refuse a plan. A leg that has more has `is_complete: false`. The report's verdicts still cover everything.
 - Sizes: 2 to 40 ports, 50,000 containers and 10,000 restows in a layout, 500 lines in a table, 1,000 ships, and 500 plans for each author. Nothing else limits what's stored. A weight is a whole number of kilograms, from 1 to 10,000,000.
-- A body is at most 20 MiB for a layout and 4 MiB for a ship (413), and a check or a save gets 512 MiB of memory. That's enough for those sizes, unless names are mostly `\u` escapes or the JSON is heavily indented.
+- A body is at most 20 MiB for a layout or a cancellation, and 4 MiB for a ship (413), and a check, a save or a cancellation gets 512 MiB of memory. That's enough for those sizes, unless names are mostly `\u` escapes or the JSON is heavily indented.

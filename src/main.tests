@@ -400,6 +400,9 @@ fn set_up_planner(name: Str) -> Customer {
   expect planner.put("/ships/{name}/plans/{name}-shifted", shifted).status() == 201
   expect planner.put("/ships/{name}/plans/{name}-plan", two_high()).status() == 201
   expect planner.post("/ships/{name}/plans/{name}-plan/slots", extra_box).status() == 200
+  both = ids(["top", "base"])
+  expect planner.post("/ships/{name}/plans/{name}-plan/cancel", both).status() == 200
+  expect planner.put("/ships/{name}/plans/{name}-plan", two_high()).status() == 200
   Customer {
     people: [planner],
     staff: [office],
@@ -513,6 +516,7 @@ fn use_in_every_route(office: TestClient, name: Str) {
   expect office.get(plan_path).body == two_high()
   expect office.get("{plan_path}/report").json_at("is_legal") == "true"
   expect office.post("{plan_path}/slots", extra_box).int_at("slots.size") == 3
+  expect office.post("{plan_path}/cancel", ids(["top"])).status() == 200
 
   for path in [plan_path, ship_path] { expect office.delete(path).status() == 204 }
 }
@@ -958,5 +962,165 @@ test "settling needs a member, a known ship and a layout that makes sense" with 
     expect ann.post("/ships/ghost/settle", two_high()).status() == 404
     reply = ann.post(settle_path, lone_box([("Paris", 1, 1)]))
     expect reply.status() == 400 and reply.text_at("field") == "containers[0].restows[0].port"
+  })
+}
+
+// Runs a scene in which the ship "dina" is like ada, but has four bays, and Ann has saved a plan of
+// these containers for it.
+fn with_plan(containers: List<ContainerForm>, scene: fn(TestClient, TestClient)) {
+  with_fleet((office, ann) => {
+    expect office.put("/ships/dina", dina()).status() == 201
+    expect ann.put(dina_plan, layout(containers)).status() == 201
+    scene(office, ann)
+  })
+}
+
+fn dina() -> Text {
+  ada.replace(`],"separations"`, `,{"bay":4,"row":1,"top_tier":3,"max_kg":50000}],"separations"`)
+}
+
+const dina_plan = "/ships/dina/plans/v1"
+
+fn ids(names: [Text]) -> Text { json.object().put("ids", names).finish() }
+
+fn cancel(client: TestClient, names: [Text]) -> Reply {
+  client.post("{dina_plan}/cancel", ids(names))
+}
+
+test "a cancelled container is gone for good, and the others keep their order" with scenarios {
+  (c, a) = (box("C", 3, 1), box("A", 1, 1))
+  with_plan([c, box("B", 1, 2), a], (_, ann) => {
+    reply = cancel(ann, ["B"])
+    expect reply.status() == 200 and reply.json_at("is_legal") == "true"
+    expect reply.int_at("extra_moves") == 0
+
+    kill()
+    start([])
+    expect ann.get(dina_plan).body == layout([c, a])
+    expect ann.get("/ships/dina/plans").int_at("plans.0.containers") == 2
+
+    again = cancel(ann, ["B"])
+    expect again.status() == 400 and again.text_at("field") == "ids[0]"
+  })
+}
+
+test "a cancelled container's restows go with it" with scenarios {
+  with_plan([to_kiel(box("A", 1, 1)), restowed(box("B", 1, 2), [("Kiel", 1, 1)])], (_, ann) => {
+    expect ann.get("{dina_plan}/report").int_at("extra_moves") == 1
+    reply = cancel(ann, ["B"])
+    expect reply.int_at("extra_moves") == 0
+    for port in 0..3 {
+      for list in ["moved", "restowed"] { expect reply.json_at("ports.{port}.{list}") == "[]" }
+    }
+
+    expect ann.get("{dina_plan}/report").body == reply.body
+  })
+}
+
+test "a cancellation may leave violations, which its report lists" with scenarios {
+  acid = ContainerForm { ..long_box("L", 1, 1), cargo: "acid" }
+  food = ContainerForm { ..box("F", 3, 1), cargo: "food" }
+  heavy = ContainerForm { ..box("H", 4, 1), kg: 46_000 }
+  with_plan([acid, food, heavy, box("J", 4, 2)], (_, ann) => {
+    reply = cancel(ann, ["F"])
+    expect reply.status() == 200 and reply.json_at("is_legal") == "false"
+    for leg in 0..2 {
+      expect reply.json_at("legs.{leg}.violations")
+        == `[{"kind":"overweight","stack":{"bay":4,"row":1},"kg":56000,"max_kg":50000}]`
+    }
+
+    expect cancel(ann, ["J"]).json_at("is_legal") == "true"
+  })
+}
+
+test "the other containers keep their restows, and a cancelled one's slot is offered"
+    with scenarios {
+  b = restowed(box("B", 2, 1), [("Kiel", 3, 1)])
+  with_plan([box("A", 1, 1), b], (_, ann) => {
+    expect cancel(ann, ["A"]).int_at("extra_moves") == 1
+    expect ann.get(dina_plan).body == layout([b])
+    expect ann.post("{dina_plan}/slots", extra_box).json_at("slots") == free_slots([(1, 1), (4, 1)])
+  })
+}
+
+test "bad ids cancel nothing, and good ones may empty the plan" with scenarios {
+  boxes = [box("A", 1, 1), box("B", 2, 1)]
+  with_plan(boxes, (_, ann) => {
+    for (body, field) in [
+      (`{"ids":["A","Z"]}`, "ids[1]"),
+      (`{"ids":["A","A"]}`, "ids[1]"),
+      (`{"ids":["a"]}`, "ids[0]"),
+      (`{"ids":["Z",""]}`, "ids[0]"),
+      (`{"ids":["A",7]}`, "ids[1]"),
+      (`{"ids":[]}`, "ids"),
+      (`{"ids":null}`, "ids"),
+      (`{}`, "ids"),
+    ] {
+      refusal = ann.post("{dina_plan}/cancel", body)
+      expect refusal.status() == 400 and refusal.text_at("field") == field
+    }
+
+    expect ann.get(dina_plan).body == layout(boxes)
+    reply = cancel(ann, ["B", "A"])
+    expect reply.status() == 200 and reply.json_at("is_legal") == "true"
+    expect ann.get(dina_plan).body == `{"ports":["Oslo","Kiel","Riga"],"containers":[]}`
+  })
+}
+
+test "only the author or the office cancels, whatever the id, and the author stays" with scenarios {
+  id: Name = each("../x y", " ", "\"\\\n\u{0}", "🚢".repeat(16))
+  with_plan([box("A", 1, 1), box(id, 2, 1)], (office, ann) => {
+    ann_id = ann.get("/planners").text_at("planners.0.id")
+    expect cancel(anonymous(), [id]).status() == 401
+    bob = add_planner(office, "bob")
+    for refusal in [cancel(bob, [id]), cancel(bob, ["Z"]), cancel(bob, [])] {
+      expect refusal.status() == 403 and refusal.text_at("error") == "not_author"
+    }
+
+    for path in ["/ships/ghost/plans/v1", "/ships/dina/plans/ghost", "/ships/ada/plans/v1"] {
+      for planner in [ann, bob] {
+        expect planner.post("{path}/cancel", ids([id])).status() == 404
+      }
+    }
+
+    expect cancel(office, [id]).status() == 200
+    expect ann.get(dina_plan).body == layout([box("A", 1, 1)])
+    expect ann.get("/ships/dina/plans").text_at("plans.0.author") == ann_id
+  })
+}
+
+test "a container that another stands on, on any leg, is only cancelled along with it"
+    with scenarios {
+  (top, leg) = each(
+    (box("B", 1, 2), 0),
+    (from_kiel(box("B", 1, 2)), 1),
+    (restowed(box("B", 3, 1), [("Kiel", 1, 2)]), 1),
+    (long_box("B", 1, 2), 0),
+  )
+
+  (beside, far) = (box("C", 2, 1), box("D", 4, 1))
+  boxes = [box("A", 1, 1), top, beside, far]
+  with_plan(boxes, (office, ann) => {
+    expect cancel(add_planner(office, "bob"), ["A"]).status() == 403
+    refusal = cancel(ann, ["D", "A"])
+    expect refusal.status() == 422 and refusal.text_at("error") == "not_acceptable"
+    expect refusal.json_at("report.legs.{leg}.violations") == "[{fault("unsupported", "B", 1, 2)}]"
+    expect ann.get(dina_plan).body == layout(boxes)
+
+    expect cancel(ann, ["A", "B"]).status() == 200
+    expect ann.get(dina_plan).body == layout([beside, far])
+  })
+}
+
+fn four_abreast() -> List<ContainerForm> {
+  [box("A", 1, 1), box("B", 2, 1), box("C", 3, 1), box("D", 4, 1)]
+}
+
+test "two cancellations that are sent at once are both made" with scenarios {
+  with_plan(four_abreast(), (office, ann) => {
+    (first, second) =
+      simulate(only: [], () => tasks.all(() => cancel(ann, ["A"]), () => cancel(office, ["B"])))
+    expect first.status() == 200 and second.status() == 200
+    expect ann.get(dina_plan).body == layout([box("C", 3, 1), box("D", 4, 1)])
   })
 }

@@ -5,6 +5,7 @@ import server/http { Request, Response, SignedIn }
 import server/saved_state { Tx }
 import server/verbs { Verbs }
 import ./access
+import ./cancelling { CancelForm }
 import ./input { PathName }
 import ./plan { Accepted, Plan }
 import ./report { Report }
@@ -15,7 +16,7 @@ import ./state { SavedPlan, State, database }
 import ./terms { stands }
 import ./trip_terms { stays_of }
 import ./vacancies { Vacancy }
-import ./voyage { list_stays }
+import ./voyage { Voyage, list_stays }
 import ./voyage_form { ExtraForm, VoyageForm }
 
 // These leave room for the largest voyage, whose report may name each container at every port.
@@ -28,6 +29,7 @@ pub fn add_routes(edit router: http.Router<Text>) {
     group.read("POST /ships/:ship_name*/check", check_layout)
     group.read("POST /ships/:ship_name*/settle", settle_layout)
     group.write("PUT /ships/:ship_name*/plans/:name*", save)
+    group.write("POST /ships/:ship_name*/plans/:name*/cancel", cancel)
     group.read("GET /ships/:ship_name*/plans/:name*", show)
     group.read("GET /ships/:ship_name*/plans/:name*/report", show_report)
     group.read("POST /ships/:ship_name*/plans/:name*/slots", list_slots)
@@ -84,6 +86,11 @@ fn settle_form(state: State, ship_name: Text, form: VoyageForm) -> Settled {
 
 data Refusal is Json { error: Text, message: Text, report: Report }
 
+fn refusal_for(take findings: Report) -> Response {
+  message = "Every container needs a slot of its own, with full support on every leg."
+  http.json(422, json.encode(Refusal { error: "not_acceptable", message, report: findings }))
+}
+
 spec fn is_accepted_as_sent(accepted: Accepted, form: VoyageForm) -> Bool {
   form.describes(accepted.plan.voyage) and every leg: Int {
     stands(accepted.plan.hull, stays_of(accepted.plan.voyage.containers), leg)
@@ -107,14 +114,7 @@ fn save(
   ship = error.found(database.state().ships.get(ship_name.text))
   (verdict, findings) = request.compute(() => judge(ship, form))
   prove if verdict is some(it) { is_accepted_as_sent(it, form) }
-  accepted = verdict else {
-    message = "Every container needs a slot of its own, with full support on every leg."
-    return http.json(422, json.encode(Refusal {
-      error: "not_acceptable",
-      message,
-      report: findings,
-    }))
-  }
+  accepted = verdict else return refusal_for(findings)
 
   body = json.encode(findings)
   database.write(request, caller, (state, tx) => {
@@ -177,6 +177,70 @@ fn store_plan(
   })
 
   author is none
+}
+
+// What a cancellation would leave of a plan, and the verdict on that for one ship.
+data Remainder { ship: Ship, voyage: Voyage, accepted: Accepted?, reply: Response }
+
+// As in `save`, the slow check comes before the change. If another write gets in between, the check
+// is made again, so that neither write is lost or refused.
+fn cancel(
+  caller: SignedIn<Text>,
+  request: Request,
+  ship_name: PathName,
+  name: PathName,
+  form: CancelForm,
+) -> Response {
+  loop {
+    checked =
+      database.read(request, state => check_remainder(state, ship_name.text, name.text, form))
+    return database.write(request, caller, (state, tx) => {
+      store_remainder(edit state, tx, ship_name.text, name.text, form, checked) else {
+        tx.rollback()  // This lets the request write again.
+        fail error.conflict(code: "check_again")
+      }
+    }) catch error.Error { code: "check_again", .. } {
+      continue
+    }
+  }
+}
+
+// Returns none if there's no such plan, or the ids are bad. Refusing those is left to the change,
+// so that a 403 comes first, and a repeat under an idempotency key gets its first reply.
+fn check_remainder(state: State, ship_name: Text, name: Text, form: CancelForm) -> Remainder? {
+  ship = try state.ships.get(ship_name)
+  saved = try state.plans.get((ship_name, name))
+  voyage = form.remainder_of(saved.plan.voyage) catch _ { return none }
+  accepted = plan.accept(ship.hull, voyage)
+  reply = reply_with(report.on(ship, voyage))
+  Remainder { ship, voyage, accepted, reply }
+}
+
+fn reply_with(take findings: Report) -> Response {
+  if findings.is_acceptable { http.json(200, json.encode(findings)) } else { refusal_for(findings) }
+}
+
+// Stores what's left of the plan if that was accepted, and returns the reply. Returns none if
+// `checked` is out of date.
+fn store_remainder(
+  edit state: State,
+  tx: Tx,
+  ship_name: Text,
+  name: Text,
+  form: CancelForm,
+  checked: Remainder?,
+) -> Response? {
+  saved = error.found(state.plans.get((ship_name, name)))
+  access.permit_plan_change(tx, saved.author)
+  voyage = form.remainder_of(saved.plan.voyage)
+
+  remainder = try checked
+  if remainder.voyage != voyage or state.ships.get(ship_name) != remainder.ship { return none }
+  if remainder.accepted is some(accepted) {
+    _ = store_plan(edit state, tx, ship_name, name, remainder.ship, accepted)
+  }
+
+  remainder.reply
 }
 
 fn delete(

@@ -1,13 +1,16 @@
 // These tests run the real server on a simulated network, disk and clock.
 import json
+import random
 import tasks
 import server/access_test { Customer }
 import server/request_search
 import server/scenarios { Reply, TestClient, anonymous, as_user, kill, set_disk_fault, start, wait }
+import ./model
 import ./report
 import ./ship { Bay, Name, Tier }
 import ./ship_form { ShipForm }
 import ./vacancies { Vacancy }
+import ./voyage { Voyage }
 import ./voyage_form { ContainerForm, RestowForm, VoyageForm }
 import ./worlds
 
@@ -1123,4 +1126,135 @@ test "two cancellations that are sent at once are both made" with scenarios {
     expect first.status() == 200 and second.status() == 200
     expect ann.get(dina_plan).body == layout([box("C", 3, 1), box("D", 4, 1)])
   })
+}
+
+test "of two cancellations of one container, one is made and the other changes nothing"
+    with scenarios {
+  with_plan(four_abreast(), (office, ann) => {
+    (first, second) = simulate(
+      only: [],
+      () => tasks.all(() => cancel(ann, ["A", "B"]), () => cancel(office, ["C", "B"])),
+    )
+
+    (refusal, kept) = if first.status() == 200 {
+      (second, box("C", 3, 1))
+    } else {
+      (first, box("A", 1, 1))
+    }
+
+    expect [first.status(), second.status()].sorted() == [200, 400]
+    expect refusal.text_at("field") == "ids[1]"
+    expect ann.get(dina_plan).body == layout([kept, box("D", 4, 1)])
+  })
+}
+
+test "many cancellations that wait for a slow disk are all made, each with its own report"
+    with scenarios {
+  boxes = List.filled_by(4, i => restowed(box("{i}", i + 1, 1), [("Kiel", i + 1, 1)]))
+  with_plan(boxes, (_, ann) => {
+    set_disk_fault(:slow(1s))
+    moves = tasks.map_index(4, i => cancel(ann, ["{i}"]).int_at("extra_moves"))
+    set_disk_fault(:ok)
+    expect moves.sorted() == [0, 1, 2, 3]
+    expect ann.get(dina_plan).body == layout([])
+  })
+}
+
+// A is cancelled from the old plan, while a slow disk is still saving the office's change.
+fn cancel_during(planner: TestClient, change: concurrent fn() -> Reply) -> Reply {
+  set_disk_fault(:slow(1s))
+  (changed, cancelled) = tasks.all(change, () => {
+    wait(100ms)
+    cancel(planner, ["A"])
+  })
+
+  set_disk_fault(:ok)
+  expect changed.status() is 200 | 204
+  cancelled
+}
+
+test "a cancellation goes by a plan that's saved while it's being checked" with scenarios {
+  (a, b, stacked) = (box("A", 1, 1), box("B", 2, 1), box("B", 1, 2))
+  (before, saved, status, after) = each(
+    (layout([a]), layout([a, b]), 200, layout([b])),
+    (layout([b]), layout([a, b]), 200, layout([b])),
+    (layout([a, stacked]), layout([a, b]), 200, layout([b])),
+    (layout([a, b]), layout([b]), 400, layout([b])),
+    (layout([a, b]), layout([a, stacked]), 422, layout([a, stacked])),
+  )
+
+  with_plan([], (office, ann) => {
+    expect ann.put(dina_plan, before).status() == 200
+    expect cancel_during(ann, () => office.put(dina_plan, saved)).status() == status
+    expect ann.get(dina_plan).body == after
+  })
+}
+
+test "a cancellation's report goes by limits that change while it's being checked" with scenarios {
+  with_plan(four_abreast(), (office, ann) => {
+    reply = cancel_during(ann, () => office.put("/ships/dina", dina().replace("50000", "9999")))
+    expect reply.status() == 200 and reply.int_at("legs.0.violations.size") == 3
+    expect ann.get("{dina_plan}/report").body == reply.body
+  })
+}
+
+test "a cancellation doesn't bring back a plan that's deleted while it's being checked"
+    with scenarios {
+  with_plan(four_abreast(), (office, ann) => {
+    expect cancel_during(ann, () => office.delete(dina_plan)).status() == 404
+    expect ann.get("/ships/dina/plans").json_at("plans") == "[]"
+  })
+}
+
+test "whatever fails, a cancellation is made whole or not at all, and can be sent again"
+    with scenarios {
+  with_plan(four_abreast(), (_, ann) => {
+    pairs: List<List<Text>> = [["A", "C"], ["B", "D"]]
+    senders = List.filled_by(2, i => ann.with_header("idempotency-key", "key-{i}"))
+    replies = simulate(() => tasks.map_index(2, i => cancel(senders[i], pairs[i])))
+    left = json.decode<VoyageForm>(ann.get(dina_plan).body).containers
+    for i, reply in replies {
+      kept = left.count(it => pairs[i].has(it.id))
+      again = cancel(senders[i], pairs[i])
+      expect kept is 0 | 2 and again.status() == 200
+      if reply.end is :status(200) { expect kept == 0 and again.body == reply.body }
+    }
+
+    expect ann.get(dina_plan).body == layout([])
+  })
+}
+
+test "a random cancellation is made just if the slow model says that the rest can stand" (seed: u32)
+    with scenarios {
+  var rng = random.new(seed)
+  world = worlds.random_world(edit rng)
+  sent_ship = world.random_ship(edit rng)
+  ports = List.filled_by(world.port_count, i => Name("port {i}"))
+  voyage = Voyage { ports, containers: world.random_plan(edit rng, sent_ship) }
+  if voyage.containers.is_empty() { return }
+
+  var containers = copy voyage.containers, names = List<Text>()
+  for _ in 0..min(containers.size, [1, 3, 200][rng.below(3)]) {
+    names.push(containers.remove(rng.below(containers.size)).id)
+  }
+
+  rest = Voyage { ports, containers }
+  (body, expected) = (json.encode(VoyageForm.of(voyage)), json.encode(report.on(sent_ship, rest)))
+  with_fleet((office, ann) => {
+    expect office.put("/ships/dina", json.encode(ShipForm.of(sent_ship))).status() == 201
+    expect ann.put(dina_plan, body).status() == 201
+
+    reply = cancel(ann, names)
+    if world.busy_ports.all(leg => model.stands_on(sent_ship, rest.containers, leg)) {
+      expect reply.status() == 200 and reply.body == expected
+      expect ann.get(dina_plan).body == json.encode(VoyageForm.of(rest))
+    } else {
+      expect reply.status() == 422 and reply.json_at("report") == expected
+      expect ann.get(dina_plan).body == body
+    }
+  })
+}
+
+test "a plan's name may end in /cancel" with scenarios {
+  with_server(() => use_in_every_route(log_in("office"), each("cancel", "v1/cancel")))
 }

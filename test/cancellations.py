@@ -1,0 +1,57 @@
+#!/usr/bin/env python3
+"""Cancels containers in the largest plans, on the built server."""
+from concurrent.futures import ThreadPoolExecutor
+
+from client import call, log_in, start
+from giant import BAYS, CONTAINERS, PLAN, PORTS, ROWS, TIERS, box, ship, voyage
+
+RESTOWS = 10_000
+
+
+def cancel(containers, status=200):
+    return call("POST", PLAN + "/cancel", {"ids": [it["id"] for it in containers]}, status)
+
+
+# Long containers are laid like bricks. A few at the bottom are swapped at every port, which lifts
+# most of the others, so this is about the longest report that a saved plan can have.
+bricks = []
+for tier in range(1, TIERS + 1):
+    for bay in range(tier, BAYS - tier, 2):
+        for row in range(1, ROWS + 1):
+            is_swapped = tier == 1 and bay in (17, 49, 81)
+            for trip in [(n, n + 1) for n in range(39)] if is_swapped else [(0, 39)]:
+                bricks.append(box(len(bricks), bay, row, tier, *trip))
+bricks = bricks[:CONTAINERS]
+for brick in bricks[-RESTOWS:]:
+    position = {key: brick[key] for key in ("bay", "row", "tier")}
+    brick["restows"] = [{"port": PORTS[20], **position}]
+
+# The longest body: every byte of every id is a control character, which is sent as six.
+escaped = [{**brick, "id": "".join(chr(16 + int(digit)) for digit in brick["id"])}
+           for brick in bricks]
+
+server = start()
+try:
+    log_in()
+    call("PUT", "/ships/giant", ship, 201)
+    moves = call("PUT", PLAN, voyage(bricks), 201)["extra_moves"]
+    assert len(bricks) == CONTAINERS and moves > 1_000_000
+
+    refusal = cancel(bricks[:1], 422)
+    assert refusal["report"]["legs"][0]["violations"][0]["kind"] == "unsupported"
+    assert cancel(bricks + bricks[:1], 400)["field"] == "ids"
+    assert cancel(escaped, 400)["field"] == "ids[0]"
+
+    # Three of the top containers are cancelled at once.
+    reports = list(ThreadPoolExecutor(3).map(lambda brick: cancel([brick]), bricks[-3:]))
+    server.kill()
+    server.wait()
+    server = start()
+    assert call("GET", PLAN) == voyage(bricks[:-3])
+    assert call("GET", PLAN + "/report") == min(reports, key=lambda it: it["extra_moves"])
+
+    call("PUT", PLAN, voyage(bricks))
+    assert cancel(bricks)["is_legal"]
+    assert call("GET", PLAN) == voyage([])
+finally:
+    server.kill()

@@ -180,7 +180,13 @@ fn store_plan(
 }
 
 // What a cancellation would leave of a plan, and the verdict on that for one ship.
-data Remainder { ship: Ship, voyage: Voyage, accepted: Accepted?, reply: Response }
+type Remainder { ship: Ship, voyage: Voyage, accepted: Accepted?, reply: Response }
+  claim (@accepted is not none)
+    == every leg: Int { stands(@ship.hull, stays_of(@voyage.containers), leg) }
+  claim if @accepted is some(it) {
+    it.plan.voyage == @voyage and identical(it.plan.hull, @ship.hull)
+  }
+  claim @reply.status == if @accepted is none { 422 } else { 200 }
 
 // As in `save`, the slow check comes before the change. If another write gets in between, the check
 // is made again, so that neither write is lost or refused.
@@ -208,6 +214,16 @@ fn cancel(
 // Returns none if there's no such plan, or the ids are bad. Refusing those is left to the change,
 // so that a 403 comes first, and a repeat under an idempotency key gets its first reply.
 fn check_remainder(state: State, ship_name: Text, name: Text, form: CancelForm) -> Remainder? {
+  claim if state.ships.row(ship_name) is some(ship)
+      and state.plans.row((ship_name, name)) is some(saved)
+      and form.makes_sense_for(saved.plan.voyage) {
+    result is some(it) and identical(it.ship, ship) and form.leaves(saved.plan.voyage, it.voyage)
+  }
+
+  claim if result is some(it) {
+    identical(it.reply, reply_with(report.on(it.ship, it.voyage)))
+  }
+
   ship = try state.ships.get(ship_name)
   saved = try state.plans.get((ship_name, name))
   voyage = form.remainder_of(saved.plan.voyage) catch _ { return none }
@@ -230,6 +246,38 @@ fn store_remainder(
   form: CancelForm,
   checked: Remainder?,
 ) -> Response? {
+  spec was = (old state).plans.row((ship_name, name))
+  claim succeeds
+    == (was is some(saved)
+      and access.may_change_plan(tx, saved.author)
+      and form.makes_sense_for(saved.plan.voyage))
+
+  // The reply is for what's left of the plan as it's stored now, and for the ship's latest limits.
+  claim if succeeds and was is some(saved) {
+    if checked is some(it)
+        and form.leaves(saved.plan.voyage, it.voyage)
+        and state.ships.row(ship_name) == it.ship {
+      result is some(reply) and identical(reply, it.reply)
+    } else {
+      result is none
+    }
+  }
+
+  // A 200 means that just the named containers are gone, and anything else that nothing changed.
+  claim if succeeds and result?.status == 200 {
+    was is some(saved)
+      and state.plans.row((ship_name, name)) is some(now)
+      and form.leaves(saved.plan.voyage, now.plan.voyage)
+      and now.author == saved.author
+      and checked?.accepted is some(accepted)
+      and identical(now.plan, accepted.plan)
+      and state.ships.row(ship_name)?.hull == now.plan.hull
+  } else {
+    identical(state, old state)
+  }
+
+  claim state.plans.differs_only_at((old state).plans, (ship_name, name))
+
   saved = error.found(state.plans.get((ship_name, name)))
   access.permit_plan_change(tx, saved.author)
   voyage = form.remainder_of(saved.plan.voyage)

@@ -1,6 +1,6 @@
 # Container Stowage Rule Check
 
-An HTTP service that checks a ship's container layout at every port of a voyage. The fleet office stores ships, and planners submit layouts. The service reports each leg's violations, counts the boxes that are restowed or moved only to reach others, works out the usual restows, and lists the legal slots for an extra container.
+An HTTP service that checks a ship's container layout at every port of a voyage. The fleet office stores ships, and planners submit layouts. The service reports each leg's violations, counts the boxes that are restowed or moved only to reach others, works out the usual restows, cancels containers in a saved plan, and lists the legal slots for an extra container.
 
 ## Running it
 
@@ -32,6 +32,10 @@ Ask where 30 tonnes more could go. Bay 1 couldn't bear it, so the answer is bay 
 
     api POST /ships/ada/plans/v1/slots --json '{"length": "short", "kg": 30000, "from": "Oslo", "to": "Riga"}'
 
+Cancel B's booking. The reply is the plan's new report, which is now legal.
+
+    api POST /ships/ada/plans/v1/cancel --json '{"ids": ["B"]}'
+
 A box that's lifted to reach another usually goes back lower down. Have that worked out, and the reply's `layout` gives B `"restows": [{"port": "Kiel", "bay": 1, "row": 1, "tier": 1}]`.
 
     api POST /ships/ada/settle --json '{"ports": ["Oslo", "Kiel", "Riga"], "containers": [
@@ -51,6 +55,7 @@ A box that's lifted to reach another usually goes back lower down. Have that wor
 | `POST /ships/:ship/check` | signed in | Reports on a layout, and saves nothing |
 | `POST /ships/:ship/settle` | signed in | Adds the usual restows to a layout, and returns that `layout` and its `report`. It saves nothing |
 | `PUT /ships/:ship/plans/:plan` | signed in; to replace one, its author or the office | Saves a layout and returns its report. If it can't be accepted, the reply is 422, with the report in `report` |
+| `POST /ships/:ship/plans/:plan/cancel` | its author or the office | Takes the containers with these `ids` out of a plan, and returns its new report. If another would lose its support, the reply is 422, with the report in `report` |
 | `DELETE /ships/:ship/plans/:plan` | its author or the office | Deletes a plan |
 | `GET /ships/:ship/plans`, `…/:plan`, `…/:plan/report` | signed in | Lists plans, shows one, or checks it against the ship's latest limits |
 | `POST /ships/:ship/plans/:plan/slots` | signed in | Lists the legal slots for an extra container, those that add the fewest moves first. It saves nothing |
@@ -63,6 +68,8 @@ A name in a path is percent-encoded, so "M/S Ada" is `M%2FS%20Ada`. An error has
 **A restow** puts a container in another position, or back in the same one. Each entry in its optional `restows` has a `port`, `bay`, `row` and `tier`. It leaves that port in that position, and keeps it until its next restow or its discharge. The ports have to be in order, after `from` and before `to`. Each leg is checked by the positions on that leg, so two containers may swap. A restow is one extra move, and also lifts whatever is above the position that the container arrives in. An extra container can't have one.
 
 **Settling** goes through the ports in order. At each, it takes the boxes that are extra moves and have no restow there, lowest tier first and then in the layout's order. One that would be `unsupported` on the next leg goes straight down, to the lowest tier where all of its slots are the ship's, free and supported. If there's none, it's left. **It weighs no other rule, so the report may still have violations, even ones that refuse a plan.** If the layout would then have more than 10,000 restows, the reply is 422 `too_many_restows`.
+
+**A cancellation** has 1 to 50,000 `ids`, in any order, and takes those containers out for their whole trips, with their restows. The others keep their order, positions and restows, and the plan keeps its ports and its author. An id that isn't in the plan, or that's repeated, gets 400 with the first such entry as the `field`, such as `ids[1]`. **Nothing is lowered, so a container that another stands on, on any leg, can only be cancelled along with that one.** Otherwise the reply is 422 `not_acceptable`, and the plan stays as it was. To keep the upper one, save the plan with it moved. Cancellations that are sent at once are made one after another.
 
 **A report** has `legs`, each with its `violations`, and `ports`, each with its `extra_moves`, the ids of the boxes that are `moved`, and the ids of those among them that are `restowed`, both in the layout's order. It also has the total of `extra_moves`, `is_legal` if there's no violation, and `is_acceptable` if there's none that refuses a plan. `unlisted_cargo` names the cargo types that the ship's table doesn't mention, in case one is misspelled. `is_legal` doesn't vouch for such a type, since nothing is kept apart from it: "acids" beside food is legal even if "acid" wouldn't be.
 
@@ -110,6 +117,13 @@ The proofs hold for every ship and layout, against the rules as src/terms.stet a
 - The report is that of the layout that comes back.
 - Which boxes it lowers, and to which tier, is only tested. So is that it gives up only when it would pass 10,000.
 
+**Cancelling.**
+- A cancellation that gets 200 takes out just the containers that it names, from the plan as it's stored at that moment. The ports, the author, the other containers and their order stay the same, as do the other plans. One that's refused changes nothing.
+- So of two cancellations, neither brings back a container that the other took out.
+- It's refused only if there's no such plan, the caller may not change it, the ids are bad, or what's left couldn't be saved.
+- Its report is that of what's left, against the ship's latest limits.
+- If the plan or the ship changes while it's being checked, that check isn't used. That it's then checked again, and goes through, is only tested.
+
 The proofs start at a request's fields, once its JSON has been read, and stop at the values that a reply is written from. They take the store's word for what it keeps. They don't rule out a request that panics, or runs out of time or memory.
 
 The quotas of ships and plans aren't proved, but are checked on every write.
@@ -118,7 +132,8 @@ These are only tested:
 - By examples, and by random layouts sent to the server: reading and writing JSON, that each handler passes its inputs to the proved code and replies with the answer, and that a save that's acknowledged was made.
 - By examples: statuses and the field that an error names, listing, showing and deleting, names in paths, `unlisted_cargo` for an extra container, that a leg with exactly 1,000 violations is complete, accounts, their roles and passwords, and who may call each route.
 - Against a slow model: which of several containers a `slot_taken` names as `other`, which slot a `no_power` gives, and the restows that settling adds. The model also checks the violations, moves and offered slots a second way. Each of its random layouts uses a few bays, rows, tiers and ports, from anywhere in their ranges, and some have legs that are too crowded to list in full.
-- By simulation: crashes, disk faults and requests that race, including `ship_changed` when a ship's slots, limits, outlets or table change during a save, and a login or a change of password while the office sets that planner's.
+- By simulation: crashes, disk faults and requests that race, including `ship_changed` when a ship's slots, limits, outlets or table change during a save, cancellations that race with each other or with a change to their plan or ship, or are sent again under an idempotency key, and a login or a change of password while the office sets that planner's.
 - On the built server, by test/largest.py: the largest ship, with 50,000 containers and 40 ports. Saving that plan takes about 2 seconds. It also asks for the longest list of moves, which is a reply of 135 MB.
 - On the built server, by test/most_restows.py: that size with 10,000 restows, on each route, and one restow too many. Settling it takes about 2 seconds. test/old_plan.py opens data that was saved before there were restows.
+- On the built server, by test/cancellations.py: cancelling in a plan of that size, which takes about a second. Each of several that are sent at once is checked again whenever another is saved, so name many containers in one request. Measured by hand, 8 at once took 7 seconds, and of 20, two ran out of time after 30 seconds and got 503, with nothing changed.
 - By slow/unchecked_plan.py, which the gate doesn't run: that `stet prove` refuses three ways to save an unchecked plan, and passes a new route that checks its plan.

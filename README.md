@@ -24,11 +24,11 @@ Log in, and store a ship that has two stacks:
 Save a plan. The reply is its report: B is too close to C on the second leg, and is one extra move at Kiel.
 
     api PUT /ships/ada/plans/v1 --json '{"ports": ["Oslo", "Kiel", "Riga"], "containers": [
-      {"id": "A", "length": "long", "bay": 1, "row": 1, "tier": 1, "kg": 24000, "from": "Oslo", "to": "Kiel", "reefer": true},
+      {"id": "A", "length": "short", "bay": 1, "row": 1, "tier": 1, "kg": 24000, "from": "Oslo", "to": "Kiel", "reefer": true},
       {"id": "B", "length": "short", "bay": 1, "row": 1, "tier": 2, "kg": 12000, "from": "Oslo", "to": "Riga", "cargo": "food"},
-      {"id": "C", "length": "long", "bay": 1, "row": 1, "tier": 1, "kg": 20000, "from": "Kiel", "to": "Riga", "cargo": "acid"}]}'
+      {"id": "C", "length": "short", "bay": 1, "row": 1, "tier": 1, "kg": 20000, "from": "Kiel", "to": "Riga", "cargo": "acid"}]}'
 
-Ask where 30 tonnes more could go. Bay 1 couldn't bear it, so the answer is bay 2, tier 2, at one extra move.
+Ask where 30 tonnes more could go. Bay 1 couldn't bear it, so the answer is bay 2, tier 1, at no extra move.
 
     api POST /ships/ada/plans/v1/slots --json '{"length": "short", "kg": 30000, "from": "Oslo", "to": "Riga"}'
 

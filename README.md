@@ -94,7 +94,7 @@ The proofs hold for every ship and layout, against the rules as src/terms.stet a
 - A check, a settled layout, a saved plan's report and a list of slots are worked out from the ship and the plan that are stored under the names given.
 
 **Saved plans.**
-- A plan is accepted exactly when, on every leg, each slot in use is the ship's, holds one container and is supported. So nothing in it hangs over a gap.
+- A plan is accepted exactly when, on every leg, each slot in use is the ship's, holds one container and is supported. So nothing in it hangs over a gap. It may still break a rule of roofs, weight, power or separation, which its report shows.
 - Saving stores only the ship that was sent, or the layout that was sent and accepted, under the name that was given.
 - No change to the store, from any route, leaves a saved plan with a container that's unsupported, outside its ship or in a taken slot. A new route has to prove that too, or `stet prove` fails. It isn't checked again at startup, so it relies on the plans that are already on disk having been saved by this service.
 - No route deletes or changes the slots of a ship that has plans. None lets a planner change a ship, or another's plan.
@@ -115,25 +115,25 @@ The proofs hold for every ship and layout, against the rules as src/terms.stet a
 - It changes nothing but to add restows. Each is straight down, for a box that arrives above one that's lifted at that port.
 - A layout that could be saved comes back with none added, and no layout comes back with more than 10,000.
 - The report is that of the layout that comes back.
-- Which boxes it lowers, and to which tier, is only tested. So is that it gives up only when it would pass 10,000.
+- The rest is only tested: which boxes it lowers, to which tier, and that it gives up only if it would pass 10,000 restows.
 
 **Cancelling.**
 - A cancellation that gets 200 takes out just the containers that it names, from the plan as it's stored at that moment. The ports, the author, the other containers and their order stay the same, as do the other plans. One that's refused changes nothing.
-- So of two cancellations, neither brings back a container that the other took out.
-- It's refused only if there's no such plan, the caller may not change it, the ids are bad, or what's left couldn't be saved.
+- So of two cancellations, neither brings back a container that the other took out. Saving an older copy of the plan does bring it back, since the last save wins.
+- The rules refuse it only if there's no such plan, the caller may not change it, the ids are bad, or what's left couldn't be saved.
 - Its report is that of what's left, against the ship's latest limits.
-- If the plan or the ship changes while it's being checked, that check isn't used. That it's then checked again, and goes through, is only tested.
+- If the plan or the ship changes while a cancellation is being checked, that check isn't used. Checking it again is only tested, and can run out of time if many are sent at once.
 
-The proofs start at a request's fields, once its JSON has been read, and stop at the values that a reply is written from. They take the store's word for what it keeps. They don't rule out a request that panics, or runs out of time or memory.
+The proofs start at a request's fields, once its JSON has been read, and stop at the values that a reply is written from. They take the store's word for what it keeps. They don't rule out a request that panics, or runs out of time or memory. A 5xx reply isn't a refusal: a save or a cancellation may have been made, so look at the plan before you send it again.
 
 The quotas of ships and plans aren't proved, but are checked on every write.
 
 These are only tested:
-- By examples, and by random layouts sent to the server: reading and writing JSON, that each handler passes its inputs to the proved code and replies with the answer, and that a save that's acknowledged was made.
+- By examples, and by random layouts sent to the server: reading and writing JSON, that each handler does no more than pass its inputs to the proved code and reply with the answer, and that a save that's acknowledged was made.
 - By examples: statuses and the field that an error names, listing, showing and deleting, names in paths, `unlisted_cargo` for an extra container, that a leg with exactly 1,000 violations is complete, accounts, their roles and passwords, and who may call each route.
 - Against a slow model: which of several containers a `slot_taken` names as `other`, which slot a `no_power` gives, and the restows that settling adds. The model also checks the violations, moves and offered slots a second way. Each of its random layouts uses a few bays, rows, tiers and ports, from anywhere in their ranges, and some have legs that are too crowded to list in full.
 - By simulation: crashes, disk faults and requests that race, including `ship_changed` when a ship's slots, limits, outlets or table change during a save, cancellations that race with each other or with a change to their plan or ship, or are sent again under an idempotency key, and a login or a change of password while the office sets that planner's.
 - On the built server, by test/largest.py: the largest ship, with 50,000 containers and 40 ports. Saving that plan takes about 2 seconds. It also asks for the longest list of moves, which is a reply of 135 MB.
 - On the built server, by test/most_restows.py: that size with 10,000 restows, on each route, and one restow too many. Settling it takes about 2 seconds. test/old_plan.py opens data that was saved before there were restows.
-- On the built server, by test/cancellations.py: cancelling in a plan of that size, which takes about a second. Each of several that are sent at once is checked again whenever another is saved, so name many containers in one request. Measured by hand, 8 at once took 7 seconds, and of 20, two ran out of time after 30 seconds and got 503, with nothing changed.
+- On the built server, by test/cancellations.py: cancelling in a plan of that size, which takes about a second. Each of several that are sent at once is checked again whenever another is saved, so name many containers in one request. Measured by hand, 8 at once took 7 seconds, and of 20, two ran out of time after 30 seconds and got 503, with nothing changed. Smaller plans have that limit too: in one of 2,800 containers, 200 at once took 12 seconds, and of 400, about a third got 504.
 - By slow/unchecked_plan.py, which the gate doesn't run: that `stet prove` refuses three ways to save an unchecked plan, and passes a new route that checks its plan.

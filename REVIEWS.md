@@ -17,3 +17,20 @@ README.md or NOTES.md names each of these, and each could hurt a user.
 2. **A save brings back a cancelled container, with no warning.** Ann's plan has A at (1, 1), B at (1, 2) and C at (3, 1). Cancelling A gets 422, since B stands on it, so she fetches the plan to move B, as README.md advises. The office cancels C, and gets 200. Ann saves her copy, gets 200, and C is aboard again. `If-Match` is ignored, so she can't guard against that. The last save is meant to win, but this is the loss that the ticket complains of, and it remains for any box that has another on it. It bears on the open question in NOTES.md.
 3. **A misspelled cargo type is legal.** "acids" beside "food" gives `is_legal: true`, and only `unlisted_cargo` shows it.
 4. **One planner can fill the memory for everyone.** With `STET_MEMORY=400M`, one planner's 121st plan of 12,000 containers got 503, well within the quota of 500. So did another planner's save and cancellation. Deleting a plan still worked.
+
+## 2027-01-08, at dfa181f
+
+**No bug found.** This review looked where the one above didn't. All of it was tried on the built server.
+
+- **Accounts.** Odd names and passwords can log in, and a name in another case is `taken`. A new planner with a removed one's name can't change their plans. `OFFICE_NAME` doesn't promote a planner, and the office can't delete itself.
+- **Input.** Fractions, exponents, numbers past 64 bits, quoted values, a field repeated under an escape, half a surrogate pair, a byte order mark, gzip and two documents in one body are refused. An upload that's cut off saves nothing. Millions of bad fields get 400 in 0.2 s. Odd paths delete nothing, and the ship `s1` doesn't see the plans of `s10` or `s1/x`.
+- **Quotas.** Saves that race stop at exactly 500 plans and 1,000 ships. At the quota, replacing and cancelling still work.
+- **Repeats.** One caller's idempotency key is no use to another, and a key outlasts a restart. With `STET_MEMORY=400M`, 20,000 saves of a plan of 2,881 under new keys all went through. A repeat whose reply was 89 MB gets 409 `already_done`.
+- **Storage.** A second server on the same folder won't start, and nor will one whose journal is missing or has a flipped bit. A linked folder works. When the journal can't grow, saves get 507, and just those that got 201 are kept. If the folder is replaced while it's in use, saves get 503. Over 14 kills and stops, during 4,038 saves of 14,388 containers, no acknowledged save was lost or torn.
+- **Size.** 30 saves of 48,029 containers at once took 6 s, and 12 reports of 89 MB at once took 5 s. Cancelling in a plan of that size went through while the office kept editing the ship. 50,000 containers with Cyrillic ports, escaped and indented, fit in a body. A thousand ships of 23,040 slots, each slot with an outlet, take 1.2 GB and restart in 3 s.
+
+### For the owner to decide
+The code hasn't changed, so the four above still stand. These two follow from the rules as they're written, and each could hurt a user.
+
+5. **Nobody can shut out a stolen office account.** Log in as `office`, and change its password by `POST /password`, as a thief would. Restarting with a new `OFFICE_PASSWORD` does nothing. A new `OFFICE_NAME` adds a second office account, but that gets 403 `outranked` for deleting the first, and 404 for setting its password. The thief's token still stores ships, so they can go on changing weight limits. NOTES.md gives the 404, but nothing says that there's no other way. Should one office account be able to remove another?
+6. **Settling fails on an ordinary exchange of two boxes for two.** In one stack, A1 and A2 are at tiers 1 and 2 as far as Kiel. B and C are at 3 and 4, to Riga. N1 and N2 are loaded at Kiel into 3 and 4, for B and C to go beneath them. Settling lowers B to 1, but leaves C at 4, where N1 counts as its support. The report has `slot_taken` for C and `unsupported` for N1, and settling again adds nothing. With C restowed to 2 by hand, the layout is legal, at the same 2 extra moves. That's just the rule in README.md, and the report shows the fault, but the planner has to type an obvious restow. Should a box whose slot is taken be lowered too?

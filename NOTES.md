@@ -1,7 +1,7 @@
 # Notes
 
 ## Open questions about the spec
-- Should cancelling a container lower the ones that stand on it? The ticket has the others keep their positions, and SPEC.md accepts none without full support, so both can't hold. For now rule 1 wins, and such a cancellation is refused. The planner can cancel the upper ones too, or save the plan with them moved.
+None.
 
 ## Rules that must always hold
 1. No saved plan has a container without full support beneath it, on any leg, whichever route saved it, and even after the ship is edited.

@@ -67,9 +67,9 @@ A name in a path is percent-encoded, so "M/S Ada" is `M%2FS%20Ada`. An error has
 
 **A restow** puts a container in another position, or back in the same one. Each entry in its optional `restows` has a `port`, `bay`, `row` and `tier`. It leaves that port in that position, and keeps it until its next restow or its discharge. The ports have to be in order, after `from` and before `to`. Each leg is checked by the positions on that leg, so two containers may swap. A restow is one extra move, and also lifts whatever is above the position that the container arrives in. An extra container can't have one.
 
-**Settling** goes through the ports in order. At each, it takes the boxes that are extra moves and have no restow there, lowest tier first and then in the layout's order. One that would be `unsupported` on the next leg goes straight down, to the lowest tier where all of its slots are the ship's, free and supported. If there's none, it's left. **It weighs no other rule, so the report may still have violations, even ones that refuse a plan.** If the layout would then have more than 10,000 restows, the reply is 422 `too_many_restows`.
+**Settling** goes through the ports in order. At each, it takes the boxes that are extra moves and have no restow there, lowest tier first and then in the layout's order. One that would be `unsupported` on the next leg goes straight down, to the lowest tier where all of its slots are the ship's, free and supported. If there's none, it's left. It doesn't lower a box that has support but whose slot is taken, so the planner gives that restow. **It weighs no other rule, so the report may still have violations, even ones that refuse a plan.** If the layout would then have more than 10,000 restows, the reply is 422 `too_many_restows`.
 
-**A cancellation** has 1 to 50,000 `ids`, in any order, and takes those containers out for their whole trips, with their restows. The others keep their order, positions and restows, and the plan keeps its ports and its author. An id that isn't in the plan, or that's repeated, gets 400 with the first such entry as the `field`, such as `ids[1]`. **Nothing is lowered, so a container that another stands on, on any leg, can only be cancelled along with that one.** Otherwise the reply is 422 `not_acceptable`, and the plan stays as it was. To keep the upper one, save the plan with it moved. Cancellations that are sent at once are made one after another.
+**A cancellation** has 1 to 50,000 `ids`, in any order, and takes those containers out for their whole trips, with their restows. The others keep their order, positions and restows, and the plan keeps its ports and its author. An id that isn't in the plan, or that's repeated, gets 400 with the first such entry as the `field`, such as `ids[1]`. **Nothing is lowered, so a container that another stands on, on any leg, can only be cancelled along with that one.** Otherwise the reply is 422 `not_acceptable`, and the plan stays as it was. Lowering it could take a reefer from its outlet or bring cargo too close, so to keep the upper one, save the plan with it moved. Cancellations that are sent at once are made one after another.
 
 **A report** has `legs`, each with its `violations`, and `ports`, each with its `extra_moves`, the ids of the boxes that are `moved`, and the ids of those among them that are `restowed`, both in the layout's order. It also has the total of `extra_moves`, `is_legal` if there's no violation, and `is_acceptable` if there's none that refuses a plan. `unlisted_cargo` names the cargo types that the ship's table doesn't mention, in case one is misspelled. `is_legal` doesn't vouch for such a type, since nothing is kept apart from it: "acids" beside food is legal even if "acid" wouldn't be.
 

@@ -1258,3 +1258,32 @@ test "a random cancellation is made just if the slow model says that the rest ca
 test "a plan's name may end in /cancel" with scenarios {
   with_server(() => use_in_every_route(log_in("office"), each("cancel", "v1/cancel")))
 }
+
+// B stands on A, and C is alone in its bay.
+fn three_boxes(c_bay: Bay = 3) -> List<ContainerForm> {
+  [box("A", 1, 1), box("B", 1, 2), box("C", c_bay, 1)]
+}
+
+fn if_match(client: TestClient, tag: Str) -> TestClient { client.with_header("if-match", tag) }
+fn shown_tag(client: TestClient) -> Text { client.get(dina_plan).header("etag") }
+
+test "a save of an older copy doesn't bring back a cancelled container, if it has If-Match"
+    with scenarios {
+  with_plan(three_boxes(), (office, ann) => {
+    first = shown_tag(ann)
+    cancelled = cancel(office, ["C"])
+    second = cancelled.header("etag")
+    expect cancelled.status() == 200 and second != first and shown_tag(ann) == second
+
+    with_c = layout([box("B", 1, 1), box("C", 3, 1)])
+    refusal = if_match(ann, first).put(dina_plan, with_c)
+    expect refusal.status() == 412 and refusal.text_at("error") == "plan_changed"
+    expect ann.get(dina_plan).body == layout([box("A", 1, 1), box("B", 1, 2)])
+
+    saved = if_match(ann, second).put(dina_plan, layout([box("B", 1, 1)]))
+    expect saved.status() == 200 and not [first, second].has(saved.header("etag"))
+
+    expect ann.put(dina_plan, with_c).status() == 200
+    expect ann.get(dina_plan).body == with_c
+  })
+}

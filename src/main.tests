@@ -1287,3 +1287,74 @@ test "a save of an older copy doesn't bring back a cancelled container, if it ha
     expect ann.get(dina_plan).body == with_c
   })
 }
+
+// The first of these is `three_boxes`, and each of the others differs from it in one thing.
+fn close_layouts() -> List<Text> {
+  (a, b, c) = (box("A", 1, 1), box("B", 1, 2), box("C", 3, 1))
+  variants: List<ContainerForm> = [
+    c,
+    ContainerForm { ..c, id: "c" },
+    ContainerForm { ..c, length: :long },
+    ContainerForm { ..c, bay: 4 },
+    ContainerForm { ..c, tier: 2 },  // which is refused
+    ContainerForm { ..c, kg: 10_001 },
+    ContainerForm { ..c, reefer: true },
+    ContainerForm { ..c, cargo: "acid" },
+    ContainerForm { ..c, to: "Lima" },  // which is bad input
+    from_kiel(c),
+    to_kiel(c),
+    restowed(c, [("Kiel", 3, 1)]),
+    restowed(c, [("Kiel", 4, 1)]),
+  ]
+
+  variants.map(it => layout([a, b, it]))
+    + [layout([c, a, b]), layout([a, b, c]).replace("Kiel", "Visby")]
+}
+
+// A request that may change a plan. `suffix` follows the plan's path.
+data PlanWrite { method: Text, suffix: Text = "", body: Text = "" }
+
+fn PlanWrite.send(self, client: TestClient, plan_path: Str) -> Reply {
+  client.call(@method, "{plan_path}{@suffix}", @body)
+}
+
+fn random_write(edit rng: random.Rng) -> PlanWrite {
+  layouts = close_layouts()
+  id = ["A", "B", "C"][rng.below(3)]
+  match rng.below(6) {
+    0 => PlanWrite { method: "DELETE" }
+    1 | 2 => PlanWrite { method: "POST", suffix: "/cancel", body: ids([id]) }
+    else => PlanWrite { method: "PUT", body: layouts[rng.below(layouts.size)] }
+  }
+}
+
+// Each write also goes to a twin of the plan, with no If-Match, to see what it would otherwise get.
+test "a write with If-Match is made just if the plan is as its sender saw it" (seed: u32)
+    with scenarios {
+  twin = "/ships/dina/plans/twin"
+  with_plan(three_boxes(), (office, ann) => {
+    var rng = random.new(seed)
+    var layouts_by_tag = Map.of_pairs([(shown_tag(ann), layout(three_boxes()))])
+    for _ in 0..20 {
+      before = ann.get(dina_plan)
+      _ = if before.status() == 200 { ann.put(twin, before.body) } else { office.delete(twin) }
+      (write, tags) = (random_write(edit rng), layouts_by_tag.keys())
+      tag = tags.get(rng.below(tags.size + 1))
+      reply = write.send(if tag is some(it) { if_match(ann, it) } else { ann }, dina_plan)
+      (plain, after) = (write.send(ann, twin), ann.get(dina_plan))
+
+      if plain.status() < 300 and tag is some(it) and layouts_by_tag.get(it) != before.body {
+        expect reply.status() == 412 and reply.text_at("error") == "plan_changed"
+        expect after.body == before.body
+      } else {
+        expect reply.status() == plain.status() and reply.body == plain.body
+        expect after.body == ann.get(twin).body
+      }
+
+      if reply.status() is 200 | 201 { expect reply.header("etag") == after.header("etag") }
+      if after.status() == 200 {
+        expect layouts_by_tag.get_or_insert(after.header("etag"), after.body) == after.body
+      }
+    }
+  })
+}

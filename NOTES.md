@@ -19,6 +19,7 @@ None.
 13. Settling only adds restows, each straight down, for a box that's already lifted at that port. A layout that could be saved comes back with none added.
 14. A cancellation takes out all of the containers that it names and no other, or, if it's refused, changes nothing.
 15. When two cancellations for one plan are sent at once, neither brings back a container that the other took out.
+16. A request with `If-Match` changes a plan only if it matches at the moment of the change.
 
 ## Other rules that a user would notice
 - There's one fleet. Whoever is signed in reads every ship and plan, and nobody signs themselves up.
@@ -26,8 +27,11 @@ None.
 - While a ship has plans, its slots can't change and it can't be deleted (409 `has_plans`). Its weight limits, outlets and table can change, and saved plans are then reported against the new ones.
 - If a ship changes while a plan that was sent for it is being checked, the plan gets 409 `ship_changed`, and can be sent again.
 - A cancellation applies to the plan and the ship as they are when it's saved. If either changes while it's being checked, it's checked again, so it never gets `ship_changed`.
-- A cancellation that would leave a container unsupported on any leg gets 422 `not_acceptable`, with the report of what would have been left. Its refusals come in this order: 401, 400 for a body that isn't a list of texts, 404, 403, 400 for the ids, and 422. An id that's empty or too long is just one that isn't in the plan.
-- Saving a ship or a plan replaces all of it, and the last save wins. A plan stays its first author's, and outlasts their account.
+- A cancellation that would leave a container unsupported on any leg gets 422 `not_acceptable`, with the report of what would have been left. Its refusals come in this order: 401, 400 for a body that isn't a list of texts, 404, 403, 400 for the ids, 422 and 412. An id that's empty or too long is just one that isn't in the plan.
+- Saving a ship or a plan replaces all of it, and the last save wins, unless a plan's has an `If-Match` that fails. A plan stays its first author's, and outlasts their account.
+- A plan's tag goes by its layout alone. Saving the same layout keeps it, and going back to an earlier layout brings back that one's tag, even after a deletion.
+- `If-Match` may list several tags, or be `*` for any plan that exists. A weak tag, one without its quotes and an empty header match nothing. Reads and ships ignore it, and every route ignores the other `If-` headers.
+- A 412 comes after every other refusal, including `ship_changed` and the quota of plans.
 - There are no hatch covers, so a bay and a row have one stack, from the hold up.
 - At a port, all unloading comes before any loading. Lifting a long box means lifting what's on either end of it.
 - A box that's lifted with no restow goes back where it was, so something has to be beneath it when the ship leaves.

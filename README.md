@@ -42,6 +42,16 @@ A box that's lifted to reach another usually goes back lower down. Have that wor
       {"id": "A", "length": "short", "bay": 1, "row": 1, "tier": 1, "kg": 10000, "from": "Oslo", "to": "Kiel"},
       {"id": "B", "length": "short", "bay": 1, "row": 1, "tier": 2, "kg": 10000, "from": "Oslo", "to": "Riga"}]}'
 
+### Editing a plan safely
+
+A save replaces the whole plan, so saving a copy that you fetched earlier would undo whatever was done since, such as a cancellation. To guard against that, keep the `ETag` that comes with the plan, and send it back, with its quotes, as `If-Match`:
+
+    TAG=$(api GET /ships/ada/plans/v1 -o plan.json -w '%header{etag}')
+    # Edit plan.json, and then:
+    api PUT /ships/ada/plans/v1 -H "If-Match: $TAG" --json @plan.json
+
+If the plan has changed or been deleted meanwhile, the reply is 412 `plan_changed`, and nothing is saved. Fetch it again, and make your edit in the new copy. A cancellation or a deletion takes `If-Match` too. A successful save or cancellation has the `ETag` of the plan that it left, ready for your next edit. **Without `If-Match`, the last save wins.**
+
 ## Routes
 
 | Route | Who | What it does |

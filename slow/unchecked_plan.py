@@ -21,7 +21,7 @@ fn draft(caller: SignedIn<Text>, request: Request, ship_name: PathName, form: Vo
 
 MAKE = "pub fn make(hull: Hull, voyage: Voyage) -> "
 PLAN = MAKE + "Plan? { Plan { hull, voyage } }"
-STORE = '_ = store_plan(edit state, tx, ship_name.text, "draft", ship, made)'
+STORE = '_ = store_plan(edit state, tx, ship_name.text, "draft", ship, made, :absent)'
 REPLACE = """var saved = error.found(state.plans.get((ship_name.text, "draft")))
     access.permit_plan_change(tx, saved.author)
     if state.ships.get(ship_name.text)?.hull != made.hull { fail error.conflict() }

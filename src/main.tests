@@ -1358,3 +1358,115 @@ test "a write with If-Match is made just if the plan is as its sender saw it" (s
     }
   })
 }
+
+test "a cancellation or a deletion gets 412 only if nothing else refuses it" with scenarios {
+  with_plan(three_boxes(), (office, ann) => {
+    first = shown_tag(ann)
+    second = cancel(office, ["C"]).header("etag")
+    (stale, fresh) = (if_match(ann, first), if_match(ann, second))
+    expect cancel(stale, ["B"]).status() == 412 and stale.delete(dina_plan).status() == 412
+    expect cancel(stale, ["A"]).status() == 422 and cancel(stale, ["C"]).status() == 400
+
+    bob = add_planner(office, "bob")
+    for other in [if_match(bob, first), if_match(bob, second)] {
+      for refusal in [
+        other.delete(dina_plan),
+        other.put(dina_plan, layout([])),
+        cancel(other, ["B"]),
+      ] {
+        expect refusal.status() == 403 and refusal.text_at("error") == "not_author"
+      }
+    }
+
+    expect fresh.delete(dina_plan).status() == 204
+    expect cancel(fresh, ["B"]).status() == 404
+    expect fresh.put(dina_plan, layout(three_boxes())).status() == 412
+    expect fresh.put("/ships/ghost/plans/v1", layout([])).status() == 404
+    expect ann.get(dina_plan).status() == 404
+  })
+}
+
+test "ship_changed and the quota of plans come before a 412" with scenarios {
+  with_fleet((office, ann) => {
+    stale = if_match(ann, `"stale"`)
+    refusal = save_during(stale, () => office.put("/ships/ada", ada.replace("50000", "19999")))
+    expect refusal.status() == 409 and refusal.text_at("error") == "ship_changed"
+
+    for number in 1..500 {
+      expect ann.put("/ships/ada/plans/{number}", layout([])).status() == 201
+    }
+
+    expect stale.put("/ships/ada/plans/500", layout([])).status() == 412
+    expect ann.put("/ships/ada/plans/500", layout([])).status() == 201
+    expect stale.put("/ships/ada/plans/500", layout([])).status() == 412
+
+    over = stale.put("/ships/ada/plans/501", layout([]))
+    expect over.status() == 409 and over.body == ann.put("/ships/ada/plans/501", layout([])).body
+  })
+}
+
+test "a tag goes by its plan's layout, and by nothing else" with scenarios {
+  with_plan(three_boxes(), (office, ann) => {
+    var seen: List<Text> = [shown_tag(ann)]
+    kill()
+    start([])
+    expect office.put("/ships/dina", dina().replace("50000", "15000")).status() == 204
+    expect ann.put("/ships/dina/plans/v2", two_high()).status() == 201
+    expect shown_tag(ann) == seen[0]
+
+    heavier = ContainerForm { ..box("C", 3, 1), kg: 10_001 }
+    for at, c in [heavier, restowed(heavier, [("Kiel", 3, 1)])] {
+      saved = if_match(ann, seen[at]).put(dina_plan, layout([box("A", 1, 1), box("B", 1, 2), c]))
+      expect saved.status() == 200 and not seen.has(saved.header("etag"))
+      seen.push(saved.header("etag"))
+    }
+  })
+}
+
+test "If-Match may be * or a list, and a weak or malformed tag matches nothing" with scenarios {
+  with_plan(three_boxes(), (_, ann) => {
+    (tag, same) = (shown_tag(ann), layout(three_boxes()))
+    for header in ["*", "\"other\", {tag}", "{tag},W/\"other\""] {
+      expect if_match(ann, header).put(dina_plan, same).status() == 200
+      expect if_match(ann, header).put("/ships/dina/plans/v2", same).status() == 412
+    }
+
+    for header in [" ", ",", `"a,*,b"`, "W/{tag}", tag.replace("\"", ""), tag.upper_ascii()] {
+      expect if_match(ann, header).put(dina_plan, same).status() == 412
+    }
+
+    // A read ignores it, and every route ignores the other conditions.
+    expect if_match(ann, `"other"`).get(dina_plan).body == same
+    unless_same = if_match(ann, tag).with_header("if-none-match", tag)
+    expect unless_same.get(dina_plan).body == same
+    expect unless_same.put(dina_plan, same).status() == 200
+  })
+}
+
+test "of two writes that race with one tag, one is made, and its repeat gets its first reply"
+    with scenarios {
+  (rival, left) = each<(PlanWrite, List<ContainerForm>)>(
+    (PlanWrite { method: "PUT", body: layout(three_boxes(c_bay: 4)) }, three_boxes(c_bay: 4)),
+    (PlanWrite { method: "POST", suffix: "/cancel", body: ids(["A", "B"]) }, [box("C", 3, 1)]),
+    (PlanWrite { method: "DELETE" }, []),
+  )
+
+  with_plan(three_boxes(), (office, ann) => {
+    tag = shown_tag(ann)
+    senders = [ann, office].map(it => if_match(it, tag).with_header("idempotency-key", "key"))
+    writes = [PlanWrite { method: "PUT", body: layout(three_boxes(c_bay: 2)) }, rival]
+    replies =
+      simulate(only: [], () => tasks.map_index(2, i => writes[i].send(senders[i], dina_plan)))
+    winner = if replies[0].status() == 412 { 1 } else { 0 }
+    expect replies[1 - winner].status() == 412
+
+    again = writes[winner].send(senders[winner], dina_plan)
+    expect again.status() == replies[winner].status() and again.body == replies[winner].body
+    if writes[winner].method == "DELETE" {
+      expect again.status() == 204 and ann.get(dina_plan).status() == 404
+    } else {
+      expect again.status() == 200 and again.header("etag") == shown_tag(ann)
+      expect ann.get(dina_plan).body == if winner == 0 { writes[0].body } else { layout(left) }
+    }
+  })
+}

@@ -13,6 +13,7 @@ import ./separation
 import ./settling
 import ./ship { Cargo, Ship }
 import ./state { SavedPlan, State, database }
+import ./tags { IfMatch }
 import ./terms { stands }
 import ./trip_terms { stays_of }
 import ./vacancies { Vacancy }
@@ -105,21 +106,23 @@ fn save(
   name: PathName,
   form: VoyageForm,
 ) -> Response {
-  claim before store_plan(_, _, stored_ship_name, stored_name, _, stored) {
+  claim before store_plan(_, _, stored_ship_name, stored_name, _, stored, _) {
     stored_ship_name == ship_name.text
       and stored_name == name.text
       and is_accepted_as_sent(stored, form)
   }
 
+  if_match = tags.read_if_match(request)
   ship = error.found(database.state().ships.get(ship_name.text))
   (verdict, findings) = request.compute(() => judge(ship, form))
   prove if verdict is some(it) { is_accepted_as_sent(it, form) }
   accepted = verdict else return refusal_for(findings)
 
   body = json.encode(findings)
+  tag = request.compute(() => tags.of_voyage(accepted.plan.voyage))
   database.write(request, caller, (state, tx) => {
-    is_new = store_plan(edit state, tx, ship_name.text, name.text, ship, accepted)
-    http.json(if is_new { 201 } else { 200 }, body)
+    is_new = store_plan(edit state, tx, ship_name.text, name.text, ship, accepted, if_match)
+    http.json(if is_new { 201 } else { 200 }, body).header("etag", tag)
   })
 }
 
@@ -143,6 +146,7 @@ fn store_plan(
   name: Text,
   checked: Ship,
   accepted: Accepted,
+  if_match: IfMatch,
 ) -> Bool {
   claim succeeds
     == ((old state).ships.row(ship_name) == checked
@@ -150,7 +154,8 @@ fn store_plan(
       and match (old state).plans.row((ship_name, name)) {
         some(saved) => access.may_change_plan(tx, saved.author)
         none => true
-      })
+      }
+      and if_match.allows((old state).plans.row((ship_name, name))?.plan.voyage))
 
   claim if succeeds {
     state.plans.row((ship_name, name)) is some(saved)
@@ -171,12 +176,24 @@ fn store_plan(
 
   author = author_of(state, ship_name, name)
   if author is some(id) { access.permit_plan_change(tx, id) }
+  refuse_if_changed(state, tx, ship_name, name, if_match)
   state.plans.put((ship_name, name), SavedPlan {
     author: author else tx.user_id,
     plan: accepted.plan,
   })
 
   author is none
+}
+
+// Call this in the change, after its other tests, since every other refusal comes before a 412.
+fn refuse_if_changed(state: State, tx: Tx, ship_name: Text, name: Text, if_match: IfMatch) {
+  claim succeeds == if_match.allows(state.plans.row((ship_name, name))?.plan.voyage)
+
+  if if_match is :absent { return }  // This saves reading a large plan.
+  saved = state.plans.get((ship_name, name))
+  if if_match.allows(saved?.plan.voyage) { return }
+  if saved is none { state.refuse_if_at_plan_quota(tx.user_id) }
+  fail error.new(412, "the plan doesn't match If-Match, so fetch it again", code: "plan_changed")
 }
 
 // What a cancellation would leave of a plan, and the verdict on that for one ship.
@@ -197,11 +214,12 @@ fn cancel(
   name: PathName,
   form: CancelForm,
 ) -> Response {
+  if_match = tags.read_if_match(request)
   loop {
     checked =
       database.read(request, state => check_remainder(state, ship_name.text, name.text, form))
     return database.write(request, caller, (state, tx) => {
-      store_remainder(edit state, tx, ship_name.text, name.text, form, checked) else {
+      store_remainder(edit state, tx, ship_name.text, name.text, form, checked, if_match) else {
         tx.rollback()  // This lets the request write again.
         fail error.conflict(code: "check_again")
       }
@@ -221,19 +239,20 @@ fn check_remainder(state: State, ship_name: Text, name: Text, form: CancelForm) 
   }
 
   claim if result is some(it) {
-    identical(it.reply, reply_with(report.on(it.ship, it.voyage)))
+    identical(it.reply, reply_with(report.on(it.ship, it.voyage), it.voyage))
   }
 
   ship = try state.ships.get(ship_name)
   saved = try state.plans.get((ship_name, name))
   voyage = form.remainder_of(saved.plan.voyage) catch _ { return none }
   accepted = plan.accept(ship.hull, voyage)
-  reply = reply_with(report.on(ship, voyage))
+  reply = reply_with(report.on(ship, voyage), voyage)
   Remainder { ship, voyage, accepted, reply }
 }
 
-fn reply_with(take findings: Report) -> Response {
-  if findings.is_acceptable { http.json(200, json.encode(findings)) } else { refusal_for(findings) }
+fn reply_with(take findings: Report, rest: Voyage) -> Response {
+  if not findings.is_acceptable { return refusal_for(findings) }
+  http.json(200, json.encode(findings)).header("etag", tags.of_voyage(rest))
 }
 
 // Stores what's left of the plan if that was accepted, and returns the reply. Returns none if
@@ -245,18 +264,23 @@ fn store_remainder(
   name: Text,
   form: CancelForm,
   checked: Remainder?,
+  if_match: IfMatch,
 ) -> Response? {
   spec was = (old state).plans.row((ship_name, name))
+  spec is_up_to_date = was is some(saved)
+    and checked is some(it)
+    and form.leaves(saved.plan.voyage, it.voyage)
+    and (old state).ships.row(ship_name) == it.ship
+  spec would_store = is_up_to_date and checked?.accepted is not none
   claim succeeds
     == (was is some(saved)
       and access.may_change_plan(tx, saved.author)
-      and form.makes_sense_for(saved.plan.voyage))
+      and form.makes_sense_for(saved.plan.voyage)
+      and (if_match.allows(saved.plan.voyage) or not would_store))
 
   // The reply is for what's left of the plan as it's stored now, and for the ship's latest limits.
-  claim if succeeds and was is some(saved) {
-    if checked is some(it)
-        and form.leaves(saved.plan.voyage, it.voyage)
-        and state.ships.row(ship_name) == it.ship {
+  claim if succeeds {
+    if is_up_to_date and checked is some(it) {
       result is some(reply) and identical(reply, it.reply)
     } else {
       result is none
@@ -285,7 +309,7 @@ fn store_remainder(
   remainder = try checked
   if remainder.voyage != voyage or state.ships.get(ship_name) != remainder.ship { return none }
   if remainder.accepted is some(accepted) {
-    _ = store_plan(edit state, tx, ship_name, name, remainder.ship, accepted)
+    _ = store_plan(edit state, tx, ship_name, name, remainder.ship, accepted, if_match)
   }
 
   remainder.reply
@@ -297,11 +321,17 @@ fn delete(
   ship_name: PathName,
   name: PathName,
 ) -> Response {
+  if_match = tags.read_if_match(request)
   database.write(request, caller, (state, tx) => {
-    access.permit_plan_change(tx, error.found(author_of(state, ship_name.text, name.text)))
-    state.plans.remove((ship_name.text, name.text))
+    remove_plan(edit state, tx, ship_name.text, name.text, if_match)
     http.empty(204)
   })
+}
+
+fn remove_plan(edit state: State, tx: Tx, ship_name: Text, name: Text, if_match: IfMatch) {
+  access.permit_plan_change(tx, error.found(author_of(state, ship_name, name)))
+  refuse_if_changed(state, tx, ship_name, name, if_match)
+  state.plans.remove((ship_name, name))
 }
 
 fn author_of(state: State, ship_name: Str, name: Str) -> Text? {
@@ -323,8 +353,11 @@ fn list(_: SignedIn<Text>, request: Request, ship_name: PathName) -> PlanList {
   })
 }
 
-fn show(_: SignedIn<Text>, request: Request, ship_name: PathName, name: PathName) -> VoyageForm {
-  database.read(request, state => VoyageForm.of(find_plan(state, ship_name.text, name.text).voyage))
+fn show(_: SignedIn<Text>, request: Request, ship_name: PathName, name: PathName) -> Response {
+  database.read(request, state => {
+    body = json.encode(VoyageForm.of(find_plan(state, ship_name.text, name.text).voyage))
+    http.json(200, body).header("etag", tags.of_json(body))
+  })
 }
 
 // A report isn't stored, so it always goes by the ship's latest limits.

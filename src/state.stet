@@ -1,4 +1,5 @@
 // The stored data, and the rules that every change to it has to follow.
+import error
 import server/saved_state { Tx }
 import server/store
 import ./access
@@ -43,6 +44,14 @@ pub proof fn a_new_fleet_keeps_plans_standing() { claim State {}.keeps_plans_sta
 
 const max_ships = 1_000
 const max_plans_per_author = 500
+const plan_quota_message: Literal = "You already have 500 plans."
+
+// Gives the refusal that `rules` would give one more plan, for a change that won't get that far.
+pub fn State.refuse_if_at_plan_quota(self, author: Str) {
+  if @plans.count_by(it => it.author, author) >= max_plans_per_author {
+    fail error.conflict("{plan_quota_message}")
+  }
+}
 
 pub State is saved_state.Stored {
   keeps_members = true
@@ -88,7 +97,7 @@ pub State is saved_state.Stored {
     tx.guard_rule(
       "a member has at most 500 plans",
       plans.count_by(it => it.author, tx.user_id) <= max_plans_per_author,
-      message: "You already have 500 plans.",
+      message: plan_quota_message,
     )
   }
 }

@@ -16,21 +16,33 @@ def start():
     return server
 
 
-def call(method, path, body=None, status=200):
+def send(method, path, body=None, if_match=None):
     headers = {"Content-Type": "application/json"}
     if token:
         headers["Authorization"] = f"Bearer {token}"
+    if if_match:
+        headers["If-Match"] = if_match
     data = None if body is None else json.dumps(body).encode()
     request = urllib.request.Request(os.environ["URL"] + path, data, headers, method=method)
-    began = time.monotonic()
     try:
-        reply = urllib.request.urlopen(request, timeout=60)
+        return urllib.request.urlopen(request, timeout=60)
     except urllib.error.HTTPError as refusal:
-        reply = refusal
+        return refusal
+
+
+def call(method, path, body=None, status=200, if_match=None):
+    began = time.monotonic()
+    reply = send(method, path, body, if_match)
     text = reply.read()
     print(f"{method} {path}: {reply.status}, {len(text)} bytes, {time.monotonic() - began:.2f} s")
     assert reply.status == status, text[:500]
     return json.loads(text) if text else None
+
+
+def tag_of(plan):
+    with send("GET", plan) as reply:
+        assert reply.headers["ETag"]
+        return reply.headers["ETag"]
 
 
 def log_in():

@@ -1,6 +1,6 @@
 #!/usr/bin/env python3
 """Sends the built server the largest voyages, with as many restows as it allows."""
-from client import call, log_in, start
+from client import call, log_in, start, tag_of
 from giant import BAYS, CARGOES, CONTAINERS, PLAN, PORTS, ROWS, box, ship, voyage
 
 RESTOWS = 10_000
@@ -48,7 +48,11 @@ try:
     assert call("GET", "/ships/giant/plans")["plans"][0]["containers"] == CONTAINERS
     extra = {"length": "short", "kg": 1, "from": PORTS[0], "to": PORTS[39]}
     assert len(call("POST", PLAN + "/slots", extra)["slots"]) == len(stacks) - RESTOWS // 10
-    call("DELETE", PLAN, status=204)
+    tag = tag_of(PLAN)
+    call("PUT", PLAN, longest_body, if_match=tag)
+    call("POST", PLAN + "/cancel", {"ids": [settled[-1]["id"]]}, if_match=tag)
+    call("DELETE", PLAN, status=412, if_match=tag)
+    call("DELETE", PLAN, status=204, if_match=tag_of(PLAN))
 
     # One more overstow is one too many, whoever works out its restow.
     overstowed[-2]["to"] = PORTS[38]

@@ -1470,3 +1470,39 @@ test "of two writes that race with one tag, one is made, and its repeat gets its
     }
   })
 }
+
+fn start_as(name: Str) {
+  start(["OFFICE_NAME={name}", "OFFICE_PASSWORD={name} password"])
+}
+
+// Changes the password of the account that this client is signed in to, and returns the new
+// session.
+fn steal(victim: TestClient, password: Str) -> TestClient {
+  change = json.object().put("old_password", password).put("password", "known to a thief")
+  as_user("thief").with_login(victim.post("/password", change.finish()))
+}
+
+test "a new office account shuts out a stolen one for good, and the fleet stays" with scenarios {
+  office_plan = "/ships/dina/plans/own"
+  with_plan(three_boxes(), (office, ann) => {
+    expect office.put(office_plan, two_high()).status() == 201
+    thief = steal(office, "office password")
+    paths = ["/ships", "/ships/dina", "/planners", "/ships/dina/plans", dina_plan, office_plan]
+    fleet = paths.map(path => ann.get(path).body)
+
+    for name in ["second", "office"] {
+      start_as(name)
+      expect thief.get("/ships/dina").status() == 401
+      expect thief.put("/ships/dina", dina()).status() == 401
+      for password in ["office password", "known to a thief"] {
+        expect try_log_in("office", password).status() == 401
+      }
+
+      second = log_in("second")
+      expect second.put("/ships/dina", dina()).status() == 204
+      expect second.put(office_plan, two_high()).status() == 200
+      expect second.put(dina_plan, layout(three_boxes())).status() == 200
+      expect paths.map(path => ann.get(path).body) == fleet
+    }
+  })
+}

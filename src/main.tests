@@ -4,7 +4,10 @@ import random
 import tasks
 import server/access_test { Customer }
 import server/request_search
-import server/scenarios { Reply, TestClient, anonymous, as_user, kill, set_disk_fault, start, wait }
+import server/scenarios {
+  Reply, TestClient, anonymous, as_user, fill_in_path, kill, served_routes, set_disk_fault, start,
+  wait,
+}
 import ./model
 import ./report
 import ./ship { Bay, Name, Tier }
@@ -1503,6 +1506,61 @@ test "a new office account shuts out a stolen one for good, and the fleet stays"
       expect second.put(office_plan, two_high()).status() == 200
       expect second.put(dina_plan, layout(three_boxes())).status() == 200
       expect paths.map(path => ann.get(path).body) == fleet
+    }
+  })
+}
+
+fn expect_shut_out(client: TestClient) {
+  for (method, pattern) in served_routes() {
+    if pattern is "/login" | "/healthz" { continue }
+    for path in fill_in_path(pattern, ["ada"]) {
+      expect client.call(method, path, "").status() == 401
+    }
+  }
+}
+
+type AccountName = office | second | third | ann
+
+type AccountEvent =
+  | start_with(AccountName)
+  | start_with_bad_password(AccountName)
+  | start_with_no_password(AccountName)
+  | plain_start
+  | theft
+
+data OfficeAccount { name: Text, password: Text, session: TestClient }
+
+test "only the office account that was made last can do anything" (events: [AccountEvent; 6])
+    with scenarios {
+  with_fleet((office, ann) => {
+    var latest = OfficeAccount { name: "office", password: "office password", session: office }
+    var replaced = List<OfficeAccount>()
+    for event in events {
+      match event {
+        :start_with(account) => {
+          name = account.name
+          start_as(name)
+          if name != "ann" and name != latest.name and replaced.all(it => it.name != name) {
+            replaced.push(latest)
+            latest = OfficeAccount { name, password: "{name} password", session: log_in(name) }
+          }
+        }
+        :start_with_bad_password(it) => start(["OFFICE_NAME={it.name}", "OFFICE_PASSWORD=x"])
+        :start_with_no_password(it) => start(["OFFICE_NAME={it.name}", "OFFICE_PASSWORD="])
+        :plain_start => start(["OFFICE_NAME=", "OFFICE_PASSWORD="])
+        :theft => {
+          latest.session = steal(latest.session, latest.password)
+          latest.password = "known to a thief"
+        }
+      }
+
+      expect latest.session.put("/ships/ada", ada).status() == 204
+      expect try_log_in(latest.name, latest.password).status() == 200
+      expect ann.put("/ships/ada", ada).status() == 403
+      for account in replaced {
+        expect_shut_out(account.session)
+        expect try_log_in(account.name, account.password).status() == 401
+      }
     }
   })
 }

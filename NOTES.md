@@ -20,10 +20,12 @@ None.
 14. A cancellation takes out all of the containers that it names and no other, or, if it's refused, changes nothing.
 15. When two cancellations for one plan are sent at once, neither brings back a container that the other took out.
 16. A request with `If-Match` changes a plan only if it matches at the moment of the change.
+17. Only whoever starts the server can replace the office's account, and a replaced one can do nothing.
 
 ## Other rules that a user would notice
 - There's one fleet. Whoever is signed in reads every ship and plan, and nobody signs themselves up.
 - When the office sets a planner's password, the old one and all of their tokens stop working, and their id and plans stay theirs. An id that isn't a planner's, such as an office account's, gets 404. A bad password gets its 400 first.
+- A replaced office account is removed, so its login gets 401 like any unknown name's. Its plans keep its id as their author, and only the office can change them. Its name can't be the office's again, but can be given to a new planner.
 - While a ship has plans, its slots can't change and it can't be deleted (409 `has_plans`). Its weight limits, outlets and table can change, and saved plans are then reported against the new ones.
 - If a ship changes while a plan that was sent for it is being checked, the plan gets 409 `ship_changed`, and can be sent again.
 - A cancellation applies to the plan and the ship as they are when it's saved. If either changes while it's being checked, it's checked again, so it never gets `ship_changed`.

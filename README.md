@@ -7,7 +7,7 @@ An HTTP service that checks a ship's container layout at every port of a voyage.
     stet build
     OFFICE_NAME=office OFFICE_PASSWORD='a long password' tmp/main
 
-It listens on `HOST` and `PORT` (127.0.0.1:8080), and keeps its data in the folder `DATA` (data/). The fleet office's account is made the first time that `OFFICE_NAME` is seen.
+It listens on `HOST` and `PORT` (127.0.0.1:8080), and keeps its data in the folder `DATA` (data/). The fleet office's account is made the first time that `OFFICE_NAME` is seen, and replaces every earlier one.
 
 Every saved plan is also kept in memory, at about 160 bytes for each container, or 265 with the longest ids and cargo types. So a plan of 12,000 containers takes about 1.9 MB, and one author's 500 of those take 960 MB. At the largest size, they'd take 6.6 GB. Only the number of plans is limited, so size the machine for what your planners keep.
 
@@ -51,6 +51,13 @@ A save replaces the whole plan, so saving a copy that you fetched earlier would 
     api PUT /ships/ada/plans/v1 -H "If-Match: $TAG" --json @plan.json
 
 If the plan has changed or been deleted meanwhile, the reply is 412 `plan_changed`, and nothing is saved. Fetch it again, and make your edit in the new copy. A cancellation or a deletion takes `If-Match` too. A successful save or cancellation has the `ETag` of the plan that it left, ready for your next edit. **Without `If-Match`, the last save wins.**
+
+### If the office's account is stolen or lost
+
+1. Stop the server, and start it with a new `OFFICE_PASSWORD` of at least 8 characters, and an `OFFICE_NAME` that no account has had. Before any request is served, the earlier office accounts' passwords and tokens stop working for good. Ships, planners and all plans stay.
+2. Log in under the new name, and see that the reply has `"role":1`. If the name was taken, even by a planner, or the password was refused, or the account couldn't be saved, **the server starts anyway and shuts nobody out.** Look for a warning in its log, and try again.
+3. Look over `GET /planners`, since a thief could have added planners or given them new passwords. Remove those that you don't know, by `DELETE /planners/:id`. Give the others new passwords, by `POST /planners/:id/password`, which also ends their sessions.
+4. Look over the ships' weight limits, outlets and tables, and the plans, which a thief could have changed too.
 
 ## Routes
 

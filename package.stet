@@ -7,5 +7,7 @@ limits src/main.stet
   // `including` lets an operator link a subfolder to another disk, which they name in MORE_DATA.
   may edit ($DATA or data) including $MORE_DATA
   nobody may use saved_state.Tx.skip_proof
-  // Without this opt-out, only a caller from the office can set another member's password.
-  nobody may use members.allowed_by_app
+  // This opt-out is just for startup. So in a request, only a caller from the office can remove
+  // another member or set their password, and only a planner's.
+  only src/office_account may use members.allowed_by_app
+  only src/main may use src/office_account.stet

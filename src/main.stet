@@ -10,6 +10,7 @@ import server/members
 import server/saved_state
 import ./access
 import ./accounts
+import ./office_account
 import ./plans
 import ./ships
 import ./state { database }
@@ -34,7 +35,7 @@ fn main() {
   // Check the settings first, since opening the data may upgrade it, and that can't be undone.
   http_config.validate(host)
   with saved_state.Store = database.open() {
-    members.add_admin_from_env("OFFICE_NAME", "OFFICE_PASSWORD", database, access.office_role)
+    office_account.set_up()
     cores.each(config.core_count(port), _ => {
       http.serve(
         host,

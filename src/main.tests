@@ -717,23 +717,15 @@ test "only the office sets a password, only a planner's, and only a good one" wi
     refusal = office.post(path, `{"password":"x"}`)
     expect refusal.status() == 400 and refusal.text_at("error") == "bad_password"
 
-    kill()
-    start(["OFFICE_NAME=deputy", "OFFICE_PASSWORD=deputy password"])
+    // test/old_fleet.py tries a second office account, which only older data can have.
     removed = password_path("bo")
     expect office.delete(removed.trim_suffix("/password")).status() == 204
-    for other in [
-      password_path("office"),
-      password_path("deputy"),
-      removed,
-      "/planners/x/password",
-    ] {
+    for other in [password_path("office"), removed, "/planners/x/password"] {
       expect office.post(other, given_password).status() == 404
     }
 
     expect ann.get("/ships").status() == 200
-    for name in ["ann", "office", "deputy"] {
-      expect try_log_in(name, "{name} password").status() == 200
-    }
+    for name in ["ann", "office"] { expect try_log_in(name, "{name} password").status() == 200 }
   })
 }
 
@@ -1493,7 +1485,7 @@ test "a new office account shuts out a stolen one for good, and the fleet stays"
     paths = ["/ships", "/ships/dina", "/planners", "/ships/dina/plans", dina_plan, office_plan]
     fleet = paths.map(path => ann.get(path).body)
 
-    for name in ["second", "office"] {
+    for name in ["second", "office", "Office"] {
       start_as(name)
       expect thief.get("/ships/dina").status() == 401
       expect thief.put("/ships/dina", dina()).status() == 401
@@ -1562,5 +1554,35 @@ test "only the office account that was made last can do anything" (events: [Acco
         expect try_log_in(account.name, account.password).status() == 401
       }
     }
+  })
+}
+
+test "a start that makes no account shuts nobody out, and promotes nobody" with scenarios {
+  with_fleet((office, ann) => {
+    for (name, password) in [
+      ("office", "another password"),
+      ("ann", "another password"),
+      ("third", "x"),
+      ("", ""),
+    ] {
+      start(["OFFICE_NAME={name}", "OFFICE_PASSWORD={password}"])
+      for session in [office, log_in("office")] {
+        expect session.put("/ships/ada", ada).status() == 204
+      }
+
+      expect ann.put("/ships/ada", ada).status() == 403
+    }
+  })
+}
+
+test "whatever fails as the office is replaced, just one of the two accounts works" with scenarios {
+  with_fleet((office, _) => {
+    simulate(() => start_as("second"))
+    statuses = [office.get("/ships").status(), try_log_in("second", "second password").status()]
+    expect statuses.sorted() == [200, 401]
+
+    start_as("second")
+    expect_shut_out(office)
+    expect log_in("second").put("/ships/ada", ada).status() == 204
   })
 }

@@ -6,11 +6,14 @@ import time
 import urllib.error
 import urllib.request
 
+PASSWORD = "a long password"
 token = None
 
 
-def start():
-    settings = dict(os.environ, OFFICE_NAME="office", OFFICE_PASSWORD="a long password")
+def start(office="office"):
+    settings = dict(os.environ)
+    if office:
+        settings.update(OFFICE_NAME=office, OFFICE_PASSWORD=PASSWORD)
     server = subprocess.Popen([os.environ["PROGRAM"]], env=settings, stdout=subprocess.PIPE)
     assert server.stdout.readline(), "the server didn't start"
     return server
@@ -45,6 +48,10 @@ def tag_of(plan):
         return reply.headers["ETag"]
 
 
-def log_in():
+def log_in(name="office"):
+    """Makes the later calls as this member, and returns their id and token."""
     global token
-    token = call("POST", "/login", {"name": "office", "password": "a long password"})["token"]
+    token = None
+    member = call("POST", "/login", {"name": name, "password": PASSWORD})
+    token = member["token"]
+    return member

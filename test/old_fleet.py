@@ -5,16 +5,17 @@ import os
 import pathlib
 import shutil
 
-from client import call, log_in, start, tag_of
+import client
+from client import PASSWORD, call, log_in, start, tag_of
 
 PLAN = "/ships/ada/plans/v1"
 
 
-def restart():
+def restart(office):
     global server
     server.kill()
     server.wait()
-    server = start()
+    server = start(office)
 
 
 os.environ["DATA"] = "data"
@@ -23,10 +24,32 @@ server = start()
 try:
     log_in()
     tag, layout = tag_of(PLAN), call("GET", PLAN)
-    restart()
+    restart("office")
     assert tag_of(PLAN) == tag
     layout["containers"].pop()
     call("PUT", PLAN, layout, if_match=tag)
     call("PUT", PLAN, layout, 412, if_match=tag)
+
+    # Both accounts work until a start makes a third, and neither can shut the other out.
+    accounts = {name: log_in(name) for name in ("office", "deputy")}
+    for setting in ("office", "deputy", None):
+        restart(setting)
+        for name, other in [("office", "deputy"), ("deputy", "office")]:
+            log_in(name)
+            call("PUT", "/ships/ada", call("GET", "/ships/ada"), 204)
+            path = f"/planners/{accounts[other]['id']}"
+            call("DELETE", path, status=403)
+            call("POST", path + "/password", {"password": "known to a thief"}, 404)
+
+    for setting in ("third", "office", "deputy", None):
+        restart(setting)
+        for name, account in accounts.items():
+            client.token = account["token"]
+            call("GET", "/ships/ada", status=401)
+            client.token = None
+            call("POST", "/login", {"name": name, "password": PASSWORD}, 401)
+        for name in ("third", "ann"):
+            log_in(name)
+            call("PUT", PLAN, layout)
 finally:
     server.kill()

@@ -19,10 +19,10 @@ def start(office="office"):
     return server
 
 
-def send(method, path, body=None, if_match=None):
+def send(method, path, body=None, if_match=None, as_token=None):
     headers = {"Content-Type": "application/json"}
-    if token:
-        headers["Authorization"] = f"Bearer {token}"
+    if as_token or token:
+        headers["Authorization"] = f"Bearer {as_token or token}"
     if if_match:
         headers["If-Match"] = if_match
     data = None if body is None else json.dumps(body).encode()

@@ -1586,3 +1586,63 @@ test "whatever fails as the office is replaced, just one of the two accounts wor
     expect log_in("second").put("/ships/ada", ada).status() == 204
   })
 }
+
+// Expects each of these cancellations to get the same reply again, when they're sent in some order
+// to a plan that starts as `first`, and returns the layout that they leave. The test's reports name
+// every container that's left, so a 200 can only be the same at its own place in that order.
+fn replay_in_turn(author: TestClient, first: Str, take burst: List<Cancelled>) -> Text {
+  var current = copy first
+  while not burst.is_empty() {
+    var next: Text? = none, later = List<Cancelled>()
+    for sent in burst {
+      expect author.put(dina_plan, current).status() == 200
+      if cancel(sent.sender, sent.ids).body != sent.reply.body {
+        later.push(sent)
+      } else if sent.reply.status() == 200 {
+        expect next is none
+        next = author.get(dina_plan).body
+      }
+    }
+
+    expect later.size < burst.size
+    burst = later
+    if next is some(rest) { current = rest }
+  }
+
+  current
+}
+
+data Cancelled { sender: TestClient, ids: List<Text>, reply: Reply }
+
+// The disk is slow enough that a burst takes longer than any one request may.
+test "each cancellation in a burst gets the answer that it would in some order" (seed: u32)
+    with scenarios {
+  stacks = List.filled_by(9, i => `{"row":1,"top_tier":2,"max_kg":50000,"bay":` + "{i + 1}}")
+  nine_bays = `{"stacks":[` + stacks.join(",") + `],"separations":[]}`
+  boxes = List.filled_by(12, i => {
+    (bay, tier) = (i % 9 + 1, i / 9 + 1)
+    restowed(box("{i}", bay, tier), [("Kiel", bay, tier)])
+  })
+
+  var rng = random.new(seed)
+  var requests = List.filled_by(12, i => (rng.below(2), List.filled(1, "{i}")))
+  for _ in 0..rng.below(5) {
+    requests.push((rng.below(3), List.filled_by(rng.below(3), _ => "{rng.below(13)}")))
+  }
+
+  rng.shuffle(edit requests)
+  with_fleet((office, ann) => {
+    expect office.put("/ships/dina", nine_bays).status() == 201
+    expect ann.put(dina_plan, layout(boxes)).status() == 201
+    senders = [ann, office, add_planner(office, "bob")].map(it => it.with_timeout(1h))
+    set_disk_fault(:slow(5s))
+    burst = tasks.map(requests, ((who, ids)) => {
+      Cancelled { sender: senders[who], ids, reply: cancel(senders[who], ids) }
+    })
+
+    set_disk_fault(:ok)
+    for sent in burst { expect sent.reply.status() < 500 }
+    left = ann.get(dina_plan).body
+    expect replay_in_turn(ann, layout(boxes), burst) == left
+  })
+}

@@ -21,6 +21,7 @@ None.
 15. When two cancellations for one plan are sent at once, neither brings back a container that the other took out.
 16. A request with `If-Match` changes a plan only if it matches at the moment of the change.
 17. Only whoever starts the server can replace the office's account, and a replaced one can do nothing.
+18. However many cancellations arrive at once, each takes out just what it names or changes nothing, and none leaves a container without full support.
 
 ## Other rules that a user would notice
 - There's one fleet. Whoever is signed in reads every ship and plan, and nobody signs themselves up.
@@ -29,6 +30,7 @@ None.
 - While a ship has plans, its slots can't change and it can't be deleted (409 `has_plans`). Its weight limits, outlets and table can change, and saved plans are then reported against the new ones.
 - If a ship changes while a plan that was sent for it is being checked, the plan gets 409 `ship_changed`, and can be sent again.
 - A cancellation applies to the plan and the ship as they are when it's saved. If either changes while it's being checked, it's checked again, so it never gets `ship_changed`.
+- A plan's cancellations wait for each other for as long as it takes, and each one's 30 seconds start with its turn. Saves and deletions don't wait in that line.
 - A cancellation that would leave a container unsupported on any leg gets 422 `not_acceptable`, with the report of what would have been left. Its refusals come in this order: 401, 400 for a body that isn't a list of texts, 404, 403, 400 for the ids, 422 and 412. An id that's empty or too long is just one that isn't in the plan.
 - Saving a ship or a plan replaces all of it, and the last save wins, unless a plan's has an `If-Match` that fails. A plan stays its first author's, and outlasts their account.
 - A plan's tag goes by its layout alone. Saving the same layout keeps it, and going back to an earlier layout brings back that one's tag, even after a deletion.

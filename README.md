@@ -86,7 +86,9 @@ A name in a path is percent-encoded, so "M/S Ada" is `M%2FS%20Ada`. An error has
 
 **Settling** goes through the ports in order. At each, it takes the boxes that are extra moves and have no restow there, lowest tier first and then in the layout's order. One that would be `unsupported` on the next leg goes straight down, to the lowest tier where all of its slots are the ship's, free and supported. If there's none, it's left. It doesn't lower a box that has support but whose slot is taken, so the planner gives that restow. **It weighs no other rule, so the report may still have violations, even ones that refuse a plan.** If the layout would then have more than 10,000 restows, the reply is 422 `too_many_restows`.
 
-**A cancellation** has 1 to 50,000 `ids`, in any order, and takes those containers out for their whole trips, with their restows. The others keep their order, positions and restows, and the plan keeps its ports and its author. An id that isn't in the plan, or that's repeated, gets 400 with the first such entry as the `field`, such as `ids[1]`. **Nothing is lowered, so a container that another stands on, on any leg, can only be cancelled along with that one.** Otherwise the reply is 422 `not_acceptable`, and the plan stays as it was. Lowering it could take a reefer from its outlet or bring cargo too close, so to keep the upper one, save the plan with it moved. Cancellations that are sent at once are made one after another.
+**A cancellation** has 1 to 50,000 `ids`, in any order, and takes those containers out for their whole trips, with their restows. The others keep their order, positions and restows, and the plan keeps its ports and its author. An id that isn't in the plan, or that's repeated, gets 400 with the first such entry as the `field`, such as `ids[1]`. **Nothing is lowered, so a container that another stands on, on any leg, can only be cancelled along with that one.** Otherwise the reply is 422 `not_acceptable`, and the plan stays as it was. Lowering it could take a reefer from its outlet or bring cargo too close, so to keep the upper one, save the plan with it moved.
+
+**Cancellations that are sent at once** for one plan take turns, so a burst takes about as long as sending them one after another. Give your client a timeout that allows for that. Reads, saves and other plans' cancellations go on meanwhile. At most 3 cancellations can wait for each MiB of the server's memory limit, and fewer if it's short of file descriptors. Past that, further cancellations and logins are held back, and may get 503. Stopping the server gives those that are waiting about 8 seconds, and the rest get 504.
 
 **A report** has `legs`, each with its `violations`, and `ports`, each with its `extra_moves`, the ids of the boxes that are `moved`, and the ids of those among them that are `restowed`, both in the layout's order. It also has the total of `extra_moves`, `is_legal` if there's no violation, and `is_acceptable` if there's none that refuses a plan. `unlisted_cargo` names the cargo types that the ship's table doesn't mention, in case one is misspelled. `is_legal` doesn't vouch for such a type, since nothing is kept apart from it: "acids" beside food is legal even if "acid" wouldn't be.
 
@@ -139,7 +141,7 @@ The proofs hold for every ship and layout, against the rules as src/terms.stet a
 - So of two cancellations, neither brings back a container that the other took out. Saving an older copy of the plan does bring it back, since the last save wins.
 - The rules refuse it only if there's no such plan, the caller may not change it, the ids are bad, or what's left couldn't be saved.
 - Its report is that of what's left, against the ship's latest limits.
-- If the plan or the ship changes while a cancellation is being checked, that check isn't used. Checking it again is only tested, and can run out of time if many are sent at once.
+- If the plan or the ship changes while a cancellation is being checked, that check isn't used. Checking it again, and taking turns, are only tested.
 
 The proofs start at a request's fields, once its JSON has been read, and stop at the values that a reply is written from. They take the store's word for what it keeps. They don't rule out a request that panics, or runs out of time or memory. A 5xx reply isn't a refusal: a save or a cancellation may have been made, so look at the plan before you send it again.
 
@@ -152,5 +154,5 @@ These are only tested:
 - By simulation: crashes, disk faults and requests that race, including `ship_changed` when a ship's slots, limits, outlets or table change during a save, cancellations that race with each other or with a change to their plan or ship, or are sent again under an idempotency key, and a login or a change of password while the office sets that planner's.
 - On the built server, by test/largest.py: the largest ship, with 50,000 containers and 40 ports. Saving that plan takes about 2 seconds. It also asks for the longest list of moves, which is a reply of 135 MB.
 - On the built server, by test/most_restows.py: that size with 10,000 restows, on each route, and one restow too many. Settling it takes about 2 seconds. test/old_plan.py opens data that was saved before there were restows.
-- On the built server, by test/cancellations.py: cancelling in a plan of that size, which takes about a second. Each of several that are sent at once is checked again whenever another is saved, so name many containers in one request. Measured by hand, 8 at once took 7 seconds, and of 20, two ran out of time after 30 seconds and got 503, with nothing changed. Smaller plans have that limit too: in one of 2,800 containers, 200 at once took 12 seconds, and of 400, about a third got 504.
+- On the built server, by test/cancellations.py: cancelling in a plan of that size, which takes about a second. test/bursts.py sends 400 cancellations at once to a plan of 2,800 containers, and 150 to one of 12,000, which take about 2 and 4 seconds. Measured by hand, 2,900 at once in a plan of 8,910 took 39 seconds, and 60 in the largest took 47, and all were made.
 - By slow/unchecked_plan.py, which the gate doesn't run: that `stet prove` refuses three ways to save an unchecked plan, and passes a new route that checks its plan.

@@ -8,6 +8,7 @@ import server/config
 import server/http
 import server/members
 import server/saved_state
+import server/slots
 import ./access
 import ./accounts
 import ./office_account
@@ -34,7 +35,7 @@ fn main() {
 
   // Check the settings first, since opening the data may upgrade it, and that can't be undone.
   http_config.validate(host)
-  with saved_state.Store = database.open() {
+  with saved_state.Store = database.open(), slots.Slots = slots.SlotTable.new() {
     office_account.set_up()
     cores.each(config.core_count(port), _ => {
       http.serve(

@@ -1,8 +1,10 @@
 // The routes for checking layouts and keeping plans.
 import error
 import json { Json }
+import tasks
 import server/http { Request, Response, SignedIn }
 import server/saved_state { Tx }
+import server/slots
 import server/verbs { Verbs }
 import ./access
 import ./cancelling { CancelForm }
@@ -23,6 +25,11 @@ import ./voyage_form { ExtraForm, VoyageForm }
 // These leave room for the largest voyage, whose report may name each container at every port.
 const whole_voyage = http.Options { max_body: 20 << 20, cpu: 30s, memory: 512 << 20 }
 
+// A cancellation's time starts with its turn. With a `time_limit` of their own, those that wait
+// also take no room from the other routes' requests.
+const takes_turns = http.Options { time_limit: forever }
+const time_per_turn = 30s
+
 pub fn add_routes(edit router: http.Router<Text>) {
   router.read("GET /ships/:ship_name*/plans", list)
   router.write("DELETE /ships/:ship_name*/plans/:name*", delete)
@@ -30,7 +37,7 @@ pub fn add_routes(edit router: http.Router<Text>) {
     group.read("POST /ships/:ship_name*/check", check_layout)
     group.read("POST /ships/:ship_name*/settle", settle_layout)
     group.write("PUT /ships/:ship_name*/plans/:name*", save)
-    group.write("POST /ships/:ship_name*/plans/:name*/cancel", cancel)
+    group.with(takes_turns, it => it.write("POST /ships/:ship_name*/plans/:name*/cancel", cancel))
     group.read("GET /ships/:ship_name*/plans/:name*", show)
     group.read("GET /ships/:ship_name*/plans/:name*/report", show_report)
     group.read("POST /ships/:ship_name*/plans/:name*/slots", list_slots)
@@ -205,8 +212,8 @@ type Remainder { ship: Ship, voyage: Voyage, accepted: Accepted?, reply: Respons
   }
   claim @reply.status == if @accepted is none { 422 } else { 200 }
 
-// As in `save`, the slow check comes before the change. If another write gets in between, the check
-// is made again, so that neither write is lost or refused.
+// As in `save`, the slow check comes before the change. If a save of the plan or the ship gets in
+// between, the check is made again, so that neither write is lost or refused.
 fn cancel(
   caller: SignedIn<Text>,
   request: Request,
@@ -215,18 +222,36 @@ fn cancel(
   form: CancelForm,
 ) -> Response {
   if_match = tags.read_if_match(request)
-  loop {
-    checked =
-      database.read(request, state => check_remainder(state, ship_name.text, name.text, form))
-    return database.write(request, caller, (state, tx) => {
-      store_remainder(edit state, tx, ship_name.text, name.text, form, checked, if_match) else {
-        tx.rollback()  // This lets the request write again.
-        fail error.conflict(code: "check_again")
+  in_turn(ship_name.text, name.text, () => {
+    loop {
+      checked =
+        database.read(request, state => check_remainder(state, ship_name.text, name.text, form))
+      return database.write(request, caller, (state, tx) => {
+        store_remainder(edit state, tx, ship_name.text, name.text, form, checked, if_match) else {
+          tx.rollback()  // This lets the request write again.
+          fail error.conflict(code: "check_again")
+        }
+      }) catch error.Error { code: "check_again", .. } {
+        continue
       }
-    }) catch error.Error { code: "check_again", .. } {
-      continue
     }
-  }
+  })
+}
+
+// A plan's cancellations run one at a time. Otherwise, each one that's saved would make all the
+// others check again.
+fn in_turn(
+  ship_name: Str,
+  name: Str,
+  cancellation: fn() -> Response fails error.Error,
+) -> Response {
+  plan_key = "{ship_name}//{name}"  // No name has two slashes in a row, or one at an end.
+  slots.run_when_free(
+    plan_key,
+    () => 1,
+    forever,
+    () => tasks.limit_waits(time_per_turn, cancellation),
+  ) else fail error.unavailable("the cancellation was stopped before its turn")
 }
 
 // Returns none if there's no such plan, or the ids are bad. Refusing those is left to the change,

@@ -73,6 +73,7 @@ try:
     bob = log_in("bob")["token"]
     log_in()
     plan, containers = fill("/ships/mixed", 40, 10, 7)
+    call("PUT", plan, voyage(containers), 201)
     requests = [(it, None) for it in containers[-400:]]
     requests[200:200] = [(containers[0], None), (containers[-1], bob), requests[200]]
     answers = list(ThreadPoolExecutor(403).map(lambda it: cancel(plan, *it), requests))

@@ -74,7 +74,7 @@ If the plan has changed or been deleted meanwhile, the reply is 412 `plan_change
 | `PUT /ships/:ship/plans/:plan` | signed in; to replace one, its author or the office | Saves a layout and returns its report. If it can't be accepted, the reply is 422, with the report in `report` |
 | `POST /ships/:ship/plans/:plan/cancel` | its author or the office | Takes the containers with these `ids` out of a plan, and returns its new report. If another would lose its support, the reply is 422, with the report in `report` |
 | `DELETE /ships/:ship/plans/:plan` | its author or the office | Deletes a plan |
-| `GET /ships/:ship/plans`, `…/:plan`, `…/:plan/report` | signed in | Lists plans, shows one, or checks it against the ship's latest limits |
+| `GET /ships/:ship/plans`, `…/:plan`, `…/:plan/report` | signed in | Lists plans, shows one with its `ETag`, or checks it against the ship's latest limits |
 | `POST /ships/:ship/plans/:plan/slots` | signed in | Lists the legal slots for an extra container, those that add the fewest moves first. It saves nothing |
 | `GET /healthz` | anyone | Says that the server is up |
 
@@ -138,10 +138,14 @@ The proofs hold for every ship and layout, against the rules as src/terms.stet a
 
 **Cancelling.**
 - A cancellation that gets 200 takes out just the containers that it names, from the plan as it's stored at that moment. The ports, the author, the other containers and their order stay the same, as do the other plans. One that's refused changes nothing.
-- So of two cancellations, neither brings back a container that the other took out. Saving an older copy of the plan does bring it back, since the last save wins.
-- The rules refuse it only if there's no such plan, the caller may not change it, the ids are bad, or what's left couldn't be saved.
+- So of two cancellations, neither brings back a container that the other took out. Saving an older copy of the plan without `If-Match` does bring it back.
+- The rules refuse it only if there's no such plan, the caller may not change it, the ids are bad, what's left couldn't be saved, or its `If-Match` doesn't match.
 - Its report is that of what's left, against the ship's latest limits.
 - If the plan or the ship changes while a cancellation is being checked, that check isn't used. Checking it again, and taking turns, are only tested.
+
+**`If-Match`.**
+- A save, a cancellation or a deletion changes a plan only if its `If-Match` matches the plan as it's stored at that moment. If it doesn't, nothing changes.
+- What counts as a match is only tested: reading the header, comparing tags, that different layouts have different tags, and which tag a reply has. A tag is the layout's SHA-256 hash. A new route that changes plans would have to make that check itself.
 
 The proofs start at a request's fields, once its JSON has been read, and stop at the values that a reply is written from. They take the store's word for what it keeps. They don't rule out a request that panics, or runs out of time or memory. A 5xx reply isn't a refusal: a save or a cancellation may have been made, so look at the plan before you send it again.
 
@@ -151,8 +155,9 @@ These are only tested:
 - By examples, and by random layouts sent to the server: reading and writing JSON, that each handler does no more than pass its inputs to the proved code and reply with the answer, and that a save that's acknowledged was made.
 - By examples: statuses and the field that an error names, listing, showing and deleting, names in paths, `unlisted_cargo` for an extra container, that a leg with exactly 1,000 violations is complete, accounts, their roles and passwords, and who may call each route.
 - Against a slow model: which of several containers a `slot_taken` names as `other`, which slot a `no_power` gives, and the restows that settling adds. The model also checks the violations, moves and offered slots a second way. Each of its random layouts uses a few bays, rows, tiers and ports, from anywhere in their ranges, and some have legs that are too crowded to list in full.
-- By simulation: crashes, disk faults and requests that race, including `ship_changed` when a ship's slots, limits, outlets or table change during a save, cancellations that race with each other or with a change to their plan or ship, or are sent again under an idempotency key, and a login or a change of password while the office sets that planner's.
+- By simulation: crashes, disk faults and requests that race, including `ship_changed` when a ship's slots, limits, outlets or table change during a save, cancellations that race with each other or with a change to their plan or ship, or are sent again under an idempotency key, and a login or a change of password while the office sets that planner's. It also tries writes that race with one tag, and failures while the office's account is replaced.
+- By random sequences: that a 412 comes after the other refusals, that only the latest office account can use any route, whatever starts came before, and that a burst of cancellations gets the answers that it would in some order.
 - On the built server, by test/largest.py: the largest ship, with 50,000 containers and 40 ports. Saving that plan takes about 2 seconds. It also asks for the longest list of moves, which is a reply of 135 MB.
-- On the built server, by test/most_restows.py: that size with 10,000 restows, on each route, and one restow too many. Settling it takes about 2 seconds. test/old_plan.py opens data that was saved before there were restows.
+- On the built server, by test/most_restows.py: that size with 10,000 restows, on each route, and one restow too many. Settling it takes about 2 seconds. test/old_plan.py opens data that was saved before there were restows, and test/old_fleet.py data from before there were tags, with two office accounts.
 - On the built server, by test/cancellations.py: cancelling in a plan of that size, which takes about a second. test/bursts.py sends 400 cancellations at once to a plan of 2,800 containers, and 150 to one of 12,000, which take about 2 and 4 seconds. Measured by hand, 2,900 at once in a plan of 8,910 took 39 seconds, and 60 in the largest took 47, and all were made.
 - By slow/unchecked_plan.py, which the gate doesn't run: that `stet prove` refuses three ways to save an unchecked plan, and passes a new route that checks its plan.

@@ -170,6 +170,7 @@ fn store_plan(
       and saved.author == ((old state).plans.row((ship_name, name))?.author else tx.user_id)
   }
 
+  claim if fails { identical(state, old state) }
   claim state.plans.differs_only_at((old state).plans, (ship_name, name))
 
   // The plan was accepted for one hull, and the report is for one set of limits.
@@ -354,6 +355,13 @@ fn delete(
 }
 
 fn remove_plan(edit state: State, tx: Tx, ship_name: Text, name: Text, if_match: IfMatch) {
+  claim succeeds
+    == ((old state).plans.row((ship_name, name)) is some(saved)
+      and access.may_change_plan(tx, saved.author)
+      and if_match.allows(saved.plan.voyage))
+  claim if fails { identical(state, old state) }
+  claim state.plans.differs_only_at((old state).plans, (ship_name, name))
+
   access.permit_plan_change(tx, error.found(author_of(state, ship_name, name)))
   refuse_if_changed(state, tx, ship_name, name, if_match)
   state.plans.remove((ship_name, name))

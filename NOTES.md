@@ -32,7 +32,7 @@ None.
 - A cancellation applies to the plan and the ship as they are when it's saved. If either changes while it's being checked, it's checked again, so it never gets `ship_changed`.
 - A plan's cancellations wait for each other for as long as it takes, and each one's 30 seconds start with its turn. Saves and deletions don't wait in that line.
 - A cancellation that would leave a container unsupported on any leg gets 422 `not_acceptable`, with the report of what would have been left. Its refusals come in this order: 401, 400 for a body that isn't a list of texts, 404, 403, 400 for the ids, 422 and 412. An id that's empty or too long is just one that isn't in the plan.
-- Saving a ship or a plan replaces all of it, and the last save wins, unless a plan's has an `If-Match` that fails. A plan stays its first author's, and outlasts their account.
+- Saving a ship or a plan replaces all of it, and the last save wins, unless it's refused for its `If-Match`. A plan stays its first author's, and outlasts their account.
 - A plan's tag goes by its layout alone. Saving the same layout keeps it, and going back to an earlier layout brings back that one's tag, even after a deletion.
 - `If-Match` may list several tags, or be `*` for any plan that exists. A weak tag, one without its quotes and an empty header match nothing. Reads and ships ignore it, and every route ignores the other `If-` headers.
 - A 412 comes after every other refusal, including `ship_changed` and the quota of plans.

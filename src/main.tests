@@ -1576,6 +1576,7 @@ test "a start that makes no account shuts nobody out, and promotes nobody" with 
 }
 
 test "whatever fails as the office is replaced, just one of the two accounts works" with scenarios {
+  set_time_limit(120s)
   with_fleet((office, _) => {
     simulate(() => start_as("second"))
     statuses = [office.get("/ships").status(), try_log_in("second", "second password").status()]

@@ -26,7 +26,7 @@ import ./voyage_form { ExtraForm, VoyageForm }
 const whole_voyage = http.Options { max_body: 20 << 20, cpu: 30s, memory: 512 << 20 }
 
 // A cancellation's time starts with its turn. With a `time_limit` of their own, those that wait
-// also take no room from the other routes' requests.
+// also take no room from reads and saves.
 const takes_turns = http.Options { time_limit: forever }
 const time_per_turn = 30s
 

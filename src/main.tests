@@ -10,8 +10,8 @@ import server/scenarios {
 }
 import ./model
 import ./report
-import ./ship { Bay, Name, Tier }
-import ./ship_form { ShipForm }
+import ./ship { Bay, Cargo, Distance, Kg, Name, Tier }
+import ./ship_form { SeparationForm, ShipForm, StackForm }
 import ./vacancies { Vacancy }
 import ./voyage { Voyage }
 import ./voyage_form { ContainerForm, RestowForm, VoyageForm }
@@ -35,23 +35,55 @@ fn add_planner(office: TestClient, name: Str) -> TestClient {
   log_in(name)
 }
 
-// Three bays of one row, with an outlet at the bottom of the first.
-const ada = `{"stacks":[`
-  + `{"bay":1,"row":1,"top_tier":3,"max_kg":50000,"outlet_tiers":[1]},`
-  + `{"bay":2,"row":1,"top_tier":3,"max_kg":50000},{"bay":3,"row":1,"bottom_tier":1,"top_tier":3,"max_kg":50000}],`
-  + `"separations":[{"first":"acid","second":"food","distance":2}]}`
+// A ship with one row, whose stacks all have the same tiers and limit.
+data TestShip {
+  bays: List<Bay>,
+  top_tier: Tier = 3,
+  max_kg: Kg = 50_000,
+  outlet_tiers: List<Tier> = [1],  // in bay 1, since no other has outlets
+  separations: List<SeparationForm> = [apart("acid", "food", 2)],
+}
+
+fn apart(take first: Cargo, take second: Cargo, distance: Distance) -> SeparationForm {
+  SeparationForm { first, second, distance }
+}
+
+fn TestShip.json(self) -> Text {
+  stacks = @bays.map(bay => StackForm {
+    bay,
+    row: 1,
+    top_tier: @top_tier,
+    max_kg: @max_kg,
+    outlet_tiers: if bay == 1 { @outlet_tiers } else { [] },
+  })
+
+  json.encode(ShipForm { stacks, separations: @separations })
+}
+
+const three_bays = TestShip { bays: [1, 2, 3] }
+const four_bays = TestShip { bays: [1, 2, 3, 4] }
+
+const ship_path = "/ships/ada"
+const plan_path = "/ships/ada/plans/v1"
 
 test "the office saves a ship, which survives a crash" with scenarios {
   with_server(() => {
     office = log_in("office")
-    expect anonymous().put("/ships/ada", ada).status() == 401
-    expect office.put("/ships/ada", ada).status() == 201
+    expect anonymous().put(ship_path, three_bays.json()).status() == 401
+    expect office.put(ship_path, three_bays.json()).status() == 201
 
     kill()
     start([])
-    expect office.put("/ships/ada", ada).status() == 204
+    expect office.put(ship_path, three_bays.json()).status() == 204
   })
 }
+
+// A ship as the office might type it, with some optional fields given and others left out.
+const written_out = `{"stacks":[`
+  + `{"bay":1,"row":1,"top_tier":3,"max_kg":50000,"outlet_tiers":[1]},`
+  + `{"bay":2,"row":1,"top_tier":3,"max_kg":50000},`
+  + `{"bay":3,"row":1,"bottom_tier":1,"top_tier":3,"max_kg":50000}],`
+  + `"separations":[{"first":"acid","second":"food","distance":2}]}`
 
 test "a bad ship is refused, with the field at fault" with scenarios {
   with_server(() => {
@@ -62,7 +94,7 @@ test "a bad ship is refused, with the field at fault" with scenarios {
       (`"acid"`, `"Acid"`, "separations[0].first"),
       (`"distance":2`, `"distance":1`, "separations[0].distance"),
     ] {
-      reply = office.put("/ships/ada", ada.replace(good, bad))
+      reply = office.put(ship_path, written_out.replace(good, bad))
       expect reply.status() == 400 and reply.text_at("field") == field
     }
   })
@@ -71,25 +103,28 @@ test "a bad ship is refused, with the field at fault" with scenarios {
 test "ships are listed, shown and deleted" with scenarios {
   with_server(() => {
     office = log_in("office")
-    for name in ["ada", "Grace%20H"] { expect office.put("/ships/{name}", ada).status() == 201 }
+    for name in ["ada", "Grace%20H"] {
+      expect office.put("/ships/{name}", written_out).status() == 201
+    }
+
     expect office.get("/ships").json_at("ships") == `["Grace H","ada"]`
-    expect office.get("/ships/ada").json_at("stacks.0")
+    expect office.get(ship_path).json_at("stacks.0")
       == `{"bay":1,"row":1,"bottom_tier":1,"top_tier":3,"max_kg":50000,"outlet_tiers":[1]}`
 
-    expect office.delete("/ships/ada").status() == 204
-    expect office.delete("/ships/ada").status() == 404
-    expect office.get("/ships/ada").status() == 404
+    expect office.delete(ship_path).status() == 204
+    expect office.delete(ship_path).status() == 404
+    expect office.get(ship_path).status() == 404
   })
 }
 
 test "a planner reads ships, but changes neither ships nor accounts" with scenarios {
   with_server(() => {
     office = log_in("office")
-    expect office.put("/ships/ada", ada).status() == 201
+    expect office.put(ship_path, three_bays.json()).status() == 201
     ann = add_planner(office, "ann")
-    expect ann.get("/ships/ada").status() == 200
-    expect ann.put("/ships/ada", ada).status() == 403
-    expect ann.delete("/ships/ada").status() == 403
+    expect ann.get(ship_path).status() == 200
+    expect ann.put(ship_path, three_bays.json()).status() == 403
+    expect ann.delete(ship_path).status() == 403
     expect ann.post("/planners", `{"name":"bo","password":"bo password"}`).status() == 403
     expect ann.delete("/planners/{ann.get("/planners").text_at("planners.0.id")}").status() == 403
   })
@@ -121,11 +156,11 @@ test "changing a password takes the old one, and ends the old sessions" with sce
   })
 }
 
-// Runs a scene in which the office has stored the ship "ada" and added the planner Ann.
-fn with_fleet(scene: fn(TestClient, TestClient)) {
+// Runs a scene in which the office has stored this ship at `ship_path`, and added the planner Ann.
+fn with_fleet(ship: TestShip, scene: fn(TestClient, TestClient)) {
   with_server(() => {
     office = log_in("office")
-    expect office.put("/ships/ada", ada).status() == 201
+    expect office.put(ship_path, ship.json()).status() == 201
     scene(office, add_planner(office, "ann"))
   })
 }
@@ -145,8 +180,8 @@ fn loses_support() -> Text {
 }
 
 test "a check reports each leg's violations" with scenarios {
-  with_fleet((_, ann) => {
-    report = ann.post("/ships/ada/check", loses_support())
+  with_fleet(three_bays, (_, ann) => {
+    report = ann.post("{ship_path}/check", loses_support())
     expect report.status() == 200 and report.json_at("is_acceptable") == "false"
     expect report.json_at("legs.0")
       == `{"from":"Oslo","to":"Kiel","violations":[],"is_complete":true}`
@@ -156,9 +191,9 @@ test "a check reports each leg's violations" with scenarios {
 }
 
 test "a check needs a known ship and a layout that makes sense" with scenarios {
-  with_fleet((_, ann) => {
+  with_fleet(three_bays, (_, ann) => {
     expect ann.post("/ships/ghost/check", layout([])).status() == 404
-    reply = ann.post("/ships/ada/check", layout([ContainerForm { ..box("a", 1, 1), to: "Lima" }]))
+    reply = ann.post("{ship_path}/check", layout([ContainerForm { ..box("a", 1, 1), to: "Lima" }]))
     expect reply.status() == 400 and reply.text_at("field") == "containers[0].to"
   })
 }
@@ -166,19 +201,19 @@ test "a check needs a known ship and a layout that makes sense" with scenarios {
 fn two_high() -> Text { layout([box("base", 1, 1), box("top", 1, 2)]) }
 
 test "a plan without full support on every leg is refused, with its report" with scenarios {
-  with_fleet((_, ann) => {
-    refusal = ann.put("/ships/ada/plans/v1", loses_support())
+  with_fleet(three_bays, (_, ann) => {
+    refusal = ann.put(plan_path, loses_support())
     expect refusal.status() == 422 and refusal.text_at("error") == "not_acceptable"
     expect refusal.text_at("report.legs.1.violations.0.kind") == "unsupported"
 
-    expect ann.put("/ships/ada/plans/v1", two_high()).status() == 201
+    expect ann.put(plan_path, two_high()).status() == 201
     expect ann.put("/ships/ghost/plans/v1", two_high()).status() == 404
   })
 }
 
 test "a plan that's only overweight is saved, and the reply says what's wrong" with scenarios {
-  with_fleet((_, ann) => {
-    reply = ann.put("/ships/ada/plans/v1", layout([ContainerForm { ..box("a", 1, 1), kg: 50_001 }]))
+  with_fleet(three_bays, (_, ann) => {
+    reply = ann.put(plan_path, layout([ContainerForm { ..box("a", 1, 1), kg: 50_001 }]))
     expect reply.status() == 201 and reply.json_at("is_legal") == "false"
     expect reply.json_at("legs.0.violations")
       == `[{"kind":"overweight","stack":{"bay":1,"row":1},"kg":50001,"max_kg":50000}]`
@@ -186,33 +221,31 @@ test "a plan that's only overweight is saved, and the reply says what's wrong" w
 }
 
 test "a plan is replaced by its author or the office, and stays its author's" with scenarios {
-  with_fleet((office, ann) => {
-    expect ann.put("/ships/ada/plans/v1", two_high()).status() == 201
-    expect add_planner(office, "bo").put("/ships/ada/plans/v1", layout([])).status() == 403
-    expect office.put("/ships/ada/plans/v1", layout([])).status() == 200
-    expect ann.put("/ships/ada/plans/v1", two_high()).status() == 200
+  with_fleet(three_bays, (office, ann) => {
+    expect ann.put(plan_path, two_high()).status() == 201
+    expect add_planner(office, "bo").put(plan_path, layout([])).status() == 403
+    expect office.put(plan_path, layout([])).status() == 200
+    expect ann.put(plan_path, two_high()).status() == 200
   })
 }
 
 test "a ship that has plans can get new limits, but keeps its slots" with scenarios {
-  with_fleet((office, ann) => {
-    expect ann.put("/ships/ada/plans/v1", two_high()).status() == 201
-    expect office.put("/ships/ada", ada.replace("50000", "15000")).status() == 204
-    for refusal in [office.put("/ships/ada", lowered_ada()), office.delete("/ships/ada")] {
+  with_fleet(three_bays, (office, ann) => {
+    expect ann.put(plan_path, two_high()).status() == 201
+    expect office.put(ship_path, TestShip { ..three_bays, max_kg: 15_000 }.json()).status() == 204
+    for refusal in [office.put(ship_path, one_tier.json()), office.delete(ship_path)] {
       expect refusal.status() == 409 and refusal.text_at("error") == "has_plans"
     }
   })
 }
 
-fn lowered_ada() -> Text { ada.replace(`"top_tier":3`, `"top_tier":1`) }
-
 test "when a plan races with the removal of its slots, only one is saved" with scenarios {
-  with_fleet((office, ann) => {
+  with_fleet(three_bays, (office, ann) => {
     statuses = simulate(only: [], () => tasks.map_index(2, i => {
       if i == 0 {
-        ann.put("/ships/ada/plans/v1", two_high()).status()
+        ann.put(plan_path, two_high()).status()
       } else {
-        office.put("/ships/ada", lowered_ada()).status()
+        office.put(ship_path, one_tier.json()).status()
       }
     }))
 
@@ -225,7 +258,7 @@ fn save_during(planner: TestClient, change: concurrent fn() -> Reply) -> Reply {
   set_disk_fault(:slow(1s))
   (changed, saved) = tasks.all(change, () => {
     wait(100ms)
-    planner.put("/ships/ada/plans/v1", just_legal())
+    planner.put(plan_path, just_legal())
   })
 
   set_disk_fault(:ok)
@@ -234,57 +267,57 @@ fn save_during(planner: TestClient, change: concurrent fn() -> Reply) -> Reply {
 }
 
 test "a plan gets ship_changed if its ship changes while it's being checked" with scenarios {
-  with_fleet((office, ann) => {
-    (new_ship, kind) = each(stricter_adas() + [(lowered_ada(), "no_such_slot")])
-    refusal = save_during(ann, () => office.put("/ships/ada", new_ship))
+  with_fleet(three_bays, (office, ann) => {
+    (new_ship, kind) = each(stricter_ships() + [(one_tier, "no_such_slot")])
+    refusal = save_during(ann, () => office.put(ship_path, new_ship.json()))
     expect refusal.status() == 409 and refusal.text_at("error") == "ship_changed"
-    expect ann.get("/ships/ada/plans/v1").status() == 404
+    expect ann.get(plan_path).status() == 404
 
-    again = ann.put("/ships/ada/plans/v1", just_legal())
+    again = ann.put(plan_path, just_legal())
     expect again.status() == if kind == "no_such_slot" { 422 } else { 201 }
     expect again.contains(kind)
   })
 }
 
 test "a plan is saved if its ship is only saved again as it was" with scenarios {
-  with_fleet((office, ann) => {
-    reply = save_during(ann, () => office.put("/ships/ada", ada))
+  with_fleet(three_bays, (office, ann) => {
+    reply = save_during(ann, () => office.put(ship_path, three_bays.json()))
     expect reply.status() == 201 and reply.json_at("is_legal") == "true"
   })
 }
 
 test "a plan isn't saved if its ship is deleted while it's being checked" with scenarios {
-  with_fleet((office, ann) => {
-    expect save_during(ann, () => office.delete("/ships/ada")).status() == 404
-    expect office.put("/ships/ada", ada).status() == 201
-    expect ann.get("/ships/ada/plans").json_at("plans") == "[]"
+  with_fleet(three_bays, (office, ann) => {
+    expect save_during(ann, () => office.delete(ship_path)).status() == 404
+    expect office.put(ship_path, three_bays.json()).status() == 201
+    expect ann.get("{ship_path}/plans").json_at("plans") == "[]"
   })
 }
 
 test "when a plan races with new limits, it's refused, or saved whole and judged by them"
     with scenarios {
-  with_fleet((office, ann) => {
-    (new_ship, kind) = each(stricter_adas())
+  with_fleet(three_bays, (office, ann) => {
+    (new_ship, kind) = each(stricter_ships())
     (saved, changed) = simulate(
       only: [],
       () => tasks.all(
-        () => ann.put("/ships/ada/plans/v1", just_legal()),
-        () => office.put("/ships/ada", new_ship),
+        () => ann.put(plan_path, just_legal()),
+        () => office.put(ship_path, new_ship.json()),
       ),
     )
 
     expect changed.status() == 204
     if saved.status() == 201 {
-      expect ann.get("/ships/ada/plans/v1").body == just_legal()
-      expect ann.get("/ships/ada/plans/v1/report").text_at("legs.0.violations.0.kind") == kind
+      expect ann.get(plan_path).body == just_legal()
+      expect ann.get("{plan_path}/report").text_at("legs.0.violations.0.kind") == kind
     } else {
       expect saved.status() == 409 and saved.text_at("error") == "ship_changed"
-      expect ann.get("/ships/ada/plans/v1").status() == 404
+      expect ann.get(plan_path).status() == 404
     }
   })
 }
 
-// This is legal on ada, and breaks one rule of each of the stricter ships below.
+// This is legal on `three_bays`, and breaks one rule of each of the stricter ships below.
 fn just_legal() -> Text {
   layout([
     ContainerForm { ..box("base", 1, 1), reefer: true, cargo: "food" },
@@ -293,21 +326,24 @@ fn just_legal() -> Text {
   ])
 }
 
-// Ships with ada's slots, each with the kind of violation that it finds in `just_legal`.
-fn stricter_adas() -> List<(Text, Text)> {
+// Ships with the slots of `three_bays`, each with the kind of violation that it finds in
+// `just_legal`.
+fn stricter_ships() -> List<(TestShip, Text)> {
   [
-    (ada.replace("50000", "19999"), "overweight"),
-    (ada.replace(`"outlet_tiers":[1]`, `"outlet_tiers":[2]`), "no_power"),
-    (ada.replace(`"distance":2`, `"distance":3`), "too_close"),
+    (TestShip { ..three_bays, max_kg: 19_999 }, "overweight"),
+    (TestShip { ..three_bays, outlet_tiers: [2] }, "no_power"),
+    (TestShip { ..three_bays, separations: [apart("acid", "food", 3)] }, "too_close"),
   ]
 }
 
+const one_tier = TestShip { ..three_bays, top_tier: 1 }
+
 test "when two planners take the same name at once, one is refused" with scenarios {
-  with_fleet((office, ann) => {
+  with_fleet(three_bays, (office, ann) => {
     planners = [ann, add_planner(office, "bo")]
     statuses = simulate(
       only: [],
-      () => tasks.map_index(2, i => planners[i].put("/ships/ada/plans/v1", two_high()).status()),
+      () => tasks.map_index(2, i => planners[i].put(plan_path, two_high()).status()),
     )
     expect statuses.sorted() == [201, 403]
   })
@@ -315,70 +351,71 @@ test "when two planners take the same name at once, one is refused" with scenari
 
 test "plans are listed and shown to every planner, and deleted by their author or the office"
     with scenarios {
-  with_fleet((office, ann) => {
+  with_fleet(three_bays, (office, ann) => {
     bo = add_planner(office, "bo")
     for name in ["v1", "v2"] {
-      expect ann.put("/ships/ada/plans/{name}", two_high()).status() == 201
+      expect ann.put("{ship_path}/plans/{name}", two_high()).status() == 201
     }
 
     ann_id = bo.get("/planners").text_at("planners.0.id")
-    expect bo.get("/ships/ada/plans").json_at("plans.1")
+    expect bo.get("{ship_path}/plans").json_at("plans.1")
       == json.object().put("name", "v2").put("author", ann_id).put("containers", 2).finish()
-    expect bo.get("/ships/ada/plans/v1").body == two_high()
+    expect bo.get(plan_path).body == two_high()
 
-    expect bo.delete("/ships/ada/plans/v1").status() == 403
-    expect ann.delete("/ships/ada/plans/v1").status() == 204
-    expect ann.delete("/ships/ada/plans/v1").status() == 404
-    expect ann.get("/ships/ada/plans/v1/report").status() == 404
+    expect bo.delete(plan_path).status() == 403
+    expect ann.delete(plan_path).status() == 204
+    expect ann.delete(plan_path).status() == 404
+    expect ann.get("{plan_path}/report").status() == 404
 
     // A plan outlasts its author's account.
     expect office.delete("/planners/{ann_id}").status() == 204
-    expect office.delete("/ships/ada/plans/v2").status() == 204
-    expect office.delete("/ships/ada").status() == 204
-    expect bo.get("/ships/ada/plans").status() == 404
+    expect office.delete("{ship_path}/plans/v2").status() == 204
+    expect office.delete(ship_path).status() == 204
+    expect bo.get("{ship_path}/plans").status() == 404
   })
 }
 
 test "a refused plan leaves the saved one as it was" with scenarios {
-  with_fleet((_, ann) => {
-    expect ann.put("/ships/ada/plans/v1", two_high()).status() == 201
-    expect ann.put("/ships/ada/plans/{each("v1", "v2")}", loses_support()).status() == 422
-    expect ann.get("/ships/ada/plans/v1").body == two_high()
-    expect ann.get("/ships/ada/plans").int_at("plans.size") == 1
+  with_fleet(three_bays, (_, ann) => {
+    expect ann.put(plan_path, two_high()).status() == 201
+    expect ann.put("{ship_path}/plans/{each("v1", "v2")}", loses_support()).status() == 422
+    expect ann.get(plan_path).body == two_high()
+    expect ann.get("{ship_path}/plans").int_at("plans.size") == 1
   })
 }
 
 test "a saved plan's report follows the ship's latest table" with scenarios {
-  with_fleet((office, ann) => {
+  with_fleet(three_bays, (office, ann) => {
     acid = ContainerForm { ..box("a", 1, 1), cargo: "acid" }
     food = ContainerForm { ..box("b", 3, 1), cargo: "food" }
-    expect ann.put("/ships/ada/plans/v1", layout([acid, food])).json_at("is_legal") == "true"
+    expect ann.put(plan_path, layout([acid, food])).json_at("is_legal") == "true"
 
-    expect office.put("/ships/ada", ada.replace(`"distance":2`, `"distance":3`)).status() == 204
-    expect ann.get("/ships/ada/plans/v1/report").json_at("legs.1.violations")
+    stricter = TestShip { ..three_bays, separations: [apart("acid", "food", 3)] }
+    expect office.put(ship_path, stricter.json()).status() == 204
+    expect ann.get("{plan_path}/report").json_at("legs.1.violations")
       == `[{"kind":"too_close","container":"a","other":"b","distance":2,"required":3}]`
   })
 }
 
 fn save_plan(planner: TestClient, number: Int) -> Reply {
   planner.with_header("idempotency-key", "key-{number}")
-    .put("/ships/ada/plans/{number}", two_high())
+    .put("{ship_path}/plans/{number}", two_high())
 }
 
 // This runs many times, each with a different crash, power loss or disk fault.
 test "whatever fails, an acknowledged plan is kept whole, and a retry gets the same reply"
     with scenarios {
-  with_fleet((_, ann) => {
+  with_fleet(three_bays, (_, ann) => {
     replies = simulate(() => tasks.map_index(2, number => save_plan(ann, number)))
     for number, reply in replies {
       if reply.end is :status(201) {
-        expect ann.get("/ships/ada/plans/{number}").body == two_high()
+        expect ann.get("{ship_path}/plans/{number}").body == two_high()
       }
 
       expect save_plan(ann, number).status() == 201
     }
 
-    expect ann.get("/ships/ada/plans").int_at("plans.size") == 2
+    expect ann.get("{ship_path}/plans").int_at("plans.size") == 2
   })
 }
 
@@ -389,7 +426,7 @@ fn set_up_planner(name: Str) -> Customer {
     json.object().put("old_password", "{name} password").put("password", "{name} new password")
   planner = as_user(name).with_login(add_planner(office, name).post("/password", change.finish()))
   for ship_name in [name, "{name}-idle"] {
-    expect office.put("/ships/{ship_name}", ada).status() == 201
+    expect office.put("/ships/{ship_name}", three_bays.json()).status() == 201
   }
 
   acid = layout([ContainerForm { ..box("acid", 2, 1), length: :long, cargo: "acid" }])
@@ -436,13 +473,13 @@ test "no sequence of requests breaks a rule, panics or gets a 500" (seed: reques
 const extra_box = `{"length":"short","kg":10000,"from":"Oslo","to":"Riga"}`
 
 test "legal slots are listed for an extra container, cheapest first" with scenarios {
-  with_fleet((_, ann) => {
+  with_fleet(three_bays, (_, ann) => {
     leaves = ContainerForm { ..box("leaves", 1, 1), to: "Kiel" }
     comes = ContainerForm { ..box("comes", 1, 1), from: "Kiel" }
     acid = ContainerForm { ..box("acid", 3, 1), cargo: "acid" }
-    expect ann.put("/ships/ada/plans/v1", layout([leaves, comes, acid])).status() == 201
+    expect ann.put(plan_path, layout([leaves, comes, acid])).status() == 201
 
-    path = "/ships/ada/plans/v1/slots"
+    path = "{plan_path}/slots"
     expect ann.post(path, extra_box).int_at("slots.size") == 3
     expect ann.post(path, extra_box.replace(`"kg"`, `"cargo":"food","kg"`)).body
       == `{"slots":[{"bay":1,"row":1,"tier":2,"extra_moves":1}],"unlisted_cargo":[]}`
@@ -452,17 +489,17 @@ test "legal slots are listed for an extra container, cheapest first" with scenar
 
     expect ann.post(path, extra_box.replace(`"kg"`, `"refer":true,"kg"`)).status() == 400
     expect ann.post(path, extra_box.replace("Riga", "Oslo")).text_at("field") == "to"
-    expect ann.post("/ships/ada/plans/v2/slots", extra_box).status() == 404
+    expect ann.post("{ship_path}/plans/v2/slots", extra_box).status() == 404
   })
 }
 
 test "a long container in bay 99 sticks out of the ship, and is never offered that bay"
     with scenarios {
-  with_fleet((office, ann) => {
-    stern = ada.replace(`"bay":2`, `"bay":98`).replace(`"bay":3`, `"bay":99`)
-    expect office.put("/ships/ada", stern).status() == 204
+  with_fleet(three_bays, (office, ann) => {
+    stern = TestShip { bays: [1, 98, 99] }
+    expect office.put(ship_path, stern.json()).status() == 204
 
-    path = "/ships/ada/plans/v1"
+    path = plan_path
     refusal = ann.put(path, layout([ContainerForm { ..box("a", 99, 1), length: :long }]))
     expect refusal.status() == 422
     expect refusal.json_at("report.legs.0.violations")
@@ -481,28 +518,29 @@ test "each route gives the report for the ship and the layout that were sent" (s
   (sent_ship, voyage) = worlds.random_layout(seed)
   if sent_ship.hull.stacks.is_empty() { return }
   (body, expected) = (json.encode(VoyageForm.of(voyage)), report.on(sent_ship, voyage))
-  with_fleet((office, ann) => {
-    expect office.put("/ships/bea", json.encode(ShipForm.of(sent_ship))).status() == 201
-    expect ann.post("/ships/bea/check", body).body == json.encode(expected)
+  with_fleet(three_bays, (office, ann) => {
+    path = "/ships/random/plans/v1"
+    expect office.put("/ships/random", json.encode(ShipForm.of(sent_ship))).status() == 201
+    expect ann.post("/ships/random/check", body).body == json.encode(expected)
 
-    reply = ann.put("/ships/bea/plans/v1", body)
+    reply = ann.put(path, body)
     if not expected.is_acceptable {
       expect reply.status() == 422 and reply.json_at("report") == json.encode(expected)
-      expect ann.get("/ships/bea/plans/v1").status() == 404
+      expect ann.get(path).status() == 404
       return
     }
 
     expect reply.status() == 201 and reply.body == json.encode(expected)
     kill()
     start([])
-    expect ann.get("/ships/bea/plans/v1").body == body
-    expect ann.get("/ships/bea/plans/v1/report").body == json.encode(expected)
+    expect ann.get(path).body == body
+    expect ann.get("{path}/report").body == json.encode(expected)
   })
 }
 
 test "a ship's name and a plan's may have a slash" with scenarios {
-  with_fleet((office, ann) => {
-    expect office.put("/ships/M%2FS%20Ada", ada).status() == 201
+  with_fleet(three_bays, (office, ann) => {
+    expect office.put("/ships/M%2FS%20Ada", three_bays.json()).status() == 201
     expect ann.put("/ships/M%2FS%20Ada/plans/042W%2F043E", two_high()).status() == 201
     expect ann.get("/ships").json_at("ships") == `["M/S Ada","ada"]`
     expect ann.get("/ships/M%2FS%20Ada/plans").text_at("plans.0.name") == "042W/043E"
@@ -510,21 +548,21 @@ test "a ship's name and a plan's may have a slash" with scenarios {
 }
 
 fn use_in_every_route(office: TestClient, name: Str) {
-  ship_path = "/ships/{name.percent_encode()}"
-  plan_path = "{ship_path}/plans/{name.percent_encode()}"
-  expect office.put(ship_path, ada).status() == 201
+  named_ship = "/ships/{name.percent_encode()}"
+  named_plan = "{named_ship}/plans/{name.percent_encode()}"
+  expect office.put(named_ship, three_bays.json()).status() == 201
   expect office.get("/ships").json_at("ships") == json.encode([name])
-  expect office.get(ship_path).int_at("stacks.size") == 3
-  expect office.post("{ship_path}/check", two_high()).json_at("is_legal") == "true"
+  expect office.get(named_ship).int_at("stacks.size") == 3
+  expect office.post("{named_ship}/check", two_high()).json_at("is_legal") == "true"
 
-  expect office.put(plan_path, two_high()).status() == 201
-  expect office.get("{ship_path}/plans").text_at("plans.0.name") == name
-  expect office.get(plan_path).body == two_high()
-  expect office.get("{plan_path}/report").json_at("is_legal") == "true"
-  expect office.post("{plan_path}/slots", extra_box).int_at("slots.size") == 3
-  expect office.post("{plan_path}/cancel", ids(["top"])).status() == 200
+  expect office.put(named_plan, two_high()).status() == 201
+  expect office.get("{named_ship}/plans").text_at("plans.0.name") == name
+  expect office.get(named_plan).body == two_high()
+  expect office.get("{named_plan}/report").json_at("is_legal") == "true"
+  expect office.post("{named_plan}/slots", extra_box).int_at("slots.size") == 3
+  expect office.post("{named_plan}/cancel", ids(["top"])).status() == 200
 
-  for path in [plan_path, ship_path] { expect office.delete(path).status() == 204 }
+  for path in [named_plan, named_ship] { expect office.delete(path).status() == 204 }
 }
 
 test "every route takes a name with any printable character, at either end or inside"
@@ -542,7 +580,7 @@ test "every route takes a name with any printable character, at either end or in
 }
 
 test "a name that not every route could take is refused, and nothing is stored" with scenarios {
-  with_fleet((office, _) => {
+  with_fleet(three_bays, (office, _) => {
     for (name, ship_status) in [
       ("/2F//plans/", 404),
       ("/a", 404),
@@ -553,12 +591,12 @@ test "a name that not every route could take is refused, and nothing is stored" 
       ("a/./b", 400),
       ("a\tb", 400),
     ] {
-      expect office.put("/ships/{name.percent_encode()}", ada).status() == ship_status
-      expect office.put("/ships/ada/plans/{name.percent_encode()}", two_high()).status() == 400
+      expect office.put("/ships/{name.percent_encode()}", three_bays.json()).status() == ship_status
+      expect office.put("{ship_path}/plans/{name.percent_encode()}", two_high()).status() == 400
     }
 
     expect office.get("/ships").json_at("ships") == `["ada"]`
-    expect office.get("/ships/ada/plans").json_at("plans") == "[]"
+    expect office.get("{ship_path}/plans").json_at("plans") == "[]"
   })
 }
 
@@ -567,21 +605,12 @@ test "a name in a path is 1 to 64 bytes" with scenarios {
     office = log_in("office")
     longest = "{each("x/", "xx").repeat(31)}Å"
     use_in_every_route(office, longest)
-    expect office.put("/ships/{longest.percent_encode()}x", ada).status() == 404
+    expect office.put("/ships/{longest.percent_encode()}x", three_bays.json()).status() == 404
   })
 }
 
-// Runs a scene in which the ship "bea" has four bays of one row, and no rule about cargo.
-fn with_bea(scene: fn(TestClient)) {
-  stacks = List.filled_by(4, i => `{"row":1,"top_tier":3,"max_kg":90000,"bay":` + "{i + 1}}")
-  with_fleet((office, ann) => {
-    bea = `{"stacks":[` + stacks.join(",") + `],"separations":[]}`
-    expect office.put("/ships/bea", bea).status() == 201
-    scene(ann)
-  })
-}
-
-const bea_plan = "/ships/bea/plans/v1"
+// This has no outlet and no rule about cargo, and bears any of the stacks here.
+const sturdy = TestShip { ..four_bays, max_kg: 90_000, outlet_tiers: [], separations: [] }
 
 fn long_box(take id: Name, bay: Bay, tier: Tier) -> ContainerForm {
   ContainerForm { ..box(id, bay, tier), length: :long }
@@ -594,8 +623,8 @@ fn fault(kind: Str, container: Str, bay: Bay, tier: Tier) -> Text {
 }
 
 test "a short container on a long one's roof is saved, but isn't legal" with scenarios {
-  with_bea(ann => {
-    reply = ann.put(bea_plan, layout([long_box("L", 1, 1), box("S", 2, 2)]))
+  with_fleet(sturdy, (_, ann) => {
+    reply = ann.put(plan_path, layout([long_box("L", 1, 1), box("S", 2, 2)]))
     expect reply.status() == 201
     expect reply.json_at("is_acceptable") == "true" and reply.json_at("is_legal") == "false"
     for leg in 0..2 {
@@ -605,17 +634,17 @@ test "a short container on a long one's roof is saved, but isn't legal" with sce
 
     kill()
     start([])
-    expect ann.get("{bea_plan}/report").body == reply.body
+    expect ann.get("{plan_path}/report").body == reply.body
   })
 }
 
 test "a long container has an on_roof for each end that's on another's roof" with scenarios {
-  with_bea(ann => {
+  with_fleet(sturdy, (_, ann) => {
     (front, back) = (fault("on_roof", "X", 2, 2), fault("on_roof", "X", 3, 2))
     across = [long_box("L", 1, 1), long_box("X", 2, 2)]
-    on_long = ann.put(bea_plan, layout(across + [long_box("M", 3, 1)]))
-    on_short = ann.put(bea_plan, layout(across + [box("M", 3, 1)]))
-    on_nothing = ann.put(bea_plan, layout(across))
+    on_long = ann.put(plan_path, layout(across + [long_box("M", 3, 1)]))
+    on_short = ann.put(plan_path, layout(across + [box("M", 3, 1)]))
+    on_nothing = ann.put(plan_path, layout(across))
     expect [on_long.status(), on_short.status(), on_nothing.status()] == [201, 200, 422]
     for leg in 0..2 {
       expect on_long.json_at("legs.{leg}.violations") == "[{front},{back}]"
@@ -628,17 +657,17 @@ test "a long container has an on_roof for each end that's on another's roof" wit
 
 test "a long container may stand on two short ones, or on a long one in the same bays"
     with scenarios {
-  with_bea(ann => {
+  with_fleet(sturdy, (_, ann) => {
     stack = [box("A", 1, 1), box("B", 2, 1), long_box("L", 1, 2), long_box("M", 1, 3)]
-    reply = ann.put(bea_plan, layout(stack))
+    reply = ann.put(plan_path, layout(stack))
     expect reply.status() == 201 and reply.json_at("is_legal") == "true"
   })
 }
 
 test "a lone container in the air is refused, and nothing is stored" with scenarios {
-  with_bea(ann => {
-    expect ann.put(bea_plan, layout([box("S", 1, 2)])).status() == 422
-    expect ann.get("/ships/bea/plans").json_at("plans") == "[]"
+  with_fleet(sturdy, (_, ann) => {
+    expect ann.put(plan_path, layout([box("S", 1, 2)])).status() == 422
+    expect ann.get("{ship_path}/plans").json_at("plans") == "[]"
   })
 }
 
@@ -651,8 +680,8 @@ fn swapped_for_long() -> List<ContainerForm> {
 }
 
 test "a container is on a roof only while the long one is beneath it" with scenarios {
-  with_bea(ann => {
-    reply = ann.put(bea_plan, layout(swapped_for_long() + [box("S", 1, 2)]))
+  with_fleet(sturdy, (_, ann) => {
+    reply = ann.put(plan_path, layout(swapped_for_long() + [box("S", 1, 2)]))
     expect reply.json_at("legs.0.violations") == "[]"
     expect reply.json_at("legs.1.violations") == "[{fault("on_roof", "S", 1, 2)}]"
     expect reply.int_at("extra_moves") == 1 and reply.json_at("ports.1.moved") == `["S"]`
@@ -660,14 +689,14 @@ test "a container is on a roof only while the long one is beneath it" with scena
 }
 
 test "a slot that's on a roof for any leg of the trip isn't offered" with scenarios {
-  with_bea(ann => {
-    expect ann.put(bea_plan, layout(swapped_for_long())).status() == 201
+  with_fleet(sturdy, (_, ann) => {
+    expect ann.put(plan_path, layout(swapped_for_long())).status() == 201
     for (extra, slots) in [
       (extra_box.replace("Riga", "Kiel"), free_slots([(1, 2), (2, 1), (3, 1), (4, 1)])),
       (extra_box, free_slots([(3, 1), (4, 1)])),
       (extra_box.replace("Oslo", "Kiel").replace("short", "long"), free_slots([(1, 2), (3, 1)])),
     ] {
-      expect ann.post("{bea_plan}/slots", extra).json_at("slots") == slots
+      expect ann.post("{plan_path}/slots", extra).json_at("slots") == slots
     }
   })
 }
@@ -685,9 +714,9 @@ fn password_path(name: Str) -> Text {
 const given_password = `{"password":"given by the office"}`
 
 test "the office sets a planner's password, and they keep their plans" with scenarios {
-  with_fleet((office, ann) => {
+  with_fleet(three_bays, (office, ann) => {
     (ann_elsewhere, bo) = (log_in("ann"), add_planner(office, "bo"))
-    expect ann.put("/ships/ada/plans/v1", two_high()).status() == 201
+    expect ann.put(plan_path, two_high()).status() == 201
     planners = office.get("/planners").body
     expect office.post(password_path("ann"), given_password).status() == 204
 
@@ -699,7 +728,7 @@ test "the office sets a planner's password, and they keep their plans" with scen
     for signed_out in [ann, ann_elsewhere] { expect signed_out.get("/ships").status() == 401 }
     expect try_log_in("ann", "ann password").status() == 401
     renewed = as_user("ann").with_login(try_log_in("ann", "given by the office"))
-    expect renewed.put("/ships/ada/plans/v1", layout([])).status() == 200
+    expect renewed.put(plan_path, layout([])).status() == 200
 
     expect office.get("/planners").body == planners
     expect bo.get("/ships").status() == 200 and try_log_in("bo", "bo password").status() == 200
@@ -707,7 +736,7 @@ test "the office sets a planner's password, and they keep their plans" with scen
 }
 
 test "only the office sets a password, only a planner's, and only a good one" with scenarios {
-  with_fleet((office, ann) => {
+  with_fleet(three_bays, (office, ann) => {
     path = password_path("ann")
     for planner in [ann, add_planner(office, "bo")] {
       expect planner.post(path, given_password).status() == 403
@@ -731,7 +760,7 @@ test "only the office sets a password, only a planner's, and only a good one" wi
 
 test "whoever uses the old password while the office sets a new one is left with no way in"
     with scenarios {
-  with_fleet((office, ann) => {
+  with_fleet(three_bays, (office, ann) => {
     path = password_path("ann")
     change = `{"old_password":"ann password","password":"known to a thief"}`
     is_login = each(true, false)
@@ -757,19 +786,11 @@ test "whoever uses the old password while the office sets a new one is left with
   })
 }
 
-// Runs a scene in which the ship "cora" is like ada, but has four bays, and keeps acid from acid
-// too.
-fn with_cora(scene: fn(TestClient)) {
-  cora = ada
-    .replace(`],"separations":[`, `,{"bay":4,"row":1,"top_tier":3,"max_kg":50000}],"separations":[`)
-    .replace(`"distance":2}`, `"distance":2},{"first":"acid","second":"acid","distance":2}`)
-  with_fleet((office, ann) => {
-    expect office.put("/ships/cora", cora).status() == 201
-    scene(ann)
-  })
+// A restowed box of acid mustn't be found too close to itself, in its other position.
+const keeps_acids_apart = TestShip {
+  ..four_bays,
+  separations: [apart("acid", "food", 2), apart("acid", "acid", 2)],
 }
-
-const cora_plan = "/ships/cora/plans/v1"
 
 // Each restow has a port, and a bay and a tier in the first row.
 fn restowed(form: ContainerForm, moves: [(Name, Bay, Tier)]) -> ContainerForm {
@@ -781,11 +802,11 @@ fn to_kiel(form: ContainerForm) -> ContainerForm { ContainerForm { ..form, to: "
 fn from_kiel(form: ContainerForm) -> ContainerForm { ContainerForm { ..form, from: "Kiel" } }
 
 test "an overstow is saved once the upper box is restowed, and is shown that way" with scenarios {
-  with_cora(ann => {
+  with_fleet(keeps_acids_apart, (_, ann) => {
     (a, b) = (to_kiel(box("A", 1, 1)), box("B", 1, 2))
-    expect ann.put(cora_plan, layout([a, b])).status() == 422
+    expect ann.put(plan_path, layout([a, b])).status() == 422
 
-    reply = ann.put(cora_plan, layout([a, restowed(b, [("Kiel", 1, 1)])]))
+    reply = ann.put(plan_path, layout([a, restowed(b, [("Kiel", 1, 1)])]))
     expect reply.status() == 201 and reply.json_at("is_legal") == "true"
     expect reply.int_at("extra_moves") == 1
     expect reply.json_at("ports")
@@ -795,28 +816,28 @@ test "an overstow is saved once the upper box is restowed, and is shown that way
 
     kill()
     start([])
-    shown = ann.get(cora_plan)
+    shown = ann.get(plan_path)
     expect not shown.json_at("containers.0").contains("restows")
     expect shown.json_at("containers.1.restows") == `[{"port":"Kiel","bay":1,"row":1,"tier":1}]`
   })
 }
 
 test "restowing a box lifts what's on it, which then needs other support" with scenarios {
-  with_cora(ann => {
+  with_fleet(keeps_acids_apart, (_, ann) => {
     boxes = [restowed(box("A", 1, 1), [("Kiel", 3, 1)]), box("B", 2, 1), long_box("L", 1, 2)]
-    reply = ann.put(cora_plan, layout(boxes + [from_kiel(box("C", 1, 1))]))
+    reply = ann.put(plan_path, layout(boxes + [from_kiel(box("C", 1, 1))]))
     expect reply.json_at("is_legal") == "true" and reply.int_at("extra_moves") == 2
     expect reply.json_at("ports.1.moved") == `["A","L"]`
     expect reply.json_at("ports.1.restowed") == `["A"]`
 
-    refusal = ann.put(cora_plan, layout(boxes))
+    refusal = ann.put(plan_path, layout(boxes))
     expect refusal.status() == 422 and refusal.json_at("report.legs.0.violations") == "[]"
     expect refusal.json_at("report.legs.1.violations") == "[{fault("unsupported", "L", 1, 2)}]"
   })
 }
 
 test "power, separation, roofs and weight go by a restowed box's new position" with scenarios {
-  with_cora(ann => {
+  with_fleet(keeps_acids_apart, (_, ann) => {
     acid = ContainerForm { ..long_box("L", 1, 1), reefer: true, cargo: "acid" }
     food = ContainerForm { ..box("F", 4, 1), cargo: "food" }
     too_close = `{"kind":"too_close","container":"L","other":"F","distance":1,"required":2}`
@@ -829,7 +850,7 @@ test "power, separation, roofs and weight go by a restowed box's new position" w
         "[{fault("on_roof", "H", 3, 2)},{overweight}]",
       ),
     ] {
-      reply = ann.put("/ships/cora/plans/{boxes[0].id}", layout(boxes))
+      reply = ann.put("{ship_path}/plans/{boxes[0].id}", layout(boxes))
       expect reply.status() == 201 and reply.int_at("extra_moves") == 1
       expect reply.json_at("legs.0.violations") == "[]"
       expect reply.json_at("legs.1.violations") == violations
@@ -838,12 +859,12 @@ test "power, separation, roofs and weight go by a restowed box's new position" w
 }
 
 test "two boxes may swap, and an extra one's slots go by their positions and lifts" with scenarios {
-  with_cora(ann => {
+  with_fleet(keeps_acids_apart, (_, ann) => {
     a = restowed(box("A", 1, 1), [("Kiel", 2, 1)])
-    reply = ann.put(cora_plan, layout([a, restowed(box("B", 2, 1), [("Kiel", 1, 1)])]))
+    reply = ann.put(plan_path, layout([a, restowed(box("B", 2, 1), [("Kiel", 1, 1)])]))
     expect reply.json_at("is_legal") == "true" and reply.int_at("extra_moves") == 2
 
-    path = "{cora_plan}/slots"
+    path = "{plan_path}/slots"
     expect json.decode<List<Vacancy>>(ann.post(path, extra_box).json_at("slots")) == [
       Vacancy { bay: 3, row: 1, tier: 1, extra_moves: 0 },
       Vacancy { bay: 4, row: 1, tier: 1, extra_moves: 0 },
@@ -851,7 +872,7 @@ test "two boxes may swap, and an extra one's slots go by their positions and lif
       Vacancy { bay: 2, row: 1, tier: 2, extra_moves: 1 },
     ]
 
-    expect ann.put(cora_plan, layout([a])).status() == 200
+    expect ann.put(plan_path, layout([a])).status() == 200
     expect ann.post(path, extra_box).json_at("slots") == free_slots([(3, 1), (4, 1)])
     expect ann.post(path, extra_box.replace("Oslo", "Kiel")).json_at("slots")
       == free_slots([(1, 1), (2, 2), (3, 1), (4, 1)])
@@ -864,7 +885,7 @@ test "two boxes may swap, and an extra one's slots go by their positions and lif
 fn lone_box(moves: [(Name, Bay, Tier)]) -> Text { layout([restowed(box("A", 1, 1), moves)]) }
 
 test "a bad restow is refused, with the field at fault" with scenarios {
-  with_cora(ann => {
+  with_fleet(keeps_acids_apart, (_, ann) => {
     for (body, field) in [
       (lone_box([("Oslo", 1, 1)]), "[0].port"),
       (lone_box([("Riga", 1, 1)]), "[0].port"),
@@ -872,33 +893,33 @@ test "a bad restow is refused, with the field at fault" with scenarios {
       (lone_box([("Kiel", 2, 1), ("Kiel", 3, 1)]), "[1].port"),
       (lone_box([("Kiel", 1, 40)]).replace(":40", ":41"), "[0].tier"),
     ] {
-      reply = ann.put(cora_plan, body)
+      reply = ann.put(plan_path, body)
       expect reply.status() == 400 and reply.text_at("field") == "containers[0].restows{field}"
     }
   })
 }
 
 test "a restow has to be within the ship, but may change nothing" with scenarios {
-  with_cora(ann => {
-    refusal = ann.put(cora_plan, lone_box([("Kiel", 5, 1)]))
+  with_fleet(keeps_acids_apart, (_, ann) => {
+    refusal = ann.put(plan_path, lone_box([("Kiel", 5, 1)]))
     expect refusal.status() == 422 and refusal.json_at("report.legs.0.violations") == "[]"
     expect refusal.json_at("report.legs.1.violations") == "[{fault("no_such_slot", "A", 5, 1)}]"
 
-    in_place = ann.put(cora_plan, lone_box([("Kiel", 1, 1)]))
+    in_place = ann.put(plan_path, lone_box([("Kiel", 1, 1)]))
     expect in_place.json_at("is_legal") == "true" and in_place.int_at("extra_moves") == 1
   })
 }
 
 test "restows that are empty or null are the same as none" with scenarios {
-  with_cora(ann => {
+  with_fleet(keeps_acids_apart, (_, ann) => {
     plain = layout([box("A", 1, 1)])
-    report = ann.post("/ships/cora/check", plain).body
-    expect ann.put(cora_plan, lone_box([]).replace("[]", each("[]", "null"))).body == report
-    expect ann.get(cora_plan).body == plain
+    report = ann.post("{ship_path}/check", plain).body
+    expect ann.put(plan_path, lone_box([]).replace("[]", each("[]", "null"))).body == report
+    expect ann.get(plan_path).body == plain
   })
 }
 
-const settle_path = "/ships/cora/settle"
+const settle_path = "{ship_path}/settle"
 
 // C and B stand on A, which leaves first.
 fn over_a(c: ContainerForm, b: ContainerForm) -> Text {
@@ -907,23 +928,23 @@ fn over_a(c: ContainerForm, b: ContainerForm) -> Text {
 }
 
 test "settling lowers a stack port by port, and gives a layout that can be saved" with scenarios {
-  with_cora(ann => {
+  with_fleet(keeps_acids_apart, (_, ann) => {
     (c, b) = (ContainerForm { ..box("C", 1, 3), to: "Turku" }, box("B", 1, 2))
     reply = ann.post(settle_path, over_a(c, b))
     settled = reply.json_at("layout")
     expect settled
       == over_a(restowed(c, [("Kiel", 1, 2), ("Riga", 1, 1)]), restowed(b, [("Kiel", 1, 1)]))
     expect reply.json_at("report.is_legal") == "true" and reply.int_at("report.extra_moves") == 3
-    expect ann.get("/ships/cora/plans").json_at("plans") == "[]"
+    expect ann.get("{ship_path}/plans").json_at("plans") == "[]"
 
-    saved = ann.put(cora_plan, settled)
+    saved = ann.put(plan_path, settled)
     expect saved.status() == 201 and saved.body == reply.json_at("report")
     expect ann.post(settle_path, settled).body == reply.body
   })
 }
 
 test "settling keeps the restows that were sent, and goes by them" with scenarios {
-  with_cora(ann => {
+  with_fleet(keeps_acids_apart, (_, ann) => {
     (c, b) = (ContainerForm { ..box("C", 1, 3), to: "Turku" }, box("B", 1, 2))
     aside = restowed(b, [("Kiel", 2, 1)])
     expect ann.post(settle_path, over_a(c, aside)).json_at("layout")
@@ -934,7 +955,7 @@ test "settling keeps the restows that were sent, and goes by them" with scenario
 }
 
 test "settling lowers a long box only if both ends can go down" with scenarios {
-  with_cora(ann => {
+  with_fleet(keeps_acids_apart, (_, ann) => {
     (a, b, lid) = (to_kiel(box("A", 1, 1)), box("B", 2, 1), long_box("L", 1, 2))
     stuck = ann.post(settle_path, layout([a, b, lid]))
     expect stuck.status() == 200 and stuck.json_at("layout") == layout([a, b, lid])
@@ -945,7 +966,7 @@ test "settling lowers a long box only if both ends can go down" with scenarios {
 }
 
 test "settling leaves a box that a newly loaded one supports" with scenarios {
-  with_cora(ann => {
+  with_fleet(keeps_acids_apart, (_, ann) => {
     (a, b) = (to_kiel(box("A", 1, 1)), box("B", 1, 2))
     (c, n) = (box("C", 1, 3), from_kiel(box("N", 1, 2)))
     reply = ann.post(settle_path, layout([a, b, c, n]))
@@ -955,7 +976,7 @@ test "settling leaves a box that a newly loaded one supports" with scenarios {
 }
 
 test "settling needs a member, a known ship and a layout that makes sense" with scenarios {
-  with_cora(ann => {
+  with_fleet(keeps_acids_apart, (_, ann) => {
     expect anonymous().post(settle_path, two_high()).status() == 401
     expect ann.post("/ships/ghost/settle", two_high()).status() == 404
     reply = ann.post(settle_path, lone_box([("Paris", 1, 1)]))
@@ -963,87 +984,83 @@ test "settling needs a member, a known ship and a layout that makes sense" with 
   })
 }
 
-// Runs a scene in which the ship "dina" is like ada, but has four bays, and Ann has saved a plan of
-// these containers for it.
-fn with_plan(containers: List<ContainerForm>, scene: fn(TestClient, TestClient)) {
-  with_fleet((office, ann) => {
-    expect office.put("/ships/dina", dina()).status() == 201
-    expect ann.put(dina_plan, layout(containers)).status() == 201
+// This is like `with_fleet`, but Ann has also saved a plan of these containers at `plan_path`.
+fn with_plan(ship: TestShip, containers: List<ContainerForm>, scene: fn(TestClient, TestClient)) {
+  with_fleet(ship, (office, ann) => {
+    expect ann.put(plan_path, layout(containers)).status() == 201
     scene(office, ann)
   })
 }
 
-fn dina() -> Text {
-  ada.replace(`],"separations"`, `,{"bay":4,"row":1,"top_tier":3,"max_kg":50000}],"separations"`)
-}
-
-const dina_plan = "/ships/dina/plans/v1"
-
 fn ids(names: [Text]) -> Text { json.object().put("ids", names).finish() }
 
-fn cancel(client: TestClient, names: [Text]) -> Reply {
-  client.post("{dina_plan}/cancel", ids(names))
+fn cancel(client: TestClient, path: Str, names: [Text]) -> Reply {
+  client.post("{path}/cancel", ids(names))
 }
 
 test "a cancelled container is gone for good, and the others keep their order" with scenarios {
   (c, a) = (box("C", 3, 1), box("A", 1, 1))
-  with_plan([c, box("B", 1, 2), a], (_, ann) => {
-    reply = cancel(ann, ["B"])
+  with_plan(four_bays, [c, box("B", 1, 2), a], (_, ann) => {
+    reply = cancel(ann, plan_path, ["B"])
     expect reply.status() == 200 and reply.json_at("is_legal") == "true"
     expect reply.int_at("extra_moves") == 0
 
     kill()
     start([])
-    expect ann.get(dina_plan).body == layout([c, a])
-    expect ann.get("/ships/dina/plans").int_at("plans.0.containers") == 2
+    expect ann.get(plan_path).body == layout([c, a])
+    expect ann.get("{ship_path}/plans").int_at("plans.0.containers") == 2
 
-    again = cancel(ann, ["B"])
+    again = cancel(ann, plan_path, ["B"])
     expect again.status() == 400 and again.text_at("field") == "ids[0]"
   })
 }
 
 test "a cancelled container's restows go with it" with scenarios {
-  with_plan([to_kiel(box("A", 1, 1)), restowed(box("B", 1, 2), [("Kiel", 1, 1)])], (_, ann) => {
-    expect ann.get("{dina_plan}/report").int_at("extra_moves") == 1
-    reply = cancel(ann, ["B"])
-    expect reply.int_at("extra_moves") == 0
-    for port in 0..3 {
-      for list in ["moved", "restowed"] { expect reply.json_at("ports.{port}.{list}") == "[]" }
-    }
+  with_plan(
+    four_bays,
+    [to_kiel(box("A", 1, 1)), restowed(box("B", 1, 2), [("Kiel", 1, 1)])],
+    (_, ann) => {
+      expect ann.get("{plan_path}/report").int_at("extra_moves") == 1
+      reply = cancel(ann, plan_path, ["B"])
+      expect reply.int_at("extra_moves") == 0
+      for port in 0..3 {
+        for list in ["moved", "restowed"] { expect reply.json_at("ports.{port}.{list}") == "[]" }
+      }
 
-    expect ann.get("{dina_plan}/report").body == reply.body
-  })
+      expect ann.get("{plan_path}/report").body == reply.body
+    },
+  )
 }
 
 test "a cancellation may leave violations, which its report lists" with scenarios {
   acid = ContainerForm { ..long_box("L", 1, 1), cargo: "acid" }
   food = ContainerForm { ..box("F", 3, 1), cargo: "food" }
   heavy = ContainerForm { ..box("H", 4, 1), kg: 46_000 }
-  with_plan([acid, food, heavy, box("J", 4, 2)], (_, ann) => {
-    reply = cancel(ann, ["F"])
+  with_plan(four_bays, [acid, food, heavy, box("J", 4, 2)], (_, ann) => {
+    reply = cancel(ann, plan_path, ["F"])
     expect reply.status() == 200 and reply.json_at("is_legal") == "false"
     for leg in 0..2 {
       expect reply.json_at("legs.{leg}.violations")
         == `[{"kind":"overweight","stack":{"bay":4,"row":1},"kg":56000,"max_kg":50000}]`
     }
 
-    expect cancel(ann, ["J"]).json_at("is_legal") == "true"
+    expect cancel(ann, plan_path, ["J"]).json_at("is_legal") == "true"
   })
 }
 
 test "the other containers keep their restows, and a cancelled one's slot is offered"
     with scenarios {
   b = restowed(box("B", 2, 1), [("Kiel", 3, 1)])
-  with_plan([box("A", 1, 1), b], (_, ann) => {
-    expect cancel(ann, ["A"]).int_at("extra_moves") == 1
-    expect ann.get(dina_plan).body == layout([b])
-    expect ann.post("{dina_plan}/slots", extra_box).json_at("slots") == free_slots([(1, 1), (4, 1)])
+  with_plan(four_bays, [box("A", 1, 1), b], (_, ann) => {
+    expect cancel(ann, plan_path, ["A"]).int_at("extra_moves") == 1
+    expect ann.get(plan_path).body == layout([b])
+    expect ann.post("{plan_path}/slots", extra_box).json_at("slots") == free_slots([(1, 1), (4, 1)])
   })
 }
 
 test "bad ids cancel nothing, and good ones may empty the plan" with scenarios {
   boxes = [box("A", 1, 1), box("B", 2, 1)]
-  with_plan(boxes, (_, ann) => {
+  with_plan(four_bays, boxes, (_, ann) => {
     for (body, field) in [
       (`{"ids":["A","Z"]}`, "ids[1]"),
       (`{"ids":["A","A"]}`, "ids[1]"),
@@ -1054,36 +1071,41 @@ test "bad ids cancel nothing, and good ones may empty the plan" with scenarios {
       (`{"ids":null}`, "ids"),
       (`{}`, "ids"),
     ] {
-      refusal = ann.post("{dina_plan}/cancel", body)
+      refusal = ann.post("{plan_path}/cancel", body)
       expect refusal.status() == 400 and refusal.text_at("field") == field
     }
 
-    expect ann.get(dina_plan).body == layout(boxes)
-    reply = cancel(ann, ["B", "A"])
+    expect ann.get(plan_path).body == layout(boxes)
+    reply = cancel(ann, plan_path, ["B", "A"])
     expect reply.status() == 200 and reply.json_at("is_legal") == "true"
-    expect ann.get(dina_plan).body == `{"ports":["Oslo","Kiel","Riga"],"containers":[]}`
+    expect ann.get(plan_path).body == `{"ports":["Oslo","Kiel","Riga"],"containers":[]}`
   })
 }
 
 test "only the author or the office cancels, whatever the id, and the author stays" with scenarios {
   id: Name = each("../x y", " ", "\"\\\n\u{0}", "🚢".repeat(16))
-  with_plan([box("A", 1, 1), box(id, 2, 1)], (office, ann) => {
+  with_plan(four_bays, [box("A", 1, 1), box(id, 2, 1)], (office, ann) => {
     ann_id = ann.get("/planners").text_at("planners.0.id")
-    expect cancel(anonymous(), [id]).status() == 401
+    expect cancel(anonymous(), plan_path, [id]).status() == 401
     bob = add_planner(office, "bob")
-    for refusal in [cancel(bob, [id]), cancel(bob, ["Z"]), cancel(bob, [])] {
+    for refusal in [
+      cancel(bob, plan_path, [id]),
+      cancel(bob, plan_path, ["Z"]),
+      cancel(bob, plan_path, []),
+    ] {
       expect refusal.status() == 403 and refusal.text_at("error") == "not_author"
     }
 
-    for path in ["/ships/ghost/plans/v1", "/ships/dina/plans/ghost", "/ships/ada/plans/v1"] {
+    expect office.put("/ships/idle", three_bays.json()).status() == 201
+    for path in ["/ships/ghost/plans/v1", "{ship_path}/plans/ghost", "/ships/idle/plans/v1"] {
       for planner in [ann, bob] {
         expect planner.post("{path}/cancel", ids([id])).status() == 404
       }
     }
 
-    expect cancel(office, [id]).status() == 200
-    expect ann.get(dina_plan).body == layout([box("A", 1, 1)])
-    expect ann.get("/ships/dina/plans").text_at("plans.0.author") == ann_id
+    expect cancel(office, plan_path, [id]).status() == 200
+    expect ann.get(plan_path).body == layout([box("A", 1, 1)])
+    expect ann.get("{ship_path}/plans").text_at("plans.0.author") == ann_id
   })
 }
 
@@ -1098,15 +1120,15 @@ test "a container that another stands on, on any leg, is only cancelled along wi
 
   (beside, far) = (box("C", 2, 1), box("D", 4, 1))
   boxes = [box("A", 1, 1), top, beside, far]
-  with_plan(boxes, (office, ann) => {
-    expect cancel(add_planner(office, "bob"), ["A"]).status() == 403
-    refusal = cancel(ann, ["D", "A"])
+  with_plan(four_bays, boxes, (office, ann) => {
+    expect cancel(add_planner(office, "bob"), plan_path, ["A"]).status() == 403
+    refusal = cancel(ann, plan_path, ["D", "A"])
     expect refusal.status() == 422 and refusal.text_at("error") == "not_acceptable"
     expect refusal.json_at("report.legs.{leg}.violations") == "[{fault("unsupported", "B", 1, 2)}]"
-    expect ann.get(dina_plan).body == layout(boxes)
+    expect ann.get(plan_path).body == layout(boxes)
 
-    expect cancel(ann, ["A", "B"]).status() == 200
-    expect ann.get(dina_plan).body == layout([beside, far])
+    expect cancel(ann, plan_path, ["A", "B"]).status() == 200
+    expect ann.get(plan_path).body == layout([beside, far])
   })
 }
 
@@ -1115,20 +1137,25 @@ fn four_abreast() -> List<ContainerForm> {
 }
 
 test "two cancellations that are sent at once are both made" with scenarios {
-  with_plan(four_abreast(), (office, ann) => {
-    (first, second) =
-      simulate(only: [], () => tasks.all(() => cancel(ann, ["A"]), () => cancel(office, ["B"])))
+  with_plan(four_bays, four_abreast(), (office, ann) => {
+    (first, second) = simulate(
+      only: [],
+      () => tasks.all(() => cancel(ann, plan_path, ["A"]), () => cancel(office, plan_path, ["B"])),
+    )
     expect first.status() == 200 and second.status() == 200
-    expect ann.get(dina_plan).body == layout([box("C", 3, 1), box("D", 4, 1)])
+    expect ann.get(plan_path).body == layout([box("C", 3, 1), box("D", 4, 1)])
   })
 }
 
 test "of two cancellations of one container, one is made and the other changes nothing"
     with scenarios {
-  with_plan(four_abreast(), (office, ann) => {
+  with_plan(four_bays, four_abreast(), (office, ann) => {
     (first, second) = simulate(
       only: [],
-      () => tasks.all(() => cancel(ann, ["A", "B"]), () => cancel(office, ["C", "B"])),
+      () => tasks.all(
+        () => cancel(ann, plan_path, ["A", "B"]),
+        () => cancel(office, plan_path, ["C", "B"]),
+      ),
     )
 
     (refusal, kept) = if first.status() == 200 {
@@ -1139,19 +1166,19 @@ test "of two cancellations of one container, one is made and the other changes n
 
     expect [first.status(), second.status()].sorted() == [200, 400]
     expect refusal.text_at("field") == "ids[1]"
-    expect ann.get(dina_plan).body == layout([kept, box("D", 4, 1)])
+    expect ann.get(plan_path).body == layout([kept, box("D", 4, 1)])
   })
 }
 
 test "many cancellations that wait for a slow disk are all made, each with its own report"
     with scenarios {
   boxes = List.filled_by(4, i => restowed(box("{i}", i + 1, 1), [("Kiel", i + 1, 1)]))
-  with_plan(boxes, (_, ann) => {
+  with_plan(four_bays, boxes, (_, ann) => {
     set_disk_fault(:slow(1s))
-    moves = tasks.map_index(4, i => cancel(ann, ["{i}"]).int_at("extra_moves"))
+    moves = tasks.map_index(4, i => cancel(ann, plan_path, ["{i}"]).int_at("extra_moves"))
     set_disk_fault(:ok)
     expect moves.sorted() == [0, 1, 2, 3]
-    expect ann.get(dina_plan).body == layout([])
+    expect ann.get(plan_path).body == layout([])
   })
 }
 
@@ -1160,7 +1187,7 @@ fn cancel_during(planner: TestClient, change: concurrent fn() -> Reply) -> Reply
   set_disk_fault(:slow(1s))
   (changed, cancelled) = tasks.all(change, () => {
     wait(100ms)
-    cancel(planner, ["A"])
+    cancel(planner, plan_path, ["A"])
   })
 
   set_disk_fault(:ok)
@@ -1178,44 +1205,45 @@ test "a cancellation goes by a plan that's saved while it's being checked" with 
     (layout([a, b]), layout([a, stacked]), 422, layout([a, stacked])),
   )
 
-  with_plan([], (office, ann) => {
-    expect ann.put(dina_plan, before).status() == 200
-    expect cancel_during(ann, () => office.put(dina_plan, saved)).status() == status
-    expect ann.get(dina_plan).body == after
+  with_plan(four_bays, [], (office, ann) => {
+    expect ann.put(plan_path, before).status() == 200
+    expect cancel_during(ann, () => office.put(plan_path, saved)).status() == status
+    expect ann.get(plan_path).body == after
   })
 }
 
 test "a cancellation's report goes by limits that change while it's being checked" with scenarios {
-  with_plan(four_abreast(), (office, ann) => {
-    reply = cancel_during(ann, () => office.put("/ships/dina", dina().replace("50000", "9999")))
+  with_plan(four_bays, four_abreast(), (office, ann) => {
+    weaker = TestShip { ..four_bays, max_kg: 9_999 }
+    reply = cancel_during(ann, () => office.put(ship_path, weaker.json()))
     expect reply.status() == 200 and reply.int_at("legs.0.violations.size") == 3
-    expect ann.get("{dina_plan}/report").body == reply.body
+    expect ann.get("{plan_path}/report").body == reply.body
   })
 }
 
 test "a cancellation doesn't bring back a plan that's deleted while it's being checked"
     with scenarios {
-  with_plan(four_abreast(), (office, ann) => {
-    expect cancel_during(ann, () => office.delete(dina_plan)).status() == 404
-    expect ann.get("/ships/dina/plans").json_at("plans") == "[]"
+  with_plan(four_bays, four_abreast(), (office, ann) => {
+    expect cancel_during(ann, () => office.delete(plan_path)).status() == 404
+    expect ann.get("{ship_path}/plans").json_at("plans") == "[]"
   })
 }
 
 test "whatever fails, a cancellation is made whole or not at all, and can be sent again"
     with scenarios {
-  with_plan(four_abreast(), (_, ann) => {
+  with_plan(four_bays, four_abreast(), (_, ann) => {
     pairs: List<List<Text>> = [["A", "C"], ["B", "D"]]
     senders = List.filled_by(2, i => ann.with_header("idempotency-key", "key-{i}"))
-    replies = simulate(() => tasks.map_index(2, i => cancel(senders[i], pairs[i])))
-    left = json.decode<VoyageForm>(ann.get(dina_plan).body).containers
+    replies = simulate(() => tasks.map_index(2, i => cancel(senders[i], plan_path, pairs[i])))
+    left = json.decode<VoyageForm>(ann.get(plan_path).body).containers
     for i, reply in replies {
       kept = left.count(it => pairs[i].has(it.id))
-      again = cancel(senders[i], pairs[i])
+      again = cancel(senders[i], plan_path, pairs[i])
       expect kept is 0 | 2 and again.status() == 200
       if reply.end is :status(200) { expect kept == 0 and again.body == reply.body }
     }
 
-    expect ann.get(dina_plan).body == layout([])
+    expect ann.get(plan_path).body == layout([])
   })
 }
 
@@ -1235,17 +1263,18 @@ test "a random cancellation is made just if the slow model says that the rest ca
 
   rest = Voyage { ports, containers }
   (body, expected) = (json.encode(VoyageForm.of(voyage)), json.encode(report.on(sent_ship, rest)))
-  with_fleet((office, ann) => {
-    expect office.put("/ships/dina", json.encode(ShipForm.of(sent_ship))).status() == 201
-    expect ann.put(dina_plan, body).status() == 201
+  with_fleet(three_bays, (office, ann) => {
+    path = "/ships/random/plans/v1"
+    expect office.put("/ships/random", json.encode(ShipForm.of(sent_ship))).status() == 201
+    expect ann.put(path, body).status() == 201
 
-    reply = cancel(ann, names)
+    reply = cancel(ann, path, names)
     if world.busy_ports.all(leg => model.stands_on(sent_ship, rest.containers, leg)) {
       expect reply.status() == 200 and reply.body == expected
-      expect ann.get(dina_plan).body == json.encode(VoyageForm.of(rest))
+      expect ann.get(path).body == json.encode(VoyageForm.of(rest))
     } else {
       expect reply.status() == 422 and reply.json_at("report") == expected
-      expect ann.get(dina_plan).body == body
+      expect ann.get(path).body == body
     }
   })
 }
@@ -1260,26 +1289,26 @@ fn three_boxes(c_bay: Bay = 3) -> List<ContainerForm> {
 }
 
 fn if_match(client: TestClient, tag: Str) -> TestClient { client.with_header("if-match", tag) }
-fn shown_tag(client: TestClient) -> Text { client.get(dina_plan).header("etag") }
+fn shown_tag(client: TestClient, path: Str) -> Text { client.get(path).header("etag") }
 
 test "a save of an older copy doesn't bring back a cancelled container, if it has If-Match"
     with scenarios {
-  with_plan(three_boxes(), (office, ann) => {
-    first = shown_tag(ann)
-    cancelled = cancel(office, ["C"])
+  with_plan(four_bays, three_boxes(), (office, ann) => {
+    first = shown_tag(ann, plan_path)
+    cancelled = cancel(office, plan_path, ["C"])
     second = cancelled.header("etag")
-    expect cancelled.status() == 200 and second != first and shown_tag(ann) == second
+    expect cancelled.status() == 200 and second != first and shown_tag(ann, plan_path) == second
 
     with_c = layout([box("B", 1, 1), box("C", 3, 1)])
-    refusal = if_match(ann, first).put(dina_plan, with_c)
+    refusal = if_match(ann, first).put(plan_path, with_c)
     expect refusal.status() == 412 and refusal.text_at("error") == "plan_changed"
-    expect ann.get(dina_plan).body == layout([box("A", 1, 1), box("B", 1, 2)])
+    expect ann.get(plan_path).body == layout([box("A", 1, 1), box("B", 1, 2)])
 
-    saved = if_match(ann, second).put(dina_plan, layout([box("B", 1, 1)]))
+    saved = if_match(ann, second).put(plan_path, layout([box("B", 1, 1)]))
     expect saved.status() == 200 and not [first, second].has(saved.header("etag"))
 
-    expect ann.put(dina_plan, with_c).status() == 200
-    expect ann.get(dina_plan).body == with_c
+    expect ann.put(plan_path, with_c).status() == 200
+    expect ann.get(plan_path).body == with_c
   })
 }
 
@@ -1309,8 +1338,8 @@ fn close_layouts() -> List<Text> {
 // A request that may change a plan. `suffix` follows the plan's path.
 data PlanWrite { method: Text, suffix: Text = "", body: Text = "" }
 
-fn PlanWrite.send(self, client: TestClient, plan_path: Str) -> Reply {
-  client.call(@method, "{plan_path}{@suffix}", @body)
+fn PlanWrite.send(self, client: TestClient, path: Str) -> Reply {
+  client.call(@method, "{path}{@suffix}", @body)
 }
 
 fn random_write(edit rng: random.Rng) -> PlanWrite {
@@ -1326,17 +1355,17 @@ fn random_write(edit rng: random.Rng) -> PlanWrite {
 // Each write also goes to a twin of the plan, with no If-Match, to see what it would otherwise get.
 test "a write with If-Match is made just if the plan is as its sender saw it" (seed: u32)
     with scenarios {
-  twin = "/ships/dina/plans/twin"
-  with_plan(three_boxes(), (office, ann) => {
+  twin = "{ship_path}/plans/twin"
+  with_plan(four_bays, three_boxes(), (office, ann) => {
     var rng = random.new(seed)
-    var layouts_by_tag = Map.of_pairs([(shown_tag(ann), layout(three_boxes()))])
+    var layouts_by_tag = Map.of_pairs([(shown_tag(ann, plan_path), layout(three_boxes()))])
     for _ in 0..20 {
-      before = ann.get(dina_plan)
+      before = ann.get(plan_path)
       _ = if before.status() == 200 { ann.put(twin, before.body) } else { office.delete(twin) }
       (write, tags) = (random_write(edit rng), layouts_by_tag.keys())
       tag = tags.get(rng.below(tags.size + 1))
-      reply = write.send(if tag is some(it) { if_match(ann, it) } else { ann }, dina_plan)
-      (plain, after) = (write.send(ann, twin), ann.get(dina_plan))
+      reply = write.send(if tag is some(it) { if_match(ann, it) } else { ann }, plan_path)
+      (plain, after) = (write.send(ann, twin), ann.get(plan_path))
 
       if plain.status() < 300 and tag is some(it) and layouts_by_tag.get(it) != before.body {
         expect reply.status() == 412 and reply.text_at("error") == "plan_changed"
@@ -1355,63 +1384,66 @@ test "a write with If-Match is made just if the plan is as its sender saw it" (s
 }
 
 test "a cancellation or a deletion gets 412 only if nothing else refuses it" with scenarios {
-  with_plan(three_boxes(), (office, ann) => {
-    first = shown_tag(ann)
-    second = cancel(office, ["C"]).header("etag")
+  with_plan(four_bays, three_boxes(), (office, ann) => {
+    first = shown_tag(ann, plan_path)
+    second = cancel(office, plan_path, ["C"]).header("etag")
     (stale, fresh) = (if_match(ann, first), if_match(ann, second))
-    expect cancel(stale, ["B"]).status() == 412 and stale.delete(dina_plan).status() == 412
-    expect cancel(stale, ["A"]).status() == 422 and cancel(stale, ["C"]).status() == 400
+    expect cancel(stale, plan_path, ["B"]).status() == 412
+      and stale.delete(plan_path).status() == 412
+    expect cancel(stale, plan_path, ["A"]).status() == 422
+      and cancel(stale, plan_path, ["C"]).status() == 400
 
     bob = add_planner(office, "bob")
     for other in [if_match(bob, first), if_match(bob, second)] {
       for refusal in [
-        other.delete(dina_plan),
-        other.put(dina_plan, layout([])),
-        cancel(other, ["B"]),
+        other.delete(plan_path),
+        other.put(plan_path, layout([])),
+        cancel(other, plan_path, ["B"]),
       ] {
         expect refusal.status() == 403 and refusal.text_at("error") == "not_author"
       }
     }
 
-    expect fresh.delete(dina_plan).status() == 204
-    expect cancel(fresh, ["B"]).status() == 404
-    expect fresh.put(dina_plan, layout(three_boxes())).status() == 412
+    expect fresh.delete(plan_path).status() == 204
+    expect cancel(fresh, plan_path, ["B"]).status() == 404
+    expect fresh.put(plan_path, layout(three_boxes())).status() == 412
     expect fresh.put("/ships/ghost/plans/v1", layout([])).status() == 404
-    expect ann.get(dina_plan).status() == 404
+    expect ann.get(plan_path).status() == 404
   })
 }
 
 test "ship_changed and the quota of plans come before a 412" with scenarios {
-  with_fleet((office, ann) => {
+  with_fleet(three_bays, (office, ann) => {
     stale = if_match(ann, `"stale"`)
-    refusal = save_during(stale, () => office.put("/ships/ada", ada.replace("50000", "19999")))
+    weaker = TestShip { ..three_bays, max_kg: 19_999 }
+    refusal = save_during(stale, () => office.put(ship_path, weaker.json()))
     expect refusal.status() == 409 and refusal.text_at("error") == "ship_changed"
 
     for number in 1..500 {
-      expect ann.put("/ships/ada/plans/{number}", layout([])).status() == 201
+      expect ann.put("{ship_path}/plans/{number}", layout([])).status() == 201
     }
 
-    expect stale.put("/ships/ada/plans/500", layout([])).status() == 412
-    expect ann.put("/ships/ada/plans/500", layout([])).status() == 201
-    expect stale.put("/ships/ada/plans/500", layout([])).status() == 412
+    expect stale.put("{ship_path}/plans/500", layout([])).status() == 412
+    expect ann.put("{ship_path}/plans/500", layout([])).status() == 201
+    expect stale.put("{ship_path}/plans/500", layout([])).status() == 412
 
-    over = stale.put("/ships/ada/plans/501", layout([]))
-    expect over.status() == 409 and over.body == ann.put("/ships/ada/plans/501", layout([])).body
+    over = stale.put("{ship_path}/plans/501", layout([]))
+    expect over.status() == 409 and over.body == ann.put("{ship_path}/plans/501", layout([])).body
   })
 }
 
 test "a tag goes by its plan's layout, and by nothing else" with scenarios {
-  with_plan(three_boxes(), (office, ann) => {
-    var seen: List<Text> = [shown_tag(ann)]
+  with_plan(four_bays, three_boxes(), (office, ann) => {
+    var seen: List<Text> = [shown_tag(ann, plan_path)]
     kill()
     start([])
-    expect office.put("/ships/dina", dina().replace("50000", "15000")).status() == 204
-    expect ann.put("/ships/dina/plans/v2", two_high()).status() == 201
-    expect shown_tag(ann) == seen[0]
+    expect office.put(ship_path, TestShip { ..four_bays, max_kg: 15_000 }.json()).status() == 204
+    expect ann.put("{ship_path}/plans/v2", two_high()).status() == 201
+    expect shown_tag(ann, plan_path) == seen[0]
 
     heavier = ContainerForm { ..box("C", 3, 1), kg: 10_001 }
     for at, c in [heavier, restowed(heavier, [("Kiel", 3, 1)])] {
-      saved = if_match(ann, seen[at]).put(dina_plan, layout([box("A", 1, 1), box("B", 1, 2), c]))
+      saved = if_match(ann, seen[at]).put(plan_path, layout([box("A", 1, 1), box("B", 1, 2), c]))
       expect saved.status() == 200 and not seen.has(saved.header("etag"))
       seen.push(saved.header("etag"))
     }
@@ -1419,22 +1451,22 @@ test "a tag goes by its plan's layout, and by nothing else" with scenarios {
 }
 
 test "If-Match may be * or a list, and a weak or malformed tag matches nothing" with scenarios {
-  with_plan(three_boxes(), (_, ann) => {
-    (tag, same) = (shown_tag(ann), layout(three_boxes()))
+  with_plan(four_bays, three_boxes(), (_, ann) => {
+    (tag, same) = (shown_tag(ann, plan_path), layout(three_boxes()))
     for header in ["*", "\"other\", {tag}", "{tag},W/\"other\""] {
-      expect if_match(ann, header).put(dina_plan, same).status() == 200
-      expect if_match(ann, header).put("/ships/dina/plans/v2", same).status() == 412
+      expect if_match(ann, header).put(plan_path, same).status() == 200
+      expect if_match(ann, header).put("{ship_path}/plans/v2", same).status() == 412
     }
 
     for header in [" ", ",", `"a,*,b"`, "W/{tag}", tag.replace("\"", ""), tag.upper_ascii()] {
-      expect if_match(ann, header).put(dina_plan, same).status() == 412
+      expect if_match(ann, header).put(plan_path, same).status() == 412
     }
 
     // A read ignores it, and every route ignores the other conditions.
-    expect if_match(ann, `"other"`).get(dina_plan).body == same
+    expect if_match(ann, `"other"`).get(plan_path).body == same
     unless_same = if_match(ann, tag).with_header("if-none-match", tag)
-    expect unless_same.get(dina_plan).body == same
-    expect unless_same.put(dina_plan, same).status() == 200
+    expect unless_same.get(plan_path).body == same
+    expect unless_same.put(plan_path, same).status() == 200
   })
 }
 
@@ -1446,22 +1478,22 @@ test "of two writes that race with one tag, one is made, and its repeat gets its
     (PlanWrite { method: "DELETE" }, []),
   )
 
-  with_plan(three_boxes(), (office, ann) => {
-    tag = shown_tag(ann)
+  with_plan(four_bays, three_boxes(), (office, ann) => {
+    tag = shown_tag(ann, plan_path)
     senders = [ann, office].map(it => if_match(it, tag).with_header("idempotency-key", "key"))
     writes = [PlanWrite { method: "PUT", body: layout(three_boxes(c_bay: 2)) }, rival]
     replies =
-      simulate(only: [], () => tasks.map_index(2, i => writes[i].send(senders[i], dina_plan)))
+      simulate(only: [], () => tasks.map_index(2, i => writes[i].send(senders[i], plan_path)))
     winner = if replies[0].status() == 412 { 1 } else { 0 }
     expect replies[1 - winner].status() == 412
 
-    again = writes[winner].send(senders[winner], dina_plan)
+    again = writes[winner].send(senders[winner], plan_path)
     expect again.status() == replies[winner].status() and again.body == replies[winner].body
     if writes[winner].method == "DELETE" {
-      expect again.status() == 204 and ann.get(dina_plan).status() == 404
+      expect again.status() == 204 and ann.get(plan_path).status() == 404
     } else {
-      expect again.status() == 200 and again.header("etag") == shown_tag(ann)
-      expect ann.get(dina_plan).body == if winner == 0 { writes[0].body } else { layout(left) }
+      expect again.status() == 200 and again.header("etag") == shown_tag(ann, plan_path)
+      expect ann.get(plan_path).body == if winner == 0 { writes[0].body } else { layout(left) }
     }
   })
 }
@@ -1478,25 +1510,26 @@ fn steal(victim: TestClient, password: Str) -> TestClient {
 }
 
 test "a new office account shuts out a stolen one for good, and the fleet stays" with scenarios {
-  office_plan = "/ships/dina/plans/own"
-  with_plan(three_boxes(), (office, ann) => {
+  office_plan = "{ship_path}/plans/own"
+  with_plan(four_bays, three_boxes(), (office, ann) => {
     expect office.put(office_plan, two_high()).status() == 201
+    expect office.put("/ships/idle", three_bays.json()).status() == 201
     thief = steal(office, "office password")
-    paths = ["/ships", "/ships/dina", "/planners", "/ships/dina/plans", dina_plan, office_plan]
+    paths = ["/ships", ship_path, "/planners", "{ship_path}/plans", plan_path, office_plan]
     fleet = paths.map(path => ann.get(path).body)
 
     for name in ["second", "office", "Office"] {
       start_as(name)
-      expect thief.get("/ships/dina").status() == 401
-      expect thief.put("/ships/dina", dina()).status() == 401
+      expect thief.get(ship_path).status() == 401
+      expect thief.put(ship_path, four_bays.json()).status() == 401
       for password in ["office password", "known to a thief"] {
         expect try_log_in("office", password).status() == 401
       }
 
       second = log_in("second")
-      expect second.put("/ships/dina", dina()).status() == 204
+      expect second.put(ship_path, four_bays.json()).status() == 204
       expect second.put(office_plan, two_high()).status() == 200
-      expect second.put(dina_plan, layout(three_boxes())).status() == 200
+      expect second.put(plan_path, layout(three_boxes())).status() == 200
       expect paths.map(path => ann.get(path).body) == fleet
     }
   })
@@ -1524,7 +1557,7 @@ data OfficeAccount { name: Text, password: Text, session: TestClient }
 
 test "only the office account that was made last can do anything" (events: [AccountEvent; 6])
     with scenarios {
-  with_fleet((office, ann) => {
+  with_fleet(three_bays, (office, ann) => {
     var latest = OfficeAccount { name: "office", password: "office password", session: office }
     var replaced = List<OfficeAccount>()
     for event in events {
@@ -1546,9 +1579,9 @@ test "only the office account that was made last can do anything" (events: [Acco
         }
       }
 
-      expect latest.session.put("/ships/ada", ada).status() == 204
+      expect latest.session.put(ship_path, three_bays.json()).status() == 204
       expect try_log_in(latest.name, latest.password).status() == 200
-      expect ann.put("/ships/ada", ada).status() == 403
+      expect ann.put(ship_path, three_bays.json()).status() == 403
       for account in replaced {
         expect_shut_out(account.session)
         expect try_log_in(account.name, account.password).status() == 401
@@ -1558,7 +1591,7 @@ test "only the office account that was made last can do anything" (events: [Acco
 }
 
 test "a start that makes no account shuts nobody out, and promotes nobody" with scenarios {
-  with_fleet((office, ann) => {
+  with_fleet(three_bays, (office, ann) => {
     for (name, password) in [
       ("office", "another password"),
       ("ann", "another password"),
@@ -1567,24 +1600,24 @@ test "a start that makes no account shuts nobody out, and promotes nobody" with 
     ] {
       start(["OFFICE_NAME={name}", "OFFICE_PASSWORD={password}"])
       for session in [office, log_in("office")] {
-        expect session.put("/ships/ada", ada).status() == 204
+        expect session.put(ship_path, three_bays.json()).status() == 204
       }
 
-      expect ann.put("/ships/ada", ada).status() == 403
+      expect ann.put(ship_path, three_bays.json()).status() == 403
     }
   })
 }
 
 test "whatever fails as the office is replaced, just one of the two accounts works" with scenarios {
   set_time_limit(120s)
-  with_fleet((office, _) => {
+  with_fleet(three_bays, (office, _) => {
     simulate(() => start_as("second"))
     statuses = [office.get("/ships").status(), try_log_in("second", "second password").status()]
     expect statuses.sorted() == [200, 401]
 
     start_as("second")
     expect_shut_out(office)
-    expect log_in("second").put("/ships/ada", ada).status() == 204
+    expect log_in("second").put(ship_path, three_bays.json()).status() == 204
   })
 }
 
@@ -1596,12 +1629,12 @@ fn replay_in_turn(author: TestClient, first: Str, take burst: List<Cancelled>) -
   while not burst.is_empty() {
     var next: Text? = none, later = List<Cancelled>()
     for sent in burst {
-      expect author.put(dina_plan, current).status() == 200
-      if cancel(sent.sender, sent.ids).body != sent.reply.body {
+      expect author.put(plan_path, current).status() == 200
+      if cancel(sent.sender, plan_path, sent.ids).body != sent.reply.body {
         later.push(sent)
       } else if sent.reply.status() == 200 {
         expect next is none
-        next = author.get(dina_plan).body
+        next = author.get(plan_path).body
       }
     }
 
@@ -1618,8 +1651,13 @@ data Cancelled { sender: TestClient, ids: List<Text>, reply: Reply }
 // The disk is slow enough that a burst takes longer than any one request may.
 test "each cancellation in a burst gets the answer that it would in some order" (seed: u32)
     with scenarios {
-  stacks = List.filled_by(9, i => `{"row":1,"top_tier":2,"max_kg":50000,"bay":` + "{i + 1}}")
-  nine_bays = `{"stacks":[` + stacks.join(",") + `],"separations":[]}`
+  nine_bays = TestShip {
+    bays: [1, 2, 3, 4, 5, 6, 7, 8, 9],
+    top_tier: 2,
+    outlet_tiers: [],
+    separations: [],
+  }
+
   boxes = List.filled_by(12, i => {
     (bay, tier) = (i % 9 + 1, i / 9 + 1)
     restowed(box("{i}", bay, tier), [("Kiel", bay, tier)])
@@ -1632,18 +1670,16 @@ test "each cancellation in a burst gets the answer that it would in some order" 
   }
 
   rng.shuffle(edit requests)
-  with_fleet((office, ann) => {
-    expect office.put("/ships/dina", nine_bays).status() == 201
-    expect ann.put(dina_plan, layout(boxes)).status() == 201
+  with_plan(nine_bays, boxes, (office, ann) => {
     senders = [ann, office, add_planner(office, "bob")].map(it => it.with_timeout(1h))
     set_disk_fault(:slow(5s))
     burst = tasks.map(requests, ((who, ids)) => {
-      Cancelled { sender: senders[who], ids, reply: cancel(senders[who], ids) }
+      Cancelled { sender: senders[who], ids, reply: cancel(senders[who], plan_path, ids) }
     })
 
     set_disk_fault(:ok)
     for sent in burst { expect sent.reply.status() < 500 }
-    left = ann.get(dina_plan).body
+    left = ann.get(plan_path).body
     expect replay_in_turn(ann, layout(boxes), burst) == left
   })
 }

@@ -21,18 +21,41 @@ fn with_server(scene: fn()) {
   scenarios.run(main, settings: ["OFFICE_NAME=office", "OFFICE_PASSWORD=office password"], scene)
 }
 
+fn crash_and_restart() {
+  kill()
+  start([])
+}
+
+// Restarts the server with these settings for the office's account.
+fn start_as(name: Str, password: Str? = none) {
+  usual = usual_password(name)
+  start(["OFFICE_NAME={name}", "OFFICE_PASSWORD={password else usual}"])
+}
+
+// Each account has this password, unless a scene gives it another.
+fn usual_password(name: Str) -> Text { "{name} password" }
+
 fn try_log_in(name: Str, password: Str) -> Reply {
   anonymous().post("/login", "name={name}&password={password.percent_encode()}", :form)
 }
 
 fn log_in(name: Str) -> TestClient {
-  as_user(name).with_login(try_log_in(name, "{name} password"))
+  as_user(name).with_login(try_log_in(name, usual_password(name)))
+}
+
+fn try_add_planner(client: TestClient, name: Str) -> Reply {
+  form = json.object().put("name", name).put("password", usual_password(name))
+  client.post("/planners", form.finish())
 }
 
 fn add_planner(office: TestClient, name: Str) -> TestClient {
-  form = json.object().put("name", name).put("password", "{name} password").finish()
-  expect office.post("/planners", form).status() == 201
+  expect try_add_planner(office, name).status() == 201
   log_in(name)
+}
+
+fn change_password(client: TestClient, old_password: Str, password: Str) -> Reply {
+  form = json.object().put("old_password", old_password).put("password", password)
+  client.post("/password", form.finish())
 }
 
 // A ship with one row, whose stacks all have the same tiers and limit.
@@ -72,8 +95,7 @@ test "the office saves a ship, which survives a crash" with scenarios {
     expect anonymous().put(ship_path, three_bays.json()).status() == 401
     expect office.put(ship_path, three_bays.json()).status() == 201
 
-    kill()
-    start([])
+    crash_and_restart()
     expect office.put(ship_path, three_bays.json()).status() == 204
   })
 }
@@ -125,7 +147,7 @@ test "a planner reads ships, but changes neither ships nor accounts" with scenar
     expect ann.get(ship_path).status() == 200
     expect ann.put(ship_path, three_bays.json()).status() == 403
     expect ann.delete(ship_path).status() == 403
-    expect ann.post("/planners", `{"name":"bo","password":"bo password"}`).status() == 403
+    expect try_add_planner(ann, "bo").status() == 403
     expect ann.delete("/planners/{ann.get("/planners").text_at("planners.0.id")}").status() == 403
   })
 }
@@ -147,10 +169,9 @@ test "a planner who is removed loses access at once" with scenarios {
 test "changing a password takes the old one, and ends the old sessions" with scenarios {
   with_server(() => {
     ann = add_planner(log_in("office"), "ann")
-    change = `{"old_password":"ann password","password":"known to ann alone"}`
-    expect ann.post("/password", change.replace("ann password", "a wrong guess")).status() == 403
+    expect change_password(ann, "a wrong guess", "known to ann alone").status() == 403
 
-    renewed = as_user("ann").with_login(ann.post("/password", change))
+    renewed = as_user("ann").with_login(change_password(ann, "ann password", "known to ann alone"))
     expect ann.get("/ships").status() == 401
     expect renewed.get("/ships").status() == 200
   })
@@ -175,9 +196,7 @@ fn layout(take containers: List<ContainerForm>) -> Text {
 }
 
 // The lower box leaves at Kiel, and nothing takes its place.
-fn loses_support() -> Text {
-  layout([ContainerForm { ..box("base", 1, 1), to: "Kiel" }, box("top", 1, 2)])
-}
+fn loses_support() -> Text { layout([to_kiel(box("base", 1, 1)), box("top", 1, 2)]) }
 
 test "a check reports each leg's violations" with scenarios {
   with_fleet(three_bays, (_, ann) => {
@@ -253,23 +272,29 @@ test "when a plan races with the removal of its slots, only one is saved" with s
   })
 }
 
-// The plan is checked against the old ship, while a slow disk is still saving the office's change.
-fn save_during(planner: TestClient, change: concurrent fn() -> Reply) -> Reply {
+// Sends `request` while a slow disk is still saving `change`, so that it's checked against the old
+// data, and returns its reply.
+fn during(
+  change: concurrent fn() -> Reply,
+  request: concurrent fn() -> Reply,
+  change_gets: Int = 204,
+) -> Reply {
   set_disk_fault(:slow(1s))
-  (changed, saved) = tasks.all(change, () => {
+  (changed, reply) = tasks.all(change, () => {
     wait(100ms)
-    planner.put(plan_path, just_legal())
+    request()
   })
 
   set_disk_fault(:ok)
-  expect changed.status() == 204
-  saved
+  expect changed.status() == change_gets
+  reply
 }
 
 test "a plan gets ship_changed if its ship changes while it's being checked" with scenarios {
   with_fleet(three_bays, (office, ann) => {
     (new_ship, kind) = each(stricter_ships() + [(one_tier, "no_such_slot")])
-    refusal = save_during(ann, () => office.put(ship_path, new_ship.json()))
+    refusal =
+      during(() => office.put(ship_path, new_ship.json()), () => ann.put(plan_path, just_legal()))
     expect refusal.status() == 409 and refusal.text_at("error") == "ship_changed"
     expect ann.get(plan_path).status() == 404
 
@@ -281,14 +306,16 @@ test "a plan gets ship_changed if its ship changes while it's being checked" wit
 
 test "a plan is saved if its ship is only saved again as it was" with scenarios {
   with_fleet(three_bays, (office, ann) => {
-    reply = save_during(ann, () => office.put(ship_path, three_bays.json()))
+    reply =
+      during(() => office.put(ship_path, three_bays.json()), () => ann.put(plan_path, just_legal()))
     expect reply.status() == 201 and reply.json_at("is_legal") == "true"
   })
 }
 
 test "a plan isn't saved if its ship is deleted while it's being checked" with scenarios {
   with_fleet(three_bays, (office, ann) => {
-    expect save_during(ann, () => office.delete(ship_path)).status() == 404
+    refusal = during(() => office.delete(ship_path), () => ann.put(plan_path, just_legal()))
+    expect refusal.status() == 404
     expect office.put(ship_path, three_bays.json()).status() == 201
     expect ann.get("{ship_path}/plans").json_at("plans") == "[]"
   })
@@ -398,8 +425,7 @@ test "a saved plan's report follows the ship's latest table" with scenarios {
 }
 
 fn save_plan(planner: TestClient, number: Int) -> Reply {
-  planner.with_header("idempotency-key", "key-{number}")
-    .put("{ship_path}/plans/{number}", two_high())
+  with_key(planner, "key-{number}").put("{ship_path}/plans/{number}", two_high())
 }
 
 // This runs many times, each with a different crash, power loss or disk fault.
@@ -422,14 +448,13 @@ test "whatever fails, an acknowledged plan is kept whole, and a retry gets the s
 // The next two tests find each route by themselves. This gives them requests that work.
 fn set_up_planner(name: Str) -> Customer {
   office = log_in("office")
-  change =
-    json.object().put("old_password", "{name} password").put("password", "{name} new password")
-  planner = as_user(name).with_login(add_planner(office, name).post("/password", change.finish()))
+  renewal = change_password(add_planner(office, name), usual_password(name), "{name} new password")
+  planner = as_user(name).with_login(renewal)
   for ship_name in [name, "{name}-idle"] {
     expect office.put("/ships/{ship_name}", three_bays.json()).status() == 201
   }
 
-  acid = layout([ContainerForm { ..box("acid", 2, 1), length: :long, cargo: "acid" }])
+  acid = layout([ContainerForm { ..long_box("acid", 2, 1), cargo: "acid" }])
   shifted = layout([restowed(box("shifted", 1, 1), [("Kiel", 2, 1)])])
   for body in [two_high(), acid, shifted] {
     expect planner.post("/ships/{name}/check", body).status() == 200
@@ -474,8 +499,8 @@ const extra_box = `{"length":"short","kg":10000,"from":"Oslo","to":"Riga"}`
 
 test "legal slots are listed for an extra container, cheapest first" with scenarios {
   with_fleet(three_bays, (_, ann) => {
-    leaves = ContainerForm { ..box("leaves", 1, 1), to: "Kiel" }
-    comes = ContainerForm { ..box("comes", 1, 1), from: "Kiel" }
+    leaves = to_kiel(box("leaves", 1, 1))
+    comes = from_kiel(box("comes", 1, 1))
     acid = ContainerForm { ..box("acid", 3, 1), cargo: "acid" }
     expect ann.put(plan_path, layout([leaves, comes, acid])).status() == 201
 
@@ -500,13 +525,12 @@ test "a long container in bay 99 sticks out of the ship, and is never offered th
     expect office.put(ship_path, stern.json()).status() == 204
 
     path = plan_path
-    refusal = ann.put(path, layout([ContainerForm { ..box("a", 99, 1), length: :long }]))
+    refusal = ann.put(path, layout([long_box("a", 99, 1)]))
     expect refusal.status() == 422
     expect refusal.json_at("report.legs.0.violations")
       == `[{"kind":"no_such_slot","container":"a","slot":{"bay":100,"row":1,"tier":1}}]`
 
-    expect ann.put(path, layout([ContainerForm { ..box("a", 98, 1), length: :long }])).status()
-      == 201
+    expect ann.put(path, layout([long_box("a", 98, 1)])).status() == 201
     expect ann.post("{path}/slots", extra_box.replace("short", "long")).json_at("slots")
       == `[{"bay":98,"row":1,"tier":2,"extra_moves":0}]`
   })
@@ -531,8 +555,7 @@ test "each route gives the report for the ship and the layout that were sent" (s
     }
 
     expect reply.status() == 201 and reply.body == json.encode(expected)
-    kill()
-    start([])
+    crash_and_restart()
     expect ann.get(path).body == body
     expect ann.get("{path}/report").body == json.encode(expected)
   })
@@ -632,8 +655,7 @@ test "a short container on a long one's roof is saved, but isn't legal" with sce
         == `[{"kind":"on_roof","container":"S","slot":{"bay":2,"row":1,"tier":2}}]`
     }
 
-    kill()
-    start([])
+    crash_and_restart()
     expect ann.get("{plan_path}/report").body == reply.body
   })
 }
@@ -673,10 +695,7 @@ test "a lone container in the air is refused, and nothing is stored" with scenar
 
 // At Kiel, a long container takes the place of a short one.
 fn swapped_for_long() -> List<ContainerForm> {
-  [
-    ContainerForm { ..box("A", 1, 1), to: "Kiel" },
-    ContainerForm { ..long_box("L", 1, 1), from: "Kiel" },
-  ]
+  [to_kiel(box("A", 1, 1)), from_kiel(long_box("L", 1, 1))]
 }
 
 test "a container is on a roof only while the long one is beneath it" with scenarios {
@@ -708,7 +727,7 @@ fn free_slots(slots: [(Bay, Tier)]) -> Text {
 
 // The route that sets the password of the member who has this name.
 fn password_path(name: Str) -> Text {
-  "/planners/{try_log_in(name, "{name} password").text_at("id")}/password"
+  "/planners/{try_log_in(name, usual_password(name)).text_at("id")}/password"
 }
 
 const given_password = `{"password":"given by the office"}`
@@ -720,10 +739,7 @@ test "the office sets a planner's password, and they keep their plans" with scen
     planners = office.get("/planners").body
     expect office.post(password_path("ann"), given_password).status() == 204
 
-    if each(false, true) {
-      kill()
-      start([])
-    }
+    if each(false, true) { crash_and_restart() }
 
     for signed_out in [ann, ann_elsewhere] { expect signed_out.get("/ships").status() == 401 }
     expect try_log_in("ann", "ann password").status() == 401
@@ -754,7 +770,9 @@ test "only the office sets a password, only a planner's, and only a good one" wi
     }
 
     expect ann.get("/ships").status() == 200
-    for name in ["ann", "office"] { expect try_log_in(name, "{name} password").status() == 200 }
+    for name in ["ann", "office"] {
+      expect try_log_in(name, usual_password(name)).status() == 200
+    }
   })
 }
 
@@ -762,7 +780,6 @@ test "whoever uses the old password while the office sets a new one is left with
     with scenarios {
   with_fleet(three_bays, (office, ann) => {
     path = password_path("ann")
-    change = `{"old_password":"ann password","password":"known to a thief"}`
     is_login = each(true, false)
     (set, raced) = simulate(
       only: [],
@@ -771,7 +788,7 @@ test "whoever uses the old password while the office sets a new one is left with
         () => if is_login {
           try_log_in("ann", "ann password")
         } else {
-          ann.post("/password", change)
+          change_password(ann, "ann password", "known to a thief")
         },
       ),
     )
@@ -814,8 +831,7 @@ test "an overstow is saved once the upper box is restowed, and is shown that way
         + `{"port":"Kiel","extra_moves":1,"moved":["B"],"restowed":["B"]},`
         + `{"port":"Riga","extra_moves":0,"moved":[],"restowed":[]}]`
 
-    kill()
-    start([])
+    crash_and_restart()
     shown = ann.get(plan_path)
     expect not shown.json_at("containers.0").contains("restows")
     expect shown.json_at("containers.1.restows") == `[{"port":"Kiel","bay":1,"row":1,"tier":1}]`
@@ -1005,8 +1021,7 @@ test "a cancelled container is gone for good, and the others keep their order" w
     expect reply.status() == 200 and reply.json_at("is_legal") == "true"
     expect reply.int_at("extra_moves") == 0
 
-    kill()
-    start([])
+    crash_and_restart()
     expect ann.get(plan_path).body == layout([c, a])
     expect ann.get("{ship_path}/plans").int_at("plans.0.containers") == 2
 
@@ -1182,19 +1197,6 @@ test "many cancellations that wait for a slow disk are all made, each with its o
   })
 }
 
-// A is cancelled from the old plan, while a slow disk is still saving the office's change.
-fn cancel_during(planner: TestClient, change: concurrent fn() -> Reply) -> Reply {
-  set_disk_fault(:slow(1s))
-  (changed, cancelled) = tasks.all(change, () => {
-    wait(100ms)
-    cancel(planner, plan_path, ["A"])
-  })
-
-  set_disk_fault(:ok)
-  expect changed.status() is 200 | 204
-  cancelled
-}
-
 test "a cancellation goes by a plan that's saved while it's being checked" with scenarios {
   (a, b, stacked) = (box("A", 1, 1), box("B", 2, 1), box("B", 1, 2))
   (before, saved, status, after) = each(
@@ -1207,7 +1209,13 @@ test "a cancellation goes by a plan that's saved while it's being checked" with 
 
   with_plan(four_bays, [], (office, ann) => {
     expect ann.put(plan_path, before).status() == 200
-    expect cancel_during(ann, () => office.put(plan_path, saved)).status() == status
+    reply = during(
+      () => office.put(plan_path, saved),
+      () => cancel(ann, plan_path, ["A"]),
+      change_gets: 200,
+    )
+
+    expect reply.status() == status
     expect ann.get(plan_path).body == after
   })
 }
@@ -1215,7 +1223,7 @@ test "a cancellation goes by a plan that's saved while it's being checked" with 
 test "a cancellation's report goes by limits that change while it's being checked" with scenarios {
   with_plan(four_bays, four_abreast(), (office, ann) => {
     weaker = TestShip { ..four_bays, max_kg: 9_999 }
-    reply = cancel_during(ann, () => office.put(ship_path, weaker.json()))
+    reply = during(() => office.put(ship_path, weaker.json()), () => cancel(ann, plan_path, ["A"]))
     expect reply.status() == 200 and reply.int_at("legs.0.violations.size") == 3
     expect ann.get("{plan_path}/report").body == reply.body
   })
@@ -1224,7 +1232,8 @@ test "a cancellation's report goes by limits that change while it's being checke
 test "a cancellation doesn't bring back a plan that's deleted while it's being checked"
     with scenarios {
   with_plan(four_bays, four_abreast(), (office, ann) => {
-    expect cancel_during(ann, () => office.delete(plan_path)).status() == 404
+    refusal = during(() => office.delete(plan_path), () => cancel(ann, plan_path, ["A"]))
+    expect refusal.status() == 404
     expect ann.get("{ship_path}/plans").json_at("plans") == "[]"
   })
 }
@@ -1233,7 +1242,7 @@ test "whatever fails, a cancellation is made whole or not at all, and can be sen
     with scenarios {
   with_plan(four_bays, four_abreast(), (_, ann) => {
     pairs: List<List<Text>> = [["A", "C"], ["B", "D"]]
-    senders = List.filled_by(2, i => ann.with_header("idempotency-key", "key-{i}"))
+    senders = List.filled_by(2, i => with_key(ann, "key-{i}"))
     replies = simulate(() => tasks.map_index(2, i => cancel(senders[i], plan_path, pairs[i])))
     left = json.decode<VoyageForm>(ann.get(plan_path).body).containers
     for i, reply in replies {
@@ -1286,6 +1295,10 @@ test "a plan's name may end in /cancel" with scenarios {
 // B stands on A, and C is alone in its bay.
 fn three_boxes(c_bay: Bay = 3) -> List<ContainerForm> {
   [box("A", 1, 1), box("B", 1, 2), box("C", c_bay, 1)]
+}
+
+fn with_key(client: TestClient, key: Str) -> TestClient {
+  client.with_header("idempotency-key", key)
 }
 
 fn if_match(client: TestClient, tag: Str) -> TestClient { client.with_header("if-match", tag) }
@@ -1416,7 +1429,8 @@ test "ship_changed and the quota of plans come before a 412" with scenarios {
   with_fleet(three_bays, (office, ann) => {
     stale = if_match(ann, `"stale"`)
     weaker = TestShip { ..three_bays, max_kg: 19_999 }
-    refusal = save_during(stale, () => office.put(ship_path, weaker.json()))
+    refusal =
+      during(() => office.put(ship_path, weaker.json()), () => stale.put(plan_path, just_legal()))
     expect refusal.status() == 409 and refusal.text_at("error") == "ship_changed"
 
     for number in 1..500 {
@@ -1435,8 +1449,7 @@ test "ship_changed and the quota of plans come before a 412" with scenarios {
 test "a tag goes by its plan's layout, and by nothing else" with scenarios {
   with_plan(four_bays, three_boxes(), (office, ann) => {
     var seen: List<Text> = [shown_tag(ann, plan_path)]
-    kill()
-    start([])
+    crash_and_restart()
     expect office.put(ship_path, TestShip { ..four_bays, max_kg: 15_000 }.json()).status() == 204
     expect ann.put("{ship_path}/plans/v2", two_high()).status() == 201
     expect shown_tag(ann, plan_path) == seen[0]
@@ -1480,7 +1493,7 @@ test "of two writes that race with one tag, one is made, and its repeat gets its
 
   with_plan(four_bays, three_boxes(), (office, ann) => {
     tag = shown_tag(ann, plan_path)
-    senders = [ann, office].map(it => if_match(it, tag).with_header("idempotency-key", "key"))
+    senders = [ann, office].map(it => with_key(if_match(it, tag), "key"))
     writes = [PlanWrite { method: "PUT", body: layout(three_boxes(c_bay: 2)) }, rival]
     replies =
       simulate(only: [], () => tasks.map_index(2, i => writes[i].send(senders[i], plan_path)))
@@ -1498,15 +1511,10 @@ test "of two writes that race with one tag, one is made, and its repeat gets its
   })
 }
 
-fn start_as(name: Str) {
-  start(["OFFICE_NAME={name}", "OFFICE_PASSWORD={name} password"])
-}
-
 // Changes the password of the account that this client is signed in to, and returns the new
 // session.
 fn steal(victim: TestClient, password: Str) -> TestClient {
-  change = json.object().put("old_password", password).put("password", "known to a thief")
-  as_user("thief").with_login(victim.post("/password", change.finish()))
+  as_user("thief").with_login(change_password(victim, password, "known to a thief"))
 }
 
 test "a new office account shuts out a stolen one for good, and the fleet stays" with scenarios {
@@ -1567,12 +1575,12 @@ test "only the office account that was made last can do anything" (events: [Acco
           start_as(name)
           if name != "ann" and name != latest.name and replaced.all(it => it.name != name) {
             replaced.push(latest)
-            latest = OfficeAccount { name, password: "{name} password", session: log_in(name) }
+            latest = OfficeAccount { name, password: usual_password(name), session: log_in(name) }
           }
         }
-        :start_with_bad_password(it) => start(["OFFICE_NAME={it.name}", "OFFICE_PASSWORD=x"])
-        :start_with_no_password(it) => start(["OFFICE_NAME={it.name}", "OFFICE_PASSWORD="])
-        :plain_start => start(["OFFICE_NAME=", "OFFICE_PASSWORD="])
+        :start_with_bad_password(it) => start_as(it.name, password: "x")
+        :start_with_no_password(it) => start_as(it.name, password: "")
+        :plain_start => start_as("", password: "")
         :theft => {
           latest.session = steal(latest.session, latest.password)
           latest.password = "known to a thief"
@@ -1598,7 +1606,7 @@ test "a start that makes no account shuts nobody out, and promotes nobody" with 
       ("third", "x"),
       ("", ""),
     ] {
-      start(["OFFICE_NAME={name}", "OFFICE_PASSWORD={password}"])
+      start_as(name, password)
       for session in [office, log_in("office")] {
         expect session.put(ship_path, three_bays.json()).status() == 204
       }

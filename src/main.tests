@@ -5,89 +5,28 @@ import tasks
 import server/access_test { Customer }
 import server/request_search
 import server/scenarios {
-  Reply, TestClient, anonymous, as_user, fill_in_path, kill, served_routes, set_disk_fault, start,
-  wait,
+  Reply, TestClient, anonymous, as_user, fill_in_path, served_routes, set_disk_fault,
 }
 import ./model
 import ./report
-import ./ship { Bay, Cargo, Distance, Kg, Name, Tier }
-import ./ship_form { SeparationForm, ShipForm, StackForm }
+import ./ship { Name }
+import ./ship_form { ShipForm }
 import ./vacancies { Vacancy }
 import ./voyage { Voyage }
-import ./voyage_form { ContainerForm, RestowForm, VoyageForm }
+import ./voyage_form { ContainerForm, VoyageForm }
 import ./worlds
-
-fn with_server(scene: fn()) {
-  scenarios.run(main, settings: ["OFFICE_NAME=office", "OFFICE_PASSWORD=office password"], scene)
+import ./scenes/helpers/layouts {
+  box, extra_box, fault, free_slots, from_kiel, just_legal, layout, lone_box, long_box,
+  loses_support, restowed, three_boxes, to_kiel, two_high,
 }
-
-fn crash_and_restart() {
-  kill()
-  start([])
+import ./scenes/helpers/steps {
+  add_planner, cancel, change_password, crash_and_restart, during, ids, if_match, log_in, plan_path,
+  ship_path, shown_tag, start_as, try_add_planner, try_log_in, usual_password, with_fleet, with_key,
+  with_plan, with_server,
 }
-
-// Restarts the server with these settings for the office's account.
-fn start_as(name: Str, password: Str? = none) {
-  usual = usual_password(name)
-  start(["OFFICE_NAME={name}", "OFFICE_PASSWORD={password else usual}"])
+import ./scenes/helpers/test_ships {
+  TestShip, apart, four_bays, keeps_acids_apart, one_tier, sturdy, three_bays,
 }
-
-// Each account has this password, unless a scene gives it another.
-fn usual_password(name: Str) -> Text { "{name} password" }
-
-fn try_log_in(name: Str, password: Str) -> Reply {
-  anonymous().post("/login", "name={name}&password={password.percent_encode()}", :form)
-}
-
-fn log_in(name: Str) -> TestClient {
-  as_user(name).with_login(try_log_in(name, usual_password(name)))
-}
-
-fn try_add_planner(client: TestClient, name: Str) -> Reply {
-  form = json.object().put("name", name).put("password", usual_password(name))
-  client.post("/planners", form.finish())
-}
-
-fn add_planner(office: TestClient, name: Str) -> TestClient {
-  expect try_add_planner(office, name).status() == 201
-  log_in(name)
-}
-
-fn change_password(client: TestClient, old_password: Str, password: Str) -> Reply {
-  form = json.object().put("old_password", old_password).put("password", password)
-  client.post("/password", form.finish())
-}
-
-// A ship with one row, whose stacks all have the same tiers and limit.
-data TestShip {
-  bays: List<Bay>,
-  top_tier: Tier = 3,
-  max_kg: Kg = 50_000,
-  outlet_tiers: List<Tier> = [1],  // in bay 1, since no other has outlets
-  separations: List<SeparationForm> = [apart("acid", "food", 2)],
-}
-
-fn apart(take first: Cargo, take second: Cargo, distance: Distance) -> SeparationForm {
-  SeparationForm { first, second, distance }
-}
-
-fn TestShip.json(self) -> Text {
-  stacks = @bays.map(bay => StackForm {
-    bay,
-    row: 1,
-    top_tier: @top_tier,
-    max_kg: @max_kg,
-    outlet_tiers: if bay == 1 { @outlet_tiers } else { [] },
-  })
-
-  json.encode(ShipForm { stacks, separations: @separations })
-}
-
-const three_bays = TestShip { bays: [1, 2, 3] }
-const four_bays = TestShip { bays: [1, 2, 3, 4] }
-
-const ship_path = "/ships/ada"
-const plan_path = "/ships/ada/plans/v1"
 
 test "the office saves a ship, which survives a crash" with scenarios {
   with_server(() => {
@@ -177,27 +116,6 @@ test "changing a password takes the old one, and ends the old sessions" with sce
   })
 }
 
-// Runs a scene in which the office has stored this ship at `ship_path`, and added the planner Ann.
-fn with_fleet(ship: TestShip, scene: fn(TestClient, TestClient)) {
-  with_server(() => {
-    office = log_in("office")
-    expect office.put(ship_path, ship.json()).status() == 201
-    scene(office, add_planner(office, "ann"))
-  })
-}
-
-// A short container of 10 tonnes, which sails the whole voyage.
-fn box(take id: Name, bay: Bay, tier: Tier) -> ContainerForm {
-  ContainerForm { id, length: :short, bay, row: 1, tier, kg: 10_000, from: "Oslo", to: "Riga" }
-}
-
-fn layout(take containers: List<ContainerForm>) -> Text {
-  json.encode(VoyageForm { ports: ["Oslo", "Kiel", "Riga"], containers })
-}
-
-// The lower box leaves at Kiel, and nothing takes its place.
-fn loses_support() -> Text { layout([to_kiel(box("base", 1, 1)), box("top", 1, 2)]) }
-
 test "a check reports each leg's violations" with scenarios {
   with_fleet(three_bays, (_, ann) => {
     report = ann.post("{ship_path}/check", loses_support())
@@ -216,8 +134,6 @@ test "a check needs a known ship and a layout that makes sense" with scenarios {
     expect reply.status() == 400 and reply.text_at("field") == "containers[0].to"
   })
 }
-
-fn two_high() -> Text { layout([box("base", 1, 1), box("top", 1, 2)]) }
 
 test "a plan without full support on every leg is refused, with its report" with scenarios {
   with_fleet(three_bays, (_, ann) => {
@@ -270,24 +186,6 @@ test "when a plan races with the removal of its slots, only one is saved" with s
 
     expect statuses is [201, 409] | [409, 204] | [422, 204]
   })
-}
-
-// Sends `request` while a slow disk is still saving `change`, so that it's checked against the old
-// data, and returns its reply.
-fn during(
-  change: concurrent fn() -> Reply,
-  request: concurrent fn() -> Reply,
-  change_gets: Int = 204,
-) -> Reply {
-  set_disk_fault(:slow(1s))
-  (changed, reply) = tasks.all(change, () => {
-    wait(100ms)
-    request()
-  })
-
-  set_disk_fault(:ok)
-  expect changed.status() == change_gets
-  reply
 }
 
 test "a plan gets ship_changed if its ship changes while it's being checked" with scenarios {
@@ -344,15 +242,6 @@ test "when a plan races with new limits, it's refused, or saved whole and judged
   })
 }
 
-// This is legal on `three_bays`, and breaks one rule of each of the stricter ships below.
-fn just_legal() -> Text {
-  layout([
-    ContainerForm { ..box("base", 1, 1), reefer: true, cargo: "food" },
-    box("top", 1, 2),
-    ContainerForm { ..box("far", 3, 1), cargo: "acid" },
-  ])
-}
-
 // Ships with the slots of `three_bays`, each with the kind of violation that it finds in
 // `just_legal`.
 fn stricter_ships() -> List<(TestShip, Text)> {
@@ -362,8 +251,6 @@ fn stricter_ships() -> List<(TestShip, Text)> {
     (TestShip { ..three_bays, separations: [apart("acid", "food", 3)] }, "too_close"),
   ]
 }
-
-const one_tier = TestShip { ..three_bays, top_tier: 1 }
 
 test "when two planners take the same name at once, one is refused" with scenarios {
   with_fleet(three_bays, (office, ann) => {
@@ -494,8 +381,6 @@ test "no sequence of requests breaks a rule, panics or gets a 500" (seed: reques
     with scenarios {
   request_search.run(with_server, seed, set_up_planner)
 }
-
-const extra_box = `{"length":"short","kg":10000,"from":"Oslo","to":"Riga"}`
 
 test "legal slots are listed for an extra container, cheapest first" with scenarios {
   with_fleet(three_bays, (_, ann) => {
@@ -632,19 +517,6 @@ test "a name in a path is 1 to 64 bytes" with scenarios {
   })
 }
 
-// This has no outlet and no rule about cargo, and bears any of the stacks here.
-const sturdy = TestShip { ..four_bays, max_kg: 90_000, outlet_tiers: [], separations: [] }
-
-fn long_box(take id: Name, bay: Bay, tier: Tier) -> ContainerForm {
-  ContainerForm { ..box(id, bay, tier), length: :long }
-}
-
-// A violation in the first row, as a report gives it.
-fn fault(kind: Str, container: Str, bay: Bay, tier: Tier) -> Text {
-  slot = json.object().put("bay", bay).put("row", 1).put("tier", tier)
-  json.object().put("kind", kind).put("container", container).object("slot", slot).finish()
-}
-
 test "a short container on a long one's roof is saved, but isn't legal" with scenarios {
   with_fleet(sturdy, (_, ann) => {
     reply = ann.put(plan_path, layout([long_box("L", 1, 1), box("S", 2, 2)]))
@@ -718,11 +590,6 @@ test "a slot that's on a roof for any leg of the trip isn't offered" with scenar
       expect ann.post("{plan_path}/slots", extra).json_at("slots") == slots
     }
   })
-}
-
-// Slots in the first row, by bay and tier, that add no move.
-fn free_slots(slots: [(Bay, Tier)]) -> Text {
-  json.encode(slots.map(((bay, tier)) => Vacancy { bay, row: 1, tier, extra_moves: 0 }))
 }
 
 // The route that sets the password of the member who has this name.
@@ -803,21 +670,6 @@ test "whoever uses the old password while the office sets a new one is left with
   })
 }
 
-// A restowed box of acid mustn't be found too close to itself, in its other position.
-const keeps_acids_apart = TestShip {
-  ..four_bays,
-  separations: [apart("acid", "food", 2), apart("acid", "acid", 2)],
-}
-
-// Each restow has a port, and a bay and a tier in the first row.
-fn restowed(form: ContainerForm, moves: [(Name, Bay, Tier)]) -> ContainerForm {
-  restows = moves.map(((port, bay, tier)) => RestowForm { port, bay, row: 1, tier })
-  ContainerForm { ..form, restows }
-}
-
-fn to_kiel(form: ContainerForm) -> ContainerForm { ContainerForm { ..form, to: "Kiel" } }
-fn from_kiel(form: ContainerForm) -> ContainerForm { ContainerForm { ..form, from: "Kiel" } }
-
 test "an overstow is saved once the upper box is restowed, and is shown that way" with scenarios {
   with_fleet(keeps_acids_apart, (_, ann) => {
     (a, b) = (to_kiel(box("A", 1, 1)), box("B", 1, 2))
@@ -897,8 +749,6 @@ test "two boxes may swap, and an extra one's slots go by their positions and lif
     expect refusal.status() == 400 and refusal.text_at("field") == "restows"
   })
 }
-
-fn lone_box(moves: [(Name, Bay, Tier)]) -> Text { layout([restowed(box("A", 1, 1), moves)]) }
 
 test "a bad restow is refused, with the field at fault" with scenarios {
   with_fleet(keeps_acids_apart, (_, ann) => {
@@ -998,20 +848,6 @@ test "settling needs a member, a known ship and a layout that makes sense" with 
     reply = ann.post(settle_path, lone_box([("Paris", 1, 1)]))
     expect reply.status() == 400 and reply.text_at("field") == "containers[0].restows[0].port"
   })
-}
-
-// This is like `with_fleet`, but Ann has also saved a plan of these containers at `plan_path`.
-fn with_plan(ship: TestShip, containers: List<ContainerForm>, scene: fn(TestClient, TestClient)) {
-  with_fleet(ship, (office, ann) => {
-    expect ann.put(plan_path, layout(containers)).status() == 201
-    scene(office, ann)
-  })
-}
-
-fn ids(names: [Text]) -> Text { json.object().put("ids", names).finish() }
-
-fn cancel(client: TestClient, path: Str, names: [Text]) -> Reply {
-  client.post("{path}/cancel", ids(names))
 }
 
 test "a cancelled container is gone for good, and the others keep their order" with scenarios {
@@ -1291,18 +1127,6 @@ test "a random cancellation is made just if the slow model says that the rest ca
 test "a plan's name may end in /cancel" with scenarios {
   with_server(() => use_in_every_route(log_in("office"), each("cancel", "v1/cancel")))
 }
-
-// B stands on A, and C is alone in its bay.
-fn three_boxes(c_bay: Bay = 3) -> List<ContainerForm> {
-  [box("A", 1, 1), box("B", 1, 2), box("C", c_bay, 1)]
-}
-
-fn with_key(client: TestClient, key: Str) -> TestClient {
-  client.with_header("idempotency-key", key)
-}
-
-fn if_match(client: TestClient, tag: Str) -> TestClient { client.with_header("if-match", tag) }
-fn shown_tag(client: TestClient, path: Str) -> Text { client.get(path).header("etag") }
 
 test "a save of an older copy doesn't bring back a cancelled container, if it has If-Match"
     with scenarios {

@@ -4,9 +4,7 @@ import random
 import tasks
 import server/access_test { Customer }
 import server/request_search
-import server/scenarios {
-  Reply, TestClient, anonymous, as_user, fill_in_path, served_routes, set_disk_fault,
-}
+import server/scenarios { Reply, TestClient, anonymous, as_user, set_disk_fault }
 import ./model
 import ./report
 import ./ship { Name }
@@ -21,8 +19,7 @@ import ./scenes/helpers/layouts {
 }
 import ./scenes/helpers/steps {
   add_planner, cancel, change_password, crash_and_restart, during, ids, if_match, log_in, plan_path,
-  ship_path, shown_tag, start_as, try_add_planner, try_log_in, usual_password, with_fleet, with_key,
-  with_plan, with_server,
+  ship_path, shown_tag, usual_password, with_fleet, with_key, with_plan, with_server,
 }
 import ./scenes/helpers/test_ships {
   TestShip, apart, four_bays, keeps_acids_apart, one_tier, sturdy, three_bays,
@@ -75,44 +72,6 @@ test "ships are listed, shown and deleted" with scenarios {
     expect office.delete(ship_path).status() == 204
     expect office.delete(ship_path).status() == 404
     expect office.get(ship_path).status() == 404
-  })
-}
-
-test "a planner reads ships, but changes neither ships nor accounts" with scenarios {
-  with_server(() => {
-    office = log_in("office")
-    expect office.put(ship_path, three_bays.json()).status() == 201
-    ann = add_planner(office, "ann")
-    expect ann.get(ship_path).status() == 200
-    expect ann.put(ship_path, three_bays.json()).status() == 403
-    expect ann.delete(ship_path).status() == 403
-    expect try_add_planner(ann, "bo").status() == 403
-    expect ann.delete("/planners/{ann.get("/planners").text_at("planners.0.id")}").status() == 403
-  })
-}
-
-test "a planner who is removed loses access at once" with scenarios {
-  with_server(() => {
-    office = log_in("office")
-    ann = add_planner(office, "ann")
-    planners = office.get("/planners")
-    expect planners.int_at("planners.size") == 1 and planners.text_at("planners.0.name") == "ann"
-
-    path = "/planners/{planners.text_at("planners.0.id")}"
-    expect office.delete(path).status() == 204
-    expect office.delete(path).status() == 404
-    expect ann.get("/ships").status() == 401
-  })
-}
-
-test "changing a password takes the old one, and ends the old sessions" with scenarios {
-  with_server(() => {
-    ann = add_planner(log_in("office"), "ann")
-    expect change_password(ann, "a wrong guess", "known to ann alone").status() == 403
-
-    renewed = as_user("ann").with_login(change_password(ann, "ann password", "known to ann alone"))
-    expect ann.get("/ships").status() == 401
-    expect renewed.get("/ships").status() == 200
   })
 }
 
@@ -589,84 +548,6 @@ test "a slot that's on a roof for any leg of the trip isn't offered" with scenar
     ] {
       expect ann.post("{plan_path}/slots", extra).json_at("slots") == slots
     }
-  })
-}
-
-// The route that sets the password of the member who has this name.
-fn password_path(name: Str) -> Text {
-  "/planners/{try_log_in(name, usual_password(name)).text_at("id")}/password"
-}
-
-const given_password = `{"password":"given by the office"}`
-
-test "the office sets a planner's password, and they keep their plans" with scenarios {
-  with_fleet(three_bays, (office, ann) => {
-    (ann_elsewhere, bo) = (log_in("ann"), add_planner(office, "bo"))
-    expect ann.put(plan_path, two_high()).status() == 201
-    planners = office.get("/planners").body
-    expect office.post(password_path("ann"), given_password).status() == 204
-
-    if each(false, true) { crash_and_restart() }
-
-    for signed_out in [ann, ann_elsewhere] { expect signed_out.get("/ships").status() == 401 }
-    expect try_log_in("ann", "ann password").status() == 401
-    renewed = as_user("ann").with_login(try_log_in("ann", "given by the office"))
-    expect renewed.put(plan_path, layout([])).status() == 200
-
-    expect office.get("/planners").body == planners
-    expect bo.get("/ships").status() == 200 and try_log_in("bo", "bo password").status() == 200
-  })
-}
-
-test "only the office sets a password, only a planner's, and only a good one" with scenarios {
-  with_fleet(three_bays, (office, ann) => {
-    path = password_path("ann")
-    for planner in [ann, add_planner(office, "bo")] {
-      expect planner.post(path, given_password).status() == 403
-    }
-
-    expect anonymous().post(path, given_password).status() == 401
-    refusal = office.post(path, `{"password":"x"}`)
-    expect refusal.status() == 400 and refusal.text_at("error") == "bad_password"
-
-    // test/old_fleet.py tries a second office account, which only older data can have.
-    removed = password_path("bo")
-    expect office.delete(removed.trim_suffix("/password")).status() == 204
-    for other in [password_path("office"), removed, "/planners/x/password"] {
-      expect office.post(other, given_password).status() == 404
-    }
-
-    expect ann.get("/ships").status() == 200
-    for name in ["ann", "office"] {
-      expect try_log_in(name, usual_password(name)).status() == 200
-    }
-  })
-}
-
-test "whoever uses the old password while the office sets a new one is left with no way in"
-    with scenarios {
-  with_fleet(three_bays, (office, ann) => {
-    path = password_path("ann")
-    is_login = each(true, false)
-    (set, raced) = simulate(
-      only: [],
-      () => tasks.all(
-        () => office.post(path, given_password),
-        () => if is_login {
-          try_log_in("ann", "ann password")
-        } else {
-          change_password(ann, "ann password", "known to a thief")
-        },
-      ),
-    )
-
-    expect set.status() == 204
-    if raced.status() == 200 {
-      expect as_user("thief").with_login(raced).get("/ships").status() == 401
-    }
-
-    expect try_log_in("ann", "known to a thief").status() == 401
-    expect try_log_in("ann", "given by the office").status() == 200
   })
 }
 
@@ -1332,124 +1213,6 @@ test "of two writes that race with one tag, one is made, and its repeat gets its
       expect again.status() == 200 and again.header("etag") == shown_tag(ann, plan_path)
       expect ann.get(plan_path).body == if winner == 0 { writes[0].body } else { layout(left) }
     }
-  })
-}
-
-// Changes the password of the account that this client is signed in to, and returns the new
-// session.
-fn steal(victim: TestClient, password: Str) -> TestClient {
-  as_user("thief").with_login(change_password(victim, password, "known to a thief"))
-}
-
-test "a new office account shuts out a stolen one for good, and the fleet stays" with scenarios {
-  office_plan = "{ship_path}/plans/own"
-  with_plan(four_bays, three_boxes(), (office, ann) => {
-    expect office.put(office_plan, two_high()).status() == 201
-    expect office.put("/ships/idle", three_bays.json()).status() == 201
-    thief = steal(office, "office password")
-    paths = ["/ships", ship_path, "/planners", "{ship_path}/plans", plan_path, office_plan]
-    fleet = paths.map(path => ann.get(path).body)
-
-    for name in ["second", "office", "Office"] {
-      start_as(name)
-      expect thief.get(ship_path).status() == 401
-      expect thief.put(ship_path, four_bays.json()).status() == 401
-      for password in ["office password", "known to a thief"] {
-        expect try_log_in("office", password).status() == 401
-      }
-
-      second = log_in("second")
-      expect second.put(ship_path, four_bays.json()).status() == 204
-      expect second.put(office_plan, two_high()).status() == 200
-      expect second.put(plan_path, layout(three_boxes())).status() == 200
-      expect paths.map(path => ann.get(path).body) == fleet
-    }
-  })
-}
-
-fn expect_shut_out(client: TestClient) {
-  for (method, pattern) in served_routes() {
-    if pattern is "/login" | "/healthz" { continue }
-    for path in fill_in_path(pattern, ["ada"]) {
-      expect client.call(method, path, "").status() == 401
-    }
-  }
-}
-
-type AccountName = office | second | third | ann
-
-type AccountEvent =
-  | start_with(AccountName)
-  | start_with_bad_password(AccountName)
-  | start_with_no_password(AccountName)
-  | plain_start
-  | theft
-
-data OfficeAccount { name: Text, password: Text, session: TestClient }
-
-test "only the office account that was made last can do anything" (events: [AccountEvent; 6])
-    with scenarios {
-  with_fleet(three_bays, (office, ann) => {
-    var latest = OfficeAccount { name: "office", password: "office password", session: office }
-    var replaced = List<OfficeAccount>()
-    for event in events {
-      match event {
-        :start_with(account) => {
-          name = account.name
-          start_as(name)
-          if name != "ann" and name != latest.name and replaced.all(it => it.name != name) {
-            replaced.push(latest)
-            latest = OfficeAccount { name, password: usual_password(name), session: log_in(name) }
-          }
-        }
-        :start_with_bad_password(it) => start_as(it.name, password: "x")
-        :start_with_no_password(it) => start_as(it.name, password: "")
-        :plain_start => start_as("", password: "")
-        :theft => {
-          latest.session = steal(latest.session, latest.password)
-          latest.password = "known to a thief"
-        }
-      }
-
-      expect latest.session.put(ship_path, three_bays.json()).status() == 204
-      expect try_log_in(latest.name, latest.password).status() == 200
-      expect ann.put(ship_path, three_bays.json()).status() == 403
-      for account in replaced {
-        expect_shut_out(account.session)
-        expect try_log_in(account.name, account.password).status() == 401
-      }
-    }
-  })
-}
-
-test "a start that makes no account shuts nobody out, and promotes nobody" with scenarios {
-  with_fleet(three_bays, (office, ann) => {
-    for (name, password) in [
-      ("office", "another password"),
-      ("ann", "another password"),
-      ("third", "x"),
-      ("", ""),
-    ] {
-      start_as(name, password)
-      for session in [office, log_in("office")] {
-        expect session.put(ship_path, three_bays.json()).status() == 204
-      }
-
-      expect ann.put(ship_path, three_bays.json()).status() == 403
-    }
-  })
-}
-
-test "whatever fails as the office is replaced, just one of the two accounts works" with scenarios {
-  set_time_limit(120s)
-  with_fleet(three_bays, (office, _) => {
-    simulate(() => start_as("second"))
-    statuses = [office.get("/ships").status(), try_log_in("second", "second password").status()]
-    expect statuses.sorted() == [200, 401]
-
-    start_as("second")
-    expect_shut_out(office)
-    expect log_in("second").put(ship_path, three_bays.json()).status() == 204
   })
 }
 

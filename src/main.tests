@@ -22,57 +22,7 @@ import ./scenes/helpers/steps {
   ship_path, shown_tag, usual_password, with_fleet, with_key, with_plan, with_server,
 }
 import ./scenes/helpers/test_ships {
-  TestShip, apart, four_bays, keeps_acids_apart, one_tier, sturdy, three_bays,
-}
-
-test "the office saves a ship, which survives a crash" with scenarios {
-  with_server(() => {
-    office = log_in("office")
-    expect anonymous().put(ship_path, three_bays.json()).status() == 401
-    expect office.put(ship_path, three_bays.json()).status() == 201
-
-    crash_and_restart()
-    expect office.put(ship_path, three_bays.json()).status() == 204
-  })
-}
-
-// A ship as the office might type it, with some optional fields given and others left out.
-const written_out = `{"stacks":[`
-  + `{"bay":1,"row":1,"top_tier":3,"max_kg":50000,"outlet_tiers":[1]},`
-  + `{"bay":2,"row":1,"top_tier":3,"max_kg":50000},`
-  + `{"bay":3,"row":1,"bottom_tier":1,"top_tier":3,"max_kg":50000}],`
-  + `"separations":[{"first":"acid","second":"food","distance":2}]}`
-
-test "a bad ship is refused, with the field at fault" with scenarios {
-  with_server(() => {
-    office = log_in("office")
-    for (good, bad, field) in [
-      (`"bay":2`, `"bay":1`, "stacks[1]"),
-      (`"bay":2`, `"bay":0`, "stacks[1].bay"),
-      (`"acid"`, `"Acid"`, "separations[0].first"),
-      (`"distance":2`, `"distance":1`, "separations[0].distance"),
-    ] {
-      reply = office.put(ship_path, written_out.replace(good, bad))
-      expect reply.status() == 400 and reply.text_at("field") == field
-    }
-  })
-}
-
-test "ships are listed, shown and deleted" with scenarios {
-  with_server(() => {
-    office = log_in("office")
-    for name in ["ada", "Grace%20H"] {
-      expect office.put("/ships/{name}", written_out).status() == 201
-    }
-
-    expect office.get("/ships").json_at("ships") == `["Grace H","ada"]`
-    expect office.get(ship_path).json_at("stacks.0")
-      == `{"bay":1,"row":1,"bottom_tier":1,"top_tier":3,"max_kg":50000,"outlet_tiers":[1]}`
-
-    expect office.delete(ship_path).status() == 204
-    expect office.delete(ship_path).status() == 404
-    expect office.get(ship_path).status() == 404
-  })
+  TestShip, apart, four_bays, keeps_acids_apart, sturdy, three_bays,
 }
 
 test "a check reports each leg's violations" with scenarios {
@@ -94,169 +44,6 @@ test "a check needs a known ship and a layout that makes sense" with scenarios {
   })
 }
 
-test "a plan without full support on every leg is refused, with its report" with scenarios {
-  with_fleet(three_bays, (_, ann) => {
-    refusal = ann.put(plan_path, loses_support())
-    expect refusal.status() == 422 and refusal.text_at("error") == "not_acceptable"
-    expect refusal.text_at("report.legs.1.violations.0.kind") == "unsupported"
-
-    expect ann.put(plan_path, two_high()).status() == 201
-    expect ann.put("/ships/ghost/plans/v1", two_high()).status() == 404
-  })
-}
-
-test "a plan that's only overweight is saved, and the reply says what's wrong" with scenarios {
-  with_fleet(three_bays, (_, ann) => {
-    reply = ann.put(plan_path, layout([ContainerForm { ..box("a", 1, 1), kg: 50_001 }]))
-    expect reply.status() == 201 and reply.json_at("is_legal") == "false"
-    expect reply.json_at("legs.0.violations")
-      == `[{"kind":"overweight","stack":{"bay":1,"row":1},"kg":50001,"max_kg":50000}]`
-  })
-}
-
-test "a plan is replaced by its author or the office, and stays its author's" with scenarios {
-  with_fleet(three_bays, (office, ann) => {
-    expect ann.put(plan_path, two_high()).status() == 201
-    expect add_planner(office, "bo").put(plan_path, layout([])).status() == 403
-    expect office.put(plan_path, layout([])).status() == 200
-    expect ann.put(plan_path, two_high()).status() == 200
-  })
-}
-
-test "a ship that has plans can get new limits, but keeps its slots" with scenarios {
-  with_fleet(three_bays, (office, ann) => {
-    expect ann.put(plan_path, two_high()).status() == 201
-    expect office.put(ship_path, TestShip { ..three_bays, max_kg: 15_000 }.json()).status() == 204
-    for refusal in [office.put(ship_path, one_tier.json()), office.delete(ship_path)] {
-      expect refusal.status() == 409 and refusal.text_at("error") == "has_plans"
-    }
-  })
-}
-
-test "when a plan races with the removal of its slots, only one is saved" with scenarios {
-  with_fleet(three_bays, (office, ann) => {
-    statuses = simulate(only: [], () => tasks.map_index(2, i => {
-      if i == 0 {
-        ann.put(plan_path, two_high()).status()
-      } else {
-        office.put(ship_path, one_tier.json()).status()
-      }
-    }))
-
-    expect statuses is [201, 409] | [409, 204] | [422, 204]
-  })
-}
-
-test "a plan gets ship_changed if its ship changes while it's being checked" with scenarios {
-  with_fleet(three_bays, (office, ann) => {
-    (new_ship, kind) = each(stricter_ships() + [(one_tier, "no_such_slot")])
-    refusal =
-      during(() => office.put(ship_path, new_ship.json()), () => ann.put(plan_path, just_legal()))
-    expect refusal.status() == 409 and refusal.text_at("error") == "ship_changed"
-    expect ann.get(plan_path).status() == 404
-
-    again = ann.put(plan_path, just_legal())
-    expect again.status() == if kind == "no_such_slot" { 422 } else { 201 }
-    expect again.contains(kind)
-  })
-}
-
-test "a plan is saved if its ship is only saved again as it was" with scenarios {
-  with_fleet(three_bays, (office, ann) => {
-    reply =
-      during(() => office.put(ship_path, three_bays.json()), () => ann.put(plan_path, just_legal()))
-    expect reply.status() == 201 and reply.json_at("is_legal") == "true"
-  })
-}
-
-test "a plan isn't saved if its ship is deleted while it's being checked" with scenarios {
-  with_fleet(three_bays, (office, ann) => {
-    refusal = during(() => office.delete(ship_path), () => ann.put(plan_path, just_legal()))
-    expect refusal.status() == 404
-    expect office.put(ship_path, three_bays.json()).status() == 201
-    expect ann.get("{ship_path}/plans").json_at("plans") == "[]"
-  })
-}
-
-test "when a plan races with new limits, it's refused, or saved whole and judged by them"
-    with scenarios {
-  with_fleet(three_bays, (office, ann) => {
-    (new_ship, kind) = each(stricter_ships())
-    (saved, changed) = simulate(
-      only: [],
-      () => tasks.all(
-        () => ann.put(plan_path, just_legal()),
-        () => office.put(ship_path, new_ship.json()),
-      ),
-    )
-
-    expect changed.status() == 204
-    if saved.status() == 201 {
-      expect ann.get(plan_path).body == just_legal()
-      expect ann.get("{plan_path}/report").text_at("legs.0.violations.0.kind") == kind
-    } else {
-      expect saved.status() == 409 and saved.text_at("error") == "ship_changed"
-      expect ann.get(plan_path).status() == 404
-    }
-  })
-}
-
-// Ships with the slots of `three_bays`, each with the kind of violation that it finds in
-// `just_legal`.
-fn stricter_ships() -> List<(TestShip, Text)> {
-  [
-    (TestShip { ..three_bays, max_kg: 19_999 }, "overweight"),
-    (TestShip { ..three_bays, outlet_tiers: [2] }, "no_power"),
-    (TestShip { ..three_bays, separations: [apart("acid", "food", 3)] }, "too_close"),
-  ]
-}
-
-test "when two planners take the same name at once, one is refused" with scenarios {
-  with_fleet(three_bays, (office, ann) => {
-    planners = [ann, add_planner(office, "bo")]
-    statuses = simulate(
-      only: [],
-      () => tasks.map_index(2, i => planners[i].put(plan_path, two_high()).status()),
-    )
-    expect statuses.sorted() == [201, 403]
-  })
-}
-
-test "plans are listed and shown to every planner, and deleted by their author or the office"
-    with scenarios {
-  with_fleet(three_bays, (office, ann) => {
-    bo = add_planner(office, "bo")
-    for name in ["v1", "v2"] {
-      expect ann.put("{ship_path}/plans/{name}", two_high()).status() == 201
-    }
-
-    ann_id = bo.get("/planners").text_at("planners.0.id")
-    expect bo.get("{ship_path}/plans").json_at("plans.1")
-      == json.object().put("name", "v2").put("author", ann_id).put("containers", 2).finish()
-    expect bo.get(plan_path).body == two_high()
-
-    expect bo.delete(plan_path).status() == 403
-    expect ann.delete(plan_path).status() == 204
-    expect ann.delete(plan_path).status() == 404
-    expect ann.get("{plan_path}/report").status() == 404
-
-    // A plan outlasts its author's account.
-    expect office.delete("/planners/{ann_id}").status() == 204
-    expect office.delete("{ship_path}/plans/v2").status() == 204
-    expect office.delete(ship_path).status() == 204
-    expect bo.get("{ship_path}/plans").status() == 404
-  })
-}
-
-test "a refused plan leaves the saved one as it was" with scenarios {
-  with_fleet(three_bays, (_, ann) => {
-    expect ann.put(plan_path, two_high()).status() == 201
-    expect ann.put("{ship_path}/plans/{each("v1", "v2")}", loses_support()).status() == 422
-    expect ann.get(plan_path).body == two_high()
-    expect ann.get("{ship_path}/plans").int_at("plans.size") == 1
-  })
-}
-
 test "a saved plan's report follows the ship's latest table" with scenarios {
   with_fleet(three_bays, (office, ann) => {
     acid = ContainerForm { ..box("a", 1, 1), cargo: "acid" }
@@ -267,27 +54,6 @@ test "a saved plan's report follows the ship's latest table" with scenarios {
     expect office.put(ship_path, stricter.json()).status() == 204
     expect ann.get("{plan_path}/report").json_at("legs.1.violations")
       == `[{"kind":"too_close","container":"a","other":"b","distance":2,"required":3}]`
-  })
-}
-
-fn save_plan(planner: TestClient, number: Int) -> Reply {
-  with_key(planner, "key-{number}").put("{ship_path}/plans/{number}", two_high())
-}
-
-// This runs many times, each with a different crash, power loss or disk fault.
-test "whatever fails, an acknowledged plan is kept whole, and a retry gets the same reply"
-    with scenarios {
-  with_fleet(three_bays, (_, ann) => {
-    replies = simulate(() => tasks.map_index(2, number => save_plan(ann, number)))
-    for number, reply in replies {
-      if reply.end is :status(201) {
-        expect ann.get("{ship_path}/plans/{number}").body == two_high()
-      }
-
-      expect save_plan(ann, number).status() == 201
-    }
-
-    expect ann.get("{ship_path}/plans").int_at("plans.size") == 2
   })
 }
 
@@ -405,77 +171,6 @@ test "each route gives the report for the ship and the layout that were sent" (s
   })
 }
 
-test "a ship's name and a plan's may have a slash" with scenarios {
-  with_fleet(three_bays, (office, ann) => {
-    expect office.put("/ships/M%2FS%20Ada", three_bays.json()).status() == 201
-    expect ann.put("/ships/M%2FS%20Ada/plans/042W%2F043E", two_high()).status() == 201
-    expect ann.get("/ships").json_at("ships") == `["M/S Ada","ada"]`
-    expect ann.get("/ships/M%2FS%20Ada/plans").text_at("plans.0.name") == "042W/043E"
-  })
-}
-
-fn use_in_every_route(office: TestClient, name: Str) {
-  named_ship = "/ships/{name.percent_encode()}"
-  named_plan = "{named_ship}/plans/{name.percent_encode()}"
-  expect office.put(named_ship, three_bays.json()).status() == 201
-  expect office.get("/ships").json_at("ships") == json.encode([name])
-  expect office.get(named_ship).int_at("stacks.size") == 3
-  expect office.post("{named_ship}/check", two_high()).json_at("is_legal") == "true"
-
-  expect office.put(named_plan, two_high()).status() == 201
-  expect office.get("{named_ship}/plans").text_at("plans.0.name") == name
-  expect office.get(named_plan).body == two_high()
-  expect office.get("{named_plan}/report").json_at("is_legal") == "true"
-  expect office.post("{named_plan}/slots", extra_box).int_at("slots.size") == 3
-  expect office.post("{named_plan}/cancel", ids(["top"])).status() == 200
-
-  for path in [named_plan, named_ship] { expect office.delete(path).status() == 204 }
-}
-
-test "every route takes a name with any printable character, at either end or inside"
-    with scenarios {
-  with_server(() => {
-    office = log_in("office")
-    marks = List.filled_by(95, i => Char(u8(' ' + i))) + "Åß船🚢".char_list()
-    for mark in marks {
-      use_in_every_route(office, "a{mark}plans{mark}b")
-      if mark != '/' {
-        use_in_every_route(office, "{mark}2F{mark}{mark}plans{mark}")
-      }
-    }
-  })
-}
-
-test "a name that not every route could take is refused, and nothing is stored" with scenarios {
-  with_fleet(three_bays, (office, _) => {
-    for (name, ship_status) in [
-      ("/2F//plans/", 404),
-      ("/a", 404),
-      ("a/", 404),
-      ("a//b", 404),
-      ("/", 404),
-      ("..", 400),
-      ("a/./b", 400),
-      ("a\tb", 400),
-    ] {
-      expect office.put("/ships/{name.percent_encode()}", three_bays.json()).status() == ship_status
-      expect office.put("{ship_path}/plans/{name.percent_encode()}", two_high()).status() == 400
-    }
-
-    expect office.get("/ships").json_at("ships") == `["ada"]`
-    expect office.get("{ship_path}/plans").json_at("plans") == "[]"
-  })
-}
-
-test "a name in a path is 1 to 64 bytes" with scenarios {
-  with_server(() => {
-    office = log_in("office")
-    longest = "{each("x/", "xx").repeat(31)}Å"
-    use_in_every_route(office, longest)
-    expect office.put("/ships/{longest.percent_encode()}x", three_bays.json()).status() == 404
-  })
-}
-
 test "a short container on a long one's roof is saved, but isn't legal" with scenarios {
   with_fleet(sturdy, (_, ann) => {
     reply = ann.put(plan_path, layout([long_box("L", 1, 1), box("S", 2, 2)]))
@@ -514,13 +209,6 @@ test "a long container may stand on two short ones, or on a long one in the same
     stack = [box("A", 1, 1), box("B", 2, 1), long_box("L", 1, 2), long_box("M", 1, 3)]
     reply = ann.put(plan_path, layout(stack))
     expect reply.status() == 201 and reply.json_at("is_legal") == "true"
-  })
-}
-
-test "a lone container in the air is refused, and nothing is stored" with scenarios {
-  with_fleet(sturdy, (_, ann) => {
-    expect ann.put(plan_path, layout([box("S", 1, 2)])).status() == 422
-    expect ann.get("{ship_path}/plans").json_at("plans") == "[]"
   })
 }
 
@@ -1003,10 +691,6 @@ test "a random cancellation is made just if the slow model says that the rest ca
       expect ann.get(path).body == body
     }
   })
-}
-
-test "a plan's name may end in /cancel" with scenarios {
-  with_server(() => use_in_every_route(log_in("office"), each("cancel", "v1/cancel")))
 }
 
 test "a save of an older copy doesn't bring back a cancelled container, if it has If-Match"

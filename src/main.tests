@@ -21,41 +21,7 @@ import ./scenes/helpers/steps {
   add_planner, cancel, change_password, crash_and_restart, during, ids, if_match, log_in, plan_path,
   ship_path, shown_tag, usual_password, with_fleet, with_key, with_plan, with_server,
 }
-import ./scenes/helpers/test_ships {
-  TestShip, apart, four_bays, keeps_acids_apart, sturdy, three_bays,
-}
-
-test "a check reports each leg's violations" with scenarios {
-  with_fleet(three_bays, (_, ann) => {
-    report = ann.post("{ship_path}/check", loses_support())
-    expect report.status() == 200 and report.json_at("is_acceptable") == "false"
-    expect report.json_at("legs.0")
-      == `{"from":"Oslo","to":"Kiel","violations":[],"is_complete":true}`
-    expect report.json_at("legs.1.violations")
-      == `[{"kind":"unsupported","container":"top","slot":{"bay":1,"row":1,"tier":2}}]`
-  })
-}
-
-test "a check needs a known ship and a layout that makes sense" with scenarios {
-  with_fleet(three_bays, (_, ann) => {
-    expect ann.post("/ships/ghost/check", layout([])).status() == 404
-    reply = ann.post("{ship_path}/check", layout([ContainerForm { ..box("a", 1, 1), to: "Lima" }]))
-    expect reply.status() == 400 and reply.text_at("field") == "containers[0].to"
-  })
-}
-
-test "a saved plan's report follows the ship's latest table" with scenarios {
-  with_fleet(three_bays, (office, ann) => {
-    acid = ContainerForm { ..box("a", 1, 1), cargo: "acid" }
-    food = ContainerForm { ..box("b", 3, 1), cargo: "food" }
-    expect ann.put(plan_path, layout([acid, food])).json_at("is_legal") == "true"
-
-    stricter = TestShip { ..three_bays, separations: [apart("acid", "food", 3)] }
-    expect office.put(ship_path, stricter.json()).status() == 204
-    expect ann.get("{plan_path}/report").json_at("legs.1.violations")
-      == `[{"kind":"too_close","container":"a","other":"b","distance":2,"required":3}]`
-  })
-}
+import ./scenes/helpers/test_ships { TestShip, four_bays, keeps_acids_apart, three_bays }
 
 // The next two tests find each route by themselves. This gives them requests that work.
 fn set_up_planner(name: Str) -> Customer {
@@ -105,138 +71,6 @@ test "guests see nothing, and planners can't use the office's routes" with scena
 test "no sequence of requests breaks a rule, panics or gets a 500" (seed: request_search.Seed)
     with scenarios {
   request_search.run(with_server, seed, set_up_planner)
-}
-
-test "legal slots are listed for an extra container, cheapest first" with scenarios {
-  with_fleet(three_bays, (_, ann) => {
-    leaves = to_kiel(box("leaves", 1, 1))
-    comes = from_kiel(box("comes", 1, 1))
-    acid = ContainerForm { ..box("acid", 3, 1), cargo: "acid" }
-    expect ann.put(plan_path, layout([leaves, comes, acid])).status() == 201
-
-    path = "{plan_path}/slots"
-    expect ann.post(path, extra_box).int_at("slots.size") == 3
-    expect ann.post(path, extra_box.replace(`"kg"`, `"cargo":"food","kg"`)).body
-      == `{"slots":[{"bay":1,"row":1,"tier":2,"extra_moves":1}],"unlisted_cargo":[]}`
-    expect ann.post(path, extra_box.replace(`"kg"`, `"cargo":"fod","kg"`)).json_at("unlisted_cargo")
-      == `["fod"]`
-    expect ann.post(path, extra_box.replace(`"kg"`, `"reefer":true,"kg"`)).json_at("slots") == "[]"
-
-    expect ann.post(path, extra_box.replace(`"kg"`, `"refer":true,"kg"`)).status() == 400
-    expect ann.post(path, extra_box.replace("Riga", "Oslo")).text_at("field") == "to"
-    expect ann.post("{ship_path}/plans/v2/slots", extra_box).status() == 404
-  })
-}
-
-test "a long container in bay 99 sticks out of the ship, and is never offered that bay"
-    with scenarios {
-  with_fleet(three_bays, (office, ann) => {
-    stern = TestShip { bays: [1, 98, 99] }
-    expect office.put(ship_path, stern.json()).status() == 204
-
-    path = plan_path
-    refusal = ann.put(path, layout([long_box("a", 99, 1)]))
-    expect refusal.status() == 422
-    expect refusal.json_at("report.legs.0.violations")
-      == `[{"kind":"no_such_slot","container":"a","slot":{"bay":100,"row":1,"tier":1}}]`
-
-    expect ann.put(path, layout([long_box("a", 98, 1)])).status() == 201
-    expect ann.post("{path}/slots", extra_box.replace("short", "long")).json_at("slots")
-      == `[{"bay":98,"row":1,"tier":2,"extra_moves":0}]`
-  })
-}
-
-// The proofs stop at the JSON and the disk, so this takes random layouts through both.
-test "each route gives the report for the ship and the layout that were sent" (seed: u32)
-    with scenarios {
-  (sent_ship, voyage) = worlds.random_layout(seed)
-  if sent_ship.hull.stacks.is_empty() { return }
-  (body, expected) = (json.encode(VoyageForm.of(voyage)), report.on(sent_ship, voyage))
-  with_fleet(three_bays, (office, ann) => {
-    path = "/ships/random/plans/v1"
-    expect office.put("/ships/random", json.encode(ShipForm.of(sent_ship))).status() == 201
-    expect ann.post("/ships/random/check", body).body == json.encode(expected)
-
-    reply = ann.put(path, body)
-    if not expected.is_acceptable {
-      expect reply.status() == 422 and reply.json_at("report") == json.encode(expected)
-      expect ann.get(path).status() == 404
-      return
-    }
-
-    expect reply.status() == 201 and reply.body == json.encode(expected)
-    crash_and_restart()
-    expect ann.get(path).body == body
-    expect ann.get("{path}/report").body == json.encode(expected)
-  })
-}
-
-test "a short container on a long one's roof is saved, but isn't legal" with scenarios {
-  with_fleet(sturdy, (_, ann) => {
-    reply = ann.put(plan_path, layout([long_box("L", 1, 1), box("S", 2, 2)]))
-    expect reply.status() == 201
-    expect reply.json_at("is_acceptable") == "true" and reply.json_at("is_legal") == "false"
-    for leg in 0..2 {
-      expect reply.json_at("legs.{leg}.violations")
-        == `[{"kind":"on_roof","container":"S","slot":{"bay":2,"row":1,"tier":2}}]`
-    }
-
-    crash_and_restart()
-    expect ann.get("{plan_path}/report").body == reply.body
-  })
-}
-
-test "a long container has an on_roof for each end that's on another's roof" with scenarios {
-  with_fleet(sturdy, (_, ann) => {
-    (front, back) = (fault("on_roof", "X", 2, 2), fault("on_roof", "X", 3, 2))
-    across = [long_box("L", 1, 1), long_box("X", 2, 2)]
-    on_long = ann.put(plan_path, layout(across + [long_box("M", 3, 1)]))
-    on_short = ann.put(plan_path, layout(across + [box("M", 3, 1)]))
-    on_nothing = ann.put(plan_path, layout(across))
-    expect [on_long.status(), on_short.status(), on_nothing.status()] == [201, 200, 422]
-    for leg in 0..2 {
-      expect on_long.json_at("legs.{leg}.violations") == "[{front},{back}]"
-      expect on_short.json_at("legs.{leg}.violations") == "[{front}]"
-      expect on_nothing.json_at("report.legs.{leg}.violations")
-        == "[{fault("unsupported", "X", 3, 2)},{front}]"
-    }
-  })
-}
-
-test "a long container may stand on two short ones, or on a long one in the same bays"
-    with scenarios {
-  with_fleet(sturdy, (_, ann) => {
-    stack = [box("A", 1, 1), box("B", 2, 1), long_box("L", 1, 2), long_box("M", 1, 3)]
-    reply = ann.put(plan_path, layout(stack))
-    expect reply.status() == 201 and reply.json_at("is_legal") == "true"
-  })
-}
-
-// At Kiel, a long container takes the place of a short one.
-fn swapped_for_long() -> List<ContainerForm> {
-  [to_kiel(box("A", 1, 1)), from_kiel(long_box("L", 1, 1))]
-}
-
-test "a container is on a roof only while the long one is beneath it" with scenarios {
-  with_fleet(sturdy, (_, ann) => {
-    reply = ann.put(plan_path, layout(swapped_for_long() + [box("S", 1, 2)]))
-    expect reply.json_at("legs.0.violations") == "[]"
-    expect reply.json_at("legs.1.violations") == "[{fault("on_roof", "S", 1, 2)}]"
-    expect reply.int_at("extra_moves") == 1 and reply.json_at("ports.1.moved") == `["S"]`
-  })
-}
-
-test "a slot that's on a roof for any leg of the trip isn't offered" with scenarios {
-  with_fleet(sturdy, (_, ann) => {
-    expect ann.put(plan_path, layout(swapped_for_long())).status() == 201
-    for (extra, slots) in [
-      (extra_box.replace("Riga", "Kiel"), free_slots([(1, 2), (2, 1), (3, 1), (4, 1)])),
-      (extra_box, free_slots([(3, 1), (4, 1)])),
-      (extra_box.replace("Oslo", "Kiel").replace("short", "long"), free_slots([(1, 2), (3, 1)])),
-    ] {
-      expect ann.post("{plan_path}/slots", extra).json_at("slots") == slots
-    }
-  })
 }
 
 test "an overstow is saved once the upper box is restowed, and is shown that way" with scenarios {

@@ -1,14 +1,16 @@
 // Planners' accounts, passwords and sessions.
 import tasks
 import server/scenarios { anonymous, as_user }
-import ./helpers/layouts { layout, two_high }
+import ./helpers/layouts { box, layout, two_high }
 import ./helpers/steps {
-  add_planner, change_password, crash_and_restart, log_in, plan_path, ship_path, try_add_planner,
-  try_log_in, usual_password, with_fleet, with_server,
+  add_planner, change_password, crash_and_restart, expect_not_author, log_in, plan_path, ship_path,
+  try_add_planner, try_log_in, usual_password, with_fleet, with_plan, with_server,
 }
-import ./helpers/test_ships { three_bays }
+import ./helpers/test_ships { four_tiers, three_bays }
 
 with scenarios
+
+fn id_of(name: Str) -> Text { try_log_in(name, usual_password(name)).text_at("id") }
 
 test "a planner reads ships, but changes neither ships nor accounts" {
   with_server(() => {
@@ -37,6 +39,31 @@ test "a planner who is removed loses access at once" {
   })
 }
 
+test "a name is taken until its planner is removed, and its next owner doesn't get their plans" {
+  with_plan(four_tiers, [box("A", 1, 1)], (office, _) => {
+    for name in ["ann", "Ann"] {
+      refusal = try_add_planner(office, name)
+      expect refusal.status() == 409 and refusal.text_at("error") == "taken"
+    }
+
+    first_id = id_of("ann")
+    expect office.delete("/planners/{first_id}").status() == 204
+    new_ann = add_planner(office, "ann")
+    expect id_of("ann") != first_id
+    expect_not_author(new_ann, plan_path, "A")
+  })
+}
+
+test "logging out ends that session for good, and no other" {
+  with_fleet(four_tiers, (_, first) => {
+    second = log_in("ann")
+    expect first.post("/logout", "").status() == 204
+
+    if each(false, true) { crash_and_restart() }
+    expect first.get("/ships").status() == 401 and second.get("/ships").status() == 200
+  })
+}
+
 test "changing a password takes the old one, and ends the old sessions" {
   with_server(() => {
     ann = add_planner(log_in("office"), "ann")
@@ -49,9 +76,7 @@ test "changing a password takes the old one, and ends the old sessions" {
 }
 
 // The route that sets the password of the member who has this name.
-fn password_path(name: Str) -> Text {
-  "/planners/{try_log_in(name, usual_password(name)).text_at("id")}/password"
-}
+fn password_path(name: Str) -> Text { "/planners/{id_of(name)}/password" }
 
 const given_password = `{"password":"given by the office"}`
 

@@ -1,11 +1,11 @@
 // Replacing the fleet office's account when the server starts.
 import server/scenarios { TestClient, as_user, fill_in_path, served_routes }
-import ./helpers/layouts { layout, three_boxes, two_high }
+import ./helpers/layouts { box, layout, three_boxes, two_high }
 import ./helpers/steps {
-  change_password, log_in, plan_path, ship_path, start_as, try_log_in, usual_password, with_fleet,
-  with_plan,
+  add_planner, change_password, expect_not_author, log_in, plan_path, ship_path, start_as,
+  try_log_in, usual_password, with_fleet, with_plan,
 }
-import ./helpers/test_ships { four_bays, three_bays }
+import ./helpers/test_ships { four_bays, four_tiers, three_bays }
 
 with scenarios
 
@@ -65,6 +65,20 @@ test "a start that makes no account shuts nobody out, and promotes nobody" {
 
       expect ann.put(ship_path, three_bays.json()).status() == 403
     }
+  })
+}
+
+test "a planner with a replaced office's name gets neither its role nor its plans" {
+  with_fleet(four_tiers, (office, _) => {
+    expect office.put(plan_path, layout([box("A", 1, 1)])).status() == 201
+    start_as("second")
+    second = log_in("second")
+    planner = add_planner(second, "office")
+
+    start_as("office")
+    expect second.put(ship_path, four_tiers.json()).status() == 204
+    expect planner.put(ship_path, four_tiers.json()).status() == 403
+    expect_not_author(planner, plan_path, "A")
   })
 }
 

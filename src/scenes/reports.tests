@@ -6,8 +6,8 @@ import /src/ship_form { ShipForm }
 import /src/voyage_form { ContainerForm, VoyageForm }
 import /src/worlds
 import ./helpers/layouts { box, layout, loses_support }
-import ./helpers/steps { crash_and_restart, plan_path, ship_path, with_fleet }
-import ./helpers/test_ships { TestShip, apart, three_bays }
+import ./helpers/steps { cancel, crash_and_restart, plan_path, ship_path, with_fleet }
+import ./helpers/test_ships { TestShip, apart, four_tiers, three_bays }
 
 with scenarios
 
@@ -40,6 +40,19 @@ test "a saved plan's report follows the ship's latest table" {
     expect office.put(ship_path, stricter.json()).status() == 204
     expect ann.get("{plan_path}/report").json_at("legs.1.violations")
       == `[{"kind":"too_close","container":"a","other":"b","distance":2,"required":3}]`
+  })
+}
+
+test "a misspelled cargo type is legal, but is pointed out for as long as it's in the plan" {
+  with_fleet(four_tiers, (_, ann) => {
+    acids = ContainerForm { ..box("A", 1, 1), cargo: "acids" }
+    food = ContainerForm { ..box("F", 2, 1), cargo: "food" }
+    saved = ann.put(plan_path, layout([acids, food]))
+    expect saved.status() == 201 and saved.json_at("is_legal") == "true"
+    expect saved.json_at("unlisted_cargo") == `["acids"]`
+
+    cancelled = cancel(ann, plan_path, ["A"])
+    expect cancelled.status() == 200 and cancelled.json_at("unlisted_cargo") == "[]"
   })
 }
 

@@ -4,13 +4,13 @@ import tasks
 import server/scenarios { Reply, TestClient }
 import /src/voyage_form { ContainerForm }
 import ./helpers/layouts {
-  box, from_kiel, just_legal, layout, restowed, three_boxes, to_kiel, two_high,
+  box, from_kiel, just_legal, layout, long_box, restowed, three_boxes, to_kiel, two_high,
 }
 import ./helpers/steps {
-  add_planner, cancel, crash_and_restart, during, ids, if_match, plan_path, ship_path, shown_tag,
-  with_fleet, with_key, with_plan,
+  add_planner, cancel, crash_and_restart, during, expect_not_author, ids, if_match, plan_path,
+  ship_path, shown_tag, with_fleet, with_key, with_plan,
 }
-import ./helpers/test_ships { TestShip, four_bays, three_bays }
+import ./helpers/test_ships { TestShip, four_bays, four_tiers, three_bays }
 
 with scenarios
 
@@ -51,6 +51,15 @@ test "a tag goes by its plan's layout, and by nothing else" {
   })
 }
 
+// Planners keep tags while the server is upgraded.
+test "a layout has the same tag in every build" {
+  acid = restowed(ContainerForm { ..box("A", 1, 1), cargo: "acid" }, [("Kiel", 2, 1)])
+  with_plan(four_bays, [acid, long_box("L", 3, 1)], (_, ann) => {
+    expect shown_tag(ann, plan_path)
+      == `"5e862592f0eb9c5ec4647900b11626eb8ac0252b984d7958c6e88844c5ded4af"`
+  })
+}
+
 test "If-Match may be * or a list, and a weak or malformed tag matches nothing" {
   with_plan(four_bays, three_boxes(), (_, ann) => {
     (tag, same) = (shown_tag(ann, plan_path), layout(three_boxes()))
@@ -71,6 +80,21 @@ test "If-Match may be * or a list, and a weak or malformed tag matches nothing" 
   })
 }
 
+test "a cancellation and a deletion take * or a list too, and a ship ignores If-Match" {
+  boxes = [box("A", 1, 1), box("C", 3, 1)]
+  with_plan(four_tiers, boxes, (office, ann) => {
+    first = shown_tag(ann, plan_path)
+    cancelled = cancel(if_match(ann, "*"), plan_path, ["C"])
+    second = cancelled.header("etag")
+    expect cancelled.status() == 200 and second != first
+    expect if_match(ann, "{first}, {second}").delete(plan_path).status() == 204
+
+    saved = ann.put(plan_path, layout(boxes))
+    expect saved.status() == 201 and saved.header("etag") == first
+    expect if_match(office, `"stale"`).put(ship_path, four_tiers.json()).status() == 204
+  })
+}
+
 test "a cancellation or a deletion gets 412 only if nothing else refuses it" {
   with_plan(four_bays, three_boxes(), (office, ann) => {
     first = shown_tag(ann, plan_path)
@@ -83,13 +107,7 @@ test "a cancellation or a deletion gets 412 only if nothing else refuses it" {
 
     bob = add_planner(office, "bob")
     for other in [if_match(bob, first), if_match(bob, second)] {
-      for refusal in [
-        other.delete(plan_path),
-        other.put(plan_path, layout([])),
-        cancel(other, plan_path, ["B"]),
-      ] {
-        expect refusal.status() == 403 and refusal.text_at("error") == "not_author"
-      }
+      expect_not_author(other, plan_path, "B")
     }
 
     expect fresh.delete(plan_path).status() == 204

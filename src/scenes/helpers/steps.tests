@@ -82,6 +82,13 @@ pub fn cancel(client: TestClient, path: Str, names: [Text]) -> Reply {
   client.post("{path}/cancel", ids(names))
 }
 
+// Expects that the client can't delete this plan, replace it, or cancel this container in it.
+pub fn expect_not_author(client: TestClient, path: Str, id: Text) {
+  for refusal in [client.delete(path), client.put(path, layout([])), cancel(client, path, [id])] {
+    expect refusal.status() == 403 and refusal.text_at("error") == "not_author"
+  }
+}
+
 pub fn shown_tag(client: TestClient, path: Str) -> Text { client.get(path).header("etag") }
 
 pub fn if_match(client: TestClient, tag: Str) -> TestClient { client.with_header("if-match", tag) }

@@ -31,6 +31,7 @@ pub fn TestShip.json(self) -> Text {
 pub const three_bays = TestShip { bays: [1, 2, 3] }
 pub const four_bays = TestShip { bays: [1, 2, 3, 4] }
 pub const one_tier = TestShip { ..three_bays, top_tier: 1 }
+pub const four_tiers = TestShip { ..four_bays, top_tier: 4, outlet_tiers: [2] }
 
 // This is for scenes about positions alone.
 pub const sturdy = TestShip { ..four_bays, max_kg: 90_000, outlet_tiers: [], separations: [] }

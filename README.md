@@ -158,6 +158,6 @@ These are only tested:
 - By simulation: crashes, disk faults and requests that race, including `ship_changed` when a ship's slots, limits, outlets or table change during a save, cancellations that race with each other or with a change to their plan or ship, or are sent again under an idempotency key, and a login or a change of password while the office sets that planner's. It also tries writes that race with one tag, and failures while the office's account is replaced.
 - By random sequences: that a 412 comes after the other refusals, that only the latest office account can use any route, whatever starts came before, and that a burst of cancellations gets the answers that it would in some order.
 - On the built server, by test/largest.py: the largest ship, with 50,000 containers and 40 ports. Saving that plan takes about 2 seconds. It also asks for the longest list of moves, which is a reply of 135 MB.
-- On the built server, by test/most_restows.py: that size with 10,000 restows, on each route, and one restow too many. Settling it takes about 2 seconds. test/old_plan.py opens data that was saved before there were restows, and test/old_fleet.py data from before there were tags, with two office accounts.
+- On the built server, by test/most_restows.py: that size with 10,000 restows, on each route, and one restow too many. Settling it takes about 2 seconds. test/data_before_restows.py opens data that was saved before there were restows, and test/data_before_tags.py data from before there were tags, with two office accounts.
 - On the built server, by test/cancellations.py: cancelling in a plan of that size, which takes about a second. test/bursts.py sends 400 cancellations at once to a plan of 2,800 containers, and 150 to one of 12,000, which take about 2 and 4 seconds. Measured by hand, 2,900 at once in a plan of 8,910 took 39 seconds, and 60 in the largest took 47, and all were made.
 - By slow/unchecked_plan.py, which the gate doesn't run: that `stet prove` refuses three ways to save an unchecked plan, and passes a new route that checks its plan.

@@ -4,7 +4,8 @@ import json
 import time
 from concurrent.futures import ThreadPoolExecutor
 
-from client import PASSWORD, call, log_in, send, start
+from client import PASSWORD, call, log_in, send
+from server import Server
 
 PORTS = [f"port {n}" for n in range(7)]
 
@@ -50,8 +51,7 @@ def time_at_once(plan, containers, count):
     return time.monotonic() - began
 
 
-server = start()
-try:
+with Server() as server:
     log_in()
     for bays, rows, tiers, count in [(40, 10, 7, 400), (60, 20, 10, 150)]:
         plan, containers = fill(f"/ships/{bays}", bays, rows, tiers)
@@ -63,9 +63,7 @@ try:
         print(f"{count} took {at_once:.1f} s at once, and {before:.1f} and {after:.1f} s one by one")
         assert at_once <= 2 * max(before, after)
 
-        server.kill()
-        server.wait()
-        server = start()
+        server.crash_and_restart()
         assert call("GET", plan) == voyage(containers[:-count])
 
     # This burst also has a repeated id, a container that others stand on, and another planner.
@@ -81,5 +79,3 @@ try:
     assert sorted(answers[202:204]) == [(200, None), (400, "ids[0]")]
     assert answers[:200] + answers[204:] == [(200, None)] * 399
     assert call("GET", plan) == voyage(containers[:-400])
-finally:
-    server.kill()

@@ -2,8 +2,9 @@
 """Cancels containers in the largest plans, on the built server."""
 from concurrent.futures import ThreadPoolExecutor
 
-from client import call, log_in, start
+from client import call, log_in
 from giant import BAYS, CONTAINERS, PLAN, PORTS, ROWS, TIERS, box, ship, voyage
+from server import Server
 
 RESTOWS = 10_000
 
@@ -30,8 +31,7 @@ for brick in bricks[-RESTOWS:]:
 escaped = [{**brick, "id": "".join(chr(16 + int(digit)) for digit in brick["id"])}
            for brick in bricks]
 
-server = start()
-try:
+with Server() as server:
     log_in()
     call("PUT", "/ships/giant", ship, 201)
     moves = call("PUT", PLAN, voyage(bricks), 201)["extra_moves"]
@@ -44,14 +44,10 @@ try:
 
     # Three of the top containers are cancelled at once.
     reports = list(ThreadPoolExecutor(3).map(lambda brick: cancel([brick]), bricks[-3:]))
-    server.kill()
-    server.wait()
-    server = start()
+    server.crash_and_restart()
     assert call("GET", PLAN) == voyage(bricks[:-3])
     assert call("GET", PLAN + "/report") == min(reports, key=lambda it: it["extra_moves"])
 
     call("PUT", PLAN, voyage(bricks))
     assert cancel(bricks)["is_legal"]
     assert call("GET", PLAN) == voyage([])
-finally:
-    server.kill()

@@ -1,22 +1,12 @@
-"""Starts the built server and calls it, for the scripts beside this file."""
+"""Calls the built server, for the scripts beside this file."""
 import json
 import os
-import subprocess
 import time
 import urllib.error
 import urllib.request
 
 PASSWORD = "a long password"
 token = None
-
-
-def start(office="office"):
-    settings = dict(os.environ)
-    if office:
-        settings.update(OFFICE_NAME=office, OFFICE_PASSWORD=PASSWORD)
-    server = subprocess.Popen([os.environ["PROGRAM"]], env=settings, stdout=subprocess.PIPE)
-    assert server.stdout.readline(), "the server didn't start"
-    return server
 
 
 def send(method, path, body=None, if_match=None, as_token=None):

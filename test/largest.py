@@ -1,7 +1,8 @@
 #!/usr/bin/env python3
 """Sends the built server the largest ship and voyages that it allows, and kills it in between."""
-from client import call, log_in, start
+from client import call, log_in
 from giant import BAYS, CARGOES, CONTAINERS, PLAN, PORTS, ROWS, TIERS, box, ship, voyage
+from server import Server
 
 # Long containers, tier by tier, for the whole voyage. One in eight has a cargo that's kept apart.
 slots = [(bay, row, tier) for tier in range(1, TIERS + 1)
@@ -15,16 +16,13 @@ for container in full:
 full[0]["to"] = PORTS[20]
 full.append(box(CONTAINERS, 1, 1, 1, load=20))
 
-server = start()
-try:
+with Server() as server:
     log_in()
     call("PUT", "/ships/giant", ship, 201)
     report = call("PUT", PLAN, voyage(full), 201)
     assert report["is_legal"] and report["extra_moves"] == report["ports"][20]["extra_moves"] == 25
 
-    server.kill()
-    server.wait()
-    server = start()
+    server.crash_and_restart()
     assert call("GET", "/ships/giant") == ship
     assert call("GET", PLAN) == voyage(full)
     assert call("GET", PLAN + "/report") == report
@@ -75,7 +73,4 @@ try:
 
     call("DELETE", PLAN, status=204)
     call("DELETE", "/ships/giant", status=204)
-    server.terminate()
-    assert server.wait(10) == 0, "the server didn't stop cleanly"
-finally:
-    server.kill()
+    server.stop_cleanly()

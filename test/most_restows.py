@@ -1,7 +1,8 @@
 #!/usr/bin/env python3
 """Sends the built server the largest voyages, with as many restows as it allows."""
-from client import call, log_in, start, tag_of
+from client import call, log_in, tag_of
 from giant import BAYS, CARGOES, CONTAINERS, PLAN, PORTS, ROWS, box, ship, voyage
+from server import Server
 
 RESTOWS = 10_000
 CHECK, SETTLE = "/ships/giant/check", "/ships/giant/settle"
@@ -28,8 +29,7 @@ for number, stack in enumerate(stacks[:CONTAINERS // 20]):
         settled.append(restowed(container, port, tier - 1) if goes_down else container)
 longest_body = voyage([{"restows": [], **container} for container in settled])
 
-server = start()
-try:
+with Server() as server:
     log_in()
     call("PUT", "/ships/giant", ship, 201)
     reply = call("POST", SETTLE, voyage(overstowed))
@@ -40,9 +40,7 @@ try:
     assert call("POST", CHECK, longest_body) == report
     assert call("PUT", PLAN, longest_body, 201) == report
 
-    server.kill()
-    server.wait()
-    server = start()
+    server.crash_and_restart()
     assert call("GET", PLAN) == voyage(settled)
     assert call("GET", PLAN + "/report") == report
     assert call("GET", "/ships/giant/plans")["plans"][0]["containers"] == CONTAINERS
@@ -66,5 +64,3 @@ try:
     lids[:RESTOWS] = [restowed(lid, 20, 40) for lid in lids[:RESTOWS]]
     assert call("POST", SETTLE, voyage(swaps + lids))["report"]["extra_moves"] == 38 * len(lids)
     assert call("PUT", PLAN, voyage(swaps + lids), 422)["report"]["extra_moves"] == 38 * len(lids)
-finally:
-    server.kill()

@@ -110,7 +110,7 @@ test "only the office sets a password, only a planner's, and only a good one" {
     refusal = office.post(path, `{"password":"x"}`)
     expect refusal.status() == 400 and refusal.text_at("error") == "bad_password"
 
-    // test/old_fleet.py tries a second office account, which only older data can have.
+    // test/data_before_tags.py tries a second office account, which only older data can have.
     removed = password_path("bo")
     expect office.delete(removed.trim_suffix("/password")).status() == 204
     for other in [password_path("office"), removed, "/planners/x/password"] {

@@ -1,10 +1,7 @@
 #!/usr/bin/env python3
 """Starts the built server on a data folder that was saved before there were restows."""
-import os
-import pathlib
-import shutil
-
-from client import call, log_in, start
+from client import call, log_in
+from server import Server
 
 PLAN = "/ships/ada/plans/v1"
 
@@ -14,10 +11,7 @@ def box(name, tier, load, discharge):
             "reefer": False, "from": load, "to": discharge}
 
 
-os.environ["DATA"] = "data"
-shutil.unpack_archive(pathlib.Path(__file__).with_name("before_restows.tar.xz"), "data")
-server = start()
-try:
+with Server(old_data="before_restows.tar.xz"):
     log_in()
     assert call("GET", PLAN) == {
         "ports": ["Oslo", "Kiel", "Riga"],
@@ -27,5 +21,3 @@ try:
     report = call("GET", PLAN + "/report")
     assert report["is_legal"]
     assert report["ports"][1] == {"port": "Kiel", "extra_moves": 1, "moved": ["B"], "restowed": []}
-finally:
-    server.kill()

@@ -2,15 +2,15 @@
 """Cancels containers in the largest plans, on the built server."""
 from concurrent.futures import ThreadPoolExecutor
 
-from client import call, log_in
+from client import log_in
 from giant import BAYS, CONTAINERS, PLAN, PORTS, ROWS, TIERS, box, ship, voyage
 from server import Server
 
 RESTOWS = 10_000
 
 
-def cancel(containers, status=200):
-    return call("POST", PLAN + "/cancel", {"ids": [it["id"] for it in containers]}, status)
+def cancel(sender, containers, status=200):
+    return sender.call("POST", PLAN + "/cancel", {"ids": [it["id"] for it in containers]}, status)
 
 
 # Long containers are laid like bricks. A few at the bottom are swapped at every port, which lifts
@@ -32,22 +32,22 @@ escaped = [{**brick, "id": "".join(chr(16 + int(digit)) for digit in brick["id"]
            for brick in bricks]
 
 with Server() as server:
-    log_in()
-    call("PUT", "/ships/giant", ship, 201)
-    moves = call("PUT", PLAN, voyage(bricks), 201)["extra_moves"]
+    office = log_in("office")
+    office.call("PUT", "/ships/giant", ship, 201)
+    moves = office.call("PUT", PLAN, voyage(bricks), 201)["extra_moves"]
     assert len(bricks) == CONTAINERS and moves > 1_000_000
 
-    refusal = cancel(bricks[:1], 422)
+    refusal = cancel(office, bricks[:1], 422)
     assert refusal["report"]["legs"][0]["violations"][0]["kind"] == "unsupported"
-    assert cancel(bricks + bricks[:1], 400)["field"] == "ids"
-    assert cancel(escaped, 400)["field"] == "ids[0]"
+    assert cancel(office, bricks + bricks[:1], 400)["field"] == "ids"
+    assert cancel(office, escaped, 400)["field"] == "ids[0]"
 
     # Three of the top containers are cancelled at once.
-    reports = list(ThreadPoolExecutor(3).map(lambda brick: cancel([brick]), bricks[-3:]))
+    reports = list(ThreadPoolExecutor(3).map(lambda brick: cancel(office, [brick]), bricks[-3:]))
     server.crash_and_restart()
-    assert call("GET", PLAN) == voyage(bricks[:-3])
-    assert call("GET", PLAN + "/report") == min(reports, key=lambda it: it["extra_moves"])
+    assert office.call("GET", PLAN) == voyage(bricks[:-3])
+    assert office.call("GET", PLAN + "/report") == min(reports, key=lambda it: it["extra_moves"])
 
-    call("PUT", PLAN, voyage(bricks))
-    assert cancel(bricks)["is_legal"]
-    assert call("GET", PLAN) == voyage([])
+    office.call("PUT", PLAN, voyage(bricks))
+    assert cancel(office, bricks)["is_legal"]
+    assert office.call("GET", PLAN) == voyage([])

@@ -1,6 +1,6 @@
 #!/usr/bin/env python3
 """Starts the built server on a data folder that was saved before there were restows."""
-from client import call, log_in
+from client import log_in
 from server import Server
 
 PLAN = "/ships/ada/plans/v1"
@@ -12,12 +12,12 @@ def box(name, tier, load, discharge):
 
 
 with Server(old_data="before_restows.tar.xz"):
-    log_in()
-    assert call("GET", PLAN) == {
+    office = log_in("office")
+    assert office.call("GET", PLAN) == {
         "ports": ["Oslo", "Kiel", "Riga"],
         "containers": [box("A", 1, "Oslo", "Kiel"), box("B", 2, "Oslo", "Riga"),
                        box("C", 1, "Kiel", "Riga")],
     }
-    report = call("GET", PLAN + "/report")
+    report = office.call("GET", PLAN + "/report")
     assert report["is_legal"]
     assert report["ports"][1] == {"port": "Kiel", "extra_moves": 1, "moved": ["B"], "restowed": []}

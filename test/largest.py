@@ -1,6 +1,6 @@
 #!/usr/bin/env python3
 """Sends the built server the largest ship and voyages that it allows, and kills it in between."""
-from client import call, log_in
+from client import log_in
 from giant import BAYS, CARGOES, CONTAINERS, PLAN, PORTS, ROWS, TIERS, box, ship, voyage
 from server import Server
 
@@ -17,42 +17,45 @@ full[0]["to"] = PORTS[20]
 full.append(box(CONTAINERS, 1, 1, 1, load=20))
 
 with Server() as server:
-    log_in()
-    call("PUT", "/ships/giant", ship, 201)
-    report = call("PUT", PLAN, voyage(full), 201)
+    office = log_in("office")
+    office.call("PUT", "/ships/giant", ship, 201)
+    report = office.call("PUT", PLAN, voyage(full), 201)
     assert report["is_legal"] and report["extra_moves"] == report["ports"][20]["extra_moves"] == 25
 
     server.crash_and_restart()
-    assert call("GET", "/ships/giant") == ship
-    assert call("GET", PLAN) == voyage(full)
-    assert call("GET", PLAN + "/report") == report
-    assert call("GET", "/ships/giant/plans")["plans"][0]["containers"] == CONTAINERS
-    call("PUT", "/ships/giant", ship, 204)
-    assert call("PUT", PLAN, voyage(full)) == report
+    assert office.call("GET", "/ships/giant") == ship
+    assert office.call("GET", PLAN) == voyage(full)
+    assert office.call("GET", PLAN + "/report") == report
+    assert office.call("GET", "/ships/giant/plans")["plans"][0]["containers"] == CONTAINERS
+    office.call("PUT", "/ships/giant", ship, 204)
+    assert office.call("PUT", PLAN, voyage(full)) == report
 
     # Every stack but those in the last bay has a long container on top.
     extra = {"length": "short", "kg": 1, "from": PORTS[0], "to": PORTS[39]}
-    assert [it["bay"] for it in call("POST", PLAN + "/slots", extra)["slots"]] == [BAYS] * ROWS
+    offered = office.call("POST", PLAN + "/slots", extra)["slots"]
+    assert [it["bay"] for it in offered] == [BAYS] * ROWS
     extra["length"] = "long"
     tops = BAYS // 2 * ROWS
-    assert len(call("POST", PLAN + "/slots", extra)["slots"]) == tops
-    assert 0 < len(call("POST", PLAN + "/slots", {**extra, "cargo": CARGOES[0]})["slots"]) < tops
+    assert len(office.call("POST", PLAN + "/slots", extra)["slots"]) == tops
+    offered = office.call("POST", PLAN + "/slots", {**extra, "cargo": CARGOES[0]})["slots"]
+    assert 0 < len(offered) < tops
 
     # Laid like bricks, each tier one bay shorter at both ends, every upper box is on two roofs.
     bricks = [(bay, row, tier) for tier in range(1, TIERS + 1)
               for bay in range(tier, BAYS - tier, 2) for row in range(1, ROWS + 1)]
-    for leg in call("PUT", PLAN, voyage([box(n, *slot) for n, slot in enumerate(bricks)]))["legs"]:
+    for leg in office.call("PUT", PLAN, voyage([box(n, *slot) for n, slot in enumerate(bricks)]))["legs"]:
         assert [it["kind"] for it in leg["violations"]] == ["on_roof"] * 1_000
         assert not leg["is_complete"]
 
     # The longest report: at each port, one box is swapped from under all the others.
     swaps = [box(n, 1, 1, 1, n, n + 1) for n in range(39)]
     lids = [box(n, 1, 1, 2) for n in range(39, CONTAINERS)]
-    assert call("PUT", PLAN, voyage(swaps + lids), 422)["report"]["extra_moves"] == 38 * len(lids)
+    reply = office.call("PUT", PLAN, voyage(swaps + lids), 422)
+    assert reply["report"]["extra_moves"] == 38 * len(lids)
 
     # Every box in one slot, in the air, breaks as many rules as a layout can.
     pile = voyage([box(n, 1, 1, 2, cargo=CARGOES[0]) for n in range(CONTAINERS)])
-    for leg in call("PUT", PLAN, pile, 422)["report"]["legs"]:
+    for leg in office.call("PUT", PLAN, pile, 422)["report"]["legs"]:
         assert len(leg["violations"]) == 1_000 and not leg["is_complete"]
 
     # The slowest search for close pairs: all in a few bays, and none too close.
@@ -60,7 +63,7 @@ with Server() as server:
              for row in range(1, ROWS, 2) for tier in range(1, TIERS, 2)][:CONTAINERS]
     crowd = [box(n, *slot, leg, leg + 1, cargo=CARGOES[0], length="short")
              for n, (leg, *slot) in enumerate(spots)]
-    last_leg = call("POST", "/ships/giant/check", voyage(crowd))["legs"][-1]
+    last_leg = office.call("POST", "/ships/giant/check", voyage(crowd))["legs"][-1]
     assert last_leg["violations"] == [] and last_leg["is_complete"], "the search was cut short"
 
     # Hundreds of millions of close pairs on the first leg, and one on the last.
@@ -68,9 +71,9 @@ with Server() as server:
     crowd = ([box(n, 1, 1, 1, discharge=38, cargo=CARGOES[1]) for n in range(half - 2)]
              + [box(n, 1, 1, 1, discharge=1, cargo=CARGOES[0]) for n in range(half, CONTAINERS)]
              + [box(half - n, 9, 9, n, load=38, cargo=CARGOES[0]) for n in (1, 2)])
-    last_leg = call("POST", "/ships/giant/check", voyage(crowd))["legs"][-1]
+    last_leg = office.call("POST", "/ships/giant/check", voyage(crowd))["legs"][-1]
     assert [it["kind"] for it in last_leg["violations"]] == ["too_close"] and last_leg["is_complete"]
 
-    call("DELETE", PLAN, status=204)
-    call("DELETE", "/ships/giant", status=204)
+    office.call("DELETE", PLAN, status=204)
+    office.call("DELETE", "/ships/giant", status=204)
     server.stop_cleanly()

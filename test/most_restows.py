@@ -1,6 +1,6 @@
 #!/usr/bin/env python3
 """Sends the built server the largest voyages, with as many restows as it allows."""
-from client import call, log_in, tag_of
+from client import log_in
 from giant import BAYS, CARGOES, CONTAINERS, PLAN, PORTS, ROWS, box, ship, voyage
 from server import Server
 
@@ -30,37 +30,40 @@ for number, stack in enumerate(stacks[:CONTAINERS // 20]):
 longest_body = voyage([{"restows": [], **container} for container in settled])
 
 with Server() as server:
-    log_in()
-    call("PUT", "/ships/giant", ship, 201)
-    reply = call("POST", SETTLE, voyage(overstowed))
+    office = log_in("office")
+    office.call("PUT", "/ships/giant", ship, 201)
+    reply = office.call("POST", SETTLE, voyage(overstowed))
     report = reply["report"]
     assert reply["layout"] == voyage(settled)
     assert report["is_legal"] and report["extra_moves"] == RESTOWS
-    assert call("POST", SETTLE, longest_body) == reply
-    assert call("POST", CHECK, longest_body) == report
-    assert call("PUT", PLAN, longest_body, 201) == report
+    assert office.call("POST", SETTLE, longest_body) == reply
+    assert office.call("POST", CHECK, longest_body) == report
+    assert office.call("PUT", PLAN, longest_body, 201) == report
 
     server.crash_and_restart()
-    assert call("GET", PLAN) == voyage(settled)
-    assert call("GET", PLAN + "/report") == report
-    assert call("GET", "/ships/giant/plans")["plans"][0]["containers"] == CONTAINERS
+    assert office.call("GET", PLAN) == voyage(settled)
+    assert office.call("GET", PLAN + "/report") == report
+    assert office.call("GET", "/ships/giant/plans")["plans"][0]["containers"] == CONTAINERS
     extra = {"length": "short", "kg": 1, "from": PORTS[0], "to": PORTS[39]}
-    assert len(call("POST", PLAN + "/slots", extra)["slots"]) == len(stacks) - RESTOWS // 10
-    tag = tag_of(PLAN)
-    call("PUT", PLAN, longest_body, if_match=tag)
-    call("POST", PLAN + "/cancel", {"ids": [settled[-1]["id"]]}, if_match=tag)
-    call("DELETE", PLAN, status=412, if_match=tag)
-    call("DELETE", PLAN, status=204, if_match=tag_of(PLAN))
+    offered = office.call("POST", PLAN + "/slots", extra)["slots"]
+    assert len(offered) == len(stacks) - RESTOWS // 10
+    tag = office.tag_of(PLAN)
+    office.call("PUT", PLAN, longest_body, if_match=tag)
+    office.call("POST", PLAN + "/cancel", {"ids": [settled[-1]["id"]]}, if_match=tag)
+    office.call("DELETE", PLAN, status=412, if_match=tag)
+    office.call("DELETE", PLAN, status=204, if_match=office.tag_of(PLAN))
 
     # One more overstow is one too many, whoever works out its restow.
     overstowed[-2]["to"] = PORTS[38]
-    assert call("POST", SETTLE, voyage(overstowed), 422)["error"] == "too_many_restows"
+    assert office.call("POST", SETTLE, voyage(overstowed), 422)["error"] == "too_many_restows"
     settled[-1] = restowed(settled[-1], 38, 19)
-    assert call("POST", SETTLE, voyage(settled), 400)["field"] == "containers"
+    assert office.call("POST", SETTLE, voyage(settled), 400)["field"] == "containers"
 
     # The longest reply: at each port, one box is swapped from under all the others.
     swaps = [wordy_box(n, 99, 40, 39, n, n + 1) for n in range(39)]
     lids = [wordy_box(n, 99, 40, 40) for n in range(39, CONTAINERS)]
     lids[:RESTOWS] = [restowed(lid, 20, 40) for lid in lids[:RESTOWS]]
-    assert call("POST", SETTLE, voyage(swaps + lids))["report"]["extra_moves"] == 38 * len(lids)
-    assert call("PUT", PLAN, voyage(swaps + lids), 422)["report"]["extra_moves"] == 38 * len(lids)
+    reply = office.call("POST", SETTLE, voyage(swaps + lids))
+    assert reply["report"]["extra_moves"] == 38 * len(lids)
+    reply = office.call("PUT", PLAN, voyage(swaps + lids), 422)
+    assert reply["report"]["extra_moves"] == 38 * len(lids)

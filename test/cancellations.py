@@ -3,10 +3,8 @@
 from concurrent.futures import ThreadPoolExecutor
 
 from client import log_in
-from giant import BAYS, CONTAINERS, PLAN, PORTS, ROWS, TIERS, box, ship, voyage
+from giant import BRICKS, CONTAINERS, PLAN, RESTOWS, box, restowed, ship, voyage
 from server import Server
-
-RESTOWS = 10_000
 
 
 def cancel(sender, containers, status=200):
@@ -16,16 +14,12 @@ def cancel(sender, containers, status=200):
 # Long containers are laid like bricks. A few at the bottom are swapped at every port, which lifts
 # most of the others, so this is about the longest report that a saved plan can have.
 bricks = []
-for tier in range(1, TIERS + 1):
-    for bay in range(tier, BAYS - tier, 2):
-        for row in range(1, ROWS + 1):
-            is_swapped = tier == 1 and bay in (17, 49, 81)
-            for trip in [(n, n + 1) for n in range(39)] if is_swapped else [(0, 39)]:
-                bricks.append(box(len(bricks), bay, row, tier, *trip))
+for bay, row, tier in BRICKS:
+    is_swapped = tier == 1 and bay in (17, 49, 81)
+    for trip in [(n, n + 1) for n in range(39)] if is_swapped else [(0, 39)]:
+        bricks.append(box(len(bricks), bay, row, tier, *trip))
 bricks = bricks[:CONTAINERS]
-for brick in bricks[-RESTOWS:]:
-    position = {key: brick[key] for key in ("bay", "row", "tier")}
-    brick["restows"] = [{"port": PORTS[20], **position}]
+bricks[-RESTOWS:] = [restowed(brick, 20, brick["tier"]) for brick in bricks[-RESTOWS:]]
 
 # The longest body: every byte of every id is a control character, which is sent as six.
 escaped = [{**brick, "id": "".join(chr(16 + int(digit)) for digit in brick["id"])}

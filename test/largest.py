@@ -1,7 +1,7 @@
 #!/usr/bin/env python3
 """Sends the built server the largest ship and voyages that it allows, and kills it in between."""
 from client import log_in
-from giant import BAYS, CARGOES, CONTAINERS, PLAN, PORTS, ROWS, TIERS, box, ship, voyage
+from giant import BAYS, BRICKS, CARGOES, CONTAINERS, PLAN, PORTS, ROWS, TIERS, box, ship, voyage
 from server import Server
 
 # Long containers, tier by tier, for the whole voyage. One in eight has a cargo that's kept apart.
@@ -40,10 +40,9 @@ with Server() as server:
     offered = office.call("POST", PLAN + "/slots", {**extra, "cargo": CARGOES[0]})["slots"]
     assert 0 < len(offered) < tops
 
-    # Laid like bricks, each tier one bay shorter at both ends, every upper box is on two roofs.
-    bricks = [(bay, row, tier) for tier in range(1, TIERS + 1)
-              for bay in range(tier, BAYS - tier, 2) for row in range(1, ROWS + 1)]
-    for leg in office.call("PUT", PLAN, voyage([box(n, *slot) for n, slot in enumerate(bricks)]))["legs"]:
+    # Laid like bricks, every upper box is on two roofs.
+    bricks = [box(n, *position) for n, position in enumerate(BRICKS)]
+    for leg in office.call("PUT", PLAN, voyage(bricks))["legs"]:
         assert [it["kind"] for it in leg["violations"]] == ["on_roof"] * 1_000
         assert not leg["is_complete"]
 

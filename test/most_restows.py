@@ -1,16 +1,11 @@
 #!/usr/bin/env python3
 """Sends the built server the largest voyages, with as many restows as it allows."""
 from client import log_in
-from giant import BAYS, CARGOES, CONTAINERS, PLAN, PORTS, ROWS, box, ship, voyage
+from giant import (BAYS, CARGOES, CONTAINERS, PLAN, PORTS, RESTOWS, ROWS, box, restowed, ship,
+                   voyage)
 from server import Server
 
-RESTOWS = 10_000
 CHECK, SETTLE = "/ships/giant/check", "/ships/giant/settle"
-
-
-def restowed(container, port, tier):
-    restow = {"port": PORTS[port], "bay": container["bay"], "row": container["row"], "tier": tier}
-    return {**container, "restows": [restow]}
 
 
 def wordy_box(*place):

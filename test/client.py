@@ -14,14 +14,16 @@ class Client:
     def __init__(self, member_id=None, token=None):
         self.id, self._token = member_id, token
 
-    def send(self, method, path, body=None, if_match=None):
-        """Returns the reply, whatever its status."""
+    def send(self, method, path, body=None, if_match=None, content_length=None):
+        """Returns the reply, whatever its status. A body is sent as JSON, unless it's bytes."""
         headers = {"Content-Type": "application/json"}
         if self._token:
             headers["Authorization"] = f"Bearer {self._token}"
         if if_match:
             headers["If-Match"] = if_match
-        data = None if body is None else json.dumps(body).encode()
+        if content_length:
+            headers["Content-Length"] = content_length
+        data = body if body is None or isinstance(body, bytes) else json.dumps(body).encode()
         request = urllib.request.Request(os.environ["URL"] + path, data, headers, method=method)
         try:
             return urllib.request.urlopen(request, timeout=60)

@@ -10,7 +10,7 @@ import ./voyage { Stay, max_ports }
 
 // On any voyage that's long enough for it, `placed` raises the total of extra moves by `cost`.
 pub spec fn adds_moves(placed: Stay, stays: [Stay], cost: Int) -> Bool {
-  every port_count in placed.discharge..max_ports + 1 {
+  every port_count in placed.end_port..max_ports + 1 {
     total_moves(stays + [placed], port_count) == total_moves(stays, port_count) + cost
   }
 }
@@ -18,15 +18,15 @@ pub spec fn adds_moves(placed: Stay, stays: [Stay], cost: Int) -> Bool {
 pub proof fn are_its_own(ship: Ship, stays: [Stay], placed: Stay) {
   require may_add(ship, stays, placed), every leg: Int { stands(ship.hull, stays, leg) }
   require not placed.ends_in_restow
-  claim adds_moves(placed, stays, times_moved(placed, stays, placed.discharge))
+  claim adds_moves(placed, stays, times_moved(placed, stays, placed.end_port))
 
   prove every other in stays { not is_ever_over(other, placed) } by {
     nothing_is_over_a_free_slot(ship, stays, placed, other)
   }
 
-  prove every port_count in placed.discharge..max_ports + 1 {
+  prove every port_count in placed.end_port..max_ports + 1 {
     total_moves(stays + [placed], port_count)
-      == total_moves(stays, port_count) + times_moved(placed, stays, placed.discharge)
+      == total_moves(stays, port_count) + times_moved(placed, stays, placed.end_port)
   } by {
     add_up(stays, placed, port_count)
   }
@@ -42,7 +42,7 @@ proof fn nothing_is_over_a_free_slot(ship: Ship, stays: [Stay], placed: Stay, ot
   claim not is_ever_over(other, placed)
 
   if is_ever_over(other, placed) {
-    leg = max(other.load, placed.load)
+    leg = max(other.start_port, placed.start_port)
     slot = Slot { bay: max(other.bay, placed.bay), row: other.row, tier: other.tier }
     plan.is_solid_to_the_floor(ship.hull, stays, leg, other, slot, placed.tier)
   }
@@ -67,8 +67,7 @@ proof fn add_up(stays: [Stay], placed: Stay, port_count: Int) {
   require port_count >= 0, every above in stays { not is_ever_over(above, placed) }
   require not placed.ends_in_restow
   claim total_moves(stays + [placed], port_count)
-    == total_moves(stays, port_count)
-      + times_moved(placed, stays, min(port_count, placed.discharge))
+    == total_moves(stays, port_count) + times_moved(placed, stays, min(port_count, placed.end_port))
   decreases port_count
 
   if port_count > 0 {

@@ -154,7 +154,8 @@ pub fn stands_on(ship: Ship, containers: [Container], leg: Int) -> Bool {
   misplaced(ship, on_leg(containers, leg)).is_empty()
 }
 
-// The ticket's rule for settling, which looks at the whole layout afresh for each box.
+// The rule that README.md gives under "Settling". This looks at the whole layout afresh for each
+// box.
 pub fn settled(ship: Ship, voyage: Voyage) -> List<Container> {
   var containers = voyage.containers
   for port in 0..voyage.ports.size {

@@ -31,7 +31,7 @@ spec fn reaches(depths: Depths, stay: Stay) -> Bool {
 
 // Whether the container keeps its position at this port, above a box that's lifted there.
 pub fn is_in_the_way(stay: Stay, port: PortNumber, depths: Depths) -> Bool {
-  stay.load < port < stay.discharge
+  stay.start_port < port < stay.end_port
     and ((depths.get(stay.front().place()) is some(tier) and tier < stay.tier)
       or (depths.get(stay.back().place()) is some(tier) and tier < stay.tier))
 }
@@ -54,8 +54,8 @@ pub fn depths_at(stays: [Stay], port: PortNumber) -> Depths {
     }
 
     prove is_lifted(stay, stays, port)
-      == (stay.discharge == port or is_in_the_way(stay, port, depths))
-    if stay.discharge == port or is_in_the_way(stay, port, depths) {
+      == (stay.end_port == port or is_in_the_way(stay, port, depths))
+    if stay.end_port == port or is_in_the_way(stay, port, depths) {
       _ = depths.get_or_insert(stay.front().place(), stay.tier)
       _ = depths.get_or_insert(stay.back().place(), stay.tier)
     }
@@ -65,7 +65,7 @@ pub fn depths_at(stays: [Stay], port: PortNumber) -> Depths {
 }
 
 fn is_moved(stay: Stay, port: PortNumber, depths: Depths) -> Bool {
-  (stay.ends_in_restow and stay.discharge == port) or is_in_the_way(stay, port, depths)
+  (stay.ends_in_restow and stay.end_port == port) or is_in_the_way(stay, port, depths)
 }
 
 // The ids of the boxes that are restowed at this port, or moved only to reach others.
@@ -83,10 +83,12 @@ pub fn extra_at(stays: [Stay], port: PortNumber) -> List<Name> {
   stays.filter(stay => is_moved(stay, port, depths)).map(stay => stay.id)
 }
 
-// The crane is never stuck: whatever is over a box that's discharged either leaves too, or is
-// counted.
+// The crane is never stuck: where a box is discharged or restowed, each one that keeps its position
+// above it is counted.
 pub proof fn no_blocker_is_missed(stays: [Stay], port: PortNumber, below: Stay, above: Stay) {
-  require stays.has(below), stays.has(above), below.discharge == port
-  require share_a_stack(above, below), below.tier < above.tier, above.load < port < above.discharge
+  require stays.has(below), stays.has(above), below.end_port == port
+  require share_a_stack(above, below),
+    below.tier < above.tier,
+    above.start_port < port < above.end_port
   claim extra_at(stays, port).has(above.id)
 }

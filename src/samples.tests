@@ -1,4 +1,4 @@
-// Small ships and containers for tests.
+// Small ships, stays and containers for tests.
 import ./ship { Bay, Hull, Kg, Name, Place, Separation, Ship, Slot, Tier, Tiers }
 import ./voyage { Container, PortNumber, Restow, Stay, Voyage }
 
@@ -15,13 +15,13 @@ pub fn small_ship(take separations: List<Separation> = [], outlets: [Slot] = [])
   Ship(Hull { stacks }, weight_limits, Set.of(outlets), separations)
 }
 
-// A short container of 10 tonnes in the first row.
+// The stay of a short container of 10 tonnes in the first row.
 pub fn short(
   take id: Name,
   bay: Bay,
   tier: Tier,
-  load: PortNumber = 0,
-  discharge: PortNumber = 2,
+  start_port: PortNumber = 0,
+  end_port: PortNumber = 2,
 ) -> Stay {
   Stay {
     id,
@@ -32,8 +32,8 @@ pub fn short(
     kg: 10_000,
     is_reefer: false,
     cargo: none,
-    load,
-    discharge,
+    start_port,
+    end_port,
   }
 }
 
@@ -41,10 +41,10 @@ pub fn long(
   take id: Name,
   bay: Bay,
   tier: Tier,
-  load: PortNumber = 0,
-  discharge: PortNumber = 2,
+  start_port: PortNumber = 0,
+  end_port: PortNumber = 2,
 ) -> Stay {
-  Stay { ..short(id, bay, tier, load, discharge), length: :long }
+  Stay { ..short(id, bay, tier, start_port, end_port), length: :long }
 }
 
 // A slot in the first row.
@@ -53,7 +53,8 @@ pub fn slot_at(bay: Int, tier: Int) -> Slot { Slot { bay, row: 1, tier } }
 // The container that makes this stay's trip. Each restow has a port, a bay and a tier.
 pub fn container_of(stay: Stay, moves: [(PortNumber, Bay, Tier)] = []) -> Container {
   restows = moves.map(it => Restow { port: it.0, bay: it.1, row: stay.row, tier: it.2 })
-  Stay { id, length, bay, row, tier, kg, is_reefer, cargo, load, discharge, .. } = stay
+  Stay { id, length, bay, row, tier, kg, is_reefer, cargo, .. } = stay
+  (load, discharge) = (stay.start_port, stay.end_port)
   Container { id, length, bay, row, tier, kg, is_reefer, cargo, load, discharge, restows }
 }
 

@@ -19,7 +19,7 @@ pub fn distance(a: Stay, b: Stay) -> Int {
 pub fn come_within(a: Stay, b: Stay, required: Distance) -> Bool {
   claim result == (sail_together(a, b) and are_within(a, b, required))
 
-  a.load < b.discharge and b.load < a.discharge and distance(a, b) < required
+  a.start_port < b.end_port and b.start_port < a.end_port and distance(a, b) < required
 }
 
 // Two stays, by their indexes, and the distance that they should keep.
@@ -140,7 +140,7 @@ fn pairs_breaking(line: Separation, stays: [Stay], edit tally: Tally) -> List<Pa
     }
 
     if stay.cargo != line.first { continue }
-    if not tally.has_room(stay.load, stay.discharge) { continue }
+    if not tally.has_room(stay.start_port, stay.end_port) { continue }
 
     nearby = in_reach(stay, line.distance, seconds, stays)
     pairs += pairs_with(first, nearby, line, stays, edit tally)
@@ -153,7 +153,7 @@ spec fn is_in_order(line: Separation, first: Int, second: Int) -> Bool {
   line.first != line.second or second < first
 }
 
-// Pairs one container with each nearby one that's too close, unless all their legs are full.
+// Pairs one stay with each nearby one that's too close, unless all their legs are full.
 fn pairs_with(
   first: Size,
   nearby: [Size],
@@ -191,14 +191,14 @@ fn pairs_with(
       }
     }
 
-    // A type that's kept from itself meets each pair twice, and each container with itself.
+    // A type that's kept from itself meets each pair twice, and each stay with itself.
     if is_one_type and second >= first { continue }
 
     b = stays[second]
-    load = max(a.load, b.load)
-    discharge = min(a.discharge, b.discharge)
-    if tally.has_room(load, discharge) and come_within(a, b, line.distance) {
-      tally.add(load, discharge)
+    start_port = max(a.start_port, b.start_port)
+    end_port = min(a.end_port, b.end_port)
+    if tally.has_room(start_port, end_port) and come_within(a, b, line.distance) {
+      tally.add(start_port, end_port)
       pairs.push(Pair { first, second, required: line.distance })
     }
   }
@@ -206,7 +206,7 @@ fn pairs_with(
   pairs
 }
 
-// The indexes of the containers that have this cargo.
+// The indexes of the stays that have this cargo.
 fn carrying(cargo: Cargo, stays: [Stay]) -> List<Size> {
   claim every at in result { at < stays.size and stays[at].cargo == cargo }
   claim result.all_distinct(at => at)
@@ -222,7 +222,7 @@ fn carrying(cargo: Cargo, stays: [Stay]) -> List<Size> {
   found
 }
 
-// Narrows indexes that are in the order of their bays to those whose bays are near the container's.
+// Narrows indexes that are in the order of their bays to those whose bays are near the stay's.
 fn in_reach(stay: Stay, reach: Distance, by_bay: [Size], stays: [Stay]) -> [Size] {
   from by_bay
 
@@ -282,7 +282,7 @@ pub fn unlisted_cargo(ship: Ship, cargoes: [Cargo?]) -> List<Cargo> {
   Set.of(cargoes.filter_map(cargo => cargo)).difference(listed).keys()
 }
 
-// The candidates, which all have this cargo, that wouldn't be too close to any of the containers.
+// The candidates, which all have this cargo, that wouldn't be too close to any of the stays.
 pub fn those_kept_apart(
   ship: Ship,
   stays: [Stay],

@@ -19,19 +19,19 @@ pub fn Tally.new() -> Tally { Tally {} }
 
 // Whether any leg between these ports isn't full. It's asked of every close pair, so it has no
 // loop.
-pub fn Tally.has_room(self, load: PortNumber, discharge: PortNumber) -> Bool {
-  claim result or every leg in load..discharge { @counts[leg] > max_listed }
+pub fn Tally.has_room(self, start_port: PortNumber, end_port: PortNumber) -> Bool {
+  claim result or every leg in start_port..end_port { @counts[leg] > max_listed }
 
-  @full_ahead[load] < discharge - load
+  @full_ahead[start_port] < end_port - start_port
 }
 
 // Counts a pair that's aboard between these ports.
-pub fn Tally.add(edit self, load: PortNumber, discharge: PortNumber) {
+pub fn Tally.add(edit self, start_port: PortNumber, end_port: PortNumber) {
   claim every leg in 0..max_ports {
-    @counts[leg] == (old self).counts[leg] + Int(load <= leg < discharge)
+    @counts[leg] == (old self).counts[leg] + Int(start_port <= leg < end_port)
   }
 
-  for leg in load..discharge { @counts[leg] += 1 }
+  for leg in start_port..end_port { @counts[leg] += 1 }
 
   var run = 0
   for leg in reverse 0..max_ports {

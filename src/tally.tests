@@ -1,7 +1,7 @@
 test "there's room between two ports just if one of the legs has at most 1,000 pairs" (
   trips: List<(PortNumber, PortNumber)>,
-  load: PortNumber,
-  discharge: PortNumber,
+  one_port: PortNumber,
+  other_port: PortNumber,
 ) {
   var tally = Tally(), counts = List.filled(max_ports, 0)
   for at, (from, to) in trips.first_items(6) {
@@ -10,6 +10,6 @@ test "there's room between two ports just if one of the legs has at most 1,000 p
     for leg in from..to { counts[leg] += times }
   }
 
-  (start, end) = (min(load, discharge), max(load, discharge))
+  (start, end) = (min(one_port, other_port), max(one_port, other_port))
   expect tally.has_room(start, end) == counts[start..end].any(count => count <= 1_000)
 }

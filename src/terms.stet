@@ -3,7 +3,7 @@
 import ./ship { Cargo, Hull, Place, Separation, Ship, Slot }
 import ./voyage { Stay }
 
-pub spec fn sails(stay: Stay, leg: Int) -> Bool { stay.load <= leg and leg < stay.discharge }
+pub spec fn sails(stay: Stay, leg: Int) -> Bool { stay.start_port <= leg and leg < stay.end_port }
 
 // A long container occupies both of its slots.
 pub spec fn occupies(stay: Stay, slot: Slot) -> Bool {
@@ -102,7 +102,7 @@ pub spec fn lacks_power(ship: Ship, stay: Stay) -> Bool {
 }
 
 pub spec fn sail_together(a: Stay, b: Stay) -> Bool {
-  max(a.load, b.load) < min(a.discharge, b.discharge)
+  max(a.start_port, b.start_port) < min(a.end_port, b.end_port)
 }
 
 // Separation is checked from both slots of a long container.
@@ -142,13 +142,13 @@ pub spec fn is_lifted(stay: Stay, stays: [Stay], port: Int) -> Bool {
   decreases stay.tier
 
   sails(stay, port - 1)
-    and (stay.discharge == port or any below in stays {
+    and (stay.end_port == port or any below in stays {
       below.tier < stay.tier and share_a_stack(stay, below) and is_lifted(below, stays, port)
     })
 }
 
 pub spec fn is_extra_move(stay: Stay, stays: [Stay], port: Int) -> Bool {
-  is_lifted(stay, stays, port) and (stay.discharge != port or stay.ends_in_restow)
+  is_lifted(stay, stays, port) and (stay.end_port != port or stay.ends_in_restow)
 }
 
 pub spec fn moves_at(stays: [Stay], port: Int) -> Int {
@@ -181,7 +181,7 @@ pub spec fn fits_on_leg(ship: Ship, stays: [Stay], leg: Int, extra: Stay) -> Boo
 pub spec fn may_add(ship: Ship, stays: [Stay], extra: Stay) -> Bool {
   not lacks_power(ship, extra)
     and (every other in stays { not is_too_close(ship, extra, other) })
-    and every leg in extra.load..extra.discharge { fits_on_leg(ship, stays, leg, extra) }
+    and every leg in extra.start_port..extra.end_port { fits_on_leg(ship, stays, leg, extra) }
 }
 
 pub spec fn keeps_cargo_apart(ship: Ship, stays: [Stay], leg: Int) -> Bool {

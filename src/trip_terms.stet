@@ -16,8 +16,8 @@ pub spec fn stay_after(container: Container, count: Int) -> Stay {
     kg,
     is_reefer,
     cargo,
-    load: last?.port else container.load,
-    discharge: next?.port else container.discharge,
+    start_port: last?.port else container.load,
+    end_port: next?.port else container.discharge,
     ends_in_restow: next is not none,
   }
 }

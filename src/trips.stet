@@ -75,8 +75,8 @@ pub proof fn stays_that_sail(containers: [Container], leg: Int) {
 pub proof fn how_it_arrives(container: Container, port: Int) {
   spec stay = stay_during(container, port - 1)
   claim sails(stay, port - 1) == (container.load < port <= container.discharge)
-  claim (stay.discharge == port) == (container.discharge == port or has_restow_at(container, port))
-  claim if stay.discharge == port { stay.ends_in_restow == (container.discharge != port) }
+  claim (stay.end_port == port) == (container.discharge == port or has_restow_at(container, port))
+  claim if stay.end_port == port { stay.ends_in_restow == (container.discharge != port) }
 }
 
 pub proof fn lifts_are_the_same(container: Container, containers: [Container], port: Int) {

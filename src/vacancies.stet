@@ -27,11 +27,22 @@ pub data Extra {
 pub fn Extra.at(self, bay: Bay, row: Row, tier: Tier) -> Stay {
   claim (result.bay, result.row, result.tier) == (bay, row, tier)
   claim (result.length, result.kg, result.is_reefer) == (@length, @kg, @is_reefer)
-  claim result.cargo == @cargo and result.load == @load and result.discharge == @discharge
+  claim result.cargo == @cargo and result.start_port == @load and result.end_port == @discharge
   claim not result.ends_in_restow
 
   Extra { length, kg, is_reefer, cargo, load, discharge } = self
-  Stay { id: "extra", length, bay, row, tier, kg, is_reefer, cargo, load, discharge }
+  Stay {
+    id: "extra",
+    length,
+    bay,
+    row,
+    tier,
+    kg,
+    is_reefer,
+    cargo,
+    start_port: load,
+    end_port: discharge,
+  }
 }
 
 // The extra container in each position that's legal for its whole trip.
@@ -174,7 +185,7 @@ spec fn Vacancy.is_counted_to(self, port: Int, placed: Stay, stays: [Stay]) -> B
     and @extra_moves == times_moved(placed, stays, port)
 }
 
-// The legal slots, with those that add the fewest moves first. `containers` have to be an accepted
+// The legal slots, with those that add the fewest moves first. `stays` have to be an accepted
 // plan's. Nothing is then above a free slot, so the only moves that it adds are its own.
 pub fn find(ship: Ship, stays: [Stay], extra: Extra) -> List<Vacancy> {
   // Each legal slot is listed once, and no other.

@@ -38,8 +38,8 @@ pub data Container {
 
 pub fn Container.is_restowed_at(self, port: Int) -> Bool { @restows.any(it => it.port == port) }
 
-// A container's time in one position, from the port where it's put there to the one where it's
-// taken out. The checks go by these.
+// A container's time in one position. It starts where the container is loaded or restowed, and ends
+// where it's next restowed or is discharged. The checks go by these.
 pub data Stay {
   id: Name,
   length: Length,
@@ -49,10 +49,10 @@ pub data Stay {
   kg: Kg,
   is_reefer: Bool,
   cargo: Cargo?,
-  load: PortNumber,
-  discharge: PortNumber,
-  ends_in_restow: Bool = false,  // whether it's put back aboard at `discharge`
-} where load < discharge
+  start_port: PortNumber,
+  end_port: PortNumber,
+  ends_in_restow: Bool = false,  // whether it's put back aboard at `end_port`
+} where start_port < end_port
 
 pub fn Stay.last_bay(self) -> Int {
   if @length is :long { @bay + 1 } else { @bay }
@@ -62,7 +62,7 @@ pub fn Stay.last_bay(self) -> Int {
 pub fn Stay.front(self) -> Slot { Slot { bay: @bay, row: @row, tier: @tier } }
 pub fn Stay.back(self) -> Slot { Slot { bay: @last_bay(), row: @row, tier: @tier } }
 
-pub fn Stay.is_aboard(self, leg: Int) -> Bool { @load <= leg < @discharge }
+pub fn Stay.is_aboard(self, leg: Int) -> Bool { @start_port <= leg < @end_port }
 
 // For a leg before the container's trip, this is its first stay, and for one after, its last.
 pub fn Container.stay_on(self, leg: Int) -> Stay {
@@ -71,11 +71,11 @@ pub fn Container.stay_on(self, leg: Int) -> Stay {
   Container { id, length, kg, is_reefer, cargo, .. } = self
   var start = Restow { port: @load, bay: @bay, row: @row, tier: @tier }
   if @restows.last_where(it => it.port <= leg) is some(restow) { start = restow }
-  Restow { port: load, bay, row, tier } = start
+  Restow { port: start_port, bay, row, tier } = start
 
   next = @restows.first_where(it => it.port > leg)
-  (discharge, ends_in_restow) = (next?.port else @discharge, next is not none)
-  Stay { id, length, bay, row, tier, kg, is_reefer, cargo, load, discharge, ends_in_restow }
+  (end_port, ends_in_restow) = (next?.port else @discharge, next is not none)
+  Stay { id, length, bay, row, tier, kg, is_reefer, cargo, start_port, end_port, ends_in_restow }
 }
 
 fn Container.stays(self) -> List<Stay> {

@@ -1,9 +1,7 @@
 import ./samples { long, short, slot_at, small_ship }
 import ./ship { Name, Place, Tiers }
 
-fn on_leg(leg: Int, containers: [Stay]) -> List<Violation> {
-  violations(small_ship().hull, containers, leg)
-}
+fn on_leg(leg: Int, stays: [Stay]) -> List<Violation> { violations(small_ship().hull, stays, leg) }
 
 fn unsupported(take container: Name, bay: Int, tier: Int) -> Violation {
   :unsupported(InSlot { container, slot: slot_at(bay, tier) })
@@ -30,9 +28,9 @@ test "a long container supports what's on either end" {
 }
 
 test "support that leaves early or comes late is missed on just that leg" {
-  containers = [short("top", 1, 2, 0, 3), short("base", 1, 1, 1, 2)]
-  expect on_leg(each(0, 2), containers) == [unsupported("top", 1, 2)]
-  expect on_leg(1, containers) == []
+  stays = [short("top", 1, 2, 0, 3), short("base", 1, 1, 1, 2)]
+  expect on_leg(each(0, 2), stays) == [unsupported("top", 1, 2)]
+  expect on_leg(1, stays) == []
 }
 
 test "the far end of a long container takes its slot" {

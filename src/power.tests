@@ -1,9 +1,9 @@
 import ./samples { long, short, slot_at, small_ship }
 
 // The violations of a refrigerated container, on a ship whose one outlet is at the bottom of bay 2.
-fn of_reefer(container: Stay, leg: Int = 0) -> List<Violation> {
+fn of_reefer(stay: Stay, leg: Int = 0) -> List<Violation> {
   ship = small_ship(outlets: [slot_at(2, 1)])
-  violations(ship, [Stay { ..container, is_reefer: true }], leg)
+  violations(ship, [Stay { ..stay, is_reefer: true }], leg)
 }
 
 test "a refrigerated container needs an outlet in its own slot" {

@@ -19,8 +19,8 @@ test "an empty ship is legal" {
 
 test "a leg lists its first 1,000 violations, and says if there are more" {
   clashes = each(1_000, 1_001)
-  containers = List.filled_by(clashes + 1, i => Stay { ..short("{i}", 1, 1), kg: 1 })
-  report = on(small_ship(), voyage_of(containers))
+  stays = List.filled_by(clashes + 1, i => Stay { ..short("{i}", 1, 1), kg: 1 })
+  report = on(small_ship(), voyage_of(stays))
   expect report.legs[0].violations.size == 1_000
   expect report.legs[0].is_complete == (clashes == 1_000)
   expect report.legs[2].is_complete
@@ -131,17 +131,17 @@ test "a leg lists all that the model finds, or 1,000 of them, however crowded th
     Separation { first: "food", second: "acid", distance: 3 },
   ])
 
-  var containers = List<Stay>()
+  var stays = List<Stay>()
   for group in 0..4 {
     load = rng.below(3)
     discharge = rng.between(load + 1, 3)
     for number in 0..[2, 20, 40, 70][rng.below(4)] {
       placed = short("{group}-{number}", rng.between(1, 4), rng.between(1, 4), load, discharge)
-      containers.push(Stay { ..placed, cargo: if rng.chance(0.7) { "acid" } else { "food" } })
+      stays.push(Stay { ..placed, cargo: if rng.chance(0.7) { "acid" } else { "food" } })
     }
   }
 
-  voyage = voyage_of(containers)
+  voyage = voyage_of(stays)
   for leg, found in on(ship, voyage).legs {
     expected = Set.of(model.violations(ship, voyage.containers, leg))
     listed = Set.of(found.violations.map(as_model_line))

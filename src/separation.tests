@@ -1,14 +1,14 @@
 import ./samples { long, short, small_ship }
 
-fn acid(container: Stay) -> Stay { Stay { ..container, cargo: "acid" } }
-fn food(container: Stay) -> Stay { Stay { ..container, cargo: "food" } }
+fn acid(stay: Stay) -> Stay { Stay { ..stay, cargo: "acid" } }
+fn food(stay: Stay) -> Stay { Stay { ..stay, cargo: "food" } }
 
 fn keeping(take first: Cargo, take second: Cargo, apart: Distance) -> Ship {
   small_ship([Separation { first, second, distance: apart }])
 }
 
-fn on_leg(leg: Int, ship: Ship, containers: [Stay]) -> List<Violation> {
-  close_pairs(ship, containers).violations(containers, leg)
+fn on_leg(leg: Int, ship: Ship, stays: [Stay]) -> List<Violation> {
+  close_pairs(ship, stays).violations(stays, leg)
 }
 
 fn are_apart(required: Distance, a: Stay, b: Stay) -> Bool {
@@ -38,11 +38,11 @@ test "separation is measured from both ends of a long container" {
 
 test "a pair is reported once, whichever is listed first, and only on legs that both sail" {
   (a, b) = (acid(long("a", 1, 1, 0, 2)), food(long("b", 3, 1, 1, 3)))
-  containers: List<Stay> = if each(true, false) { [a, b] } else { [b, a] }
+  stays: List<Stay> = if each(true, false) { [a, b] } else { [b, a] }
   ship = keeping("acid", "food", 3)
-  expect on_leg(1, ship, containers)
+  expect on_leg(1, ship, stays)
     == [:too_close(TooClose { container: "a", other: "b", distance: 1, required: 3 })]
-  expect on_leg(each(0, 2), ship, containers) == []
+  expect on_leg(each(0, 2), ship, stays) == []
 }
 
 test "a type can be kept from itself, but a container isn't too close to itself" {
@@ -53,15 +53,15 @@ test "a type can be kept from itself, but a container isn't too close to itself"
 
 test "cargo that the table doesn't pair may touch, and an unknown type is pointed out" {
   misspelled = Stay { ..short("c", 3, 1), cargo: "fod" }
-  containers = [acid(short("a", 1, 1)), acid(short("b", 2, 1)), misspelled, short("d", 2, 2)]
-  expect on_leg(0, keeping("acid", "food", 2), containers) == []
-  expect unlisted_cargo(keeping("acid", "food", 2), containers.map(it => it.cargo)) == ["fod"]
+  stays = [acid(short("a", 1, 1)), acid(short("b", 2, 1)), misspelled, short("d", 2, 2)]
+  expect on_leg(0, keeping("acid", "food", 2), stays) == []
+  expect unlisted_cargo(keeping("acid", "food", 2), stays.map(it => it.cargo)) == ["fod"]
 }
 
 test "the search keeps 1,001 pairs of a crowded leg, and goes on for the others" {
   crowd = List.filled(100, acid(short("a", 1, 1, 0, 3)))
     + List.filled(each(100, 101), food(short("b", 2, 1, 0, 1)))
-  containers = crowd + [food(short("late", 2, 1, 2, 3))]
-  expect List.filled_by(3, leg => on_leg(leg, keeping("acid", "food", 2), containers).size)
+  stays = crowd + [food(short("late", 2, 1, 2, 3))]
+  expect List.filled_by(3, leg => on_leg(leg, keeping("acid", "food", 2), stays).size)
     == [1_001, 0, 100]
 }

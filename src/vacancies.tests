@@ -15,8 +15,8 @@ const dry = Extra {
 }
 
 // The bay and tier of each slot that's offered in the first row.
-fn offered(containers: [Stay], extra: Extra, ship: Ship = small_ship()) -> List<(Int, Int)> {
-  find(ship, containers, extra).filter(it => it.row == 1).map(it => (Int(it.bay), Int(it.tier)))
+fn offered(stays: [Stay], extra: Extra, ship: Ship = small_ship()) -> List<(Int, Int)> {
+  find(ship, stays, extra).filter(it => it.row == 1).map(it => (Int(it.bay), Int(it.tier)))
 }
 
 test "a container goes on top of each stack that has room" {
@@ -25,25 +25,25 @@ test "a container goes on top of each stack that has room" {
 }
 
 test "a long container needs two level stacks" {
-  containers = [short("a", 1, 1), short("b", 2, 1)]
-  expect offered(containers, Extra { ..dry, length: :long }) == [(1, 2), (3, 1)]
+  stays = [short("a", 1, 1), short("b", 2, 1)]
+  expect offered(stays, Extra { ..dry, length: :long }) == [(1, 2), (3, 1)]
 }
 
 test "a slot has to be free and supported on every leg of the trip, and no other" {
-  containers = [short("leaves", 1, 1, 0, 1), short("comes", 2, 1, 1, 2)]
-  expect offered(containers, dry) == [(3, 1), (4, 1)]
-  expect offered(containers, Extra { ..dry, discharge: 1 }) == [(1, 2), (2, 1), (3, 1), (4, 1)]
+  stays = [short("leaves", 1, 1, 0, 1), short("comes", 2, 1, 1, 2)]
+  expect offered(stays, dry) == [(3, 1), (4, 1)]
+  expect offered(stays, Extra { ..dry, discharge: 1 }) == [(1, 2), (2, 1), (3, 1), (4, 1)]
 }
 
 test "both stacks have to bear a long container" {
-  containers = [short("a", 1, 1), short("b", 2, 1), Stay { ..short("c", 3, 1), kg: 45_000 }]
-  expect offered(containers, Extra { ..dry, length: :long }) == [(1, 2), (2, 2)]
-  expect offered(containers, Extra { ..dry, length: :long, kg: 10_001 }) == [(1, 2)]
+  stays = [short("a", 1, 1), short("b", 2, 1), Stay { ..short("c", 3, 1), kg: 45_000 }]
+  expect offered(stays, Extra { ..dry, length: :long }) == [(1, 2), (2, 2)]
+  expect offered(stays, Extra { ..dry, length: :long, kg: 10_001 }) == [(1, 2)]
 }
 
 test "a stack that's overweight by half a kilogram doesn't take half a kilogram more" {
-  containers = [Stay { ..long("a", 1, 1), kg: 100_001 }]
-  expect offered(containers, Extra { ..dry, length: :long, kg: 1 }) == [(3, 1)]
+  stays = [Stay { ..long("a", 1, 1), kg: 100_001 }]
+  expect offered(stays, Extra { ..dry, length: :long, kg: 1 }) == [(3, 1)]
 }
 
 test "a refrigerated container is offered only slots with power" {

@@ -1,7 +1,7 @@
 import ./samples { long, short, small_ship }
 import ./ship { Kg }
 
-fn weighing(kg: Kg, container: Stay) -> Stay { Stay { ..container, kg } }
+fn weighing(kg: Kg, stay: Stay) -> Stay { Stay { ..stay, kg } }
 
 fn overweight(bay: Int, kg: Int) -> Violation {
   :overweight(Overweight { stack: Place { bay, row: 1 }, kg, max_kg: 50_000 })
@@ -19,16 +19,12 @@ test "each stack bears half of a long container, and half a kilogram counts" {
   expect violations(small_ship(), [weighing(100_001, long("a", 1, 1))], 0)
     == [overweight(1, 50_001), overweight(2, 50_001)]
 
-  containers = [
-    short("a", 1, 1),
-    weighing(45_000, short("b", 2, 1)),
-    weighing(20_000, long("c", 1, 2)),
-  ]
-  expect violations(small_ship(), containers, 0) == [overweight(2, 55_000)]
+  stays = [short("a", 1, 1), weighing(45_000, short("b", 2, 1)), weighing(20_000, long("c", 1, 2))]
+  expect violations(small_ship(), stays, 0) == [overweight(2, 55_000)]
 }
 
 test "a container weighs only while it's aboard" {
-  containers = [short("base", 1, 1, 0, 3), weighing(45_000, short("top", 1, 2, 1, 2))]
-  expect violations(small_ship(), containers, each(0, 2)) == []
-  expect violations(small_ship(), containers, 1) == [overweight(1, 55_000)]
+  stays = [short("base", 1, 1, 0, 3), weighing(45_000, short("top", 1, 2, 1, 2))]
+  expect violations(small_ship(), stays, each(0, 2)) == []
+  expect violations(small_ship(), stays, 1) == [overweight(1, 55_000)]
 }

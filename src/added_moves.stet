@@ -3,8 +3,8 @@
 import ./plan
 import ./ship { Ship, Slot }
 import ./terms {
-  is_extra_move, is_lifted, may_add, moves_at, sail_together, share_a_stack, stands, times_moved,
-  total_moves,
+  is_extra_move, is_lifted, may_add, moves_at, sail_together, share_a_stack, stands_on_every_leg,
+  times_moved, total_moves,
 }
 import ./voyage { Stay, max_ports }
 
@@ -16,7 +16,7 @@ pub spec fn adds_moves(placed: Stay, stays: [Stay], cost: Int) -> Bool {
 }
 
 pub proof fn are_its_own(ship: Ship, stays: [Stay], placed: Stay) {
-  require may_add(ship, stays, placed), every leg: Int { stands(ship.hull, stays, leg) }
+  require may_add(ship, stays, placed), stands_on_every_leg(ship.hull, stays)
   require not placed.ends_in_restow
   claim adds_moves(placed, stays, times_moved(placed, stays, placed.end_port))
 
@@ -37,7 +37,7 @@ spec fn is_ever_over(above: Stay, below: Stay) -> Bool {
 }
 
 proof fn nothing_is_over_a_free_slot(ship: Ship, stays: [Stay], placed: Stay, other: Stay) {
-  require may_add(ship, stays, placed), every leg: Int { stands(ship.hull, stays, leg) }
+  require may_add(ship, stays, placed), stands_on_every_leg(ship.hull, stays)
   require stays.has(other)
   claim not is_ever_over(other, placed)
 

@@ -3,7 +3,7 @@ import server/store
 import ./placement
 import ./ship { Hull, Slot }
 import ./terms { has_slot, is_supported, occupies, sails, stands }
-import ./trip_terms { stay_during, stays_of }
+import ./trip_terms { could_be_saved, stay_during, stays_of }
 import ./trips
 import ./voyage { Container, Stay, Voyage, list_stays }
 
@@ -16,10 +16,10 @@ pub Plan is Equal
 // A change to the store knows only the types of what it's given, so this brings it the fact that a
 // plan stands. The claim isn't on Plan itself, where it would be tested at each read of a row.
 pub type Accepted { pub readonly plan: Plan }
-  claim every leg: Int { stands(@plan.hull, stays_of(@plan.voyage.containers), leg) }
+  claim could_be_saved(@plan.hull, @plan.voyage)
 
 pub fn accept(hull: Hull, voyage: Voyage) -> Accepted? {
-  claim (result is not none) == every leg: Int { stands(hull, stays_of(voyage.containers), leg) }
+  claim (result is not none) == could_be_saved(hull, voyage)
   claim if result is some(it) { identical(it.plan.hull, hull) and it.plan.voyage == voyage }
 
   stays = list_stays(voyage.containers)

@@ -16,8 +16,7 @@ import ./settling
 import ./ship { Cargo, Ship }
 import ./state { SavedPlan, State, database }
 import ./tags { IfMatch }
-import ./terms { stands }
-import ./trip_terms { stays_of }
+import ./trip_terms { could_be_saved }
 import ./vacancies { Vacancy }
 import ./voyage { Voyage, list_stays }
 import ./voyage_form { ExtraForm, VoyageForm }
@@ -100,9 +99,7 @@ fn refusal_for(take findings: Report) -> Response {
 }
 
 spec fn is_accepted_as_sent(accepted: Accepted, form: VoyageForm) -> Bool {
-  form.describes(accepted.plan.voyage) and every leg: Int {
-    stands(accepted.plan.hull, stays_of(accepted.plan.voyage.containers), leg)
-  }
+  form.describes(accepted.plan.voyage) and could_be_saved(accepted.plan.hull, accepted.plan.voyage)
 }
 
 // A large plan is checked before the change begins, so that other writers don't wait for it.
@@ -206,8 +203,7 @@ fn refuse_if_changed(state: State, tx: Tx, ship_name: Text, name: Text, if_match
 
 // What a cancellation would leave of a plan, and the verdict on that for one ship.
 type Remainder { ship: Ship, voyage: Voyage, accepted: Accepted?, reply: Response }
-  claim (@accepted is not none)
-    == every leg: Int { stands(@ship.hull, stays_of(@voyage.containers), leg) }
+  claim (@accepted is not none) == could_be_saved(@ship.hull, @voyage)
   claim if @accepted is some(it) {
     it.plan.voyage == @voyage and identical(it.plan.hull, @ship.hull)
   }

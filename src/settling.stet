@@ -7,7 +7,7 @@ import ./settling_terms {
 }
 import ./ship { Hull, Slot, Tier }
 import ./terms { is_supported, occupies, sails, stands }
-import ./trip_terms { arrives_above, is_lifted_at, stay_during, stays_of }
+import ./trip_terms { arrives_above, could_be_saved, is_lifted_at, stay_during, stays_of }
 import ./trips
 import ./voyage { Container, PortNumber, Restow, Stay, Voyage, list_stays, max_restows }
 
@@ -40,10 +40,6 @@ pub fn settle(hull: Hull, voyage: Voyage) -> Voyage? {
   }
 
   Voyage { ports: voyage.ports, containers }
-}
-
-spec fn could_be_saved(hull: Hull, voyage: Voyage) -> Bool {
-  every leg: Int { stands(hull, stays_of(voyage.containers), leg) }
 }
 
 fn settle_port(hull: Hull, edit containers: List<Container>, port: PortNumber) {

@@ -5,8 +5,7 @@ import server/store
 import ./access
 import ./plan { Plan }
 import ./ship { Ship }
-import ./terms { stands }
-import ./trip_terms { stays_of }
+import ./trip_terms { could_be_saved }
 
 // `author` is the id of the member who first saved it. The plan stays if they're removed.
 pub data SavedPlan { author: Text, plan: Plan }
@@ -33,9 +32,7 @@ pub const database = saved_state.Database<State>.new()
 spec fn State.keeps_plans_standing(self) -> Bool {
   every key: (Text, Text) {
     if @plans.row(key) is some(saved) {
-      @ships.row(key.0) is some(ship) and every leg: Int {
-        stands(ship.hull, stays_of(saved.plan.voyage.containers), leg)
-      }
+      @ships.row(key.0) is some(ship) and could_be_saved(ship.hull, saved.plan.voyage)
     }
   }
 }

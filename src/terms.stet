@@ -40,6 +40,11 @@ pub spec fn stands(hull: Hull, stays: [Stay], leg: Int) -> Bool {
   }
 }
 
+// This is the central rule. For a whole layout, it's `trip_terms.could_be_saved`.
+pub spec fn stands_on_every_leg(hull: Hull, stays: [Stay]) -> Bool {
+  every leg: Int { stands(hull, stays, leg) }
+}
+
 // On this leg, one of the upper container's slots is right above a long container. Only a long one
 // in the same two bays may stand there.
 pub spec fn is_on_roof(upper: Stay, slot: Slot, stays: [Stay], leg: Int) -> Bool {

@@ -1,7 +1,8 @@
 // Where a container is during its trip, for claims. Like terms.stet, none of this is built, and
 // none of it may call the code that it judges.
-import ./terms { share_a_stack }
-import ./voyage { Container, Stay }
+import ./ship { Hull }
+import ./terms { share_a_stack, stands_on_every_leg }
+import ./voyage { Container, Stay, Voyage }
 
 // The container's stay after its first `count` restows.
 pub spec fn stay_after(container: Container, count: Int) -> Stay {
@@ -28,6 +29,11 @@ pub spec fn trip_of(container: Container) -> [Stay] {
 
 pub spec fn stays_of(containers: [Container]) -> [Stay] {
   containers.flat_map(container => trip_of(container))
+}
+
+// The layout stands on every leg, wherever its restows put each container.
+pub spec fn could_be_saved(hull: Hull, voyage: Voyage) -> Bool {
+  stands_on_every_leg(hull, stays_of(voyage.containers))
 }
 
 // Where the container is on a leg of its trip: it has had every restow up to the port that it just

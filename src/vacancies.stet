@@ -9,7 +9,7 @@ import ./separation
 import ./ship { Bay, Cargo, Hull, Kg, Place, Row, Ship, Slot, Tier }
 import ./terms {
   fits_on_leg, has_slot, is_extra_move, is_on_roof, is_overweight, may_add, misses_castings, sails,
-  stands, times_moved,
+  stands, stands_on_every_leg, times_moved,
 }
 import ./voyage { Stay, Length, PortNumber }
 import ./weight { Loads }
@@ -213,7 +213,7 @@ pub fn find(ship: Ship, stays: [Stay], extra: Extra) -> List<Vacancy> {
   }
 
   // In an accepted plan, a slot's cost is just what taking it adds to the report's total.
-  claim if every leg: Int { stands(ship.hull, stays, leg) } {
+  claim if stands_on_every_leg(ship.hull, stays) {
     every vacancy in result {
       adds_moves(vacancy.filled_by(extra), stays, vacancy.extra_moves)
     }

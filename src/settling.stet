@@ -2,13 +2,11 @@
 // back lower down.
 import ./moves
 import ./placement { Holders, footing, is_open }
-import ./settling_terms {
-  adds_drops_at, drops_a_lifted_box, keeps_all_of, only_adds_drops, restow_count,
-}
+import ./settling_proofs { is_firm, is_held, is_over_a_lifted_box, one_more_port }
+import ./settling_terms { adds_drops_at, drops_a_lifted_box, gains, only_adds_drops, restow_count }
 import ./ship { Hull, Slot, Tier }
-import ./terms { is_supported, occupies, sails, stands }
-import ./trip_terms { arrives_above, could_be_saved, is_lifted_at, stay_during, stays_of }
-import ./trips
+import ./terms { sails, stands }
+import ./trip_terms { could_be_saved, stays_of }
 import ./voyage { Container, PortNumber, Restow, Stay, Voyage, list_stays, max_restows }
 
 // Returns none if the layout would then have too many restows.
@@ -35,7 +33,7 @@ pub fn settle(hull: Hull, voyage: Voyage) -> Voyage? {
 
     spec before = containers
     settle_port(hull, edit containers, port)
-    proof settling_terms.one_more_port(containers, before, voyage.containers, port)
+    proof one_more_port(containers, before, voyage.containers, port)
     if containers.sum(it => it.restows.size) > max_restows { return none }
   }
 
@@ -49,11 +47,6 @@ fn settle_port(hull: Hull, edit containers: List<Container>, port: PortNumber) {
   for at, needed in restows_at(hull, containers, port) {
     if needed is some(restow) { containers[at] = with_restow(containers[at], restow) }
   }
-}
-
-spec fn gains(after: Container, before: Container, added: Restow) -> Bool {
-  keeps_all_of(after, before)
-    and every restow in after.restows { before.restows.has(restow) or restow == added }
 }
 
 fn with_restow(container: Container, restow: Restow) -> Container {
@@ -125,10 +118,6 @@ fn restows_at(hull: Hull, containers: [Container], port: PortNumber) -> List<Res
   needed
 }
 
-spec fn is_held(stay: Stay, holders: Holders) -> Bool {
-  holders.has(stay.front()) and holders.has(stay.back())
-}
-
 fn hold(edit holders: Holders, at: Size, stay: Stay, tier: Tier) {
   holders[Slot { ..stay.front(), tier }] = at
   holders[Slot { ..stay.back(), tier }] = at
@@ -145,42 +134,4 @@ fn tier_to_drop_to(hull: Hull, holders: Holders, stay: Stay) -> Tier? {
   }
 
   none
-}
-
-proof fn is_over_a_lifted_box(
-  container: Container,
-  containers: [Container],
-  port: PortNumber,
-  depths: moves.Depths,
-) {
-  require moves.describes(depths, stays_of(containers), port)
-  require moves.is_in_the_way(stay_during(container, port), port, depths)
-  claim stay_during(container, port - 1) == stay_during(container, port)
-  claim any below in containers {
-    arrives_above(container, below, port) and is_lifted_at(below, containers, port)
-  }
-
-  trips.lifts_are_the_same(container, containers, port)
-}
-
-proof fn is_firm(
-  hull: Hull,
-  containers: [Container],
-  leg: Int,
-  holders: Holders,
-  top: Container,
-  slot: Slot,
-) {
-  require stands(hull, stays_of(containers), leg), containers.has(top)
-  require sails(stay_during(top, leg), leg), occupies(stay_during(top, leg), slot)
-  require every below in containers {
-    if sails(stay_during(below, leg), leg) and stay_during(below, leg).tier < slot.tier {
-      is_held(stay_during(below, leg), holders)
-    }
-  }
-
-  claim footing(hull, holders, slot) is :firm
-
-  trips.stays_that_sail(containers, leg)
-  prove is_supported(hull, stays_of(containers), leg, slot)
 }

@@ -10,11 +10,12 @@ import ./access
 import ./cancelling { CancelForm }
 import ./input { PathName }
 import ./plan { Accepted, Plan }
+import ./plan_writes { remove_plan, store_plan }
 import ./report { Report }
 import ./separation
 import ./settling
 import ./ship { Cargo, Ship }
-import ./state { SavedPlan, State, database }
+import ./state { State, database }
 import ./tags { IfMatch }
 import ./trip_terms { could_be_saved }
 import ./vacancies { Vacancy }
@@ -140,65 +141,6 @@ fn judge(ship: Ship, form: VoyageForm) -> (Accepted?, Report) {
 
   voyage = form.to_voyage()
   (plan.accept(ship.hull, voyage), report.on(ship, voyage))
-}
-
-// Returns whether the plan is a new one. `checked` is the ship that its report is for.
-fn store_plan(
-  edit state: State,
-  tx: Tx,
-  ship_name: Text,
-  name: Text,
-  checked: Ship,
-  accepted: Accepted,
-  if_match: IfMatch,
-) -> Bool {
-  claim succeeds
-    == ((old state).ships.row(ship_name) == checked
-      and checked.hull == accepted.plan.hull
-      and match (old state).plans.row((ship_name, name)) {
-        some(saved) => access.may_change_plan(tx, saved.author)
-        none => true
-      }
-      and if_match.allows((old state).plans.row((ship_name, name))?.plan.voyage))
-
-  claim if succeeds {
-    state.plans.row((ship_name, name)) is some(saved)
-      and identical(saved.plan, accepted.plan)
-      and saved.author == ((old state).plans.row((ship_name, name))?.author else tx.user_id)
-  }
-
-  claim if fails { identical(state, old state) }
-  claim state.plans.differs_only_at((old state).plans, (ship_name, name))
-
-  // The plan was accepted for one hull, and the report is for one set of limits.
-  current = error.found(state.ships.get(ship_name))
-  if current.hull != accepted.plan.hull or current != checked {
-    fail error.conflict(
-      "the ship was changed meanwhile, so send the plan again",
-      code: "ship_changed",
-    )
-  }
-
-  author = author_of(state, ship_name, name)
-  if author is some(id) { access.permit_plan_change(tx, id) }
-  refuse_if_changed(state, tx, ship_name, name, if_match)
-  state.plans.put((ship_name, name), SavedPlan {
-    author: author else tx.user_id,
-    plan: accepted.plan,
-  })
-
-  author is none
-}
-
-// Call this in the change, after its other tests, since every other refusal comes before a 412.
-fn refuse_if_changed(state: State, tx: Tx, ship_name: Text, name: Text, if_match: IfMatch) {
-  claim succeeds == if_match.allows(state.plans.row((ship_name, name))?.plan.voyage)
-
-  if if_match is :absent { return }  // This saves reading a large plan.
-  saved = state.plans.get((ship_name, name))
-  if if_match.allows(saved?.plan.voyage) { return }
-  if saved is none { state.refuse_if_at_plan_quota(tx.user_id) }
-  fail error.new(412, "the plan doesn't match If-Match, so fetch it again", code: "plan_changed")
 }
 
 // What a cancellation would leave of a plan, and the verdict on that for one ship.
@@ -348,23 +290,6 @@ fn delete(
     remove_plan(edit state, tx, ship_name.text, name.text, if_match)
     http.empty(204)
   })
-}
-
-fn remove_plan(edit state: State, tx: Tx, ship_name: Text, name: Text, if_match: IfMatch) {
-  claim succeeds
-    == ((old state).plans.row((ship_name, name)) is some(saved)
-      and access.may_change_plan(tx, saved.author)
-      and if_match.allows(saved.plan.voyage))
-  claim if fails { identical(state, old state) }
-  claim state.plans.differs_only_at((old state).plans, (ship_name, name))
-
-  access.permit_plan_change(tx, error.found(author_of(state, ship_name, name)))
-  refuse_if_changed(state, tx, ship_name, name, if_match)
-  state.plans.remove((ship_name, name))
-}
-
-fn author_of(state: State, ship_name: Str, name: Str) -> Text? {
-  state.plans.read((ship_name, name), saved => copy saved.author)
 }
 
 data PlanSummary { name: Text, author: Text, containers: Size }

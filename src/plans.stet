@@ -10,6 +10,7 @@ import ./access
 import ./cancelling { CancelForm }
 import ./input { PathName }
 import ./plan { Accepted, Plan }
+import ./plan_replies { Receipt, not_acceptable }
 import ./plan_writes { remove_plan, store_plan }
 import ./report { Report }
 import ./separation
@@ -92,13 +93,6 @@ fn settle_form(state: State, ship_name: Text, form: VoyageForm) -> Settled {
   Settled { layout: VoyageForm.of(voyage), report: report.on(ship, voyage) }
 }
 
-data Refusal is Json { error: Text, message: Text, report: Report }
-
-fn refusal_for(take findings: Report) -> Response {
-  message = "Every container needs a slot of its own, with full support on every leg."
-  http.json(422, json.encode(Refusal { error: "not_acceptable", message, report: findings }))
-}
-
 spec fn is_accepted_as_sent(accepted: Accepted, form: VoyageForm) -> Bool {
   form.describes(accepted.plan.voyage) and could_be_saved(accepted.plan.hull, accepted.plan.voyage)
 }
@@ -121,13 +115,12 @@ fn save(
   ship = error.found(database.state().ships.get(ship_name.text))
   (verdict, findings) = request.compute(() => judge(ship, form))
   prove if verdict is some(it) { is_accepted_as_sent(it, form) }
-  accepted = verdict else return refusal_for(findings)
+  accepted = verdict else return not_acceptable(findings)
 
-  body = json.encode(findings)
-  tag = request.compute(() => tags.of_voyage(accepted.plan.voyage))
+  receipt = request.compute(() => Receipt.of(accepted.plan.voyage, findings))
   database.write(request, caller, (state, tx) => {
     is_new = store_plan(edit state, tx, ship_name.text, name.text, ship, accepted, if_match)
-    http.json(if is_new { 201 } else { 200 }, body).header("etag", tag)
+    receipt.reply(if is_new { 201 } else { 200 })
   })
 }
 
@@ -203,20 +196,23 @@ fn check_remainder(state: State, ship_name: Text, name: Text, form: CancelForm) 
   }
 
   claim if result is some(it) {
-    identical(it.reply, reply_with(report.on(it.ship, it.voyage), it.voyage))
+    identical(it.reply, cancellation_reply(it.voyage, report.on(it.ship, it.voyage)))
   }
 
   ship = try state.ships.get(ship_name)
   saved = try state.plans.get((ship_name, name))
   voyage = form.remainder_of(saved.plan.voyage) catch _ { return none }
   accepted = plan.accept(ship.hull, voyage)
-  reply = reply_with(report.on(ship, voyage), voyage)
+  reply = cancellation_reply(voyage, report.on(ship, voyage))
   Remainder { ship, voyage, accepted, reply }
 }
 
-fn reply_with(take findings: Report, rest: Voyage) -> Response {
-  if not findings.is_acceptable { return refusal_for(findings) }
-  http.json(200, json.encode(findings)).header("etag", tags.of_voyage(rest))
+fn cancellation_reply(rest: Voyage, take findings: Report) -> Response {
+  if findings.is_acceptable {
+    Receipt.of(rest, findings).reply(200)
+  } else {
+    not_acceptable(findings)
+  }
 }
 
 // Stores what's left of the plan if that was accepted, and returns the reply. Returns none if

@@ -1,7 +1,11 @@
-// Reading a name from a request's path, and refusing fields that don't make sense together.
+// Reading a request: how large it may be, a name in its path, and fields that don't make sense
+// together.
 import error
 import server/http
 import ./ship { Name }
+
+// These leave room for the largest voyage, whose report may name each container at every port.
+pub const whole_voyage = http.Options { max_body: 20 << 20, cpu: 30s, memory: 512 << 20 }
 
 // A ship's name or a plan's. It may have slashes, as "M/S Ada" does, so its route says `:name*`.
 pub type PathName = http.WithSlashes where is_path_name(it.text)

@@ -11,6 +11,7 @@ import server/saved_state
 import server/slots
 import ./access
 import ./accounts
+import ./cancelling
 import ./office_account
 import ./plans
 import ./ships
@@ -20,6 +21,7 @@ fn add_routes(edit router: http.Router<Text>) {
   accounts.add_routes(edit router)
   ships.add_routes(edit router)
   plans.add_routes(edit router)
+  cancelling.add_routes(edit router)
   router.health("/healthz", () => true)
 }
 

@@ -1,14 +1,9 @@
 // The routes for checking layouts and keeping plans.
 import error
 import json { Json }
-import tasks
 import server/http { Request, Response, SignedIn }
-import server/saved_state { Tx }
-import server/slots
 import server/verbs { Verbs }
-import ./access
-import ./cancelling { CancelForm }
-import ./input { PathName }
+import ./input { PathName, whole_voyage }
 import ./plan { Accepted, Plan }
 import ./plan_replies { Receipt, not_acceptable }
 import ./plan_writes { remove_plan, store_plan }
@@ -17,19 +12,11 @@ import ./separation
 import ./settling
 import ./ship { Cargo, Ship }
 import ./state { State, database }
-import ./tags { IfMatch }
+import ./tags
 import ./trip_terms { could_be_saved }
 import ./vacancies { Vacancy }
 import ./voyage { Voyage, list_stays }
 import ./voyage_form { ExtraForm, VoyageForm }
-
-// These leave room for the largest voyage, whose report may name each container at every port.
-const whole_voyage = http.Options { max_body: 20 << 20, cpu: 30s, memory: 512 << 20 }
-
-// A cancellation's time starts with its turn. With a `time_limit` of their own, those that wait
-// also take no room from reads and saves.
-const takes_turns = http.Options { time_limit: forever }
-const time_per_turn = 30s
 
 pub fn add_routes(edit router: http.Router<Text>) {
   router.read("GET /ships/:ship_name*/plans", list)
@@ -38,7 +25,6 @@ pub fn add_routes(edit router: http.Router<Text>) {
     group.read("POST /ships/:ship_name*/check", check_layout)
     group.read("POST /ships/:ship_name*/settle", settle_layout)
     group.write("PUT /ships/:ship_name*/plans/:name*", save)
-    group.with(takes_turns, it => it.write("POST /ships/:ship_name*/plans/:name*/cancel", cancel))
     group.read("GET /ships/:ship_name*/plans/:name*", show)
     group.read("GET /ships/:ship_name*/plans/:name*/report", show_report)
     group.read("POST /ships/:ship_name*/plans/:name*/slots", list_slots)
@@ -134,145 +120,6 @@ fn judge(ship: Ship, form: VoyageForm) -> (Accepted?, Report) {
 
   voyage = form.to_voyage()
   (plan.accept(ship.hull, voyage), report.on(ship, voyage))
-}
-
-// What a cancellation would leave of a plan, and the verdict on that for one ship.
-type Remainder { ship: Ship, voyage: Voyage, accepted: Accepted?, reply: Response }
-  claim (@accepted is not none) == could_be_saved(@ship.hull, @voyage)
-  claim if @accepted is some(it) {
-    it.plan.voyage == @voyage and identical(it.plan.hull, @ship.hull)
-  }
-  claim @reply.status == if @accepted is none { 422 } else { 200 }
-
-// As in `save`, the slow check comes before the change. If a save of the plan or the ship gets in
-// between, the check is made again, so that neither write is lost or refused.
-fn cancel(
-  caller: SignedIn<Text>,
-  request: Request,
-  ship_name: PathName,
-  name: PathName,
-  form: CancelForm,
-) -> Response {
-  if_match = tags.read_if_match(request)
-  in_turn(ship_name.text, name.text, () => {
-    loop {
-      checked =
-        database.read(request, state => check_remainder(state, ship_name.text, name.text, form))
-      return database.write(request, caller, (state, tx) => {
-        store_remainder(edit state, tx, ship_name.text, name.text, form, checked, if_match) else {
-          tx.rollback()  // This lets the request write again.
-          fail error.conflict(code: "check_again")
-        }
-      }) catch error.Error { code: "check_again", .. } {
-        continue
-      }
-    }
-  })
-}
-
-// A plan's cancellations run one at a time. Otherwise, each one that's saved would make all the
-// others check again.
-fn in_turn(
-  ship_name: Str,
-  name: Str,
-  cancellation: fn() -> Response fails error.Error,
-) -> Response {
-  plan_key = "{ship_name}//{name}"  // No name has two slashes in a row, or one at an end.
-  slots.run_when_free(
-    plan_key,
-    () => 1,
-    forever,
-    () => tasks.limit_waits(time_per_turn, cancellation),
-  ) else fail error.unavailable("the cancellation was stopped before its turn")
-}
-
-// Returns none if there's no such plan, or the ids are bad. Refusing those is left to the change,
-// so that a 403 comes first, and a repeat under an idempotency key gets its first reply.
-fn check_remainder(state: State, ship_name: Text, name: Text, form: CancelForm) -> Remainder? {
-  claim if state.ships.row(ship_name) is some(ship)
-      and state.plans.row((ship_name, name)) is some(saved)
-      and form.makes_sense_for(saved.plan.voyage) {
-    result is some(it) and identical(it.ship, ship) and form.leaves(saved.plan.voyage, it.voyage)
-  }
-
-  claim if result is some(it) {
-    identical(it.reply, cancellation_reply(it.voyage, report.on(it.ship, it.voyage)))
-  }
-
-  ship = try state.ships.get(ship_name)
-  saved = try state.plans.get((ship_name, name))
-  voyage = form.remainder_of(saved.plan.voyage) catch _ { return none }
-  accepted = plan.accept(ship.hull, voyage)
-  reply = cancellation_reply(voyage, report.on(ship, voyage))
-  Remainder { ship, voyage, accepted, reply }
-}
-
-fn cancellation_reply(rest: Voyage, take findings: Report) -> Response {
-  if findings.is_acceptable {
-    Receipt.of(rest, findings).reply(200)
-  } else {
-    not_acceptable(findings)
-  }
-}
-
-// Stores what's left of the plan if that was accepted, and returns the reply. Returns none if
-// `checked` is out of date.
-fn store_remainder(
-  edit state: State,
-  tx: Tx,
-  ship_name: Text,
-  name: Text,
-  form: CancelForm,
-  checked: Remainder?,
-  if_match: IfMatch,
-) -> Response? {
-  spec was = (old state).plans.row((ship_name, name))
-  spec is_up_to_date = was is some(saved)
-    and checked is some(it)
-    and form.leaves(saved.plan.voyage, it.voyage)
-    and (old state).ships.row(ship_name) == it.ship
-  spec would_store = is_up_to_date and checked?.accepted is not none
-  claim succeeds
-    == (was is some(saved)
-      and access.may_change_plan(tx, saved.author)
-      and form.makes_sense_for(saved.plan.voyage)
-      and (if_match.allows(saved.plan.voyage) or not would_store))
-
-  // The reply is for what's left of the plan as it's stored now, and for the ship's latest limits.
-  claim if succeeds {
-    if is_up_to_date and checked is some(it) {
-      result is some(reply) and identical(reply, it.reply)
-    } else {
-      result is none
-    }
-  }
-
-  // A 200 means that just the named containers are gone, and anything else that nothing changed.
-  claim if succeeds and result?.status == 200 {
-    was is some(saved)
-      and state.plans.row((ship_name, name)) is some(now)
-      and form.leaves(saved.plan.voyage, now.plan.voyage)
-      and now.author == saved.author
-      and checked?.accepted is some(accepted)
-      and identical(now.plan, accepted.plan)
-      and state.ships.row(ship_name)?.hull == now.plan.hull
-  } else {
-    identical(state, old state)
-  }
-
-  claim state.plans.differs_only_at((old state).plans, (ship_name, name))
-
-  saved = error.found(state.plans.get((ship_name, name)))
-  access.permit_plan_change(tx, saved.author)
-  voyage = form.remainder_of(saved.plan.voyage)
-
-  remainder = try checked
-  if remainder.voyage != voyage or state.ships.get(ship_name) != remainder.ship { return none }
-  if remainder.accepted is some(accepted) {
-    _ = store_plan(edit state, tx, ship_name, name, remainder.ship, accepted, if_match)
-  }
-
-  remainder.reply
 }
 
 fn delete(

@@ -83,8 +83,8 @@ pub proof fn nothing_comes_back(
   }
 }
 
-// As in `plans.save`, the slow check comes before the change. If a save of the plan or the ship
-// gets in between, the check is made again, so that neither write is lost or refused.
+// If a save of the plan or the ship gets between a cancellation's check and its change, it's tried
+// again, so that neither write is lost or refused.
 fn cancel(
   caller: SignedIn<Text>,
   request: Request,
@@ -92,18 +92,10 @@ fn cancel(
   name: PathName,
   form: CancelForm,
 ) -> Response {
-  if_match = tags.read_if_match(request)
   in_turn(ship_name.text, name.text, () => {
     loop {
-      checked =
-        database.read(request, state => check_remainder(state, ship_name.text, name.text, form))
-      return database.write(request, caller, (state, tx) => {
-        store_remainder(edit state, tx, ship_name.text, name.text, form, checked, if_match) else {
-          tx.rollback()  // This lets the request write again.
-          fail error.conflict(code: "check_again")
-        }
-      }) catch error.Error { code: "check_again", .. } {
-        continue
+      if try_to_cancel(caller, request, ship_name.text, name.text, form) is some(reply) {
+        return reply
       }
     }
   })
@@ -123,6 +115,37 @@ fn in_turn(
     forever,
     () => tasks.limit_waits(time_per_turn, cancellation),
   ) else fail error.unavailable("the cancellation was stopped before its turn")
+}
+
+// As in `plans.save`, the slow check comes before the change. Returns none, and changes nothing, if
+// that check is out of date by then.
+fn try_to_cancel(
+  caller: SignedIn<Text>,
+  request: Request,
+  ship_name: Text,
+  name: Text,
+  form: CancelForm,
+) -> Response? {
+  if_match = tags.read_if_match(request)
+  checked = database.read(request, state => check_remainder(state, ship_name, name, form))
+  reply = database.write(request, caller, (state, tx) => {
+    store_remainder(edit state, tx, ship_name, name, form, checked, if_match)
+      else fail abandon(edit tx)
+  }) catch e {
+    if e.code == abandoned_write { return none }
+    fail e
+  }
+
+  reply
+}
+
+// A request may write again only if its change rolled back and then failed. That failure has this
+// code, and never leaves `try_to_cancel`.
+const abandoned_write: Literal = "internal_abandoned_write"
+
+fn abandon(edit tx: Tx) -> error.Error {
+  tx.rollback()
+  error.conflict(code: "{abandoned_write}")
 }
 
 // What a cancellation would leave of a plan, and the verdict on that for one ship.

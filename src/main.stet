@@ -11,6 +11,7 @@ import server/saved_state
 import server/slots
 import ./access
 import ./accounts
+import ./advice
 import ./cancelling
 import ./office_account
 import ./plans
@@ -22,6 +23,7 @@ fn add_routes(edit router: http.Router<Text>) {
   ships.add_routes(edit router)
   plans.add_routes(edit router)
   cancelling.add_routes(edit router)
+  advice.add_routes(edit router)
   router.health("/healthz", () => true)
 }
 

@@ -27,6 +27,10 @@ pub State is store.Tables
 
 pub const database = saved_state.Database<State>.new()
 
+pub fn State.find_plan(self, ship_name: Str, name: Str) -> Plan {
+  error.found(@plans.get((ship_name, name))).plan
+}
+
 // Each stored plan has a ship, and stands on that ship's slots on every leg. Every change has to
 // prove that it keeps this true, which it can by taking its plan from a `plan.Accepted`.
 spec fn State.keeps_plans_standing(self) -> Bool {

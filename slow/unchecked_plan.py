@@ -8,7 +8,21 @@ import tempfile
 
 PROJECT = pathlib.Path(__file__).resolve().parent.parent
 
-ROUTE = """
+# The route is a module of its own, so that it needs nothing from another file's imports.
+ROUTE = """import error
+import server/http { Request, Response, SignedIn }
+import server/verbs { Verbs }
+import ./access
+import ./input { PathName }
+import ./plan
+import ./plan_writes { store_plan }
+import ./state { database }
+import ./voyage_form { VoyageForm }
+
+pub fn add_routes(edit router: http.Router<Text>) {
+  router.write("PUT /ships/:ship_name*/draft", draft)
+}
+
 fn draft(caller: SignedIn<Text>, request: Request, ship_name: PathName, form: VoyageForm) -> Response {
   ship = error.found(database.state().ships.get(ship_name.text))
   made = error.found(plan.make(ship.hull, form.to_voyage()))
@@ -36,6 +50,12 @@ UNCHECKED = [
 ]
 
 
+def add_line(file, line, after):
+    lines = file.read_text().split("\n")
+    lines.insert(lines.index(after) + 1, line)
+    file.write_text("\n".join(lines))
+
+
 def prove_with(function, change):
     with tempfile.TemporaryDirectory() as folder:
         copy = pathlib.Path(folder)
@@ -43,12 +63,11 @@ def prove_with(function, change):
         for part in ("src", "saved", "proofs"):
             shutil.copytree(PROJECT / part, copy / part)
 
-        plan, plans = copy / "src/plan.stet", copy / "src/plans.stet"
+        plan, main = copy / "src/plan.stet", copy / "src/main.stet"
         plan.write_text(f"{plan.read_text()}\n{function}\n")
-        routes = "pub fn add_routes(edit router: http.Router<Text>) {\n"
-        added = routes + '  router.write("PUT /ships/:ship_name*/draft", draft)\n'
-        assert routes in plans.read_text()
-        plans.write_text(plans.read_text().replace(routes, added) + ROUTE.replace("CHANGE", change))
+        (copy / "src/drafts.stet").write_text(ROUTE.replace("CHANGE", change))
+        add_line(main, "import ./drafts", after="import ./plans")
+        add_line(main, "  drafts.add_routes(edit router)", after="  plans.add_routes(edit router)")
         return subprocess.run(["stet", "prove"], cwd=copy, text=True,
                               stdout=subprocess.PIPE, stderr=subprocess.STDOUT)
 

@@ -225,7 +225,9 @@ fn store_remainder(
       and now.author == saved.author
       and checked?.accepted is some(accepted)
       and identical(now.plan, accepted.plan)
-      and state.ships.row(ship_name)?.hull == now.plan.hull
+      and state.ships.row(ship_name) is some(ship)
+      and ship.hull == now.plan.hull
+      and could_be_saved(ship.hull, now.plan.voyage)
   } else {
     identical(state, old state)
   }

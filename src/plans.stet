@@ -50,7 +50,7 @@ fn save(
   receipt = request.compute(() => Receipt.of(accepted.plan.voyage, findings))
   database.write(request, caller, (state, tx) => {
     is_new = store_plan(edit state, tx, ship_name.text, name.text, ship, accepted, if_match)
-    receipt.reply(if is_new { 201 } else { 200 })
+    (copy receipt).reply(if is_new { 201 } else { 200 })
   })
 }
 

@@ -54,6 +54,7 @@ pub fn violations(stays: [Stay], leg: Int) -> List<Violation> {
   fronts = long_fronts_on(stays, leg)
   var found = List<Violation>()
   for at, stay in stays {
+    // No stay so far has been missed.
     invariant every i in 0..at {
       every slot: Slot {
         if sails(stays[i], leg) and is_on_roof(stays[i], slot, stays, leg) {

@@ -73,6 +73,7 @@ fn restows_at(hull: Hull, containers: [Container], port: PortNumber) -> List<Res
   leaving = containers.map(it => it.stay_on(port))
   var holders = Holders(), set_aside = List<Size>()
   for at, stay in leaving {
+    // Only a box that's in the way is set aside, and each other one holds its slots.
     invariant every i in set_aside { i < at and moves.is_in_the_way(leaving[i], port, depths) }
     invariant every i in 0..at {
       if sails(leaving[i], port) { set_aside.has(i) or is_held(leaving[i], holders) }

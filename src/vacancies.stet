@@ -148,6 +148,7 @@ fn in_every_slot(hull: Hull, extra: Extra) -> List<Stay> {
     }
 
     for tier in tiers.bottom..tiers.top + 1 {
+      // A stack is listed from the bottom up, so no slot is repeated.
       invariant every placed in found { placed.front().place() != place or placed.tier < tier }
 
       found.push(extra.at(place.bay, place.row, tier))

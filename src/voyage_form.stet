@@ -109,6 +109,7 @@ pub fn VoyageForm.to_voyage(self) -> Voyage {
 
   var ids = Set<Text>(), containers = List<Container>()
   for at, form in @containers {
+    // Each container so far is as it was sent, and `ids` has just their ids.
     invariant every i in 0..at { @containers[i].describes(containers[i], @ports) }
     invariant every i in 0..at { ids.has(@containers[i].id) }
     invariant every seen in ids {
